@@ -1,0 +1,3 @@
+# floormap
+
+A Stet package that merges laser scans from robot runs into a floor map. SPEC.md describes it.

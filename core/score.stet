@@ -1,0 +1,59 @@
+// Occupancy scores, and the add-and-clamp functions that beams apply to them.
+//
+// Clamping makes the order of beams matter, so their effects can't simply be summed. But two
+// add-and-clamp functions in a row are again one add-and-clamp function. Any stretch of a cell's
+// history therefore fits in four bytes, and can be worked out without knowing what came before it.
+
+// What a map stores for a cell: a score, or `unknown` if no beam has reached it.
+pub const unknown: i8 = -128
+
+// How beams change scores, and what the scores mean. A cell starts at 0 when it's first reached.
+// The defaults are the usual log-odds for a laser, in steps of 0.05.
+pub data Scoring {
+  // A beam adds `hit` to the cell that echoed, and subtracts `miss` from each cell that it crosses.
+  hit: i8 where it > 0 = 17,
+  miss: i8 where it > 0 = 8,
+  lowest: i8 where -127 <= it < 0 = -40,
+  highest: i8 where it > 0 = 70,
+  // A score between these two is neither free nor occupied.
+  free_at: i8 where it < 0 = -20,
+  occupied_at: i8 where it > 0 = 35,
+} where lowest <= free_at and occupied_at <= highest
+
+// No two scores are further apart than this, so adding more has no further effect.
+const full_swing = 255
+
+// The function `score => (score + add).clamp(low, high)`.
+pub data Update { add: i16 where -full_swing <= it <= full_swing, low: i8, high: i8 }
+
+// The update of a cell that no beam reached. Only such an update has `unknown` as its `low`.
+pub const unchanged = Update { add: 0, low: unknown, high: 127 }
+
+pub inline fn Scoring.one_hit(self) -> Update { Update { add: @hit, low: @lowest, high: @highest } }
+
+// The update for several misses in a row.
+pub inline fn Scoring.misses(self, count: u8) -> Update {
+  Update {
+    add: -min(i16(count) * i16(@miss), full_swing),
+    low: if count == 0 { unchanged.low } else { @lowest },
+    high: if count == 0 { unchanged.high } else { @highest },
+  }
+}
+
+// Returns the update that has the effect of this one followed by `later`.
+pub inline fn Update.then(self, later: Update) -> Update {
+  Update {
+    add: (@add + later.add).clamp(-full_swing, full_swing),
+    low: later.add_and_clamp(@low),
+    high: later.add_and_clamp(@high),
+  }
+}
+
+// Returns a cell's new value. An unknown cell starts from 0, unless no beam reached it.
+pub inline fn Update.apply(self, cell: i8) -> i8 {
+  @add_and_clamp(if (cell == unknown) & (@low != unknown) { 0 } else { cell })
+}
+
+inline fn Update.add_and_clamp(self, score: i8) -> i8 {
+  i8(min(max(i16(score) + @add, i16(@low)), i16(@high)))
+}

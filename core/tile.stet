@@ -1,0 +1,24 @@
+// The floor is a grid of cells, which is stored in square tiles so that only the parts that beams
+// reach take any memory.
+
+// A cell's column and row. Cell (0, 0) has its lower left corner at the origin.
+pub data Cell { x: Int, y: Int }
+
+const side_bits = 6
+
+pub const side = 1 << side_bits
+pub const area = side * side
+
+// A tile's column and row.
+pub data Key { x: Int, y: Int }
+
+// A cell's position in its tile, counted row by row.
+pub type Slot = Int where 0 <= it < area
+
+pub inline fn key_of(cell: Cell) -> Key { Key { x: cell.x >> side_bits, y: cell.y >> side_bits } }
+
+pub inline fn slot_of(cell: Cell) -> Slot { (cell.y & (side - 1)) * side + (cell.x & (side - 1)) }
+
+pub fn Key.cell(self, slot: Slot) -> Cell {
+  Cell { x: @x * side + slot % side, y: @y * side + slot / side }
+}

@@ -1,0 +1,96 @@
+// Laser scans, and the beams that they stand for. Lengths are in meters. Angles are in radians, and
+// grow from the x axis toward the y axis.
+import ./beam { Beam, Point }
+
+// How far a laser may be from the origin along each axis, in cells. Floats still place a beam to a
+// small part of a subcell there.
+const max_distance = 1 << 32
+
+// Where the laser was, and which way it faced.
+pub data Pose { x: F64, y: F64, heading: F64 }
+
+// Reading i of a scan is at `first_angle + i * angle_step` from the laser's heading. The limits are
+// F32s like the readings, so that a reading of `max_range` can't round to just under it.
+pub data Laser { first_angle: F64, angle_step: F64, min_range: F32 = 0.0, max_range: F32 }
+
+pub data Scan { time: Moment, pose: Pose, laser: Laser, ranges: List<F32> }
+
+pub type Reading = echo | no_echo | invalid
+
+// Lasers report a failed measurement as NaN, 0 or a number that's too low. That says nothing about
+// the cells in its way, unlike a beam that went all the way and met nothing.
+pub inline fn Laser.classify(self, range: F32) -> Reading {
+  claim (result is :echo) == (range > 0.0 and @min_range <= range < @max_range)
+
+  if range > 0.0 and @min_range <= range < @max_range { return :echo }
+  if range >= @max_range { :no_echo } else { :invalid }
+}
+
+pub table Problem | explanation: Str {
+  bad_position    | "its position isn't a number, or is over 2^32 cells from the origin"
+  bad_angle       | "one of its angles isn't finite"
+  bad_range_limit | "its laser's min_range and max_range leave no range to measure"
+  reaches_too_far | "its laser's max_range is over 20,000 cells"
+  too_early       | "it's from before a scan that's already merged"
+}
+
+// Says why the scan's beams can't be placed on a grid, if they can't. NaN fails each of the tests.
+pub fn Scan.problem(self, cell_size: F64) -> Problem? {
+  if not [@pose.x, @pose.y].all(at => at.abs() / cell_size <= F64(max_distance)) {
+    return :bad_position
+  }
+
+  if not ((@pose.heading + @laser.first_angle).is_finite() and @laser.angle_step.is_finite()) {
+    return :bad_angle
+  }
+
+  if not (@laser.min_range < @laser.max_range and @laser.max_range > 0.0) {
+    return :bad_range_limit
+  }
+
+  if not (F64(@laser.max_range) / cell_size <= F64(beam.max_length)) { return :reaches_too_far }
+  none
+}
+
+// Visits the beam of each valid reading, in order. The scan must have no `problem`.
+pub inline fn Scan.each_beam(self, cell_size: F64, visit: fn(Beam)) {
+  (x, y) = (in_subcells(@pose.x, cell_size), in_subcells(@pose.y, cell_size))
+  from = nearest_point(x, y)
+
+  // Turning one direction into the next costs far less than a sine and a cosine for each beam.
+  step = direction_of(@laser.angle_step)
+  var direction = direction_of(@pose.heading + @laser.first_angle)
+  for range in @ranges {
+    reading = @laser.classify(range)
+    if reading is not :invalid {
+      has_echo = reading is :echo
+      length = in_subcells(if has_echo { range } else { @laser.max_range }, cell_size)
+      to = nearest_point(x + length * direction.x, y + length * direction.y)
+      visit(Beam { from, to, has_echo })
+    }
+
+    direction = direction.turned_by(step)
+  }
+}
+
+inline fn in_subcells(meters: F64, cell_size: F64) -> F64 {
+  meters / cell_size * F64(beam.subcells)
+}
+
+// Rounding to the nearest subcell keeps a beam along a grid line on one side of it, whatever the
+// last bit of a sine is.
+inline fn nearest_point(x: F64, y: F64) -> Point { Point { x: nearest(x), y: nearest(y) } }
+
+inline fn nearest(at: F64) -> Int {
+  (at + 0.5).floor().to_int() else panic("the scan was checked")
+}
+
+data Direction { x: F64, y: F64 }
+
+fn direction_of(angle: F64) -> Direction {
+  Direction { x: angle.cos_full_range(), y: angle.sin_full_range() }
+}
+
+inline fn Direction.turned_by(self, turn: Direction) -> Direction {
+  Direction { x: @x * turn.x - @y * turn.y, y: @x * turn.y + @y * turn.x }
+}

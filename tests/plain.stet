@@ -1,5 +1,6 @@
 // The slow and obvious version of the package, written from SPEC.md and README.md. Tests compare
 // the real one with it, so it must never call any of that one's code.
+import ../core/score { Scoring }
 
 // Lists the cells that a line passes through, given its ends in 256ths of a cell. It always
 // crosses whichever border comes next, and a vertical one if both come at once.
@@ -19,4 +20,16 @@ pub fn cells_on_line(from: (Int, Int), to: (Int, Int)) -> List<(Int, Int)> {
   }
 
   cells
+}
+
+// The score of each cell that a beam has reached.
+pub data Grid { scoring: Scoring, scores: Map<(Int, Int), Int> = Map() }
+
+pub fn Grid.add_beam(edit self, from: (Int, Int), to: (Int, Int), has_echo: Bool) {
+  cells = cells_on_line(from, to)
+  for i, cell in cells {
+    step = if has_echo and i == cells.size - 1 { Int(@scoring.hit) } else { -Int(@scoring.miss) }
+    edit score = @scores.get_or_insert(cell, 0)
+    score = (score + step).clamp(@scoring.lowest, @scoring.highest)
+  }
 }

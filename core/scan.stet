@@ -1,6 +1,7 @@
 // Laser scans, and the beams that they stand for. Lengths are in meters. Angles are in radians, and
 // grow from the x axis toward the y axis.
 import ./beam { Beam, Point }
+import ./tile { Cell }
 
 // How far a laser may be from the origin along each axis, in cells. Floats still place a beam to a
 // small part of a subcell there.
@@ -34,12 +35,15 @@ pub table Problem | explanation: Str {
   too_early       | "it's from before a scan that's already merged"
 }
 
+// Returns the cell that a position is in, or none if it isn't a number or is too far away.
+pub fn cell_at(x: F64, y: F64, cell_size: F64) -> Cell? {
+  if not [x, y].all(at => at.abs() / cell_size <= F64(max_distance)) { return none }
+  nearest_point(in_subcells(x, cell_size), in_subcells(y, cell_size)).cell()
+}
+
 // Says why the scan's beams can't be placed on a grid, if they can't. NaN fails each of the tests.
 pub fn Scan.problem(self, cell_size: F64) -> Problem? {
-  if not [@pose.x, @pose.y].all(at => at.abs() / cell_size <= F64(max_distance)) {
-    return :bad_position
-  }
-
+  if cell_at(@pose.x, @pose.y, cell_size) is none { return :bad_position }
   if not ((@pose.heading + @laser.first_angle).is_finite() and @laser.angle_step.is_finite()) {
     return :bad_angle
   }

@@ -20,6 +20,16 @@ pub data Scoring {
   occupied_at: i8 where it > 0 = 35,
 } where lowest <= free_at and occupied_at <= highest
 
+pub type State = unknown | free | uncertain | occupied
+
+pub inline fn Scoring.state_of(self, cell: i8) -> State {
+  claim (result is :unknown) == (cell == unknown)
+  claim if result is :occupied { cell > 0 }
+
+  if cell == unknown { return :unknown }
+  if cell <= @free_at { :free } else if cell >= @occupied_at { :occupied } else { :uncertain }
+}
+
 // No two scores are further apart than this, so adding more has no further effect.
 const full_swing = 255
 

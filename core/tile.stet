@@ -4,6 +4,18 @@
 // A cell's column and row. Cell (0, 0) has its lower left corner at the origin.
 pub data Cell { x: Int, y: Int }
 
+// A rectangle of cells, which includes both of these corners.
+pub data Bounds { low: Cell, high: Cell }
+
+// Returns the smallest rectangle that has the cell and all of `bounds`.
+pub fn including(bounds: Bounds?, cell: Cell) -> Bounds {
+  Bounds { low, high } = bounds else return Bounds { low: cell, high: cell }
+  Bounds {
+    low: Cell { x: min(low.x, cell.x), y: min(low.y, cell.y) },
+    high: Cell { x: max(high.x, cell.x), y: max(high.y, cell.y) },
+  }
+}
+
 const side_bits = 6
 
 pub const side = 1 << side_bits

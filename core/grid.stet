@@ -1,0 +1,53 @@
+// The map that callers read.
+import ./scan
+import ./score { Scoring, State }
+import ./tile { Bounds, Cell, Key }
+
+// The floor at one moment. It doesn't change when more scans are merged.
+pub type FloorMap {
+  pub readonly cell_size: F64,
+  scoring: Scoring,
+  tiles: Map<Key, [i8; tile.area]>,
+}
+
+FloorMap is Equal
+
+internal fn new(
+  cell_size: F64,
+  scoring: Scoring,
+  take tiles: Map<Key, [i8; tile.area]>,
+) -> FloorMap {
+  FloorMap { cell_size, scoring, tiles }
+}
+
+// Returns the cell's score, or none if no beam reached it.
+pub fn FloorMap.score(self, cell: Cell) -> Int? {
+  value = @value(cell)
+  if value == score.unknown { none } else { value }
+}
+
+pub fn FloorMap.state(self, cell: Cell) -> State { @scoring.state_of(@value(cell)) }
+
+// Returns the cell at a position in meters, or none if no laser could be there.
+pub fn FloorMap.cell_at(self, x: F64, y: F64) -> Cell? { scan.cell_at(x, y, @cell_size) }
+
+// Visits each cell that a beam reached, with its score, a tile at a time.
+pub fn FloorMap.each_known<E>(self, visit: fn(Cell, Int) fails E) fails E {
+  for key, cells in @tiles {
+    for slot, value in cells {
+      if value != score.unknown { visit(key.cell(slot), value) }
+    }
+  }
+}
+
+// Returns the smallest rectangle around the cells that beams reached, or none if there are none.
+pub fn FloorMap.bounds(self) -> Bounds? {
+  var bounds: Bounds? = none
+  @each_known((cell, _) => { bounds = tile.including(bounds, cell) })
+  bounds
+}
+
+fn FloorMap.value(self, cell: Cell) -> i8 {
+  cells = @tiles.get(tile.key_of(cell)) else return score.unknown
+  cells[tile.slot_of(cell)]
+}

@@ -38,9 +38,9 @@ pub proof fn composing_keeps_order(scoring: Scoring, first: Update, second: Upda
 pub proof fn misses_can_be_counted(scoring: Scoring, count: u8, cell: i8) {
   require is_valid_cell(scoring, cell)
 
-  claim scoring.misses(0).apply(cell) == cell
-  claim scoring.misses(count.saturating_add(1)).apply(cell)
-    == after_touch(scoring, scoring.misses(count).apply(cell), :miss)
+  claim Update.of_misses(scoring, 0).apply(cell) == cell
+  claim Update.of_misses(scoring, count.saturating_add(1)).apply(cell)
+    == after_touch(scoring, Update.of_misses(scoring, count).apply(cell), :miss)
 }
 
 // Returns a cell's value after a stretch of its history, by way of a single update.
@@ -59,7 +59,7 @@ pub fn by_summary(scoring: Scoring, cell: i8, touches: [Touch]) -> i8 {
   var update = unchanged, misses: u8 = 0
   for at, touch in touches {
     invariant is_valid_update(scoring, update)
-    invariant scoring.misses(misses).apply(update.apply(cell))
+    invariant Update.of_misses(scoring, misses).apply(update.apply(cell))
       == one_by_one(scoring, cell, touches[..at])
     invariant (update == unchanged) == not touches[..at].has(:hit)
     invariant (update == unchanged and misses == 0) == (at == 0)
@@ -67,11 +67,11 @@ pub fn by_summary(scoring: Scoring, cell: i8, touches: [Touch]) -> i8 {
     match touch {
       :miss => misses = misses.saturating_add(1)
       :hit => {
-        update = update.then(scoring.misses(misses).then(scoring.one_hit()))
+        update = update.then(Update.of_misses(scoring, misses).then(Update.of_hit(scoring)))
         misses = 0
       }
     }
   }
 
-  scoring.misses(misses).apply(update.apply(cell))
+  Update.of_misses(scoring, misses).apply(update.apply(cell))
 }

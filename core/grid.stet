@@ -12,11 +12,7 @@ pub type FloorMap {
 
 FloorMap is Equal
 
-internal fn new(
-  cell_size: F64,
-  scoring: Scoring,
-  take tiles: Map<Key, [i8; tile.area]>,
-) -> FloorMap {
+pub fn new(cell_size: F64, scoring: Scoring, take tiles: Map<Key, [i8; tile.area]>) -> FloorMap {
   FloorMap { cell_size, scoring, tiles }
 }
 

@@ -16,11 +16,11 @@ pub data Laser { first_angle: F64, angle_step: F64, min_range: F32 = 0.0, max_ra
 
 pub data Scan { time: Moment, pose: Pose, laser: Laser, ranges: List<F32> }
 
-pub type Reading = echo | no_echo | invalid
+internal type Reading = echo | no_echo | invalid
 
 // Lasers report a failed measurement as NaN, 0 or a number that's too low. That says nothing about
 // the cells in its way, unlike a beam that went all the way and met nothing.
-pub inline fn Laser.classify(self, range: F32) -> Reading {
+internal inline fn Laser.classify(self, range: F32) -> Reading {
   claim (result is :echo) == (range > 0.0 and @min_range <= range < @max_range)
 
   if range > 0.0 and @min_range <= range < @max_range { return :echo }
@@ -57,7 +57,7 @@ pub fn Scan.problem(self, cell_size: F64) -> Problem? {
 }
 
 // Visits the beam of each valid reading, in order. The scan must have no `problem`.
-pub inline fn Scan.each_beam(self, cell_size: F64, visit: fn(Beam)) {
+internal inline fn Scan.each_beam(self, cell_size: F64, visit: fn(Beam)) {
   (x, y) = (in_subcells(@pose.x, cell_size), in_subcells(@pose.y, cell_size))
   from = nearest_point(x, y)
 

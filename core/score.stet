@@ -22,7 +22,7 @@ pub data Scoring {
 
 pub type State = unknown | free | uncertain | occupied
 
-pub inline fn Scoring.state_of(self, cell: i8) -> State {
+internal inline fn Scoring.state_of(self, cell: i8) -> State {
   claim (result is :unknown) == (cell == unknown)
   claim if result is :occupied { cell > 0 }
 
@@ -39,14 +39,16 @@ pub data Update { add: i16 where -full_swing <= it <= full_swing, low: i8, high:
 // The update of a cell that no beam reached. Only such an update has `unknown` as its `low`.
 pub const unchanged = Update { add: 0, low: unknown, high: 127 }
 
-pub inline fn Scoring.one_hit(self) -> Update { Update { add: @hit, low: @lowest, high: @highest } }
+pub inline fn Update.of_hit(scoring: Scoring) -> Update {
+  Update { add: scoring.hit, low: scoring.lowest, high: scoring.highest }
+}
 
 // The update for several misses in a row.
-pub inline fn Scoring.misses(self, count: u8) -> Update {
+pub inline fn Update.of_misses(scoring: Scoring, count: u8) -> Update {
   Update {
-    add: -min(i16(count) * i16(@miss), full_swing),
-    low: if count == 0 { unchanged.low } else { @lowest },
-    high: if count == 0 { unchanged.high } else { @highest },
+    add: -min(i16(count) * i16(scoring.miss), full_swing),
+    low: if count == 0 { unchanged.low } else { scoring.lowest },
+    high: if count == 0 { unchanged.high } else { scoring.highest },
   }
 }
 

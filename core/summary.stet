@@ -18,7 +18,7 @@ data Hit { slot: u16 where it < tile.area, update: Update }
 pub simd fn Patch.apply(self, scoring: Scoring, edit cells: [i8; tile.area]) {
   for hit in @hits { cells[hit.slot] = hit.update.apply(cells[hit.slot]) }
   for slot in 0..tile.area {
-    cells[slot] = scoring.misses(@misses[slot]).apply(cells[slot])
+    cells[slot] = Update.of_misses(scoring, @misses[slot]).apply(cells[slot])
   }
 }
 
@@ -65,7 +65,7 @@ pub fn Summary.finish(take self) -> List<Patch> {
 }
 
 inline fn Patch.add_hit(edit self, scoring: Scoring, slot: Slot) {
-  update = scoring.misses(@misses[slot]).then(scoring.one_hit())
+  update = Update.of_misses(scoring, @misses[slot]).then(Update.of_hit(scoring))
   @hits.push(Hit { slot: u16(slot), update })
   @misses[slot] = 0
 }

@@ -1,5 +1,7 @@
 // The slow and obvious version of the package, written from SPEC.md and README.md. Tests compare
 // the real one with it, so it must never call any of that one's code.
+import arrays
+import ../core/scan { Scan }
 import ../core/score { Scoring }
 
 // Lists the cells that a line passes through, given its ends in 256ths of a cell. It always
@@ -32,4 +34,28 @@ pub fn Grid.add_beam(edit self, from: (Int, Int), to: (Int, Int), has_echo: Bool
     edit score = @scores.get_or_insert(cell, 0)
     score = (score + step).clamp(@scoring.lowest, @scoring.highest)
   }
+}
+
+pub fn Grid.add_scan(edit self, scan: Scan, cell_size: F64) {
+  (pose, laser) = (scan.pose, scan.laser)
+  from = in_256ths(pose.x, pose.y, cell_size)
+  for i, range in scan.ranges {
+    if range.is_nan() or range <= 0.0 or range < laser.min_range { continue }
+    angle = pose.heading + laser.first_angle + F64(i) * laser.angle_step
+    length = F64(min(range, laser.max_range))
+    to = in_256ths(pose.x + length * angle.cos(), pose.y + length * angle.sin(), cell_size)
+    @add_beam(from, to, range < laser.max_range)
+  }
+}
+
+fn in_256ths(x: F64, y: F64, cell_size: F64) -> (Int, Int) {
+  [column, row] =
+    arrays.map([x, y], at => (at / cell_size * 256.0).round().to_int() else panic("too far"))
+  (column, row)
+}
+
+pub fn merged(scans: [Scan], cell_size: F64, scoring: Scoring) -> Grid {
+  var grid = Grid { scoring }
+  for scan in scans.sorted_by(scan => scan.time) { grid.add_scan(scan, cell_size) }
+  grid
 }

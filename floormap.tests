@@ -1,0 +1,81 @@
+import ./tests/plain
+import ./tests/samples { ping, random_scans, scores_of }
+
+const meter_cells = Settings { cell_size: 1.0 }
+
+fn mapper_of(scans: [Scan], settings: Settings = meter_cells) -> Mapper {
+  var mapper = Mapper.new(settings)
+  mapper.add(scans)
+  mapper
+}
+
+// The scores of the first cells along x.
+fn first_cells(map: FloorMap) -> List<Int?> { List.filled_by(4, x => map.score(Cell { x, y: 0 })) }
+
+test "a beam lowers the cells that it crosses, raises the one that it hits, and leaves the rest" {
+  expect scores_of(mapper_of([ping(0, 2.0)]).latest_map())
+    == Map.of_pairs([((0, 0), -8), ((1, 0), -8), ((2, 0), 17)])
+}
+
+test "a beam with no echo clears cells up to the laser's range" {
+  map = mapper_of([ping(0, each(10.0, 11.0, F32.infinity()))]).latest_map()
+  expect scores_of(map) == Map.of_pairs(List.filled_by(11, x => ((x, 0), -8)))
+}
+
+test "an invalid reading reaches no cell" {
+  expect mapper_of([ping(0, each(0.0, -1.0, F32.nan()))]).latest_map().bounds() is none
+}
+
+test "scans are applied in time order, and those from one moment in the order given" {
+  misses = List.filled(20, ping(5, 3.0))
+  expect first_cells(mapper_of(misses + [ping(4, 2.0)]).latest_map()) == [-40, -40, -40, 70]
+  expect first_cells(mapper_of([ping(6, 2.0)] + misses).latest_map()) == [-40, -40, -23, 70]
+  expect first_cells(mapper_of([ping(5, 2.0)] + misses).latest_map()) == [-40, -40, -40, 70]
+  expect first_cells(mapper_of(misses + [ping(5, 2.0)]).latest_map()) == [-40, -40, -23, 70]
+}
+
+test "a batch with a bad scan changes nothing" {
+  var mapper = mapper_of([ping(5, 2.0), ping(3, 2.0)])
+  mapper.add([])
+  before = mapper.latest_map()
+  lost = Scan { ..ping(9, 1.0), pose: Pose { x: F64.nan(), y: 0.0, heading: 0.0 } }
+  expect mapper.add([ping(9, 1.0), lost]) fails BadScan { index: 1, problem: :bad_position }
+  expect mapper.add([ping(9, 1.0), ping(4, 1.0)]) fails BadScan { index: 1, problem: :too_early }
+  expect mapper.latest_map() == before
+  expect mapper.add([ping(5, 1.0)]) succeeds
+}
+
+test "a refusal says what's wrong" {
+  expect "{BadScan { index: 3, problem: :too_early }}"
+    == "can't merge scan 3: it's from before a scan that's already merged"
+}
+
+test "sites that are far apart take only the tiles that they reach" {
+  far = Scan { ..ping(0, 2.0), pose: Pose { x: -4e9, y: 4e9, heading: 0.0 } }
+  mapper = mapper_of([ping(0, 2.0), far])
+  expect mapper.tiles.size == 2
+  expect mapper.latest_map().score(Cell { x: -3_999_999_998, y: 4_000_000_000 }) == 17
+}
+
+test "stretches of any size match the plain version" (seed: u32, scoring: Scoring, size: u8) {
+  scans = random_scans(seed, 150, each(3.0, 70.0), 40)
+  var mapper = Mapper.new(Settings { cell_size: 1.0, scoring })
+  mapper.merge(scans, size)
+  expect scores_of(mapper.latest_map()) == plain.merged(scans, 1.0, scoring).scores
+}
+
+test "batches of any size give the same map" (seed: u32, size: u8) {
+  scans = random_scans(seed, 100, 0.3, 20)
+  var mapper = Mapper.new()
+  for batch in scans.sorted_by(each => each.time).chunks(Int(size) + 1) { mapper.add(batch) }
+  expect mapper.latest_map() == mapper_of(scans, Settings {}).latest_map()
+}
+
+test "beams with no echo never raise a score or mark an obstacle" (seed: u32, scoring: Scoring) {
+  var mapper = mapper_of(random_scans(seed, 50, 4.0, 0), Settings { cell_size: 1.0, scoring })
+  before = mapper.latest_map()
+  mapper.add(random_scans(Int(seed) + 1, 50, 6.0, 0)
+    .map(each => Scan { ..each, ranges: List.filled(9, each.laser.max_range) }))
+
+  mapper.latest_map().each_known((cell, after) => { expect after <= (before.score(cell) else -1) })
+}

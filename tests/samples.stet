@@ -1,0 +1,47 @@
+// Makes scans for tests, and reads maps into the form that the plain version has.
+import floormap { FloorMap, Laser, Pose, Scan }
+import random
+
+pub fn at(seconds: Int) -> Moment { Moment.from_seconds(seconds) }
+
+// A scan of one beam along x, from the middle of the square meter at the origin.
+pub fn ping(seconds: Int, range: F32) -> Scan {
+  Scan {
+    time: at(seconds),
+    pose: Pose { x: 0.5, y: 0.5, heading: 0.0 },
+    laser: Laser { first_angle: 0.0, angle_step: 0.0, max_range: 10.0 },
+    ranges: [range],
+  }
+}
+
+// Scans from within `reach` meters of the origin and `seconds` of 1970, in no order. They have
+// every kind of reading, and many share a moment.
+pub fn random_scans(seed: Int, count: Size, reach: F64, seconds: Int) -> List<Scan> {
+  var rng = random.new(seed)
+  List.filled_by(count, _ => Scan {
+    time: at(rng.between(-seconds, seconds)),
+    pose: Pose {
+      x: (rng.float() * 2.0 - 1.0) * reach,
+      y: (rng.float() * 2.0 - 1.0) * reach,
+      heading: rng.float() * 7.0,
+    },
+    laser: Laser {
+      first_angle: -rng.float(),
+      angle_step: rng.float() - 0.5,
+      min_range: F32(reach * 0.05),
+      max_range: F32(reach * (0.5 + rng.float())),
+    },
+    ranges: List.filled_by(rng.below(20), _ => match rng.below(20) {
+      0 => F32.nan()
+      1 => F32.infinity()
+      2 => 0.0
+      else => F32(rng.float() * reach)
+    }),
+  })
+}
+
+pub fn scores_of(map: FloorMap) -> Map<(Int, Int), Int> {
+  var scores = Map<(Int, Int), Int>()
+  map.each_known((cell, score) => { scores[(cell.x, cell.y)] = score })
+  scores
+}

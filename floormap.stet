@@ -1,8 +1,8 @@
 // Merges laser scans from robot runs into a floor map, on all cores.
 //
-//     var mapper = floormap.Mapper.new()
+//     var mapper = floormap.Mapper.new(moments: [noon])
 //     mapper.add(scans)
-//     map = mapper.latest_map()
+//     (at_noon, at_end) = (mapper.map_at(noon), mapper.latest_map())
 //
 // Every cell ends up exactly as if the beams had been applied one by one in time order. Threads
 // summarize stretches of time separately, and each tile then applies those summaries in order.
@@ -13,6 +13,7 @@ import parallel
 import ./core/grid
 import ./core/history { History }
 import ./core/scan
+import ./core/schedule { Schedule }
 import ./core/score
 import ./core/stretch { Stretch }
 import ./core/tile
@@ -40,6 +41,15 @@ BadScan is Shown {
   fn text(self) -> Text { "can't merge scan {@index}: {@problem.explanation}" }
 }
 
+// A map was asked for at a moment that wasn't given to `Mapper.new`.
+pub data NotChosen { moment: Moment }
+
+NotChosen is Shown {
+  fn text(self) -> Text {
+    "no map was kept for {@moment}, since it wasn't a chosen moment"
+  }
+}
+
 // This many stretches are summarized before any is applied. It limits the memory that summaries
 // take, and the number of threads that can work on them.
 const stretches_at_once = 64
@@ -51,12 +61,17 @@ const longest_stretch = 1 << 16
 
 pub type Mapper {
   settings: Settings,
+  times: Schedule,
   tiles: List<History> = [],
   positions: Map<tile.Key, Int> = Map(),
   latest_time: Moment? = none,
 }
 
-pub fn Mapper.new(settings: Settings = Settings {}) -> Mapper { Mapper { settings } }
+// The scans themselves aren't kept, so the moments for `map_at` have to be chosen here. They may be
+// in any order. Each costs a copy of the tiles that beams reached since the one before it.
+pub fn Mapper.new(settings: Settings = Settings {}, moments: [Moment] = []) -> Mapper {
+  Mapper { settings, times: Schedule.new(moments) }
+}
 
 // Merges a batch of scans, which may be in any order. Scans from the same moment are applied in the
 // order given. No scan may be from before one in an earlier batch. If it fails, nothing is merged.
@@ -73,6 +88,17 @@ pub fn Mapper.latest_map(self) -> FloorMap {
   grid.new(@settings.cell_size, @settings.scoring, Map.of(@tiles, each => (each.key, each.cells)))
 }
 
+// Returns the map of the scans so far that were taken at or before a chosen moment.
+pub fn Mapper.map_at(self, moment: Moment) -> FloorMap fails NotChosen {
+  era = @times.era_ending_at(moment) else fail NotChosen { moment }
+  var tiles = Map<tile.Key, [i8; tile.area]>()
+  for each in @tiles {
+    if each.cells_after(era) is some(cells) { tiles[each.key] = cells }
+  }
+
+  grid.new(@settings.cell_size, @settings.scoring, tiles)
+}
+
 fn Mapper.check(self, batch: [Scan]) fails BadScan {
   for index, each in batch {
     if each.problem(@settings.cell_size) is some(problem) { fail BadScan { index, problem } }
@@ -83,7 +109,7 @@ fn Mapper.check(self, batch: [Scan]) fails BadScan {
 }
 
 fn Mapper.merge(edit self, batch: [Scan], stretch_size: Int) {
-  for stretches in stretch.cut(batch, stretch_size).chunks(stretches_at_once) {
+  for stretches in stretch.cut(batch, @times, stretch_size).chunks(stretches_at_once) {
     @merge_stretches(batch, stretches)
   }
 
@@ -100,7 +126,7 @@ fn Mapper.merge_stretches(edit self, batch: [Scan], stretches: [Stretch]) {
     for j, patch in patches {
       position = @positions.get_or_insert(patch.key, @tiles.size)
       if position == @tiles.size {
-        @tiles.push(History.new(patch.key))
+        @tiles.push(History.new(patch.key, stretches[i].span))
         queues.push([])
       }
 
@@ -109,6 +135,6 @@ fn Mapper.merge_stretches(edit self, batch: [Scan], stretches: [Stretch]) {
   }
 
   @tiles.parallel_each((position, edit history) => {
-    for (i, j) in queues[position] { history.apply(scoring, summaries[i][j]) }
+    for (i, j) in queues[position] { history.apply(scoring, stretches[i].span, summaries[i][j]) }
   })
 }

@@ -1,5 +1,5 @@
 import ./tests/plain
-import ./tests/samples { ping, random_scans, scores_of }
+import ./tests/samples { at, ping, random_scans, scores_of }
 
 const meter_cells = Settings { cell_size: 1.0 }
 
@@ -78,4 +78,31 @@ test "beams with no echo never raise a score or mark an obstacle" (seed: u32, sc
     .map(each => Scan { ..each, ranges: List.filled(9, each.laser.max_range) }))
 
   mapper.latest_map().each_known((cell, after) => { expect after <= (before.score(cell) else -1) })
+}
+
+test "the map for a moment has the scans up to and including that moment" {
+  var mapper = Mapper.new(meter_cells, [at(99), at(20), at(0), at(20), at(19)])
+  mapper.add([ping(10, 1.0), ping(20, 2.0), Scan { ..ping(20, 3.0), time: at(20) + 1us }])
+  expect mapper.map_at(at(0)).bounds() is none
+  expect first_cells(mapper.map_at(at(19))) == [-8, 17, none, none]
+  expect first_cells(mapper.map_at(at(20))) == [-16, 9, 17, none]
+  expect mapper.map_at(at(99)) == mapper.latest_map()
+}
+
+test "there's no map for a moment that wasn't chosen" {
+  mapper = Mapper.new(moments: [at(20)])
+  expect mapper.map_at(at(each(19, 21))) fails NotChosen { .. }
+  expect "{NotChosen { moment: at(0) }}"
+    == "no map was kept for 1970-01-01T00:00:00.000Z, since it wasn't a chosen moment"
+}
+
+test "maps for chosen moments match the plain version" (seed: u32, seconds: [i8; 4], size: u8) {
+  scans = random_scans(seed, 60, each(3.0, 70.0), 30)
+  moments = seconds.map(second => at(second % 35))
+  var mapper = Mapper.new(meter_cells, moments)
+  for batch in scans.sorted_by(each => each.time).chunks(Int(size) + 1) { mapper.add(batch) }
+  for moment in moments {
+    expected = plain.merged(scans.filter(each => each.time <= moment), 1.0, Scoring {})
+    expect scores_of(mapper.map_at(moment)) == expected.scores
+  }
 }

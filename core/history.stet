@@ -1,13 +1,41 @@
 // What's kept about one tile as stretches are applied to it.
+//
+// A tile is only looked at when the next stretch reaches it. It hasn't changed since the last one,
+// so that's as good as looking on time, and a tile that no robot is near costs nothing.
+import ./schedule { Span }
 import ./score { Scoring }
 import ./summary { Patch }
 import ./tile { Key }
 
-pub type History { pub readonly key: Key, pub readonly cells: [i8; tile.area] }
+pub type History {
+  pub readonly key: Key,
+  pub readonly cells: [i8; tile.area],
+  // When a stretch last reached the tile.
+  span: Span,
+  // The cells at the end of each earlier era in which one did, in order.
+  versions: List<Version> = [],
+}
 
-pub fn History.new(key: Key) -> History { History { key, cells: [score.unknown; tile.area] } }
+data Version { era: Int, cells: Box<[i8; tile.area]> }
+
+// Starts a tile that's first reached in the given span.
+pub fn History.new(key: Key, span: Span) -> History {
+  History { key, cells: [score.unknown; tile.area], span }
+}
 
 // Applies the next stretch that reached this tile.
-pub fn History.apply(edit self, scoring: Scoring, patch: Patch) {
+pub fn History.apply(edit self, scoring: Scoring, span: Span, patch: Patch) {
+  if span.era != @span.era {
+    @versions.push(Version { era: @span.era, cells: Box.of(@cells) })
+  }
+
+  @span = span
   patch.apply(scoring, edit @cells)
+}
+
+// Returns the cells at the end of an era, or none if no beam had reached the tile by then.
+pub fn History.cells_after(self, era: Int) -> [i8; tile.area]? {
+  if @span.era <= era { return @cells }
+  count = @versions.partition_point(version => version.era <= era)
+  if count == 0 { none } else { @versions[count - 1].cells.value }
 }

@@ -1,0 +1,27 @@
+// The moments at which the map is looked at. A summary can't be looked inside, so no stretch may
+// go past one of them.
+
+// The time between two looks. The chosen moments cut time into eras, which are numbered from 0.
+// Each era includes the moment that ends it.
+pub data Span { era: Int }
+
+pub type Schedule { moments: List<Moment> } where moments.is_sorted()
+
+pub fn Schedule.new(moments: [Moment]) -> Schedule { Schedule { moments: moments.sorted() } }
+
+pub fn Schedule.span_of(self, time: Moment) -> Span { Span { era: @era_of(time) } }
+
+// Returns none if the moment isn't a chosen one.
+pub fn Schedule.era_ending_at(self, moment: Moment) -> Int? {
+  claim (result is not none) == @moments.has(moment)
+
+  // Its era and the earlier ones have all the time up to the moment, and none from after it.
+  claim if result is some(last) {
+    every time: Moment { (@span_of(time).era <= last) == (time <= moment) }
+  }
+
+  era = @era_of(moment)
+  if @moments.get(era) == moment { era } else { none }
+}
+
+fn Schedule.era_of(self, time: Moment) -> Int { @moments.partition_point(moment => moment < time) }

@@ -32,6 +32,8 @@ pub data Settings {
   // The side of a cell, in meters.
   cell_size: F64 where it > 0.0 and it.is_finite() = 0.05,
   scoring: Scoring = Scoring {},
+  // How often cells are checked for changes. Checks fall on the multiples of this since 1970.
+  check_every: Duration where it > 0s = 1m,
 }
 
 // The scan at this position in its batch couldn't be merged.
@@ -70,7 +72,7 @@ pub type Mapper {
 // The scans themselves aren't kept, so the moments for `map_at` have to be chosen here. They may be
 // in any order. Each costs a copy of the tiles that beams reached since the one before it.
 pub fn Mapper.new(settings: Settings = Settings {}, moments: [Moment] = []) -> Mapper {
-  Mapper { settings, times: Schedule.new(moments) }
+  Mapper { settings, times: Schedule.new(moments, settings.check_every) }
 }
 
 // Merges a batch of scans, which may be in any order. Scans from the same moment are applied in the
@@ -99,6 +101,13 @@ pub fn Mapper.map_at(self, moment: Moment) -> FloorMap fails NotChosen {
   grid.new(@settings.cell_size, @settings.scoring, tiles)
 }
 
+// Counts the checks that found the cell free when it was last found occupied, or the other way
+// round. The latest map counts as one last check.
+pub fn Mapper.changes_at(self, cell: Cell) -> Int {
+  position = @positions.get(tile.key_of(cell)) else return 0
+  @tiles[position].changes_at(@settings.scoring, tile.slot_of(cell))
+}
+
 fn Mapper.check(self, batch: [Scan]) fails BadScan {
   for index, each in batch {
     if each.problem(@settings.cell_size) is some(problem) { fail BadScan { index, problem } }
@@ -117,7 +126,7 @@ fn Mapper.merge(edit self, batch: [Scan], stretch_size: Int) {
 }
 
 fn Mapper.merge_stretches(edit self, batch: [Scan], stretches: [Stretch]) {
-  Settings { cell_size, scoring } = @settings
+  Settings { cell_size, scoring, .. } = @settings
   summaries = parallel.map(stretches, each => each.summarize(batch, cell_size, scoring))
 
   // List each tile's patches in time order, as the positions of a summary and of a patch in it.

@@ -106,3 +106,52 @@ test "maps for chosen moments match the plain version" (seed: u32, seconds: [i8;
     expect scores_of(mapper.map_at(moment)) == expected.scores
   }
 }
+
+// Enough beams to leave the cell at x = 2 occupied, or to leave it free.
+fn blocked(seconds: Int) -> List<Scan> { List.filled(20, ping(seconds, 2.0)) }
+fn cleared(seconds: Int) -> List<Scan> { List.filled(20, ping(seconds, 3.0)) }
+
+fn changes_after(scans: [Scan]) -> Int { mapper_of(scans).changes_at(Cell { x: 2, y: 0 }) }
+
+test "a cell changes each time that a check finds it on the other side" {
+  expect changes_after([]) == 0
+  expect changes_after(blocked(10) + blocked(70)) == 0
+  expect changes_after(blocked(10) + cleared(70)) == 1
+  expect changes_after(cleared(-70) + blocked(-10) + cleared(400_000_000_000)) == 2
+}
+
+test "a check includes a scan from its own moment, and misses what came and went before it" {
+  expect changes_after(cleared(0) + blocked(60) + cleared(61)) == 2
+  expect changes_after(cleared(0) + blocked(59) + cleared(60)) == 0
+}
+
+test "a score that wavers around one threshold isn't changing" {
+  wavering = List.filled_by(30, i => List.filled(5, ping(60 * (i + 1), F32(3 - i % 2)))).flatten()
+  expect changes_after(blocked(0) + wavering) == 0
+  expect changes_after(blocked(0) + wavering + cleared(9000)) == 1
+}
+
+test "asking for changes between batches doesn't add a check" {
+  var mapper = mapper_of(cleared(0) + blocked(10))
+  expect mapper.changes_at(Cell { x: 2, y: 0 }) == 1
+  mapper.add(cleared(20))
+  expect mapper.changes_at(Cell { x: 2, y: 0 }) == 0
+}
+
+test "counts of changes match the plain version" (seed: u32, any_scoring: Scoring, size: u8) {
+  scoring = each(any_scoring, Scoring {
+    hit: 9,
+    miss: 2,
+    lowest: -5,
+    highest: 5,
+    free_at: -2,
+    occupied_at: 3,
+  })
+
+  scans = random_scans(seed, 100, 5.0, 30)
+  var mapper = Mapper.new(Settings { cell_size: 1.0, scoring, check_every: 4s }, [at(-7), at(8)])
+  for batch in scans.sorted_by(each => each.time).chunks(Int(size) + 1) { mapper.add(batch) }
+  for (x, y), count in plain.changes(scans, 1.0, scoring, 4s) {
+    expect mapper.changes_at(Cell { x, y }) == count
+  }
+}

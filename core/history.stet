@@ -5,7 +5,8 @@
 import ./schedule { Span }
 import ./score { Scoring }
 import ./summary { Patch }
-import ./tile { Key }
+import ./tally { Tally }
+import ./tile { Key, Slot }
 
 pub type History {
   pub readonly key: Key,
@@ -14,6 +15,8 @@ pub type History {
   span: Span,
   // The cells at the end of each earlier era in which one did, in order.
   versions: List<Version> = [],
+  // The changes up to the end of the last period before `span`.
+  changes: Tally = Tally.new(),
 }
 
 data Version { era: Int, cells: Box<[i8; tile.area]> }
@@ -29,6 +32,7 @@ pub fn History.apply(edit self, scoring: Scoring, span: Span, patch: Patch) {
     @versions.push(Version { era: @span.era, cells: Box.of(@cells) })
   }
 
+  if span.period != @span.period { @changes.check(scoring, @cells) }
   @span = span
   patch.apply(scoring, edit @cells)
 }
@@ -38,4 +42,9 @@ pub fn History.cells_after(self, era: Int) -> [i8; tile.area]? {
   if @span.era <= era { return @cells }
   count = @versions.partition_point(version => version.era <= era)
   if count == 0 { none } else { @versions[count - 1].cells.value }
+}
+
+// Counts a cell's changes, including one that the next check would find.
+pub inline fn History.changes_at(self, scoring: Scoring, slot: Slot) -> Int {
+  @changes.changes_with(scoring, slot, @cells[slot])
 }

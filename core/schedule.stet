@@ -1,15 +1,22 @@
 // The moments at which the map is looked at. A summary can't be looked inside, so no stretch may
 // go past one of them.
 
-// The time between two looks. The chosen moments cut time into eras, which are numbered from 0.
-// Each era includes the moment that ends it.
-pub data Span { era: Int }
+// The time between two looks. The chosen moments cut time into eras, which are numbered from 0,
+// and the checks for changes cut it into periods. Each includes the moment that ends it.
+pub data Span { era: Int, period: Int }
 
-pub type Schedule { moments: List<Moment> } where moments.is_sorted()
+pub type Schedule { moments: List<Moment>, check_every: Duration where it > 0s }
+  where moments.is_sorted()
 
-pub fn Schedule.new(moments: [Moment]) -> Schedule { Schedule { moments: moments.sorted() } }
+pub fn Schedule.new(moments: [Moment], check_every: Duration) -> Schedule {
+  require check_every > 0s
 
-pub fn Schedule.span_of(self, time: Moment) -> Span { Span { era: @era_of(time) } }
+  Schedule { moments: moments.sorted(), check_every }
+}
+
+pub fn Schedule.span_of(self, time: Moment) -> Span {
+  Span { era: @era_of(time), period: time.micros().ceil_div(@check_every.micros()) }
+}
 
 // Returns none if the moment isn't a chosen one.
 pub fn Schedule.era_ending_at(self, moment: Moment) -> Int? {

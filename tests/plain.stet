@@ -59,3 +59,38 @@ pub fn merged(scans: [Scan], cell_size: F64, scoring: Scoring) -> Grid {
   for scan in scans.sorted_by(scan => scan.time) { grid.add_scan(scan, cell_size) }
   grid
 }
+
+// Counts each known cell's changes, by looking at the whole map at every check.
+pub fn changes(
+  scans: [Scan],
+  cell_size: F64,
+  scoring: Scoring,
+  interval: Duration,
+) -> Map<(Int, Int), Int> {
+  in_order = scans.sorted_by(scan => scan.time)
+  first = in_order.first() else return Map()
+  var grid = Grid { scoring }, findings = Map<(Int, Int), List<Bool>>()
+  var check = first.time.round_down(interval), next = 0
+  while next < in_order.size {
+    while next < in_order.size and in_order[next].time <= check {
+      grid.add_scan(in_order[next], cell_size)
+      next += 1
+    }
+
+    for cell, score in grid.scores {
+      edit was_occupied = findings.get_or_insert(cell, [])
+      if score >= scoring.occupied_at { was_occupied.push(true) }
+      if score <= scoring.free_at { was_occupied.push(false) }
+    }
+
+    check = check + interval
+  }
+
+  var counts = Map<(Int, Int), Int>()
+  for cell, found in findings {
+    counts[cell] = 0
+    for i in 1..found.size { counts[cell] += Int(found[i] != found[i - 1]) }
+  }
+
+  counts
+}

@@ -3,6 +3,7 @@
 //     var mapper = floormap.Mapper.new(moments: [noon])
 //     mapper.add(scans)
 //     (at_noon, at_end) = (mapper.map_at(noon), mapper.latest_map())
+//     places = mapper.changing_places(min_changes: 4)
 //
 // Every cell ends up exactly as if the beams had been applied one by one in time order. Threads
 // summarize stretches of time separately, and each tile then applies those summaries in order.
@@ -12,6 +13,7 @@ pub module
 import parallel
 import ./core/grid
 import ./core/history { History }
+import ./core/place
 import ./core/scan
 import ./core/schedule { Schedule }
 import ./core/score
@@ -27,6 +29,7 @@ pub type State = score.State
 pub type FloorMap = grid.FloorMap
 pub type Cell = tile.Cell
 pub type Bounds = tile.Bounds
+pub type Place = place.Place
 
 pub data Settings {
   // The side of a cell, in meters.
@@ -106,6 +109,14 @@ pub fn Mapper.map_at(self, moment: Moment) -> FloorMap fails NotChosen {
 pub fn Mapper.changes_at(self, cell: Cell) -> Int {
   position = @positions.get(tile.key_of(cell)) else return 0
   @tiles[position].changes_at(@settings.scoring, tile.slot_of(cell))
+}
+
+// Returns the groups of touching cells that each changed at least this often, largest first.
+pub fn Mapper.changing_places(self, min_changes: Int) -> List<Place> {
+  require min_changes >= 1
+
+  found = parallel.map(@tiles, each => each.changing_cells(@settings.scoring, min_changes))
+  place.group(Map.of_pairs(found.flatten()))
 }
 
 fn Mapper.check(self, batch: [Scan]) fails BadScan {

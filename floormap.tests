@@ -151,7 +151,17 @@ test "counts of changes match the plain version" (seed: u32, any_scoring: Scorin
   scans = random_scans(seed, 100, 5.0, 30)
   var mapper = Mapper.new(Settings { cell_size: 1.0, scoring, check_every: 4s }, [at(-7), at(8)])
   for batch in scans.sorted_by(each => each.time).chunks(Int(size) + 1) { mapper.add(batch) }
-  for (x, y), count in plain.changes(scans, 1.0, scoring, 4s) {
-    expect mapper.changes_at(Cell { x, y }) == count
-  }
+  counts = plain.changes(scans, 1.0, scoring, 4s)
+  for (x, y), count in counts { expect mapper.changes_at(Cell { x, y }) == count }
+
+  reported = mapper.changing_places(2).flat_map(each => each.cells).map(cell => (cell.x, cell.y))
+  expect reported.sorted() == counts.keys().filter(cell => (counts.get(cell) else 0) >= 2).sorted()
+}
+
+test "a place is reported once it has changed often enough" {
+  mapper = mapper_of(blocked(10) + cleared(70) + blocked(130) + cleared(190))
+  door = Cell { x: 2, y: 0 }
+  expect mapper.changing_places(3)
+    == [Place { cells: [door], bounds: Bounds { low: door, high: door }, changes: 3 }]
+  expect mapper.changing_places(4).is_empty()
 }

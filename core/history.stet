@@ -6,7 +6,7 @@ import ./schedule { Span }
 import ./score { Scoring }
 import ./summary { Patch }
 import ./tally { Tally }
-import ./tile { Key, Slot }
+import ./tile { Cell, Key, Slot }
 
 pub type History {
   pub readonly key: Key,
@@ -47,4 +47,15 @@ pub fn History.cells_after(self, era: Int) -> [i8; tile.area]? {
 // Counts a cell's changes, including one that the next check would find.
 pub inline fn History.changes_at(self, scoring: Scoring, slot: Slot) -> Int {
   @changes.changes_with(scoring, slot, @cells[slot])
+}
+
+// Lists the cells that changed at least this often, with their counts.
+pub fn History.changing_cells(self, scoring: Scoring, min_changes: Int) -> List<(Cell, Int)> {
+  var found = List<(Cell, Int)>()
+  for slot in 0..tile.area {
+    count = @changes_at(scoring, slot)
+    if count >= min_changes { found.push((@key.cell(slot), count)) }
+  }
+
+  found
 }

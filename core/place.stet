@@ -1,0 +1,40 @@
+// Groups the cells that kept changing into places, such as a door or a pallet bay.
+import ./tile { Bounds, Cell }
+
+// Cells that touch by a side or a corner, listed row by row. `changes` is the most that any one of
+// them had.
+pub data Place { cells: List<Cell>, bounds: Bounds, changes: Int }
+
+// Groups cells, given the changes of each. The largest place is first, since noise along a wall
+// makes small ones. Places of one size are in the order of their first cells.
+pub fn group(take changes: Map<Cell, Int>) -> List<Place> {
+  var places = List<Place>()
+  for first in changes.keys().sorted_by(row_order) {
+    if changes.has(first) { places.push(remove_place(edit changes, first)) }
+  }
+
+  places.sort_by_int(place => -place.cells.size)
+  places
+}
+
+// Removes a cell and all that are joined to it.
+fn remove_place(edit changes: Map<Cell, Int>, first: Cell) -> Place {
+  var place = Place { cells: [], bounds: Bounds { low: first, high: first }, changes: 0 }
+  var waiting: List<Cell> = [first]
+  while waiting.pop() is some(cell) {
+    decreases 10 * changes.size + waiting.size
+
+    count = changes.swap_remove(cell) else continue
+    place.cells.push(cell)
+    place.bounds = tile.including(place.bounds, cell)
+    place.changes = max(place.changes, count)
+    for (dx, dy) in neighbors { waiting.push(Cell { x: cell.x + dx, y: cell.y + dy }) }
+  }
+
+  place.cells.sort_by(row_order)
+  place
+}
+
+const neighbors = [(-1, -1), (0, -1), (1, -1), (-1, 0), (1, 0), (-1, 1), (0, 1), (1, 1)]
+
+fn row_order(cell: Cell) -> (Int, Int) { (cell.y, cell.x) }

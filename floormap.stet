@@ -112,11 +112,23 @@ pub fn Mapper.changes_at(self, cell: Cell) -> Int {
 }
 
 // Returns the groups of touching cells that each changed at least this often, largest first.
+//
+// The face of a wall changes too, as beams that graze it clear what others hit. But nothing ever
+// sees behind it, so a cell is left out unless each of its neighbors has been found free.
 pub fn Mapper.changing_places(self, min_changes: Int) -> List<Place> {
   require min_changes >= 1
 
   found = parallel.map(@tiles, each => each.changing_cells(@settings.scoring, min_changes))
-  place.group(Map.of_pairs(found.flatten()))
+  in_the_open = parallel.filter(found.flatten(), ((cell, _)) => {
+    tile.neighbors(cell).all(neighbor => @was_free(neighbor))
+  })
+
+  place.group(Map.of_pairs(in_the_open))
+}
+
+fn Mapper.was_free(self, cell: Cell) -> Bool {
+  position = @positions.get(tile.key_of(cell)) else return false
+  @tiles[position].was_free(@settings.scoring, tile.slot_of(cell))
 }
 
 fn Mapper.check(self, batch: [Scan]) fails BadScan {

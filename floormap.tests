@@ -151,17 +151,32 @@ test "counts of changes match the plain version" (seed: u32, any_scoring: Scorin
   scans = random_scans(seed, 100, 5.0, 30)
   var mapper = Mapper.new(Settings { cell_size: 1.0, scoring, check_every: 4s }, [at(-7), at(8)])
   for batch in scans.sorted_by(each => each.time).chunks(Int(size) + 1) { mapper.add(batch) }
-  counts = plain.changes(scans, 1.0, scoring, 4s)
-  for (x, y), count in counts { expect mapper.changes_at(Cell { x, y }) == count }
+  findings = plain.checked(scans, 1.0, scoring, 4s)
+  for (x, y), found in findings {
+    expect mapper.changes_at(Cell { x, y }) == plain.changes(found)
+  }
 
   reported = mapper.changing_places(2).flat_map(each => each.cells).map(cell => (cell.x, cell.y))
-  expect reported.sorted() == counts.keys().filter(cell => (counts.get(cell) else 0) >= 2).sorted()
+  expect reported.sorted() == plain.changing_cells(findings, 2)
 }
 
+// Enough beams to leave the first ten cells of a row free.
+fn swept(y: Int) -> List<Scan> {
+  List.filled(20, Scan { ..ping(0, 10.0), pose: Pose { x: 0.5, y: F64(y) + 0.5, heading: 0.0 } })
+}
+
+fn flickering() -> List<Scan> { blocked(10) + cleared(70) + blocked(130) + cleared(190) }
+
 test "a place is reported once it has changed often enough" {
-  mapper = mapper_of(blocked(10) + cleared(70) + blocked(130) + cleared(190))
+  mapper = mapper_of(swept(-1) + swept(0) + swept(1) + flickering())
   door = Cell { x: 2, y: 0 }
-  expect mapper.changing_places(3)
-    == [Place { cells: [door], bounds: Bounds { low: door, high: door }, changes: 3 }]
-  expect mapper.changing_places(4).is_empty()
+  expect mapper.changing_places(4)
+    == [Place { cells: [door], bounds: Bounds { low: door, high: door }, changes: 4 }]
+  expect mapper.changing_places(5).is_empty()
+}
+
+test "the face of a wall isn't a changing place" {
+  mapper = mapper_of(swept(each(-1, 1)) + swept(0) + flickering())
+  expect mapper.changes_at(Cell { x: 2, y: 0 }) == 4
+  expect mapper.changing_places(1).is_empty()
 }

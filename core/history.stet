@@ -49,6 +49,11 @@ pub inline fn History.changes_at(self, scoring: Scoring, slot: Slot) -> Int {
   @changes.changes_with(scoring, slot, @cells[slot])
 }
 
+// Whether any check found the cell free, or the next one would.
+pub fn History.was_free(self, scoring: Scoring, slot: Slot) -> Bool {
+  @changes.was_free_with(scoring, slot, @cells[slot])
+}
+
 // Lists the cells that changed at least this often, with their counts.
 pub fn History.changing_cells(self, scoring: Scoring, min_changes: Int) -> List<(Cell, Int)> {
   var found = List<(Cell, Int)>()

@@ -28,13 +28,11 @@ fn remove_place(edit changes: Map<Cell, Int>, first: Cell) -> Place {
     place.cells.push(cell)
     place.bounds = tile.including(place.bounds, cell)
     place.changes = max(place.changes, count)
-    for (dx, dy) in neighbors { waiting.push(Cell { x: cell.x + dx, y: cell.y + dy }) }
+    waiting.extend(tile.neighbors(cell))
   }
 
   place.cells.sort_by(row_order)
   place
 }
-
-const neighbors = [(-1, -1), (0, -1), (1, -1), (-1, 0), (1, 0), (-1, 1), (0, 1), (1, 1)]
 
 fn row_order(cell: Cell) -> (Int, Int) { (cell.y, cell.x) }

@@ -26,6 +26,11 @@ pub inline fn Tally.changes_with(self, scoring: Scoring, slot: Slot, cell: i8) -
   Int(@changes[slot]) + Int(is_change(@sides[slot], side_of(scoring, cell)))
 }
 
+// Whether any check found the cell free, or another one would.
+pub fn Tally.was_free_with(self, scoring: Scoring, slot: Slot, cell: i8) -> Bool {
+  @changes[slot] > 0 or @sides[slot] == -1 or side_of(scoring, cell) == -1
+}
+
 inline fn side_of(scoring: Scoring, cell: i8) -> i8 {
   claim result == match scoring.state_of(cell) {
     :free => -1

@@ -60,13 +60,11 @@ pub fn merged(scans: [Scan], cell_size: F64, scoring: Scoring) -> Grid {
   grid
 }
 
-// Counts each known cell's changes, by looking at the whole map at every check.
-pub fn changes(
-  scans: [Scan],
-  cell_size: F64,
-  scoring: Scoring,
-  interval: Duration,
-) -> Map<(Int, Int), Int> {
+// For each known cell, what each check found: true for occupied, or false for free.
+pub type Findings = Map<(Int, Int), List<Bool>>
+
+// Looks at the whole map at every check.
+pub fn checked(scans: [Scan], cell_size: F64, scoring: Scoring, interval: Duration) -> Findings {
   in_order = scans.sorted_by(scan => scan.time)
   first = in_order.first() else return Map()
   var grid = Grid { scoring }, findings = Map<(Int, Int), List<Bool>>()
@@ -86,11 +84,25 @@ pub fn changes(
     check = check + interval
   }
 
-  var counts = Map<(Int, Int), Int>()
-  for cell, found in findings {
-    counts[cell] = 0
-    for i in 1..found.size { counts[cell] += Int(found[i] != found[i - 1]) }
+  findings
+}
+
+pub fn changes(found: [Bool]) -> Int {
+  var count = 0
+  for i in 1..found.size { count += Int(found[i] != found[i - 1]) }
+  count
+}
+
+// Lists the cells that belong in a changing place, in order.
+pub fn changing_cells(findings: Findings, min_changes: Int) -> List<(Int, Int)> {
+  var cells = List<(Int, Int)>()
+  for (x, y), found in findings {
+    is_in_the_open = [x - 1, x, x + 1].all(column => [y - 1, y, y + 1].all(row => {
+      findings.get((column, row)) is some(nearby) and nearby.has(false)
+    }))
+
+    if changes(found) >= min_changes and is_in_the_open { cells.push((x, y)) }
   }
 
-  counts
+  cells.sorted()
 }

@@ -1,7 +1,10 @@
 import ./tests/plain
 import ./tests/samples { at, ping, random_scans, scores_of }
 
-const meter_cells = Settings { cell_size: 1.0 }
+const meter_cells = Settings {
+  cell_size: 1.0,
+  scoring: Scoring { hit: 17, miss: 8, lowest: -40, highest: 70, free_at: -20, occupied_at: 35 },
+}
 
 fn mapper_of(scans: [Scan], settings: Settings = meter_cells) -> Mapper {
   var mapper = Mapper.new(settings)
@@ -102,7 +105,7 @@ test "maps for chosen moments match the plain version" (seed: u32, seconds: [i8;
   var mapper = Mapper.new(meter_cells, moments)
   for batch in scans.sorted_by(each => each.time).chunks(Int(size) + 1) { mapper.add(batch) }
   for moment in moments {
-    expected = plain.merged(scans.filter(each => each.time <= moment), 1.0, Scoring {})
+    expected = plain.merged(scans.filter(each => each.time <= moment), 1.0, meter_cells.scoring)
     expect scores_of(mapper.map_at(moment)) == expected.scores
   }
 }

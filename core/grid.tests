@@ -1,9 +1,9 @@
 test "a map reads its cells' scores and states, on either side of the origin" {
   var cells = [score.unknown; tile.area]
-  for i, value in [i8(-20), -19, 34, 35] { cells[tile.side + i] = value }
+  for i, value in [i8(-20), -19, 39, 40] { cells[tile.side + i] = value }
   map = new(0.5, Scoring {}, Map.of_pairs([(Key { x: -1, y: 0 }, cells)]))
   row = List.filled_by(6, i => Cell { x: i - 65, y: 1 })
-  expect row.map(cell => map.score(cell)) == [none, -20, -19, 34, 35, none]
+  expect row.map(cell => map.score(cell)) == [none, -20, -19, 39, 40, none]
   expect row.map(cell => map.state(cell))
     == [:unknown, :free, :uncertain, :uncertain, :occupied, :unknown]
   expect map.bounds() == Bounds { low: Cell { x: -64, y: 1 }, high: Cell { x: -61, y: 1 } }

@@ -8,16 +8,16 @@
 pub const unknown: i8 = -128
 
 // How beams change scores, and what the scores mean. A cell starts at 0 when it's first reached.
-// The defaults are the usual log-odds for a laser, in steps of 0.05.
+// By default a hit outweighs five misses, so that beams which graze a wall don't wear it away.
 pub data Scoring {
   // A beam adds `hit` to the cell that echoed, and subtracts `miss` from each cell that it crosses.
-  hit: i8 where it > 0 = 17,
-  miss: i8 where it > 0 = 8,
+  hit: i8 where it > 0 = 20,
+  miss: i8 where it > 0 = 4,
   lowest: i8 where -127 <= it < 0 = -40,
-  highest: i8 where it > 0 = 70,
+  highest: i8 where it > 0 = 100,
   // A score between these two is neither free nor occupied.
   free_at: i8 where it < 0 = -20,
-  occupied_at: i8 where it > 0 = 35,
+  occupied_at: i8 where it > 0 = 40,
 } where lowest <= free_at and occupied_at <= highest
 
 pub type State = unknown | free | uncertain | occupied

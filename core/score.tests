@@ -1,7 +1,7 @@
 test "the order of a hit and some misses matters" {
   scoring = Scoring {}
   expect Update.of_hit(scoring).then(Update.of_misses(scoring, 20)).apply(unknown) == -40
-  expect Update.of_misses(scoring, 20).then(Update.of_hit(scoring)).apply(unknown) == -23
+  expect Update.of_misses(scoring, 20).then(Update.of_hit(scoring)).apply(unknown) == -20
 }
 
 test "a cell is known once it's reached, even if its score comes back to 0" {

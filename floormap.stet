@@ -62,7 +62,7 @@ const stretches_at_once = 64
 // The readings in a stretch. A shorter one spends much of its time on clearing and applying tiles,
 // and a longer one gains nothing.
 const shortest_stretch = 1 << 12
-const longest_stretch = 1 << 16
+const longest_stretch = 1 << 17
 
 pub type Mapper {
   settings: Settings,

@@ -20,7 +20,7 @@ fn time_trial(hours: Int, robots: Int) {
   moments = List.filled_by(hours, hour => warehouse.start + 1h * (hour + 1))
   var mapper = Mapper.new(moments: moments), readings = 0, merging = 0s
   for hour in 0..hours {
-    for some_minutes in minutes.chunks(max(10 / robots, 1)) {
+    for some_minutes in minutes.chunks(10) {
       batch = for_fleet(some_minutes, robots, 1h * hour)
       readings += batch.sum(scan => scan.ranges.size)
       began = Clock.monotonic()

@@ -4,9 +4,18 @@ import ../tests/plain
 fn crossed(from: (Int, Int), to: (Int, Int), has_echo: Bool = false) -> List<(Int, Int)> {
   var cells = List<(Int, Int)>()
   beam = Beam { from: Point { x: from.0, y: from.1 }, to: Point { x: to.0, y: to.1 }, has_echo }
-  beam.each_run(
-    (key, run) => run.each_slot(slot => cells.push((key.cell(slot).x, key.cell(slot).y)))
-  )
+  var walk = Walk.new(beam)
+  while not walk.is_done {
+    (corner, is_steep, is_backward) = (walk.key.cell(0), walk.is_steep, walk.is_backward)
+    walk.cross_tile((line, first, end) => {
+      for k in first..end {
+        at = if is_backward { side - 1 - k } else { k }
+        (x, y) = if is_steep { (Int(line), at) } else { (at, Int(line)) }
+        cells.push((corner.x + x, corner.y + y))
+      }
+    })
+  }
+
   cells
 }
 
@@ -22,6 +31,7 @@ test "the cell that echoed isn't crossed" {
 }
 
 test "a beam through a corner steps along x first" {
+  expect crossed((191, 62), (320, 449)) == [(0, 0), (1, 0), (1, 1)]
   expect crossed((128, 128), (384, 384)) == [(0, 0), (1, 0), (1, 1)]
   expect crossed((128, 128), (-128, -128)) == [(0, 0), (-1, 0), (-1, -1)]
 }

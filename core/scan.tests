@@ -69,6 +69,11 @@ fn problem_with(other: Laser) -> Problem? {
 
 test "any scan without a problem can be traced" (scan: Scan, cell_size: F64) {
   if cell_size > 0.0 and scan.problem(cell_size) is none {
-    scan.each_beam(cell_size, found => found.each_run((_, _) => {}))
+    scan.each_beam(cell_size, found => {
+      var walk = beam.Walk.new(found)
+      while not walk.is_done {
+        walk.cross_tile((_, _, _) => {})
+      }
+    })
   }
 }

@@ -6,7 +6,7 @@
 pub data Span { era: Int, period: Int }
 
 pub type Schedule { moments: List<Moment>, check_every: Duration where it > 0s }
-  where moments.is_sorted()
+  claim @moments.is_sorted()
 
 pub fn Schedule.new(moments: [Moment], check_every: Duration) -> Schedule {
   require check_every > 0s

@@ -1,4 +1,5 @@
 // Cuts a batch of scans into stretches of time, which threads summarize separately.
+import cpu/simd512
 import ./scan { Scan }
 import ./score { Scoring }
 import ./schedule { Schedule, Span }
@@ -28,7 +29,13 @@ pub fn cut(batch: [Scan], times: Schedule, size: Int) -> List<Stretch> {
   stretches
 }
 
-pub fn Stretch.summarize(self, batch: [Scan], cell_size: F64, scoring: Scoring) -> List<Patch> {
+pub simd fn Stretch.summarize(
+  self,
+  batch: [Scan],
+  cell_size: F64,
+  scoring: Scoring,
+) -> List<Patch> {
+  simd512.enable()  // Where there's AVX-512, a line of a tile is one vector.
   var summary = Summary.new(scoring)
   for i in @scans { batch[i].each_beam(cell_size, beam => summary.add(beam)) }
   summary.finish()

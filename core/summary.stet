@@ -5,9 +5,10 @@
 // counted. So a cell's function is kept in two parts: an Update for everything up to its last hit,
 // which few cells need, and a count of the misses since then.
 import hint
-import ./beam { Beam }
+import ./beam { Beam, Walk }
+import ./misses { Misses }
 import ./score { Scoring, Update, unchanged }
-import ./tile { Key, Slot }
+import ./tile { Cell, Key }
 
 // What a stretch does to one tile.
 pub type Patch { pub readonly key: Key, hits: List<Hit>, misses: [u8; tile.area] }
@@ -25,10 +26,12 @@ pub simd fn Patch.apply(self, scoring: Scoring, edit cells: [i8; tile.area]) {
 // Tiles that are less than this far apart never share a place in `recent`.
 const recent_side = 32
 
-// The summary of the beams so far. `recent` saves nearly every lookup in `positions`.
+// The summary of the beams so far. A tile has the same position in both lists, and `recent` saves
+// nearly every lookup of it.
 pub type Summary {
   scoring: Scoring,
-  patches: List<Patch> = [],
+  hits: List<List<Hit>> = [],
+  misses: List<Misses> = [],
   positions: Map<Key, Int> = Map(),
   recent: List<Lookup> = List.filled(recent_side * recent_side, no_lookup),
 }
@@ -42,32 +45,29 @@ pub fn Summary.new(scoring: Scoring) -> Summary { Summary { scoring } }
 
 // Adds the next beam in time.
 pub inline fn Summary.add(edit self, ray: Beam) {
-  ray.each_run((key, run) => {
-    position = @position_of(key)
-    edit misses = @patches[position].misses
-
-    // 255 misses take any score to the lowest, so the count can stop there.
-    run.each_slot(slot => { misses[slot] = misses[slot].saturating_add(1) })
-  })
-
-  if ray.has_echo {
-    position = @position_of(tile.key_of(ray.to.cell()))
-    @patches[position].add_hit(@scoring, tile.slot_of(ray.to.cell()))
+  var walk = Walk.new(ray)
+  while not walk.is_done {
+    position = @position_of(walk.key)
+    @misses[position].add(edit walk)
   }
+
+  if ray.has_echo { @add_hit(ray.to.cell()) }
 }
 
 // Returns a patch for each tile that a beam reached.
-pub fn Summary.finish(take self) -> List<Patch> {
+pub fn Summary.finish(self) -> List<Patch> {
   var scratch = [unchanged; tile.area]
-  var patches = take @patches
-  for edit patch in patches { patch.hits = composed(patch.hits, edit scratch) }
-  patches
+  @positions.map((key, position) => Patch {
+    key,
+    hits: composed(@hits[position], edit scratch),
+    misses: @misses[position].totals(),
+  })
 }
 
-inline fn Patch.add_hit(edit self, scoring: Scoring, slot: Slot) {
-  update = Update.of_misses(scoring, @misses[slot]).then(Update.of_hit(scoring))
-  @hits.push(Hit { slot: u16(slot), update })
-  @misses[slot] = 0
+inline fn Summary.add_hit(edit self, cell: Cell) {
+  (position, slot) = (@position_of(tile.key_of(cell)), tile.slot_of(cell))
+  before = Update.of_misses(@scoring, @misses[position].reset(slot))
+  @hits[position].push(Hit { slot: u16(slot), update: before.then(Update.of_hit(@scoring)) })
 }
 
 // Composes each cell's hits into one. Every item of `scratch` is `unchanged`, before and after.
@@ -82,7 +82,7 @@ fn composed(hits: [Hit], edit scratch: [Update; tile.area]) -> List<Hit> {
   cells
 }
 
-// Finds a tile's patch, and adds it if it's new.
+// Finds a tile's position, and adds the tile if it's new.
 inline fn Summary.position_of(edit self, key: Key) -> Int {
   at = (key.y & (recent_side - 1)) * recent_side + (key.x & (recent_side - 1))
   if @recent[at].key != key { @recent[at] = Lookup { key, position: @find_or_add(key) } }
@@ -91,9 +91,10 @@ inline fn Summary.position_of(edit self, key: Key) -> Int {
 
 fn Summary.find_or_add(edit self, key: Key) -> Int {
   hint.no_inline()
-  position = @positions.get_or_insert(key, @patches.size)
-  if position == @patches.size {
-    @patches.push(Patch { key, hits: [], misses: [0; tile.area] })
+  position = @positions.get_or_insert(key, @hits.size)
+  if position == @hits.size {
+    @hits.push([])
+    @misses.push(Misses.new())
   }
 
   position

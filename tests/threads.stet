@@ -1,0 +1,73 @@
+// Other tests run parallel loops in order, a lane at a time. This program uses real threads and
+// vector instructions, and compares several thread counts with the plain version. test/threads.sh
+// builds and runs it.
+import cores
+import floormap { Cell, Mapper, Scan, Settings }
+import ../demo/warehouse
+import ./plain
+import ./samples { scores_of }
+
+data Mismatch { what: Text }
+
+const settings = Settings { cell_size: 0.1, check_every: 90s }
+
+fn main() {
+  // Every seventh scan of 35 minutes, last first, in which the door and the pallet both move.
+  all = List.filled_by(35, minute => warehouse.scans_in(minute)).flatten()
+  scans = List.filled_by(all.size / 7, i => all[i * 7]).reversed()
+  moment = warehouse.start + 400s
+  expected = Expected {
+    early: plain.merged(scans.filter(scan => scan.time <= moment), 0.1, settings.scoring).scores,
+    last: plain.merged(scans, 0.1, settings.scoring).scores,
+    findings: plain.checked(scans, 0.1, settings.scoring, settings.check_every),
+  }
+
+  whole_trial = merged(all, Settings {}, moment)
+  check_places(whole_trial)
+
+  // The limit can only be lowered.
+  for threads in [16, 7, 4, 3, 2, 1] {
+    cores.at_most(threads)
+    compare(merged(scans, settings, moment), moment, expected, threads)
+    if merged(all, Settings {}, moment).latest_map() != whole_trial.latest_map() {
+      fail Mismatch { what: "the whole trial, on {threads} threads" }
+    }
+  }
+}
+
+data Expected { early: Map<(Int, Int), Int>, last: Map<(Int, Int), Int>, findings: plain.Findings }
+
+fn merged(scans: [Scan], chosen: Settings, moment: Moment) -> Mapper {
+  var mapper = Mapper.new(chosen, [moment])
+  mapper.add(scans)
+  mapper
+}
+
+fn compare(mapper: Mapper, moment: Moment, expected: Expected, threads: Int) {
+  changing = mapper.changing_places(2).flat_map(place => place.cells).map(cell => (cell.x, cell.y))
+  results = [
+    ("the early map", scores_of(mapper.map_at(moment)) == expected.early),
+    ("the last map", scores_of(mapper.latest_map()) == expected.last),
+    ("the changing cells", changing.sorted() == plain.changing_cells(expected.findings, 2)),
+    (
+      "the counts of changes",
+      expected.findings.all(((x, y), found) => {
+        mapper.changes_at(Cell { x, y }) == plain.changes(found)
+      }),
+    ),
+  ]
+
+  for (what, is_right) in results {
+    if not is_right { fail Mismatch { what: "{what}, on {threads} threads" } }
+  }
+}
+
+// The door and the pallet are found, and none of the walls and racks.
+fn check_places(mapper: Mapper) {
+  places = mapper.changing_places(3)
+  (door, pallet) = (Cell { x: 800, y: 190 }, Cell { x: 250, y: 372 })
+  if places.size != 2
+      or not [door, pallet].all(cell => places.any(place => place.cells.has(cell))) {
+    fail Mismatch { what: "the places, which are {places.map(place => place.bounds)}" }
+  }
+}

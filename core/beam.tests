@@ -64,3 +64,9 @@ test "long beams in any direction match the plain version" (seed: u32) {
   to = (from.0 + rng.between(-max_span, max_span), from.1 + rng.between(-max_span, max_span))
   expect crossed(from, to) == plain.cells_on_line(from, to)
 }
+
+// A search found this one. With one bit less in the fractions, it takes the wrong side of a corner.
+test "a long beam that only just misses a corner matches the plain version" {
+  to = (5_114_056, 5_112_355)
+  expect crossed((0, 0), to) == plain.cells_on_line((0, 0), to)
+}

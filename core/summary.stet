@@ -4,7 +4,6 @@
 // A beam misses about a hundred cells for each one that it hits, and misses in a row can simply be
 // counted. So a cell's function is kept in two parts: an Update for everything up to its last hit,
 // which few cells need, and a count of the misses since then.
-import hint
 import ./beam { Beam, Walk }
 import ./misses { Misses }
 import ./score { Scoring, Update, unchanged }
@@ -90,7 +89,6 @@ inline fn Summary.position_of(edit self, key: Key) -> Int {
 }
 
 fn Summary.find_or_add(edit self, key: Key) -> Int {
-  hint.no_inline()
   position = @positions.get_or_insert(key, @hits.size)
   if position == @hits.size {
     @hits.push([])

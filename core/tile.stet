@@ -1,15 +1,13 @@
 // The floor is a grid of cells, which is stored in square tiles so that only the parts that beams
 // reach take any memory.
 
-import arrays
-
 // A cell's column and row. Cell (0, 0) has its lower left corner at the origin.
 pub data Cell { x: Int, y: Int }
 
 // The cells that touch this one by a side or a corner.
-pub fn neighbors(cell: Cell) -> [Cell; 8] {
+pub fn neighbors(cell: Cell) -> List<Cell> {
   offsets = [(-1, -1), (0, -1), (1, -1), (-1, 0), (1, 0), (-1, 1), (0, 1), (1, 1)]
-  arrays.map(offsets, ((dx, dy)) => Cell { x: cell.x + dx, y: cell.y + dy })
+  offsets.map(((dx, dy)) => Cell { x: cell.x + dx, y: cell.y + dy })
 }
 
 // A rectangle of cells, which includes both of these corners.

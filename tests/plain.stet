@@ -1,6 +1,5 @@
 // The slow and obvious version of the package, written from SPEC.md and README.md. Tests compare
 // the real one with it, so it must never call any of that one's code.
-import arrays
 import ../core/scan { Scan }
 import ../core/score { Scoring }
 
@@ -49,10 +48,10 @@ pub fn Grid.add_scan(edit self, scan: Scan, cell_size: F64) {
 }
 
 fn in_256ths(x: F64, y: F64, cell_size: F64) -> (Int, Int) {
-  [column, row] =
-    arrays.map([x, y], at => (at / cell_size * 256.0).round().to_int() else panic("too far"))
-  (column, row)
+  (nearest(x / cell_size * 256.0), nearest(y / cell_size * 256.0))
 }
+
+fn nearest(at: F64) -> Int { at.round().to_int() else panic("too far") }
 
 pub fn merged(scans: [Scan], cell_size: F64, scoring: Scoring) -> Grid {
   var grid = Grid { scoring }

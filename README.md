@@ -1,3 +1,118 @@
 # floormap
 
-A Stet package that merges laser scans from robot runs into a floor map. SPEC.md describes it.
+A Stet package that merges laser scans from robots with known positions into an occupancy map of a
+floor. It returns the maps for moments that you choose, and the places that kept changing.
+
+Each beam lowers the score of the cells that it crosses and raises the one that it hits, within
+fixed bounds, so order matters. The package uses every core, and still gives each cell exactly the
+score that it would get from applying the beams one by one in time order.
+
+## Using it
+
+Add it with `stet add FOLDER robots/floormap`, where FOLDER is this one. It needs no grants.
+
+```stet
+import robots/floormap { Laser, Mapper, Pose, Scan }
+
+fn main() {
+  start = Moment.from_seconds(1_799_395_200)
+  laser = Laser { first_angle: -0.5, angle_step: 0.005, max_range: 5.0 }
+  pose = Pose { x: 0.0, y: 0.0, heading: 0.0 }
+  var mapper = Mapper.new(moments: [start + 1m])
+
+  // In every other minute, something is 2 m ahead of the middle of the scan.
+  for minute in 0..6 {
+    var ranges = List.filled(201, F32.infinity())
+    if minute % 2 == 1 { ranges[80..121].fill(2.02) }
+    time = start + 1m * minute
+    mapper.add(List.filled(20, Scan { time, pose, laser, ranges }))
+  }
+
+  map = mapper.map_at(start + 1m)
+  for x in [1.0, 2.02, 9.0] {
+    if map.cell_at(x, 0.0) is some(cell) { Console.print("{x} m: {map.state(cell).name}") }
+  }
+
+  for place in mapper.changing_places(min_changes: 4) {
+    Console.print("{place.cells.size} cells changed up to {place.changes} times")
+  }
+}
+```
+```text
+1 m: free
+2.02 m: occupied
+9 m: unknown
+10 cells changed up to 5 times
+```
+
+| Call | What it does |
+|-|-|
+| `Mapper.new(settings, moments)` | Starts an empty map. Scans aren't kept, so choose the moments for `map_at` here. |
+| `mapper.add(scans)` | Merges a batch, which may be in any order and from several robots. Batches have to come in time order. If it fails with `BadScan`, nothing was merged. |
+| `mapper.latest_map()`, `mapper.map_at(moment)` | Return a `FloorMap`. The second fails with `NotChosen` for any other moment. |
+| `mapper.changing_places(min_changes)` | Returns groups of touching cells that each went between free and occupied that often, largest first. It leaves out the faces of walls. |
+| `mapper.changes_at(cell)` | Returns one cell's count of changes. |
+| `map.state(cell)`, `map.score(cell)` | Return `:unknown`, `:free`, `:uncertain` or `:occupied`, and the score, which is none if no beam reached the cell. |
+| `map.cell_at(x, y)`, `map.bounds()`, `map.each_known(visit)` | Find the cell at a position, the rectangle around the known cells, and each of those. |
+
+Lengths are in meters. Angles are in radians, from the x axis toward the y axis, and a pose is that
+of the laser itself. A reading at or beyond `max_range` is a beam with no echo, which lowers cells
+up to that range. A reading that's NaN, not positive or under `min_range` is ignored.
+
+| Setting | Default | Meaning |
+|-|-|-|
+| `cell_size` | 0.05 | The side of a cell. |
+| `check_every` | 1m | How often cells are checked for changes. What comes and goes between checks isn't counted. |
+| `scoring.hit`, `.miss` | 20, 4 | What a beam adds to the cell that it hits, and subtracts from those that it crosses. |
+| `scoring.lowest`, `.highest` | -40, 100 | The bounds of a score, which starts at 0. They can be up to 127 from it. |
+| `scoring.free_at`, `.occupied_at` | -20, 40 | A score between these is uncertain. |
+
+The demo maps an hour in a made-up warehouse, draws it, and finds its door and a pallet:
+
+    stet build demo/main.stet -o tmp/demo && tmp/demo
+
+## How it works
+
+Time is cut into stretches. A thread turns each into one function for each cell that it reached, of
+the form `score => (score + add).clamp(low, high)`, in sparse tiles of 64 by 64 cells. Two such
+functions compose into a third, so a stretch needs nothing from the ones before it. The tiles then
+apply their functions in time order, in parallel with each other.
+
+In core/, score.stet has the functions, beam.stet and misses.stet have the hot loop, summary.stet
+builds a stretch's functions, and history.stet applies them to a tile.
+
+## Speed
+
+These are from `stet build bench/main.stet -o tmp/bench && tmp/bench HOURS ROBOTS`, on a shared Xeon
+with AVX-512. Each robot takes 3,600 readings a second, and cells are 5 cm. Memory includes the
+benchmark's own scans.
+
+| Trial | Cores | Readings | Merging | Memory | One map | Changing places |
+|-|-|-|-|-|-|-|
+| 72 hours, 1 robot | 4 | 933 million | 48 s | 156 MB | 0.4 ms | 5 ms |
+| 2 hours, 20 robots in 20 halls | 4 | 518 million | 27 s | 689 MB | 2 ms | 11 ms |
+| 6 hours, 1 robot | 1 | 78 million | 9 s | 97 MB | 0.2 ms | 2 ms |
+
+Batches of a few million readings are fastest. Each tile that a beam reaches takes 24 KB, and 4 KB
+more for each chosen moment after which it's reached again.
+
+## What's proved, and what's tested
+
+Proved, for every scoring:
+- For one cell, composing any sequence of hits and misses into a function gives the score that
+  applying them one by one does. That score is within its bounds, and the cell is unknown only if
+  nothing reached it. Misses alone never raise a score, or give a new cell a positive one.
+- Composing two functions has the effect of applying them in turn.
+- Only a reading within the laser's limits is classed as an echo.
+- A scan's time is counted toward a chosen moment exactly when it's at or before that moment.
+  Building the moment's map from those scans is only tested.
+- A batch that's refused changes nothing. Which batches are refused is only tested.
+
+The code that applies those rules to a whole map is only tested: the cells that a beam crosses, the
+vector code, the tiles, the order of scans and stretches, and the changing places. Tests compare it
+with the one-by-one version in tests/plain.stet, on generated scans, scorings, batches and
+stretches. test/threads.sh does so for a million readings on real threads, from one up to as many
+as the machine has cores, or 16.
+
+Settings are checked at run time, and one that's out of range panics, as does a `min_changes` below
+1. So are the indexes and sums that the compiler couldn't prove safe.

@@ -59,6 +59,8 @@ pub fn by_summary(scoring: Scoring, cell: i8, touches: [Touch]) -> i8 {
   var update = unchanged, misses: u8 = 0
   for at, touch in touches {
     invariant is_valid_update(scoring, update)
+
+    // The update up to the last hit, and the misses since, stand for all the touches so far.
     invariant Update.of_misses(scoring, misses).apply(update.apply(cell))
       == one_by_one(scoring, cell, touches[..at])
     invariant (update == unchanged) == not touches[..at].has(:hit)

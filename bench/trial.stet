@@ -1,0 +1,51 @@
+// Times a field trial as a caller would run it: a minute of scans at a time, and then six maps and
+// the changing places. The answers go to standard output, and the times to standard error.
+//
+//     trial [MINUTES [DEGREES]]
+//
+// It lasts an hour by default. DEGREES turns the warehouse, so that its walls cut across the grid.
+import floormap { Mapper }
+import ./site
+
+fn main() -> u8 {
+  match Env.args().map(arg => arg.to_int()) {
+    [] => time_trial(60, 0)
+    [some(minutes)] if minutes > 0 => time_trial(minutes, 0)
+    [some(minutes), some(degrees)] if minutes > 0 => time_trial(minutes, degrees)
+    else => {
+      Log.line("usage: trial [MINUTES [DEGREES]]")
+      return 2
+    }
+  }
+
+  0
+}
+
+fn time_trial(minutes: Int, degrees: Int) {
+  moments = List.filled_by(6, i => site.start + 10s * (minutes * (i + 1)))
+  var mapper = Mapper.new(moments: moments), merging = 0s
+  for minute in 0..minutes {
+    batch = site.scans_in(minute, F64(degrees).to_radians())
+    began = Clock.monotonic()
+    mapper.add(batch)
+    merging = merging + (Clock.monotonic() - began)
+  }
+
+  var began = Clock.monotonic()
+  for moment in moments {
+    var known = 0, checksum = 0
+    mapper.map_at(moment).each_known((cell, score) => {
+      known += 1
+      checksum = checksum +% score *% (cell.x +% cell.y *% 4099)
+    })
+
+    Console.print("{moment}: {known.with_commas()} known cells, checksum {checksum}")
+  }
+
+  reading = Clock.monotonic() - began
+  began = Clock.monotonic()
+  places = mapper.changing_places(min_changes: 4)
+  finding = Clock.monotonic() - began
+  Console.print("{places.size} changing places, of {places.sum(place => place.cells.size)} cells")
+  Log.line("{merging + reading + finding}: merging {merging}, maps {reading}, places {finding}")
+}

@@ -1,5 +1,6 @@
 // The floor is a grid of cells, which is stored in square tiles so that only the parts that beams
 // reach take any memory.
+import masks
 
 // A cell's column and row. Cell (0, 0) has its lower left corner at the origin.
 pub data Cell { x: Int, y: Int }
@@ -22,6 +23,14 @@ pub fn including(bounds: Bounds?, cell: Cell) -> Bounds {
   }
 }
 
+// Returns the smallest rectangle that has both cells.
+pub inline fn around(one: Cell, other: Cell) -> Bounds {
+  Bounds {
+    low: Cell { x: min(one.x, other.x), y: min(one.y, other.y) },
+    high: Cell { x: max(one.x, other.x), y: max(one.y, other.y) },
+  }
+}
+
 const side_bits = 6
 
 pub const side = 1 << side_bits
@@ -37,6 +46,32 @@ pub inline fn key_of(cell: Cell) -> Key { Key { x: cell.x >> side_bits, y: cell.
 
 pub inline fn slot_of(cell: Cell) -> Slot { (cell.y & (side - 1)) * side + (cell.x & (side - 1)) }
 
-pub fn Key.cell(self, slot: Slot) -> Cell {
+pub inline fn Key.cell(self, slot: Slot) -> Cell {
   Cell { x: @x * side + slot % side, y: @y * side + slot / side }
+}
+
+// A set of a tile's cells, with a bit for each. It also has a bit for each row and column in use.
+pub type Bitmap {
+  pub readonly rows: [u64; side],
+  pub readonly used_rows: u64,
+  pub readonly used_columns: u64,
+}
+
+pub inline fn Bitmap.of(has: fn(Slot) -> Bool) -> Bitmap {
+  var rows = [u64(0); side], used_columns: u64 = 0
+  for y in 0..side {
+    rows[y] = masks.bitmask_x64(x => has(y * side + x))
+    used_columns |= rows[y]
+  }
+
+  Bitmap { rows, used_rows: masks.bitmask_x64(y => rows[y] != 0), used_columns }
+}
+
+// Visits the position of each bit that's set, lowest first.
+pub inline fn each_bit(bits: u64, visit: fn(masks.Lane64)) {
+  var left = bits
+  while left != 0 {
+    visit(masks.first_set_bit(left))
+    left = masks.clear_first_set_bit(left)
+  }
 }

@@ -11,6 +11,7 @@
 pub module
 
 import parallel
+import ./core/bins { Bins, Visit }
 import ./core/grid
 import ./core/history { History }
 import ./core/place
@@ -55,14 +56,13 @@ NotChosen is Shown {
   }
 }
 
-// This many stretches are summarized before any is applied. It limits the memory that summaries
-// take, and the number of threads that can work on them.
-const stretches_at_once = 64
+// This many stretches are sorted into tiles before any is summarized. It limits the memory that
+// they take, and the number of threads that can sort them.
+const stretches_at_once = 16
 
-// The readings in a stretch. A shorter one spends much of its time on clearing and applying tiles,
-// and a longer one gains nothing.
+// The readings in a stretch. A shorter one spends much of its time on looking up tiles.
 const shortest_stretch = 1 << 12
-const longest_stretch = 1 << 17
+const longest_stretch = 1 << 18
 
 pub type Mapper {
   settings: Settings,
@@ -140,33 +140,30 @@ fn Mapper.check(self, batch: [Scan]) fails BadScan {
   }
 }
 
-fn Mapper.merge(edit self, batch: [Scan], stretch_size: Int) {
+fn Mapper.merge(edit self, batch: [Scan], stretch_size: Int, run_size: Int = history.longest_run) {
   for stretches in stretch.cut(batch, @times, stretch_size).chunks(stretches_at_once) {
-    @merge_stretches(batch, stretches)
+    @merge_stretches(batch, stretches, run_size)
   }
 
   @latest_time = batch.max_by(each => each.time)?.time else @latest_time
 }
 
-fn Mapper.merge_stretches(edit self, batch: [Scan], stretches: [Stretch]) {
+fn Mapper.merge_stretches(edit self, batch: [Scan], stretches: [Stretch], run_size: Int) {
   Settings { cell_size, scoring, .. } = @settings
-  summaries = parallel.map(stretches, each => each.summarize(batch, cell_size, scoring))
-
-  // List each tile's patches in time order, as the positions of a summary and of a patch in it.
-  var queues = List.filled(@tiles.size, List<(Int, Int)>())
-  for i, patches in summaries {
-    for j, patch in patches {
-      position = @positions.get_or_insert(patch.key, @tiles.size)
-      if position == @tiles.size {
-        @tiles.push(History.new(patch.key, stretches[i].span))
-        queues.push([])
-      }
-
-      queues[position].push((i, j))
+  binned = parallel.map(stretches, each => Bins.of(each, batch, cell_size))
+  for each in binned {
+    for key in each.first_reached(key => not @positions.has(key)) {
+      @positions[key] = @tiles.size
+      @tiles.push(History.new(key, each.span))
     }
   }
 
-  @tiles.parallel_each((position, edit history) => {
-    for (i, j) in queues[position] { history.apply(scoring, stretches[i].span, summaries[i][j]) }
-  })
+  var visits = List.filled(@tiles.size, List<Visit>())
+  for each in binned {
+    for i, key in each.keys {
+      if @positions.get(key) is some(position) { visits[position].push(each.visit(i)) }
+    }
+  }
+
+  @tiles.parallel_each((position, edit each) => each.merge(scoring, visits[position], run_size))
 }

@@ -60,10 +60,21 @@ test "sites that are far apart take only the tiles that they reach" {
   expect mapper.latest_map().score(Cell { x: -3_999_999_998, y: 4_000_000_000 }) == 17
 }
 
+test "cells are visited a tile at a time, in the order that beams first reached the tiles" (
+  seed: u32,
+) {
+  scans = random_scans(seed, 30, 150.0, 40)
+  var keys = List<tile.Key>()
+  mapper_of(scans).latest_map().each_known((cell, _) => keys.push(tile.key_of(cell)))
+  keys.dedup()
+  reached = plain.merged(scans, 1.0, meter_cells.scoring).scores.keys()
+  expect keys == Set.of(reached.map(((x, y)) => tile.key_of(Cell { x, y }))).keys()
+}
+
 test "stretches of any size match the plain version" (seed: u32, scoring: Scoring, size: u8) {
   scans = random_scans(seed, 150, each(3.0, 70.0), 40)
   var mapper = Mapper.new(Settings { cell_size: 1.0, scoring })
-  mapper.merge(scans, size)
+  mapper.merge(scans, size, each(1, 100, history.longest_run))
   expect scores_of(mapper.latest_map()) == plain.merged(scans, 1.0, scoring).scores
 }
 

@@ -2,9 +2,11 @@
 //
 // A tile is only looked at when the next stretch reaches it. It hasn't changed since the last one,
 // so that's as good as looking on time, and a tile that no robot is near costs nothing.
+import parallel
+import ./bins { Visit }
 import ./schedule { Span }
 import ./score { Scoring }
-import ./summary { Patch }
+import ./summary { Summary }
 import ./tally { Tally }
 import ./tile { Cell, Key, Slot }
 
@@ -26,15 +28,46 @@ pub fn History.new(key: Key, span: Span) -> History {
   History { key, cells: [score.unknown; tile.area], span }
 }
 
-// Applies the next stretch that reached this tile.
-pub fn History.apply(edit self, scoring: Scoring, span: Span, patch: Patch) {
+// Stretches that follow each other are summarized as one until they have this many beams in the
+// tile. A longer one skips more of its beams, but a busy tile needs several to use every core.
+pub const longest_run = 1 << 13
+
+// This many summaries are made before any is applied, which limits the memory that they take.
+const summaries_at_once = 16
+
+// Summarizes the next stretches that reached this tile, in parallel, and applies them in order.
+pub fn History.merge(edit self, scoring: Scoring, visits: [Visit], run_size: Int) {
+  for runs in runs_of(visits, run_size).chunks(summaries_at_once) {
+    // A stretch can't know its cells' scores, but it can know how high they may be by then.
+    var ceilings = parallel.map(runs, run => summary.ceilings(scoring, @key, @cells, run))
+    for i in 1..runs.size { summary.raise(edit ceilings[i], ceilings[i - 1]) }
+
+    summaries = parallel.filled_by(runs.size, i => Summary.of(scoring, @key, ceilings[i], runs[i]))
+    for i, run in runs { @apply(scoring, run[0].bins.span, summaries[i]) }
+  }
+}
+
+fn runs_of(visits: [Visit], size: Int) -> List<[Visit]> {
+  var runs = List<[Visit]>(), first = 0, beams = 0
+  for i, visit in visits {
+    beams += visit.positions.size
+    if beams >= size or i + 1 == visits.size or visits[i + 1].bins.span != visit.bins.span {
+      runs.push(visits[first..i + 1])
+      (first, beams) = (i + 1, 0)
+    }
+  }
+
+  runs
+}
+
+fn History.apply(edit self, scoring: Scoring, span: Span, summary: Summary) {
   if span.era != @span.era {
     @versions.push(Version { era: @span.era, cells: Box.of(@cells) })
   }
 
   if span.period != @span.period { @changes.check(scoring, @cells) }
   @span = span
-  patch.apply(scoring, edit @cells)
+  summary.apply(scoring, edit @cells)
 }
 
 // Returns the cells at the end of an era, or none if no beam had reached the tile by then.

@@ -1,4 +1,5 @@
 import math { pi }
+import ./wedge
 
 const laser = Laser { first_angle: 0.0, angle_step: pi / 2.0, min_range: 0.5, max_range: 29.9 }
 const origin = Pose { x: 0.0, y: 0.0, heading: 0.0 }
@@ -70,10 +71,7 @@ fn problem_with(other: Laser) -> Problem? {
 test "any scan without a problem can be traced" (scan: Scan, cell_size: F64) {
   if cell_size > 0.0 and scan.problem(cell_size) is none {
     scan.each_beam(cell_size, found => {
-      var walk = beam.Walk.new(found)
-      while not walk.is_done {
-        walk.cross_tile((_, _, _) => {})
-      }
+      wedge.Wedge.of_beam(found).each_tile(_ => {})
     })
   }
 }

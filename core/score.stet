@@ -69,3 +69,39 @@ pub inline fn Update.apply(self, cell: i8) -> i8 {
 inline fn Update.add_and_clamp(self, score: i8) -> i8 {
   i8(min(max(i16(score) + @add, i16(@low)), i16(@high)))
 }
+
+// A cell's update for the end of a stretch, which is worked out from the last beam backward.
+//
+// Bounds make a cell forget. After enough hits or misses its score no longer depends on what it was
+// before them, so the update is *settled*, and earlier beams needn't be looked at.
+//
+// It's for a cell whose score is at most some `ceiling`. Before clamping, it takes that score to
+// `room` above `low`, so it's settled exactly when `room` is 0.
+pub data Tail { room: u8, low: i8, high: i8 }
+
+pub inline fn Tail.empty(scoring: Scoring, ceiling: i8) -> Tail {
+  Tail { room: u8.wrap(ceiling -% scoring.lowest), low: scoring.lowest, high: scoring.highest }
+}
+
+pub inline fn Tail.with_earlier_misses(self, scoring: Scoring, count: u8) -> Tail {
+  Tail { ..self, room: u8(max(Int(@room) - Int(count) * Int(scoring.miss), 0)) }
+}
+
+// The ceiling of a cell that's hit has to be the highest score.
+pub inline fn Tail.with_earlier_hit(self, scoring: Scoring) -> Tail {
+  swing = Int(scoring.highest) - Int(scoring.lowest)
+  raised = Int(@room) + Int(scoring.hit)
+  high = min(Int(@high), Int(@low) + Int(@room))
+  low = min(Int(@low) + max(raised - swing, 0), high)
+  Tail { room: if low == high { 0 } else { u8(min(raised, swing)) }, low: i8(low), high: i8(high) }
+}
+
+pub inline fn Tail.update(self, scoring: Scoring, ceiling: i8) -> Update {
+  empty = Tail.empty(scoring, ceiling)
+  is_empty = (@room == empty.room) & (@low == empty.low) & (@high == empty.high)
+  Update {
+    add: i16(@room) + i16(@low) - i16(ceiling),
+    low: if is_empty { unchanged.low } else { @low },
+    high: @high,
+  }
+}

@@ -1,9 +1,6 @@
-// Cuts a batch of scans into stretches of time, which threads summarize separately.
-import cpu/simd512
+// Cuts a batch of scans into stretches of time, which threads work on separately.
 import ./scan { Scan }
-import ./score { Scoring }
 import ./schedule { Schedule, Span }
-import ./summary { Patch, Summary }
 
 // The positions of some scans in their batch, in time order. All of them are in one span.
 pub data Stretch { span: Span, scans: List<Int> }
@@ -27,16 +24,4 @@ pub fn cut(batch: [Scan], times: Schedule, size: Int) -> List<Stretch> {
   }
 
   stretches
-}
-
-pub simd fn Stretch.summarize(
-  self,
-  batch: [Scan],
-  cell_size: F64,
-  scoring: Scoring,
-) -> List<Patch> {
-  simd512.enable()  // Where there's AVX-512, a line of a tile is one vector.
-  var summary = Summary.new(scoring)
-  for i in @scans { batch[i].each_beam(cell_size, beam => summary.add(beam)) }
-  summary.finish()
 }

@@ -1,99 +1,115 @@
-// Summarizes a stretch of time as one add-and-clamp function for each cell that its beams reached.
-// That needs nothing from earlier stretches, so many can be summarized at once.
+// Summarizes a stretch of time in one tile, as an add-and-clamp function for each cell. That needs
+// nothing from the summaries before it, so many can be made at once.
 //
-// A beam misses about a hundred cells for each one that it hits, and misses in a row can simply be
-// counted. So a cell's function is kept in two parts: an Update for everything up to its last hit,
-// which few cells need, and a count of the misses since then.
-import ./beam { Beam, Walk }
-import ./misses { Misses }
-import ./score { Scoring, Update, unchanged }
-import ./tile { Cell, Key }
+// A beam misses about a hundred cells for each one that it hits, and hardly any of that matters:
+// - A cell that's at the lowest score stays there until it's hit, so its function starts settled.
+// - Beams are taken last first, and most other cells are settled by their last few dozen.
+// Only the cells that are still open are looked for along a beam.
+import masks
+import cpu/simd512
+import ./beam { Beam }
+import ./bins { Visit }
+import ./score { Scoring, Tail }
+import ./tile { Bitmap, Key, Slot, area, side }
+import ./wedge { Wedge }
 
-// What a stretch does to one tile.
-pub type Patch { pub readonly key: Key, hits: List<Hit>, misses: [u8; tile.area] }
+// For each cell, a score that it doesn't go above during a stretch.
+pub type Ceilings = [i8; area]
 
-data Hit { slot: u16 where it < tile.area, update: Update }
+// Returns the ceilings for a stretch that starts with these cells. Only a hit raises a score.
+pub simd fn ceilings(scoring: Scoring, key: Key, cells: [i8; area], visits: [Visit]) -> Ceilings {
+  simd512.enable()
+  var found = [i8(0); area]
+  for slot in 0..area {
+    found[slot] = if cells[slot] == score.unknown { 0 } else { cells[slot] }
+  }
 
-// Applies the stretch to a tile's cells.
-pub simd fn Patch.apply(self, scoring: Scoring, edit cells: [i8; tile.area]) {
-  for hit in @hits { cells[hit.slot] = hit.update.apply(cells[hit.slot]) }
-  for slot in 0..tile.area {
-    cells[slot] = Update.of_misses(scoring, @misses[slot]).apply(cells[slot])
+  for visit in visits {
+    for position in visit.positions {
+      if echo_in(key, visit.bins.beams[position]) is some(slot) { found[slot] = scoring.highest }
+    }
+  }
+
+  found
+}
+
+// Allows for what an earlier stretch may have done.
+pub simd fn raise(edit later: Ceilings, earlier: Ceilings) {
+  for slot in 0..area { later[slot] = max(later[slot], earlier[slot]) }
+}
+
+// Each cell's Tail, with a plane for each field so that whole rows can be worked on at once.
+pub type Summary { ceilings: Ceilings, rooms: [u8; area], lows: [i8; area], highs: [i8; area] }
+
+// The open cells are listed again after this many rows have been worked on. Until then the list may
+// have settled cells too, which does no harm.
+const rows_between_listings = 256
+
+pub simd fn Summary.of(scoring: Scoring, key: Key, ceilings: Ceilings, visits: [Visit]) -> Summary {
+  simd512.enable()  // Where there's AVX-512, a row of a tile is one vector.
+  var summary = Summary {
+    ceilings,
+    rooms: [0; area],
+    lows: [scoring.lowest; area],
+    highs: [scoring.highest; area],
+  }
+
+  for slot in 0..area {
+    summary.rooms[slot] = Tail.empty(scoring, ceilings[slot]).room
+  }
+
+  var open = summary.open_cells(), found = [u64(0); side], rows_done = 0
+  for visit in reverse visits {
+    for position in reverse visit.positions {
+      if open.used_rows == 0 { return summary }
+
+      ray = visit.bins.beams[position]
+      rows = Wedge.of_beam(ray).find(key, open, edit found)
+      if rows == 0 { continue }
+
+      if echo_in(key, ray) is some(slot) {
+        summary.set(slot, summary.tail(slot).with_earlier_hit(scoring))
+        found[slot / side] &= ~(u64(1) << (slot % side))
+      }
+
+      tile.each_bit(rows, y => summary.miss_row(scoring, y, found[y]))
+      rows_done += rows.count_ones()
+      if rows_done >= rows_between_listings { (open, rows_done) = (summary.open_cells(), 0) }
+    }
+  }
+
+  summary
+}
+
+pub simd fn Summary.apply(self, scoring: Scoring, edit cells: [i8; area]) {
+  simd512.enable()
+  for slot in 0..area {
+    cells[slot] = @tail(slot).update(scoring, @ceilings[slot]).apply(cells[slot])
   }
 }
 
-// Tiles that are less than this far apart never share a place in `recent`.
-const recent_side = 32
+inline fn Summary.open_cells(self) -> Bitmap { Bitmap.of(slot => @rooms[slot] != 0) }
 
-// The summary of the beams so far. A tile has the same position in both lists, and `recent` saves
-// nearly every lookup of it.
-pub type Summary {
-  scoring: Scoring,
-  hits: List<List<Hit>> = [],
-  misses: List<Misses> = [],
-  positions: Map<Key, Int> = Map(),
-  recent: List<Lookup> = List.filled(recent_side * recent_side, no_lookup),
+inline fn Summary.tail(self, slot: Slot) -> Tail {
+  Tail { room: @rooms[slot], low: @lows[slot], high: @highs[slot] }
 }
 
-data Lookup { key: Key, position: Int }
+inline fn Summary.set(edit self, slot: Slot, tail: Tail) {
+  (@rooms[slot], @lows[slot], @highs[slot]) = (tail.room, tail.low, tail.high)
+}
 
-// No cell is in this tile, since its column would overflow.
-const no_lookup = Lookup { key: Key { x: Int.max_value(), y: 0 }, position: 0 }
-
-pub fn Summary.new(scoring: Scoring) -> Summary { Summary { scoring } }
-
-// Adds the next beam in time.
-pub inline fn Summary.add(edit self, ray: Beam) {
-  var walk = Walk.new(ray)
-  while not walk.is_done {
-    position = @position_of(walk.key)
-    @misses[position].add(edit walk)
+// Adds one earlier miss to each of the given cells of a row.
+inline fn Summary.miss_row(edit self, scoring: Scoring, y: masks.Lane64, columns: u64) {
+  for x in 0..side {
+    miss = if (columns >> x) & 1 != 0 { u8(scoring.miss) } else { 0 }
+    @rooms[y * side + x] = @rooms[y * side + x].saturating_sub(miss)
   }
-
-  if ray.has_echo { @add_hit(ray.to.cell()) }
 }
 
-// Returns a patch for each tile that a beam reached.
-pub fn Summary.finish(self) -> List<Patch> {
-  var scratch = [unchanged; tile.area]
-  @positions.map((key, position) => Patch {
-    key,
-    hits: composed(@hits[position], edit scratch),
-    misses: @misses[position].totals(),
-  })
-}
-
-inline fn Summary.add_hit(edit self, cell: Cell) {
-  (position, slot) = (@position_of(tile.key_of(cell)), tile.slot_of(cell))
-  before = Update.of_misses(@scoring, @misses[position].reset(slot))
-  @hits[position].push(Hit { slot: u16(slot), update: before.then(Update.of_hit(@scoring)) })
-}
-
-// Composes each cell's hits into one. Every item of `scratch` is `unchanged`, before and after.
-fn composed(hits: [Hit], edit scratch: [Update; tile.area]) -> List<Hit> {
-  var cells = List<Hit>()
-  for hit in hits {
-    if scratch[hit.slot] == unchanged { cells.push(hit) }
-    scratch[hit.slot] = scratch[hit.slot].then(hit.update)
+inline fn echo_in(key: Key, ray: Beam) -> Slot? {
+  if ray.has_echo and tile.key_of(ray.to.cell()) == key {
+    tile.slot_of(ray.to.cell())
+  } else {
+    none
   }
-
-  for edit cell in cells { cell.update = replace(edit scratch[cell.slot], unchanged) }
-  cells
-}
-
-// Finds a tile's position, and adds the tile if it's new.
-inline fn Summary.position_of(edit self, key: Key) -> Int {
-  at = (key.y & (recent_side - 1)) * recent_side + (key.x & (recent_side - 1))
-  if @recent[at].key != key { @recent[at] = Lookup { key, position: @find_or_add(key) } }
-  @recent[at].position
-}
-
-fn Summary.find_or_add(edit self, key: Key) -> Int {
-  position = @positions.get_or_insert(key, @hits.size)
-  if position == @hits.size {
-    @hits.push([])
-    @misses.push(Misses.new())
-  }
-
-  position
 }

@@ -1,15 +1,45 @@
 import ../tests/plain
 import ./beam { Point }
+import ./bins { Bins }
+import ./history { History }
+import ./scan { Laser, Pose, Scan }
+import ./schedule { Span }
+import ./stretch { Stretch }
+
+// A scan of just this beam, if cells are a meter wide.
+fn scan_of(ray: Beam) -> Scan {
+  (dx, dy) = (F64(ray.to.x - ray.from.x) / 256.0, F64(ray.to.y - ray.from.y) / 256.0)
+  range = F32(max(dx.hypot(dy), 1e-9))
+  Scan {
+    time: Moment.epoch(),
+    pose: Pose { x: F64(ray.from.x) / 256.0, y: F64(ray.from.y) / 256.0, heading: dy.atan2(dx) },
+    laser: Laser {
+      first_angle: 0.0,
+      angle_step: 0.0,
+      max_range: range * if ray.has_echo { 2.0 } else { 1.0 },
+    },
+    ranges: [range],
+  }
+}
+
+fn bins_of(beams: [Beam]) -> Bins {
+  stretch = Stretch { span: Span { era: 0, period: 0 }, scans: List.filled_by(beams.size, i => i) }
+  Bins.of(stretch, beams.map(scan_of), 1.0)
+}
 
 // Summarizes the beams in stretches of the given size, and applies those in order.
 fn by_stretches(scoring: Scoring, beams: [Beam], size: Int) -> Map<(Int, Int), Int> {
-  var tiles = Map<Key, [i8; tile.area]>()
-  for stretch in beams.chunks(size) {
-    var summary = Summary.new(scoring)
-    for ray in stretch { summary.add(ray) }
-    for patch in summary.finish() {
-      patch.apply(scoring, edit tiles.get_or_insert(patch.key, [score.unknown; tile.area]))
-    }
+  binned = beams.chunks(size).map(bins_of)
+  var visits = Map<Key, List<Visit>>()
+  for each in binned {
+    for i, key in each.keys { visits.get_or_insert(key, []).push(each.visit(i)) }
+  }
+
+  var tiles = Map<Key, [i8; area]>()
+  for key, its_visits in visits {
+    var past = History.new(key, binned[0].span)
+    past.merge(scoring, its_visits, 1)
+    tiles[key] = past.cells
   }
 
   var scores = Map<(Int, Int), Int>()
@@ -63,13 +93,17 @@ test "long runs of hits and misses match applying them one by one" {
 }
 
 test "tiles that share a place among the recent ones are kept apart" {
-  far = recent_side * tile.side
+  far = bins.recent_side * tile.side
   beams = [along_x(far + 5, true), along_x(5, true), along_x(far + 9, false)]
   expect by_stretches(Scoring {}, beams, 3) == one_by_one(Scoring {}, beams)
 }
 
-test "a summary has one update for each cell that was hit, and only the tiles that were reached" {
-  var summary = Summary.new(Scoring {})
-  for i in 0..1000 { summary.add(along_x(70 + i % 2, true)) }
-  expect summary.finish().map(patch => (patch.key.x, patch.hits.size)) == [(0, 0), (1, 2)]
+test "only the tiles that were reached are summarized, and only cells that were hit may rise" {
+  binned = bins_of(List.filled_by(1000, i => along_x(70 + i % 2, true)))
+  raised = List.filled_by(binned.keys.size, i => {
+    ceilings(Scoring {}, binned.keys[i], [score.unknown; area], [binned.visit(i)]).count(x => x > 0)
+  })
+
+  expect binned.keys.map(key => key.x) == [0, 1]
+  expect raised == [0, 2]
 }

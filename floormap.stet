@@ -150,7 +150,8 @@ fn Mapper.merge(edit self, batch: [Scan], stretch_size: Int, run_size: Int = his
 
 fn Mapper.merge_stretches(edit self, batch: [Scan], stretches: [Stretch], run_size: Int) {
   Settings { cell_size, scoring, .. } = @settings
-  binned = parallel.map(stretches, each => Bins.of(each, batch, cell_size))
+  steps = bins.steps_of(batch)
+  binned = parallel.map(stretches, each => Bins.of(each, batch, steps, cell_size))
   for each in binned {
     for key in each.first_reached(key => not @positions.has(key)) {
       @positions[key] = @tiles.size

@@ -1,5 +1,5 @@
 import ./tests/plain
-import ./tests/samples { at, ping, random_scans, scores_of }
+import ./tests/samples { at, dense_scans, ping, random_scans, scores_of }
 
 const meter_cells = Settings {
   cell_size: 1.0,
@@ -63,7 +63,7 @@ test "sites that are far apart take only the tiles that they reach" {
 test "cells are visited a tile at a time, in the order that beams first reached the tiles" (
   seed: u32,
 ) {
-  scans = random_scans(seed, 30, 150.0, 40)
+  scans = each(random_scans(seed, 30, 150.0, 40), dense_scans(seed, 5, 200.0))
   var keys = List<tile.Key>()
   mapper_of(scans).latest_map().each_known((cell, _) => keys.push(tile.key_of(cell)))
   keys.dedup()
@@ -75,6 +75,15 @@ test "stretches of any size match the plain version" (seed: u32, scoring: Scorin
   scans = random_scans(seed, 150, each(3.0, 70.0), 40)
   var mapper = Mapper.new(Settings { cell_size: 1.0, scoring })
   mapper.merge(scans, size, each(1, 100, history.longest_run))
+  expect scores_of(mapper.latest_map()) == plain.merged(scans, 1.0, scoring).scores
+}
+
+test "scans with many beams to a cell match the plain version" (seed: u32, any_scoring: Scoring) {
+  scoring = each(any_scoring, Scoring {})
+  scans = dense_scans(seed, 40, each(8.0, 60.0)).sorted_by(each => each.time)
+  var mapper = Mapper.new(Settings { cell_size: 1.0, scoring })
+  mapper.merge(scans[..20], 100, 10)
+  mapper.add(scans[20..])
   expect scores_of(mapper.latest_map()) == plain.merged(scans, 1.0, scoring).scores
 }
 

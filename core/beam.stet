@@ -5,7 +5,7 @@
 // x first.
 import ./tile { Cell }
 
-const subcell_bits = 8
+pub const subcell_bits = 8
 
 // Positions are measured in subcells, of which a cell has this many along each side.
 pub const subcells = 1 << subcell_bits

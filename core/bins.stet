@@ -1,57 +1,125 @@
 // Sorts a stretch's beams by the tiles that they reach, so that each tile can be summarized alone.
 import cpu/simd512
-import ./beam { Beam }
-import ./scan { Scan }
+import ./block { Headings, Source, Turns, lanes }
+import ./fan { Fan }
+import ./scan { Direction, Scan }
 import ./schedule { Span }
 import ./stretch { Stretch }
-import ./tile { Key }
+import ./tile { Bitmap, Key, side }
 import ./wedge { Wedge }
 
-// The beams that reach the tile `keys[i]` are listed in `positions[starts[i]..starts[i + 1]]`.
+// The fans that reach the tile `keys[i]` are listed in `positions[starts[i]..starts[i + 1]]`. A
+// fan's wedge has the same position as it does.
 pub type Bins {
   pub readonly span: Span,
-  pub readonly beams: List<Beam>,
+  pub readonly sources: List<Source>,
+  pub readonly fans: List<Fan>,
+  pub readonly wedges: List<Wedge>,
   pub readonly keys: List<Key>,
   starts: List<Int>,
   positions: List<u32>,
 }
 
-// The positions of a stretch's beams that reach one tile, in time order.
+// The positions of a stretch's fans that may reach one tile, in time order.
 pub data Visit { bins: read Bins, positions: [u32] }
 
-pub simd fn Bins.of(stretch: Stretch, batch: [Scan], cell_size: F64) -> Bins {
-  simd512.enable()
-  var beams = List<Beam>(), directory = Directory {}, entries = List<Entry>()
-  for i in stretch.scans {
-    batch[i].each_beam(cell_size, ray => {
-      Wedge.of_beam(ray).each_tile(key => {
-        entries.push(Entry { bin: directory.bin_of(key), position: u32(beams.size) })
-      })
+// The turns for each angle step in a batch, by the step's bits.
+pub type Steps = Map<u64, Turns>
 
-      beams.push(ray)
+pub fn steps_of(batch: [Scan]) -> Steps {
+  var steps = Map<u64, Turns>()
+  for each in batch {
+    _ = steps.get_or_insert_by(each.laser.angle_step.bits(), () => Turns.of(each.laser.angle_step))
+  }
+
+  steps
+}
+
+pub simd fn Bins.of(stretch: Stretch, batch: [Scan], steps: Steps, cell_size: F64) -> Bins {
+  from batch, steps
+
+  simd512.enable()
+  var sources = List<Source>(), firsts = List<Direction>(), blocks = 0
+  for i in stretch.scans {
+    each = batch[i]
+    turns = steps.get(each.laser.angle_step.bits()) else panic("the steps are from this batch")
+    sources.push(Source {
+      ranges: each.ranges,
+      laser: each.laser,
+      origin: each.origin(cell_size),
+      cell_size,
+      turns,
     })
+
+    firsts.push(scan.direction_of(each.pose.heading + each.laser.first_angle))
+    blocks += each.ranges.size.ceil_div(lanes)
+  }
+
+  var fans = List<Fan>(), wedges = List<Wedge>(), headings = List<Headings>()
+  var directory = Directory {}, entries = List<Entry>()
+  fans.reserve(blocks * 3 / 2)
+  wedges.reserve(blocks * 3 / 2)
+  entries.reserve(blocks * 8)
+  for position, source in sources {
+    lane = position % lanes
+    if lane == 0 {
+      end = min(position + lanes, sources.size)
+      block.list_headings(firsts[position..end], sources[position..end], edit headings)
+    }
+
+    for index in 0..source.ranges.size.ceil_div(lanes) {
+      first = Direction { x: headings[index].x[lane], y: headings[index].y[lane] }
+      fan.each_in_block(source, u32(position), u32(index), first, (found, outline) => {
+        outline.each_tile(key => {
+          entries.push(Entry { bin: directory.bin_of(key), position: u32(fans.size) })
+        })
+
+        fans.push(found)
+        wedges.push(outline)
+      })
+    }
   }
 
   keys = directory.bins.keys()
   (starts, positions) = sorted_by_bin(entries, keys.size)
-  Bins { span: stretch.span, beams, keys, starts, positions }
+  Bins { span: stretch.span, sources, fans, wedges, keys, starts, positions }
 }
 
 pub fn Bins.visit(self, bin: Int) -> Visit {
   Visit { bins: self, positions: @positions[@starts[bin]..@starts[bin + 1]] }
 }
 
-// Lists the tiles that pass a test, in the order that beams first reached them.
+// Lists the tiles that pass a test and that beams really reached, in the order that they did.
 pub fn Bins.first_reached(self, is_wanted: fn(Key) -> Bool) -> List<Key> {
-  var arrivals = List<((Int, Int), Key)>()
+  var arrivals = List<((Int, Int, Int), Key)>()
   for bin, key in @keys {
-    if not is_wanted(key) { continue }
-    position = @positions[@starts[bin]]
-    home = tile.key_of(@beams[position].from.cell())
-    arrivals.push(((position, (key.x - home.x).abs() + (key.y - home.y).abs()), key))
+    if is_wanted(key) and @arrival(bin) is some(order) { arrivals.push((order, key)) }
   }
 
   arrivals.sorted_by(((order, _)) => order).map(((_, key)) => key)
+}
+
+const whole_tile = Bitmap.of(_ => true)
+
+// Returns the fan and lane of the first beam to reach a tile, and the tiles that it passed before.
+fn Bins.arrival(self, bin: Int) -> (Int, Int, Int)? {
+  key = @keys[bin]
+  var found = [u64(0); side]
+  for position in @visit(bin).positions {
+    each = @fans[position]
+    source = @sources[each.source]
+    ends = source.ends(each.block, each.first)
+    for lane in 0..lanes {
+      if (each.members >> lane) & 1 == 0 { continue }
+      if Wedge.of_beam(ends.beam(source.origin.point, lane)).find(key, whole_tile, edit found)
+          != 0 {
+        home = tile.key_of(source.origin.point.cell())
+        return (position, lane, (key.x - home.x).abs() + (key.y - home.y).abs())
+      }
+    }
+  }
+
+  none
 }
 
 data Entry { bin: u32, position: u32 }

@@ -1,6 +1,6 @@
 // Laser scans, and the beams that they stand for. Lengths are in meters. Angles are in radians, and
 // grow from the x axis toward the y axis.
-import ./beam { Beam, Point }
+import ./beam { Point }
 import ./tile { Cell }
 
 // How far a laser may be from the origin along each axis, in cells. Floats still place a beam to a
@@ -56,25 +56,19 @@ pub fn Scan.problem(self, cell_size: F64) -> Problem? {
   none
 }
 
-// Visits the beam of each valid reading, in order. The scan must have no `problem`.
-internal inline fn Scan.each_beam(self, cell_size: F64, visit: fn(Beam)) {
+// Where a scan's beams start, in subcells.
+internal data Origin { x: F64, y: F64, point: Point }
+
+// The scan must have no `problem`.
+internal fn Scan.origin(self, cell_size: F64) -> Origin {
   (x, y) = (in_subcells(@pose.x, cell_size), in_subcells(@pose.y, cell_size))
-  from = nearest_point(x, y)
+  Origin { x, y, point: nearest_point(x, y) }
+}
 
-  // Turning one direction into the next costs far less than a sine and a cosine for each beam.
-  step = direction_of(@laser.angle_step)
-  var direction = direction_of(@pose.heading + @laser.first_angle)
-  for range in @ranges {
-    reading = @laser.classify(range)
-    if reading is not :invalid {
-      has_echo = reading is :echo
-      length = in_subcells(if has_echo { range } else { @laser.max_range }, cell_size)
-      to = nearest_point(x + length * direction.x, y + length * direction.y)
-      visit(Beam { from, to, has_echo })
-    }
-
-    direction = direction.turned_by(step)
-  }
+// Returns where a beam of this many meters ends.
+internal fn Origin.end(self, direction: Direction, meters: F32, cell_size: F64) -> Point {
+  length = in_subcells(meters, cell_size)
+  nearest_point(@x + length * direction.x, @y + length * direction.y)
 }
 
 inline fn in_subcells(meters: F64, cell_size: F64) -> F64 {
@@ -89,12 +83,14 @@ inline fn nearest(at: F64) -> Int {
   (at + 0.5).floor().to_int() else panic("the scan was checked")
 }
 
-data Direction { x: F64, y: F64 }
+// Each reading's direction is the last one's, turned by the laser's step. That costs far less than
+// a sine and a cosine for each.
+internal data Direction { x: F64, y: F64 }
 
-fn direction_of(angle: F64) -> Direction {
+internal fn direction_of(angle: F64) -> Direction {
   Direction { x: angle.cos_full_range(), y: angle.sin_full_range() }
 }
 
-inline fn Direction.turned_by(self, turn: Direction) -> Direction {
+internal inline fn Direction.turned_by(self, turn: Direction) -> Direction {
   Direction { x: @x * turn.x - @y * turn.y, y: @x * turn.y + @y * turn.x }
 }

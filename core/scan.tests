@@ -1,4 +1,6 @@
 import math { pi }
+import ./beam { Beam }
+import ./helpers { beams_of }
 import ./wedge
 
 const laser = Laser { first_angle: 0.0, angle_step: pi / 2.0, min_range: 0.5, max_range: 29.9 }
@@ -6,12 +8,6 @@ const origin = Pose { x: 0.0, y: 0.0, heading: 0.0 }
 
 fn scan_from(pose: Pose, take ranges: List<F32> = []) -> Scan {
   Scan { time: Moment.epoch(), pose, laser, ranges }
-}
-
-fn beams_of(scan: Scan, cell_size: F64) -> List<Beam> {
-  var beams = List<Beam>()
-  scan.each_beam(cell_size, found => beams.push(found))
-  beams
 }
 
 test "only a reading within the laser's limits is an echo" {
@@ -70,8 +66,8 @@ fn problem_with(other: Laser) -> Problem? {
 
 test "any scan without a problem can be traced" (scan: Scan, cell_size: F64) {
   if cell_size > 0.0 and scan.problem(cell_size) is none {
-    scan.each_beam(cell_size, found => {
+    for found in beams_of(scan, cell_size) {
       wedge.Wedge.of_beam(found).each_tile(_ => {})
-    })
+    }
   }
 }

@@ -7,11 +7,11 @@
 // Only the cells that are still open are looked for along a beam.
 import masks
 import cpu/simd512
-import ./beam { Beam }
 import ./bins { Visit }
+import ./block { lanes }
+import ./fan { Lines }
 import ./score { Scoring, Tail }
-import ./tile { Bitmap, Key, Slot, area, side }
-import ./wedge { Wedge }
+import ./tile { Bitmap, Cell, Key, Slot, area, side }
 
 // For each cell, a score that it doesn't go above during a stretch.
 pub type Ceilings = [i8; area]
@@ -19,15 +19,31 @@ pub type Ceilings = [i8; area]
 // Returns the ceilings for a stretch that starts with these cells. Only a hit raises a score.
 pub simd fn ceilings(scoring: Scoring, key: Key, cells: [i8; area], visits: [Visit]) -> Ceilings {
   simd512.enable()
-  var found = [i8(0); area]
-  for slot in 0..area {
-    found[slot] = if cells[slot] == score.unknown { 0 } else { cells[slot] }
-  }
-
+  var marks = [i8.min_value(); area + 1]
   for visit in visits {
     for position in visit.positions {
-      if echo_in(key, visit.bins.beams[position]) is some(slot) { found[slot] = scoring.highest }
+      each = visit.bins.fans[position]
+      source = visit.bins.sources[each.source]
+      (x, y) = corner_from(key, source.origin.point.cell())
+      if not each.echoes.overlaps_tile_at(x, y) { continue }
+
+      ends = source.ends(each.block, each.first)
+      columns = fan.cells_of(ends.x, source.origin.point.x)
+      rows = fan.cells_of(ends.y, source.origin.point.y)
+      var slots = [u32(0); lanes]
+      for k in 0..lanes {
+        (column, row) = (u32.wrap(columns[k] -% x), u32.wrap(rows[k] -% y))
+        is_hit = ((u32(ends.echoes & each.members) >> k) & 1 != 0) & (column | row < side)
+        slots[k] = if is_hit { row *% side +% column } else { area }
+      }
+
+      for k in 0..lanes { marks[slots[k]] = scoring.highest }
     }
+  }
+
+  var found = [i8(0); area]
+  for slot in 0..area {
+    found[slot] = max(marks[slot], if cells[slot] == score.unknown { 0 } else { cells[slot] })
   }
 
   found
@@ -63,16 +79,37 @@ pub simd fn Summary.of(scoring: Scoring, key: Key, ceilings: Ceilings, visits: [
     for position in reverse visit.positions {
       if open.used_rows == 0 { return summary }
 
-      ray = visit.bins.beams[position]
-      rows = Wedge.of_beam(ray).find(key, open, edit found)
+      outline = visit.bins.wedges[position]
+      rows = outline.find(key, open, edit found)
       if rows == 0 { continue }
 
-      if echo_in(key, ray) is some(slot) {
-        summary.set(slot, summary.tail(slot).with_earlier_hit(scoring))
-        found[slot / side] &= ~(u64(1) << (slot % side))
+      each = visit.bins.fans[position]
+      (corner_x, corner_y) = corner_from(key, outline.origin)
+      if each.is_single() {
+        if each.echoes.overlaps_tile_at(corner_x, corner_y) {
+          (x, y) = (Int(each.echoes.left) - corner_x, Int(each.echoes.bottom) - corner_y)
+          summary.set(y * side + x, summary.tail(y * side + x).with_earlier_hit(scoring))
+          found[y] &= ~(u64(1) << x)
+        }
+
+        tile.each_bit(rows, y => summary.miss_row(scoring, y, found[y]))
+      } else {
+        source = visit.bins.sources[each.source]
+        ends = source.ends(each.block, each.first)
+        lines = Lines.of(source.origin.point, ends)
+        tile.each_bit(rows, y => {
+          tile.each_bit(found[y], x => {
+            (reach, end_here) = lines.reaching(corner_x +% i32(x), corner_y +% i32(y))
+            summary.touch(
+              scoring,
+              y * side + x,
+              reach & each.members,
+              end_here & ends.echoes & each.members,
+            )
+          })
+        })
       }
 
-      tile.each_bit(rows, y => summary.miss_row(scoring, y, found[y]))
       rows_done += rows.count_ones()
       if rows_done >= rows_between_listings { (open, rows_done) = (summary.open_cells(), 0) }
     }
@@ -106,10 +143,26 @@ inline fn Summary.miss_row(edit self, scoring: Scoring, y: masks.Lane64, columns
   }
 }
 
-inline fn echo_in(key: Key, ray: Beam) -> Slot? {
-  if ray.has_echo and tile.key_of(ray.to.cell()) == key {
-    tile.slot_of(ray.to.cell())
-  } else {
-    none
+// Adds a fan's beams that reached a cell, of which some hit it. Higher bits are later beams.
+inline fn Summary.touch(edit self, scoring: Scoring, slot: Slot, beams: u16, hits: u16) {
+  if hits == 0 {
+    @rooms[slot] = @tail(slot).with_earlier_misses(scoring, u8(beams.count_ones())).room
+    return
   }
+
+  var tail = @tail(slot), hits_left = u32(hits), misses = u32(beams & ~hits)
+  while hits_left != 0 {
+    hit = (31 - hits_left.leading_zeros()) & 31
+    tail =
+      tail.with_earlier_misses(scoring, u8((misses >> hit).count_ones())).with_earlier_hit(scoring)
+    earlier = (u32(1) << hit) -% 1
+    (hits_left, misses) = (hits_left & earlier, misses & earlier)
+  }
+
+  @set(slot, tail.with_earlier_misses(scoring, u8(misses.count_ones())))
+}
+
+// A tile's first cell, counted from a laser's cell.
+inline fn corner_from(key: Key, origin: Cell) -> (i32, i32) {
+  (i32(key.x * side - origin.x), i32(key.y * side - origin.y))
 }

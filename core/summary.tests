@@ -1,10 +1,9 @@
 import ../tests/plain
-import ./beam { Point }
-import ./bins { Bins }
+import ./beam { Beam, Point }
+import ./bins
+import ./helpers { bins_of }
 import ./history { History }
 import ./scan { Laser, Pose, Scan }
-import ./schedule { Span }
-import ./stretch { Stretch }
 
 // A scan of just this beam, if cells are a meter wide.
 fn scan_of(ray: Beam) -> Scan {
@@ -22,14 +21,11 @@ fn scan_of(ray: Beam) -> Scan {
   }
 }
 
-fn bins_of(beams: [Beam]) -> Bins {
-  stretch = Stretch { span: Span { era: 0, period: 0 }, scans: List.filled_by(beams.size, i => i) }
-  Bins.of(stretch, beams.map(scan_of), 1.0)
-}
-
 // Summarizes the beams in stretches of the given size, and applies those in order.
 fn by_stretches(scoring: Scoring, beams: [Beam], size: Int) -> Map<(Int, Int), Int> {
-  binned = beams.chunks(size).map(bins_of)
+  scans = beams.map(scan_of)
+  steps = bins.steps_of(scans)
+  binned = scans.chunks(size).map(stretch => bins_of(stretch, steps, 1.0))
   var visits = Map<Key, List<Visit>>()
   for each in binned {
     for i, key in each.keys { visits.get_or_insert(key, []).push(each.visit(i)) }
@@ -99,7 +95,9 @@ test "tiles that share a place among the recent ones are kept apart" {
 }
 
 test "only the tiles that were reached are summarized, and only cells that were hit may rise" {
-  binned = bins_of(List.filled_by(1000, i => along_x(70 + i % 2, true)))
+  scans = List.filled_by(1000, i => scan_of(along_x(70 + i % 2, true)))
+  steps = bins.steps_of(scans)
+  binned = bins_of(scans, steps, 1.0)
   raised = List.filled_by(binned.keys.size, i => {
     ceilings(Scoring {}, binned.keys[i], [score.unknown; area], [binned.visit(i)]).count(x => x > 0)
   })

@@ -23,14 +23,6 @@ pub fn including(bounds: Bounds?, cell: Cell) -> Bounds {
   }
 }
 
-// Returns the smallest rectangle that has both cells.
-pub inline fn around(one: Cell, other: Cell) -> Bounds {
-  Bounds {
-    low: Cell { x: min(one.x, other.x), y: min(one.y, other.y) },
-    high: Cell { x: max(one.x, other.x), y: max(one.y, other.y) },
-  }
-}
-
 const side_bits = 6
 
 pub const side = 1 << side_bits

@@ -1,15 +1,18 @@
 // The cells that beams from one place may cross, as a range of columns in each row.
-import ./beam { Beam }
-import ./tile { Bitmap, Bounds, Cell, Key, side }
+import ./beam { Beam, Point, subcells }
+import ./tile { Bitmap, Cell, Key, side }
 
 // A side of a wedge, which is at column `start + slope * row`, counted from the laser's cell.
 data Edge { start: F64, slope: F64 }
 
 inline fn Edge.at(self, row: F64) -> F64 { @slope.mul_add(row, @start) }
 
-// The cells within `bounds` that are from the column that `left` is in, up to but not including the
+// A rectangle of cells, counted from the laser's cell. It includes all four of these.
+pub data Extent { left: i16, bottom: i16, right: i16, top: i16 }
+
+// The cells within `extent` that are from the column that `left` is in, up to but not including the
 // one that `right` is in.
-pub type Wedge { origin: Cell, bounds: Bounds, left: Edge, right: Edge }
+pub type Wedge { pub readonly origin: Cell, extent: Extent, left: Edge, right: Edge }
 
 // Returns exactly the cells that a beam crosses, including its last.
 //
@@ -17,7 +20,6 @@ pub type Wedge { origin: Cell, bounds: Bounds, left: Edge, right: Edge }
 // that the answer is at least 2^-24 from a whole number. Floats are far more exact than that.
 pub inline fn Wedge.of_beam(ray: Beam) -> Wedge {
   line = ray.line()
-  origin = ray.from.cell()
 
   // A level beam is tilted by so little that both edges are beyond its ends.
   per_column = 1.0 / if line.per_column == 0 { 1e-6 } else { F64(line.per_column) }
@@ -25,24 +27,79 @@ pub inline fn Wedge.of_beam(ray: Beam) -> Wedge {
   one = (F64(line.offset) + 0.5) * per_column + 1.0
   other = one - F64(line.width) * per_column
   Wedge {
-    origin,
-    bounds: tile.around(origin, ray.to.cell()),
+    origin: ray.from.cell(),
+    extent: Extent.of_end(ray).with_origin(),
     left: Edge { start: if one < other { one } else { other }, slope },
     right: Edge { start: if one < other { other } else { one }, slope },
   }
 }
 
+// How far a beam may be, in subcells, from where F32s put it. Rounding its ends accounts for 1, and
+// the floats for under 5 at the longest range.
+pub const slack = 8
+
+// Returns at least the cells of beams that point between two directions and end within `ends`. The
+// directions are the x and y of unit vectors, which are both upward or both downward.
+pub inline fn Wedge.between(
+  from: Point,
+  one: (F32, F32),
+  other: (F32, F32),
+  ends: Extent,
+) -> Wedge {
+  // These are the columns that each goes for a row away from the laser.
+  (first, second) = (one.0 / at_least(one.1.abs(), 1e-7), other.0 / at_least(other.1.abs(), 1e-7))
+  (leftward, rightward) = (F64(at_most(first, second)), F64(at_least(first, second)))
+  sign = if one.1 < 0.0 { -1.0 } else { 1.0 }
+
+  // Each edge is as far out as its direction gets anywhere in a row.
+  margin = F64(slack) / F64(subcells)
+  x = (F64(from.x & (subcells - 1)) + 0.5) / F64(subcells)
+  to_middle = 0.5 - (F64(from.y & (subcells - 1)) + 0.5) / F64(subcells)
+  left = x - margin + leftward * sign * to_middle - leftward.abs() * (0.5 + margin)
+  right = x + margin + rightward * sign * to_middle + rightward.abs() * (0.5 + margin)
+  Wedge {
+    origin: from.cell(),
+    extent: ends.with_origin(),
+    left: Edge { start: left, slope: leftward * sign },
+    right: Edge { start: right + 1.0, slope: rightward * sign },
+  }
+}
+
+inline fn at_most(a: F32, b: F32) -> F32 {
+  if a < b { a } else { b }
+}
+
+inline fn at_least(a: F32, b: F32) -> F32 {
+  if a > b { a } else { b }
+}
+
+pub inline fn Extent.of_end(ray: Beam) -> Extent {
+  (from, to) = (ray.from.cell(), ray.to.cell())
+  (x, y) = (i16(to.x - from.x), i16(to.y - from.y))
+  Extent { left: x, bottom: y, right: x, top: y }
+}
+
+// Whether any of its cells are in the tile that starts at this column and row.
+pub inline fn Extent.overlaps_tile_at(self, x: Int, y: Int) -> Bool {
+  (@right >= x) & (@left < x + side) & (@top >= y) & (@bottom < y + side)
+}
+
+inline fn Extent.with_origin(self) -> Extent {
+  Extent { left: min(@left, 0), bottom: min(@bottom, 0), right: max(@right, 0), top: max(@top, 0) }
+}
+
 // Visits each tile that has any of the wedge's cells.
 pub inline fn Wedge.each_tile(self, visit: fn(Key)) {
-  Bounds { low, high } = @bounds
-  for y in tile.key_of(low).y..=tile.key_of(high).y {
-    bottom = F64(max(y * side, low.y) - @origin.y)
-    top = F64(min(y * side + side - 1, high.y) - @origin.y)
+  low = tile.key_of(Cell { x: @origin.x + @extent.left, y: @origin.y + @extent.bottom })
+  high = tile.key_of(Cell { x: @origin.x + @extent.right, y: @origin.y + @extent.top })
+  for y in low.y..=high.y {
+    bottom = F64(max(y * side - @origin.y, Int(@extent.bottom)))
+    top = F64(min(y * side + side - 1 - @origin.y, Int(@extent.top)))
     first = @left.at(if @left.slope < 0.0 { top } else { bottom }).floor().to_int_clamped()
     end = @right.at(if @right.slope < 0.0 { bottom } else { top }).floor().to_int_clamped()
-    from = Cell { x: max(@origin.x + first, low.x), y: 0 }
-    to = Cell { x: min(@origin.x + end - 1, high.x), y: 0 }
-    for x in tile.key_of(from).x..=tile.key_of(to).x { visit(Key { x, y }) }
+    from = tile.key_of(Cell { x: @origin.x + first, y: 0 })
+    to = tile.key_of(Cell { x: @origin.x + end - 1, y: 0 })
+    for x in max(from.x, low.x)..=min(to.x, high.x) { visit(Key { x, y }) }
   }
 }
 
@@ -52,14 +109,13 @@ const band = 8
 // Finds which of a tile's `wanted` cells are in the wedge. It returns a bit for each row that has
 // any, and sets those rows of `found`.
 pub inline fn Wedge.find(self, key: Key, wanted: Bitmap, edit found: [u64; side]) -> u64 {
-  corner = key.cell(0)
-  rows = wanted.used_rows & bits_between(@bounds.low.y - corner.y, @bounds.high.y - corner.y)
-  columns = wanted.used_columns & bits_between(@bounds.low.x - corner.x, @bounds.high.x - corner.x)
+  (x, y) = (key.x * side - @origin.x, key.y * side - @origin.y)
+  rows = wanted.used_rows & bits_between(@extent.bottom - y, @extent.top - y)
+  columns = wanted.used_columns & bits_between(@extent.left - x, @extent.right - x)
   if (rows == 0) | (columns == 0) { return 0 }
 
-  (x, y) = (F64(corner.x - @origin.x), F64(corner.y - @origin.y))
-  left = Edge { start: @left.at(y) - x, slope: @left.slope }
-  right = Edge { start: @right.at(y) - x, slope: @right.slope }
+  left = Edge { start: @left.at(F64(y)) - F64(x), slope: @left.slope }
+  right = Edge { start: @right.at(F64(y)) - F64(x), slope: @right.slope }
   var waiting = rows, rows_found: u64 = 0
   while waiting != 0 {
     first = waiting.trailing_zeros() & (side - band)

@@ -53,6 +53,27 @@ fn in_256ths(x: F64, y: F64, cell_size: F64) -> (Int, Int) {
 
 fn nearest(at: F64) -> Int { at.round().to_int() else panic("too far") }
 
+// Lists the end of each valid reading's beam, and whether it echoed. Unlike `add_scan` it turns one
+// direction into the next, so it says which way an end is rounded even if it's all but a tie.
+pub fn ends_of(scan: Scan, cell_size: F64) -> List<(Int, Int, Bool)> {
+  (pose, laser) = (scan.pose, scan.laser)
+  (cos, sin) = (laser.angle_step.cos_full_range(), laser.angle_step.sin_full_range())
+  angle = pose.heading + laser.first_angle
+  var dx = angle.cos_full_range(), dy = angle.sin_full_range(), ends = List<(Int, Int, Bool)>()
+  for range in scan.ranges {
+    if range > 0.0 and range >= laser.min_range {
+      length = F64(min(range, laser.max_range)) / cell_size * 256.0
+      x = nearest((pose.x / cell_size * 256.0 + length * dx + 0.5).floor())
+      y = nearest((pose.y / cell_size * 256.0 + length * dy + 0.5).floor())
+      ends.push((x, y, range < laser.max_range))
+    }
+
+    (dx, dy) = (dx * cos - dy * sin, dx * sin + dy * cos)
+  }
+
+  ends
+}
+
 pub fn merged(scans: [Scan], cell_size: F64, scoring: Scoring) -> Grid {
   var grid = Grid { scoring }
   for scan in scans.sorted_by(scan => scan.time) { grid.add_scan(scan, cell_size) }

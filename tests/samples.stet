@@ -1,5 +1,6 @@
 // Makes scans for tests, and reads maps into the form that the plain version has.
 import floormap { FloorMap, Laser, Pose, Scan }
+import math
 import random
 
 pub fn at(seconds: Int) -> Moment { Moment.from_seconds(seconds) }
@@ -37,6 +38,42 @@ pub fn random_scans(seed: Int, count: Size, reach: F64, seconds: Int) -> List<Sc
       2 => 0.0
       else => F32(rng.float() * reach)
     }),
+  })
+}
+
+// Scans whose beams are close together and end on wavy walls, with some gaps and bad readings.
+// Many have beams along the axes, and are taken from the borders of cells.
+pub fn dense_scans(seed: Int, count: Size, reach: F64, center: F64 = 0.0) -> List<Scan> {
+  var rng = random.new(seed)
+  List.filled_by(count, _ => {
+    is_square = rng.chance(0.3)
+    (x, y) = (center + (rng.float() - 0.5) * 20.0, -center + (rng.float() - 0.5) * 20.0)
+    heading = F64(rng.below(4)) * math.pi / 2.0 + if is_square { 0.0 } else { rng.normal() * 0.5 }
+    angle_step = F64(rng.between(-1, 1)) * 10.0.powi(-rng.below(4)) * 12.0 / reach * rng.float()
+    first_angle = -F64(rng.below(30)) * angle_step
+    var wall = reach * rng.float()
+    Scan {
+      time: at(rng.below(5)),
+      pose: if is_square {
+        Pose { x: x.round(), y: y.round(), heading }
+      } else {
+        Pose { x, y, heading }
+      },
+      laser: Laser { first_angle, angle_step, max_range: F32(reach * 0.9) },
+      ranges: List.filled_by(rng.below(60), _ => {
+        wall = if rng.chance(0.03) {
+          reach * rng.float()
+        } else {
+          wall + rng.normal() * reach * 0.01
+        }
+
+        match rng.below(40) {
+          0 => F32.nan()
+          1 => F32.infinity()
+          else => F32(wall)
+        }
+      }),
+    }
   })
 }
 

@@ -1,0 +1,74 @@
+import ../tests/plain
+import ../tests/samples { dense_scans }
+import ./bins { Bins }
+import ./helpers { bins_of, members_of }
+import ./scan { Laser, Pose, Scan }
+import ./tile { Bitmap, Cell, side }
+
+const everywhere = Bitmap.of(_ => true)
+
+// Lists each lane of a fan with each cell that it reaches, as a summary would find them.
+fn reached(binned: Bins, position: Int) -> Set<(Int, Int, Int)> {
+  (each, outline) = (binned.fans[position], binned.wedges[position])
+  source = binned.sources[each.source]
+  lines = Lines.of(source.origin.point, source.ends(each.block, each.first))
+  var cells = Set<(Int, Int, Int)>(), found = [u64(0); side]
+  outline.each_tile(key => {
+    tile.each_bit(outline.find(key, everywhere, edit found), y => {
+      tile.each_bit(found[y], x => {
+        cell = key.cell(y * side + x)
+        (beams, _) = lines.reaching(i32(cell.x - outline.origin.x), i32(cell.y - outline.origin.y))
+        tile.each_bit(beams & each.members, lane => { cells.add((lane, cell.x, cell.y)) })
+      })
+    })
+  })
+
+  cells
+}
+
+fn check_fans(scans: [Scan]) {
+  steps = bins.steps_of(scans)
+  binned = bins_of(scans, steps, 1.0)
+  for position, each in binned.fans {
+    var expected = Set<(Int, Int, Int)>()
+    for (lane, ray) in members_of(binned, position) {
+      for (x, y) in plain.cells_on_line((ray.from.x, ray.from.y), (ray.to.x, ray.to.y)) {
+        expected.add((lane, x, y))
+      }
+
+      end = Extent.of_end(ray)
+      expect not ray.has_echo or each.echoes.left <= end.left <= each.echoes.right
+      expect not ray.has_echo or each.echoes.bottom <= end.top <= each.echoes.top
+    }
+
+    expect reached(binned, position) == expected
+  }
+}
+
+test "a fan reaches exactly the cells of its beams" (seed: u32) {
+  check_fans(dense_scans(seed, 2, each(3.0, 100.0), each(0.0, 4e9)))
+}
+
+fn scan_of(heading: F64, angle_step: F64, take ranges: List<F32>) -> Scan {
+  laser = Laser { first_angle: 0.0, angle_step, max_range: 20_000.0 }
+  Scan { time: Moment.epoch(), pose: Pose { x: 0.0, y: 0.998, heading }, laser, ranges }
+}
+
+test "the longest fans reach exactly the cells of their beams" {
+  check_fans([scan_of(each(-1e-8, 0.785, 4.712), each(2e-8, 3e-4), List.filled(3, 19_999.9))])
+}
+
+fn sizes_of(scan: Scan) -> List<Int> {
+  scans = [scan]
+  steps = bins.steps_of(scans)
+  bins_of(scans, steps, 1.0).fans.map(each => each.members.count_ones())
+}
+
+test "a fan ends at a lost echo, a bad reading, the x axis, a wide gap or the end of a block" {
+  wall = List.filled(5, F32(40.0))
+  expect sizes_of(scan_of(1.0, 0.004, wall + [F32.infinity()] + wall)) == [5, 1, 5]
+  expect sizes_of(scan_of(1.0, 0.004, wall + [F32.nan()] + wall)) == [5, 5]
+  expect sizes_of(scan_of(-0.005, 0.004, wall)) == [2, 3]
+  expect sizes_of(scan_of(1.0, 0.2, wall)) == [1, 1, 1, 1, 1]
+  expect sizes_of(scan_of(1.0, 0.004, wall + wall + wall + wall)) == [16, 4]
+}

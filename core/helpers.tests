@@ -1,0 +1,32 @@
+// Shared by the tests of this folder.
+import ./beam { Beam }
+import ./bins { Bins, Steps }
+import ./block { lanes }
+import ./scan { Scan }
+import ./schedule { Span }
+import ./stretch { Stretch }
+
+// Sorts the scans into tiles as one stretch, in the order given.
+pub fn bins_of(scans: [Scan], steps: Steps, cell_size: F64) -> Bins {
+  stretch = Stretch { span: Span { era: 0, period: 0 }, scans: List.filled_by(scans.size, i => i) }
+  Bins.of(stretch, scans, steps, cell_size)
+}
+
+// Lists a fan's beams, with their lanes.
+pub fn members_of(binned: Bins, position: Int) -> List<(Int, Beam)> {
+  fan = binned.fans[position]
+  source = binned.sources[fan.source]
+  ends = source.ends(fan.block, fan.first)
+  members = List.filled_by(lanes, lane => lane).filter(lane => (fan.members >> lane) & 1 != 0)
+  members.map(lane => (lane, ends.beam(source.origin.point, lane)))
+}
+
+pub fn beams_in(binned: Bins) -> List<Beam> {
+  List.filled_by(binned.fans.size, i => members_of(binned, i)).flatten().map(((_, ray)) => ray)
+}
+
+pub fn beams_of(scan: Scan, cell_size: F64) -> List<Beam> {
+  scans = [scan]
+  steps = bins.steps_of(scans)
+  beams_in(bins_of(scans, steps, cell_size))
+}

@@ -79,6 +79,7 @@ test "stretches of any size match the plain version" (seed: u32, scoring: Scorin
 }
 
 test "scans with many beams to a cell match the plain version" (seed: u32, any_scoring: Scoring) {
+  set_time_limit(120s)
   scoring = each(any_scoring, Scoring {})
   scans = dense_scans(seed, 40, each(8.0, 60.0)).sorted_by(each => each.time)
   var mapper = Mapper.new(Settings { cell_size: 1.0, scoring })

@@ -1,27 +1,31 @@
 // Sorts a stretch's beams by the tiles that they reach, so that each tile can be summarized alone.
 import cpu/simd512
-import ./block { Headings, Source, Turns, lanes }
+import ./block { Block, Headings, Source, Turns, lanes }
 import ./fan { Fan }
+import ./hits { Hits, Marks }
 import ./scan { Direction, Scan }
 import ./schedule { Span }
 import ./stretch { Stretch }
 import ./tile { Bitmap, Key, side }
 import ./wedge { Wedge }
 
-// The fans that reach the tile `keys[i]` are listed in `positions[starts[i]..starts[i + 1]]`. A
-// fan's wedge has the same position as it does.
+// The fans that may reach the tile `keys[i]` are in `positions[starts[i]..starts[i + 1]]`.
 pub type Bins {
   pub readonly span: Span,
   pub readonly sources: List<Source>,
   pub readonly fans: List<Fan>,
-  pub readonly wedges: List<Wedge>,
   pub readonly keys: List<Key>,
+  // The direction of each block's first reading, and the position there of each scan's first block.
+  directions: List<Direction>,
+  first_blocks: List<Int>,
   starts: List<Int>,
   positions: List<u32>,
+  hits: Hits,
 }
 
-// The positions of a stretch's fans that may reach one tile, in time order.
-pub data Visit { bins: read Bins, positions: [u32] }
+// What a stretch has for one tile: the positions of the fans that may reach it, in time order, and
+// a bit for each cell that's hit.
+pub data Visit { bins: read Bins, positions: [u32], hits: [u64]? }
 
 // The turns for each angle step in a batch, by the step's bits.
 pub type Steps = Map<u64, Turns>
@@ -39,26 +43,23 @@ pub simd fn Bins.of(stretch: Stretch, batch: [Scan], steps: Steps, cell_size: F6
   from batch, steps
 
   simd512.enable()
-  var sources = List<Source>(), firsts = List<Direction>(), blocks = 0
+  var sources = List<Source>(), firsts = List<Direction>(), first_blocks = List<Int>(), blocks = 0
   for i in stretch.scans {
     each = batch[i]
     turns = steps.get(each.laser.angle_step.bits()) else panic("the steps are from this batch")
-    sources.push(Source {
-      ranges: each.ranges,
-      laser: each.laser,
-      origin: each.origin(cell_size),
-      cell_size,
-      turns,
-    })
-
+    sources.push(Source.of(each, turns, cell_size))
+    first_blocks.push(blocks)
     firsts.push(scan.direction_of(each.pose.heading + each.laser.first_angle))
     blocks += each.ranges.size.ceil_div(lanes)
   }
 
-  var fans = List<Fan>(), wedges = List<Wedge>(), headings = List<Headings>()
+  var fans = List<Fan>()
+  var directions = List<Direction>()
+  var marks = Marks {}
+  var headings = List<Headings>()
   var directory = Directory {}, entries = List<Entry>()
   fans.reserve(blocks * 3 / 2)
-  wedges.reserve(blocks * 3 / 2)
+  directions.reserve(blocks)
   entries.reserve(blocks * 8)
   for position, source in sources {
     lane = position % lanes
@@ -69,24 +70,48 @@ pub simd fn Bins.of(stretch: Stretch, batch: [Scan], steps: Steps, cell_size: F6
 
     for index in 0..source.ranges.size.ceil_div(lanes) {
       first = Direction { x: headings[index].x[lane], y: headings[index].y[lane] }
-      fan.each_in_block(source, u32(position), u32(index), first, (found, outline) => {
-        outline.each_tile(key => {
+      directions.push(first)
+      beams = source.block(u32(index), first)
+      fan.each_in(source, first, beams, (wedge, members) => {
+        wedge.each_tile(source.origin.point.cell(), key => {
           entries.push(Entry { bin: directory.bin_of(key), position: u32(fans.size) })
         })
 
-        fans.push(found)
-        wedges.push(outline)
+        fans.push(Fan {
+          wedge,
+          source: u32(position),
+          block: u32(index),
+          members,
+          echoes: members & beams.echoes,
+        })
       })
+
+      marks.add(source.origin.point, beams, key => directory.bin_of(key))
     }
   }
 
   keys = directory.bins.keys()
   (starts, positions) = sorted_by_bin(entries, keys.size)
-  Bins { span: stretch.span, sources, fans, wedges, keys, starts, positions }
+  Bins {
+    span: stretch.span,
+    sources,
+    fans,
+    keys,
+    directions,
+    first_blocks,
+    starts,
+    positions,
+    hits: marks.finish(),
+  }
 }
 
 pub fn Bins.visit(self, bin: Int) -> Visit {
-  Visit { bins: self, positions: @positions[@starts[bin]..@starts[bin + 1]] }
+  Visit { bins: self, positions: @positions[@starts[bin]..@starts[bin + 1]], hits: @hits.of(bin) }
+}
+
+// Finds the beams of a fan's block again, which is quicker than reading them back would be.
+pub inline fn Bins.block_of(self, each: Fan) -> Block {
+  @sources[each.source].block(each.block, @directions[@first_blocks[each.source] + each.block])
 }
 
 // Lists the tiles that pass a test and that beams really reached, in the order that they did.
@@ -108,7 +133,7 @@ fn Bins.arrival(self, bin: Int) -> (Int, Int, Int)? {
   for position in @visit(bin).positions {
     each = @fans[position]
     source = @sources[each.source]
-    ends = source.ends(each.block, each.first)
+    ends = @block_of(each)
     for lane in 0..lanes {
       if (each.members >> lane) & 1 == 0 { continue }
       if Wedge.of_beam(ends.beam(source.origin.point, lane)).find(key, whole_tile, edit found)

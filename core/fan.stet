@@ -1,55 +1,38 @@
 // Groups a block's beams into fans, which are sorted into tiles and looked for in them as one.
 import masks
 import ./beam { Point, subcell_bits, subcells }
-import ./block { Ends, Source, lanes }
+import ./block { Block, Lane, Source, lanes }
 import ./scan { Direction }
-import ./wedge { Extent, Wedge, slack }
+import ./wedge { Extent, Wedge }
 
 // Beams that are next to each other in a block, and close together all the way. `members` has a bit
-// for each, and `first` is the direction of the block's first reading.
-//
-// A fan of one beam has an exact wedge, and `echoes` is exactly the cell that it hit, or is empty.
-// A wider fan's have at least those cells.
-pub data Fan { first: Direction, echoes: Extent, source: u32, block: u32, members: u16 }
+// for each, and so does `echoes` if it echoed. The wedge of a single beam has exactly its cells,
+// and any other has at least the fan's.
+pub data Fan { wedge: Wedge, source: u32, block: u32, members: u16, echoes: u16 }
 
 pub inline fn Fan.is_single(self) -> Bool { @members & (@members -% 1) == 0 }
 
-const no_cells = Extent { left: 32_767, bottom: 32_767, right: -32_768, top: -32_768 }
-
 // Beams whose ends are more cells apart than this, sideways, are in separate fans. Most of the
 // cells between them would be looked at for nothing, and `Lines` needs fans to be narrow.
-const widest_gap: F32 = 8.0
+const widest_gap = 8
 
-// Visits the fans of a block's valid readings, in order.
-pub inline fn each_in_block(
-  source: Source,
-  position: u32,
-  index: u32,
-  first: Direction,
-  visit: fn(Fan, Wedge),
-) {
-  readings = source.readings(index)
+// Visits the wedge and the members of each fan of a block, in order.
+pub inline fn each_in(source: Source, first: Direction, beams: Block, visit: fn(Wedge, u16)) {
   from = source.origin.point
-  scale = F64(subcells) / source.cell_size
-  (first_x, first_y) = (F32(first.x), F32(first.y))
-  var lengths = [F32(0); lanes], along_x = [F32(0); lanes], along_y = [F32(0); lanes]
-  var x = [i32(0); lanes], y = [i32(0); lanes]
+  (columns, rows) = (block.cells_of(beams.x, from.x), block.cells_of(beams.y, from.y))
+  var along_x = [F32(0); lanes], along_y = [F32(0); lanes], lengths = [F32(0); lanes]
   for k in 0..lanes {
-    lengths[k] = F32(F64(block.length_of(source.laser, readings[k])) * scale)
+    (turn_x, turn_y) = (source.turns.rough_x[k], source.turns.rough_y[k])
+    along_x[k] = F32(first.x).mul_add(turn_x, -F32(first.y) * turn_y)
+    along_y[k] = F32(first.x).mul_add(turn_y, F32(first.y) * turn_x)
+    lengths[k] = F32(F64(beams.lengths[k]) * source.subcells_a_meter)
   }
 
-  for k in 0..lanes {
-    (turn_x, turn_y) = (F32(source.turns.x[k]), F32(source.turns.y[k]))
-    along_x[k] = first_x.mul_add(turn_x, -first_y * turn_y)
-    along_y[k] = first_x.mul_add(turn_y, first_y * turn_x)
-    x[k] = nearest(lengths[k] * along_x[k])
-    y[k] = nearest(lengths[k] * along_y[k])
-  }
-
-  chord = F32((source.turns.step.x - 1.0).abs() + source.turns.step.y.abs())
-  valid = masks.bitmask_x16(k => block.length_of(source.laser, readings[k]) > 0.0)
+  valid = masks.bitmask_x16(k => beams.lengths[k] > 0.0)
   downward = masks.bitmask_x16(k => along_y[k] < 0.0)
-  apart = masks.bitmask_x16(k => are_apart(lengths[k], lengths[(k + lanes - 1) % lanes], chord))
+  apart = masks.bitmask_x16(
+    k => are_apart(lengths[k], lengths[(k + lanes - 1) % lanes], source.turns.chord)
+  )
 
   // A bit is set for each beam that's in the same fan as the one before it.
   joined = u32(valid & (valid <<% 1) & ~(downward ^ (downward <<% 1)) & ~apart)
@@ -60,24 +43,17 @@ pub inline fn each_in_block(
     members = u16.wrap((u32(2) << last) -% (u32(1) << start))
     waiting &= ~u32(members)
 
-    if start == last {
-      ray = source.ends(index, first).beam(from, start)
-      echoes = if ray.has_echo { Extent.of_end(ray) } else { no_cells }
-      visit(Fan { first, echoes, source: position, block: index, members }, Wedge.of_beam(ray))
+    wedge = if start == last {
+      Wedge.of_beam(beams.beam(from, start))
     } else {
-      (left, right) = cells_between(x, members, from.x)
-      (bottom, top) = cells_between(y, members, from.y)
-      echoes = Extent { left, bottom, right, top }
-      visit(
-        Fan { first, echoes, source: position, block: index, members },
-        Wedge.between(
-          from,
-          (along_x[start], along_y[start]),
-          (along_x[last], along_y[last]),
-          echoes,
-        ),
-      )
+      (left, right) = reach_of(columns, members)
+      (bottom, top) = reach_of(rows, members)
+      one = (along_x[start], along_y[start])
+      other = (along_x[last], along_y[last])
+      Wedge.between(from, one, other, Extent { left, bottom, right, top })
     }
+
+    visit(wedge, members)
   }
 }
 
@@ -85,22 +61,18 @@ pub inline fn each_in_block(
 // passed something that stopped the other, so the wedge around both would be mostly shadow.
 inline fn are_apart(one: F32, other: F32, chord: F32) -> Bool {
   longer = (if one > other { one } else { other }) + F32(32 * subcells)
-  (longer * chord > widest_gap * F32(subcells)) | ((one - other).abs() > longer * 0.25)
+  (longer * chord > F32(widest_gap * subcells)) | ((one - other).abs() > longer * 0.25)
 }
 
-inline fn nearest(at: F32) -> i32 { i32(at.to_int_clamped(-(1 << 30), 1 << 30)) }
-
-// The first and last cells that the members' ends may be in along one axis, from the laser's cell.
-inline fn cells_between(ends: [i32; lanes], members: u16, from: Int) -> (i16, i16) {
-  var low = i32.max_value(), high = i32.min_value()
+// The lowest and highest of 0 and the members' cells.
+inline fn reach_of(cells: [i32; lanes], members: u16) -> (i16, i16) {
+  var low: i32 = 0, high: i32 = 0
   for k in 0..lanes {
-    is_member = (u32(members) >> k) & 1 != 0
-    low = min(low, if is_member { ends[k] } else { i32.max_value() })
-    high = max(high, if is_member { ends[k] } else { i32.min_value() })
+    cell = if (u32(members) >> k) & 1 != 0 { cells[k] } else { 0 }
+    (low, high) = (min(low, cell), max(high, cell))
   }
 
-  start = from & (subcells - 1)
-  (i16((start + low - slack) >> subcell_bits), i16((start + high + slack) >> subcell_bits))
+  (i16(low), i16(high))
 }
 
 // The exact test for which of a fan's beams reach a cell. It's `Beam.line` in each lane, with the
@@ -117,7 +89,7 @@ pub data Lines {
   y: [i32; lanes],
 }
 
-pub inline fn Lines.of(from: Point, ends: Ends) -> Lines {
+pub inline fn Lines.of(from: Point, ends: Block) -> Lines {
   var offset = [u32(0); lanes], per_row = offset, per_column = offset, width = offset
   (middle_x, middle_y) = (u32.wrap(beam.to_middle(from.x)), u32.wrap(beam.to_middle(from.y)))
   for k in 0..lanes {
@@ -135,19 +107,9 @@ pub inline fn Lines.of(from: Point, ends: Ends) -> Lines {
     per_row,
     per_column,
     width,
-    x: cells_of(ends.x, from.x),
-    y: cells_of(ends.y, from.y),
+    x: block.cells_of(ends.x, from.x),
+    y: block.cells_of(ends.y, from.y),
   }
-}
-
-// The cells that beams end in along one axis, from the laser's cell.
-pub inline fn cells_of(ends: [i32; lanes], from: Int) -> [i32; lanes] {
-  var cells = [i32(0); lanes]
-  for k in 0..lanes {
-    cells[k] = (ends[k] +% i32(from & (subcells - 1))) >> subcell_bits
-  }
-
-  cells
 }
 
 // Returns a bit for each beam that reaches the cell, and one for each that ends in it.

@@ -3,21 +3,21 @@ import ../tests/samples { dense_scans }
 import ./bins { Bins }
 import ./helpers { bins_of, members_of }
 import ./scan { Laser, Pose, Scan }
-import ./tile { Bitmap, Cell, side }
+import ./tile { Bitmap, side }
 
 const everywhere = Bitmap.of(_ => true)
 
 // Lists each lane of a fan with each cell that it reaches, as a summary would find them.
 fn reached(binned: Bins, position: Int) -> Set<(Int, Int, Int)> {
-  (each, outline) = (binned.fans[position], binned.wedges[position])
-  source = binned.sources[each.source]
-  lines = Lines.of(source.origin.point, source.ends(each.block, each.first))
+  each = binned.fans[position]
+  from = binned.sources[each.source].origin.point
+  lines = Lines.of(from, binned.block_of(each))
   var cells = Set<(Int, Int, Int)>(), found = [u64(0); side]
-  outline.each_tile(key => {
-    tile.each_bit(outline.find(key, everywhere, edit found), y => {
+  each.wedge.each_tile(from.cell(), key => {
+    tile.each_bit(each.wedge.find(key, everywhere, edit found), y => {
       tile.each_bit(found[y], x => {
         cell = key.cell(y * side + x)
-        (beams, _) = lines.reaching(i32(cell.x - outline.origin.x), i32(cell.y - outline.origin.y))
+        (beams, _) = lines.reaching(i32(cell.x - from.cell().x), i32(cell.y - from.cell().y))
         tile.each_bit(beams & each.members, lane => { cells.add((lane, cell.x, cell.y)) })
       })
     })
@@ -29,16 +29,12 @@ fn reached(binned: Bins, position: Int) -> Set<(Int, Int, Int)> {
 fn check_fans(scans: [Scan]) {
   steps = bins.steps_of(scans)
   binned = bins_of(scans, steps, 1.0)
-  for position, each in binned.fans {
+  for position in 0..binned.fans.size {
     var expected = Set<(Int, Int, Int)>()
     for (lane, ray) in members_of(binned, position) {
       for (x, y) in plain.cells_on_line((ray.from.x, ray.from.y), (ray.to.x, ray.to.y)) {
         expected.add((lane, x, y))
       }
-
-      end = Extent.of_end(ray)
-      expect not ray.has_echo or each.echoes.left <= end.left <= each.echoes.right
-      expect not ray.has_echo or each.echoes.bottom <= end.top <= each.echoes.top
     }
 
     expect reached(binned, position) == expected

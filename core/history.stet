@@ -38,11 +38,22 @@ const summaries_at_once = 16
 // Summarizes the next stretches that reached this tile, in parallel, and applies them in order.
 pub fn History.merge(edit self, scoring: Scoring, visits: [Visit], run_size: Int) {
   for runs in runs_of(visits, run_size).chunks(summaries_at_once) {
-    // A stretch can't know its cells' scores, but it can know how high they may be by then.
-    var ceilings = parallel.map(runs, run => summary.ceilings(scoring, @key, @cells, run))
-    for i in 1..runs.size { summary.raise(edit ceilings[i], ceilings[i - 1]) }
+    // A stretch can't know its cells' scores, but it can know which of them may have risen.
+    var hits = [u64(0); tile.side], hits_by_then = List<[u64; tile.side]>()
+    for run in runs {
+      for visit in run {
+        if visit.hits is some(more) {
+          for y in 0..tile.side { hits[y] |= more[y] }
+        }
+      }
 
-    summaries = parallel.filled_by(runs.size, i => Summary.of(scoring, @key, ceilings[i], runs[i]))
+      hits_by_then.push(hits)
+    }
+
+    summaries = parallel.filled_by(
+      runs.size,
+      i => Summary.of(scoring, @key, @cells, hits_by_then[i], runs[i]),
+    )
     for i, run in runs { @apply(scoring, run[0].bins.span, summaries[i]) }
   }
 }

@@ -27,6 +27,27 @@ internal inline fn Laser.classify(self, range: F32) -> Reading {
   if range >= @max_range { :no_echo } else { :invalid }
 }
 
+// These two say the same as `classify`, in a form that suits vectors.
+internal inline fn Laser.is_echo(self, range: F32) -> Bool {
+  tested claim result == (@classify(range) is :echo)
+
+  (range > 0.0) & (@min_range <= range) & (range < @max_range)
+}
+
+// Returns the length of a reading's beam in meters, or 0 if it has none.
+internal inline fn Laser.length_of(self, range: F32) -> F32 {
+  tested claim if @min_range < @max_range and @max_range > 0.0 {
+    result == match @classify(range) {
+      :echo => range
+      :no_echo => @max_range
+      :invalid => 0.0
+    }
+  }
+
+  length = if range < @max_range { range } else { @max_range }
+  if (range > 0.0) & (@min_range <= range) { length } else { 0.0 }
+}
+
 pub table Problem | explanation: Str {
   bad_position    | "its position isn't a number, or is over 2^32 cells from the origin"
   bad_angle       | "one of its angles isn't finite"

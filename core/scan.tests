@@ -67,7 +67,7 @@ fn problem_with(other: Laser) -> Problem? {
 test "any scan without a problem can be traced" (scan: Scan, cell_size: F64) {
   if cell_size > 0.0 and scan.problem(cell_size) is none {
     for found in beams_of(scan, cell_size) {
-      wedge.Wedge.of_beam(found).each_tile(_ => {})
+      wedge.Wedge.of_beam(found).each_tile(found.from.cell(), _ => {})
     }
   }
 }

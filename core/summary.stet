@@ -8,104 +8,68 @@
 import masks
 import cpu/simd512
 import ./bins { Visit }
-import ./block { lanes }
 import ./fan { Lines }
 import ./score { Scoring, Tail }
-import ./tile { Bitmap, Cell, Key, Slot, area, side }
-
-// For each cell, a score that it doesn't go above during a stretch.
-pub type Ceilings = [i8; area]
-
-// Returns the ceilings for a stretch that starts with these cells. Only a hit raises a score.
-pub simd fn ceilings(scoring: Scoring, key: Key, cells: [i8; area], visits: [Visit]) -> Ceilings {
-  simd512.enable()
-  var marks = [i8.min_value(); area + 1]
-  for visit in visits {
-    for position in visit.positions {
-      each = visit.bins.fans[position]
-      source = visit.bins.sources[each.source]
-      (x, y) = corner_from(key, source.origin.point.cell())
-      if not each.echoes.overlaps_tile_at(x, y) { continue }
-
-      ends = source.ends(each.block, each.first)
-      columns = fan.cells_of(ends.x, source.origin.point.x)
-      rows = fan.cells_of(ends.y, source.origin.point.y)
-      var slots = [u32(0); lanes]
-      for k in 0..lanes {
-        (column, row) = (u32.wrap(columns[k] -% x), u32.wrap(rows[k] -% y))
-        is_hit = ((u32(ends.echoes & each.members) >> k) & 1 != 0) & (column | row < side)
-        slots[k] = if is_hit { row *% side +% column } else { area }
-      }
-
-      for k in 0..lanes { marks[slots[k]] = scoring.highest }
-    }
-  }
-
-  var found = [i8(0); area]
-  for slot in 0..area {
-    found[slot] = max(marks[slot], if cells[slot] == score.unknown { 0 } else { cells[slot] })
-  }
-
-  found
-}
-
-// Allows for what an earlier stretch may have done.
-pub simd fn raise(edit later: Ceilings, earlier: Ceilings) {
-  for slot in 0..area { later[slot] = max(later[slot], earlier[slot]) }
-}
+import ./tile { Bitmap, Key, Slot, area, side }
 
 // Each cell's Tail, with a plane for each field so that whole rows can be worked on at once.
-pub type Summary { ceilings: Ceilings, rooms: [u8; area], lows: [i8; area], highs: [i8; area] }
+// A cell's score doesn't go above its ceiling during the stretch.
+pub type Summary { ceilings: [i8; area], rooms: [u8; area], lows: [i8; area], highs: [i8; area] }
 
 // The open cells are listed again after this many rows have been worked on. Until then the list may
 // have settled cells too, which does no harm.
 const rows_between_listings = 256
 
-pub simd fn Summary.of(scoring: Scoring, key: Key, ceilings: Ceilings, visits: [Visit]) -> Summary {
+// Summarizes a stretch, given the tile's cells at some earlier time, and a bit for each cell that's
+// hit between then and the end of the stretch. No other cell's score can have risen.
+pub simd fn Summary.of(
+  scoring: Scoring,
+  key: Key,
+  cells: [i8; area],
+  hits: [u64; side],
+  visits: [Visit],
+) -> Summary {
   simd512.enable()  // Where there's AVX-512, a row of a tile is one vector.
   var summary = Summary {
-    ceilings,
+    ceilings: [0; area],
     rooms: [0; area],
     lows: [scoring.lowest; area],
     highs: [scoring.highest; area],
   }
 
-  for slot in 0..area {
-    summary.rooms[slot] = Tail.empty(scoring, ceilings[slot]).room
+  for y in 0..side {
+    for x in 0..side {
+      before = if cells[y * side + x] == score.unknown { 0 } else { cells[y * side + x] }
+      ceiling = if (hits[y] >> x) & 1 != 0 { scoring.highest } else { before }
+      summary.ceilings[y * side + x] = ceiling
+      summary.rooms[y * side + x] = Tail.empty(scoring, ceiling).room
+    }
   }
 
   var open = summary.open_cells(), found = [u64(0); side], rows_done = 0
   for visit in reverse visits {
-    for position in reverse visit.positions {
+    for i, position in reverse visit.positions {
       if open.used_rows == 0 { return summary }
 
-      outline = visit.bins.wedges[position]
-      rows = outline.find(key, open, edit found)
+      visit.bins.fans.prefetch(visit.positions[max(i - 12, 0)])
+      each = visit.bins.fans[position]
+      rows = each.wedge.find(key, open, edit found)
       if rows == 0 { continue }
 
-      each = visit.bins.fans[position]
-      (corner_x, corner_y) = corner_from(key, outline.origin)
       if each.is_single() {
-        if each.echoes.overlaps_tile_at(corner_x, corner_y) {
-          (x, y) = (Int(each.echoes.left) - corner_x, Int(each.echoes.bottom) - corner_y)
-          summary.set(y * side + x, summary.tail(y * side + x).with_earlier_hit(scoring))
-          found[y] &= ~(u64(1) << x)
+        if each.echoes != 0 and each.wedge.end_in(key) is some(slot) {
+          summary.set(slot, summary.tail(slot).with_earlier_hit(scoring))
+          found[slot / side] &= ~(u64(1) << (slot % side))
         }
 
         tile.each_bit(rows, y => summary.miss_row(scoring, y, found[y]))
       } else {
-        source = visit.bins.sources[each.source]
-        ends = source.ends(each.block, each.first)
-        lines = Lines.of(source.origin.point, ends)
+        (corner_x, corner_y) = each.wedge.corner_of(key)
+        lines = Lines.of(visit.bins.sources[each.source].origin.point, visit.bins.block_of(each))
         tile.each_bit(rows, y => {
           tile.each_bit(found[y], x => {
-            (reach, end_here) = lines.reaching(corner_x +% i32(x), corner_y +% i32(y))
-            summary.touch(
-              scoring,
-              y * side + x,
-              reach & each.members,
-              end_here & ends.echoes & each.members,
-            )
+            (reach, end_here) = lines.reaching(i32(corner_x) + i32(x), i32(corner_y) + i32(y))
+            summary.touch(scoring, y * side + x, reach & each.members, end_here & each.echoes)
           })
         })
       }
@@ -160,9 +124,4 @@ inline fn Summary.touch(edit self, scoring: Scoring, slot: Slot, beams: u16, hit
   }
 
   @set(slot, tail.with_earlier_misses(scoring, u8(misses.count_ones())))
-}
-
-// A tile's first cell, counted from a laser's cell.
-inline fn corner_from(key: Key, origin: Cell) -> (i32, i32) {
-  (i32(key.x * side - origin.x), i32(key.y * side - origin.y))
 }

@@ -98,10 +98,9 @@ test "only the tiles that were reached are summarized, and only cells that were 
   scans = List.filled_by(1000, i => scan_of(along_x(70 + i % 2, true)))
   steps = bins.steps_of(scans)
   binned = bins_of(scans, steps, 1.0)
-  raised = List.filled_by(binned.keys.size, i => {
-    ceilings(Scoring {}, binned.keys[i], [score.unknown; area], [binned.visit(i)]).count(x => x > 0)
-  })
-
   expect binned.keys.map(key => key.x) == [0, 1]
-  expect raised == [0, 2]
+  expect binned.visit(0).hits is none
+  expect binned.visit(1).hits is some(rows)
+    and rows[0] == 0b1100_0000
+    and rows.count(row => row != 0) == 1
 }

@@ -23,8 +23,7 @@ pub fn including(bounds: Bounds?, cell: Cell) -> Bounds {
   }
 }
 
-const side_bits = 6
-
+pub const side_bits = 6
 pub const side = 1 << side_bits
 pub const area = side * side
 

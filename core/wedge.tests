@@ -5,9 +5,11 @@ import ./beam { Point }
 const max_span = beam.max_length * beam.subcells + 1
 const everywhere = Bitmap.of(_ => true)
 
-fn cells_of(wedge: Wedge, wanted: Bitmap = everywhere) -> List<(Int, Int)> {
+fn crossed(from: (Int, Int), to: (Int, Int), wanted: Bitmap = everywhere) -> List<(Int, Int)> {
+  (start, end) = (Point { x: from.0, y: from.1 }, Point { x: to.0, y: to.1 })
+  wedge = Wedge.of_beam(Beam { from: start, to: end, has_echo: false })
   var cells = List<(Int, Int)>(), found = [u64(0); side]
-  wedge.each_tile(key => {
+  wedge.each_tile(start.cell(), key => {
     tile.each_bit(wedge.find(key, wanted, edit found), y => {
       tile.each_bit(found[y], x => cells.push((key.x * side + x, key.y * side + y)))
     })
@@ -15,13 +17,6 @@ fn cells_of(wedge: Wedge, wanted: Bitmap = everywhere) -> List<(Int, Int)> {
 
   cells.sorted()
 }
-
-fn wedge_of(from: (Int, Int), to: (Int, Int)) -> Wedge {
-  (start, end) = (Point { x: from.0, y: from.1 }, Point { x: to.0, y: to.1 })
-  Wedge.of_beam(Beam { from: start, to: end, has_echo: false })
-}
-
-fn crossed(from: (Int, Int), to: (Int, Int)) -> List<(Int, Int)> { cells_of(wedge_of(from, to)) }
 
 fn matches_plain(from: (Int, Int), to: (Int, Int)) -> Bool {
   crossed(from, to) == plain.cells_on_line(from, to).sorted()
@@ -70,6 +65,6 @@ test "a long beam that only just misses a corner matches the plain version" {
 
 test "only the wanted cells are found" (dx: i16, dy: i16, step: u8) {
   is_wanted = List.filled_by(tile.area, slot => slot % (Int(step) * 7 + 1) == 0)
-  expect cells_of(wedge_of((0, 0), (dx, dy)), Bitmap.of(slot => is_wanted[slot]))
+  expect crossed((0, 0), (dx, dy), Bitmap.of(slot => is_wanted[slot]))
     == crossed((0, 0), (dx, dy)).filter(((x, y)) => is_wanted[tile.slot_of(Cell { x, y })])
 }

@@ -25,7 +25,7 @@ pub type Bins {
 
 // What a stretch has for one tile: the positions of the fans that may reach it, in time order, and
 // a bit for each cell that's hit.
-pub data Visit { bins: read Bins, positions: [u32], hits: [u64]? }
+pub data Visit { bins: read Bins, fans: [Fan], positions: [u32], hits: [u64]? }
 
 // The turns for each angle step in a batch, by the step's bits.
 pub type Steps = Map<u64, Turns>
@@ -106,12 +106,24 @@ pub simd fn Bins.of(stretch: Stretch, batch: [Scan], steps: Steps, cell_size: F6
 }
 
 pub fn Bins.visit(self, bin: Int) -> Visit {
-  Visit { bins: self, positions: @positions[@starts[bin]..@starts[bin + 1]], hits: @hits.of(bin) }
+  Visit {
+    bins: self,
+    fans: @fans,
+    positions: @positions[@starts[bin]..@starts[bin + 1]],
+    hits: @hits.of(bin),
+  }
 }
 
 // Finds the beams of a fan's block again, which is quicker than reading them back would be.
 pub inline fn Bins.block_of(self, each: Fan) -> Block {
   @sources[each.source].block(each.block, @directions[@first_blocks[each.source] + each.block])
+}
+
+pub inline fn Bins.prefetch_block(self, each: Fan) {
+  @directions.prefetch(@first_blocks[each.source] + each.block)
+  @sources[each.source].ranges.prefetch(Int(each.block) * lanes)
+  @sources[each.source].ranges.prefetch(Int(each.block) * lanes + lanes - 1)
+  @sources.prefetch(each.source)
 }
 
 // Lists the tiles that pass a test and that beams really reached, in the order that they did.

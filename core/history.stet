@@ -37,6 +37,7 @@ const summaries_at_once = 16
 
 // Summarizes the next stretches that reached this tile, in parallel, and applies them in order.
 pub fn History.merge(edit self, scoring: Scoring, visits: [Visit], run_size: Int) {
+  for visit in visits { visit.positions.prefetch(0) }
   for runs in runs_of(visits, run_size).chunks(summaries_at_once) {
     // A stretch can't know its cells' scores, but it can know which of them may have risen.
     var hits = [u64(0); tile.side], hits_by_then = List<[u64; tile.side]>()

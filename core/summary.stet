@@ -7,18 +7,14 @@
 // Only the cells that are still open are looked for along a beam.
 import masks
 import cpu/simd512
-import ./bins { Visit }
-import ./fan { Lines }
+import ./bins { Bins, Visit }
+import ./fan { Fan, Lines }
 import ./score { Scoring, Tail }
 import ./tile { Bitmap, Key, Slot, area, side }
 
 // Each cell's Tail, with a plane for each field so that whole rows can be worked on at once.
 // A cell's score doesn't go above its ceiling during the stretch.
 pub type Summary { ceilings: [i8; area], rooms: [u8; area], lows: [i8; area], highs: [i8; area] }
-
-// The open cells are listed again after this many rows have been worked on. Until then the list may
-// have settled cells too, which does no harm.
-const rows_between_listings = 256
 
 // Summarizes a stretch, given the tile's cells at some earlier time, and a bit for each cell that's
 // hit between then and the end of the stretch. No other cell's score can have risen.
@@ -46,40 +42,109 @@ pub simd fn Summary.of(
     }
   }
 
-  var open = summary.open_cells(), found = [u64(0); side], rows_done = 0
-  for visit in reverse visits {
-    for i, position in reverse visit.positions {
-      if open.used_rows == 0 { return summary }
+  var open = summary.open_cells()
+  if open.used_rows == 0 { return summary }
 
-      visit.bins.fans.prefetch(visit.positions[max(i - 12, 0)])
-      each = visit.bins.fans[position]
-      rows = each.wedge.find(key, open, edit found)
-      if rows == 0 { continue }
+  // Other cores wrote the fans, so waiting for one costs more than working on it. Each step is done
+  // for many fans before the next, which lets their loads overlap and keeps branches predictable.
+  queue = last_first(visits)
+  var finds = [Find {}; finds_at_once], next = 0, rows_done = 0
+  for entry in queue.first_items(look_ahead) { visits[entry.visit].fans.prefetch(entry.position) }
+  while next < queue.size and open.used_rows != 0 {
+    var count = 0
+    while count < finds_at_once and next < queue.size {
+      later = queue[min(next + look_ahead, queue.size - 1)]
+      visits[later.visit].fans.prefetch(later.position)
 
+      entry = queue[next]
+      edit find = finds[count]
+      find.entry = entry
+      find.rows = visits[entry.visit].fans[entry.position].wedge.find(key, open, edit find.cells)
+      (count, next) = (count + Int(find.rows != 0), next + 1)
+    }
+
+    var wide: u32 = 0
+    for i, find in finds[..count] {
+      wide |= u32(not visits[find.entry.visit].fans[find.entry.position].is_single()) <<% i
+    }
+
+    tile.each_bit(wide, i => {
+      visit = visits[finds[i].entry.visit]
+      visit.bins.prefetch_block(visit.fans[finds[i].entry.position])
+    })
+
+    for edit find in finds[..count] {
+      visit = visits[find.entry.visit]
+      each = visit.fans[find.entry.position]
       if each.is_single() {
-        if each.echoes != 0 and each.wedge.end_in(key) is some(slot) {
-          summary.set(slot, summary.tail(slot).with_earlier_hit(scoring))
-          found[slot / side] &= ~(u64(1) << (slot % side))
-        }
-
-        tile.each_bit(rows, y => summary.miss_row(scoring, y, found[y]))
+        summary.add_beam(scoring, key, each, edit find)
       } else {
-        (corner_x, corner_y) = each.wedge.corner_of(key)
-        lines = Lines.of(visit.bins.sources[each.source].origin.point, visit.bins.block_of(each))
-        tile.each_bit(rows, y => {
-          tile.each_bit(found[y], x => {
-            (reach, end_here) = lines.reaching(i32(corner_x) + i32(x), i32(corner_y) + i32(y))
-            summary.touch(scoring, y * side + x, reach & each.members, end_here & each.echoes)
-          })
-        })
+        summary.add_fan(scoring, key, visit.bins, each, find)
       }
 
-      rows_done += rows.count_ones()
-      if rows_done >= rows_between_listings { (open, rows_done) = (summary.open_cells(), 0) }
+      rows_done += find.rows.count_ones()
     }
+
+    if rows_done >= rows_between_listings { (open, rows_done) = (summary.open_cells(), 0) }
   }
 
   summary
+}
+
+// A fan, as the position of a visit and its own position in that stretch.
+data Entry { visit: u32, position: u32 }
+
+// The open cells that are in a fan's wedge. Only the rows that have a bit in `rows` are set.
+data Find {
+  entry: Entry = Entry { visit: 0, position: 0 },
+  rows: u64 = 0,
+  cells: [u64; side] = [0; side],
+}
+
+const finds_at_once = 16
+const look_ahead = 16
+
+// The open cells are listed again after this many rows have been worked on. Until then the list may
+// have settled cells too, which does no harm.
+const rows_between_listings = 128
+
+inline fn last_first(visits: [Visit]) -> List<Entry> {
+  var queue = List<Entry>()
+  queue.reserve(visits.sum(visit => visit.positions.size))
+  for i, visit in reverse visits {
+    for position in reverse visit.positions { queue.push(Entry { visit: u32(i), position }) }
+  }
+
+  queue
+}
+
+// Adds an earlier beam. What was found is exactly its cells.
+inline fn Summary.add_beam(edit self, scoring: Scoring, key: Key, single: Fan, edit find: Find) {
+  if single.echoes != 0 and single.wedge.end_in(key) is some(slot) {
+    @set(slot, @tail(slot).with_earlier_hit(scoring))
+    find.cells[slot / side] &= ~(u64(1) << (slot % side))
+  }
+
+  tile.each_bit(find.rows, y => @miss_row(scoring, y, find.cells[y]))
+}
+
+// Adds an earlier fan, by testing each cell that was found against all of its beams.
+inline fn Summary.add_fan(
+  edit self,
+  scoring: Scoring,
+  key: Key,
+  bins: Bins,
+  each: Fan,
+  find: Find,
+) {
+  (corner_x, corner_y) = each.wedge.corner_of(key)
+  lines = Lines.of(bins.sources[each.source].origin.point, bins.block_of(each))
+  tile.each_bit(find.rows, y => {
+    tile.each_bit(find.cells[y], x => {
+      (reach, end_here) = lines.reaching(i32(corner_x) + i32(x), i32(corner_y) + i32(y))
+      @touch(scoring, y * side + x, reach & each.members, end_here & each.echoes)
+    })
+  })
 }
 
 pub simd fn Summary.apply(self, scoring: Scoring, edit cells: [i8; area]) {

@@ -101,10 +101,14 @@ pub fn History.was_free(self, scoring: Scoring, slot: Slot) -> Bool {
 
 // Lists the cells that changed at least this often, with their counts.
 pub fn History.changing_cells(self, scoring: Scoring, min_changes: Int) -> List<(Cell, Int)> {
+  require min_changes >= 1
+
   var found = List<(Cell, Int)>()
-  for slot in 0..tile.area {
-    count = @changes_at(scoring, slot)
-    if count >= min_changes { found.push((@key.cell(slot), count)) }
+  for y, row in @changes.changed_with(scoring, @cells) {
+    tile.each_bit(row, x => {
+      count = @changes_at(scoring, y * tile.side + x)
+      if count >= min_changes { found.push((@key.cell(y * tile.side + x), count)) }
+    })
   }
 
   found

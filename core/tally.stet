@@ -1,44 +1,90 @@
 // Counts how often each cell of a tile has gone between free and occupied.
+import masks
+import cpu/simd512
 import ./score { Scoring }
-import ./tile { Slot }
+import ./tile { Bits, Slot, area, side }
 
-// For each cell, the side that a check last found it on, and the changes so far. A side is -1 for
-// free, 1 for occupied and 0 for neither, so that whole rows can be compared at once.
-pub type Tally {
-  sides: [i8; tile.area] = [0; tile.area],
-  changes: [u32; tile.area] = [0; tile.area],
-}
+// The cells that a check last found free or occupied, and the changes so far. Those are in binary,
+// with a bitmap for each digit, lowest first. So a tile where nothing changes has none.
+pub type Tally { free: Bits = [0; side], occupied: Bits = [0; side], digits: List<Box<Bits>> = [] }
 
 pub fn Tally.new() -> Tally { Tally {} }
 
 // Checks every cell. One that's neither free nor occupied keeps its side, so a score that wavers
 // around one threshold never counts as changing.
-pub simd fn Tally.check(edit self, scoring: Scoring, cells: [i8; tile.area]) {
-  for slot in 0..tile.area {
-    side = side_of(scoring, cells[slot])
-    @changes[slot] += u32(is_change(@sides[slot], side))
-    @sides[slot] = if side == 0 { @sides[slot] } else { side }
+pub simd fn Tally.check(edit self, scoring: Scoring, cells: [i8; area]) {
+  simd512.enable()
+  var free = [u64(0); side], occupied = [u64(0); side], carry = [u64(0); side]
+  for y in 0..side {
+    free[y] = masks.bitmask_x64(x => is_free(scoring, cells[y * side + x]))
+    occupied[y] = masks.bitmask_x64(x => is_occupied(scoring, cells[y * side + x]))
   }
+
+  for y in 0..side {
+    carry[y] = (free[y] & @occupied[y]) | (occupied[y] & @free[y])
+    @free[y] = free[y] | (@free[y] & ~occupied[y])
+    @occupied[y] = occupied[y] | (@occupied[y] & ~free[y])
+  }
+
+  for edit digit in @digits {
+    if is_empty(carry) { return }
+    for y in 0..side {
+      (digit.value[y], carry[y]) = (digit.value[y] ^ carry[y], digit.value[y] & carry[y])
+    }
+  }
+
+  if not is_empty(carry) { @digits.push(Box.of(carry)) }
 }
 
 // Returns the count that one cell would have after another check.
 pub inline fn Tally.changes_with(self, scoring: Scoring, slot: Slot, cell: i8) -> Int {
-  Int(@changes[slot]) + Int(is_change(@sides[slot], side_of(scoring, cell)))
+  is_change = (has(@free, slot) and is_occupied(scoring, cell))
+    or (has(@occupied, slot) and is_free(scoring, cell))
+  @changes(slot) + Int(is_change)
 }
 
 // Whether any check found the cell free, or another one would.
 pub fn Tally.was_free_with(self, scoring: Scoring, slot: Slot, cell: i8) -> Bool {
-  @changes[slot] > 0 or @sides[slot] == -1 or side_of(scoring, cell) == -1
+  has(@free, slot) or is_free(scoring, cell) or @changes(slot) > 0
 }
 
-inline fn side_of(scoring: Scoring, cell: i8) -> i8 {
-  claim result == match scoring.state_of(cell) {
-    :free => -1
-    :occupied => 1
-    :unknown | :uncertain => 0
+// Returns the cells that would have changed at all after another check.
+pub simd fn Tally.changed_with(self, scoring: Scoring, cells: [i8; area]) -> Bits {
+  var changed = [u64(0); side]
+  for y in 0..side {
+    changed[y] = (@occupied[y] & masks.bitmask_x64(x => is_free(scoring, cells[y * side + x])))
+      | (@free[y] & masks.bitmask_x64(x => is_occupied(scoring, cells[y * side + x])))
   }
 
-  i8(cell >= scoring.occupied_at) - i8((cell <= scoring.free_at) & (cell != score.unknown))
+  for digit in @digits {
+    for y in 0..side { changed[y] |= digit.value[y] }
+  }
+
+  changed
 }
 
-inline fn is_change(before: i8, now: i8) -> Bool { (before != 0) & (now != 0) & (before != now) }
+fn Tally.changes(self, slot: Slot) -> Int {
+  var count = 0
+  for digit in reverse @digits { count = 2 * count + Int(has(digit.value, slot)) }
+  count
+}
+
+inline fn is_free(scoring: Scoring, cell: i8) -> Bool {
+  claim result == (scoring.state_of(cell) is :free)
+
+  (cell <= scoring.free_at) & (cell != score.unknown)
+}
+
+inline fn is_occupied(scoring: Scoring, cell: i8) -> Bool {
+  claim result == (scoring.state_of(cell) is :occupied)
+
+  cell >= scoring.occupied_at
+}
+
+inline fn has(bits: Bits, slot: Slot) -> Bool { (bits[slot / side] >> (slot % side)) & 1 != 0 }
+
+inline fn is_empty(bits: Bits) -> Bool {
+  var any: u64 = 0
+  for row in bits { any |= row }
+  any == 0
+}

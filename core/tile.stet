@@ -41,9 +41,12 @@ pub inline fn Key.cell(self, slot: Slot) -> Cell {
   Cell { x: @x * side + slot % side, y: @y * side + slot / side }
 }
 
-// A set of a tile's cells, with a bit for each. It also has a bit for each row and column in use.
+// A bit for each cell of a tile, with a number for each row.
+pub type Bits = [u64; side]
+
+// A set of a tile's cells, which also has a bit for each row and column in use.
 pub type Bitmap {
-  pub readonly rows: [u64; side],
+  pub readonly rows: Bits,
   pub readonly used_rows: u64,
   pub readonly used_columns: u64,
 }

@@ -6,8 +6,8 @@ import ./hits { Hits, Marks }
 import ./scan { Direction, Scan }
 import ./schedule { Span }
 import ./stretch { Stretch }
-import ./tile { Bitmap, Key, side }
-import ./wedge { Wedge }
+import ./tile { Bitmap, Key }
+import ./wedge { Search, Wedge }
 
 // The fans that may reach the tile `keys[i]` are in `positions[starts[i]..starts[i + 1]]`.
 pub type Bins {
@@ -139,20 +139,17 @@ pub fn Bins.first_reached(self, is_wanted: fn(Key) -> Bool) -> List<Key> {
 const whole_tile = Bitmap.of(_ => true)
 
 // Returns the fan and lane of the first beam to reach a tile, and the tiles that it passed before.
-fn Bins.arrival(self, bin: Int) -> (Int, Int, Int)? {
+simd fn Bins.arrival(self, bin: Int) -> (Int, Int, Int)? {
   key = @keys[bin]
-  var found = [u64(0); side]
+  var search = Search.new()
   for position in @visit(bin).positions {
     each = @fans[position]
-    source = @sources[each.source]
-    ends = @block_of(each)
-    for lane in 0..lanes {
-      if (each.members >> lane) & 1 == 0 { continue }
-      if Wedge.of_beam(ends.beam(source.origin.point, lane)).find(key, whole_tile, edit found)
-          != 0 {
-        home = tile.key_of(source.origin.point.cell())
-        return (position, lane, (key.x - home.x).abs() + (key.y - home.y).abs())
-      }
+    (from, beams) = (@sources[each.source].origin.point, @block_of(each))
+    for lane in 0..lanes { search.put(lane, Wedge.of_beam(beams.beam(from, lane))) }
+    arrived = search.run(lanes, key, whole_tile) & each.members
+    if arrived != 0 {
+      home = tile.key_of(from.cell())
+      return (position, arrived.trailing_zeros(), (key.x - home.x).abs() + (key.y - home.y).abs())
     }
   }
 

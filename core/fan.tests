@@ -1,27 +1,20 @@
 import ../tests/plain
 import ../tests/samples { dense_scans }
 import ./bins { Bins }
-import ./helpers { bins_of, members_of }
+import ./helpers { bins_of, cells_in, members_of }
 import ./scan { Laser, Pose, Scan }
-import ./tile { Bitmap, side }
-
-const everywhere = Bitmap.of(_ => true)
+import ./tile
 
 // Lists each lane of a fan with each cell that it reaches, as a summary would find them.
 fn reached(binned: Bins, position: Int) -> Set<(Int, Int, Int)> {
   each = binned.fans[position]
   from = binned.sources[each.source].origin.point
   lines = Lines.of(from, binned.block_of(each))
-  var cells = Set<(Int, Int, Int)>(), found = [u64(0); side]
-  each.wedge.each_tile(from.cell(), key => {
-    tile.each_bit(each.wedge.find(key, everywhere, edit found), y => {
-      tile.each_bit(found[y], x => {
-        cell = key.cell(y * side + x)
-        (beams, _) = lines.reaching(i32(cell.x - from.cell().x), i32(cell.y - from.cell().y))
-        tile.each_bit(beams & each.members, lane => { cells.add((lane, cell.x, cell.y)) })
-      })
-    })
-  })
+  var cells = Set<(Int, Int, Int)>()
+  for cell in cells_in(each.wedge, from.cell()) {
+    (beams, _) = lines.reaching(i32(cell.x - from.cell().x), i32(cell.y - from.cell().y))
+    tile.each_bit(beams & each.members, lane => { cells.add((lane, cell.x, cell.y)) })
+  }
 
   cells
 }

@@ -5,6 +5,8 @@ import ./block { lanes }
 import ./scan { Scan }
 import ./schedule { Span }
 import ./stretch { Stretch }
+import ./tile { Bitmap, Cell, side }
+import ./wedge { Search, Wedge }
 
 // Sorts the scans into tiles as one stretch, in the order given.
 pub fn bins_of(scans: [Scan], steps: Steps, cell_size: F64) -> Bins {
@@ -29,4 +31,20 @@ pub fn beams_of(scan: Scan, cell_size: F64) -> List<Beam> {
   scans = [scan]
   steps = bins.steps_of(scans)
   beams_in(bins_of(scans, steps, cell_size))
+}
+
+const everywhere = Bitmap.of(_ => true)
+
+// Lists a wedge's cells, a tile at a time, as a summary would find them.
+pub fn cells_in(shape: Wedge, origin: Cell, wanted: Bitmap = everywhere) -> List<Cell> {
+  var cells = List<Cell>(), search = Search.new()
+  search.put(0, shape)
+  shape.each_tile(origin, key => {
+    _ = search.run(1, key, wanted)
+    tile.each_bit(search.rows[0], y => {
+      tile.each_bit(search.cells[y][0], x => cells.push(key.cell(y * side + x)))
+    })
+  })
+
+  cells
 }

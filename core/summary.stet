@@ -11,6 +11,7 @@ import ./bins { Bins, Visit }
 import ./fan { Fan, Lines }
 import ./score { Scoring, Tail }
 import ./tile { Bitmap, Key, Slot, area, side }
+import ./wedge { Place, Search, wedges_at_once }
 
 // Each cell's Tail, with a plane for each field so that whole rows can be worked on at once.
 // A cell's score doesn't go above its ceiling during the stretch.
@@ -48,44 +49,45 @@ pub simd fn Summary.of(
   // Other cores wrote the fans, so waiting for one costs more than working on it. Each step is done
   // for many fans before the next, which lets their loads overlap and keeps branches predictable.
   queue = last_first(visits)
-  var finds = [Find {}; finds_at_once], next = 0, rows_done = 0
-  for entry in queue.first_items(look_ahead) { visits[entry.visit].fans.prefetch(entry.position) }
-  while next < queue.size and open.used_rows != 0 {
-    var count = 0
-    while count < finds_at_once and next < queue.size {
-      later = queue[min(next + look_ahead, queue.size - 1)]
-      visits[later.visit].fans.prefetch(later.position)
+  var search = Search.new(), rows_done = 0
+  for entry in queue.first_items(wedges_at_once) {
+    visits[entry.visit].fans.prefetch(entry.position)
+  }
 
-      entry = queue[next]
-      edit find = finds[count]
-      find.entry = entry
-      find.rows = visits[entry.visit].fans[entry.position].wedge.find(key, open, edit find.cells)
-      (count, next) = (count + Int(find.rows != 0), next + 1)
-    }
-
+  for first in 0..queue.size by wedges_at_once {
+    entries = queue[first..min(first + wedges_at_once, queue.size)]
     var wide: u32 = 0
-    for i, find in finds[..count] {
-      wide |= u32(not visits[find.entry.visit].fans[find.entry.position].is_single()) <<% i
+    for i, entry in entries {
+      each = visits[entry.visit].fans[entry.position]
+      search.put(i, each.wedge)
+      wide |= u32(not each.is_single()) <<% i
+
+      later = queue[min(first + i + wedges_at_once, queue.size - 1)]
+      visits[later.visit].fans.prefetch(later.position)
     }
 
-    tile.each_bit(wide, i => {
-      visit = visits[finds[i].entry.visit]
-      visit.bins.prefetch_block(visit.fans[finds[i].entry.position])
+    finders = search.run(entries.size, key, open)
+    tile.each_bit(finders & wide, i => {
+      visit = visits[entries[i].visit]
+      visit.bins.prefetch_block(visit.fans[entries[i].position])
     })
 
-    for edit find in finds[..count] {
-      visit = visits[find.entry.visit]
-      each = visit.fans[find.entry.position]
-      if each.is_single() {
-        summary.add_beam(scoring, key, each, edit find)
+    tile.each_bit(finders, i => {
+      visit = visits[entries[i].visit]
+      each = visit.fans[entries[i].position]
+      if (wide >> i) & 1 == 0 {
+        summary.add_beam(scoring, key, each, search, i)
       } else {
-        summary.add_fan(scoring, key, visit.bins, each, find)
+        summary.add_fan(scoring, key, visit.bins, each, search, i)
       }
 
-      rows_done += find.rows.count_ones()
-    }
+      rows_done += search.rows[i].count_ones()
+    })
 
-    if rows_done >= rows_between_listings { (open, rows_done) = (summary.open_cells(), 0) }
+    if rows_done >= rows_between_listings {
+      (open, rows_done) = (summary.open_cells(), 0)
+      if open.used_rows == 0 { break }
+    }
   }
 
   summary
@@ -93,16 +95,6 @@ pub simd fn Summary.of(
 
 // A fan, as the position of a visit and its own position in that stretch.
 data Entry { visit: u32, position: u32 }
-
-// The open cells that are in a fan's wedge. Only the rows that have a bit in `rows` are set.
-data Find {
-  entry: Entry = Entry { visit: 0, position: 0 },
-  rows: u64 = 0,
-  cells: [u64; side] = [0; side],
-}
-
-const finds_at_once = 16
-const look_ahead = 16
 
 // The open cells are listed again after this many rows have been worked on. Until then the list may
 // have settled cells too, which does no harm.
@@ -119,13 +111,24 @@ inline fn last_first(visits: [Visit]) -> List<Entry> {
 }
 
 // Adds an earlier beam. What was found is exactly its cells.
-inline fn Summary.add_beam(edit self, scoring: Scoring, key: Key, single: Fan, edit find: Find) {
-  if single.echoes != 0 and single.wedge.end_in(key) is some(slot) {
+inline fn Summary.add_beam(
+  edit self,
+  scoring: Scoring,
+  key: Key,
+  single: Fan,
+  search: Search,
+  at: Place,
+) {
+  var rows = search.rows[at]
+  if single.echoes != 0
+      and single.wedge.end_in(key) is some(slot)
+      and (rows >> (slot / side)) & 1 != 0 {
     @set(slot, @tail(slot).with_earlier_hit(scoring))
-    find.cells[slot / side] &= ~(u64(1) << (slot % side))
+    @miss_row(scoring, slot / side, search.cells[slot / side][at] & ~(u64(1) << (slot % side)))
+    rows &= ~(u64(1) << (slot / side))
   }
 
-  tile.each_bit(find.rows, y => @miss_row(scoring, y, find.cells[y]))
+  tile.each_bit(rows, y => @miss_row(scoring, y, search.cells[y][at]))
 }
 
 // Adds an earlier fan, by testing each cell that was found against all of its beams.
@@ -135,12 +138,13 @@ inline fn Summary.add_fan(
   key: Key,
   bins: Bins,
   each: Fan,
-  find: Find,
+  search: Search,
+  at: Place,
 ) {
   (corner_x, corner_y) = each.wedge.corner_of(key)
   lines = Lines.of(bins.sources[each.source].origin.point, bins.block_of(each))
-  tile.each_bit(find.rows, y => {
-    tile.each_bit(find.cells[y], x => {
+  tile.each_bit(search.rows[at], y => {
+    tile.each_bit(search.cells[y][at], x => {
       (reach, end_here) = lines.reaching(i32(corner_x) + i32(x), i32(corner_y) + i32(y))
       @touch(scoring, y * side + x, reach & each.members, end_here & each.echoes)
     })

@@ -1,4 +1,5 @@
 // The cells that beams from one place may cross, as a range of columns in each row.
+import masks
 import ./beam { Beam, Point, subcells }
 import ./tile { Bitmap, Cell, Key, Slot, side }
 
@@ -120,42 +121,79 @@ inline fn column_at(x: F64) -> Int {
   (x + F64(beyond_reach)).to_int_clamped(0, 2 * beyond_reach) - beyond_reach
 }
 
-// This many rows are worked on at once, as one vector.
-const band = 8
+pub const wedges_at_once = 32
 
-// Finds which of a tile's `wanted` cells are in the wedge. It returns a bit for each row that has
-// any, and sets those rows of `found`.
-pub inline fn Wedge.find(self, key: Key, wanted: Bitmap, edit found: [u64; side]) -> u64 {
-  (corner_x, corner_y) = @corner_of(key)
-  (x, y) = (Int(corner_x), Int(corner_y))
-  rows = wanted.used_rows & bits_between(@extent.bottom - y, @extent.top - y)
-  columns = wanted.used_columns & bits_between(@extent.left - x, @extent.right - x)
-  if (rows == 0) | (columns == 0) { return 0 }
+pub type Place = masks.Lane32
 
-  left = Edge { start: @left.at(F64(y)) - F64(x), slope: @left.slope }
-  right = Edge { start: @right.at(F64(y)) - F64(x), slope: @right.slope }
-  var waiting = rows, rows_found: u64 = 0
-  while waiting != 0 {
-    first = waiting.trailing_zeros() & (side - band)
-    waiting &= ~(u64(0xff) <<% first)
+// This many wedges are one vector.
+const lanes = 8
 
-    var cells = [u64(0); band]
-    for k in 0..band {
-      row = row_numbers[first + k]
-      inside = bits_from(left.at(row)) & ~bits_from(right.at(row))
-      cells[k] = wanted.rows[first + k] & columns & inside
+// Finds the cells of a tile that are in each of some wedges. They're worked on side by side, a row
+// of the tile at a time, so there's no branch that depends on any one of them.
+pub type Search {
+  origin_x: [i16; wedges_at_once] = [0; wedges_at_once],
+  origin_y: [i16; wedges_at_once] = [0; wedges_at_once],
+  lefts: [i16; wedges_at_once] = [0; wedges_at_once],
+  bottoms: [i16; wedges_at_once] = [0; wedges_at_once],
+  rights: [i16; wedges_at_once] = [0; wedges_at_once],
+  tops: [i16; wedges_at_once] = [0; wedges_at_once],
+  left_starts: [F64; wedges_at_once] = [0.0; wedges_at_once],
+  left_slopes: [F64; wedges_at_once] = [0.0; wedges_at_once],
+  right_starts: [F64; wedges_at_once] = [0.0; wedges_at_once],
+  right_slopes: [F64; wedges_at_once] = [0.0; wedges_at_once],
+  // For each wedge, a bit for each row that has cells in it. `cells` is only set for those rows.
+  pub readonly rows: [u64; wedges_at_once] = [0; wedges_at_once],
+  pub readonly cells: [[u64; wedges_at_once]; side] = [[0; wedges_at_once]; side],
+}
+
+pub inline fn Search.new() -> Search { Search {} }
+
+pub inline fn Search.put(edit self, at: Place, wedge: Wedge) {
+  (@origin_x[at], @origin_y[at]) = (wedge.origin_x, wedge.origin_y)
+  (@lefts[at], @bottoms[at]) = (wedge.extent.left, wedge.extent.bottom)
+  (@rights[at], @tops[at]) = (wedge.extent.right, wedge.extent.top)
+  (@left_starts[at], @left_slopes[at]) = (wedge.left.start, wedge.left.slope)
+  (@right_starts[at], @right_slopes[at]) = (wedge.right.start, wedge.right.slope)
+}
+
+// Looks for the wanted cells in the first `count` wedges, and returns a bit for each that has any.
+pub inline fn Search.run(edit self, count: Int, key: Key, wanted: Bitmap) -> u32 {
+  require 0 <= count <= wedges_at_once
+
+  (corner_x, corner_y) = (i16.wrap(key.x *% side), i16.wrap(key.y *% side))
+  for first in 0..count by lanes {
+    at = first & (wedges_at_once - lanes)
+    var left = [0.0; lanes]
+    var right = [0.0; lanes]
+    var left_slope = [0.0; lanes]
+    var right_slope = [0.0; lanes]
+    var columns = [u64(0); lanes], in_extent = [u64(0); lanes], rows = [u64(0); lanes]
+    for k in 0..lanes {
+      (x, y) = (i32(corner_x -% @origin_x[at + k]), i32(corner_y -% @origin_y[at + k]))
+      (left_slope[k], right_slope[k]) = (@left_slopes[at + k], @right_slopes[at + k])
+      left[k] = left_slope[k].mul_add(F64(y), @left_starts[at + k]) - F64(x)
+      right[k] = right_slope[k].mul_add(F64(y), @right_starts[at + k]) - F64(x)
+      columns[k] = bits_between(i32(@lefts[at + k]) - x, i32(@rights[at + k]) - x)
+      in_extent[k] = bits_between(i32(@bottoms[at + k]) - y, i32(@tops[at + k]) - y)
     }
 
-    var any: u8 = 0
-    for k in 0..band {
-      any |= if cells[k] != 0 { u8(1) << k } else { 0 }
-    }
+    tile.each_bit(wanted.used_rows, y => {
+      (row, bit, in_row) = (row_numbers[y], u64(1) << y, wanted.rows[y])
+      var cells = [u64(0); lanes]
+      for k in 0..lanes {
+        inside = bits_from(left_slope[k].mul_add(row, left[k]))
+          & ~bits_from(right_slope[k].mul_add(row, right[k]))
+        cells[k] = inside & columns[k] & in_row
+        rows[k] = if cells[k] != 0 { rows[k] | bit } else { rows[k] }
+      }
 
-    for k in 0..band { found[first + k] = cells[k] }
-    rows_found |= u64(any) <<% first
+      for k in 0..lanes { @cells[y][at + k] = cells[k] }
+    })
+
+    for k in 0..lanes { @rows[at + k] = rows[k] & in_extent[k] }
   }
 
-  rows_found & rows
+  masks.bitmask_x32(k => @rows[k] != 0) & u32.wrap((u64(1) << count) - 1)
 }
 
 const row_numbers = count_rows()
@@ -168,8 +206,8 @@ fn count_rows() -> [F64; side] {
 
 inline fn bits_from(column: F64) -> u64 { bits_at_or_after(column.to_int_clamped(0, side)) }
 
-inline fn bits_between(first: Int, last: Int) -> u64 {
-  bits_at_or_after(max(first, 0)) & ~bits_at_or_after(max(last + 1, 0))
+inline fn bits_between(first: i32, last: i32) -> u64 {
+  bits_at_or_after(max(first, 0)) & ~bits_at_or_after(max(last +% 1, 0))
 }
 
 inline fn bits_at_or_after(first: Int) -> u64 {

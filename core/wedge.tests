@@ -1,6 +1,7 @@
 import random
 import ../tests/plain
 import ./beam { Point }
+import ./helpers { cells_in }
 
 const max_span = beam.max_length * beam.subcells + 1
 const everywhere = Bitmap.of(_ => true)
@@ -8,14 +9,7 @@ const everywhere = Bitmap.of(_ => true)
 fn crossed(from: (Int, Int), to: (Int, Int), wanted: Bitmap = everywhere) -> List<(Int, Int)> {
   (start, end) = (Point { x: from.0, y: from.1 }, Point { x: to.0, y: to.1 })
   wedge = Wedge.of_beam(Beam { from: start, to: end, has_echo: false })
-  var cells = List<(Int, Int)>(), found = [u64(0); side]
-  wedge.each_tile(start.cell(), key => {
-    tile.each_bit(wedge.find(key, wanted, edit found), y => {
-      tile.each_bit(found[y], x => cells.push((key.x * side + x, key.y * side + y)))
-    })
-  })
-
-  cells.sorted()
+  cells_in(wedge, start.cell(), wanted).map(cell => (cell.x, cell.y)).sorted()
 }
 
 fn matches_plain(from: (Int, Int), to: (Int, Int)) -> Bool {

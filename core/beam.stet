@@ -20,20 +20,3 @@ pub inline fn Point.cell(self) -> Cell { Cell { x: @x >> subcell_bits, y: @y >> 
 
 // If there's an echo, it came from the cell that `to` is in.
 pub data Beam { from: Point, to: Point, has_echo: Bool }
-
-// A test for the cells on a beam's line, if it went on forever. The cell that's x columns and y
-// rows from the beam's first is on it if `0 <= offset + per_row * y - per_column * x < width`.
-pub data Line { offset: Int, per_row: Int, per_column: Int, width: Int }
-
-// The line is in a cell if it passes between two opposite corners, which a cross product tells.
-pub inline fn Beam.line(self) -> Line {
-  (dx, dy) = (@to.x - @from.x, @to.y - @from.y)
-  per_row = if dy < 0 { -dx.abs() } else { dx.abs() }
-  per_column = if dx < 0 { -dy.abs() } else { dy.abs() }
-  width = max(dx.abs() + dy.abs(), 1)
-  middle = per_row * to_middle(@from.y) - per_column * to_middle(@from.x)
-  Line { offset: (subcells * width + middle) >> (subcell_bits + 1), per_row, per_column, width }
-}
-
-// The half subcells from the center of a subcell to that of its cell.
-pub inline fn to_middle(at: Int) -> Int { subcells - 1 - 2 * (at & (subcells - 1)) }

@@ -5,9 +5,10 @@ import ./fan { Fan }
 import ./hits { Hits, Marks }
 import ./scan { Direction, Scan }
 import ./schedule { Span }
+import ./search { Search }
 import ./stretch { Stretch }
 import ./tile { Bitmap, Key }
-import ./wedge { Search, Wedge }
+import ./wedge { Wedge }
 
 // The fans that may reach the tile `keys[i]` are in `positions[starts[i]..starts[i + 1]]`.
 pub type Bins {
@@ -72,18 +73,12 @@ pub simd fn Bins.of(stretch: Stretch, batch: [Scan], steps: Steps, cell_size: F6
       first = Direction { x: headings[index].x[lane], y: headings[index].y[lane] }
       directions.push(first)
       beams = source.block(u32(index), first)
-      fan.each_in(source, first, beams, (wedge, members) => {
-        wedge.each_tile(source.origin.point.cell(), key => {
+      fan.each_in(beams, u32(index), source, u16(position), found => {
+        found.wedge.each_tile(source.origin.point.cell(), key => {
           entries.push(Entry { bin: directory.bin_of(key), position: u32(fans.size) })
         })
 
-        fans.push(Fan {
-          wedge,
-          source: u32(position),
-          block: u32(index),
-          members,
-          echoes: members & beams.echoes,
-        })
+        fans.push(found)
       })
 
       marks.add(source.origin.point, beams, key => directory.bin_of(key))
@@ -146,7 +141,7 @@ simd fn Bins.arrival(self, bin: Int) -> (Int, Int, Int)? {
     each = @fans[position]
     (from, beams) = (@sources[each.source].origin.point, @block_of(each))
     for lane in 0..lanes { search.put(lane, Wedge.of_beam(beams.beam(from, lane))) }
-    arrived = search.run(lanes, key, whole_tile) & each.members
+    arrived = search.run(lanes, key, whole_tile) & each.members()
     if arrived != 0 {
       home = tile.key_of(from.cell())
       return (position, arrived.trailing_zeros(), (key.x - home.x).abs() + (key.y - home.y).abs())

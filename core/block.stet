@@ -14,8 +14,6 @@ pub data Turns {
   chord: F32,
   x: [F64; lanes] = [0.0; lanes],
   y: [F64; lanes] = [0.0; lanes],
-  rough_x: [F32; lanes] = [0.0; lanes],
-  rough_y: [F32; lanes] = [0.0; lanes],
 }
 
 pub fn Turns.of(angle_step: F64) -> Turns {
@@ -24,7 +22,6 @@ pub fn Turns.of(angle_step: F64) -> Turns {
   var turn = Direction { x: 1.0, y: 0.0 }
   for k in 0..lanes {
     (turns.x[k], turns.y[k]) = (turn.x, turn.y)
-    (turns.rough_x[k], turns.rough_y[k]) = (F32(turn.x), F32(turn.y))
     turn = turn.turned_by(step)
   }
 
@@ -40,7 +37,7 @@ pub type Source {
   pub readonly ranges: [F32],
   pub readonly origin: Origin,
   pub readonly turns: read Turns,
-  pub readonly subcells_a_meter: F64,
+  subcells_a_meter: F64,
   laser: Laser,
   cell_size: F64,
   // The two ways to find an end differ by less than this, in the last bits of a fraction.
@@ -70,9 +67,9 @@ pub fn Source.of(each: Scan, turns: Turns, cell_size: F64) -> Source {
   }
 }
 
-// The beams of 16 readings. Each has a length in meters, which is 0 if it's invalid, and an end in
-// subcells from the laser. `echoes` has a bit for each one that echoed.
-pub data Block { lengths: [F32; lanes], x: [i32; lanes], y: [i32; lanes], echoes: u16 }
+// The beams of 16 readings. It has their ends in subcells from the laser, and a bit for each one
+// that's valid and each one that echoed.
+pub data Block { x: [i32; lanes], y: [i32; lanes], valid: u16, echoes: u16 }
 
 // Finds a block's beams, given the direction of its first reading.
 //
@@ -99,7 +96,8 @@ pub inline fn Source.block(self, index: u32, first: Direction) -> Block {
   in_doubt = masks.bitmask_x16(k => min(fraction(fixed_x[k]), fraction(fixed_y[k])) < 2 *% @doubt)
   if in_doubt != 0 { (x, y) = @ends_one_by_one(index, first) }
 
-  Block { lengths, x, y, echoes: masks.bitmask_x16(k => @laser.is_echo(readings[k])) }
+  valid = masks.bitmask_x16(k => lengths[k] > 0.0)
+  Block { x, y, valid, echoes: masks.bitmask_x16(k => @laser.is_echo(readings[k])) }
 }
 
 inline fn whole_part(fixed: u64) -> i32 { i32.wrap(fixed >> fraction_bits) ^ i32.min_value() }

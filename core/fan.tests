@@ -9,11 +9,11 @@ import ./tile
 fn reached(binned: Bins, position: Int) -> Set<(Int, Int, Int)> {
   each = binned.fans[position]
   from = binned.sources[each.source].origin.point
-  lines = Lines.of(from, binned.block_of(each))
+  lines = Lines.of(each, binned.block_of(each))
   var cells = Set<(Int, Int, Int)>()
   for cell in cells_in(each.wedge, from.cell()) {
     (beams, _) = lines.reaching(i32(cell.x - from.cell().x), i32(cell.y - from.cell().y))
-    tile.each_bit(beams & each.members, lane => { cells.add((lane, cell.x, cell.y)) })
+    tile.each_bit(beams, lane => { cells.add((lane, cell.x, cell.y)) })
   }
 
   cells
@@ -50,14 +50,14 @@ test "the longest fans reach exactly the cells of their beams" {
 fn sizes_of(scan: Scan) -> List<Int> {
   scans = [scan]
   steps = bins.steps_of(scans)
-  bins_of(scans, steps, 1.0).fans.map(each => each.members.count_ones())
+  bins_of(scans, steps, 1.0).fans.map(each => each.members().count_ones())
 }
 
-test "a fan ends at a lost echo, a bad reading, the x axis, a wide gap or the end of a block" {
+test "a fan ends at a lost echo, a bad reading, an axis, a wide gap or the end of a block" {
   wall = List.filled(5, F32(40.0))
   expect sizes_of(scan_of(1.0, 0.004, wall + [F32.infinity()] + wall)) == [5, 1, 5]
   expect sizes_of(scan_of(1.0, 0.004, wall + [F32.nan()] + wall)) == [5, 5]
-  expect sizes_of(scan_of(-0.005, 0.004, wall)) == [2, 3]
+  expect sizes_of(scan_of(each(-0.005, 1.565), 0.004, wall)) == [2, 3]
   expect sizes_of(scan_of(1.0, 0.2, wall)) == [1, 1, 1, 1, 1]
   expect sizes_of(scan_of(1.0, 0.004, wall + wall + wall + wall)) == [16, 4]
 }

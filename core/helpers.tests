@@ -4,9 +4,10 @@ import ./bins { Bins, Steps }
 import ./block { lanes }
 import ./scan { Scan }
 import ./schedule { Span }
+import ./search { Search }
 import ./stretch { Stretch }
 import ./tile { Bitmap, Cell, side }
-import ./wedge { Search, Wedge }
+import ./wedge { Wedge }
 
 // Sorts the scans into tiles as one stretch, in the order given.
 pub fn bins_of(scans: [Scan], steps: Steps, cell_size: F64) -> Bins {
@@ -19,7 +20,7 @@ pub fn members_of(binned: Bins, position: Int) -> List<(Int, Beam)> {
   fan = binned.fans[position]
   source = binned.sources[fan.source]
   ends = binned.block_of(fan)
-  members = List.filled_by(lanes, lane => lane).filter(lane => (fan.members >> lane) & 1 != 0)
+  members = List.filled_by(lanes, lane => lane).filter(lane => (fan.members() >> lane) & 1 != 0)
   members.map(lane => (lane, ends.beam(source.origin.point, lane)))
 }
 

@@ -10,8 +10,8 @@ import cpu/simd512
 import ./bins { Bins, Visit }
 import ./fan { Fan, Lines }
 import ./score { Scoring, Tail }
+import ./search { Place, Search, wedges_at_once }
 import ./tile { Bitmap, Key, Slot, area, side }
-import ./wedge { Place, Search, wedges_at_once }
 
 // Each cell's Tail, with a plane for each field so that whole rows can be worked on at once.
 // A cell's score doesn't go above its ceiling during the stretch.
@@ -49,7 +49,7 @@ pub simd fn Summary.of(
   // Other cores wrote the fans, so waiting for one costs more than working on it. Each step is done
   // for many fans before the next, which lets their loads overlap and keeps branches predictable.
   queue = last_first(visits)
-  var search = Search.new(), rows_done = 0
+  var found = Search.new(), rows_done = 0
   for entry in queue.first_items(wedges_at_once) {
     visits[entry.visit].fans.prefetch(entry.position)
   }
@@ -59,14 +59,14 @@ pub simd fn Summary.of(
     var wide: u32 = 0
     for i, entry in entries {
       each = visits[entry.visit].fans[entry.position]
-      search.put(i, each.wedge)
+      found.put(i, each.wedge)
       wide |= u32(not each.is_single()) <<% i
 
       later = queue[min(first + i + wedges_at_once, queue.size - 1)]
       visits[later.visit].fans.prefetch(later.position)
     }
 
-    finders = search.run(entries.size, key, open)
+    finders = found.run(entries.size, key, open)
     tile.each_bit(finders & wide, i => {
       visit = visits[entries[i].visit]
       visit.bins.prefetch_block(visit.fans[entries[i].position])
@@ -76,12 +76,12 @@ pub simd fn Summary.of(
       visit = visits[entries[i].visit]
       each = visit.fans[entries[i].position]
       if (wide >> i) & 1 == 0 {
-        summary.add_beam(scoring, key, each, search, i)
+        summary.add_beam(scoring, key, each, found, i)
       } else {
-        summary.add_fan(scoring, key, visit.bins, each, search, i)
+        summary.add_fan(scoring, key, visit.bins, each, found, i)
       }
 
-      rows_done += search.rows[i].count_ones()
+      rows_done += found.rows[i].count_ones()
     })
 
     if rows_done >= rows_between_listings {
@@ -116,19 +116,19 @@ inline fn Summary.add_beam(
   scoring: Scoring,
   key: Key,
   single: Fan,
-  search: Search,
+  found: Search,
   at: Place,
 ) {
-  var rows = search.rows[at]
-  if single.echoes != 0
+  var rows = found.rows[at]
+  if single.has_echo
       and single.wedge.end_in(key) is some(slot)
       and (rows >> (slot / side)) & 1 != 0 {
     @set(slot, @tail(slot).with_earlier_hit(scoring))
-    @miss_row(scoring, slot / side, search.cells[slot / side][at] & ~(u64(1) << (slot % side)))
+    @miss_row(scoring, slot / side, found.cells[slot / side][at] & ~(u64(1) << (slot % side)))
     rows &= ~(u64(1) << (slot / side))
   }
 
-  tile.each_bit(rows, y => @miss_row(scoring, y, search.cells[y][at]))
+  tile.each_bit(rows, y => @miss_row(scoring, y, found.cells[y][at]))
 }
 
 // Adds an earlier fan, by testing each cell that was found against all of its beams.
@@ -138,15 +138,15 @@ inline fn Summary.add_fan(
   key: Key,
   bins: Bins,
   each: Fan,
-  search: Search,
+  found: Search,
   at: Place,
 ) {
   (corner_x, corner_y) = each.wedge.corner_of(key)
-  lines = Lines.of(bins.sources[each.source].origin.point, bins.block_of(each))
-  tile.each_bit(search.rows[at], y => {
-    tile.each_bit(search.cells[y][at], x => {
-      (reach, end_here) = lines.reaching(i32(corner_x) + i32(x), i32(corner_y) + i32(y))
-      @touch(scoring, y * side + x, reach & each.members, end_here & each.echoes)
+  lines = Lines.of(each, bins.block_of(each))
+  tile.each_bit(found.rows[at], y => {
+    tile.each_bit(found.cells[y][at], x => {
+      (reach, hits) = lines.reaching(corner_x + i32(x), corner_y + i32(y))
+      @touch(scoring, y * side + x, reach, hits)
     })
   })
 }

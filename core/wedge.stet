@@ -1,113 +1,131 @@
 // The cells that beams from one place may cross, as a range of columns in each row.
-import masks
-import ./beam { Beam, Point, subcells }
-import ./tile { Bitmap, Cell, Key, Slot, side }
+import ./beam { Beam, Point, subcell_bits, subcells }
+import ./tile { Cell, Key, Slot, side }
+
+// The part of a quadrant that's between two lines from a laser, and within a rectangle.
+pub data Wedge {
+  // The low bits of the laser's point, which are enough to place any tile that it reaches.
+  from_x: i32,
+  from_y: i32,
+  // The rectangle is from the laser's cell to the one that's this many columns and rows away.
+  far_x: i16,
+  far_y: i16,
+  // The lines go `steep_run` and `flat_run` along x for each `rise` along y. `flat_run` and `rise`
+  // are negative if they go left and down.
+  steep_run: F32,
+  flat_run: F32,
+  rise: F32,
+}
+
+// Returns exactly the cells that a beam crosses, including its last. An F32 holds any beam's length
+// in subcells exactly.
+pub inline fn Wedge.of_beam(ray: Beam) -> Wedge {
+  run = F32(ray.to.x - ray.from.x)
+  Wedge {
+    from_x: i32.wrap(ray.from.x),
+    from_y: i32.wrap(ray.from.y),
+    far_x: i16(ray.to.cell().x - ray.from.cell().x),
+    far_y: i16(ray.to.cell().y - ray.from.cell().y),
+    steep_run: run.abs(),
+    flat_run: run,
+    rise: F32(ray.to.y - ray.from.y),
+  }
+}
+
+// A level beam is treated as rising by this many subcells, which never takes it out of its row.
+const least_rise: F32 = 0.25
+
+// Returns how far a beam goes along x for each step along y, to within rounding.
+pub inline fn slope_of(dx: i32, dy: i32) -> F32 {
+  F32(dx).abs() / (if F32(dy).abs() > least_rise { F32(dy).abs() } else { least_rise })
+}
+
+// Returns at least the cells of beams in the same quadrant as `any`, given their lowest and highest
+// `slope_of`, and the most columns and rows that they go.
+pub inline fn Wedge.around(any: Beam, slopes: (F32, F32), columns: i16, rows: i16) -> Wedge {
+  // This is more than any beam rises, so that `edges` nudges the wedge by less than any beam.
+  rise = F32(1 << 23)
+  (is_left, is_down) = (any.to.x < any.from.x, any.to.y < any.from.y)
+  flat_run = slopes.1 * (rise + 2.0)
+  Wedge {
+    from_x: i32.wrap(any.from.x),
+    from_y: i32.wrap(any.from.y),
+    far_x: if is_left { -columns } else { columns },
+    far_y: if is_down { -rows } else { rows },
+    steep_run: slopes.0 * (rise - 2.0),
+    flat_run: if is_left { -flat_run } else { flat_run },
+    rise: if is_down { -rise } else { rise },
+  }
+}
 
 // A side of a wedge, which is at column `start + slope * row`, counted from the laser's cell.
-data Edge { start: F64, slope: F64 }
+pub data Edge { start: F64, slope: F64 }
 
-inline fn Edge.at(self, row: F64) -> F64 { @slope.mul_add(row, @start) }
+pub inline fn Edge.at(self, row: F64) -> F64 { @slope.mul_add(row, @start) }
 
-// A rectangle of cells, counted from the laser's cell. It includes all four of these.
-pub data Extent { left: i16, bottom: i16, right: i16, top: i16 }
+// Returns the left and right edges. A row's cells are from the column that the first is in, up to
+// but not including the one that the second is in.
+pub inline fn Wedge.edges(self) -> (Edge, Edge) {
+  // This is worked out in a mirror, in which the wedge goes up and to the right.
+  (is_left, is_down) = (@flat_run < 0.0, @rise < 0.0)
+  (start_x, start_y) = @mirrored_start()
+  (x, y) = ((F64(start_x) + 0.5) / F64(subcells), (F64(start_y) + 0.5) / F64(subcells))
+  per_rise = 1.0 / F64(if @rise.abs() > least_rise { @rise.abs() } else { least_rise })
+  (steep, flat) = (F64(@steep_run) * per_rise, F64(@flat_run.abs()) * per_rise)
 
-// The cells within `extent` that are from the column that `left` is in, up to but not including the
-// one that `right` is in.
-//
-// It only keeps the low bits of the laser's cell, which are enough to place a tile that it reaches.
-pub type Wedge { origin_x: i16, origin_y: i16, extent: Extent, left: Edge, right: Edge }
+  // A beam meets a row's border at a multiple of 1 / (512 * rise) of a cell. Half of that is far
+  // more than the floats lose, and it sends the beam along x first at an exact corner.
+  nudged = x + (if per_rise < 1.0 { per_rise } else { 1.0 }) / F64(4 * subcells)
+  (enters, leaves) = (nudged - steep * y, nudged + flat * (1.0 - y))
 
-// Returns exactly the cells that a beam crosses, including its last.
-//
-// The beam's test for a cell is on integers. Here it's solved for the column, with a half added so
-// that the answer is at least 2^-24 from a whole number. Floats are far more exact than that.
-pub inline fn Wedge.of_beam(ray: Beam) -> Wedge {
-  (line, from, to) = (ray.line(), ray.from.cell(), ray.to.cell())
-  (x, y) = (i16(to.x - from.x), i16(to.y - from.y))
-
-  // A level beam is tilted by so little that both edges are beyond its ends.
-  per_column = 1.0 / if line.per_column == 0 { 1e-6 } else { F64(line.per_column) }
-  slope = F64(line.per_row) * per_column
-  one = (F64(line.offset) + 0.5) * per_column + 1.0
-  other = one - F64(line.width) * per_column
-  Wedge {
-    origin_x: i16.wrap(from.x),
-    origin_y: i16.wrap(from.y),
-    extent: Extent { left: min(x, 0), bottom: min(y, 0), right: max(x, 0), top: max(y, 0) },
-    left: Edge { start: if one < other { one } else { other }, slope },
-    right: Edge { start: if one < other { other } else { one }, slope },
-  }
+  (left_slope, right_slope) =
+    (if is_left { -flat } else { steep }, if is_left { -steep } else { flat })
+  (
+    Edge {
+      start: if is_left { 1.0 - leaves } else { enters },
+      slope: if is_down { -left_slope } else { left_slope },
+    },
+    Edge {
+      start: if is_left { 2.0 - enters } else { leaves + 1.0 },
+      slope: if is_down { -right_slope } else { right_slope },
+    },
+  )
 }
 
-// How far a beam may be, in subcells, from where F32s put it. Rounding its ends accounts for 1, and
-// the floats for under 5 at the longest range.
-const slack = 8
-
-// Returns at least the cells of beams that point between two directions and stay within `extent`.
-// The directions are the x and y of unit vectors, which are both upward or both downward.
-pub inline fn Wedge.between(
-  from: Point,
-  one: (F32, F32),
-  other: (F32, F32),
-  extent: Extent,
-) -> Wedge {
-  // These are the columns that each goes for a row away from the laser.
-  (first, second) = (one.0 / at_least(one.1.abs(), 1e-7), other.0 / at_least(other.1.abs(), 1e-7))
-  (leftward, rightward) = (F64(at_most(first, second)), F64(at_least(first, second)))
-  sign = if one.1 < 0.0 { -1.0 } else { 1.0 }
-
-  // Each edge is as far out as its direction gets anywhere in a row.
-  margin = F64(slack) / F64(subcells)
-  x = (F64(from.x & (subcells - 1)) + 0.5) / F64(subcells)
-  to_middle = 0.5 - (F64(from.y & (subcells - 1)) + 0.5) / F64(subcells)
-  left = x - margin + leftward * sign * to_middle - leftward.abs() * (0.5 + margin)
-  right = x + margin + rightward * sign * to_middle + rightward.abs() * (0.5 + margin)
-  Wedge {
-    origin_x: i16.wrap(from.cell().x),
-    origin_y: i16.wrap(from.cell().y),
-    extent,
-    left: Edge { start: left, slope: leftward * sign },
-    right: Edge { start: right + 1.0, slope: rightward * sign },
-  }
-}
-
-inline fn at_most(a: F32, b: F32) -> F32 {
-  if a < b { a } else { b }
-}
-
-inline fn at_least(a: F32, b: F32) -> F32 {
-  if a > b { a } else { b }
+// Returns the laser's subcell within its cell, in a mirror that sends the wedge up and to the
+// right.
+pub inline fn Wedge.mirrored_start(self) -> (i32, i32) {
+  x = if @flat_run < 0.0 { ~@from_x } else { @from_x }
+  y = if @rise < 0.0 { ~@from_y } else { @from_y }
+  (x & (subcells - 1), y & (subcells - 1))
 }
 
 // Returns a tile's first cell, counted from the laser's.
-pub inline fn Wedge.corner_of(self, key: Key) -> (i16, i16) {
-  (i16.wrap(key.x *% side) -% @origin_x, i16.wrap(key.y *% side) -% @origin_y)
+pub inline fn Wedge.corner_of(self, key: Key) -> (i32, i32) {
+  (cells_between(@from_x, key.x), cells_between(@from_y, key.y))
+}
+
+inline fn cells_between(from: i32, tiles: Int) -> i32 {
+  (i32.wrap(tiles *% (side * subcells)) -% (from & -subcells)) >> subcell_bits
 }
 
 // Returns the slot that a single beam ends in, if that's in this tile.
 pub inline fn Wedge.end_in(self, key: Key) -> Slot? {
   (corner_x, corner_y) = @corner_of(key)
-  x = Int(@extent.left) + @extent.right - corner_x
-  y = Int(@extent.bottom) + @extent.top - corner_y
+  (x, y) = (Int(@far_x) - corner_x, Int(@far_y) - corner_y)
   if 0 <= x < side and 0 <= y < side { y * side + x } else { none }
-}
-
-// Returns the first and last tiles of the rectangle around the wedge, given the laser's cell.
-pub inline fn Wedge.corner_tiles(self, origin: Cell) -> (Key, Key) {
-  (
-    tile.key_of(Cell { x: origin.x + @extent.left, y: origin.y + @extent.bottom }),
-    tile.key_of(Cell { x: origin.x + @extent.right, y: origin.y + @extent.top }),
-  )
 }
 
 // Visits each tile that has any of the wedge's cells, given the laser's cell.
 pub inline fn Wedge.each_tile(self, origin: Cell, visit: fn(Key)) {
-  (low, high) = @corner_tiles(origin)
+  low = tile.key_of(Cell { x: origin.x + min(@far_x, 0), y: origin.y + min(@far_y, 0) })
+  high = tile.key_of(Cell { x: origin.x + max(@far_x, 0), y: origin.y + max(@far_y, 0) })
+  (left, right) = @edges()
   for y in low.y..=high.y {
-    bottom = F64(max(y * side - origin.y, Int(@extent.bottom)))
-    top = F64(min(y * side + side - 1 - origin.y, Int(@extent.top)))
-    first = column_at(@left.at(if @left.slope < 0.0 { top } else { bottom }))
-    end = column_at(@right.at(if @right.slope < 0.0 { bottom } else { top }))
+    bottom = F64(max(y * side - origin.y, Int(min(@far_y, 0))))
+    top = F64(min(y * side + side - 1 - origin.y, Int(max(@far_y, 0))))
+    first = column_at(left.at(if left.slope < 0.0 { top } else { bottom }))
+    end = column_at(right.at(if right.slope < 0.0 { bottom } else { top }))
     from = tile.key_of(Cell { x: origin.x + first, y: 0 })
     to = tile.key_of(Cell { x: origin.x + end - 1, y: 0 })
     for x in max(from.x, low.x)..=min(to.x, high.x) { visit(Key { x, y }) }
@@ -119,99 +137,4 @@ const beyond_reach = 1 << 15
 
 inline fn column_at(x: F64) -> Int {
   (x + F64(beyond_reach)).to_int_clamped(0, 2 * beyond_reach) - beyond_reach
-}
-
-pub const wedges_at_once = 32
-
-pub type Place = masks.Lane32
-
-// This many wedges are one vector.
-const lanes = 8
-
-// Finds the cells of a tile that are in each of some wedges. They're worked on side by side, a row
-// of the tile at a time, so there's no branch that depends on any one of them.
-pub type Search {
-  origin_x: [i16; wedges_at_once] = [0; wedges_at_once],
-  origin_y: [i16; wedges_at_once] = [0; wedges_at_once],
-  lefts: [i16; wedges_at_once] = [0; wedges_at_once],
-  bottoms: [i16; wedges_at_once] = [0; wedges_at_once],
-  rights: [i16; wedges_at_once] = [0; wedges_at_once],
-  tops: [i16; wedges_at_once] = [0; wedges_at_once],
-  left_starts: [F64; wedges_at_once] = [0.0; wedges_at_once],
-  left_slopes: [F64; wedges_at_once] = [0.0; wedges_at_once],
-  right_starts: [F64; wedges_at_once] = [0.0; wedges_at_once],
-  right_slopes: [F64; wedges_at_once] = [0.0; wedges_at_once],
-  // For each wedge, a bit for each row that has cells in it. `cells` is only set for those rows.
-  pub readonly rows: [u64; wedges_at_once] = [0; wedges_at_once],
-  pub readonly cells: [[u64; wedges_at_once]; side] = [[0; wedges_at_once]; side],
-}
-
-pub inline fn Search.new() -> Search { Search {} }
-
-pub inline fn Search.put(edit self, at: Place, wedge: Wedge) {
-  (@origin_x[at], @origin_y[at]) = (wedge.origin_x, wedge.origin_y)
-  (@lefts[at], @bottoms[at]) = (wedge.extent.left, wedge.extent.bottom)
-  (@rights[at], @tops[at]) = (wedge.extent.right, wedge.extent.top)
-  (@left_starts[at], @left_slopes[at]) = (wedge.left.start, wedge.left.slope)
-  (@right_starts[at], @right_slopes[at]) = (wedge.right.start, wedge.right.slope)
-}
-
-// Looks for the wanted cells in the first `count` wedges, and returns a bit for each that has any.
-pub inline fn Search.run(edit self, count: Int, key: Key, wanted: Bitmap) -> u32 {
-  require 0 <= count <= wedges_at_once
-
-  (corner_x, corner_y) = (i16.wrap(key.x *% side), i16.wrap(key.y *% side))
-  for first in 0..count by lanes {
-    at = first & (wedges_at_once - lanes)
-    var left = [0.0; lanes]
-    var right = [0.0; lanes]
-    var left_slope = [0.0; lanes]
-    var right_slope = [0.0; lanes]
-    var columns = [u64(0); lanes], in_extent = [u64(0); lanes], rows = [u64(0); lanes]
-    for k in 0..lanes {
-      (x, y) = (i32(corner_x -% @origin_x[at + k]), i32(corner_y -% @origin_y[at + k]))
-      (left_slope[k], right_slope[k]) = (@left_slopes[at + k], @right_slopes[at + k])
-      left[k] = left_slope[k].mul_add(F64(y), @left_starts[at + k]) - F64(x)
-      right[k] = right_slope[k].mul_add(F64(y), @right_starts[at + k]) - F64(x)
-      columns[k] = bits_between(i32(@lefts[at + k]) - x, i32(@rights[at + k]) - x)
-      in_extent[k] = bits_between(i32(@bottoms[at + k]) - y, i32(@tops[at + k]) - y)
-    }
-
-    tile.each_bit(wanted.used_rows, y => {
-      (row, bit, in_row) = (row_numbers[y], u64(1) << y, wanted.rows[y])
-      var cells = [u64(0); lanes]
-      for k in 0..lanes {
-        inside = bits_from(left_slope[k].mul_add(row, left[k]))
-          & ~bits_from(right_slope[k].mul_add(row, right[k]))
-        cells[k] = inside & columns[k] & in_row
-        rows[k] = if cells[k] != 0 { rows[k] | bit } else { rows[k] }
-      }
-
-      for k in 0..lanes { @cells[y][at + k] = cells[k] }
-    })
-
-    for k in 0..lanes { @rows[at + k] = rows[k] & in_extent[k] }
-  }
-
-  masks.bitmask_x32(k => @rows[k] != 0) & u32.wrap((u64(1) << count) - 1)
-}
-
-const row_numbers = count_rows()
-
-fn count_rows() -> [F64; side] {
-  var rows = [0.0; side]
-  for row in 0..side { rows[row] = F64(row) }
-  rows
-}
-
-inline fn bits_from(column: F64) -> u64 { bits_at_or_after(column.to_int_clamped(0, side)) }
-
-inline fn bits_between(first: i32, last: i32) -> u64 {
-  bits_at_or_after(max(first, 0)) & ~bits_at_or_after(max(last +% 1, 0))
-}
-
-inline fn bits_at_or_after(first: Int) -> u64 {
-  require first >= 0
-
-  if first < side { u64.max_value() <<% first } else { 0 }
 }

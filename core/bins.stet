@@ -1,6 +1,7 @@
 // Sorts a stretch's beams by the tiles that they reach, so that each tile can be summarized alone.
 import cpu/simd512
 import ./block { Block, Headings, Source, Turns, lanes }
+import ./directory { Directory, Group, Listing }
 import ./fan { Fan }
 import ./hits { Hits, Marks }
 import ./scan { Direction, Scan }
@@ -10,7 +11,7 @@ import ./stretch { Stretch }
 import ./tile { Bitmap, Key }
 import ./wedge { Wedge }
 
-// The fans that may reach the tile `keys[i]` are in `positions[starts[i]..starts[i + 1]]`.
+// The fans that may reach the tile `keys[i]` are in `groups[starts[i]..starts[i + 1]]`.
 pub type Bins {
   pub readonly span: Span,
   pub readonly sources: List<Source>,
@@ -20,13 +21,53 @@ pub type Bins {
   directions: List<Direction>,
   first_blocks: List<Int>,
   starts: List<Int>,
-  positions: List<u32>,
+  groups: List<Group>,
   hits: Hits,
 }
 
-// What a stretch has for one tile: the positions of the fans that may reach it, in time order, and
+// What a stretch has for one tile: the fans that may reach it, in time order, and
 // a bit for each cell that's hit.
-pub data Visit { bins: read Bins, fans: [Fan], positions: [u32], hits: [u64]? }
+pub data Visit { bins: read Bins, fans: [Fan], groups: [Group], hits: [u64]? }
+
+// A fan among some visits. It's the position of its visit, and then its own in that stretch.
+pub type Entry { bits: u64 }
+
+pub inline fn Entry.visit(self) -> u32 { u32(@bits >> 32) }
+pub inline fn Entry.position(self) -> u32 { u32.wrap(@bits) }
+
+// Lists the fans of some visits, last first.
+pub simd fn last_first(visits: [Visit]) -> List<Entry> {
+  simd512.enable()
+  total = visits.sum(visit => visit.groups.sum(group => group.members.count_ones()))
+  var entries = List.filled(total + 8, Entry { bits: 0 }), count: Size = 0
+  for i, visit in reverse visits {
+    for group in reverse visit.groups {
+      // Eight are written however many there are, to save a branch.
+      for shift in [8, 0] {
+        (first, byte) =
+          ((u64(i) <<% 32) +% group.first +% u64(shift), u8.wrap(group.members >> shift))
+        edit next = entries[count..count + 8]
+        for k in 0..8 { next[k] = Entry { bits: first +% set_bits[byte][k] } }
+        count += byte.count_ones()
+      }
+    }
+  }
+
+  entries.truncate(total)
+  entries
+}
+
+// The positions of each byte's set bits, highest first.
+const set_bits = list_set_bits()
+
+fn list_set_bits() -> [[u8; 8]; 256] {
+  var lists = [[u8(0); 8]; 256]
+  for byte in 0..256 {
+    tile.each_bit(u64(byte), bit => { lists[byte][(byte >> (bit + 1)).count_ones()] = u8(bit) })
+  }
+
+  lists
+}
 
 // The turns for each angle step in a batch, by the step's bits.
 pub type Steps = Map<u64, Turns>
@@ -58,10 +99,9 @@ pub simd fn Bins.of(stretch: Stretch, batch: [Scan], steps: Steps, cell_size: F6
   var directions = List<Direction>()
   var marks = Marks {}
   var headings = List<Headings>()
-  var directory = Directory {}, entries = List<Entry>()
+  var tiles = Directory.new(blocks * 3)
   fans.reserve(blocks * 3 / 2)
   directions.reserve(blocks)
-  entries.reserve(blocks * 8)
   for position, source in sources {
     lane = position % lanes
     if lane == 0 {
@@ -69,24 +109,20 @@ pub simd fn Bins.of(stretch: Stretch, batch: [Scan], steps: Steps, cell_size: F6
       block.list_headings(firsts[position..end], sources[position..end], edit headings)
     }
 
+    (first_fan, upcoming) = (fans.size, sources[min(position + 1, sources.size - 1)].ranges)
     for index in 0..source.ranges.size.ceil_div(lanes) {
       first = Direction { x: headings[index].x[lane], y: headings[index].y[lane] }
       directions.push(first)
+      upcoming.prefetch(index * lanes)
       beams = source.block(u32(index), first)
-      fan.each_in(beams, u32(index), source, u16(position), found => {
-        found.wedge.each_tile(source.origin.point.cell(), key => {
-          entries.push(Entry { bin: directory.bin_of(key), position: u32(fans.size) })
-        })
-
-        fans.push(found)
-      })
-
-      marks.add(source.origin.point, beams, key => directory.bin_of(key))
+      fan.each_in(beams, u32(index), source, u16(position), found => fans.push(found))
+      marks.add(source.origin.point, beams, key => tiles.bin_of(key))
     }
+
+    tiles.add(fans, first_fan, tile.key_of(source.origin.point.cell()))
   }
 
-  keys = directory.bins.keys()
-  (starts, positions) = sorted_by_bin(entries, keys.size)
+  Listing { keys, starts, groups } = tiles.finish()
   Bins {
     span: stretch.span,
     sources,
@@ -95,7 +131,7 @@ pub simd fn Bins.of(stretch: Stretch, batch: [Scan], steps: Steps, cell_size: F6
     directions,
     first_blocks,
     starts,
-    positions,
+    groups,
     hits: marks.finish(),
   }
 }
@@ -104,7 +140,7 @@ pub fn Bins.visit(self, bin: Int) -> Visit {
   Visit {
     bins: self,
     fans: @fans,
-    positions: @positions[@starts[bin]..@starts[bin + 1]],
+    groups: @groups[@starts[bin]..@starts[bin + 1]],
     hits: @hits.of(bin),
   }
 }
@@ -137,7 +173,8 @@ const whole_tile = Bitmap.of(_ => true)
 simd fn Bins.arrival(self, bin: Int) -> (Int, Int, Int)? {
   key = @keys[bin]
   var search = Search.new()
-  for position in @visit(bin).positions {
+  for entry in reverse last_first([@visit(bin)]) {
+    position = entry.position()
     each = @fans[position]
     (from, beams) = (@sources[each.source].origin.point, @block_of(each))
     for lane in 0..lanes { search.put(lane, Wedge.of_beam(beams.beam(from, lane))) }
@@ -150,42 +187,3 @@ simd fn Bins.arrival(self, bin: Int) -> (Int, Int, Int)? {
 
   none
 }
-
-data Entry { bin: u32, position: u32 }
-
-// A counting sort, which keeps each bin's entries in order.
-fn sorted_by_bin(entries: [Entry], bins: Size) -> (List<Int>, List<u32>) {
-  var starts = List.filled(bins + 1, 0)
-  for entry in entries { starts[entry.bin] += 1 }
-  for bin in 0..bins { starts[bin + 1] += starts[bin] }
-
-  var positions = List.filled(entries.size, u32(0))
-  for entry in reverse entries {
-    starts[entry.bin] -= 1
-    positions[starts[entry.bin]] = entry.position
-  }
-
-  (starts, positions)
-}
-
-// Tiles that are less than this far apart never share a place in `recent`.
-pub const recent_side = 64
-
-// Numbers the tiles as they're reached. `recent` saves nearly every lookup.
-type Directory {
-  bins: Map<Key, u32> = Map(),
-  recent: List<Lookup> = List.filled(recent_side * recent_side, no_lookup),
-}
-
-data Lookup { key: Key, bin: u32 }
-
-// No cell is in this tile, since its column would overflow.
-const no_lookup = Lookup { key: Key { x: Int.max_value(), y: 0 }, bin: 0 }
-
-inline fn Directory.bin_of(edit self, key: Key) -> u32 {
-  at = (key.y & (recent_side - 1)) * recent_side + (key.x & (recent_side - 1))
-  if @recent[at].key != key { @recent[at] = Lookup { key, bin: @find_or_add(key) } }
-  @recent[at].bin
-}
-
-fn Directory.find_or_add(edit self, key: Key) -> u32 { @bins.get_or_insert(key, u32(@bins.size)) }

@@ -2,12 +2,13 @@
 import ./beam { Beam }
 import ./bins { Bins, Steps }
 import ./block { lanes }
+import ./cover
 import ./scan { Scan }
 import ./schedule { Span }
 import ./search { Search }
 import ./stretch { Stretch }
-import ./tile { Bitmap, Cell, side }
-import ./wedge { Wedge }
+import ./tile { Bitmap, Cell, Key, side }
+import ./wedge { Wedge, Wedges }
 
 // Sorts the scans into tiles as one stretch, in the order given.
 pub fn bins_of(scans: [Scan], steps: Steps, cell_size: F64) -> Bins {
@@ -40,11 +41,15 @@ const everywhere = Bitmap.of(_ => true)
 pub fn cells_in(shape: Wedge, origin: Cell, wanted: Bitmap = everywhere) -> List<Cell> {
   var cells = List<Cell>(), search = Search.new()
   search.put(0, shape)
-  shape.each_tile(origin, key => {
-    _ = search.run(1, key, wanted)
-    tile.each_bit(search.rows[0], y => {
-      tile.each_bit(search.cells[y][0], x => cells.push(key.cell(y * side + x)))
-    })
+  var wedges = Wedges<lanes>.new()
+  wedges.put(0, shape)
+  cover.each_tile(wedges, 1, (offset, members) => {
+    key = Key { x: tile.key_of(origin).x + offset.x, y: tile.key_of(origin).y + offset.y }
+    if members != 0 and search.run(1, key, wanted) != 0 {
+      tile.each_bit(search.rows[0], y => {
+        tile.each_bit(search.cells[y][0], x => cells.push(key.cell(y * side + x)))
+      })
+    }
   })
 
   cells

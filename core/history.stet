@@ -28,16 +28,16 @@ pub fn History.new(key: Key, span: Span) -> History {
   History { key, cells: [score.unknown; tile.area], span }
 }
 
-// Stretches that follow each other are summarized as one until they have this many beams in the
+// Stretches that follow each other are summarized as one until they have this many groups in the
 // tile. A longer one skips more of its beams, but a busy tile needs several to use every core.
-pub const longest_run = 1 << 13
+pub const longest_run = 1 << 11
 
 // This many summaries are made before any is applied, which limits the memory that they take.
 const summaries_at_once = 16
 
 // Summarizes the next stretches that reached this tile, in parallel, and applies them in order.
 pub fn History.merge(edit self, scoring: Scoring, visits: [Visit], run_size: Int) {
-  for visit in visits { visit.positions.prefetch(0) }
+  for visit in visits { visit.groups.prefetch(0) }
   for runs in runs_of(visits, run_size).chunks(summaries_at_once) {
     // A stretch can't know its cells' scores, but it can know which of them may have risen.
     var hits = [u64(0); tile.side], hits_by_then = List<[u64; tile.side]>()
@@ -62,7 +62,7 @@ pub fn History.merge(edit self, scoring: Scoring, visits: [Visit], run_size: Int
 fn runs_of(visits: [Visit], size: Int) -> List<[Visit]> {
   var runs = List<[Visit]>(), first = 0, beams = 0
   for i, visit in visits {
-    beams += visit.positions.size
+    beams += visit.groups.size
     if beams >= size or i + 1 == visits.size or visits[i + 1].bins.span != visit.bins.span {
       runs.push(visits[first..i + 1])
       (first, beams) = (i + 1, 0)

@@ -1,7 +1,6 @@
 import math { pi }
 import ./beam { Beam }
 import ./helpers { beams_of }
-import ./wedge
 
 const laser = Laser { first_angle: 0.0, angle_step: pi / 2.0, min_range: 0.5, max_range: 29.9 }
 const origin = Pose { x: 0.0, y: 0.0, heading: 0.0 }
@@ -66,8 +65,7 @@ fn problem_with(other: Laser) -> Problem? {
 
 test "any scan without a problem can be traced" (scan: Scan, cell_size: F64) {
   if cell_size > 0.0 and scan.problem(cell_size) is none {
-    for found in beams_of(scan, cell_size) {
-      wedge.Wedge.of_beam(found).each_tile(found.from.cell(), _ => {})
-    }
+    expect beams_of(scan, cell_size).size
+      == scan.ranges.count(range => scan.laser.classify(range) != :invalid)
   }
 }

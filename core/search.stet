@@ -2,7 +2,7 @@
 // row of the tile at a time, so no branch depends on any one of them.
 import masks
 import ./tile { Bitmap, Key, side }
-import ./wedge { Wedge }
+import ./wedge { Wedge, Wedges }
 
 pub const wedges_at_once = 32
 
@@ -12,13 +12,7 @@ pub type Place = masks.Lane32
 const lanes = 8
 
 pub type Search {
-  from_x: [i32; wedges_at_once] = [0; wedges_at_once],
-  from_y: [i32; wedges_at_once] = [0; wedges_at_once],
-  far_x: [i16; wedges_at_once] = [0; wedges_at_once],
-  far_y: [i16; wedges_at_once] = [0; wedges_at_once],
-  steep_run: [F32; wedges_at_once] = [0.0; wedges_at_once],
-  flat_run: [F32; wedges_at_once] = [0.0; wedges_at_once],
-  rise: [F32; wedges_at_once] = [0.0; wedges_at_once],
+  wedges: Wedges<wedges_at_once> = Wedges.new(),
   // For each wedge, a bit for each row that has cells in it. `cells` is only set for those rows.
   pub readonly rows: [u64; wedges_at_once] = [0; wedges_at_once],
   pub readonly cells: [[u64; wedges_at_once]; side] = [[0; wedges_at_once]; side],
@@ -26,23 +20,7 @@ pub type Search {
 
 pub inline fn Search.new() -> Search { Search {} }
 
-pub inline fn Search.put(edit self, at: Place, wedge: Wedge) {
-  (@from_x[at], @from_y[at]) = (wedge.from_x, wedge.from_y)
-  (@far_x[at], @far_y[at]) = (wedge.far_x, wedge.far_y)
-  (@steep_run[at], @flat_run[at], @rise[at]) = (wedge.steep_run, wedge.flat_run, wedge.rise)
-}
-
-inline fn Search.wedge(self, at: Place) -> Wedge {
-  Wedge {
-    from_x: @from_x[at],
-    from_y: @from_y[at],
-    far_x: @far_x[at],
-    far_y: @far_y[at],
-    steep_run: @steep_run[at],
-    flat_run: @flat_run[at],
-    rise: @rise[at],
-  }
-}
+pub inline fn Search.put(edit self, at: Place, wedge: Wedge) { @wedges.put(at, wedge) }
 
 // Looks for the wanted cells in the first `count` wedges, and returns a bit for each that has any.
 pub inline fn Search.run(edit self, count: Int, key: Key, wanted: Bitmap) -> u32 {
@@ -56,7 +34,7 @@ pub inline fn Search.run(edit self, count: Int, key: Key, wanted: Bitmap) -> u32
     var right_slope = [0.0; lanes]
     var columns = [u64(0); lanes], in_extent = [u64(0); lanes], rows = [u64(0); lanes]
     for k in 0..lanes {
-      wedge = @wedge(at + k)
+      wedge = @wedges.get(at + k)
       (x, y) = wedge.corner_of(key)
       (one, other) = wedge.edges()
       (left[k], left_slope[k]) = (one.at(F64(y)) - F64(x), one.slope)

@@ -48,33 +48,33 @@ pub simd fn Summary.of(
 
   // Other cores wrote the fans, so waiting for one costs more than working on it. Each step is done
   // for many fans before the next, which lets their loads overlap and keeps branches predictable.
-  queue = last_first(visits)
+  queue = bins.last_first(visits)
   var found = Search.new(), rows_done = 0
   for entry in queue.first_items(wedges_at_once) {
-    visits[entry.visit].fans.prefetch(entry.position)
+    visits[entry.visit()].fans.prefetch(entry.position())
   }
 
   for first in 0..queue.size by wedges_at_once {
     entries = queue[first..min(first + wedges_at_once, queue.size)]
     var wide: u32 = 0
     for i, entry in entries {
-      each = visits[entry.visit].fans[entry.position]
+      each = visits[entry.visit()].fans[entry.position()]
       found.put(i, each.wedge)
       wide |= u32(not each.is_single()) <<% i
 
       later = queue[min(first + i + wedges_at_once, queue.size - 1)]
-      visits[later.visit].fans.prefetch(later.position)
+      visits[later.visit()].fans.prefetch(later.position())
     }
 
     finders = found.run(entries.size, key, open)
     tile.each_bit(finders & wide, i => {
-      visit = visits[entries[i].visit]
-      visit.bins.prefetch_block(visit.fans[entries[i].position])
+      visit = visits[entries[i].visit()]
+      visit.bins.prefetch_block(visit.fans[entries[i].position()])
     })
 
     tile.each_bit(finders, i => {
-      visit = visits[entries[i].visit]
-      each = visit.fans[entries[i].position]
+      visit = visits[entries[i].visit()]
+      each = visit.fans[entries[i].position()]
       if (wide >> i) & 1 == 0 {
         summary.add_beam(scoring, key, each, found, i)
       } else {
@@ -93,22 +93,9 @@ pub simd fn Summary.of(
   summary
 }
 
-// A fan, as the position of a visit and its own position in that stretch.
-data Entry { visit: u32, position: u32 }
-
 // The open cells are listed again after this many rows have been worked on. Until then the list may
 // have settled cells too, which does no harm.
 const rows_between_listings = 128
-
-inline fn last_first(visits: [Visit]) -> List<Entry> {
-  var queue = List<Entry>()
-  queue.reserve(visits.sum(visit => visit.positions.size))
-  for i, visit in reverse visits {
-    for position in reverse visit.positions { queue.push(Entry { visit: u32(i), position }) }
-  }
-
-  queue
-}
 
 // Adds an earlier beam. What was found is exactly its cells.
 inline fn Summary.add_beam(
@@ -136,13 +123,13 @@ inline fn Summary.add_fan(
   edit self,
   scoring: Scoring,
   key: Key,
-  bins: Bins,
+  binned: Bins,
   each: Fan,
   found: Search,
   at: Place,
 ) {
   (corner_x, corner_y) = each.wedge.corner_of(key)
-  lines = Lines.of(each, bins.block_of(each))
+  lines = Lines.of(each, binned.block_of(each))
   tile.each_bit(found.rows[at], y => {
     tile.each_bit(found.cells[y][at], x => {
       (reach, hits) = lines.reaching(corner_x + i32(x), corner_y + i32(y))

@@ -1,6 +1,7 @@
 import ../tests/plain
 import ./beam { Beam, Point }
 import ./bins
+import ./directory
 import ./helpers { bins_of }
 import ./history { History }
 import ./scan { Laser, Pose, Scan }
@@ -89,7 +90,7 @@ test "long runs of hits and misses match applying them one by one" {
 }
 
 test "tiles that share a place among the recent ones are kept apart" {
-  far = bins.recent_side * tile.side
+  far = directory.recent_side * tile.side
   beams = [along_x(far + 5, true), along_x(5, true), along_x(far + 9, false)]
   expect by_stretches(Scoring {}, beams, 3) == one_by_one(Scoring {}, beams)
 }
@@ -98,9 +99,10 @@ test "only the tiles that were reached are summarized, and only cells that were 
   scans = List.filled_by(1000, i => scan_of(along_x(70 + i % 2, true)))
   steps = bins.steps_of(scans)
   binned = bins_of(scans, steps, 1.0)
-  expect binned.keys.map(key => key.x) == [0, 1]
-  expect binned.visit(0).hits is none
-  expect binned.visit(1).hits is some(rows)
-    and rows[0] == 0b1100_0000
-    and rows.count(row => row != 0) == 1
+  expect binned.keys.map(key => key.x).sorted() == [0, 1]
+  for bin, key in binned.keys {
+    rows = binned.visit(bin).hits else []
+    expect rows.first() == if key.x == 1 { 0b1100_0000 } else { none }
+    expect rows.count(row => row != 0) == key.x
+  }
 }

@@ -1,6 +1,6 @@
 // The cells that beams from one place may cross, as a range of columns in each row.
 import ./beam { Beam, Point, subcell_bits, subcells }
-import ./tile { Cell, Key, Slot, side }
+import ./tile { Key, Slot, side }
 
 // The part of a quadrant that's between two lines from a laser, and within a rectangle.
 pub data Wedge {
@@ -100,6 +100,11 @@ pub inline fn Wedge.mirrored_start(self) -> (i32, i32) {
   (x & (subcells - 1), y & (subcells - 1))
 }
 
+// Returns the column and row of the laser's cell within its tile.
+pub inline fn Wedge.cell_in_tile(self) -> (i32, i32) {
+  ((@from_x >> subcell_bits) & (side - 1), (@from_y >> subcell_bits) & (side - 1))
+}
+
 // Returns a tile's first cell, counted from the laser's.
 pub inline fn Wedge.corner_of(self, key: Key) -> (i32, i32) {
   (cells_between(@from_x, key.x), cells_between(@from_y, key.y))
@@ -116,25 +121,37 @@ pub inline fn Wedge.end_in(self, key: Key) -> Slot? {
   if 0 <= x < side and 0 <= y < side { y * side + x } else { none }
 }
 
-// Visits each tile that has any of the wedge's cells, given the laser's cell.
-pub inline fn Wedge.each_tile(self, origin: Cell, visit: fn(Key)) {
-  low = tile.key_of(Cell { x: origin.x + min(@far_x, 0), y: origin.y + min(@far_y, 0) })
-  high = tile.key_of(Cell { x: origin.x + max(@far_x, 0), y: origin.y + max(@far_y, 0) })
-  (left, right) = @edges()
-  for y in low.y..=high.y {
-    bottom = F64(max(y * side - origin.y, Int(min(@far_y, 0))))
-    top = F64(min(y * side + side - 1 - origin.y, Int(max(@far_y, 0))))
-    first = column_at(left.at(if left.slope < 0.0 { top } else { bottom }))
-    end = column_at(right.at(if right.slope < 0.0 { bottom } else { top }))
-    from = tile.key_of(Cell { x: origin.x + first, y: 0 })
-    to = tile.key_of(Cell { x: origin.x + end - 1, y: 0 })
-    for x in max(from.x, low.x)..=min(to.x, high.x) { visit(Key { x, y }) }
-  }
+// Several wedges, with an array for each field so that they can be worked on side by side.
+pub type Wedges<n> {
+  from_x: [i32; n] = [0; n],
+  from_y: [i32; n] = [0; n],
+  far_x: [i16; n] = [0; n],
+  far_y: [i16; n] = [0; n],
+  steep_run: [F32; n] = [0.0; n],
+  flat_run: [F32; n] = [0.0; n],
+  rise: [F32; n] = [0.0; n],
 }
 
-// No beam goes further than this, so a column that's beyond it needn't be exact.
-const beyond_reach = 1 << 15
+pub inline fn Wedges.new<n>() -> Wedges<n> { Wedges<n> {} }
 
-inline fn column_at(x: F64) -> Int {
-  (x + F64(beyond_reach)).to_int_clamped(0, 2 * beyond_reach) - beyond_reach
+pub inline fn Wedges.put<n>(edit self, at: Size, wedge: Wedge) {
+  require at < n
+
+  (@from_x[at], @from_y[at]) = (wedge.from_x, wedge.from_y)
+  (@far_x[at], @far_y[at]) = (wedge.far_x, wedge.far_y)
+  (@steep_run[at], @flat_run[at], @rise[at]) = (wedge.steep_run, wedge.flat_run, wedge.rise)
+}
+
+pub inline fn Wedges.get<n>(self, at: Size) -> Wedge {
+  require at < n
+
+  Wedge {
+    from_x: @from_x[at],
+    from_y: @from_y[at],
+    far_x: @far_x[at],
+    far_y: @far_y[at],
+    steep_run: @steep_run[at],
+    flat_run: @flat_run[at],
+    rise: @rise[at],
+  }
 }

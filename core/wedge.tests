@@ -2,6 +2,7 @@ import random
 import ../tests/plain
 import ./beam { Point }
 import ./helpers { cells_in }
+import ./tile { Bitmap, Cell }
 
 const max_span = beam.max_length * beam.subcells + 1
 const everywhere = tile.Bitmap.of(_ => true)

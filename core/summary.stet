@@ -8,6 +8,7 @@
 import masks
 import cpu/simd512
 import ./bins { Bins, Visit }
+import ./block { lanes }
 import ./fan { Fan, Lines }
 import ./score { Scoring, Tail }
 import ./search { Place, Search, wedges_at_once }
@@ -43,13 +44,13 @@ pub simd fn Summary.of(
     }
   }
 
-  var open = summary.open_cells()
+  var open = Bitmap.of(slot => summary.rooms[slot] != 0)
   if open.used_rows == 0 { return summary }
 
   // Other cores wrote the fans, so waiting for one costs more than working on it. Each step is done
   // for many fans before the next, which lets their loads overlap and keeps branches predictable.
   queue = bins.last_first(visits)
-  var found = Search.new(), rows_done = 0
+  var found = Search.new()
   for entry in queue.first_items(wedges_at_once) {
     visits[entry.visit()].fans.prefetch(entry.position())
   }
@@ -72,6 +73,7 @@ pub simd fn Summary.of(
       visit.bins.prefetch_block(visit.fans[entries[i].position()])
     })
 
+    var touched: u64 = 0
     tile.each_bit(finders, i => {
       visit = visits[entries[i].visit()]
       each = visit.fans[entries[i].position()]
@@ -81,21 +83,15 @@ pub simd fn Summary.of(
         summary.add_fan(scoring, key, visit.bins, each, found, i)
       }
 
-      rows_done += found.rows[i].count_ones()
+      touched |= found.rows[i]
     })
 
-    if rows_done >= rows_between_listings {
-      (open, rows_done) = (summary.open_cells(), 0)
-      if open.used_rows == 0 { break }
-    }
+    open.update(touched, slot => summary.rooms[slot] != 0)
+    if open.used_rows == 0 { break }
   }
 
   summary
 }
-
-// The open cells are listed again after this many rows have been worked on. Until then the list may
-// have settled cells too, which does no harm.
-const rows_between_listings = 128
 
 // Adds an earlier beam. What was found is exactly its cells.
 inline fn Summary.add_beam(
@@ -130,12 +126,37 @@ inline fn Summary.add_fan(
 ) {
   (corner_x, corner_y) = each.wedge.corner_of(key)
   lines = Lines.of(each, binned.block_of(each))
+
+  // Whether a cell is hit is hard to predict, so those that are get finished afterward.
+  var struck = [Struck { slot: 0, beams: 0, hits: 0 }; lanes + 1], count: Size = 0
   tile.each_bit(found.rows[at], y => {
     tile.each_bit(found.cells[y][at], x => {
-      (reach, hits) = lines.reaching(corner_x + i32(x), corner_y + i32(y))
-      @touch(scoring, y * side + x, reach, hits)
+      slot = y * side + x
+      (beams, hits) = lines.reaching(corner_x +% i32(x), corner_y +% i32(y))
+      later = u32(beams) >> u32(hits).bit_width()
+      @rooms[slot] = @tail(slot).with_earlier_misses(scoring, u8(later.count_ones())).room
+      struck[count] = Struck { slot, beams, hits }
+      count += Int(hits != 0)
     })
   })
+
+  for cell in struck[..count] { @add_hits(scoring, cell) }
+}
+
+// A cell, with a bit for each beam of a fan that reached it, and for each of those that hit it.
+data Struck { slot: Slot, beams: u16, hits: u16 }
+
+// Adds the last beam that hit a cell, and all that reached it before.
+inline fn Summary.add_hits(edit self, scoring: Scoring, cell: Struck) {
+  var tail = @tail(cell.slot), hits = u32(cell.hits), misses = u32(cell.beams & ~cell.hits)
+  while hits != 0 and tail.room != 0 {
+    earlier = (u32(1) << ((hits.bit_width() - 1) & 31)) -% 1
+    (hits, misses) = (hits & earlier, misses & earlier)
+    count = (misses >> hits.bit_width()).count_ones()
+    tail = tail.with_earlier_hit(scoring).with_earlier_misses(scoring, u8(count))
+  }
+
+  @set(cell.slot, tail)
 }
 
 pub simd fn Summary.apply(self, scoring: Scoring, edit cells: [i8; area]) {
@@ -144,8 +165,6 @@ pub simd fn Summary.apply(self, scoring: Scoring, edit cells: [i8; area]) {
     cells[slot] = @tail(slot).update(scoring, @ceilings[slot]).apply(cells[slot])
   }
 }
-
-inline fn Summary.open_cells(self) -> Bitmap { Bitmap.of(slot => @rooms[slot] != 0) }
 
 inline fn Summary.tail(self, slot: Slot) -> Tail {
   Tail { room: @rooms[slot], low: @lows[slot], high: @highs[slot] }
@@ -161,23 +180,4 @@ inline fn Summary.miss_row(edit self, scoring: Scoring, y: masks.Lane64, columns
     miss = if (columns >> x) & 1 != 0 { u8(scoring.miss) } else { 0 }
     @rooms[y * side + x] = @rooms[y * side + x].saturating_sub(miss)
   }
-}
-
-// Adds a fan's beams that reached a cell, of which some hit it. Higher bits are later beams.
-inline fn Summary.touch(edit self, scoring: Scoring, slot: Slot, beams: u16, hits: u16) {
-  if hits == 0 {
-    @rooms[slot] = @tail(slot).with_earlier_misses(scoring, u8(beams.count_ones())).room
-    return
-  }
-
-  var tail = @tail(slot), hits_left = u32(hits), misses = u32(beams & ~hits)
-  while hits_left != 0 {
-    hit = (31 - hits_left.leading_zeros()) & 31
-    tail =
-      tail.with_earlier_misses(scoring, u8((misses >> hit).count_ones())).with_earlier_hit(scoring)
-    earlier = (u32(1) << hit) -% 1
-    (hits_left, misses) = (hits_left & earlier, misses & earlier)
-  }
-
-  @set(slot, tail.with_earlier_misses(scoring, u8(misses.count_ones())))
 }

@@ -44,21 +44,25 @@ pub inline fn Key.cell(self, slot: Slot) -> Cell {
 // A bit for each cell of a tile, with a number for each row.
 pub type Bits = [u64; side]
 
-// A set of a tile's cells, which also has a bit for each row and column in use.
-pub type Bitmap {
-  pub readonly rows: Bits,
-  pub readonly used_rows: u64,
-  pub readonly used_columns: u64,
-}
+// A set of a tile's cells, which also has a bit for each row that has any.
+pub type Bitmap { pub readonly rows: Bits, pub readonly used_rows: u64 }
 
 pub inline fn Bitmap.of(has: fn(Slot) -> Bool) -> Bitmap {
-  var rows = [u64(0); side], used_columns: u64 = 0
-  for y in 0..side {
-    rows[y] = masks.bitmask_x64(x => has(y * side + x))
-    used_columns |= rows[y]
-  }
+  var bitmap = Bitmap { rows: [0; side], used_rows: 0 }
+  bitmap.update(u64.max_value(), has)
+  bitmap
+}
 
-  Bitmap { rows, used_rows: masks.bitmask_x64(y => rows[y] != 0), used_columns }
+// Works out the given rows again.
+pub inline fn Bitmap.update(edit self, rows: u64, has: fn(Slot) -> Bool) {
+  var used = @used_rows & ~rows
+  each_bit(rows, y => {
+    row = masks.bitmask_x64(x => has(y * side + x))
+    @rows[y] = row
+    used |= u64(row != 0) << y
+  })
+
+  @used_rows = used
 }
 
 // Visits the position of each bit that's set, lowest first.

@@ -56,14 +56,6 @@ NotChosen is Shown {
   }
 }
 
-// This many stretches are sorted into tiles before any is summarized. It limits the memory that
-// they take, and the number of threads that can sort them.
-const stretches_at_once = 16
-
-// The readings in a stretch. A shorter one spends much of its time on looking up tiles.
-const shortest_stretch = 1 << 12
-const longest_stretch = 1 << 18
-
 pub type Mapper {
   settings: Settings,
   times: Schedule,
@@ -84,8 +76,8 @@ pub fn Mapper.add(edit self, batch: [Scan]) fails BadScan {
   claim if fails { identical(self, old self) }
 
   @check(batch)
-  readings = batch.sum(each => each.ranges.size)
-  @merge(batch, (readings / stretches_at_once).clamp(shortest_stretch, longest_stretch))
+  weight = batch.sum(each => stretch.weight_of(each, @settings.cell_size))
+  @merge(batch, (weight / stretch.in_a_round).clamp(stretch.lightest, stretch.heaviest))
 }
 
 // Returns the map of all the scans so far.
@@ -141,14 +133,12 @@ fn Mapper.check(self, batch: [Scan]) fails BadScan {
 }
 
 fn Mapper.merge(edit self, batch: [Scan], stretch_size: Int, run_size: Int = history.longest_run) {
-  for stretches in stretch.cut(batch, @times, stretch_size).chunks(stretches_at_once) {
-    @merge_stretches(batch, stretches, run_size)
-  }
-
+  stretches = stretch.cut(batch, @times, @settings.cell_size, stretch_size)
+  for round in stretch.rounds(stretches) { @merge_round(batch, round, run_size) }
   @latest_time = batch.max_by(each => each.time)?.time else @latest_time
 }
 
-fn Mapper.merge_stretches(edit self, batch: [Scan], stretches: [Stretch], run_size: Int) {
+fn Mapper.merge_round(edit self, batch: [Scan], stretches: [Stretch], run_size: Int) {
   Settings { cell_size, scoring, .. } = @settings
   steps = bins.steps_of(batch)
   binned = parallel.map(stretches, each => Bins.of(each, batch, steps, cell_size))

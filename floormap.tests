@@ -204,3 +204,12 @@ test "the face of a wall isn't a changing place" {
   expect mapper.changes_at(Cell { x: 2, y: 0 }) == 4
   expect mapper.changing_places(1).is_empty()
 }
+
+test "a batch with more scans than a stretch or a round holds matches the plain version" {
+  far_sighted = Laser { ..ping(0, 1.0).laser, max_range: each(10.0, 20_000.0) }
+  count = if far_sighted.max_range > 10.0 { 14_000 } else { 66_000 }
+  scans = List.filled_by(count, i => Scan { ..ping(0, F32(1 + i * i % 3)), laser: far_sighted })
+  var mapper = Mapper.new(meter_cells)
+  mapper.merge(scans, stretch.heaviest)
+  expect scores_of(mapper.latest_map()) == plain.merged(scans, 1.0, meter_cells.scoring).scores
+}

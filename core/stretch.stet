@@ -1,32 +1,58 @@
 // Cuts a batch of scans into stretches of time, which threads work on separately.
+import ./block
 import ./scan { Scan }
 import ./schedule { Schedule, Span }
 
 // The positions of some scans in their batch, in time order. All of them are in one span.
-pub data Stretch { span: Span, scans: List<Int> }
+pub data Stretch { span: Span, scans: List<Int> = [], weight: Int = 0 }
 
-// A fan names its scan by a u16.
-const most_scans = 1 << 16
+// The weight of a stretch. A lighter one spends much of its time on looking up tiles, and a heavier
+// one could have more scans than a fan can name.
+pub const lightest = 1 << 12
+pub const heaviest = 1 << 18
 
-// Puts the scans in time order, and starts a new stretch whenever one has `size` readings or
-// the map has to be looked at. Scans from the same moment stay in the order given.
-pub fn cut(batch: [Scan], times: Schedule, size: Int) -> List<Stretch> {
+// A round is cut into about this many stretches, which is how many threads can sort it into tiles.
+pub const in_a_round = 16
+
+// Roughly the memory that a scan takes once it's sorted into tiles, in readings of a short laser.
+pub fn weight_of(each: Scan, cell_size: F64) -> Int {
+  reach = (F64(each.laser.max_range) / cell_size).to_int() else panic("the scan was checked")
+  (each.ranges.size + block.lanes) * (1 + reach / 1024)
+}
+
+// Puts the scans in time order, and starts a new stretch whenever one weighs `size` or the map has
+// to be looked at. Scans from the same moment stay in the order given.
+pub fn cut(batch: [Scan], times: Schedule, cell_size: F64, size: Int) -> List<Stretch> {
+  require size <= heaviest
+
   var order = List.filled_by(batch.size, i => i)
   order.sort_by_int(i => batch[i].time.micros())
 
-  var stretches = List<Stretch>(), readings = 0
+  var stretches = List<Stretch>()
   for i in order {
     span = times.span_of(batch[i].time)
-    if readings >= size
-        or stretches.last()?.span != span
-        or stretches.last()?.scans.size == most_scans {
-      stretches.push(Stretch { span, scans: [] })
-      readings = 0
-    }
+    is_open = stretches.last() is some(last) and last.weight < size and last.span == span
+    if not is_open { stretches.push(Stretch { span }) }
 
-    stretches[stretches.size - 1].scans.push(i)
-    readings += batch[i].ranges.size
+    edit current = stretches[stretches.size - 1]
+    current.scans.push(i)
+    current.weight += weight_of(batch[i], cell_size)
   }
 
   stretches
+}
+
+// Groups stretches into rounds. All of a round is sorted into tiles before any of it is summarized,
+// so its weight limits the memory that takes. A tile skips more beams in a heavier round.
+pub fn rounds(stretches: [Stretch]) -> List<[Stretch]> {
+  var found = List<[Stretch]>(), first = 0, weight = 0
+  for i, each in stretches {
+    weight += max(each.weight, lightest)
+    if weight >= in_a_round * heaviest or i + 1 == stretches.size {
+      found.push(stretches[first..i + 1])
+      (first, weight) = (i + 1, 0)
+    }
+  }
+
+  found
 }

@@ -205,7 +205,7 @@ test "the face of a wall isn't a changing place" {
   expect mapper.changing_places(1).is_empty()
 }
 
-test "a batch with more scans than a stretch or a round holds matches the plain version" {
+test "a batch of many scans, or of several rounds, matches the plain version" {
   far_sighted = Laser { ..ping(0, 1.0).laser, max_range: each(10.0, 20_000.0) }
   count = if far_sighted.max_range > 10.0 { 14_000 } else { 66_000 }
   scans = List.filled_by(count, i => Scan { ..ping(0, F32(1 + i * i % 3)), laser: far_sighted })

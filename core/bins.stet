@@ -1,10 +1,10 @@
 // Sorts a stretch's beams by the tiles that they reach, so that each tile can be summarized alone.
 import cpu/simd512
-import ./block { Block, Headings, Source, Turns, lanes }
+import ./block { Block, Source, Turns, lanes }
 import ./directory { Directory, Group, Listing }
 import ./fan { Fan }
 import ./hits { Hits, Marks }
-import ./scan { Direction, Scan }
+import ./scan { Scan }
 import ./schedule { Span }
 import ./search { Search }
 import ./stretch { Stretch }
@@ -17,9 +17,6 @@ pub type Bins {
   pub readonly sources: List<Source>,
   pub readonly fans: List<Fan>,
   pub readonly keys: List<Key>,
-  // The direction of each block's first reading, and the position there of each scan's first block.
-  directions: List<Direction>,
-  first_blocks: List<Int>,
   starts: List<Int>,
   groups: List<Group>,
   hits: Hits,
@@ -75,7 +72,8 @@ pub type Steps = Map<u64, Turns>
 pub fn steps_of(batch: [Scan]) -> Steps {
   var steps = Map<u64, Turns>()
   for each in batch {
-    _ = steps.get_or_insert_by(each.laser.angle_step.bits(), () => Turns.of(each.laser.angle_step))
+    step = each.laser.angle_step
+    steps.get_or_insert_by(step.bits(), () => Turns.of(step)).allow(each.ranges.size)
   }
 
   steps
@@ -85,37 +83,21 @@ pub simd fn Bins.of(stretch: Stretch, batch: [Scan], steps: Steps, cell_size: F6
   from batch, steps
 
   simd512.enable()
-  var sources = List<Source>(), firsts = List<Direction>(), first_blocks = List<Int>(), blocks = 0
+  var sources = List<Source>()
   for i in stretch.scans {
-    each = batch[i]
-    turns = steps.get(each.laser.angle_step.bits()) else panic("the steps are from this batch")
-    sources.push(Source.of(each, turns, cell_size))
-    first_blocks.push(blocks)
-    firsts.push(scan.direction_of(each.pose.heading + each.laser.first_angle))
-    blocks += each.ranges.size.ceil_div(lanes)
+    turns = steps.get(batch[i].laser.angle_step.bits()) else panic("the steps are from this batch")
+    block.add_sources(edit sources, batch[i], turns, cell_size)
   }
 
-  var fans = List<Fan>()
-  var directions = List<Direction>()
-  var marks = Marks {}
-  var headings = List<Headings>()
-  var tiles = Directory.new(blocks * 3)
+  blocks = sources.sum(source => source.blocks())
+  var fans = List<Fan>(), marks = Marks {}, tiles = Directory.new(blocks * 3)
   fans.reserve(blocks * 3 / 2)
-  directions.reserve(blocks)
   for position, source in sources {
-    lane = position % lanes
-    if lane == 0 {
-      end = min(position + lanes, sources.size)
-      block.list_headings(firsts[position..end], sources[position..end], edit headings)
-    }
-
     (first_fan, upcoming) = (fans.size, sources[min(position + 1, sources.size - 1)].ranges)
-    for index in 0..source.ranges.size.ceil_div(lanes) {
-      first = Direction { x: headings[index].x[lane], y: headings[index].y[lane] }
-      directions.push(first)
+    for index in 0..source.blocks() {
       upcoming.prefetch(index * lanes)
-      beams = source.block(u32(index), first)
-      fan.each_in(beams, u32(index), source, u16(position), found => fans.push(found))
+      beams = source.block(u8(index))
+      fan.each_in(beams, u8(index), source, u32(position), found => fans.push(found))
       marks.add(source.origin.point, beams, key => tiles.bin_of(key))
     }
 
@@ -123,17 +105,7 @@ pub simd fn Bins.of(stretch: Stretch, batch: [Scan], steps: Steps, cell_size: F6
   }
 
   Listing { keys, starts, groups } = tiles.finish()
-  Bins {
-    span: stretch.span,
-    sources,
-    fans,
-    keys,
-    directions,
-    first_blocks,
-    starts,
-    groups,
-    hits: marks.finish(),
-  }
+  Bins { span: stretch.span, sources, fans, keys, starts, groups, hits: marks.finish() }
 }
 
 pub fn Bins.visit(self, bin: Int) -> Visit {
@@ -146,12 +118,9 @@ pub fn Bins.visit(self, bin: Int) -> Visit {
 }
 
 // Finds the beams of a fan's block again, which is quicker than reading them back would be.
-pub inline fn Bins.block_of(self, each: Fan) -> Block {
-  @sources[each.source].block(each.block, @directions[@first_blocks[each.source] + each.block])
-}
+pub inline fn Bins.block_of(self, each: Fan) -> Block { @sources[each.source].block(each.block) }
 
 pub inline fn Bins.prefetch_block(self, each: Fan) {
-  @directions.prefetch(@first_blocks[each.source] + each.block)
   @sources[each.source].ranges.prefetch(Int(each.block) * lanes)
   @sources[each.source].ranges.prefetch(Int(each.block) * lanes + lanes - 1)
   @sources.prefetch(each.source)

@@ -7,13 +7,19 @@ pub const lanes = 16
 
 pub type Lane = masks.Lane16
 
-// What a laser's step turns a direction by, from the first reading of a block to each one.
-pub data Turns {
+// A longer scan is taken in parts of this many blocks, so that no direction is far from an exact
+// one.
+const most_blocks = 128
+
+// What a laser's step turns a direction by: from a block's first reading to each of its others, and
+// from the first block to each later one.
+pub type Turns {
   step: Direction,
   // At least the distance between two directions that are one step apart.
-  chord: F32,
+  pub readonly chord: F32,
   x: [F64; lanes] = [0.0; lanes],
   y: [F64; lanes] = [0.0; lanes],
+  to_blocks: List<Direction> = [],
 }
 
 pub fn Turns.of(angle_step: F64) -> Turns {
@@ -25,18 +31,28 @@ pub fn Turns.of(angle_step: F64) -> Turns {
     turn = turn.turned_by(step)
   }
 
+  turns.to_blocks = [Direction { x: 1.0, y: 0.0 }, turn]
   turns
+}
+
+// Prepares for a scan of this many readings.
+pub fn Turns.allow(edit self, readings: Size) {
+  for index in @to_blocks.size..min(readings.ceil_div(lanes), most_blocks) {
+    @to_blocks.push(@to_blocks[index - 1].turned_by(@to_blocks[1]))
+  }
 }
 
 // Adding this to a float leaves the float's value in its low bits, with this many after the point.
 const fraction_bits = 20
 const magic = 1.5 * F64(1 << (52 - fraction_bits))
 
-// A scan, with what its blocks have in common.
+// A scan or a part of one, with what its blocks have in common.
 pub type Source {
   pub readonly ranges: [F32],
   pub readonly origin: Origin,
   pub readonly turns: read Turns,
+  // The direction of its first reading.
+  first: Direction,
   subcells_a_meter: F64,
   laser: Laser,
   cell_size: F64,
@@ -47,39 +63,56 @@ pub type Source {
   start_y: F64,
 }
 
-pub fn Source.of(each: Scan, turns: Turns, cell_size: F64) -> Source {
+// Appends a scan's sources, in order.
+pub fn add_sources(edit sources: List<Source>, each: Scan, turns: Turns, cell_size: F64) {
+  from each, turns
+
   origin = each.origin(cell_size)
 
-  // Turning loses under a tenth of one of those bits, and each sum up to a half. Far from the
-  // origin, adding the laser's position loses more.
-  doubt = 4 + (max(origin.point.x.abs(), origin.point.y.abs()) >> (50 - fraction_bits))
+  // The two ways of turning lose under 4 of those bits each, at the end of the longest beam. Each
+  // sum loses up to a half, or more far from the origin.
+  doubt = 10 + (max(origin.point.x.abs(), origin.point.y.abs()) >> (50 - fraction_bits))
   added = magic + 0.5 + F64(doubt) / F64(1 << fraction_bits)
-  Source {
-    ranges: each.ranges,
-    origin,
-    turns,
-    subcells_a_meter: F64(subcells) / cell_size,
-    laser: each.laser,
-    cell_size,
-    doubt: u32(doubt),
-    start_x: origin.x - F64(origin.point.x) + added,
-    start_y: origin.y - F64(origin.point.y) + added,
+  var first = scan.direction_of(each.pose.heading + each.laser.first_angle)
+  for start in 0..each.ranges.size by most_blocks * lanes {
+    if start > 0 { first = turned(first, turns.step, most_blocks * lanes) }
+    sources.push(Source {
+      ranges: each.ranges[start..].first_items(most_blocks * lanes),
+      origin,
+      turns,
+      first,
+      subcells_a_meter: F64(subcells) / cell_size,
+      laser: each.laser,
+      cell_size,
+      doubt: u32(doubt),
+      start_x: origin.x - F64(origin.point.x) + added,
+      start_y: origin.y - F64(origin.point.y) + added,
+    })
   }
 }
+
+fn turned(first: Direction, step: Direction, times: Int) -> Direction {
+  var direction = first
+  for _ in 0..times { direction = direction.turned_by(step) }
+  direction
+}
+
+pub inline fn Source.blocks(self) -> Int { @ranges.size.ceil_div(lanes) }
 
 // The beams of 16 readings. It has their ends in subcells from the laser, and a bit for each one
 // that's valid and each one that echoed.
 pub data Block { x: [i32; lanes], y: [i32; lanes], valid: u16, echoes: u16 }
 
-// Finds a block's beams, given the direction of its first reading.
+// Finds a block's beams.
 //
-// All 16 directions are turned from the first at once, which differs from turning one into the next
+// All 16 directions are found at once, which differs from turning one into the next
 // in the last few bits. If that might round an end to another subcell, they're found one by one.
-pub inline fn Source.block(self, index: u32, first: Direction) -> Block {
+pub inline fn Source.block(self, index: u8) -> Block {
   readings = @readings(index)
   var lengths = [F32(0); lanes], fixed_x = [u64(0); lanes], fixed_y = [u64(0); lanes]
   for k in 0..lanes { lengths[k] = @laser.length_of(readings[k]) }
 
+  first = @first.turned_by(@turns.to_blocks[index])
   (first_x, first_y) = (first.x * @subcells_a_meter, first.y * @subcells_a_meter)
   for k in 0..lanes {
     along_x = first_x.mul_add(@turns.x[k], -first_y * @turns.y[k])
@@ -94,7 +127,7 @@ pub inline fn Source.block(self, index: u32, first: Direction) -> Block {
   }
 
   in_doubt = masks.bitmask_x16(k => min(fraction(fixed_x[k]), fraction(fixed_y[k])) < 2 *% @doubt)
-  if in_doubt != 0 { (x, y) = @ends_one_by_one(index, first) }
+  if in_doubt != 0 { (x, y) = @ends_one_by_one(index) }
 
   valid = masks.bitmask_x16(k => lengths[k] > 0.0)
   Block { x, y, valid, echoes: masks.bitmask_x16(k => @laser.is_echo(readings[k])) }
@@ -104,8 +137,9 @@ inline fn whole_part(fixed: u64) -> i32 { i32.wrap(fixed >> fraction_bits) ^ i32
 
 inline fn fraction(fixed: u64) -> u32 { u32.wrap(fixed) & ((1 << fraction_bits) - 1) }
 
-fn Source.ends_one_by_one(self, index: u32, first: Direction) -> ([i32; lanes], [i32; lanes]) {
-  var x = [i32(0); lanes], y = [i32(0); lanes], direction = first
+fn Source.ends_one_by_one(self, index: u8) -> ([i32; lanes], [i32; lanes]) {
+  var x = [i32(0); lanes], y = [i32(0); lanes]
+  var direction = turned(@first, @turns.step, Int(index) * lanes)
   for k, range in @readings(index) {
     to = @origin.end(direction, @laser.length_of(range), @cell_size)
     (x[k], y[k]) = (i32(to.x - @origin.point.x), i32(to.y - @origin.point.y))
@@ -116,7 +150,7 @@ fn Source.ends_one_by_one(self, index: u32, first: Direction) -> ([i32; lanes], 
 }
 
 // The last block is filled up with invalid readings.
-inline fn Source.readings(self, index: u32) -> [F32; lanes] {
+inline fn Source.readings(self, index: u8) -> [F32; lanes] {
   first = Int(index) * lanes
   var found = [F32(0); lanes]
   if first + lanes <= @ranges.size {
@@ -145,31 +179,4 @@ pub inline fn cells_of(ends: [i32; lanes], from: Int) -> [i32; lanes] {
   var cells = [i32(0); lanes]
   for k in 0..lanes { cells[k] = (ends[k] +% i32.wrap(start)) >> beam.subcell_bits }
   cells
-}
-
-// The directions of one block's first reading, for each of 16 scans.
-pub data Headings { x: [F64; lanes], y: [F64; lanes] }
-
-// Lists the headings of each block of up to 16 scans. Each turn has to wait for the last, so the
-// scans go side by side.
-pub inline fn list_headings(firsts: [Direction], sources: [Source], edit found: List<Headings>) {
-  var now = Headings { x: [0.0; lanes], y: [0.0; lanes] }, steps = copy now, longest = 0
-  for k, source in sources {
-    (now.x[k], now.y[k]) = (firsts[k].x, firsts[k].y)
-    (steps.x[k], steps.y[k]) = (source.turns.step.x, source.turns.step.y)
-    longest = max(longest, source.ranges.size)
-  }
-
-  found.clear()
-  var x = now.x, y = now.y
-  for _ in 0..longest by lanes {
-    found.push(Headings { x, y })
-    for _ in 0..lanes {
-      for k in 0..lanes {
-        turned =
-          Direction { x: x[k], y: y[k] }.turned_by(Direction { x: steps.x[k], y: steps.y[k] })
-        (x[k], y[k]) = (turned.x, turned.y)
-      }
-    }
-  }
 }

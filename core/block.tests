@@ -21,3 +21,23 @@ test "ends that are all but halfway between two subcells are rounded as they are
   ranges = List.filled_by(100, i => F32(i * 37) / 256.0)
   expect matches_plain([Scan { time: Moment.epoch(), pose, laser, ranges }], 1.0)
 }
+
+test "a scan of several parts has the ends that turning one by one gives, at the longest range" {
+  laser = Laser { first_angle: 0.3, angle_step: each(0.0021, -2.9), max_range: 20_000.0 }
+  ranges = List.filled_by(2 * most_blocks * lanes + each(0, 21), i => 19_990.0 + F32(i % 17))
+  pose = Pose { x: 0.37, y: -0.11, heading: 0.0 }
+  scans = [Scan { time: Moment.epoch(), pose, laser, ranges }]
+  steps = bins.steps_of(scans)
+  turns = steps.get(laser.angle_step.bits()) else panic("it has this step")
+
+  var sources = List<Source>(), ends = List<(Int, Int, Bool)>()
+  add_sources(edit sources, scans[0], turns, 1.0)
+  for source in sources {
+    for i in 0..source.ranges.size {
+      ray = source.block(u8(i / lanes)).beam(source.origin.point, i % lanes)
+      ends.push((ray.to.x, ray.to.y, ray.has_echo))
+    }
+  }
+
+  expect ends == plain.ends_of(scans[0], 1.0)
+}

@@ -9,9 +9,9 @@ import ./wedge { Wedge }
 // fan's. There are many of these to write and read again, so it's kept to 32 bytes.
 pub data Fan {
   wedge: Wedge,
-  // The position of its block in its scan, and of that in its stretch.
-  block: u32,
-  source: u16,
+  // The position of its source in its stretch, and of its block in that.
+  source: u32,
+  block: u8,
   // Its first lane, plus 16 times its last.
   ends: u8,
   has_echo: Bool,
@@ -30,8 +30,8 @@ inline fn lanes_between(first: Lane, last: Lane) -> u16 {
 // cells between them would be looked at for nothing, and `Lines` needs fans to be narrow.
 const widest_gap = 8
 
-// Visits the fans of a block in order, given its position and its scan's.
-pub inline fn each_in(beams: Block, index: u32, source: Source, position: u16, visit: fn(Fan)) {
+// Visits the fans of a block in order, given its position and its source's.
+pub inline fn each_in(beams: Block, index: u8, source: Source, position: u32, visit: fn(Fan)) {
   from = source.origin.point
   (end_x, end_y) = (block.cells_of(beams.x, from.x), block.cells_of(beams.y, from.y))
   var lengths = [F32(0); lanes], slopes = [u32(0); lanes]

@@ -7,7 +7,7 @@ import ./schedule { Schedule, Span }
 pub data Stretch { span: Span, scans: List<Int> = [], weight: Int = 0 }
 
 // The weight of a stretch. A lighter one spends much of its time on looking up tiles, and a heavier
-// one could have more scans than a fan can name.
+// one no longer fits a core's cache.
 pub const lightest = 1 << 12
 pub const heaviest = 1 << 18
 
@@ -23,8 +23,6 @@ pub fn weight_of(each: Scan, cell_size: F64) -> Int {
 // Puts the scans in time order, and starts a new stretch whenever one weighs `size` or the map has
 // to be looked at. Scans from the same moment stay in the order given.
 pub fn cut(batch: [Scan], times: Schedule, cell_size: F64, size: Int) -> List<Stretch> {
-  require size <= heaviest
-
   var order = List.filled_by(batch.size, i => i)
   order.sort_by_int(i => batch[i].time.micros())
 

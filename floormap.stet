@@ -14,6 +14,7 @@ import parallel
 import ./core/bins { Bins, Visit }
 import ./core/grid
 import ./core/history { History }
+import ./core/packed { Packed }
 import ./core/place
 import ./core/scan
 import ./core/schedule { Schedule }
@@ -88,7 +89,7 @@ pub fn Mapper.latest_map(self) -> FloorMap {
 // Returns the map of the scans so far that were taken at or before a chosen moment.
 pub fn Mapper.map_at(self, moment: Moment) -> FloorMap fails NotChosen {
   era = @times.era_ending_at(moment) else fail NotChosen { moment }
-  var tiles = Map<tile.Key, [i8; tile.area]>()
+  var tiles = Map<tile.Key, Frozen<Packed>>()
   for each in @tiles {
     if each.cells_after(era) is some(cells) { tiles[each.key] = cells }
   }
@@ -145,7 +146,7 @@ fn Mapper.merge_round(edit self, batch: [Scan], stretches: [Stretch], run_size: 
   for each in binned {
     for key in each.first_reached(key => not @positions.has(key)) {
       @positions[key] = @tiles.size
-      @tiles.push(History.new(key, each.span))
+      @tiles.push(History.new(scoring, key, each.span))
     }
   }
 

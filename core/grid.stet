@@ -1,18 +1,15 @@
 // The map that callers read.
+import ./packed { Packed }
 import ./scan
 import ./score { Scoring, State }
-import ./tile { Bounds, Cell, Key }
+import ./tile { Bounds, Cell, Key, side }
 
 // The floor at one moment. It doesn't change when more scans are merged.
-pub type FloorMap {
-  pub readonly cell_size: F64,
-  scoring: Scoring,
-  tiles: Map<Key, [i8; tile.area]>,
-}
+pub type FloorMap { pub readonly cell_size: F64, scoring: Scoring, tiles: Map<Key, Frozen<Packed>> }
 
 FloorMap is Equal
 
-pub fn new(cell_size: F64, scoring: Scoring, take tiles: Map<Key, [i8; tile.area]>) -> FloorMap {
+pub fn new(cell_size: F64, scoring: Scoring, take tiles: Map<Key, Frozen<Packed>>) -> FloorMap {
   FloorMap { cell_size, scoring, tiles }
 }
 
@@ -29,9 +26,23 @@ pub fn FloorMap.cell_at(self, x: F64, y: F64) -> Cell? { scan.cell_at(x, y, @cel
 
 // Visits each cell that a beam reached, with its score, a tile at a time.
 pub fn FloorMap.each_known<E>(self, visit: fn(Cell, Int) fails E) fails E {
-  for key, cells in @tiles {
-    for slot, value in cells {
-      if value != score.unknown { visit(key.cell(slot), value) }
+  var cells = [i8(0); tile.area]
+  for key, packed in @tiles {
+    packed.value.unpack(edit cells)
+    corner = key.cell(0)
+    for y in 0..side {
+      (row, first) = (cells[y * side..y * side + side], Cell { x: corner.x, y: corner.y + y })
+
+      // Most rows are all known, and a loop with no test in it can be vectorized.
+      var unknown: u8 = 0
+      for value in row { unknown |= u8(value == score.unknown) }
+      if unknown == 0 {
+        for x, value in row { visit(Cell { ..first, x: first.x +% x }, value) }
+      } else {
+        for x, value in row {
+          if value != score.unknown { visit(Cell { ..first, x: first.x +% x }, value) }
+        }
+      }
     }
   }
 }
@@ -45,5 +56,5 @@ pub fn FloorMap.bounds(self) -> Bounds? {
 
 fn FloorMap.value(self, cell: Cell) -> i8 {
   cells = @tiles.get(tile.key_of(cell)) else return score.unknown
-  cells[tile.slot_of(cell)]
+  cells.value.at(tile.slot_of(cell))
 }

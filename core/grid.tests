@@ -1,7 +1,9 @@
 test "a map reads its cells' scores and states, on either side of the origin" {
   var cells = [score.unknown; tile.area]
   for i, value in [i8(-20), -19, 39, 40] { cells[tile.side + i] = value }
-  map = new(0.5, Scoring {}, Map.of_pairs([(Key { x: -1, y: 0 }, cells)]))
+  map = new(0.5, Scoring {}, Map.of_pairs([
+    (Key { x: -1, y: 0 }, Frozen.of(Packed.of(cells, -40))),
+  ]))
   row = List.filled_by(6, i => Cell { x: i - 65, y: 1 })
   expect row.map(cell => map.score(cell)) == [none, -20, -19, 39, 40, none]
   expect row.map(cell => map.state(cell))

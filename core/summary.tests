@@ -34,9 +34,9 @@ fn by_stretches(scoring: Scoring, beams: [Beam], size: Int) -> Map<(Int, Int), I
 
   var tiles = Map<Key, [i8; area]>()
   for key, its_visits in visits {
-    var past = History.new(key, binned[0].span)
+    var past = History.new(scoring, key, binned[0].span)
     past.merge(scoring, its_visits, 1)
-    tiles[key] = past.cells
+    past.cells.value.unpack(edit tiles.get_or_insert(key, [0; area]))
   }
 
   var scores = Map<(Int, Int), Int>()

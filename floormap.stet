@@ -11,7 +11,7 @@
 pub module
 
 import parallel
-import ./core/bins { Bins, Visit }
+import ./core/bins { Bins, Steps, Visit }
 import ./core/grid
 import ./core/history { History }
 import ./core/packed { Packed }
@@ -135,25 +135,31 @@ fn Mapper.check(self, batch: [Scan]) fails BadScan {
 
 fn Mapper.merge(edit self, batch: [Scan], stretch_size: Int, run_size: Int = history.longest_run) {
   stretches = stretch.cut(batch, @times, @settings.cell_size, stretch_size)
-  for round in stretch.rounds(stretches) { @merge_round(batch, round, run_size) }
+  steps = bins.steps_of(batch)
+  for round in stretch.rounds(stretches) { @merge_round(batch, steps, round, run_size) }
   @latest_time = batch.max_by(each => each.time)?.time else @latest_time
 }
 
-fn Mapper.merge_round(edit self, batch: [Scan], stretches: [Stretch], run_size: Int) {
+fn Mapper.merge_round(edit self, batch: [Scan], steps: Steps, stretches: [Stretch], run_size: Int) {
   Settings { cell_size, scoring, .. } = @settings
-  steps = bins.steps_of(batch)
-  binned = parallel.map(stretches, each => Bins.of(each, batch, steps, cell_size))
-  for each in binned {
-    for key in each.first_reached(key => not @positions.has(key)) {
-      @positions[key] = @tiles.size
-      @tiles.push(History.new(scoring, key, each.span))
-    }
-  }
+  sorted = parallel.map(stretches, each => {
+    binned = Bins.of(each, batch, steps, cell_size)
+    new_keys = binned.first_reached(key => not @positions.has(key))
+    (binned, new_keys)
+  })
 
+  // List what each tile has to merge, in time order.
   var visits = List.filled(@tiles.size, List<Visit>())
-  for each in binned {
-    for i, key in each.keys {
-      if @positions.get(key) is some(position) { visits[position].push(each.visit(i)) }
+  for (binned, new_keys) in sorted {
+    for key in new_keys {
+      if @positions.get_or_insert(key, @tiles.size) == @tiles.size {
+        @tiles.push(History.new(scoring, key, binned.span))
+        visits.push([])
+      }
+    }
+
+    for bin, key in binned.keys {
+      if @positions.get(key) is some(position) { visits[position].push(binned.visit(bin)) }
     }
   }
 

@@ -1,6 +1,6 @@
 // The laws that let a cell's history be summarized in pieces. This file is only here for its
 // proofs, and the package's users can't import it.
-import ./core/score { Scoring, Update, unchanged, unknown }
+import ./core/score { Scoring, Tail, Update, unchanged, unknown }
 
 // What one beam does to one cell.
 pub type Touch = hit | miss
@@ -76,4 +76,69 @@ pub fn by_summary(scoring: Scoring, cell: i8, touches: [Touch]) -> i8 {
   }
 
   Update.of_misses(scoring, misses).apply(update.apply(cell))
+}
+
+// The rest is about how a summary really finds that update, which is from the last touch backward.
+
+spec fn is_within(scoring: Scoring, cell: Int, ceiling: Int) -> Bool {
+  is_valid_cell(scoring, cell)
+    and (if cell == unknown { 0 } else { cell }) <= ceiling <= scoring.highest
+}
+
+spec fn is_valid_tail(scoring: Scoring, tail: Tail, ceiling: Int) -> Bool {
+  scoring.lowest <= tail.low <= tail.high <= scoring.highest
+    and Int(tail.room) <= ceiling - scoring.lowest
+    and (ceiling == scoring.highest
+      or (tail.low == scoring.lowest and tail.high == scoring.highest))
+}
+
+// Earlier misses can be counted, and added all at once.
+pub proof fn earlier_misses_can_be_counted(scoring: Scoring, tail: Tail, count: u8) {
+  require count < 255
+
+  claim tail.with_earlier_misses(scoring, 0) == tail
+  claim tail.with_earlier_misses(scoring, count + 1)
+    == tail.with_earlier_misses(scoring, count).with_earlier_misses(scoring, 1)
+}
+
+proof fn stays_within(scoring: Scoring, cell: i8, ceiling: i8, touches: [Touch]) {
+  require is_within(scoring, cell, ceiling), ceiling == scoring.highest or not touches.has(:hit)
+  decreases touches.size
+
+  claim is_within(scoring, one_by_one(scoring, cell, touches), ceiling)
+  claim (one_by_one(scoring, cell, touches) == unknown) == (cell == unknown and touches.is_empty())
+
+  if not touches.is_empty() {
+    stays_within(scoring, cell, ceiling, touches[..touches.size - 1])
+  }
+}
+
+// Returns a cell's value after a stretch of its history, without looking at any touch from before
+// its update was settled. The ceiling only has to be the highest score if the cell is hit.
+pub fn by_tail(scoring: Scoring, cell: i8, ceiling: i8, touches: [Touch]) -> i8 {
+  proved require is_within(scoring, cell, ceiling)
+  proved require ceiling == scoring.highest or not touches.has(:hit)
+
+  claim result == one_by_one(scoring, cell, touches)
+
+  var tail = Tail.empty(scoring, ceiling), left: Size = touches.size
+  proof stays_within(scoring, cell, ceiling, touches)
+  while left > 0 and tail.room > 0 {
+    invariant left <= touches.size, is_valid_tail(scoring, tail, ceiling)
+
+    // The tail stands for all the touches from `left` on.
+    invariant tail.update(scoring, ceiling).apply(i8(one_by_one(scoring, cell, touches[..left])))
+      == one_by_one(scoring, cell, touches)
+
+    proof stays_within(scoring, cell, ceiling, touches[..left])
+    left -= 1
+    proof stays_within(scoring, cell, ceiling, touches[..left])
+    tail = match touches[left] {
+      :miss => tail.with_earlier_misses(scoring, 1)
+      :hit => tail.with_earlier_hit(scoring)
+    }
+  }
+
+  proof stays_within(scoring, cell, ceiling, touches[..left])
+  tail.update(scoring, ceiling).apply(cell)
 }

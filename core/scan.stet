@@ -29,14 +29,14 @@ internal inline fn Laser.classify(self, range: F32) -> Reading {
 
 // These two say the same as `classify`, in a form that suits vectors.
 internal inline fn Laser.is_echo(self, range: F32) -> Bool {
-  tested claim result == (@classify(range) is :echo)
+  claim result == (@classify(range) is :echo)
 
   (range > 0.0) & (@min_range <= range) & (range < @max_range)
 }
 
 // Returns the length of a reading's beam in meters, or 0 if it has none.
 internal inline fn Laser.length_of(self, range: F32) -> F32 {
-  tested claim if @min_range < @max_range and @max_range > 0.0 {
+  claim if @min_range < @max_range and @max_range > 0.0 {
     result == match @classify(range) {
       :echo => range
       :no_echo => @max_range

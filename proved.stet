@@ -101,6 +101,16 @@ pub proof fn earlier_misses_can_be_counted(scoring: Scoring, tail: Tail, count: 
     == tail.with_earlier_misses(scoring, count).with_earlier_misses(scoring, 1)
 }
 
+// A settled update gives every cell one score, so it doesn't matter which earlier touches are
+// added.
+pub proof fn settled_stays_settled(scoring: Scoring, tail: Tail, ceiling: i8, cell: i8, count: u8) {
+  require is_within(scoring, cell, ceiling), is_valid_tail(scoring, tail, ceiling), tail.room == 0
+
+  claim tail.update(scoring, ceiling).apply(cell) == tail.low
+  claim tail.with_earlier_misses(scoring, count) == tail
+  claim tail.with_earlier_hit(scoring) == Tail { ..tail, high: tail.low }
+}
+
 proof fn stays_within(scoring: Scoring, cell: i8, ceiling: i8, touches: [Touch]) {
   require is_within(scoring, cell, ceiling), ceiling == scoring.highest or not touches.has(:hit)
   decreases touches.size
@@ -122,7 +132,6 @@ pub fn by_tail(scoring: Scoring, cell: i8, ceiling: i8, touches: [Touch]) -> i8 
   claim result == one_by_one(scoring, cell, touches)
 
   var tail = Tail.empty(scoring, ceiling), left: Size = touches.size
-  proof stays_within(scoring, cell, ceiling, touches)
   while left > 0 and tail.room > 0 {
     invariant left <= touches.size, is_valid_tail(scoring, tail, ceiling)
 
@@ -130,7 +139,6 @@ pub fn by_tail(scoring: Scoring, cell: i8, ceiling: i8, touches: [Touch]) -> i8 
     invariant tail.update(scoring, ceiling).apply(i8(one_by_one(scoring, cell, touches[..left])))
       == one_by_one(scoring, cell, touches)
 
-    proof stays_within(scoring, cell, ceiling, touches[..left])
     left -= 1
     proof stays_within(scoring, cell, ceiling, touches[..left])
     tail = match touches[left] {

@@ -1,4 +1,4 @@
-// Finds the cells that a beam crosses, in integers, so that every machine finds the same ones.
+// A beam's ends are integers, so that every machine finds the same cells between them.
 //
 // A beam crosses every cell that its line passes through. Each step goes to a cell that shares a
 // side with the last, so no beam slips through a diagonal wall. At an exact corner, it steps along

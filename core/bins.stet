@@ -22,8 +22,8 @@ pub type Bins {
   hits: Hits,
 }
 
-// What a stretch has for one tile: the fans that may reach it, in time order, and
-// a bit for each cell that's hit.
+// What a stretch has for one tile: the fans that may reach it, in time order, and a bit for each
+// cell that's hit.
 pub data Visit { bins: read Bins, fans: [Fan], groups: [Group], hits: [u64]? }
 
 // A fan among some visits. It's the position of its visit, and then its own in that stretch.
@@ -39,12 +39,14 @@ pub simd fn last_first(visits: [Visit]) -> List<Entry> {
   var entries = List.filled(total + 8, Entry { bits: 0 }), count: Size = 0
   for i, visit in reverse visits {
     for group in reverse visit.groups {
+      start = (u64(u16(i)) << 32) + group.first
+
       // Eight are written however many there are, to save a branch.
       for shift in [8, 0] {
-        (first, byte) =
-          ((u64(i) <<% 32) +% group.first +% u64(shift), u8.wrap(group.members >> shift))
+        first = start + u64(shift)
+        byte = u8.wrap(group.members >> shift)
         edit next = entries[count..count + 8]
-        for k in 0..8 { next[k] = Entry { bits: first +% set_bits[byte][k] } }
+        for k in 0..8 { next[k] = Entry { bits: first + set_bits[byte][k] } }
         count += byte.count_ones()
       }
     }

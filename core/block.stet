@@ -7,8 +7,8 @@ pub const lanes = 16
 
 pub type Lane = masks.Lane16
 
-// A longer scan is taken in parts of this many blocks, so that no direction is far from an exact
-// one.
+// A longer scan is taken in parts of this many blocks, so that no direction is too far from one
+// that was found exactly.
 const most_blocks = 128
 
 // What a laser's step turns a direction by: from a block's first reading to each of its others, and
@@ -57,7 +57,7 @@ pub type Source {
   laser: Laser,
   cell_size: F64,
   // The two ways to find an end differ by less than this, in the last bits of a fraction.
-  doubt: u32,
+  doubt: u16,
   // The laser's place in its subcell, plus `magic`, `doubt` and a half for rounding.
   start_x: F64,
   start_y: F64,
@@ -84,7 +84,7 @@ pub fn add_sources(edit sources: List<Source>, each: Scan, turns: Turns, cell_si
       subcells_a_meter: F64(subcells) / cell_size,
       laser: each.laser,
       cell_size,
-      doubt: u32(doubt),
+      doubt: u16(doubt),
       start_x: origin.x - F64(origin.point.x) + added,
       start_y: origin.y - F64(origin.point.y) + added,
     })
@@ -99,14 +99,17 @@ fn turned(first: Direction, step: Direction, times: Int) -> Direction {
 
 pub inline fn Source.blocks(self) -> Int { @ranges.size.ceil_div(lanes) }
 
+// How far a beam goes along one axis, in subcells.
+pub type Reach = i32 where -(1 << 23) <= it < 1 << 23
+
 // The beams of 16 readings. It has their ends in subcells from the laser, and a bit for each one
 // that's valid and each one that echoed.
-pub data Block { x: [i32; lanes], y: [i32; lanes], valid: u16, echoes: u16 }
+pub data Block { x: [Reach; lanes], y: [Reach; lanes], valid: u16, echoes: u16 }
 
 // Finds a block's beams.
 //
-// All 16 directions are found at once, which differs from turning one into the next
-// in the last few bits. If that might round an end to another subcell, they're found one by one.
+// All 16 directions are found at once, which differs from turning one into the next in the last few
+// bits. If that might round an end to another subcell, they're found one by one.
 pub inline fn Source.block(self, index: u8) -> Block {
   readings = @readings(index)
   var lengths = [F32(0); lanes], fixed_x = [u64(0); lanes], fixed_y = [u64(0); lanes]
@@ -121,24 +124,25 @@ pub inline fn Source.block(self, index: u8) -> Block {
     fixed_y[k] = F64(lengths[k]).mul_add(along_y, @start_y).bits()
   }
 
-  var x = [i32(0); lanes], y = [i32(0); lanes]
+  var x: [Reach; lanes] = [0; lanes], y: [Reach; lanes] = [0; lanes]
   for k in 0..lanes {
     (x[k], y[k]) = (whole_part(fixed_x[k]), whole_part(fixed_y[k]))
   }
 
-  in_doubt = masks.bitmask_x16(k => min(fraction(fixed_x[k]), fraction(fixed_y[k])) < 2 *% @doubt)
+  in_doubt =
+    masks.bitmask_x16(k => min(fraction(fixed_x[k]), fraction(fixed_y[k])) < 2 * u32(@doubt))
   if in_doubt != 0 { (x, y) = @ends_one_by_one(index) }
 
   valid = masks.bitmask_x16(k => lengths[k] > 0.0)
   Block { x, y, valid, echoes: masks.bitmask_x16(k => @laser.is_echo(readings[k])) }
 }
 
-inline fn whole_part(fixed: u64) -> i32 { i32.wrap(fixed >> fraction_bits) ^ i32.min_value() }
+inline fn whole_part(fixed: u64) -> Reach { i32.wrap(fixed >> (fraction_bits - 8)) >> 8 }
 
 inline fn fraction(fixed: u64) -> u32 { u32.wrap(fixed) & ((1 << fraction_bits) - 1) }
 
-fn Source.ends_one_by_one(self, index: u8) -> ([i32; lanes], [i32; lanes]) {
-  var x = [i32(0); lanes], y = [i32(0); lanes]
+fn Source.ends_one_by_one(self, index: u8) -> ([Reach; lanes], [Reach; lanes]) {
+  var x: [Reach; lanes] = [0; lanes], y: [Reach; lanes] = [0; lanes]
   var direction = turned(@first, @turns.step, Int(index) * lanes)
   for k, range in @readings(index) {
     to = @origin.end(direction, @laser.length_of(range), @cell_size)
@@ -173,10 +177,7 @@ pub inline fn Block.beam(self, from: Point, lane: Lane) -> Beam {
   Beam { from, to, has_echo: (@echoes >> lane) & 1 != 0 }
 }
 
-// Returns the cells that beams end in along one axis, counted from the laser's cell.
-pub inline fn cells_of(ends: [i32; lanes], from: Int) -> [i32; lanes] {
-  start = u32.wrap(from) & (subcells - 1)
-  var cells = [i32(0); lanes]
-  for k in 0..lanes { cells[k] = (ends[k] +% i32.wrap(start)) >> beam.subcell_bits }
-  cells
+// Returns the cell that a beam ends in along one axis, counted from the laser's cell.
+pub inline fn cell_of(end: Reach, from: Int) -> i32 {
+  (end + i32(from & (subcells - 1))) >> beam.subcell_bits
 }

@@ -10,76 +10,90 @@ import ./wedge { Wedges }
 pub inline fn each_tile(wedges: Wedges<lanes>, count: Int, visit: fn(Key, u16)) {
   require 0 < count <= lanes
 
-  // Columns and rows are counted from the first cell of the laser's tile.
-  (x, y) = wedges.get(0).cell_in_tile()
-  var left = [0.0; lanes]
-  var left_slope = [0.0; lanes]
-  var right = [0.0; lanes]
-  var right_slope = [0.0; lanes]
-  var low_x = [i32(0); lanes]
-  var high_x = [i32(0); lanes]
-  var low_y = [i32(0); lanes]
-  var high_y = [i32(0); lanes]
-  for k in 0..lanes {
-    wedge = wedges.get(k)
-    (one, other) = wedge.edges()
-    (left[k], left_slope[k]) = (one.start + F64(x + beyond_reach), one.slope)
-    (right[k], right_slope[k]) = (other.start + F64(x + beyond_reach - 1), other.slope)
-    (low_x[k], high_x[k]) = (x + min(wedge.far_x, 0), x + max(wedge.far_x, 0))
-    (low_y[k], high_y[k]) = (y + min(wedge.far_y, 0), y + max(wedge.far_y, 0))
-  }
-
+  outlines = Outlines.of(wedges, count)
   var bottom: i32 = 0, top: i32 = 0
   for k in 0..lanes {
-    (low_y[k], high_y[k]) = if k < count {
-      (low_y[k], high_y[k])
-    } else {
-      (beyond_reach, -beyond_reach)
-    }
-
-    (bottom, top) = (min(bottom, low_y[k]), max(top, high_y[k]))
+    (bottom, top) = (min(bottom, outlines.bottom[k]), max(top, outlines.top[k]))
   }
 
-  for row in Int(bottom >> side_bits)..=Int(top >> side_bits) {
-    // Each wedge's first and last tiles in this row.
-    var firsts = [i32(0); lanes], lasts = [i32(0); lanes]
-    for k in 0..lanes {
-      below = max(i32.wrap(row * side), low_y[k])
-      above = min(i32.wrap(row * side + side - 1), high_y[k])
-      first = column_at(
-        left_slope[k].mul_add(F64((if left_slope[k] < 0.0 { above } else { below }) -% y), left[k])
-      )
-      last = column_at(
-        right_slope[k].mul_add(
-          F64((if right_slope[k] < 0.0 { below } else { above }) -% y),
-          right[k],
-        )
-      )
-      firsts[k] = if below <= above { max(first, low_x[k]) >> side_bits } else { beyond_reach }
-      lasts[k] = if below <= above { min(last, high_x[k]) >> side_bits } else { -beyond_reach }
-    }
-
-    var end = i32.min_value()
+  for y in Int((outlines.y + bottom) >> side_bits)..=Int((outlines.y + top) >> side_bits) {
+    (firsts, lasts) = outlines.tiles_in_row(i16(y))
+    var end = -beyond_reach
     for k in 0..lanes { end = max(end, lasts[k]) }
 
-    var column = next_column(firsts, lasts, -beyond_reach)
-    while column <= end {
-      // Skipping a gap costs more than going through a short one.
-      stop = min(column +% longest_gap, end +% 1)
-      for at in Int(column)..Int(stop) {
+    // Skipping a gap costs more than going through a short one.
+    var x = -beyond_reach
+    while x <= end {
+      start = next_column(firsts, lasts, x)
+      x = min(start + longest_gap, end + 1)
+      for at in start..x {
         visit(
-          Key { x: at, y: row },
+          Key { x: at, y },
           masks.bitmask_x16(k => (firsts[k] <= i32(at)) & (i32(at) <= lasts[k])),
         )
       }
-
-      if stop > end { break }
-      column = next_column(firsts, lasts, stop)
     }
   }
 }
 
 const longest_gap = 24
+
+// No beam goes this many cells.
+const beyond_reach: i32 = 1 << 15
+
+// The wedges' edges and rectangles. They're counted from the laser's cell, which is at `x` and `y`
+// in its tile. A lane that isn't in use has no rows.
+data Outlines {
+  x: InTile,
+  y: InTile,
+  left: [F64; lanes] = [0.0; lanes],
+  left_slope: [F64; lanes] = [0.0; lanes],
+  right: [F64; lanes] = [0.0; lanes],
+  right_slope: [F64; lanes] = [0.0; lanes],
+  far_x: [i16; lanes] = [0; lanes],
+  bottom: [i16; lanes] = [0; lanes],
+  top: [i16; lanes] = [0; lanes],
+}
+
+type InTile = i32 where 0 <= it < side
+
+inline fn Outlines.of(wedges: Wedges<lanes>, count: Int) -> Outlines {
+  (x, y) = wedges.get(0).cell_in_tile()
+  var found = Outlines { x, y }
+  for k in 0..lanes {
+    wedge = wedges.get(k)
+    (left, right) = wedge.edges()
+    (found.left[k], found.left_slope[k]) = (left.start, left.slope)
+    (found.right[k], found.right_slope[k]) = (right.start, right.slope)
+    found.far_x[k] = wedge.far_x
+    found.bottom[k] = if k < count { min(wedge.far_y, 0) } else { i16.max_value() }
+    found.top[k] = if k < count { max(wedge.far_y, 0) } else { i16.min_value() }
+  }
+
+  found
+}
+
+// Returns each wedge's first and last tiles in a row of them. The first is higher if it has none.
+inline fn Outlines.tiles_in_row(self, row: i16) -> ([i32; lanes], [i32; lanes]) {
+  start = i32(row) * side - @y
+  var firsts = [i32(0); lanes], lasts = [i32(0); lanes]
+  for k in 0..lanes {
+    (below, above) = (F64(max(start, @bottom[k])), F64(min(start + side - 1, @top[k])))
+    left = @left_slope[k].mul_add(if @left_slope[k] < 0.0 { above } else { below }, @left[k])
+    right = @right_slope[k].mul_add(if @right_slope[k] < 0.0 { below } else { above }, @right[k])
+    first = @x + max(column_at(left), min(@far_x[k], 0))
+    last = @x + min(column_at(right) - 1, max(@far_x[k], 0))
+    firsts[k] = if below <= above { first >> side_bits } else { beyond_reach }
+    lasts[k] = if below <= above { last >> side_bits } else { -beyond_reach }
+  }
+
+  (firsts, lasts)
+}
+
+// Rounds down. An edge may be far outside its rectangle, where any column outside it will do.
+inline fn column_at(x: F64) -> i32 {
+  i32((x + F64(beyond_reach)).to_int_clamped(0, 2 * beyond_reach)) - beyond_reach
+}
 
 // Returns the first column from `from` on that any wedge has.
 inline fn next_column(firsts: [i32; lanes], lasts: [i32; lanes], from: i32) -> i32 {
@@ -90,8 +104,3 @@ inline fn next_column(firsts: [i32; lanes], lasts: [i32; lanes], from: i32) -> i
 
   max(next, from)
 }
-
-// No beam goes this many cells. Adding it makes every column positive, so that it rounds down.
-const beyond_reach = 1 << 15
-
-inline fn column_at(x: F64) -> i32 { i32(x.to_int_clamped(0, 2 * beyond_reach)) - beyond_reach }

@@ -10,16 +10,16 @@ import ./wedge { Wedges }
 pub const recent_side = 64
 
 // A key as one number. No laser reaches a tile that's 2^31 from the origin.
-type Packed = Int
+type Code = Int
 
-inline fn packed(key: Key) -> Packed { (key.y <<% 32) +% key.x }
+inline fn code_of(key: Key) -> Code { (key.y << 32) + key.x }
 
-fn unpacked(key: Packed) -> Key {
+fn key_from(key: Code) -> Key {
   x = Int(i32.wrap(key))
   Key { x, y: (key - x) >> 32 }
 }
 
-data Bin { key: Packed, count: Int }
+data Bin { key: Code, count: Int }
 
 // Some of 16 fans in a row, with a bit for each.
 pub data Group { first: u32, members: u16 }
@@ -27,12 +27,12 @@ pub data Group { first: u32, members: u16 }
 const no_group = Group { first: 0, members: 0 }
 
 // A group that reaches a tile, before and after the tile is looked up.
-data Found { key: Packed, group: Group }
+data Found { key: Code, group: Group }
 data Entry { bin: u32, group: Group }
 
 pub type Directory {
   bins: List<Bin> = [],
-  numbers: Map<Packed, u32> = Map(),
+  numbers: Map<Code, u32> = Map(),
   // A guess at each tile's bin, which saves nearly every lookup.
   recent: List<u32> = List.filled(recent_side * recent_side, 0),
   entries: List<Entry> = [],
@@ -46,15 +46,15 @@ pub fn Directory.new(expected_entries: Int) -> Directory {
   directory
 }
 
-pub inline fn Directory.bin_of(edit self, key: Key) -> u32 { @find(packed(key)) }
+pub inline fn Directory.bin_of(edit self, key: Key) -> u32 { @find(code_of(key)) }
 
-inline fn Directory.find(edit self, key: Packed) -> u32 {
+inline fn Directory.find(edit self, key: Code) -> u32 {
   at = ((key >> 32) & (recent_side - 1)) * recent_side + (key & (recent_side - 1))
   guess = @recent[at]
   if guess < @bins.size and @bins[guess].key == key { guess } else { @find_or_add(key, at) }
 }
 
-fn Directory.find_or_add(edit self, key: Packed, at: Int) -> u32 {
+fn Directory.find_or_add(edit self, key: Code, at: Int) -> u32 {
   bin = @numbers.get_or_insert(key, u32(@bins.size))
   if bin == @bins.size { @bins.push(Bin { key, count: 0 }) }
   @recent[at] = bin
@@ -71,7 +71,7 @@ pub simd fn Directory.add(edit self, fans: [Fan], start: Size, home: Key) {
     cover.each_tile(wedges, group.size, (offset, members) => {
       if count == @found.size { @make_room() }
       @found[count] = Found {
-        key: packed(home) +% packed(offset),
+        key: code_of(home) + code_of(offset),
         group: Group { first: u32(first), members },
       }
 
@@ -109,5 +109,5 @@ pub fn Directory.finish(take self) -> Listing {
     groups[starts[entry.bin]] = entry.group
   }
 
-  Listing { keys: @bins.map(bin => unpacked(bin.key)), starts, groups }
+  Listing { keys: @bins.map(bin => key_from(bin.key)), starts, groups }
 }

@@ -23,7 +23,7 @@ pub inline fn Fan.is_single(self) -> Bool { @ends % lanes == @ends / lanes }
 pub inline fn Fan.members(self) -> u16 { lanes_between(@ends % lanes, @ends / lanes) }
 
 inline fn lanes_between(first: Lane, last: Lane) -> u16 {
-  u16.wrap((u32(2) << last) -% (u32(1) << first))
+  (u16.max_value() <<% first) & (u16.max_value() >> (lanes - 1 - last))
 }
 
 // Beams whose ends are more cells apart than this, sideways, are in separate fans. Most of the
@@ -33,7 +33,6 @@ const widest_gap = 8
 // Visits the fans of a block in order, given its position and its source's.
 pub inline fn each_in(beams: Block, index: u8, source: Source, position: u32, visit: fn(Fan)) {
   from = source.origin.point
-  (end_x, end_y) = (block.cells_of(beams.x, from.x), block.cells_of(beams.y, from.y))
   var lengths = [F32(0); lanes], slopes = [u32(0); lanes]
   for k in 0..lanes {
     lengths[k] = F32(beams.x[k]).abs() + F32(beams.y[k]).abs()
@@ -52,17 +51,17 @@ pub inline fn each_in(beams: Block, index: u8, source: Source, position: u32, vi
   var firsts = beams.valid & ~joined, lasts = beams.valid & ~(joined >> 1)
   while firsts != 0 {
     (first, last) = (firsts.trailing_zeros() % lanes, lasts.trailing_zeros() % lanes)
-    (firsts, lasts) = (firsts & (firsts - 1), lasts & (lasts -% 1))
+    (firsts, lasts) = (firsts & (firsts - 1), lasts & (lasts - 1))
     members = lanes_between(first, last)
 
     shape = if first == last {
       Wedge.of_beam(beams.beam(from, first))
     } else {
-      var columns: i32 = 0, rows: i32 = 0, steepest = u32.max_value(), flattest: u32 = 0
+      var columns: u32 = 0, rows: u32 = 0, steepest = u32.max_value(), flattest: u32 = 0
       for k in 0..lanes {
         is_member = (u32(members) >> k) & 1 != 0
-        columns = max(columns, if is_member { magnitude(end_x[k]) } else { 0 })
-        rows = max(rows, if is_member { magnitude(end_y[k]) } else { 0 })
+        columns = max(columns, if is_member { block.cell_of(beams.x[k], from.x).abs() } else { 0 })
+        rows = max(rows, if is_member { block.cell_of(beams.y[k], from.y).abs() } else { 0 })
         steepest = min(steepest, if is_member { slopes[k] } else { u32.max_value() })
         flattest = max(flattest, if is_member { slopes[k] } else { 0 })
       }
@@ -99,44 +98,43 @@ inline fn are_apart(one: F32, other: F32, chord: F32) -> Bool {
 //
 // Each step of a beam adds 1 to `x + y`, so that tells how far along the line a cell is.
 pub type Lines {
-  offset: [i32; lanes],
-  run: [i32; lanes],
-  rise: [i32; lanes],
+  offset: [u32; lanes],
+  run: [u32; lanes],
+  rise: [u32; lanes],
   width: [u32; lanes],
-  steps: [i32; lanes],
-  // The same as `steps` for a beam that echoed, and -1 for any other.
-  steps_to_echo: [i32; lanes],
+  // The steps that each beam takes, and the same for one that echoed or -1 for any other.
+  steps: [Steps; lanes],
+  steps_to_echo: [Steps; lanes],
 }
+
+type Steps = i32 where -1 <= it < 1 << 17
 
 pub inline fn Lines.of(each: Fan, beams: Block) -> Lines {
   (x, y) = each.wedge.mirrored_start()
   members = u32(each.members())
-  var offset = [i32(0); lanes], run = offset, rise = offset, steps = offset, steps_to_echo = offset
-  var width = [u32(0); lanes]
+  var offset = [u32(0); lanes], runs = offset, rises = offset, width = offset
+  var steps: [Steps; lanes] = [0; lanes], steps_to_echo = steps
   for k in 0..lanes {
-    (run[k], rise[k]) = (magnitude(beams.x[k]), magnitude(beams.y[k]))
-    sum = max(run[k] +% rise[k], 1)
+    (run, rise) = (beams.x[k].abs(), beams.y[k].abs())
+    (runs[k], rises[k]) = (run, rise)
 
     // This is from the laser's point to the first cell's top left corner, in half subcells.
-    corner = run[k] *% (2 * subcells - 1 - 2 * y) +% rise[k] *% (2 * x + 1)
-    offset[k] = i32.wrap(u32.wrap(corner) >> (subcell_bits + 1))
-    width[k] = if (members >> k) & 1 != 0 { u32.wrap(sum) } else { 0 }
-    steps[k] = ((x +% run[k]) >> subcell_bits) +% ((y +% rise[k]) >> subcell_bits)
+    corner = run * (2 * subcells - 1 - 2 * u32(y)) + rise * (2 * u32(x) + 1)
+    offset[k] = corner >> (subcell_bits + 1)
+    width[k] = if (members >> k) & 1 != 0 { max(run + rise, 1) } else { 0 }
+    steps[k] = i32(((u32(x) + run) >> subcell_bits) + ((u32(y) + rise) >> subcell_bits))
     steps_to_echo[k] = if (u32(beams.echoes) >> k) & 1 != 0 { steps[k] } else { -1 }
   }
 
-  Lines { offset, run, rise, width, steps, steps_to_echo }
+  Lines { offset, run: runs, rise: rises, width, steps, steps_to_echo }
 }
 
-// Returns a bit for each beam that reaches a cell of the fan's wedge, and one for each that hits
-// it.
-pub inline fn Lines.reaching(self, column: i32, row: i32) -> (u16, u16) {
-  (x, y) = (magnitude(column), magnitude(row))
+// Returns a bit for each beam that reaches a cell of its wedge, and one for each that hits it.
+pub inline fn Lines.reaching(self, column: i16, row: i16) -> (u16, u16) {
+  (x, y) = (i32(column.abs()), i32(row.abs()))
   reach = masks.bitmask_x16(k => {
-    (u32.wrap(@offset[k] +% @run[k] *% y -% @rise[k] *% x) < @width[k]) & (x <= @steps[k] -% y)
+    (@offset[k] +% @run[k] *% u32(y) -% @rise[k] *% u32(x) < @width[k]) & (x <= @steps[k] - y)
   })
 
-  (reach, reach & masks.bitmask_x16(k => x == @steps_to_echo[k] -% y))
+  (reach, reach & masks.bitmask_x16(k => x == @steps_to_echo[k] - y))
 }
-
-inline fn magnitude(n: i32) -> i32 { i32.wrap(n.abs()) }

@@ -12,7 +12,7 @@ fn reached(binned: Bins, position: Int) -> Set<(Int, Int, Int)> {
   lines = Lines.of(each, binned.block_of(each))
   var cells = Set<(Int, Int, Int)>()
   for cell in cells_in(each.wedge, from.cell()) {
-    (beams, _) = lines.reaching(i32(cell.x - from.cell().x), i32(cell.y - from.cell().y))
+    (beams, _) = lines.reaching(i16(cell.x - from.cell().x), i16(cell.y - from.cell().y))
     tile.each_bit(beams, lane => { cells.add((lane, cell.x, cell.y)) })
   }
 

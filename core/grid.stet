@@ -37,10 +37,10 @@ pub fn FloorMap.each_known<E>(self, visit: fn(Cell, Int) fails E) fails E {
       var unknown: u8 = 0
       for value in row { unknown |= u8(value == score.unknown) }
       if unknown == 0 {
-        for x, value in row { visit(Cell { ..first, x: first.x +% x }, value) }
+        for x, value in row { visit(Cell { ..first, x: first.x + x }, value) }
       } else {
         for x, value in row {
-          if value != score.unknown { visit(Cell { ..first, x: first.x +% x }, value) }
+          if value != score.unknown { visit(Cell { ..first, x: first.x + x }, value) }
         }
       }
     }

@@ -38,11 +38,10 @@ const summaries_at_once = 16
 
 // Summarizes the next stretches that reached this tile, in parallel, and applies them in order.
 pub fn History.merge(edit self, scoring: Scoring, visits: [Visit], run_size: Int) {
+  if visits.is_empty() { return }
+
   // Misses change nothing in a tile that's all at the lowest score.
-  if visits.all(visit => visit.hits is none)
-      and (visits.is_empty() or @cells.value.is_all_lowest()) {
-    return
-  }
+  if @cells.value.is_all_lowest() and visits.all(visit => visit.hits is none) { return }
 
   for visit in visits { visit.groups.prefetch(0) }
   var cells = [i8(0); tile.area]
@@ -84,12 +83,12 @@ simd fn hits_by_end_of(runs: [[Visit]]) -> List<tile.Bits> {
 }
 
 fn runs_of(visits: [Visit], size: Int) -> List<[Visit]> {
-  var runs = List<[Visit]>(), first = 0, beams = 0
+  var runs = List<[Visit]>(), first = 0, groups = 0
   for i, visit in visits {
-    beams += visit.groups.size
-    if beams >= size or i + 1 == visits.size or visits[i + 1].bins.span != visit.bins.span {
+    groups += visit.groups.size
+    if groups >= size or i + 1 == visits.size or visits[i + 1].bins.span != visit.bins.span {
       runs.push(visits[first..i + 1])
-      (first, beams) = (i + 1, 0)
+      (first, groups) = (i + 1, 0)
     }
   }
 

@@ -22,12 +22,12 @@ pub data Marks { places: List<u32> = [], tiles: List<Box<[u8; area + 1]>> = [] }
 // Marks the cells that a block's beams hit, a tile at a time.
 pub inline fn Marks.add(edit self, from: Point, beams: Block, bin_of: fn(Key) -> u32) {
   (home, start) = (tile.key_of(from.cell()), tile.slot_of(from.cell()))
-  (columns, rows) = (block.cells_of(beams.x, from.x), block.cells_of(beams.y, from.y))
   var tiles_x = [i32(0); lanes], tiles_y = [i32(0); lanes], slots = [u32(0); lanes]
   for k in 0..lanes {
-    (x, y) = (columns[k] +% i32(start % side), rows[k] +% i32(start / side))
+    x = block.cell_of(beams.x[k], from.x) + i32(start % side)
+    y = block.cell_of(beams.y[k], from.y) + i32(start / side)
     (tiles_x[k], tiles_y[k]) = (x >> side_bits, y >> side_bits)
-    slots[k] = (u32.wrap(y) & (side - 1)) * side + (u32.wrap(x) & (side - 1))
+    slots[k] = u32((y & (side - 1)) * side + (x & (side - 1)))
   }
 
   var waiting = beams.echoes

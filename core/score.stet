@@ -52,7 +52,8 @@ pub inline fn Update.of_misses(scoring: Scoring, count: u8) -> Update {
   }
 }
 
-// Returns the update that has the effect of this one followed by `later`.
+// Returns the update that has the effect of this one followed by `later`. This is the plain way to
+// compose, which `Tail` is compared with.
 pub inline fn Update.then(self, later: Update) -> Update {
   Update {
     add: (@add + later.add).clamp(-full_swing, full_swing),
@@ -79,6 +80,7 @@ inline fn Update.add_and_clamp(self, score: i8) -> i8 {
 // `room` above `low`, so it's settled exactly when `room` is 0.
 pub data Tail { room: u8, low: i8, high: i8 }
 
+// The distance between two scores fits a byte, but not a signed one.
 pub inline fn Tail.empty(scoring: Scoring, ceiling: i8) -> Tail {
   Tail { room: u8.wrap(ceiling -% scoring.lowest), low: scoring.lowest, high: scoring.highest }
 }

@@ -73,7 +73,7 @@ fn count_rows() -> [F64; side] {
 inline fn bits_from(column: F64) -> u64 { bits_at_or_after(column.to_int_clamped(0, side)) }
 
 inline fn bits_between(one: i32, other: i32) -> u64 {
-  bits_at_or_after(max(min(one, other), 0)) & ~bits_at_or_after(max(max(one, other) +% 1, 0))
+  bits_at_or_after(max(min(one, other), 0)) & ~bits_at_or_after(max(max(one, other) + 1, 0))
 }
 
 inline fn bits_at_or_after(first: Int) -> u64 {

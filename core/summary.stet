@@ -61,7 +61,7 @@ pub simd fn Summary.of(
     for i, entry in entries {
       each = visits[entry.visit()].fans[entry.position()]
       found.put(i, each.wedge)
-      wide |= u32(not each.is_single()) <<% i
+      wide |= u32(not each.is_single()) << i
 
       later = queue[min(first + i + wedges_at_once, queue.size - 1)]
       visits[later.visit()].fans.prefetch(later.position())
@@ -132,7 +132,7 @@ inline fn Summary.add_fan(
   tile.each_bit(found.rows[at], y => {
     tile.each_bit(found.cells[y][at], x => {
       slot = y * side + x
-      (beams, hits) = lines.reaching(corner_x +% i32(x), corner_y +% i32(y))
+      (beams, hits) = lines.reaching(i16(corner_x + x), i16(corner_y + y))
       later = u32(beams) >> u32(hits).bit_width()
       @rooms[slot] = @tail(slot).with_earlier_misses(scoring, u8(later.count_ones())).room
       struck[count] = Struck { slot, beams, hits }
@@ -150,7 +150,7 @@ data Struck { slot: Slot, beams: u16, hits: u16 }
 inline fn Summary.add_hits(edit self, scoring: Scoring, cell: Struck) {
   var tail = @tail(cell.slot), hits = u32(cell.hits), misses = u32(cell.beams & ~cell.hits)
   while hits != 0 and tail.room != 0 {
-    earlier = (u32(1) << ((hits.bit_width() - 1) & 31)) -% 1
+    earlier = (u32(1) << (hits.bit_width() - 1)) - 1
     (hits, misses) = (hits & earlier, misses & earlier)
     count = (misses >> hits.bit_width()).count_ones()
     tail = tail.with_earlier_hit(scoring).with_earlier_misses(scoring, u8(count))

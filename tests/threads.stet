@@ -2,10 +2,10 @@
 // vector instructions, and compares several thread counts with the plain version. test/threads.sh
 // builds and runs it.
 import cores
-import floormap { Cell, Mapper, Scan, Settings }
+import floormap { Cell, Mapper, Scan, Scoring, Settings }
 import ../demo/warehouse
 import ./plain
-import ./samples { scores_of }
+import ./samples { dense_scans, random_scans, scores_of }
 
 data Mismatch { what: Text }
 
@@ -21,6 +21,8 @@ fn main() {
     last: plain.merged(scans, 0.1, settings.scoring).scores,
     findings: plain.checked(scans, 0.1, settings.scoring, settings.check_every),
   }
+
+  for seed in 0..300 { compare_generated(seed) }
 
   whole_trial = merged(all, Settings {}, moment)
   check_places(whole_trial)
@@ -59,6 +61,19 @@ fn compare(mapper: Mapper, moment: Moment, expected: Expected, threads: Int) {
 
   for (what, is_right) in results {
     if not is_right { fail Mismatch { what: "{what}, on {threads} threads" } }
+  }
+}
+
+// Generated scans have the odd angles, ties and scorings that the warehouse lacks.
+fn compare_generated(seed: Int) {
+  reach = [6.0, 50.0, 300.0][seed % 3]
+  scoring = [Scoring {}, Scoring { hit: 3, miss: 1, lowest: -127, highest: 127 }][seed % 2]
+  scans =
+    (dense_scans(seed, 60, reach) + random_scans(seed, 20, reach, 5)).sorted_by(scan => scan.time)
+  var mapper = Mapper.new(Settings { cell_size: 1.0, scoring, check_every: 2s })
+  for batch in scans.chunks(30) { mapper.add(batch) }
+  if scores_of(mapper.latest_map()) != plain.merged(scans, 1.0, scoring).scores {
+    fail Mismatch { what: "the generated scans of seed {seed}" }
   }
 }
 

@@ -148,20 +148,40 @@ fn Mapper.merge_round(edit self, batch: [Scan], steps: Steps, stretches: [Stretc
     (binned, new_keys)
   })
 
-  // List what each tile has to merge, in time order.
-  var visits = List.filled(@tiles.size, List<Visit>())
   for (binned, new_keys) in sorted {
     for key in new_keys {
       if @positions.get_or_insert(key, @tiles.size) == @tiles.size {
         @tiles.push(History.new(scoring, key, binned.span))
-        visits.push([])
       }
-    }
-
-    for bin, key in binned.keys {
-      if @positions.get(key) is some(position) { visits[position].push(binned.visit(bin)) }
     }
   }
 
-  @tiles.parallel_each((position, edit each) => each.merge(scoring, visits[position], run_size))
+  // The other cores wait for whatever isn't in a parallel loop, so that's kept to a counting sort.
+  visits = parallel.map(sorted, ((binned, _)) => binned.visits(key => @positions.get(key)))
+  (starts, order) = order_by_tile(visits, @tiles.size)
+  @tiles.parallel_each((position, edit each) => {
+    own = order[starts[position]..starts[position + 1]].map(((i, j)) => visits[i][j].1)
+    each.merge(scoring, own, run_size)
+  })
+}
+
+// Returns where each tile's visits start in a list, and the list, which has each one's positions in
+// `visits`. A tile's stay in time order.
+fn order_by_tile(visits: [List<(Int, Visit)>], tiles: Size) -> (List<Int>, List<(u32, u32)>) {
+  var starts = List.filled(tiles + 1, 0)
+  for in_stretch in visits {
+    for (position, _) in in_stretch { starts[position] += 1 }
+  }
+
+  for position in 0..tiles { starts[position + 1] += starts[position] }
+
+  var order = List.filled(starts[tiles], (u32(0), u32(0)))
+  for i, in_stretch in reverse visits {
+    for j, (position, _) in in_stretch {
+      starts[position] -= 1
+      order[starts[position]] = (u32(i), u32(j))
+    }
+  }
+
+  (starts, order)
 }

@@ -119,6 +119,19 @@ pub fn Bins.visit(self, bin: Int) -> Visit {
   }
 }
 
+// Lists the visit to each tile that has a position, with that position.
+pub fn Bins.visits(self, position_of: fn(Key) -> Int?) -> List<(Int, Visit)> {
+  from self
+
+  var found = List<(Int, Visit)>()
+  found.reserve(@keys.size)
+  for bin, key in @keys {
+    if position_of(key) is some(position) { found.push((position, @visit(bin))) }
+  }
+
+  found
+}
+
 // Finds the beams of a fan's block again, which is quicker than reading them back would be.
 pub inline fn Bins.block_of(self, each: Fan) -> Block { @sources[each.source].block(each.block) }
 

@@ -73,28 +73,51 @@ The demo maps an hour in a made-up warehouse, draws it, and finds its door and a
 
 ## How it works
 
-Time is cut into stretches. A thread turns each into one function for each cell that it reached, of
-the form `score => (score + add).clamp(low, high)`, in sparse tiles of 64 by 64 cells. Two such
-functions compose into a third, so a stretch needs nothing from the ones before it. The tiles then
-apply their functions in time order, in parallel with each other.
+Time is cut into stretches. Each becomes one function for each cell that it reached, of the form
+`score => (score + add).clamp(low, high)`, in sparse tiles of 64 by 64 cells. A batch goes through
+three steps, up to about four million readings at a time.
 
-In core/, score.stet has the functions, beam.stet and misses.stet have the hot loop, summary.stet
-builds a stretch's functions, and history.stet applies them to a tile.
+1. **Sort.** A thread takes a stretch, groups neighboring beams into fans of up to 16, lists the
+   fans under each tile that they reach, and marks the cells that are hit.
+2. **Summarize.** A tile's functions are worked out from the last beam backward, which lets most
+   beams be skipped. A cell at the lowest score stays there unless it's hit, and after enough hits
+   or misses any other cell's score no longer depends on what came before. Tiles are summarized in
+   parallel, and so are the stretches of a busy one.
+3. **Apply.** Each tile applies its functions in time order, counts its changes, and is packed.
+
+| In core/ | What's there |
+|-|-|
+| score | The add-and-clamp functions. |
+| stretch, schedule | Cutting time. |
+| bins, block, fan, wedge, cover, directory, hits | Sorting beams into tiles. |
+| summary, search | Summarizing a stretch in one tile. |
+| history, tally, packed | What's kept about a tile. |
 
 ## Speed
 
-These are from `stet build bench/main.stet -o tmp/bench && tmp/bench HOURS ROBOTS`, on a shared Xeon
-with AVX-512. Each robot takes 3,600 readings a second, and cells are 5 cm. Memory includes the
-benchmark's own scans.
+These are from a shared Xeon with AVX-512, where times vary by a fifth from run to run. Cells are
+5 cm. Time leaves out making the scans, and memory includes them.
+
+`stet build bench/trial.stet -o tmp/trial && tmp/trial [MINUTES [DEGREES]]` runs an hour's trial in
+a warehouse of 120 by 60 m, with five robots and 195 million readings. It adds a minute at a time,
+reads every known cell of six maps (50 ms), and finds the changing places (20 ms).
+
+| Trial | Cores | In all | Memory |
+|-|-|-|-|
+| Walls along the grid | 4 | 1.7 s | 67 MB |
+| Walls at 30 degrees to it | 4 | 2.3 s | 74 MB |
+| Walls along the grid | 1 | 6 s | 52 MB |
+
+`stet build bench/main.stet -o tmp/bench && tmp/bench HOURS ROBOTS` runs longer trials, in which each
+robot takes 3,600 readings a second.
 
 | Trial | Cores | Readings | Merging | Memory | One map | Changing places |
 |-|-|-|-|-|-|-|
-| 72 hours, 1 robot | 4 | 933 million | 48 s | 156 MB | 0.4 ms | 5 ms |
-| 2 hours, 20 robots in 20 halls | 4 | 518 million | 27 s | 689 MB | 2 ms | 11 ms |
-| 6 hours, 1 robot | 1 | 78 million | 9 s | 97 MB | 0.2 ms | 2 ms |
+| 72 hours, 1 robot | 4 | 933 million | 19 s | 130 MB | 0.2 ms | 3 ms |
+| 2 hours, 20 robots in 20 halls | 4 | 518 million | 12 s | 340 MB | 0.4 ms | 3 ms |
 
-Batches of a few million readings are fastest. Each tile that a beam reaches takes 24 KB, and 4 KB
-more for each chosen moment after which it's reached again.
+Batches of a few million readings are fastest. Each tile that a beam reaches takes a few KB, and up
+to 4 KB more for each chosen moment after which it's reached again. Open floor takes the least.
 
 ## What's proved, and what's tested
 
@@ -102,6 +125,9 @@ Proved, for every scoring:
 - For one cell, composing any sequence of hits and misses into a function gives the score that
   applying them one by one does. That score is within its bounds, and the cell is unknown only if
   nothing reached it. Misses alone never raise a score, or give a new cell a positive one.
+- Working that function out backward, and stopping once earlier beams can't matter, gives the same
+  score, provided that it's known beforehand whether the cell may be hit. Marking those cells is
+  only tested.
 - Composing two functions has the effect of applying them in turn.
 - Only a reading within the laser's limits is classed as an echo.
 - A scan's time is counted toward a chosen moment exactly when it's at or before that moment.
@@ -109,10 +135,11 @@ Proved, for every scoring:
 - A batch that's refused changes nothing. Which batches are refused is only tested.
 
 The code that applies those rules to a whole map is only tested: the cells that a beam crosses, the
-vector code, the tiles, the order of scans and stretches, and the changing places. Tests compare it
-with the one-by-one version in tests/plain.stet, on generated scans, scorings, batches and
-stretches. test/threads.sh does so for a million readings on real threads, from one up to as many
-as the machine has cores, or 16.
+fans, the vector code, the tiles and their packing, the order of scans and stretches, and the
+changing places. Tests compare it with the one-by-one version in tests/plain.stet, on generated
+scans, scorings, batches and stretches. test/threads.sh does so in optimized builds, with and without
+AVX-512: on generated scans, and for a million readings on real threads, from one up to as many as
+the machine has cores, or 16.
 
 Settings are checked at run time, and one that's out of range panics, as does a `min_changes` below
 1. So are the indexes and sums that the compiler couldn't prove safe.

@@ -131,6 +131,21 @@ test "maps for chosen moments match the plain version" (seed: u32, seconds: [i8;
   }
 }
 
+test "a moment's map is the same whether or not later scans were in its batch" {
+  // Neither beam reaches the tile at (64, 64), but the wedge around them does.
+  passing = Scan {
+    time: at(0),
+    pose: Pose { x: 0.5, y: 0.5, heading: 0.775 },
+    laser: Laser { first_angle: 0.0, angle_step: 0.02, max_range: 200.0 },
+    ranges: [89.0, 89.0],
+  }
+
+  inside = Scan { ..ping(100, 1.0), pose: Pose { x: 70.5, y: 70.5, heading: 0.0 } }
+  var mapper = Mapper.new(meter_cells, [at(1)])
+  mapper.add([passing, inside])
+  expect mapper.map_at(at(1)) == mapper_of([passing]).latest_map()
+}
+
 // Enough beams to leave the cell at x = 2 occupied, or to leave it free.
 fn blocked(seconds: Int) -> List<Scan> { List.filled(20, ping(seconds, 2.0)) }
 fn cleared(seconds: Int) -> List<Scan> { List.filled(20, ping(seconds, 3.0)) }

@@ -103,12 +103,13 @@ fn History.apply(
   summary: Summary,
   edit cells: [i8; tile.area],
 ) {
-  if span.era != @span.era {
+  // A wedge may overlap the tile before any beam reaches it, which mustn't turn its time back.
+  if span.era > @span.era {
     @versions.push(Version { era: @span.era, cells: Frozen.of(Packed.of(cells, scoring.lowest)) })
   }
 
-  if span.period != @span.period { @changes.check(scoring, cells) }
-  @span = span
+  if span.period > @span.period { @changes.check(scoring, cells) }
+  @span = Span { era: max(@span.era, span.era), period: max(@span.period, span.period) }
   summary.apply(scoring, edit cells)
 }
 

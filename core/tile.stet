@@ -65,10 +65,15 @@ pub inline fn Bitmap.update(edit self, rows: u64, has: fn(Slot) -> Bool) {
   @used_rows = used
 }
 
-// Visits the position of each bit that's set, lowest first.
-pub inline fn each_bit(bits: u64, visit: fn(masks.Lane64)) {
+// Visits the position of each bit that's set, lowest first. That's a plain Int, so that an
+// invariant in `visit` can name it. There it's the next position, or 64 after the last.
+pub inline fn each_bit(bits: u64, visit: fn(Int)) {
   var left = bits
   while left != 0 {
+    invariant every k in 0..64 {
+      has_bit(left, k) == (has_bit(bits, k) and k >= masks.first_set_bit(left))
+    }
+
     visit(masks.first_set_bit(left))
     left = masks.clear_first_set_bit(left)
   }

@@ -1,18 +1,88 @@
 // Counts how often each cell of a tile has gone between free and occupied.
 import masks
 import cpu/simd512
-import ./score { Scoring }
-import ./tile { Bits, Slot, area, side }
+import ./score { Scoring, State }
+import ./tile { Bits, Slot, area, has, side }
+
+// What the checks so far have found of one cell. `last` is the last that was free or occupied.
+pub spec data Findings { last: State = :unknown, changes: Int = 0, was_free: Bool = false }
+
+// The rule as NOTES.md gives it.
+pub spec fn Findings.after(self, found: State) -> Findings {
+  match found {
+    :unknown | :uncertain => self
+    :free => Findings { last: :free, changes: @changes + Int(@last is :occupied), was_free: true }
+    :occupied => Findings { ..self, last: :occupied, changes: @changes + Int(@last is :free) }
+  }
+}
 
 // The cells that a check last found free or occupied, and the changes so far. Those are in binary,
 // with a bitmap for each digit, lowest first. So a tile where nothing changes has none.
 pub type Tally { free: Bits = [0; side], occupied: Bits = [0; side], digits: List<Box<Bits>> = [] }
+  claim every y in 0..side { @free[y] & @occupied[y] == 0 }
 
-pub fn Tally.new() -> Tally { Tally {} }
+pub spec fn Tally.findings(self, slot: Slot) -> Findings {
+  changes = count_in(@digits, slot, 0)
+  Findings {
+    last: if has(@free, slot) {
+      :free
+    } else if has(@occupied, slot) {
+      :occupied
+    } else {
+      :unknown
+    },
+    changes,
+    was_free: has(@free, slot) or changes > 0,
+  }
+}
+
+spec fn count_in(digits: [Box<Bits>], slot: Slot, first: Int) -> Int {
+  decreases digits.size - first
+  claim result >= 0
+
+  digit = digits.get(first) else return 0
+  Int(has(digit.value, slot)) + 2 * count_in(digits, slot, first + 1)
+}
+
+spec fn digit_of(digits: [Box<Bits>], slot: Slot, at: Int) -> Bool {
+  digits.get(at) is some(digit) and has(digit.value, slot)
+}
+
+// Whether adding a bitmap of ones carries into a cell's digit.
+spec fn carries(digits: [Box<Bits>], ones: Bits, slot: Slot, at: Int) -> Bool {
+  if at <= 0 {
+    has(ones, slot)
+  } else {
+    carries(digits, ones, slot, at - 1) and digit_of(digits, slot, at - 1)
+  }
+}
+
+proof fn adds_up(was: [Box<Bits>], now: [Box<Bits>], ones: Bits, slot: Slot, first: Int) {
+  require 0 <= first <= now.size, was.size <= now.size, not carries(was, ones, slot, now.size)
+  require every at in 0..now.size {
+    digit_of(now, slot, at) == (digit_of(was, slot, at) != carries(was, ones, slot, at))
+  }
+
+  decreases now.size - first
+  claim count_in(now, slot, first)
+    == count_in(was, slot, first) + Int(carries(was, ones, slot, first))
+
+  if first < now.size { adds_up(was, now, ones, slot, first + 1) }
+}
+
+pub fn Tally.new() -> Tally {
+  claim every slot in 0..area { result.findings(slot) == Findings {} }
+
+  Tally {}
+}
 
 // Checks every cell. One that's neither free nor occupied keeps its side, so a score that wavers
 // around one threshold never counts as changing.
 pub simd fn Tally.check(edit self, scoring: Scoring, cells: [i8; area]) {
+  claim every slot in 0..area {
+    @findings(slot) == (old self).findings(slot).after(scoring.state_of(cells[slot]))
+  }
+
   simd512.enable()
   var free = [u64(0); side], occupied = [u64(0); side], carry = [u64(0); side]
   for y in 0..side {
@@ -20,24 +90,98 @@ pub simd fn Tally.check(edit self, scoring: Scoring, cells: [i8; area]) {
     occupied[y] = masks.bitmask_x64(x => is_occupied(scoring, cells[y * side + x]))
   }
 
+  prove every slot in 0..area {
+    has(free, slot) == is_free(scoring, cells[slot])
+      and has(occupied, slot) == is_occupied(scoring, cells[slot])
+  }
+
+  prove every y in 0..side { free[y] & occupied[y] == 0 }
+
   for y in 0..side {
+    invariant every row in y..side {
+      @free[row] == (old @free)[row] and @occupied[row] == (old @occupied)[row]
+    }
+
+    invariant every row in 0..y {
+      carry[row] == (free[row] & (old @occupied)[row]) | (occupied[row] & (old @free)[row])
+        and @free[row] == free[row] | ((old @free)[row] & ~occupied[row])
+        and @occupied[row] == occupied[row] | ((old @occupied)[row] & ~free[row])
+    }
+
     carry[y] = (free[y] & @occupied[y]) | (occupied[y] & @free[y])
     @free[y] = free[y] | (@free[y] & ~occupied[y])
     @occupied[y] = occupied[y] | (@occupied[y] & ~free[y])
   }
 
-  for edit digit in @digits {
-    if is_empty(carry) { return }
-    for y in 0..side {
-      (digit.value[y], carry[y]) = (digit.value[y] ^ carry[y], digit.value[y] & carry[y])
-    }
+  prove every slot in 0..area {
+    has(carry, slot)
+        == ((has(free, slot) and has(old @occupied, slot))
+          or (has(occupied, slot) and has(old @free, slot)))
+      and has(@free, slot)
+        == (has(free, slot) or (has(old @free, slot) and not has(occupied, slot)))
+      and has(@occupied, slot)
+        == (has(occupied, slot) or (has(old @occupied, slot) and not has(free, slot)))
+      and not (has(old @free, slot) and has(old @occupied, slot))
   }
 
-  if not is_empty(carry) { @digits.push(Box.of(carry)) }
+  add_ones(edit @digits, carry)
+}
+
+// Adds 1 to the count of each of the given cells.
+inline fn add_ones(edit digits: List<Box<Bits>>, ones: Bits) {
+  claim every slot in 0..area {
+    count_in(digits, slot, 0) == count_in(old digits, slot, 0) + Int(has(ones, slot))
+  }
+
+  var carry = ones, at: Size = 0
+  while not is_empty(carry) {
+    invariant at <= digits.size, (old digits).size <= digits.size
+    invariant every slot in 0..area {
+      has(carry, slot) == carries(old digits, ones, slot, at) and every i in 0..digits.size {
+        digit_of(digits, slot, i)
+          == (digit_of(old digits, slot, i) != (i < at and carries(old digits, ones, slot, i)))
+      }
+    }
+
+    if at == digits.size { digits.push(Box.of([0; side])) }
+    spec (was, added) = (digits, carry)
+    add_to_digit(edit digits[at].value, edit carry)
+
+    prove every slot in 0..area {
+      has(carry, slot) == (has(added, slot) and digit_of(was, slot, at))
+        and digit_of(digits, slot, at) == (has(added, slot) != digit_of(was, slot, at))
+    }
+
+    at += 1
+  }
+
+  prove every slot in 0..area {
+    count_in(digits, slot, 0) == count_in(old digits, slot, 0) + Int(has(ones, slot))
+  } by {
+    prove every i in at..digits.size + 1 { not carries(old digits, ones, slot, i) }
+    adds_up(old digits, digits, ones, slot, 0)
+  }
+}
+
+inline fn add_to_digit(edit digit: Bits, edit carry: Bits) {
+  claim every slot in 0..area {
+    has(digit, slot) == (has(old digit, slot) != has(old carry, slot))
+      and has(carry, slot) == (has(old digit, slot) and has(old carry, slot))
+  }
+
+  for y in 0..side {
+    (digit[y], carry[y]) = (digit[y] ^ carry[y], digit[y] & carry[y])
+  }
+
+  prove every y in 0..side {
+    digit[y] == (old digit)[y] ^ (old carry)[y] and carry[y] == (old digit)[y] & (old carry)[y]
+  }
 }
 
 // Returns the count that one cell would have after another check.
 pub inline fn Tally.changes_with(self, scoring: Scoring, slot: Slot, cell: i8) -> Int {
+  claim result == @findings(slot).after(scoring.state_of(cell)).changes
+
   is_change = (has(@free, slot) and is_occupied(scoring, cell))
     or (has(@occupied, slot) and is_free(scoring, cell))
   @changes(slot) + Int(is_change)
@@ -45,27 +189,55 @@ pub inline fn Tally.changes_with(self, scoring: Scoring, slot: Slot, cell: i8) -
 
 // Whether any check found the cell free, or another one would.
 pub fn Tally.was_free_with(self, scoring: Scoring, slot: Slot, cell: i8) -> Bool {
+  claim result == @findings(slot).after(scoring.state_of(cell)).was_free
+
   has(@free, slot) or is_free(scoring, cell) or @changes(slot) > 0
 }
 
 // Returns the cells that would have changed at all after another check.
 pub simd fn Tally.changed_with(self, scoring: Scoring, cells: [i8; area]) -> Bits {
+  claim every slot in 0..area {
+    has(result, slot) == (@findings(slot).after(scoring.state_of(cells[slot])).changes > 0)
+  }
+
   var changed = [u64(0); side]
   for y in 0..side {
     changed[y] = (@occupied[y] & masks.bitmask_x64(x => is_free(scoring, cells[y * side + x])))
       | (@free[y] & masks.bitmask_x64(x => is_occupied(scoring, cells[y * side + x])))
   }
 
-  for digit in @digits {
+  spec next = changed
+  prove every slot in 0..area {
+    has(next, slot)
+      == ((has(@occupied, slot) and is_free(scoring, cells[slot]))
+        or (has(@free, slot) and is_occupied(scoring, cells[slot])))
+  }
+
+  for at, digit in reverse @digits {
+    invariant every slot in 0..area {
+      has(changed, slot) == (has(next, slot) or count_in(@digits, slot, at) > 0)
+    }
+
+    spec before = changed
     for y in 0..side { changed[y] |= digit.value[y] }
+    prove every slot in 0..area {
+      has(changed, slot) == (has(before, slot) or has(digit.value, slot))
+    }
   }
 
   changed
 }
 
 fn Tally.changes(self, slot: Slot) -> Int {
+  claim result == count_in(@digits, slot, 0)
+
   var count = 0
-  for digit in reverse @digits { count = 2 * count + Int(has(digit.value, slot)) }
+  for at, digit in reverse @digits {
+    invariant count == count_in(@digits, slot, at)
+
+    count = 2 * count + Int(has(digit.value, slot))
+  }
+
   count
 }
 
@@ -81,9 +253,9 @@ inline fn is_occupied(scoring: Scoring, cell: i8) -> Bool {
   cell >= scoring.occupied_at
 }
 
-inline fn has(bits: Bits, slot: Slot) -> Bool { (bits[slot / side] >> (slot % side)) & 1 != 0 }
-
 inline fn is_empty(bits: Bits) -> Bool {
+  claim result == every y in 0..side { bits[y] == 0 }
+
   var any: u64 = 0
   for row in bits { any |= row }
   any == 0

@@ -44,6 +44,12 @@ pub inline fn Key.cell(self, slot: Slot) -> Cell {
 // A bit for each cell of a tile, with a number for each row.
 pub type Bits = [u64; side]
 
+pub inline fn has(bits: Bits, slot: Slot) -> Bool {
+  claim result == has_bit(bits[slot / side], slot % side)
+
+  (bits[slot / side] >> (slot % side)) & 1 != 0
+}
+
 // A set of a tile's cells, which also has a bit for each row that has any.
 pub type Bitmap { pub readonly rows: Bits, pub readonly used_rows: u64 }
 

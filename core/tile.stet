@@ -52,18 +52,38 @@ pub inline fn has(bits: Bits, slot: Slot) -> Bool {
 
 // A set of a tile's cells, which also has a bit for each row that has any.
 pub type Bitmap { pub readonly rows: Bits, pub readonly used_rows: u64 }
+  claim every y in 0..side { has_bit(@used_rows, y) == (@rows[y] != 0) }
 
-pub inline fn Bitmap.of(has: fn(Slot) -> Bool) -> Bitmap {
+pub inline fn Bitmap.of(is_in: fn(Slot) -> Bool) -> Bitmap {
+  claim every slot in 0..area { has(result.rows, slot) == is_in(slot) }
+
   var bitmap = Bitmap { rows: [0; side], used_rows: 0 }
-  bitmap.update(u64.max_value(), has)
+  bitmap.update(u64.max_value(), is_in)
   bitmap
 }
 
 // Works out the given rows again.
-pub inline fn Bitmap.update(edit self, rows: u64, has: fn(Slot) -> Bool) {
+pub inline fn Bitmap.update(edit self, rows: u64, is_in: fn(Slot) -> Bool) {
+  claim every slot in 0..area {
+    has(@rows, slot) == if has_bit(rows, slot / side) { is_in(slot) } else { has(old @rows, slot) }
+  }
+
   var used = @used_rows & ~rows
   each_bit(rows, y => {
-    row = masks.bitmask_x64(x => has(y * side + x))
+    invariant every k in 0..side {
+      has_bit(used, k) == (@rows[k] != 0 and (k < y or not has_bit(rows, k)))
+    }
+
+    invariant every slot in 0..area {
+      has(@rows, slot)
+        == if has_bit(rows, slot / side) and slot / side < y {
+          is_in(slot)
+        } else {
+          has(old @rows, slot)
+        }
+    }
+
+    row = masks.bitmask_x64(x => is_in(y * side + x))
     @rows[y] = row
     used |= u64(row != 0) << y
   })

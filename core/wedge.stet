@@ -63,6 +63,14 @@ pub data Edge { start: F64, slope: F64 }
 
 pub inline fn Edge.at(self, row: F64) -> F64 { @slope.mul_add(row, @start) }
 
+// Returns the same edge, counted from a tile's first cell.
+pub inline fn Edge.in_tile(self, corner_x: i32, corner_y: i32) -> Edge {
+  Edge { ..self, start: @at(F64(corner_y)) - F64(corner_x) }
+}
+
+// Returns the column of a tile that the edge is in, or the nearest of 0 and `side`.
+pub inline fn Edge.column(self, row: F64) -> Int { @at(row).to_int_clamped(0, side) }
+
 // Returns the left and right edges. A row's cells are from the column that the first is in, up to
 // but not including the one that the second is in.
 pub inline fn Wedge.edges(self) -> (Edge, Edge) {
@@ -114,6 +122,17 @@ inline fn cells_between(from: i32, tiles: Int) -> i32 {
   (i32.wrap(tiles *% (side * subcells)) -% (from & -subcells)) >> subcell_bits
 }
 
+// Whether a cell is in the rectangle and between the edges.
+pub spec fn Wedge.covers(self, key: Key, slot: Slot) -> Bool {
+  opaque
+  (corner_x, corner_y) = @corner_of(key)
+  (x, y, (left, right)) = (slot % side, slot / side, @edges())
+  min(@far_x, 0) <= corner_x + x <= max(@far_x, 0)
+    and min(@far_y, 0) <= corner_y + y <= max(@far_y, 0)
+    and left.in_tile(corner_x, corner_y).column(F64(y)) <= x
+    and x < right.in_tile(corner_x, corner_y).column(F64(y))
+}
+
 // Returns the slot that a single beam ends in, if that's in this tile.
 pub inline fn Wedge.end_in(self, key: Key) -> Slot? {
   (corner_x, corner_y) = @corner_of(key)
@@ -136,6 +155,9 @@ pub inline fn Wedges.new<n>() -> Wedges<n> { Wedges<n> {} }
 
 pub inline fn Wedges.put<n>(edit self, at: Size, wedge: Wedge) {
   require at < n
+  claim every k in 0..n {
+    identical(@get(k), if k == at { wedge } else { (old self).get(k) })
+  }
 
   (@from_x[at], @from_y[at]) = (wedge.from_x, wedge.from_y)
   (@far_x[at], @far_y[at]) = (wedge.far_x, wedge.far_y)

@@ -26,34 +26,138 @@ pub type Bins {
 // cell that's hit.
 pub data Visit { bins: read Bins, fans: [Fan], groups: [Group], hits: [u64]? }
 
+pub spec fn Visit.positions(self) -> [Int] { @groups.flat_map(group => group.positions()) }
+
 // A fan among some visits. It's the position of its visit, and then its own in that stretch.
 pub type Entry { bits: u64 }
 
 pub inline fn Entry.visit(self) -> u32 { u32(@bits >> 32) }
 pub inline fn Entry.position(self) -> u32 { u32.wrap(@bits) }
 
+// The fans of the visits from `start` on, last first, each as its visit and its position.
+pub spec fn listed(visits: [Visit], start: Int) -> [(Int, Int)] {
+  decreases visits.size - start
+
+  visit = visits.get(start) else return []
+  listed(visits, start + 1) + backward(start, visit.positions())
+}
+
+spec fn backward(visit: Int, positions: [Int]) -> [(Int, Int)] {
+  claim result.size == positions.size
+
+  positions.reversed().map(position => (visit, position))
+}
+
+pub spec fn pairs(entries: [Entry]) -> [(Int, Int)] {
+  entries.map(entry => (Int(entry.visit()), Int(entry.position())))
+}
+
+// The positions of a group's fans in some of its lanes.
+spec fn positions_in(group: Group, start: Int, end: Int) -> [Int] {
+  range_list(start, end).filter(k => has_bit(group.members, k)).map(k => group.first + k)
+}
+
+proof fn positions_join(group: Group, start: Int, middle: Int, end: Int) {
+  require start <= middle <= end
+  claim positions_in(group, start, end)
+    == positions_in(group, start, middle) + positions_in(group, middle, end)
+
+  prove range_list(start, end) == range_list(start, middle) + range_list(middle, end)
+}
+
+proof fn backward_joins(visit: Int, first: [Int], second: [Int]) {
+  claim backward(visit, first + second) == backward(visit, second) + backward(visit, first)
+}
+
 // Lists the fans of some visits, last first.
 pub simd fn last_first(visits: [Visit]) -> List<Entry> {
+  claim pairs(result) == listed(visits, 0)
+
   simd512.enable()
   total = visits.sum(visit => visit.groups.sum(group => group.members.count_ones()))
   var entries = List.filled(total + 8, Entry { bits: 0 }), count: Size = 0
   for i, visit in reverse visits {
-    for group in reverse visit.groups {
-      start = (u64(u16(i)) << 32) + group.first
+    invariant count <= entries.size, pairs(entries[..count]) == listed(visits, i)
 
-      // Eight are written however many there are, to save a branch.
-      for shift in [8, 0] {
-        first = start + u64(shift)
-        byte = u8.wrap(group.members >> shift)
-        edit next = entries[count..count + 8]
-        for k in 0..8 { next[k] = Entry { bits: first + set_bits[byte][k] } }
-        count += byte.count_ones()
-      }
+    for j, group in reverse visit.groups {
+      invariant count <= entries.size
+      invariant pairs(entries[..count])
+        == listed(visits, i + 1) + backward(i, visit.groups[j..].flat_map(each => each.positions()))
+
+      add_eight(edit entries, edit count, u16(i), group, 8)
+      add_eight(edit entries, edit count, u16(i), group, 0)
+      proof positions_join(group, 0, 8, 16)
+      proof backward_joins(i, positions_in(group, 0, 8), positions_in(group, 8, 16))
+      prove visit.groups[j..].flat_map(each => each.positions())
+        == group.positions() + visit.groups[j + 1..].flat_map(each => each.positions())
+      proof backward_joins(
+        i,
+        group.positions(),
+        visit.groups[j + 1..].flat_map(each => each.positions()),
+      )
     }
   }
 
-  entries.truncate(total)
+  entries.truncate(count)
   entries
+}
+
+// Adds the fans in half of a group. Eight are written however many there are, to save a branch.
+inline fn add_eight(edit entries: [Entry], edit count: Size, visit: u16, group: Group, lane: Int) {
+  require lane == 0 or lane == 8
+  claim old count <= count <= entries.size
+  claim pairs(entries[..count])
+    == pairs((old entries)[..old count]) + backward(visit, positions_in(group, lane, lane + 8))
+
+  first = (u64(visit) << 32) + group.first + u64(lane)
+  byte = u8.wrap(group.members >> lane)
+  edit next = entries[count..count + 8]
+  for k in 0..8 { next[k] = Entry { bits: first + set_bits[byte][k] } }
+  spec written = entries[count..count + 8]
+  prove every k in 0..8 { written[k].bits == first + set_bits[byte][k] }
+  proof lists_bits(written, visit, group, lane, 0)
+  prove entries[..count + byte.count_ones()]
+    == (old entries)[..count] + written[..byte.count_ones()]
+  count += byte.count_ones()
+}
+
+proof fn lists_bits(written: [Entry], visit: u16, group: Group, lane: Int, bit: Int) {
+  spec byte = u8.wrap(group.members >> lane)
+
+  require lane == 0 or lane == 8, 0 <= bit <= 8, written.size == 8
+  require every k in 0..8 {
+    written[k].bits == (Int(visit) << 32) + group.first + lane + set_bits[byte][k]
+  }
+
+  decreases 8 - bit
+
+  claim (u32(byte) >> bit).count_ones() <= 8 - bit
+  claim pairs(written[..(u32(byte) >> bit).count_ones()])
+    == backward(visit, positions_in(group, lane + bit, lane + 8))
+
+  if bit < 8 {
+    lists_bits(written, visit, group, lane, bit + 1)
+    positions_join(group, lane + bit, lane + bit + 1, lane + 8)
+    prove range_list(lane + bit, lane + bit + 1) == [lane + bit]
+    at = (u32(byte) >> (bit + 1)).count_ones()
+    prove has_bit(byte, bit) == has_bit(group.members, lane + bit)
+    prove (u32(byte) >> bit).count_ones() == at + Int(has_bit(byte, bit))
+    if has_bit(byte, bit) {
+      is_in_table(byte, bit)
+      prove written[at].visit() == visit, written[at].position() == group.first + lane + bit
+      prove written[..at + 1] == written[..at] + [written[at]]
+      backward_joins(
+        visit,
+        [group.first + lane + bit],
+        positions_in(group, lane + bit + 1, lane + 8),
+      )
+    }
+  }
+}
+
+proof fn is_in_table(byte: u8, bit: Int) {
+  require 0 <= bit < 8, has_bit(byte, bit)
+  claim set_bits[byte][(u32(byte) >> (bit + 1)).count_ones()] == bit
 }
 
 // The positions of each byte's set bits, highest first.

@@ -22,7 +22,12 @@ fn key_from(key: Code) -> Key {
 data Bin { key: Code, count: Int }
 
 // Some of 16 fans in a row, with a bit for each.
-pub data Group { first: u32, members: u16 }
+pub data Group { first: u32 where it < 1 << 31, members: u16 }
+
+// The positions of its fans, in order.
+pub spec fn Group.positions(self) -> [Int] {
+  range_list(0, lanes).filter(k => has_bit(@members, k)).map(k => @first + k)
+}
 
 const no_group = Group { first: 0, members: 0 }
 

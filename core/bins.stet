@@ -2,14 +2,17 @@
 import cpu/simd512
 import ./block { Block, Source, Turns, lanes }
 import ./directory { Directory, Group, Listing }
-import ./fan { Fan }
+import ./fan { Fan, Lines }
 import ./hits { Hits, Marks }
 import ./scan { Scan }
 import ./schedule { Span }
 import ./search { Search }
 import ./stretch { Stretch }
-import ./tile { Bitmap, Key }
+import ./tile { Bitmap, Key, Slot, side }
+import ./touch { Touch }
 import ./wedge { Wedge }
+
+part proofs/bins
 
 // The fans that may reach the tile `keys[i]` are in `groups[starts[i]..starts[i + 1]]`.
 pub type Bins {
@@ -27,6 +30,29 @@ pub type Bins {
 pub data Visit { bins: read Bins, fans: [Fan], groups: [Group], hits: [u64]? }
 
 pub spec fn Visit.positions(self) -> [Int] { @groups.flat_map(group => group.positions()) }
+
+// What the beams of some visits do to one cell of their tile, in time order. Which beams reach the
+// cell is as `Wedge.covers` and `Lines.reaching` have it.
+pub spec fn touches(visits: [Visit], key: Key, slot: Slot) -> [Touch] {
+  visits.flat_map(visit => visit.positions().flat_map(at => visit.touches_of(at, key, slot)))
+}
+
+pub spec fn Visit.touches_of(self, position: Int, key: Key, slot: Slot) -> [Touch] {
+  each = @fans.get(position) else return []
+  if not each.wedge.covers(key, slot) { return [] }
+  if each.is_single() { return [each.single_touch(key, slot)] }
+  (beams, hits) = @bins.reaching(each, key, slot)
+  touch.of_lanes(beams, hits, lanes)
+}
+
+pub spec fn Bins.reaching(self, each: Fan, key: Key, slot: Slot) -> (u16, u16) {
+  opaque
+
+  claim result.1 & ~result.0 == 0
+
+  lines = @lines_of(each) else return (0, 0)
+  lines.reaching_in(each.wedge.corner_of(key), slot)
+}
 
 // A fan among some visits. It's the position of its visit, and then its own in that stretch.
 pub type Entry { bits: u64 }
@@ -50,23 +76,6 @@ spec fn backward(visit: Int, positions: [Int]) -> [(Int, Int)] {
 
 pub spec fn pairs(entries: [Entry]) -> [(Int, Int)] {
   entries.map(entry => (Int(entry.visit()), Int(entry.position())))
-}
-
-// The positions of a group's fans in some of its lanes.
-spec fn positions_in(group: Group, start: Int, end: Int) -> [Int] {
-  range_list(start, end).filter(k => has_bit(group.members, k)).map(k => group.first + k)
-}
-
-proof fn positions_join(group: Group, start: Int, middle: Int, end: Int) {
-  require start <= middle <= end
-  claim positions_in(group, start, end)
-    == positions_in(group, start, middle) + positions_in(group, middle, end)
-
-  prove range_list(start, end) == range_list(start, middle) + range_list(middle, end)
-}
-
-proof fn backward_joins(visit: Int, first: [Int], second: [Int]) {
-  claim backward(visit, first + second) == backward(visit, second) + backward(visit, first)
 }
 
 // Lists the fans of some visits, last first.
@@ -119,45 +128,6 @@ inline fn add_eight(edit entries: [Entry], edit count: Size, visit: u16, group: 
   prove entries[..count + byte.count_ones()]
     == (old entries)[..count] + written[..byte.count_ones()]
   count += byte.count_ones()
-}
-
-proof fn lists_bits(written: [Entry], visit: u16, group: Group, lane: Int, bit: Int) {
-  spec byte = u8.wrap(group.members >> lane)
-
-  require lane == 0 or lane == 8, 0 <= bit <= 8, written.size == 8
-  require every k in 0..8 {
-    written[k].bits == (Int(visit) << 32) + group.first + lane + set_bits[byte][k]
-  }
-
-  decreases 8 - bit
-
-  claim (u32(byte) >> bit).count_ones() <= 8 - bit
-  claim pairs(written[..(u32(byte) >> bit).count_ones()])
-    == backward(visit, positions_in(group, lane + bit, lane + 8))
-
-  if bit < 8 {
-    lists_bits(written, visit, group, lane, bit + 1)
-    positions_join(group, lane + bit, lane + bit + 1, lane + 8)
-    prove range_list(lane + bit, lane + bit + 1) == [lane + bit]
-    at = (u32(byte) >> (bit + 1)).count_ones()
-    prove has_bit(byte, bit) == has_bit(group.members, lane + bit)
-    prove (u32(byte) >> bit).count_ones() == at + Int(has_bit(byte, bit))
-    if has_bit(byte, bit) {
-      is_in_table(byte, bit)
-      prove written[at].visit() == visit, written[at].position() == group.first + lane + bit
-      prove written[..at + 1] == written[..at] + [written[at]]
-      backward_joins(
-        visit,
-        [group.first + lane + bit],
-        positions_in(group, lane + bit + 1, lane + 8),
-      )
-    }
-  }
-}
-
-proof fn is_in_table(byte: u8, bit: Int) {
-  require 0 <= bit < 8, has_bit(byte, bit)
-  claim set_bits[byte][(u32(byte) >> (bit + 1)).count_ones()] == bit
 }
 
 // The positions of each byte's set bits, highest first.
@@ -238,6 +208,12 @@ pub fn Bins.visits(self, position_of: fn(Key) -> Int?) -> List<(Int, Visit)> {
 
 // Finds the beams of a fan's block again, which is quicker than reading them back would be.
 pub inline fn Bins.block_of(self, each: Fan) -> Block { @sources[each.source].block(each.block) }
+
+// Returns none if the fan isn't from this stretch.
+pub inline fn Bins.lines_of(self, each: Fan) -> Lines? {
+  source = try @sources.get(each.source)
+  Lines.of(each, source.block(each.block))
+}
 
 pub inline fn Bins.prefetch_block(self, each: Fan) {
   @sources[each.source].ranges.prefetch(Int(each.block) * lanes)

@@ -2,6 +2,8 @@
 import masks
 import ./beam { Point, subcell_bits, subcells }
 import ./block { Block, Lane, Source, lanes }
+import ./tile { Key, Slot, side }
+import ./touch { Touch }
 import ./wedge { Wedge }
 
 // Beams that are next to each other in a block, go into the same quadrant, and are close together
@@ -18,6 +20,11 @@ pub data Fan {
 }
 
 pub inline fn Fan.is_single(self) -> Bool { @ends % lanes == @ends / lanes }
+
+// What a single beam does to a cell of its wedge.
+pub spec fn Fan.single_touch(self, key: Key, slot: Slot) -> Touch {
+  if @has_echo and @wedge.end_in(key) == slot { :hit } else { :miss }
+}
 
 // Returns a bit for each of its lanes.
 pub inline fn Fan.members(self) -> u16 { lanes_between(@ends % lanes, @ends / lanes) }
@@ -131,10 +138,21 @@ pub inline fn Lines.of(each: Fan, beams: Block) -> Lines {
 
 // Returns a bit for each beam that reaches a cell of its wedge, and one for each that hits it.
 pub inline fn Lines.reaching(self, column: i16, row: i16) -> (u16, u16) {
+  claim result.1 & ~result.0 == 0
+
   (x, y) = (i32(column.abs()), i32(row.abs()))
   reach = masks.bitmask_x16(k => {
     (@offset[k] +% @run[k] *% u32(y) -% @rise[k] *% u32(x) < @width[k]) & (x <= @steps[k] - y)
   })
 
   (reach, reach & masks.bitmask_x16(k => x == @steps_to_echo[k] - y))
+}
+
+// The same for a cell of a tile, given the tile's first cell.
+pub spec fn Lines.reaching_in(self, corner: (i32, i32), slot: Slot) -> (u16, u16) {
+  opaque
+
+  claim result.1 & ~result.0 == 0
+
+  @reaching(i16.wrap(corner.0 + slot % side), i16.wrap(corner.1 + slot / side))
 }

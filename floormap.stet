@@ -101,7 +101,7 @@ pub fn Mapper.map_at(self, moment: Moment) -> FloorMap fails NotChosen {
 // round. The latest map counts as one last check.
 pub fn Mapper.changes_at(self, cell: Cell) -> Int {
   position = @positions.get(tile.key_of(cell)) else return 0
-  @tiles[position].changes_at(@settings.scoring, tile.slot_of(cell))
+  @tiles[position].changes_at(tile.slot_of(cell))
 }
 
 // Returns the groups of touching cells that each changed at least this often, largest first.
@@ -111,7 +111,7 @@ pub fn Mapper.changes_at(self, cell: Cell) -> Int {
 pub fn Mapper.changing_places(self, min_changes: Int) -> List<Place> {
   require min_changes >= 1
 
-  found = parallel.map(@tiles, each => each.changing_cells(@settings.scoring, min_changes))
+  found = parallel.map(@tiles, each => each.changing_cells(min_changes))
   in_the_open = parallel.filter(found.flatten(), ((cell, _)) => {
     tile.neighbors(cell).all(neighbor => @was_free(neighbor))
   })
@@ -121,7 +121,7 @@ pub fn Mapper.changing_places(self, min_changes: Int) -> List<Place> {
 
 fn Mapper.was_free(self, cell: Cell) -> Bool {
   position = @positions.get(tile.key_of(cell)) else return false
-  @tiles[position].was_free(@settings.scoring, tile.slot_of(cell))
+  @tiles[position].was_free(tile.slot_of(cell))
 }
 
 fn Mapper.check(self, batch: [Scan]) fails BadScan {
@@ -161,7 +161,7 @@ fn Mapper.merge_round(edit self, batch: [Scan], steps: Steps, stretches: [Stretc
   (starts, order) = order_by_tile(visits, @tiles.size)
   @tiles.parallel_each((position, edit each) => {
     own = order[starts[position]..starts[position + 1]].map(((i, j)) => visits[i][j].1)
-    each.merge(scoring, own, run_size)
+    each.merge(own, run_size)
   })
 }
 

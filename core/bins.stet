@@ -37,6 +37,17 @@ pub spec fn touches(visits: [Visit], key: Key, slot: Slot) -> [Touch] {
   visits.flat_map(visit => visit.positions().flat_map(at => visit.touches_of(at, key, slot)))
 }
 
+pub spec fn Visit.is_marked(self, slot: Slot) -> Bool {
+  @hits is some(rows) and has_bit(rows.get(slot / side) else 0, slot % side)
+}
+
+// Whether each visit that hits a cell has it marked.
+pub spec fn hits_are_marked(visits: [Visit], key: Key, slot: Slot) -> Bool {
+  every i in 0..visits.size {
+    visits[i].is_marked(slot) or not touches(visits[i..i + 1], key, slot).has(:hit)
+  }
+}
+
 pub spec fn Visit.touches_of(self, position: Int, key: Key, slot: Slot) -> [Touch] {
   each = @fans.get(position) else return []
   if not each.wedge.covers(key, slot) { return [] }

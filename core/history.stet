@@ -3,30 +3,76 @@
 // A tile is only looked at when the next stretch reaches it. It hasn't changed since the last one,
 // so that's as good as looking on time, and a tile that no robot is near costs nothing.
 import parallel
-import ./bins { Visit }
+import ./bins { Visit, hits_are_marked, touches }
 import ./packed { Packed }
 import ./schedule { Span }
 import ./score { Scoring }
 import ./summary { Summary }
 import ./tally { Tally }
-import ./tile { Cell, Key, Slot }
+import ./tile { Cell, Key, Slot, area }
+import ./touch { is_valid_cell, one_by_one }
+
+part proofs/history
 
 pub type History {
+  pub readonly scoring: Scoring,
   pub readonly key: Key,
   pub readonly cells: Frozen<Packed>,
   // When a stretch last reached the tile.
-  span: Span,
+  pub readonly span: Span,
   // The cells at the end of each earlier era in which one did, in order.
   versions: List<Version> = [],
   // The changes up to the end of the last period before `span`.
   changes: Tally = Tally.new(),
 }
+  claim @cells.value.is_valid(@scoring)
+  claim every version in @versions {
+    version.cells.value.is_valid(@scoring) and version.era < @span.era
+  }
+  claim every j in 0..@versions.size {
+    every i in 0..j { @versions[i].era < @versions[j].era }
+  }
 
 data Version { era: Int, cells: Frozen<Packed> }
 
 // Starts a tile that's first reached in the given span.
 pub fn History.new(scoring: Scoring, key: Key, span: Span) -> History {
-  History { key, cells: Frozen.of(Packed.of([score.unknown; tile.area], scoring.lowest)), span }
+  claim result.scoring == scoring, result.key == key
+  claim every slot in 0..area { result.cell(slot) == score.unknown }
+
+  cells = Frozen.of(Packed.of([score.unknown; area], scoring.lowest))
+  History { scoring, key, cells, span }
+}
+
+pub spec fn History.cell(self, slot: Slot) -> i8 { @cells.value.cell(slot) }
+
+// What a cell is after some more visits, with their beams applied one by one.
+pub spec fn History.cell_with(self, visits: [Visit], slot: Slot) -> i8 {
+  one_by_one(@scoring, @cell(slot), touches(visits, @key, slot))
+}
+
+// The same at the end of an era.
+pub spec fn History.cell_after(self, era: Int, visits: [Visit], slot: Slot) -> i8 {
+  if era < @span.era { return kept_for(@versions, era, slot) }
+  @cell_with(visits.filter(visit => visit.bins.span.era <= era), slot)
+}
+
+spec fn kept_for(versions: [Version], era: Int, slot: Slot) -> i8 {
+  last = versions.last() else return score.unknown
+  if last.era <= era {
+    last.cells.value.cell(slot)
+  } else {
+    kept_for(versions[..versions.size - 1], era, slot)
+  }
+}
+
+pub spec fn is_in_order(visits: [Visit]) -> Bool {
+  every j in 0..visits.size {
+    every i in 0..j {
+      visits[i].bins.span.era <= visits[j].bins.span.era
+        and visits[i].bins.span.period <= visits[j].bins.span.period
+    }
+  }
 }
 
 // Stretches that follow each other are summarized as one until they have this many groups in the
@@ -37,42 +83,146 @@ pub const longest_run = 1 << 11
 const summaries_at_once = 16
 
 // Summarizes the next stretches that reached this tile, in parallel, and applies them in order.
-pub fn History.merge(edit self, scoring: Scoring, visits: [Visit], run_size: Int) {
-  if visits.is_empty() { return }
+pub fn History.merge(edit self, visits: [Visit], run_size: Int) {
+  claim @scoring == old @scoring, @key == old @key
 
-  // Misses change nothing in a tile that's all at the lowest score.
-  if @cells.value.is_all_lowest() and visits.all(visit => visit.hits is none) { return }
-
-  for visit in visits { visit.groups.prefetch(0) }
-  var cells = [i8(0); tile.area]
-  @cells.value.unpack(edit cells)
-  runs = runs_of(visits, run_size)
-  for i in 0..runs.size by summaries_at_once {
-    next = runs[i..].first_items(summaries_at_once)
-
-    // A stretch can't know its cells' scores, but it can know which of them may have risen.
-    hits = hits_by_end_of(next)
-    if next is [run] {  // This is the usual case, and it saves copying the summary.
-      summary = Summary.of(scoring, @key, cells, hits[0], run)
-      @apply(scoring, run[0].bins.span, summary, edit cells)
-      continue
-    }
-
-    summaries =
-      parallel.filled_by(next.size, k => Summary.of(scoring, @key, cells, hits[k], next[k]))
-    for k, run in next { @apply(scoring, run[0].bins.span, summaries[k], edit cells) }
+  // A cell that a beam reached is never unknown again.
+  claim every slot in 0..area {
+    (old self).cell(slot) == score.unknown or @cell(slot) != score.unknown
   }
 
-  @cells = Frozen.of(Packed.of(cells, scoring.lowest))
+  // Each cell is as if the beams had been applied one by one, now and at the end of every era.
+  claim every slot in 0..area {
+    if hits_are_marked(visits, @key, slot) { @cell(slot) == (old self).cell_with(visits, slot) }
+  }
+
+  claim every slot in 0..area {
+    if hits_are_marked(visits, @key, slot) and is_in_order(visits) {
+      every era: Int {
+        @cell_after(era, [], slot) == (old self).cell_after(era, visits, slot)
+      }
+    }
+  }
+
+  // Misses change nothing in a tile that's all at the lowest score.
+  if visits.is_empty()
+      or (@cells.value.is_all_lowest() and visits.all(visit => visit.hits is none)) {
+    prove every slot in 0..area {
+      if hits_are_marked(visits, @key, slot) { @is_unmoved(visits, slot) }
+    } by {
+      stays_lowest(self, visits, slot)
+    }
+
+    return
+  }
+
+  for visit in visits { visit.groups.prefetch(0) }
+  var cells = [i8(0); area]
+  @cells.value.unpack(edit cells)
+  cuts = cuts_of(visits, run_size)
+  var run: Size = 0
+  while run + 1 < cuts.size {
+    invariant run < cuts.size, @follows(old self, cells, visits, cuts[run])
+
+    next = cuts[run..].first_items(summaries_at_once + 1)
+    @merge_runs(visits, next, edit cells, proof_only(old self))
+    run += next.size - 1
+  }
+
+  spec unpacked = self
+  @cells = Frozen.of(Packed.of(cells, @scoring.lowest))
+  prove identical(visits[..cuts[run]], visits)
+  prove every slot in 0..area {
+    if hits_are_marked(visits, @key, slot) and is_in_order(visits) {
+      every era: Int {
+        @cell_after(era, [], slot) == (old self).cell_after(era, visits, slot)
+      }
+    }
+  } by {
+    prove every era: Int {
+      if era >= @span.era {
+        identical(visits.filter(visit => visit.bins.span.era <= era), visits)
+      }
+    }
+  }
+}
+
+// Summarizes the runs between some cuts, and applies them to the tile's cells, which are unpacked
+// while it's being merged.
+inline fn History.merge_runs(
+  edit self,
+  visits: [Visit],
+  cuts: [Size],
+  edit cells: [i8; area],
+  start: ProofOnly<History>,
+) {
+  proved require cuts.size >= 2, are_cuts(visits, cuts), @follows(start, cells, visits, cuts[0])
+  claim @follows(start, cells, visits, cuts[cuts.size - 1])
+
+  // A stretch can't know its cells' scores, but it can know which of them may have risen.
+  hits = hits_by_end_of(visits, cuts)
+  (scoring, key) = (@scoring, @key)
+  spec first = cells
+  if cuts is [from, to] {  // This is the usual case, and it saves copying the summary.
+    only = Summary.of(scoring, key, cells, hits[0], visits[from..to])
+    proof summary_is_right(start, only, first, cells, hits[0], visits, from, from, to)
+    @apply(
+      visits[from].bins.span,
+      only,
+      edit cells,
+      proof_only(Progress { start, visits, from, to }),
+    )
+    return
+  }
+
+  summaries = parallel.filled_by(cuts.size - 1, k => {
+    Summary.of(scoring, key, cells, hits[k], visits[cuts[k]..cuts[k + 1]])
+  })
+
+  for k, each in summaries {
+    invariant @follows(start, cells, visits, cuts[k])
+
+    proof summary_is_right(
+      start,
+      each,
+      first,
+      cells,
+      hits[k],
+      visits,
+      cuts[0],
+      cuts[k],
+      cuts[k + 1],
+    )
+    @apply(
+      visits[cuts[k]].bins.span,
+      each,
+      edit cells,
+      proof_only(Progress { start, visits, from: cuts[k], to: cuts[k + 1] }),
+    )
+  }
 }
 
 // For each run, a bit for each cell that's hit in it or in an earlier one.
-simd fn hits_by_end_of(runs: [[Visit]]) -> List<tile.Bits> {
+simd fn hits_by_end_of(visits: [Visit], cuts: [Size]) -> List<tile.Bits> {
+  proved require cuts.size >= 1, are_cuts(visits, cuts)
+  claim result.size == cuts.size - 1
+  claim every k in 0..result.size { has_marks(result[k], visits, cuts[0], cuts[k + 1]) }
+
   var hits = [u64(0); tile.side], found = List<tile.Bits>()
-  for run in runs {
-    for visit in run {
-      if visit.hits is some(more) {
+  for run in 0..cuts.size - 1 {
+    invariant found.size == run, has_marks(hits, visits, cuts[0], cuts[run])
+    invariant every k in 0..run { has_marks(found[k], visits, cuts[0], cuts[k + 1]) }
+
+    for i in cuts[run]..cuts[run + 1] {
+      invariant has_marks(hits, visits, cuts[0], i)
+
+      if visits[i].hits is some(more) {
+        spec before = hits
         for y, row in more[..tile.side] { hits[y] |= row }
+        prove every y in 0..tile.side { hits[y] == before[y] | more[y] }
+        prove every slot in 0..area {
+          tile.has(hits, slot) == (tile.has(before, slot) or visits[i].is_marked(slot))
+        }
       }
     }
 
@@ -82,64 +232,109 @@ simd fn hits_by_end_of(runs: [[Visit]]) -> List<tile.Bits> {
   found
 }
 
-fn runs_of(visits: [Visit], size: Int) -> List<[Visit]> {
-  var runs = List<[Visit]>(), first = 0, groups = 0
+// Cuts the visits into runs. It returns where each starts, and then where the last one ends.
+fn cuts_of(visits: [Visit], size: Int) -> List<Size> {
+  claim result.first() == 0, result.last() == visits.size, are_cuts(visits, result)
+
+  var cuts: List<Size> = [0], groups = 0
   for i, visit in visits {
+    invariant cuts.size >= 1, cuts[0] == 0, are_cuts(visits, cuts), cuts[cuts.size - 1] <= i
+    invariant if i < visits.size {
+      every j in cuts[cuts.size - 1]..i { visits[j].bins.span == visits[i].bins.span }
+    } else {
+      cuts[cuts.size - 1] == i
+    }
+
     groups += visit.groups.size
     if groups >= size or i + 1 == visits.size or visits[i + 1].bins.span != visit.bins.span {
-      runs.push(visits[first..i + 1])
-      (first, groups) = (i + 1, 0)
+      cuts.push(i + 1)
+      groups = 0
     }
   }
 
-  runs
+  cuts
 }
 
-// Applies the next stretch to the tile's cells, which are unpacked while it's being merged.
+// Applies the next run.
 fn History.apply(
   edit self,
-  scoring: Scoring,
   span: Span,
   summary: Summary,
-  edit cells: [i8; tile.area],
+  edit cells: [i8; area],
+  at: ProofOnly<Progress>,
 ) {
+  proved require is_run(at.visits, at.from, at.to), span == at.visits[at.from].bins.span
+  proved require @follows(at.start, cells, at.visits, at.from),
+    is_right(at.start, summary, cells, at.visits, at.to)
+  claim @follows(at.start, cells, at.visits, at.to)
+
+  spec (was, before) = (self, cells)
+
   // A wedge may overlap the tile before any beam reaches it, which mustn't turn its time back.
+  if span.period > @span.period { @changes.check(@scoring, cells) }
   if span.era > @span.era {
-    @versions.push(Version { era: @span.era, cells: Frozen.of(Packed.of(cells, scoring.lowest)) })
+    @versions.push(Version { era: @span.era, cells: Frozen.of(Packed.of(cells, @scoring.lowest)) })
   }
 
-  if span.period > @span.period { @changes.check(scoring, cells) }
   @span = Span { era: max(@span.era, span.era), period: max(@span.period, span.period) }
-  summary.apply(scoring, edit cells)
+  summary.apply(@scoring, edit cells)
+  prove every slot in 0..area {
+    if hits_are_marked(at.visits, @key, slot) and is_in_order(at.visits) {
+      @has_eras(at.start, at.visits, slot)
+    }
+  } by {
+    prove every era: Int {
+      if era < @span.era {
+        kept_for(@versions, era, slot) == at.start.cell_after(era, at.visits, slot)
+      }
+    } by {
+      if era >= was.span.era {
+        prove every i in 0..at.visits.size { (at.visits[i].bins.span.era <= era) == (i < at.from) }
+        ends_era(at.visits, at.from, era)
+      }
+    }
+  }
 }
 
 // Returns the cells at the end of an era, or none if no beam had reached the tile by then.
 pub fn History.cells_after(self, era: Int) -> Frozen<Packed>? {
+  claim if result is some(cells) { cells.value.is_valid(@scoring) }
+  claim every slot in 0..area {
+    @cell_after(era, [], slot)
+      == if result is some(cells) { cells.value.cell(slot) } else { score.unknown }
+  }
+
   if @span.era <= era { return @cells }
   count = @versions.partition_point(version => version.era <= era)
+  prove every slot in 0..area {
+    kept_for(@versions, era, slot) == kept_for(@versions[..count], era, slot)
+  } by {
+    later_are_passed(@versions, count, era, slot)
+  }
+
   if count == 0 { none } else { @versions[count - 1].cells }
 }
 
 // Counts a cell's changes, including one that the next check would find.
-pub inline fn History.changes_at(self, scoring: Scoring, slot: Slot) -> Int {
-  @changes.changes_with(scoring, slot, @cells.value.at(slot))
+pub inline fn History.changes_at(self, slot: Slot) -> Int {
+  @changes.changes_with(@scoring, slot, @cells.value.at(slot))
 }
 
 // Whether any check found the cell free, or the next one would.
-pub fn History.was_free(self, scoring: Scoring, slot: Slot) -> Bool {
-  @changes.was_free_with(scoring, slot, @cells.value.at(slot))
+pub fn History.was_free(self, slot: Slot) -> Bool {
+  @changes.was_free_with(@scoring, slot, @cells.value.at(slot))
 }
 
 // Lists the cells that changed at least this often, with their counts.
-pub fn History.changing_cells(self, scoring: Scoring, min_changes: Int) -> List<(Cell, Int)> {
+pub fn History.changing_cells(self, min_changes: Int) -> List<(Cell, Int)> {
   require min_changes >= 1
 
-  var cells = [i8(0); tile.area], found = List<(Cell, Int)>()
+  var cells = [i8(0); area], found = List<(Cell, Int)>()
   @cells.value.unpack(edit cells)
-  for y, row in @changes.changed_with(scoring, cells) {
+  for y, row in @changes.changed_with(@scoring, cells) {
     tile.each_bit(row, x => {
       slot = y * tile.side + x
-      count = @changes.changes_with(scoring, slot, cells[slot])
+      count = @changes.changes_with(@scoring, slot, cells[slot])
       if count >= min_changes { found.push((@key.cell(slot), count)) }
     })
   }

@@ -5,7 +5,9 @@
 // 0 all along the row is left out.
 import masks
 import cpu/simd512
+import ./score { Scoring }
 import ./tile { Slot, area, side }
+import ./touch
 
 const digits = 8
 
@@ -18,6 +20,11 @@ Packed is Equal
 pub spec fn Packed.cell(self, slot: Slot) -> i8 {
   opaque
   i8.wrap(@lowest + @height(slot / side, slot % side, digits))
+}
+
+// Whether each cell is unknown or within its bounds.
+pub spec fn Packed.is_valid(self, scoring: Scoring) -> Bool {
+  @lowest == scoring.lowest and every slot in 0..area { touch.is_valid_cell(scoring, @cell(slot)) }
 }
 
 // The value of a cell's first few digits.

@@ -33,8 +33,8 @@ internal inline fn Scoring.state_of(self, cell: i8) -> State {
 // No two scores are further apart than this, so adding more has no further effect.
 const full_swing = 255
 
-// The function `score => (score + add).clamp(low, high)`.
-pub data Update { add: i16 where -full_swing <= it <= full_swing, low: i8, high: i8 }
+// The function `score => (score + add).clamp(low, high)`. `add` has room for that of any Tail.
+pub data Update { add: i16 where -full_swing <= it <= 2 * full_swing, low: i8, high: i8 }
 
 // The update of a cell that no beam reached. Only such an update has `unknown` as its `low`.
 pub const unchanged = Update { add: 0, low: unknown, high: 127 }

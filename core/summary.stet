@@ -440,7 +440,15 @@ inline fn with_hits(scoring: Scoring, later: Tail, beams: u16, all_hits: u16) ->
   tail
 }
 
+// What a cell's function gives.
+pub spec fn Summary.after(self, scoring: Scoring, slot: Slot, cell: i8) -> i8 {
+  opaque
+  @tail(slot).update(scoring, @ceilings[slot]).apply(cell)
+}
+
 pub simd fn Summary.apply(self, scoring: Scoring, edit cells: [i8; area]) {
+  claim every slot in 0..area { cells[slot] == @after(scoring, slot, (old cells)[slot]) }
+
   simd512.enable()
   for slot in 0..area {
     cells[slot] = @tail(slot).update(scoring, @ceilings[slot]).apply(cells[slot])

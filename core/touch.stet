@@ -81,6 +81,17 @@ pub spec fn is_valid_tail(scoring: Scoring, tail: Tail, ceiling: Int) -> Bool {
       or (tail.low == scoring.lowest and tail.high == scoring.highest))
 }
 
+pub proof fn stays_in_bounds(scoring: Scoring, tail: Tail, touches: [Touch]) {
+  require is_valid_tail(scoring, tail, scoring.highest)
+  decreases touches.size
+  claim is_valid_tail(scoring, with_earlier(scoring, tail, touches), scoring.highest)
+
+  if touches.last() is some(last) and tail.room != 0 {
+    one_step_back(scoring, tail, scoring.highest, 0, last)
+    stays_in_bounds(scoring, with_one_earlier(scoring, tail, last), touches[..touches.size - 1])
+  }
+}
+
 // Working backward and stopping early gives the score that the touches give one by one. The ceiling
 // only has to be the highest score if the cell is hit.
 pub proof fn backward_is_one_by_one(

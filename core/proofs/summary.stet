@@ -124,3 +124,32 @@ spec fn Summary.is_begun(
       }
     })
 }
+
+// A summary keeps a cell within its bounds and known, whatever its ceiling was. It gives the score
+// that the touches do one by one if the ceiling was right.
+pub proof fn gives_one_by_one(
+  summary: Summary,
+  scoring: Scoring,
+  slot: Slot,
+  ceiling: i8,
+  cell: i8,
+  touches: [Touch],
+) {
+  spec after = summary.after(scoring, slot, cell)
+
+  require summary.stands_for(scoring, slot, ceiling, touches)
+  require touch.is_valid_cell(scoring, cell), scoring.lowest <= ceiling <= scoring.highest
+
+  claim touch.is_valid_cell(scoring, after), cell == score.unknown or after != score.unknown
+  claim if touch.is_within(scoring, cell, ceiling)
+      and (ceiling == scoring.highest or not touches.has(:hit)) {
+    after == touch.one_by_one(scoring, cell, touches)
+  }
+
+  empty = Tail.empty(scoring, ceiling)
+  touch.stays_in_bounds(scoring, empty, touches)
+  if touch.is_within(scoring, cell, ceiling)
+      and (ceiling == scoring.highest or not touches.has(:hit)) {
+    touch.backward_is_one_by_one(scoring, empty, ceiling, cell, touches)
+  }
+}

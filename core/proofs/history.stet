@@ -1,0 +1,198 @@
+// Lemmas for history.stet, and the terms that only its proofs use.
+part of history
+
+// A merge that began with `start` is about to apply `visits[from..to]`.
+spec data Progress { start: History, visits: [Visit], from: Int, to: Int }
+
+spec fn is_run(visits: [Visit], from: Int, to: Int) -> Bool {
+  0 <= from < to <= visits.size
+    and every i in from..to { visits[i].bins.span == visits[from].bins.span }
+}
+
+spec fn are_cuts(visits: [Visit], cuts: [Size]) -> Bool {
+  (every k in 0..cuts.size { cuts[0] <= cuts[k] <= visits.size })
+    and every k in 1..cuts.size { is_run(visits, cuts[k - 1], cuts[k]) }
+}
+
+spec fn has_marks(hits: tile.Bits, visits: [Visit], from: Int, to: Int) -> Bool {
+  every i in max(from, 0)..min(to, visits.size) {
+    every slot in 0..area {
+      if visits[i].is_marked(slot) { tile.has(hits, slot) }
+    }
+  }
+}
+
+// Whether this and its unpacked cells are what `start` should be after the first few visits.
+spec fn History.follows(
+  self,
+  start: History,
+  cells: [i8; area],
+  visits: [Visit],
+  done: Int,
+) -> Bool {
+  0 <= done <= visits.size
+    and @scoring == start.scoring
+    and @key == start.key
+    and @span.era >= start.span.era
+    and @span.period >= start.span.period
+    and (every i in 0..done {
+      visits[i].bins.span.era <= @span.era and visits[i].bins.span.period <= @span.period
+    })
+    and (every slot in 0..area { is_reached(start, cells[slot], visits, done, slot) })
+    and every slot in 0..area {
+      if hits_are_marked(visits, @key, slot) and is_in_order(visits) {
+        @has_eras(start, visits, slot)
+      }
+    }
+}
+
+spec fn is_reached(start: History, cell: i8, visits: [Visit], done: Int, slot: Slot) -> Bool {
+  0 <= done <= visits.size
+    and is_valid_cell(start.scoring, cell)
+    and (start.cell(slot) == score.unknown or cell != score.unknown)
+    and if hits_are_marked(visits, start.key, slot) {
+      cell == start.cell_with(visits[..done], slot)
+    }
+}
+
+spec fn History.has_eras(self, start: History, visits: [Visit], slot: Slot) -> Bool {
+  every era: Int {
+    if era < @span.era {
+      kept_for(@versions, era, slot) == start.cell_after(era, visits, slot)
+    }
+  }
+}
+
+spec fn is_right(
+  start: History,
+  next: Summary,
+  cells: [i8; area],
+  visits: [Visit],
+  done: Int,
+) -> Bool {
+  every slot in 0..area {
+    is_reached(start, next.after(start.scoring, slot, cells[slot]), visits, done, slot)
+  }
+}
+
+proof fn ends_era(visits: [Visit], done: Int, era: Int) {
+  require 0 <= done <= visits.size,
+    every i in 0..visits.size { (visits[i].bins.span.era <= era) == (i < done) }
+  claim identical(visits.filter(visit => visit.bins.span.era <= era), visits[..done])
+}
+
+proof fn later_are_passed(versions: [Version], count: Int, era: Int, slot: Slot) {
+  require 0 <= count <= versions.size, every i in count..versions.size { versions[i].era > era }
+  decreases versions.size
+  claim kept_for(versions, era, slot) == kept_for(versions[..count], era, slot)
+
+  if count < versions.size {
+    later_are_passed(versions[..versions.size - 1], count, era, slot)
+  }
+}
+
+proof fn touches_join(visits: [Visit], from: Int, middle: Int, to: Int, key: Key, slot: Slot) {
+  require 0 <= from <= middle <= to <= visits.size
+  claim touches(visits[from..to], key, slot)
+    == touches(visits[from..middle], key, slot) + touches(visits[middle..to], key, slot)
+
+  prove identical(visits[from..to], visits[from..middle] + visits[middle..to])
+}
+
+proof fn unmarked_is_not_hit(visits: [Visit], from: Int, to: Int, key: Key, slot: Slot) {
+  require 0 <= from <= to <= visits.size,
+    hits_are_marked(visits, key, slot),
+    every i in from..to { not visits[i].is_marked(slot) }
+  decreases to
+  claim not touches(visits[from..to], key, slot).has(:hit)
+
+  if from < to {
+    unmarked_is_not_hit(visits, from, to - 1, key, slot)
+    touches_join(visits, from, to - 1, to, key, slot)
+  }
+}
+
+proof fn cell_goes_on(start: History, visits: [Visit], from: Int, to: Int, slot: Slot) {
+  require 0 <= from <= to <= visits.size
+  claim start.cell_with(visits[..to], slot) == one_by_one(
+    start.scoring,
+    start.cell_with(visits[..from], slot),
+    touches(visits[from..to], start.key, slot),
+  )
+
+  touches_join(visits, 0, from, to, start.key, slot)
+  touch.in_turn(
+    start.scoring,
+    start.cell(slot),
+    touches(visits[..from], start.key, slot),
+    touches(visits[from..to], start.key, slot),
+  )
+}
+
+// A run is summarized from the cells as they were at `base`, which is before it's applied. That's
+// enough, since no cell can have risen unless it's marked.
+proof fn summary_is_right(
+  start: History,
+  next: Summary,
+  first: [i8; area],
+  cells: [i8; area],
+  hits: tile.Bits,
+  visits: [Visit],
+  base: Int,
+  from: Int,
+  to: Int,
+) {
+  require 0 <= base <= from <= to <= visits.size, has_marks(hits, visits, base, to)
+  require every slot in 0..area { is_reached(start, first[slot], visits, base, slot) }
+  require every slot in 0..area { is_reached(start, cells[slot], visits, from, slot) }
+  require every slot in 0..area {
+    next.stands_for(
+      start.scoring,
+      slot,
+      summary.ceiling_of(start.scoring, first[slot], tile.has(hits, slot)),
+      touches(visits[from..to], start.key, slot),
+    )
+  }
+
+  claim is_right(start, next, cells, visits, to)
+
+  prove every slot in 0..area {
+    is_reached(start, next.after(start.scoring, slot, cells[slot]), visits, to, slot)
+  } by {
+    ceiling = summary.ceiling_of(start.scoring, first[slot], tile.has(hits, slot))
+    summary.gives_one_by_one(
+      next,
+      start.scoring,
+      slot,
+      ceiling,
+      cells[slot],
+      touches(visits[from..to], start.key, slot),
+    )
+    cell_goes_on(start, visits, from, to, slot)
+    if hits_are_marked(visits, start.key, slot) and not tile.has(hits, slot) {
+      cell_goes_on(start, visits, base, from, slot)
+      unmarked_is_not_hit(visits, base, from, start.key, slot)
+      unmarked_is_not_hit(visits, from, to, start.key, slot)
+    }
+  }
+}
+
+// Whether a cell is the same after all of the visits, and after those up to any time.
+spec fn History.is_unmoved(self, visits: [Visit], slot: Slot) -> Bool {
+  @cell_with(visits, slot) == @cell(slot) and every era: Int {
+    @cell_with(visits.filter(visit => visit.bins.span.era <= era), slot) == @cell(slot)
+  }
+}
+
+proof fn stays_lowest(start: History, visits: [Visit], slot: Slot) {
+  require hits_are_marked(visits, start.key, slot)
+  require visits.is_empty()
+    or (start.cell(slot) == start.scoring.lowest and every visit in visits { visit.hits is none })
+  claim start.is_unmoved(visits, slot)
+
+  unmarked_is_not_hit(visits, 0, visits.size, start.key, slot)
+  prove identical(visits[0..visits.size], visits)
+  prove every era: Int {
+    not touches(visits.filter(visit => visit.bins.span.era <= era), start.key, slot).has(:hit)
+  }
+}

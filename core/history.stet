@@ -8,7 +8,7 @@ import ./packed { Packed }
 import ./schedule { Span }
 import ./score { Scoring }
 import ./summary { Summary }
-import ./tally { Tally }
+import ./tally { Findings, Tally }
 import ./tile { Cell, Key, Slot, area }
 import ./touch { is_valid_cell, one_by_one }
 
@@ -39,6 +39,7 @@ data Version { era: Int, cells: Frozen<Packed> }
 pub fn History.new(scoring: Scoring, key: Key, span: Span) -> History {
   claim result.scoring == scoring, result.key == key
   claim every slot in 0..area { result.cell(slot) == score.unknown }
+  claim every slot in 0..area { result.findings(slot) == Findings {} }
 
   cells = Frozen.of(Packed.of([score.unknown; area], scoring.lowest))
   History { scoring, key, cells, span }
@@ -64,6 +65,27 @@ spec fn kept_for(versions: [Version], era: Int, slot: Slot) -> i8 {
   } else {
     kept_for(versions[..versions.size - 1], era, slot)
   }
+}
+
+// What's been found of a cell before a period, with a check at the end of every earlier one.
+pub spec fn History.findings_before(self, period: Int, visits: [Visit], slot: Slot) -> Findings {
+  decreases period - @span.period
+
+  if period <= @span.period { return @changes.findings(slot) }
+  cell = @cell_with(visits.filter(visit => visit.bins.span.period < period), slot)
+  @findings_before(period - 1, visits, slot).after(@scoring.state_of(cell))
+}
+
+// What's been found of a cell, if the latest map counts as one last check.
+pub spec fn History.findings(self, slot: Slot) -> Findings {
+  claim result == @findings_before(@span.period + 1, [], slot)
+
+  @changes.findings(slot).after(@scoring.state_of(@cell(slot)))
+}
+
+// Whether the tile's last stretch and some more visits are all in or before a period.
+pub spec fn History.is_by(self, visits: [Visit], period: Int) -> Bool {
+  @span.period <= period and every visit in visits { visit.bins.span.period <= period }
 }
 
 pub spec fn is_in_order(visits: [Visit]) -> Bool {
@@ -104,6 +126,17 @@ pub fn History.merge(edit self, visits: [Visit], run_size: Int) {
     }
   }
 
+  // Its changes are those that a check at the end of every period would find.
+  claim every slot in 0..area {
+    if hits_are_marked(visits, @key, slot) and is_in_order(visits) {
+      every period: Int {
+        if (old self).is_by(visits, period) {
+          @findings_before(period, [], slot) == (old self).findings_before(period, visits, slot)
+        }
+      }
+    }
+  }
+
   // Misses change nothing in a tile that's all at the lowest score.
   if visits.is_empty()
       or (@cells.value.is_all_lowest() and visits.all(visit => visit.hits is none)) {
@@ -111,6 +144,16 @@ pub fn History.merge(edit self, visits: [Visit], run_size: Int) {
       if hits_are_marked(visits, @key, slot) { @is_unmoved(visits, slot) }
     } by {
       stays_lowest(self, visits, slot)
+    }
+
+    prove every slot in 0..area {
+      every period: Int {
+        if hits_are_marked(visits, @key, slot) {
+          @findings_before(period, [], slot) == @findings_before(period, visits, slot)
+        }
+      }
+    } by {
+      finds_the_same(self, visits, period, slot)
     }
 
     return
@@ -132,6 +175,19 @@ pub fn History.merge(edit self, visits: [Visit], run_size: Int) {
   spec unpacked = self
   @cells = Frozen.of(Packed.of(cells, @scoring.lowest))
   prove identical(visits[..cuts[run]], visits)
+  prove every slot in 0..area {
+    every period: Int {
+      if hits_are_marked(visits, @key, slot)
+          and is_in_order(visits)
+          and (old self).is_by(visits, period) {
+        @findings_before(period, [], slot) == (old self).findings_before(period, visits, slot)
+      }
+    }
+  } by {
+    checks_again(self, [], 0, @span.period, period, slot)
+    checks_again(old self, visits, visits.size, @span.period, period, slot)
+  }
+
   prove every slot in 0..area {
     if hits_are_marked(visits, @key, slot) and is_in_order(visits) {
       every era: Int {
@@ -270,6 +326,16 @@ fn History.apply(
 
   spec (was, before) = (self, cells)
 
+  prove every slot in 0..area {
+    if is_in_order(at.visits) and span.period > @span.period {
+      at.start.findings_before(span.period, at.visits, slot)
+        == at.start.findings_before(@span.period, at.visits, slot)
+          .after(@scoring.state_of(at.start.cell_with(at.visits[..at.from], slot)))
+    }
+  } by {
+    checks_again(at.start, at.visits, at.from, @span.period, span.period, slot)
+  }
+
   // A wedge may overlap the tile before any beam reaches it, which mustn't turn its time back.
   if span.period > @span.period { @changes.check(@scoring, cells) }
   if span.era > @span.era {
@@ -317,22 +383,36 @@ pub fn History.cells_after(self, era: Int) -> Frozen<Packed>? {
 
 // Counts a cell's changes, including one that the next check would find.
 pub inline fn History.changes_at(self, slot: Slot) -> Int {
+  claim result == @findings(slot).changes
+
   @changes.changes_with(@scoring, slot, @cells.value.at(slot))
 }
 
 // Whether any check found the cell free, or the next one would.
 pub fn History.was_free(self, slot: Slot) -> Bool {
+  claim result == @findings(slot).was_free
+
   @changes.was_free_with(@scoring, slot, @cells.value.at(slot))
+}
+
+// Whether a cell is in this tile, and has this many changes.
+pub spec fn History.reports(self, cell: Cell, changes: Int) -> Bool {
+  tile.key_of(cell) == @key and changes == @findings(tile.slot_of(cell)).changes
 }
 
 // Lists the cells that changed at least this often, with their counts.
 pub fn History.changing_cells(self, min_changes: Int) -> List<(Cell, Int)> {
   require min_changes >= 1
+  claim every (cell, count) in result { @reports(cell, count) and count >= min_changes }
 
   var cells = [i8(0); area], found = List<(Cell, Int)>()
   @cells.value.unpack(edit cells)
   for y, row in @changes.changed_with(@scoring, cells) {
+    invariant every (cell, count) in found { @reports(cell, count) and count >= min_changes }
+
     tile.each_bit(row, x => {
+      invariant every (cell, count) in found { @reports(cell, count) and count >= min_changes }
+
       slot = y * tile.side + x
       count = @changes.changes_with(@scoring, slot, cells[slot])
       if count >= min_changes { found.push((@key.cell(slot), count)) }

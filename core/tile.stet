@@ -38,6 +38,8 @@ pub inline fn key_of(cell: Cell) -> Key { Key { x: cell.x >> side_bits, y: cell.
 pub inline fn slot_of(cell: Cell) -> Slot { (cell.y & (side - 1)) * side + (cell.x & (side - 1)) }
 
 pub inline fn Key.cell(self, slot: Slot) -> Cell {
+  claim key_of(result) == self, slot_of(result) == slot
+
   Cell { x: @x * side + slot % side, y: @y * side + slot / side }
 }
 

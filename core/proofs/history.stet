@@ -38,10 +38,13 @@ spec fn History.follows(
     and (every i in 0..done {
       visits[i].bins.span.era <= @span.era and visits[i].bins.span.period <= @span.period
     })
+    and (@span.period == start.span.period
+      or any i in 0..done { visits[i].bins.span.period == @span.period })
     and (every slot in 0..area { is_reached(start, cells[slot], visits, done, slot) })
     and every slot in 0..area {
       if hits_are_marked(visits, @key, slot) and is_in_order(visits) {
         @has_eras(start, visits, slot)
+          and @changes.findings(slot) == start.findings_before(@span.period, visits, slot)
       }
     }
 }
@@ -79,6 +82,38 @@ proof fn ends_era(visits: [Visit], done: Int, era: Int) {
   require 0 <= done <= visits.size,
     every i in 0..visits.size { (visits[i].bins.span.era <= era) == (i < done) }
   claim identical(visits.filter(visit => visit.bins.span.era <= era), visits[..done])
+}
+
+proof fn ends_period(visits: [Visit], done: Int, period: Int) {
+  require 0 <= done <= visits.size,
+    every i in 0..visits.size { (visits[i].bins.span.period < period) == (i < done) }
+  claim identical(visits.filter(visit => visit.bins.span.period < period), visits[..done])
+}
+
+// One check stands for those of all the periods in which nothing reached the tile.
+proof fn checks_again(
+  start: History,
+  visits: [Visit],
+  done: Int,
+  last: Int,
+  next: Int,
+  slot: Slot,
+) {
+  require 0 <= done <= visits.size, start.span.period <= last <= next
+  require every i in 0..done { visits[i].bins.span.period <= last }
+  require every i in done..visits.size { visits[i].bins.span.period >= next }
+  decreases next - last
+
+  spec found = start.scoring.state_of(start.cell_with(visits[..done], slot))
+  claim if last < next {
+    start.findings_before(next, visits, slot)
+      == start.findings_before(last, visits, slot).after(found)
+  }
+
+  if last < next {
+    ends_period(visits, done, next)
+    checks_again(start, visits, done, last, next - 1, slot)
+  }
 }
 
 proof fn later_are_passed(versions: [Version], count: Int, era: Int, slot: Slot) {
@@ -194,5 +229,21 @@ proof fn stays_lowest(start: History, visits: [Visit], slot: Slot) {
   prove identical(visits[0..visits.size], visits)
   prove every era: Int {
     not touches(visits.filter(visit => visit.bins.span.era <= era), start.key, slot).has(:hit)
+  }
+}
+
+proof fn finds_the_same(start: History, visits: [Visit], period: Int, slot: Slot) {
+  require hits_are_marked(visits, start.key, slot)
+  require visits.is_empty()
+    or (start.cell(slot) == start.scoring.lowest and every visit in visits { visit.hits is none })
+  decreases period - start.span.period
+  claim start.findings_before(period, visits, slot) == start.findings_before(period, [], slot)
+
+  if period > start.span.period {
+    finds_the_same(start, visits, period - 1, slot)
+    unmarked_is_not_hit(visits, 0, visits.size, start.key, slot)
+    prove identical(visits[0..visits.size], visits)
+    prove not touches(visits.filter(visit => visit.bins.span.period < period), start.key, slot)
+      .has(:hit)
   }
 }

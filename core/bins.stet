@@ -183,8 +183,8 @@ pub simd fn Bins.of(stretch: Stretch, batch: [Scan], steps: Steps, cell_size: F6
     (first_fan, upcoming) = (fans.size, sources[min(position + 1, sources.size - 1)].ranges)
     for index in 0..source.blocks() {
       upcoming.prefetch(index * lanes)
-      beams = source.block(u8(index))
-      fan.each_in(beams, u8(index), source, u32(position), found => fans.push(found))
+      beams = source.block(u8(index)) else panic("the source has this block")
+      fan.add_fans(edit fans, beams, u8(index), source, u32(position))
       marks.add(source.origin.point, beams, key => tiles.bin_of(key))
     }
 
@@ -218,12 +218,17 @@ pub fn Bins.visits(self, position_of: fn(Key) -> Int?) -> List<(Int, Visit)> {
 }
 
 // Finds the beams of a fan's block again, which is quicker than reading them back would be.
-pub inline fn Bins.block_of(self, each: Fan) -> Block { @sources[each.source].block(each.block) }
-
 // Returns none if the fan isn't from this stretch.
+pub inline fn Bins.block_of(self, each: Fan) -> Block? {
+  (try @sources.get(each.source)).block(each.block)
+}
+
 pub inline fn Bins.lines_of(self, each: Fan) -> Lines? {
-  source = try @sources.get(each.source)
-  Lines.of(each, source.block(each.block))
+  claim if result is some(lines) {
+    @block_of(each) is some(beams) and lines.end_as(beams, each.wedge.from_x, each.wedge.from_y)
+  }
+
+  Lines.of(each, try @block_of(each))
 }
 
 pub inline fn Bins.prefetch_block(self, each: Fan) {
@@ -251,7 +256,8 @@ simd fn Bins.arrival(self, bin: Int) -> (Int, Int, Int)? {
   for entry in reverse last_first([@visit(bin)]) {
     position = entry.position()
     each = @fans[position]
-    (from, beams) = (@sources[each.source].origin.point, @block_of(each))
+    from = @sources[each.source].origin.point
+    beams = @block_of(each) else panic("the fan is from this stretch")
     for lane in 0..lanes { search.put(lane, Wedge.of_beam(beams.beam(from, lane))) }
     arrived = search.run(lanes, key, whole_tile) & each.members()
     if arrived != 0 {

@@ -63,9 +63,14 @@ pub type Source {
   start_y: F64,
 }
 
+pub spec fn Source.has_echo(self) -> Bool { @ranges.any(range => @laser.is_echo(range)) }
+
 // Appends a scan's sources, in order.
 pub fn add_sources(edit sources: List<Source>, each: Scan, turns: Turns, cell_size: F64) {
   from each, turns
+  claim if not each.has_echo() and not (old sources).any(source => source.has_echo()) {
+    not sources.any(source => source.has_echo())
+  }
 
   origin = each.origin(cell_size)
 
@@ -75,6 +80,10 @@ pub fn add_sources(edit sources: List<Source>, each: Scan, turns: Turns, cell_si
   added = magic + 0.5 + F64(doubt) / F64(1 << fraction_bits)
   var first = scan.direction_of(each.pose.heading + each.laser.first_angle)
   for start in 0..each.ranges.size by most_blocks * lanes {
+    invariant if not each.has_echo() and not (old sources).any(source => source.has_echo()) {
+      not sources.any(source => source.has_echo())
+    }
+
     if start > 0 { first = turned(first, turns.step, most_blocks * lanes) }
     sources.push(Source {
       ranges: each.ranges[start..].first_items(most_blocks * lanes),
@@ -106,11 +115,27 @@ pub type Reach = i32 where -(1 << 23) <= it < 1 << 23
 // that's valid and each one that echoed.
 pub data Block { x: [Reach; lanes], y: [Reach; lanes], valid: u16, echoes: u16 }
 
-// Finds a block's beams.
+// Whether one of the beams echoed in a cell, which is counted from the laser's.
+pub spec fn Block.echoes_in(self, from: Point, column: Int, row: Int) -> Bool {
+  any k in 0..lanes {
+    has_bit(@echoes, k) and cell_of(@x[k], from.x) == column and cell_of(@y[k], from.y) == row
+  }
+}
+
+// Finds a block's beams, or returns none if it's past the last reading.
 //
 // All 16 directions are found at once, which differs from turning one into the next in the last few
 // bits. If that might round an end to another subcell, they're found one by one.
-pub inline fn Source.block(self, index: u8) -> Block {
+pub inline fn Source.block(self, index: u8) -> Block? {
+  // Only a reading that's classed as an echo gives a beam that has one.
+  claim if result is some(beams) {
+    every k in 0..lanes {
+      has_bit(beams.echoes, k)
+        == (@ranges.get(index * lanes + k) is some(range) and @laser.is_echo(range))
+    }
+  }
+
+  if Int(index) * lanes >= @ranges.size { return none }
   readings = @readings(index)
   var lengths = [F32(0); lanes], fixed_x = [u64(0); lanes], fixed_y = [u64(0); lanes]
   for k in 0..lanes { lengths[k] = @laser.length_of(readings[k]) }
@@ -155,6 +180,10 @@ fn Source.ends_one_by_one(self, index: u8) -> ([Reach; lanes], [Reach; lanes]) {
 
 // The last block is filled up with invalid readings.
 inline fn Source.readings(self, index: u8) -> [F32; lanes] {
+  claim every k in 0..lanes {
+    identical(result[k], @ranges.get(index * lanes + k) else 0.0)
+  }
+
   first = Int(index) * lanes
   var found = [F32(0); lanes]
   if first + lanes <= @ranges.size {
@@ -167,6 +196,8 @@ inline fn Source.readings(self, index: u8) -> [F32; lanes] {
 }
 
 fn padded(ranges: [F32]) -> [F32; lanes] {
+  claim every k in 0..lanes { identical(result[k], ranges.get(k) else 0.0) }
+
   var found = [F32(0); lanes]
   found[..ranges.size].copy_from(ranges)
   found
@@ -179,5 +210,7 @@ pub inline fn Block.beam(self, from: Point, lane: Lane) -> Beam {
 
 // Returns the cell that a beam ends in along one axis, counted from the laser's cell.
 pub inline fn cell_of(end: Reach, from: Int) -> i32 {
+  claim result == ((from + end) >> beam.subcell_bits) - (from >> beam.subcell_bits)
+
   (end + i32(from & (subcells - 1))) >> beam.subcell_bits
 }

@@ -34,7 +34,8 @@ test "a scan of several parts has the ends that turning one by one gives, at the
   add_sources(edit sources, scans[0], turns, 1.0)
   for source in sources {
     for i in 0..source.ranges.size {
-      ray = source.block(u8(i / lanes)).beam(source.origin.point, i % lanes)
+      beams = source.block(u8(i / lanes)) else panic("it has this block")
+      ray = beams.beam(source.origin.point, i % lanes)
       ends.push((ray.to.x, ray.to.y, ray.has_echo))
     }
   }

@@ -26,6 +26,13 @@ pub spec fn Fan.single_touch(self, key: Key, slot: Slot) -> Touch {
   if @has_echo and @wedge.end_in(key) == slot { :hit } else { :miss }
 }
 
+// Whether it starts at a laser, and as a single beam only echoes where one of a block's does.
+pub spec fn Fan.is_from(self, from: Point, beams: Block) -> Bool {
+  @wedge.from_x == i32.wrap(from.x)
+    and @wedge.from_y == i32.wrap(from.y)
+    and if @is_single() and @has_echo { beams.echoes_in(from, @wedge.far_x, @wedge.far_y) }
+}
+
 // Returns a bit for each of its lanes.
 pub inline fn Fan.members(self) -> u16 { lanes_between(@ends % lanes, @ends / lanes) }
 
@@ -37,8 +44,19 @@ inline fn lanes_between(first: Lane, last: Lane) -> u16 {
 // cells between them would be looked at for nothing, and `Lines` needs fans to be narrow.
 const widest_gap = 8
 
-// Visits the fans of a block in order, given its position and its source's.
-pub inline fn each_in(beams: Block, index: u8, source: Source, position: u32, visit: fn(Fan)) {
+// Appends the fans of a block in order, given its position and its source's.
+pub inline fn add_fans(
+  edit fans: List<Fan>,
+  beams: Block,
+  index: u8,
+  source: Source,
+  position: u32,
+) {
+  claim fans.size >= old fans.size, identical(fans[..old fans.size], old fans)
+  claim every each in fans[old fans.size..] {
+    each.source == position and each.block == index and each.is_from(source.origin.point, beams)
+  }
+
   from = source.origin.point
   var lengths = [F32(0); lanes], slopes = [u32(0); lanes]
   for k in 0..lanes {
@@ -57,6 +75,11 @@ pub inline fn each_in(beams: Block, index: u8, source: Source, position: u32, vi
   joined = beams.valid & (beams.valid <<% 1) & ~turns & ~apart
   var firsts = beams.valid & ~joined, lasts = beams.valid & ~(joined >> 1)
   while firsts != 0 {
+    invariant fans.size >= old fans.size, identical(fans[..old fans.size], old fans)
+    invariant every each in fans[old fans.size..] {
+      each.source == position and each.block == index and each.is_from(from, beams)
+    }
+
     (first, last) = (firsts.trailing_zeros() % lanes, lasts.trailing_zeros() % lanes)
     (firsts, lasts) = (firsts & (firsts - 1), lasts & (lasts - 1))
     members = lanes_between(first, last)
@@ -78,13 +101,23 @@ pub inline fn each_in(beams: Block, index: u8, source: Source, position: u32, vi
     }
 
     has_echo = beams.echoes & members != 0
-    visit(Fan {
+    found = Fan {
       wedge: shape,
       block: index,
       source: position,
       ends: u8(first + last * lanes),
       has_echo,
-    })
+    }
+
+    prove found.is_single() == (first == last)
+    prove if first == last and has_echo { has_bit(beams.echoes, first) }
+    prove if first == last {
+      shape.far_x == block.cell_of(beams.x[first], from.x)
+        and shape.far_y == block.cell_of(beams.y[first], from.y)
+    }
+
+    prove found.is_from(from, beams)
+    fans.push(found)
   }
 }
 
@@ -109,18 +142,30 @@ pub type Lines {
   run: [u32; lanes],
   rise: [u32; lanes],
   width: [u32; lanes],
-  // The steps that each beam takes, and the same for one that echoed or -1 for any other.
+  // The steps that each beam takes, the cell that it ends in, and a bit for each one that echoed.
   steps: [Steps; lanes],
-  steps_to_echo: [Steps; lanes],
+  end_x: [i32; lanes],
+  end_y: [i32; lanes],
+  echoes: u16,
 }
 
-type Steps = i32 where -1 <= it < 1 << 17
+type Steps = i32 where 0 <= it < 1 << 17
+
+// Whether these have the ends and echoes of a block's beams.
+pub spec fn Lines.end_as(self, beams: Block, from_x: Int, from_y: Int) -> Bool {
+  @echoes == beams.echoes and every k in 0..lanes {
+    @end_x[k] == block.cell_of(beams.x[k], from_x)
+      and @end_y[k] == block.cell_of(beams.y[k], from_y)
+  }
+}
 
 pub inline fn Lines.of(each: Fan, beams: Block) -> Lines {
+  claim result.end_as(beams, each.wedge.from_x, each.wedge.from_y)
+
   (x, y) = each.wedge.mirrored_start()
   members = u32(each.members())
   var offset = [u32(0); lanes], runs = offset, rises = offset, width = offset
-  var steps: [Steps; lanes] = [0; lanes], steps_to_echo = steps
+  var steps: [Steps; lanes] = [0; lanes], end_x = [i32(0); lanes], end_y = end_x
   for k in 0..lanes {
     (run, rise) = (beams.x[k].abs(), beams.y[k].abs())
     (runs[k], rises[k]) = (run, rise)
@@ -130,22 +175,29 @@ pub inline fn Lines.of(each: Fan, beams: Block) -> Lines {
     offset[k] = corner >> (subcell_bits + 1)
     width[k] = if (members >> k) & 1 != 0 { max(run + rise, 1) } else { 0 }
     steps[k] = i32(((u32(x) + run) >> subcell_bits) + ((u32(y) + rise) >> subcell_bits))
-    steps_to_echo[k] = if (u32(beams.echoes) >> k) & 1 != 0 { steps[k] } else { -1 }
+    end_x[k] = block.cell_of(beams.x[k], each.wedge.from_x)
+    end_y[k] = block.cell_of(beams.y[k], each.wedge.from_y)
   }
 
-  Lines { offset, run: runs, rise: rises, width, steps, steps_to_echo }
+  Lines { offset, run: runs, rise: rises, width, steps, end_x, end_y, echoes: beams.echoes }
 }
 
 // Returns a bit for each beam that reaches a cell of its wedge, and one for each that hits it.
 pub inline fn Lines.reaching(self, column: i16, row: i16) -> (u16, u16) {
   claim result.1 & ~result.0 == 0
 
+  // A beam only hits a cell if it echoed there.
+  claim every k in 0..lanes {
+    has_bit(result.1, k)
+      == (has_bit(result.0, k) and has_bit(@echoes, k) and @end_x[k] == column and @end_y[k] == row)
+  }
+
   (x, y) = (i32(column.abs()), i32(row.abs()))
   reach = masks.bitmask_x16(k => {
     (@offset[k] +% @run[k] *% u32(y) -% @rise[k] *% u32(x) < @width[k]) & (x <= @steps[k] - y)
   })
 
-  (reach, reach & masks.bitmask_x16(k => x == @steps_to_echo[k] - y))
+  (reach, reach & @echoes & masks.bitmask_x16(k => (@end_x[k] == column) & (@end_y[k] == row)))
 }
 
 // The same for a cell of a tile, given the tile's first cell.

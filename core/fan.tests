@@ -9,7 +9,7 @@ import ./tile
 fn reached(binned: Bins, position: Int) -> Set<(Int, Int, Int)> {
   each = binned.fans[position]
   from = binned.sources[each.source].origin.point
-  lines = Lines.of(each, binned.block_of(each))
+  lines = binned.lines_of(each) else panic("the fan is from these bins")
   var cells = Set<(Int, Int, Int)>()
   for cell in cells_in(each.wedge, from.cell()) {
     (beams, _) = lines.reaching(i16(cell.x - from.cell().x), i16(cell.y - from.cell().y))

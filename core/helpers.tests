@@ -20,7 +20,7 @@ pub fn bins_of(scans: [Scan], steps: Steps, cell_size: F64) -> Bins {
 pub fn members_of(binned: Bins, position: Int) -> List<(Int, Beam)> {
   fan = binned.fans[position]
   source = binned.sources[fan.source]
-  ends = binned.block_of(fan)
+  ends = binned.block_of(fan) else panic("the fan is from these bins")
   members = List.filled_by(lanes, lane => lane).filter(lane => (fan.members() >> lane) & 1 != 0)
   members.map(lane => (lane, ends.beam(source.origin.point, lane)))
 }

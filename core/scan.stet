@@ -48,6 +48,8 @@ internal inline fn Laser.length_of(self, range: F32) -> F32 {
   if (range > 0.0) & (@min_range <= range) { length } else { 0.0 }
 }
 
+pub spec fn Scan.has_echo(self) -> Bool { @ranges.any(range => @laser.classify(range) is :echo) }
+
 pub table Problem | explanation: Str {
   bad_position    | "its position isn't a number, or is over 2^32 cells from the origin"
   bad_angle       | "one of its angles isn't finite"

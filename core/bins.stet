@@ -179,16 +179,23 @@ pub simd fn Bins.of(stretch: Stretch, batch: [Scan], steps: Steps, cell_size: F6
   blocks = sources.sum(source => source.blocks())
   var fans = List<Fan>(), marks = Marks {}, tiles = Directory.new(blocks * 3)
   fans.reserve(blocks * 3 / 2)
+  spec var homes: [Key] = []
   for position, source in sources {
+    invariant homes.size == fans.size, tiles.is_near(homes)
+
     (first_fan, upcoming) = (fans.size, sources[min(position + 1, sources.size - 1)].ranges)
     for index in 0..source.blocks() {
+      invariant first_fan <= fans.size, tiles.is_near(homes)
+
       upcoming.prefetch(index * lanes)
       beams = source.block(u8(index)) else panic("the source has this block")
       fan.add_fans(edit fans, beams, u8(index), source, u32(position))
       marks.add(source.origin.point, beams, key => tiles.bin_of(key))
     }
 
-    tiles.add(fans, first_fan, tile.key_of(source.origin.point.cell()))
+    home = tile.key_of(source.origin.point.cell())
+    spec homes = homes + range_list(first_fan, fans.size).map(_ => home)
+    tiles.add(fans, first_fan, home, proof_only(homes))
   }
 
   Listing { keys, starts, groups } = tiles.finish()

@@ -19,11 +19,17 @@ pub inline fn each_tile(wedges: Wedges<lanes>, count: Int, visit: fn(Key, u16)) 
   for y in Int((outlines.y + bottom) >> side_bits)..=Int((outlines.y + top) >> side_bits) {
     (firsts, lasts) = outlines.tiles_in_row(i16(y))
     var end = -beyond_reach
-    for k in 0..lanes { end = max(end, lasts[k]) }
+    for k in 0..lanes {
+      invariant end <= beyond_reach
+
+      end = max(end, lasts[k])
+    }
 
     // Skipping a gap costs more than going through a short one.
     var x = -beyond_reach
     while x <= end {
+      invariant x >= -beyond_reach
+
       start = next_column(firsts, lasts, x)
       x = min(start + longest_gap, end + 1)
       for at in start..x {
@@ -39,7 +45,7 @@ pub inline fn each_tile(wedges: Wedges<lanes>, count: Int, visit: fn(Key, u16)) 
 const longest_gap = 24
 
 // No beam goes this many cells.
-const beyond_reach: i32 = 1 << 15
+pub const beyond_reach: i32 = 1 << 15
 
 // The wedges' edges and rectangles. They're counted from the laser's cell, which is at `x` and `y`
 // in its tile. A lane that isn't in use has no rows.
@@ -75,6 +81,8 @@ inline fn Outlines.of(wedges: Wedges<lanes>, count: Int) -> Outlines {
 
 // Returns each wedge's first and last tiles in a row of them. The first is higher if it has none.
 inline fn Outlines.tiles_in_row(self, row: i16) -> ([i32; lanes], [i32; lanes]) {
+  claim every k in 0..lanes { result.1[k] <= beyond_reach }
+
   start = i32(row) * side - @y
   var firsts = [i32(0); lanes], lasts = [i32(0); lanes]
   for k in 0..lanes {
@@ -97,6 +105,8 @@ inline fn column_at(x: F64) -> i32 {
 
 // Returns the first column from `from` on that any wedge has.
 inline fn next_column(firsts: [i32; lanes], lasts: [i32; lanes], from: i32) -> i32 {
+  claim result >= from
+
   var next = i32.max_value()
   for k in 0..lanes {
     next = min(next, if lasts[k] >= from { firsts[k] } else { beyond_reach })

@@ -8,7 +8,7 @@ import ./scan { Scan }
 import ./schedule { Span }
 import ./search { Search }
 import ./stretch { Stretch }
-import ./tile { Bitmap, Key, Slot, side }
+import ./tile { Bitmap, Key, Slot, area, side }
 import ./touch { Touch }
 import ./wedge { Wedge }
 
@@ -24,6 +24,9 @@ pub type Bins {
   groups: List<Group>,
   hits: Hits,
 }
+  claim are_sound(@sources, @fans, @keys, @starts, @groups, @hits)
+
+pub spec fn Bins.has_echo(self) -> Bool { @sources.any(source => source.has_echo()) }
 
 // What a stretch has for one tile: the fans that may reach it, in time order, and a bit for each
 // cell that's hit.
@@ -41,11 +44,24 @@ pub spec fn Visit.is_marked(self, slot: Slot) -> Bool {
   @hits is some(rows) and has_bit(rows.get(slot / side) else 0, slot % side)
 }
 
+pub spec fn Visit.hits_cell(self, key: Key, slot: Slot) -> Bool {
+  opaque
+  touches([self], key, slot).has(:hit)
+}
+
+pub spec fn Visit.marks_its_hits(self, key: Key, slot: Slot) -> Bool {
+  @is_marked(slot) or not @hits_cell(key, slot)
+}
+
+pub spec fn Visit.only_misses(self) -> Bool {
+  every key: Key {
+    every slot in 0..area { not @hits_cell(key, slot) }
+  }
+}
+
 // Whether each visit that hits a cell has it marked.
 pub spec fn hits_are_marked(visits: [Visit], key: Key, slot: Slot) -> Bool {
-  every i in 0..visits.size {
-    visits[i].is_marked(slot) or not touches(visits[i..i + 1], key, slot).has(:hit)
-  }
+  every visit in visits { visit.marks_its_hits(key, slot) }
 }
 
 pub spec fn Visit.touches_of(self, position: Int, key: Key, slot: Slot) -> [Touch] {
@@ -168,47 +184,92 @@ pub fn steps_of(batch: [Scan]) -> Steps {
 
 pub simd fn Bins.of(stretch: Stretch, batch: [Scan], steps: Steps, cell_size: F64) -> Bins {
   from batch, steps
+  claim result.span == stretch.span
+  claim if result.has_echo() { batch.any(each => each.has_echo()) }
 
   simd512.enable()
   var sources = List<Source>()
   for i in stretch.scans {
+    invariant if sources.any(source => source.has_echo()) { batch.any(each => each.has_echo()) }
+
     turns = steps.get(batch[i].laser.angle_step.bits()) else panic("the steps are from this batch")
     block.add_sources(edit sources, batch[i], turns, cell_size)
   }
 
   blocks = sources.sum(source => source.blocks())
-  var fans = List<Fan>(), marks = Marks {}, tiles = Directory.new(blocks * 3)
+  var fans = List<Fan>(), marks = Marks.new(), tiles = Directory.new(blocks * 3)
   fans.reserve(blocks * 3 / 2)
-  spec var homes: [Key] = []
   for position, source in sources {
-    invariant homes.size == fans.size, tiles.is_near(homes)
+    invariant tiles.is_near(homes_of(sources, fans)), are_marked(sources, fans, marks, tiles)
 
     (first_fan, upcoming) = (fans.size, sources[min(position + 1, sources.size - 1)].ranges)
+    spec (earlier, listed) = (fans, tiles)
     for index in 0..source.blocks() {
-      invariant first_fan <= fans.size, tiles.is_near(homes)
+      invariant first_fan <= fans.size,
+        identical(fans[..first_fan], earlier),
+        tiles.only_adds_bins(listed)
+      invariant every at in first_fan..fans.size { fans[at].source == position }
+      invariant are_marked(sources, fans, marks, tiles)
 
       upcoming.prefetch(index * lanes)
-      beams = source.block(u8(index)) else panic("the source has this block")
-      fan.add_fans(edit fans, beams, u8(index), source, u32(position))
-      marks.add(source.origin.point, beams, key => tiles.bin_of(key))
+      add_block(sources, u32(position), u8(index), edit fans, edit marks, edit tiles)
     }
 
-    home = tile.key_of(source.origin.point.cell())
-    spec homes = homes + range_list(first_fan, fans.size).map(_ => home)
-    tiles.add(fans, first_fan, home, proof_only(homes))
+    spec (homes, before) = (homes_of(sources, fans), tiles)
+    prove homes_of(sources, earlier).is_prefix_of(homes)
+    proof directory.stays_near(listed, tiles, homes_of(sources, earlier), homes)
+    tiles.add(fans, first_fan, tile.key_of(source.origin.point.cell()), proof_only(homes))
+    proof stay_marked(sources, fans, marks, before, marks, tiles)
   }
 
+  spec (all_marks, all_tiles) = (marks, tiles)
   Listing { keys, starts, groups } = tiles.finish()
-  Bins { span: stretch.span, sources, fans, keys, starts, groups, hits: marks.finish() }
+  hits = marks.finish()
+  proof finish_soundly(sources, fans, all_marks, all_tiles, keys, starts, groups, hits)
+  Bins { span: stretch.span, sources, fans, keys, starts, groups, hits }
+}
+
+// Appends a block's fans, and marks the cells that they hit.
+inline fn add_block(
+  sources: [Source],
+  position: u32,
+  index: u8,
+  edit fans: List<Fan>,
+  edit marks: Marks,
+  edit tiles: Directory,
+) {
+  proved require are_marked(sources, fans, marks, tiles)
+  claim are_marked(sources, fans, marks, tiles), tiles.only_adds_bins(old tiles)
+  claim fans.size >= old fans.size, identical(fans[..old fans.size], old fans)
+  claim every at in old fans.size..fans.size { fans[at].source == position }
+
+  source = sources[position]
+  beams = source.block(index) else panic("the source has this block")
+  fan.add_fans(edit fans, beams, index, source, position)
+  marks.add(source.origin.point, beams, edit tiles)
+  proof stay_marked(sources, old fans, old marks, old tiles, marks, tiles)
+  prove every at in old fans.size..fans.size { is_marked(sources, fans[at], marks, tiles) }
 }
 
 pub fn Bins.visit(self, bin: Int) -> Visit {
-  Visit {
+  claim result.bins.span == @span
+
+  // Every cell that its beams hit is marked, and a beam with no echo hits none.
+  claim every slot in 0..area {
+    @keys.get(bin) is some(key) and result.marks_its_hits(key, slot)
+  }
+
+  claim if not @has_echo() { result.only_misses() }
+
+  visit = Visit {
     bins: self,
     fans: @fans,
     groups: @groups[@starts[bin]..@starts[bin + 1]],
     hits: @hits.of(bin),
   }
+
+  proof visit_is_sound(self, bin, visit)
+  visit
 }
 
 // Lists the visit to each tile that has a position, with that position.

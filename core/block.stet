@@ -2,6 +2,7 @@
 import masks
 import ./beam { Beam, Point, subcells }
 import ./scan { Direction, Laser, Origin, Scan }
+import ./tile { Cell }
 
 pub const lanes = 16
 
@@ -114,6 +115,14 @@ pub type Reach = i32 where -(1 << 23) <= it < 1 << 23
 // The beams of 16 readings. It has their ends in subcells from the laser, and a bit for each one
 // that's valid and each one that echoed.
 pub data Block { x: [Reach; lanes], y: [Reach; lanes], valid: u16, echoes: u16 }
+
+// The cell that a beam ends in.
+pub spec fn Block.end(self, from: Point, lane: Lane) -> Cell {
+  Cell {
+    x: from.cell().x + cell_of(@x[lane], from.x),
+    y: from.cell().y + cell_of(@y[lane], from.y),
+  }
+}
 
 // Whether one of the beams echoed in a cell, which is counted from the laser's.
 pub spec fn Block.echoes_in(self, from: Point, column: Int, row: Int) -> Bool {

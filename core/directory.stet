@@ -65,6 +65,10 @@ pub spec fn Directory.keeps_bins(self, before: Directory) -> Bool {
     and every bin in 0..before.bins.size { @bins[bin].key == before.bins[bin].key }
 }
 
+pub spec fn Directory.only_adds_bins(self, before: Directory) -> Bool {
+  @keeps_bins(before) and @entries == before.entries
+}
+
 // Whether it lists no fan for a tile that's far from its laser's. `homes` has each laser's tile.
 pub spec fn Directory.is_near(self, homes: [Key]) -> Bool {
   every entry in @entries { is_near(@bins[entry.bin].key, entry.group, homes) }
@@ -79,7 +83,7 @@ pub fn Directory.new(expected_entries: Int) -> Directory {
 }
 
 pub inline fn Directory.bin_of(edit self, key: Key) -> u32 {
-  claim @bin(key) == result, @keeps_bins(old self), @entries == old @entries
+  claim @bin(key) == result, @only_adds_bins(old self)
 
   @find(code_of(key))
 }
@@ -160,7 +164,9 @@ pub spec fn Directory.groups_of(self, bin: Int) -> [Group] { groups_in(@entries,
 pub fn Directory.finish(take self) -> Listing {
   claim result.starts.size == result.keys.size + 1
   claim every bin in 0..result.keys.size {
-    @bin(result.keys[bin]) is some(same) and same == bin and result.keys[bin].x.abs() <= 1 << 31
+    @bin(result.keys[bin]) is some(same)
+      and same == bin
+      and -(1 << 31) <= result.keys[bin].x < 1 << 31
   }
 
   // A tile keeps all of its groups, in the order that they were added.

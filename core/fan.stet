@@ -208,3 +208,28 @@ pub spec fn Lines.reaching_in(self, corner: (i32, i32), slot: Slot) -> (u16, u16
 
   @reaching(i16.wrap(corner.0 + slot % side), i16.wrap(corner.1 + slot / side))
 }
+
+pub proof fn hits_are_echoes(
+  lines: Lines,
+  beams: Block,
+  from: Point,
+  corner: (i32, i32),
+  slot: Slot,
+) {
+  spec (column, row) = (corner.0 + slot % side, corner.1 + slot / side)
+
+  require lines.end_as(beams, i32.wrap(from.x), i32.wrap(from.y)),
+    i16.wrap(column) == column,
+    i16.wrap(row) == row
+
+  claim if lines.reaching_in(corner, slot).1 != 0 { beams.echoes_in(from, column, row) }
+
+  unfold lines.reaching_in(corner, slot)
+  hits = lines.reaching_in(corner, slot).1
+  if hits != 0 {
+    lane = masks.first_set_bit(hits)
+    prove lane < lanes
+    prove block.cell_of(beams.x[lane], from.x) == column,
+      block.cell_of(beams.y[lane], from.y) == row
+  }
+}

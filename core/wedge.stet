@@ -118,6 +118,17 @@ pub inline fn Wedge.corner_of(self, key: Key) -> (i32, i32) {
   (cells_between(@from_x, key.x), cells_between(@from_y, key.y))
 }
 
+// The low bits are enough for any tile that's less than 2^16 from the laser's.
+pub proof fn corner_is_exact(wedge: Wedge, from: Point, key: Key) {
+  spec home = tile.key_of(from.cell())
+
+  require wedge.from_x == i32.wrap(from.x), wedge.from_y == i32.wrap(from.y)
+  require (key.x - home.x).abs() < 1 << 16, (key.y - home.y).abs() < 1 << 16
+
+  claim wedge.corner_of(key).0 == key.x * side - from.cell().x
+  claim wedge.corner_of(key).1 == key.y * side - from.cell().y
+}
+
 inline fn cells_between(from: i32, tiles: Int) -> i32 {
   (i32.wrap(tiles *% (side * subcells)) -% (from & -subcells)) >> subcell_bits
 }

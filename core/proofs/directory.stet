@@ -16,6 +16,29 @@ spec fn is_near(code: Int, group: Group, homes: [Key]) -> Bool {
   }
 }
 
+pub proof fn groups_are_near(tiles: Directory, homes: [Key], key: Key, bin: Int) {
+  require tiles.is_near(homes),
+    tiles.bin(key) is some(same) and same == bin,
+    -(1 << 31) <= key.x < 1 << 31
+  claim every group in tiles.groups_of(bin) {
+    every k in 0..lanes {
+      if has_bit(group.members, k) {
+        homes.get(group.first + k) is some(home) and are_near(key, home)
+      }
+    }
+  }
+}
+
+pub proof fn stays_near(before: Directory, tiles: Directory, earlier: [Key], homes: [Key]) {
+  require before.is_near(earlier), tiles.only_adds_bins(before), earlier.is_prefix_of(homes)
+  claim tiles.is_near(homes)
+}
+
+pub proof fn keeps_bin(before: Directory, tiles: Directory) {
+  require tiles.keeps_bins(before)
+  claim every key: Key { before.bin(key) is none or tiles.bin(key) == before.bin(key) }
+}
+
 proof fn offset_is_near(home: Key, offset: Key, code: Code, group: Group, homes: [Key]) {
   require home.x.abs() <= 1 << 30,
     are_near(offset, Key { x: 0, y: 0 }),

@@ -144,6 +144,8 @@ proof fn unmarked_is_not_hit(visits: [Visit], from: Int, to: Int, key: Key, slot
   if from < to {
     unmarked_is_not_hit(visits, from, to - 1, key, slot)
     touches_join(visits, from, to - 1, to, key, slot)
+    prove identical(visits[to - 1..to], [visits[to - 1]])
+    prove not visits[to - 1].hits_cell(key, slot)
   }
 }
 

@@ -74,7 +74,15 @@ pub fn Mapper.new(settings: Settings = Settings {}, moments: [Moment] = []) -> M
 // Merges a batch of scans, which may be in any order. Scans from the same moment are applied in the
 // order given. No scan may be from before one in an earlier batch. If it fails, nothing is merged.
 pub fn Mapper.add(edit self, batch: [Scan]) fails BadScan {
+  claim fails == batch.any(each => (old self).refuses(each))
   claim if fails { identical(self, old self) }
+
+  // No scan from before one of these can be merged afterward.
+  claim if succeeds {
+    every each in batch { @latest_time is some(latest) and each.time <= latest }
+  }
+
+  claim if old @latest_time is some(before) { @latest_time is some(latest) and before <= latest }
 
   @check(batch)
   weight = batch.sum(each => stretch.weight_of(each, @settings.cell_size))
@@ -124,7 +132,14 @@ fn Mapper.was_free(self, cell: Cell) -> Bool {
   @tiles[position].was_free(tile.slot_of(cell))
 }
 
+spec fn Mapper.refuses(self, each: Scan) -> Bool {
+  each.problem(@settings.cell_size) is not none
+    or (@latest_time is some(latest) and each.time < latest)
+}
+
 fn Mapper.check(self, batch: [Scan]) fails BadScan {
+  claim fails == batch.any(each => @refuses(each))
+
   for index, each in batch {
     if each.problem(@settings.cell_size) is some(problem) { fail BadScan { index, problem } }
     if @latest_time is some(latest) and each.time < latest {
@@ -134,6 +149,10 @@ fn Mapper.check(self, batch: [Scan]) fails BadScan {
 }
 
 fn Mapper.merge(edit self, batch: [Scan], stretch_size: Int, run_size: Int = history.longest_run) {
+  claim every each in batch { @latest_time is some(latest) and each.time <= latest }
+  claim (batch.is_empty() and @latest_time == old @latest_time)
+    or batch.any(each => @latest_time == each.time)
+
   stretches = stretch.cut(batch, @times, @settings.cell_size, stretch_size)
   steps = bins.steps_of(batch)
   for round in stretch.rounds(stretches) { @merge_round(batch, steps, round, run_size) }

@@ -5,17 +5,32 @@
 // and the checks for changes cut it into periods. Each includes the moment that ends it.
 pub data Span { era: Int, period: Int }
 
+pub spec fn Span.is_by(self, later: Span) -> Bool { @era <= later.era and @period <= later.period }
+
 pub type Schedule { moments: List<Moment>, check_every: Duration where it > 0s }
   claim @moments.is_sorted()
 
+pub spec fn Schedule.is_chosen(self, moment: Moment) -> Bool { @moments.has(moment) }
+
 pub fn Schedule.new(moments: [Moment], check_every: Duration) -> Schedule {
   require check_every > 0s
+  claim every moment: Moment { result.is_chosen(moment) == moments.has(moment) }
 
   Schedule { moments: moments.sorted(), check_every }
 }
 
 pub fn Schedule.span_of(self, time: Moment) -> Span {
+  // A period has the time after one check, up to and including the next.
+  claim (result.period - 1) * @check_every.micros()
+    < time.micros()
+    <= result.period * @check_every.micros()
+
   Span { era: @era_of(time), period: time.micros().ceil_div(@check_every.micros()) }
+}
+
+pub proof fn spans_keep_order(times: Schedule, earlier: Moment, later: Moment) {
+  require earlier <= later
+  claim times.span_of(earlier).is_by(times.span_of(later))
 }
 
 // Returns none if the moment isn't a chosen one.

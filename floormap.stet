@@ -17,10 +17,13 @@ import ./core/history { History }
 import ./core/packed { Packed }
 import ./core/place
 import ./core/scan
-import ./core/schedule { Schedule }
+import ./core/schedule { Schedule, Span }
 import ./core/score
 import ./core/stretch { Stretch }
 import ./core/tile
+import ./core/touch
+
+part core/proofs/floormap
 
 pub type Scan = scan.Scan
 pub type Pose = scan.Pose
@@ -64,10 +67,30 @@ pub type Mapper {
   positions: Map<tile.Key, Int> = Map(),
   latest_time: Moment? = none,
 }
+  claim every key, at in @positions { @tiles.get(at) is some(each) and each.key == key }
+  claim every at, each in @tiles {
+    @positions.get(each.key) == at and each.scoring == @settings.scoring
+  }
+
+// A cell's score, or `unknown`.
+spec fn Mapper.cell(self, cell: Cell) -> i8 {
+  position = @positions.get(tile.key_of(cell)) else return score.unknown
+  @tiles[position].cell(tile.slot_of(cell))
+}
+
+// Whether every cell that was known still is, and no score has risen unless there was an echo.
+spec fn Mapper.goes_on_from(self, before: Mapper, has_echo: Bool) -> Bool {
+  identical(@settings, before.settings) and @times == before.times and every cell: Cell {
+    (before.cell(cell) == score.unknown or @cell(cell) != score.unknown)
+      and (has_echo or touch.is_no_higher(@cell(cell), before.cell(cell)))
+  }
+}
 
 // The scans themselves aren't kept, so the moments for `map_at` have to be chosen here. They may be
 // in any order. Each costs a copy of the tiles that beams reached since the one before it.
 pub fn Mapper.new(settings: Settings = Settings {}, moments: [Moment] = []) -> Mapper {
+  claim every cell: Cell { result.cell(cell) == score.unknown }
+
   Mapper { settings, times: Schedule.new(moments, settings.check_every) }
 }
 
@@ -76,6 +99,7 @@ pub fn Mapper.new(settings: Settings = Settings {}, moments: [Moment] = []) -> M
 pub fn Mapper.add(edit self, batch: [Scan]) fails BadScan {
   claim fails == batch.any(each => (old self).refuses(each))
   claim if fails { identical(self, old self) }
+  claim @goes_on_from(old self, batch.any(each => each.has_echo()))
 
   // No scan from before one of these can be merged afterward.
   claim if succeeds {
@@ -149,37 +173,99 @@ fn Mapper.check(self, batch: [Scan]) fails BadScan {
 }
 
 fn Mapper.merge(edit self, batch: [Scan], stretch_size: Int, run_size: Int = history.longest_run) {
+  claim @goes_on_from(old self, batch.any(each => each.has_echo()))
   claim every each in batch { @latest_time is some(latest) and each.time <= latest }
   claim (batch.is_empty() and @latest_time == old @latest_time)
     or batch.any(each => @latest_time == each.time)
 
   stretches = stretch.cut(batch, @times, @settings.cell_size, stretch_size)
   steps = bins.steps_of(batch)
-  for round in stretch.rounds(stretches) { @merge_round(batch, steps, round, run_size) }
+  for round in stretch.rounds(stretches) {
+    invariant @goes_on_from(old self, batch.any(each => each.has_echo())),
+      @latest_time == old @latest_time
+
+    @merge_round(batch, steps, round, run_size)
+  }
+
   @latest_time = batch.max_by(each => each.time)?.time else @latest_time
 }
 
 fn Mapper.merge_round(edit self, batch: [Scan], steps: Steps, stretches: [Stretch], run_size: Int) {
-  Settings { cell_size, scoring, .. } = @settings
+  proved require stretch.is_in_order(stretches)
+  claim @goes_on_from(old self, batch.any(each => each.has_echo())),
+    @latest_time == old @latest_time
+
   sorted = parallel.map(stretches, each => {
-    binned = Bins.of(each, batch, steps, cell_size)
+    binned = Bins.of(each, batch, steps, @settings.cell_size)
     new_keys = binned.first_reached(key => not @positions.has(key))
     (binned, new_keys)
   })
 
+  prove every i in 0..sorted.size {
+    sorted[i].0.span == stretches[i].span
+      and (batch.any(each => each.has_echo()) or not sorted[i].0.has_echo())
+  }
+
   for (binned, new_keys) in sorted {
+    invariant @goes_on_from(old self, false), @latest_time == old @latest_time
+
     for key in new_keys {
-      if @positions.get_or_insert(key, @tiles.size) == @tiles.size {
-        @tiles.push(History.new(scoring, key, binned.span))
-      }
+      invariant @goes_on_from(old self, false), @latest_time == old @latest_time
+
+      @add_tile(key, binned.span)
     }
   }
 
+  visits = parallel.map(sorted, ((binned, _)) => binned.visits(@positions))
+  prove every i in 0..visits.size {
+    every (position, visit) in visits[i] { sorted[i].0.gives(@positions, position, visit) }
+  }
+
+  spec before = self
+  merge_tiles(edit @tiles, visits, run_size)
+  proof merged_goes_on(before, self, visits, batch.any(each => each.has_echo()))
+}
+
+inline fn Mapper.add_tile(edit self, key: tile.Key, span: Span) {
+  claim every cell: Cell { @cell(cell) == (old self).cell(cell) }
+  claim identical(@settings, old @settings), @times == old @times, @latest_time == old @latest_time
+
+  if @positions.get_or_insert(key, @tiles.size) == @tiles.size {
+    @tiles.push(History.new(@settings.scoring, key, span))
+  }
+}
+
+// The visits to one tile, from each stretch in turn.
+spec fn visits_to(visits: [List<(Int, Visit)>], position: Int) -> [Visit] {
+  opaque
+  visits.flat_map(in_stretch => in_stretch.filter(each => each.0 == position).map(each => each.1))
+}
+
+// Merges each stretch's visits, which are listed with the positions of their tiles.
+fn merge_tiles(edit tiles: [History], visits: [List<(Int, Visit)>], run_size: Int) {
+  proved require are_ready(tiles, visits)
+  claim tiles.size == (old tiles).size
+  claim every position in 0..tiles.size {
+    tiles[position].is_merged((old tiles)[position], visits_to(visits, position))
+  }
+
   // The other cores wait for whatever isn't in a parallel loop, so that's kept to a counting sort.
-  visits = parallel.map(sorted, ((binned, _)) => binned.visits(key => @positions.get(key)))
-  (starts, order) = order_by_tile(visits, @tiles.size)
-  @tiles.parallel_each((position, edit each) => {
+  (starts, order) = order_by_tile(visits, tiles.size)
+  prove every position in 0..tiles.size {
+    tiles[position].can_merge(visits_to(visits, position))
+  } by {
+    can_merge_own(tiles, visits, position)
+  }
+
+  tiles.parallel_each((position, edit each) => {
+    invariant every done in 0..position {
+      tiles[done].is_merged((old tiles)[done], visits_to(visits, done))
+    }
+
+    invariant every later in position..tiles.size { identical(tiles[later], (old tiles)[later]) }
+
     own = order[starts[position]..starts[position + 1]].map(((i, j)) => visits[i][j].1)
+    proof own_are_visits(visits, position, order[starts[position]..starts[position + 1]], own)
     each.merge(own, run_size)
   })
 }
@@ -187,20 +273,61 @@ fn Mapper.merge_round(edit self, batch: [Scan], steps: Steps, stretches: [Stretc
 // Returns where each tile's visits start in a list, and the list, which has each one's positions in
 // `visits`. A tile's stay in time order.
 fn order_by_tile(visits: [List<(Int, Visit)>], tiles: Size) -> (List<Int>, List<(u32, u32)>) {
-  var starts = List.filled(tiles + 1, 0)
-  for in_stretch in visits {
-    for (position, _) in in_stretch { starts[position] += 1 }
+  proved require every in_stretch in visits {
+    every (position, _) in in_stretch { 0 <= position < tiles }
   }
 
-  for position in 0..tiles { starts[position + 1] += starts[position] }
+  claim result.0.size == tiles + 1
+  claim every position in 0..tiles {
+    0 <= result.0[position] <= result.0[position + 1] <= result.1.size
+      and widened(result.1[result.0[position]..result.0[position + 1]])
+        == picks(visits, position, 0, 0)
+  }
 
-  var order = List.filled(starts[tiles], (u32(0), u32(0)))
-  for i, in_stretch in reverse visits {
+  var starts = List.filled(tiles + 1, 0)
+  for i, in_stretch in visits {
+    invariant starts.size == tiles + 1, are_counted(visits, starts, i, 0), starts[tiles] == 0
+
     for j, (position, _) in in_stretch {
-      starts[position] -= 1
-      order[starts[position]] = (u32(i), u32(j))
+      invariant starts.size == tiles + 1, are_counted(visits, starts, i, j), starts[tiles] == 0
+
+      starts[position] += 1
     }
   }
 
+  prove picks(visits, tiles, 0, 0).is_empty()
+  for position in 0..tiles {
+    invariant starts.size == tiles + 1,
+      every p in 0..tiles + 1 {
+        starts[p] == if p <= position { end_of(visits, p + 1) } else { picks(visits, p, 0, 0).size }
+      }
+
+    starts[position + 1] += starts[position]
+  }
+
+  var order = List.filled(starts[tiles], (u32(0), u32(0)))
+  proof ends_rise(visits, tiles + 1)
+  for i, in_stretch in reverse visits {
+    invariant starts.size == tiles + 1,
+      starts[tiles] == end_of(visits, tiles),
+      order.size == starts[tiles]
+    invariant every p in 0..tiles { is_placed(visits, p, i, 0, starts[p], order) }
+
+    for j, (position, _) in reverse in_stretch {
+      invariant starts.size == tiles + 1,
+        starts[tiles] == end_of(visits, tiles),
+        order.size == starts[tiles]
+      invariant every p in 0..tiles { is_placed(visits, p, i, j, starts[p], order) }
+
+      spec (was, before) = (starts, order)
+      starts[position] -= 1
+      order[starts[position]] = (u32(i), u32(j))
+      prove every p in 0..tiles { is_placed(visits, p, i, j, starts[p], order) } by {
+        places_one(visits, p, u32(i), u32(j), was[p], was[position], before, order)
+      }
+    }
+  }
+
+  prove every p in 0..tiles + 1 { starts[p] == end_of(visits, p) }
   (starts, order)
 }

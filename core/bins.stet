@@ -273,16 +273,29 @@ pub fn Bins.visit(self, bin: Int) -> Visit {
 }
 
 // Lists the visit to each tile that has a position, with that position.
-pub fn Bins.visits(self, position_of: fn(Key) -> Int?) -> List<(Int, Visit)> {
+pub fn Bins.visits(self, positions: Map<Key, Int>) -> List<(Int, Visit)> {
   from self
+  claim result.map(((position, _)) => position) == @keys.filter_map(key => positions.get(key))
+  claim every (position, visit) in result { @gives(positions, position, visit) }
 
   var found = List<(Int, Visit)>()
   found.reserve(@keys.size)
   for bin, key in @keys {
-    if position_of(key) is some(position) { found.push((position, @visit(bin))) }
+    invariant found.map(((position, _)) => position)
+      == @keys[..bin].filter_map(each => positions.get(each))
+    invariant every (position, visit) in found { @gives(positions, position, visit) }
+
+    if positions.get(key) is some(position) { found.push((position, @visit(bin))) }
   }
 
   found
+}
+
+// Whether a visit has what `visit` claims, for the tile at a position.
+pub spec fn Bins.gives(self, positions: Map<Key, Int>, position: Int, visit: Visit) -> Bool {
+  visit.bins.span == @span and (@has_echo() or visit.only_misses()) and any key in @keys {
+    positions.get(key) == position and every slot in 0..area { visit.marks_its_hits(key, slot) }
+  }
 }
 
 // Finds the beams of a fan's block again, which is quicker than reading them back would be.

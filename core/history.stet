@@ -83,17 +83,28 @@ pub spec fn History.findings(self, slot: Slot) -> Findings {
   @changes.findings(slot).after(@scoring.state_of(@cell(slot)))
 }
 
-// Whether the tile's last stretch and some more visits are all in or before a period.
-pub spec fn History.is_by(self, visits: [Visit], period: Int) -> Bool {
-  @span.period <= period and every visit in visits { visit.bins.span.period <= period }
+// Whether some visits are in time order, and have marked every cell that they hit.
+pub spec fn History.can_merge(self, visits: [Visit]) -> Bool {
+  opaque
+  (every j in 0..visits.size {
+    every i in 0..j { visits[i].bins.span.is_by(visits[j].bins.span) }
+  }) and every slot in 0..area { hits_are_marked(visits, @key, slot) }
 }
 
-pub spec fn is_in_order(visits: [Visit]) -> Bool {
-  every j in 0..visits.size {
-    every i in 0..j {
-      visits[i].bins.span.era <= visits[j].bins.span.era
-        and visits[i].bins.span.period <= visits[j].bins.span.period
-    }
+// Whether each cell is as if some visits' beams had been applied to `before` one by one: now, at
+// the end of every era, and in what checks have found by any period from the last visit's on.
+pub spec fn History.is_merged(self, before: History, visits: [Visit]) -> Bool {
+  opaque
+  @scoring == before.scoring and @key == before.key and every slot in 0..area {
+    @cell(slot) == before.cell_with(visits, slot)
+      and (every era: Int {
+        @cell_after(era, [], slot) == before.cell_after(era, visits, slot)
+      })
+      and every period: Int {
+        if before.span.period <= period and visits.all(visit => visit.bins.span.period <= period) {
+          @findings_before(period, [], slot) == before.findings_before(period, visits, slot)
+        }
+      }
   }
 }
 
@@ -106,56 +117,13 @@ const summaries_at_once = 16
 
 // Summarizes the next stretches that reached this tile, in parallel, and applies them in order.
 pub fn History.merge(edit self, visits: [Visit], run_size: Int) {
-  claim @scoring == old @scoring, @key == old @key
-
-  // A cell that a beam reached is never unknown again.
-  claim every slot in 0..area {
-    (old self).cell(slot) == score.unknown or @cell(slot) != score.unknown
-  }
-
-  // Each cell is as if the beams had been applied one by one, now and at the end of every era.
-  claim every slot in 0..area {
-    if hits_are_marked(visits, @key, slot) { @cell(slot) == (old self).cell_with(visits, slot) }
-  }
-
-  claim every slot in 0..area {
-    if hits_are_marked(visits, @key, slot) and is_in_order(visits) {
-      every era: Int {
-        @cell_after(era, [], slot) == (old self).cell_after(era, visits, slot)
-      }
-    }
-  }
-
-  // Its changes are those that a check at the end of every period would find.
-  claim every slot in 0..area {
-    if hits_are_marked(visits, @key, slot) and is_in_order(visits) {
-      every period: Int {
-        if (old self).is_by(visits, period) {
-          @findings_before(period, [], slot) == (old self).findings_before(period, visits, slot)
-        }
-      }
-    }
-  }
+  proved require @can_merge(visits)
+  claim @is_merged(old self, visits)
 
   // Misses change nothing in a tile that's all at the lowest score.
   if visits.is_empty()
       or (@cells.value.is_all_lowest() and visits.all(visit => visit.hits is none)) {
-    prove every slot in 0..area {
-      if hits_are_marked(visits, @key, slot) { @is_unmoved(visits, slot) }
-    } by {
-      stays_lowest(self, visits, slot)
-    }
-
-    prove every slot in 0..area {
-      every period: Int {
-        if hits_are_marked(visits, @key, slot) {
-          @findings_before(period, [], slot) == @findings_before(period, visits, slot)
-        }
-      }
-    } by {
-      finds_the_same(self, visits, period, slot)
-    }
-
+    proof can_pass_over(self, visits)
     return
   }
 
@@ -174,33 +142,7 @@ pub fn History.merge(edit self, visits: [Visit], run_size: Int) {
 
   spec unpacked = self
   @cells = Frozen.of(Packed.of(cells, @scoring.lowest))
-  prove identical(visits[..cuts[run]], visits)
-  prove every slot in 0..area {
-    every period: Int {
-      if hits_are_marked(visits, @key, slot)
-          and is_in_order(visits)
-          and (old self).is_by(visits, period) {
-        @findings_before(period, [], slot) == (old self).findings_before(period, visits, slot)
-      }
-    }
-  } by {
-    checks_again(self, [], 0, @span.period, period, slot)
-    checks_again(old self, visits, visits.size, @span.period, period, slot)
-  }
-
-  prove every slot in 0..area {
-    if hits_are_marked(visits, @key, slot) and is_in_order(visits) {
-      every era: Int {
-        @cell_after(era, [], slot) == (old self).cell_after(era, visits, slot)
-      }
-    }
-  } by {
-    prove every era: Int {
-      if era >= @span.era {
-        identical(visits.filter(visit => visit.bins.span.era <= era), visits)
-      }
-    }
-  }
+  proof ends_merged(old self, unpacked, self, cells, visits)
 }
 
 // Summarizes the runs between some cuts, and applies them to the tile's cells, which are unpacked
@@ -327,7 +269,7 @@ fn History.apply(
   spec (was, before) = (self, cells)
 
   prove every slot in 0..area {
-    if is_in_order(at.visits) and span.period > @span.period {
+    if span.period > @span.period {
       at.start.findings_before(span.period, at.visits, slot)
         == at.start.findings_before(@span.period, at.visits, slot)
           .after(@scoring.state_of(at.start.cell_with(at.visits[..at.from], slot)))
@@ -344,11 +286,7 @@ fn History.apply(
 
   @span = Span { era: max(@span.era, span.era), period: max(@span.period, span.period) }
   summary.apply(@scoring, edit cells)
-  prove every slot in 0..area {
-    if hits_are_marked(at.visits, @key, slot) and is_in_order(at.visits) {
-      @has_eras(at.start, at.visits, slot)
-    }
-  } by {
+  prove every slot in 0..area { @has_eras(at.start, at.visits, slot) } by {
     prove every era: Int {
       if era < @span.era {
         kept_for(@versions, era, slot) == at.start.cell_after(era, at.visits, slot)

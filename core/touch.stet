@@ -19,14 +19,16 @@ pub spec fn is_valid_cell(scoring: Scoring, cell: Int) -> Bool {
   cell == unknown or scoring.lowest <= cell <= scoring.highest
 }
 
+pub spec fn is_no_higher(cell: Int, before: Int) -> Bool {
+  if before == unknown { cell < 0 } else { cell <= before }
+}
+
 pub spec fn one_by_one(scoring: Scoring, cell: i8, touches: [Touch]) -> i8 {
   claim if is_valid_cell(scoring, cell) { is_valid_cell(scoring, result) }
   claim (result == unknown) == (cell == unknown and touches.is_empty())
 
   // Misses alone never raise a score, and never make a new cell look like an obstacle.
-  claim if is_valid_cell(scoring, cell) and not touches.has(:hit) {
-    if cell == unknown { result < 0 } else { result <= cell }
-  }
+  claim if is_valid_cell(scoring, cell) and not touches.has(:hit) { is_no_higher(result, cell) }
 
   last = touches.last() else return cell
   after_touch(scoring, one_by_one(scoring, cell, touches[..touches.size - 1]), last)
@@ -79,17 +81,6 @@ pub spec fn is_valid_tail(scoring: Scoring, tail: Tail, ceiling: Int) -> Bool {
     and Int(tail.room) <= ceiling - scoring.lowest
     and (ceiling == scoring.highest
       or (tail.low == scoring.lowest and tail.high == scoring.highest))
-}
-
-pub proof fn stays_in_bounds(scoring: Scoring, tail: Tail, touches: [Touch]) {
-  require is_valid_tail(scoring, tail, scoring.highest)
-  decreases touches.size
-  claim is_valid_tail(scoring, with_earlier(scoring, tail, touches), scoring.highest)
-
-  if touches.last() is some(last) and tail.room != 0 {
-    one_step_back(scoring, tail, scoring.highest, 0, last)
-    stays_in_bounds(scoring, with_one_earlier(scoring, tail, last), touches[..touches.size - 1])
-  }
 }
 
 // Working backward and stopping early gives the score that the touches give one by one. The ceiling

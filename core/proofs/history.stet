@@ -31,6 +31,7 @@ spec fn History.follows(
   done: Int,
 ) -> Bool {
   0 <= done <= visits.size
+    and start.can_merge(visits)
     and @scoring == start.scoring
     and @key == start.key
     and @span.era >= start.span.era
@@ -42,20 +43,13 @@ spec fn History.follows(
       or any i in 0..done { visits[i].bins.span.period == @span.period })
     and (every slot in 0..area { is_reached(start, cells[slot], visits, done, slot) })
     and every slot in 0..area {
-      if hits_are_marked(visits, @key, slot) and is_in_order(visits) {
-        @has_eras(start, visits, slot)
-          and @changes.findings(slot) == start.findings_before(@span.period, visits, slot)
-      }
+      @has_eras(start, visits, slot)
+        and @changes.findings(slot) == start.findings_before(@span.period, visits, slot)
     }
 }
 
 spec fn is_reached(start: History, cell: i8, visits: [Visit], done: Int, slot: Slot) -> Bool {
-  0 <= done <= visits.size
-    and is_valid_cell(start.scoring, cell)
-    and (start.cell(slot) == score.unknown or cell != score.unknown)
-    and if hits_are_marked(visits, start.key, slot) {
-      cell == start.cell_with(visits[..done], slot)
-    }
+  0 <= done <= visits.size and cell == start.cell_with(visits[..done], slot)
 }
 
 spec fn History.has_eras(self, start: History, visits: [Visit], slot: Slot) -> Bool {
@@ -179,7 +173,9 @@ proof fn summary_is_right(
   from: Int,
   to: Int,
 ) {
-  require 0 <= base <= from <= to <= visits.size, has_marks(hits, visits, base, to)
+  require start.can_merge(visits),
+    0 <= base <= from <= to <= visits.size,
+    has_marks(hits, visits, base, to)
   require every slot in 0..area { is_reached(start, first[slot], visits, base, slot) }
   require every slot in 0..area { is_reached(start, cells[slot], visits, from, slot) }
   require every slot in 0..area {
@@ -197,6 +193,13 @@ proof fn summary_is_right(
     is_reached(start, next.after(start.scoring, slot, cells[slot]), visits, to, slot)
   } by {
     ceiling = summary.ceiling_of(start.scoring, first[slot], tile.has(hits, slot))
+    cell_goes_on(start, visits, from, to, slot)
+    if not tile.has(hits, slot) {
+      cell_goes_on(start, visits, base, from, slot)
+      unmarked_is_not_hit(visits, base, from, start.key, slot)
+      unmarked_is_not_hit(visits, from, to, start.key, slot)
+    }
+
     summary.gives_one_by_one(
       next,
       start.scoring,
@@ -205,12 +208,6 @@ proof fn summary_is_right(
       cells[slot],
       touches(visits[from..to], start.key, slot),
     )
-    cell_goes_on(start, visits, from, to, slot)
-    if hits_are_marked(visits, start.key, slot) and not tile.has(hits, slot) {
-      cell_goes_on(start, visits, base, from, slot)
-      unmarked_is_not_hit(visits, base, from, start.key, slot)
-      unmarked_is_not_hit(visits, from, to, start.key, slot)
-    }
   }
 }
 
@@ -247,5 +244,70 @@ proof fn finds_the_same(start: History, visits: [Visit], period: Int, slot: Slot
     prove identical(visits[0..visits.size], visits)
     prove not touches(visits.filter(visit => visit.bins.span.period < period), start.key, slot)
       .has(:hit)
+  }
+}
+
+proof fn can_pass_over(start: History, visits: [Visit]) {
+  require start.can_merge(visits)
+  require visits.is_empty()
+    or ((every slot in 0..area { start.cell(slot) == start.scoring.lowest })
+      and visits.all(visit => visit.hits is none))
+  claim start.is_merged(start, visits)
+
+  prove every slot in 0..area { start.is_unmoved(visits, slot) } by {
+    stays_lowest(start, visits, slot)
+  }
+
+  prove every slot in 0..area {
+    every period: Int {
+      start.findings_before(period, [], slot) == start.findings_before(period, visits, slot)
+    }
+  } by {
+    finds_the_same(start, visits, period, slot)
+  }
+}
+
+proof fn ends_merged(
+  start: History,
+  unpacked: History,
+  end: History,
+  cells: [i8; area],
+  visits: [Visit],
+) {
+  require unpacked.follows(start, cells, visits, visits.size),
+    every slot in 0..area { end.cell(slot) == cells[slot] }
+  require identical(end.versions, unpacked.versions), identical(end.changes, unpacked.changes)
+  require end.scoring == unpacked.scoring, end.key == unpacked.key, end.span == unpacked.span
+  claim end.is_merged(start, visits)
+
+  prove identical(visits[..visits.size], visits)
+  prove every slot in 0..area {
+    every period: Int {
+      if end.span.period <= period {
+        end.findings_before(period, [], slot) == start.findings_before(period, visits, slot)
+      }
+    }
+  } by {
+    checks_again(end, [], 0, end.span.period, period, slot)
+    checks_again(start, visits, visits.size, end.span.period, period, slot)
+  }
+
+  prove every era: Int {
+    if era >= end.span.era {
+      identical(visits.filter(visit => visit.bins.span.era <= era), visits)
+    }
+  }
+}
+
+pub proof fn misses_hit_nothing(visits: [Visit], key: Key, slot: Slot) {
+  require every visit in visits { visit.only_misses() }
+  decreases visits.size
+  claim not touches(visits, key, slot).has(:hit)
+
+  if visits.last() is some(last) {
+    misses_hit_nothing(visits[..visits.size - 1], key, slot)
+    prove identical(visits, visits[..visits.size - 1] + [last])
+    unfold last.hits_cell(key, slot)
+    prove not last.hits_cell(key, slot)
   }
 }

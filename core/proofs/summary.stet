@@ -125,8 +125,7 @@ spec fn Summary.is_begun(
     })
 }
 
-// A summary keeps a cell within its bounds and known, whatever its ceiling was. It gives the score
-// that the touches do one by one if the ceiling was right.
+// A summary gives the score that its touches do one by one, if the cell's ceiling was right.
 pub proof fn gives_one_by_one(
   summary: Summary,
   scoring: Scoring,
@@ -135,21 +134,10 @@ pub proof fn gives_one_by_one(
   cell: i8,
   touches: [Touch],
 ) {
-  spec after = summary.after(scoring, slot, cell)
+  require summary.stands_for(scoring, slot, ceiling, touches),
+    touch.is_within(scoring, cell, ceiling)
+  require ceiling == scoring.highest or not touches.has(:hit)
+  claim summary.after(scoring, slot, cell) == touch.one_by_one(scoring, cell, touches)
 
-  require summary.stands_for(scoring, slot, ceiling, touches)
-  require touch.is_valid_cell(scoring, cell), scoring.lowest <= ceiling <= scoring.highest
-
-  claim touch.is_valid_cell(scoring, after), cell == score.unknown or after != score.unknown
-  claim if touch.is_within(scoring, cell, ceiling)
-      and (ceiling == scoring.highest or not touches.has(:hit)) {
-    after == touch.one_by_one(scoring, cell, touches)
-  }
-
-  empty = Tail.empty(scoring, ceiling)
-  touch.stays_in_bounds(scoring, empty, touches)
-  if touch.is_within(scoring, cell, ceiling)
-      and (ceiling == scoring.highest or not touches.has(:hit)) {
-    touch.backward_is_one_by_one(scoring, empty, ceiling, cell, touches)
-  }
+  touch.backward_is_one_by_one(scoring, Tail.empty(scoring, ceiling), ceiling, cell, touches)
 }

@@ -20,6 +20,7 @@ import ./core/scan
 import ./core/schedule { Schedule, Span }
 import ./core/score
 import ./core/stretch { Stretch }
+import ./core/tally { Findings }
 import ./core/tile
 import ./core/touch
 
@@ -78,6 +79,21 @@ spec fn Mapper.cell(self, cell: Cell) -> i8 {
   @tiles[position].cell(tile.slot_of(cell))
 }
 
+// The same at the end of an era.
+spec fn Mapper.cell_after(self, era: Int, cell: Cell) -> i8 {
+  position = @positions.get(tile.key_of(cell)) else return score.unknown
+  @tiles[position].cell_after(era, [], tile.slot_of(cell))
+}
+
+spec fn Mapper.findings(self, cell: Cell) -> Findings {
+  position = @positions.get(tile.key_of(cell)) else return Findings {}
+  @tiles[position].findings(tile.slot_of(cell))
+}
+
+spec fn Mapper.is_in_bounds(self, map: FloorMap) -> Bool {
+  every cell: Cell { touch.is_valid_cell(@settings.scoring, map.cell(cell)) }
+}
+
 // Whether every cell that was known still is, and no score has risen unless there was an echo.
 spec fn Mapper.goes_on_from(self, before: Mapper, has_echo: Bool) -> Bool {
   identical(@settings, before.settings) and @times == before.times and every cell: Cell {
@@ -115,14 +131,34 @@ pub fn Mapper.add(edit self, batch: [Scan]) fails BadScan {
 
 // Returns the map of all the scans so far.
 pub fn Mapper.latest_map(self) -> FloorMap {
+  claim every cell: Cell { result.cell(cell) == @cell(cell) }
+  claim @is_in_bounds(result)
+
   grid.new(@settings.cell_size, @settings.scoring, Map.of(@tiles, each => (each.key, each.cells)))
 }
 
 // Returns the map of the scans so far that were taken at or before a chosen moment.
 pub fn Mapper.map_at(self, moment: Moment) -> FloorMap fails NotChosen {
+  claim succeeds == @times.is_chosen(moment)
+  claim if succeeds { @is_in_bounds(result) }
+  claim if succeeds and @times.era_ending_at(moment) is some(era) {
+    every cell: Cell { result.cell(cell) == @cell_after(era, cell) }
+  }
+
   era = @times.era_ending_at(moment) else fail NotChosen { moment }
   var tiles = Map<tile.Key, Frozen<Packed>>()
-  for each in @tiles {
+  for at, each in @tiles {
+    invariant every key: tile.Key {
+      identical(
+        tiles.get(key),
+        if @positions.get(key) is some(position) and position < at {
+          @tiles[position].cells_after(era)
+        } else {
+          none
+        },
+      )
+    }
+
     if each.cells_after(era) is some(cells) { tiles[each.key] = cells }
   }
 
@@ -132,6 +168,8 @@ pub fn Mapper.map_at(self, moment: Moment) -> FloorMap fails NotChosen {
 // Counts the checks that found the cell free when it was last found occupied, or the other way
 // round. The latest map counts as one last check.
 pub fn Mapper.changes_at(self, cell: Cell) -> Int {
+  claim result == @findings(cell).changes
+
   position = @positions.get(tile.key_of(cell)) else return 0
   @tiles[position].changes_at(tile.slot_of(cell))
 }
@@ -142,8 +180,12 @@ pub fn Mapper.changes_at(self, cell: Cell) -> Int {
 // sees behind it, so a cell is left out unless each of its neighbors has been found free.
 pub fn Mapper.changing_places(self, min_changes: Int) -> List<Place> {
   require min_changes >= 1
+  claim every each in result {
+    every cell in each.cells { @findings(cell).changes >= min_changes }
+  }
 
   found = parallel.map(@tiles, each => each.changing_cells(min_changes))
+  prove every (cell, _) in found.flatten() { @findings(cell).changes >= min_changes }
   in_the_open = parallel.filter(found.flatten(), ((cell, _)) => {
     tile.neighbors(cell).all(neighbor => @was_free(neighbor))
   })
@@ -152,6 +194,8 @@ pub fn Mapper.changing_places(self, min_changes: Int) -> List<Place> {
 }
 
 fn Mapper.was_free(self, cell: Cell) -> Bool {
+  claim result == @findings(cell).was_free
+
   position = @positions.get(tile.key_of(cell)) else return false
   @tiles[position].was_free(tile.slot_of(cell))
 }

@@ -9,17 +9,35 @@ pub type FloorMap { pub readonly cell_size: F64, scoring: Scoring, tiles: Map<Ke
 
 FloorMap is Equal
 
+// A cell's score, or `unknown`.
+pub spec fn FloorMap.cell(self, cell: Cell) -> i8 { cell_in(@tiles, cell) }
+
+pub spec fn cell_in(tiles: Map<Key, Frozen<Packed>>, cell: Cell) -> i8 {
+  cells = tiles.get(tile.key_of(cell)) else return score.unknown
+  cells.value.cell(tile.slot_of(cell))
+}
+
 pub fn new(cell_size: F64, scoring: Scoring, take tiles: Map<Key, Frozen<Packed>>) -> FloorMap {
+  claim every cell: Cell { result.cell(cell) == cell_in(tiles, cell) }
+
   FloorMap { cell_size, scoring, tiles }
 }
 
 // Returns the cell's score, or none if no beam reached it.
 pub fn FloorMap.score(self, cell: Cell) -> Int? {
+  claim if result is some(value) { value == @cell(cell) }
+  claim (result is none) == (@cell(cell) == score.unknown)
+
   value = @value(cell)
   if value == score.unknown { none } else { value }
 }
 
-pub fn FloorMap.state(self, cell: Cell) -> State { @scoring.state_of(@value(cell)) }
+pub fn FloorMap.state(self, cell: Cell) -> State {
+  claim (result is :unknown) == (@cell(cell) == score.unknown)
+  claim if result is :occupied { @cell(cell) > 0 }
+
+  @scoring.state_of(@value(cell))
+}
 
 // Returns the cell at a position in meters, or none if no laser could be there.
 pub fn FloorMap.cell_at(self, x: F64, y: F64) -> Cell? { scan.cell_at(x, y, @cell_size) }

@@ -1,6 +1,8 @@
 // The cells that beams from one place may cross, as a range of columns in each row.
-import ./beam { Beam, Point, subcell_bits, subcells }
+import ./beam { Beam, Line, Point, subcell_bits, subcells }
 import ./tile { Key, Slot, side }
+
+part proofs/wedge
 
 // The part of a quadrant that's between two lines from a laser, and within a rectangle.
 pub data Wedge {
@@ -32,6 +34,18 @@ pub inline fn Wedge.of_beam(ray: Beam) -> Wedge {
   }
 }
 
+// That's so for every cell of every tile near the laser, whatever the floats lose.
+pub proof fn beam_is_exact(ray: Beam, key: Key, slot: Slot) {
+  require ray.is_in_range(), is_near(ray.from, key)
+  claim Wedge.of_beam(ray).covers(key, slot) == ray.crosses_in(key, slot)
+
+  wedge = Wedge.of_beam(ray)
+  mirrors_alike(wedge, ray, key, slot)
+  keeps_sign(ray.to.x - ray.from.x)
+  keeps_sign(ray.to.y - ray.from.y)
+  if wedge.is_in_rectangle(key, slot) { line_is_exact(wedge, ray.line(), key, slot) }
+}
+
 // A level beam is treated as rising by this many subcells, which never takes it out of its row.
 const least_rise: F32 = 0.25
 
@@ -58,6 +72,36 @@ pub inline fn Wedge.around(any: Beam, slopes: (F32, F32), columns: i16, rows: i1
   }
 }
 
+// The margins on its slopes make up for their rounding, so it never loses a cell of such a beam.
+pub proof fn fan_loses_no_cell(
+  any: Beam,
+  slopes: (F32, F32),
+  columns: i16,
+  rows: i16,
+  ray: Beam,
+  key: Key,
+  slot: Slot,
+) {
+  require ray.is_in_range(), is_near(ray.from, key), ray.from == any.from
+  require (ray.to.x < ray.from.x) == (any.to.x < any.from.x),
+    (ray.to.y < ray.from.y) == (any.to.y < any.from.y)
+  require 0.0
+    <= slopes.0
+    <= slope_of(i32(ray.to.x - ray.from.x), i32(ray.to.y - ray.from.y))
+    <= slopes.1
+    <= 4e7
+  require (ray.to.cell().x - ray.from.cell().x).abs() <= columns,
+    (ray.to.cell().y - ray.from.cell().y).abs() <= rows
+  claim if ray.crosses_in(key, slot) { Wedge.around(any, slopes, columns, rows).covers(key, slot) }
+
+  wedge = Wedge.around(any, slopes, columns, rows)
+  has_margins(slopes, ray.to.x - ray.from.x, ray.to.y - ray.from.y)
+  prove wedge.is_around(ray.line())
+  prove (wedge.flat_run < 0.0) == (ray.to.x < ray.from.x)
+  mirrors_alike(wedge, ray, key, slot)
+  if ray.crosses_in(key, slot) { line_is_inside(wedge, ray.line(), key, slot) }
+}
+
 // A side of a wedge, which is at column `start + slope * row`, counted from the laser's cell.
 pub data Edge { start: F64, slope: F64 }
 
@@ -74,18 +118,8 @@ pub inline fn Edge.column(self, row: F64) -> Int { @at(row).to_int_clamped(0, si
 // Returns the left and right edges. A row's cells are from the column that the first is in, up to
 // but not including the one that the second is in.
 pub inline fn Wedge.edges(self) -> (Edge, Edge) {
-  // This is worked out in a mirror, in which the wedge goes up and to the right.
   (is_left, is_down) = (@flat_run < 0.0, @rise < 0.0)
-  (start_x, start_y) = @mirrored_start()
-  (x, y) = ((F64(start_x) + 0.5) / F64(subcells), (F64(start_y) + 0.5) / F64(subcells))
-  per_rise = 1.0 / F64(if @rise.abs() > least_rise { @rise.abs() } else { least_rise })
-  (steep, flat) = (F64(@steep_run) * per_rise, F64(@flat_run.abs()) * per_rise)
-
-  // A beam meets a row's border at a multiple of 1 / (512 * rise) of a cell. Half of that is far
-  // more than the floats lose, and it sends the beam along x first at an exact corner.
-  nudged = x + (if per_rise < 1.0 { per_rise } else { 1.0 }) / F64(4 * subcells)
-  (enters, leaves) = (nudged - steep * y, nudged + flat * (1.0 - y))
-
+  (Edge { start: enters, slope: steep }, Edge { start: leaves, slope: flat }) = @mirrored_edges()
   (left_slope, right_slope) =
     (if is_left { -flat } else { steep }, if is_left { -steep } else { flat })
   (
@@ -99,6 +133,35 @@ pub inline fn Wedge.edges(self) -> (Edge, Edge) {
     },
   )
 }
+
+// Returns where the wedge enters and leaves each row, in a mirror that sends it up and to the
+// right.
+inline fn Wedge.mirrored_edges(self) -> (Edge, Edge) {
+  (x, y) = @mirrored_start()
+  per_rise = per(@rise)
+  (steep, flat) = (F64(@steep_run) * per_rise, F64(@flat_run.abs()) * per_rise)
+  (steep_edge(x, y, nudge_for(per_rise), steep), flat_edge(x, y, nudge_for(per_rise), flat))
+}
+
+inline fn per(rise: F32) -> F64 {
+  1.0 / F64(if rise.abs() > least_rise { rise.abs() } else { least_rise })
+}
+
+// A beam meets a row's border at a multiple of 1 / (512 * rise) of a cell. Half of that is far more
+// than the floats lose, and it sends the beam along x first at an exact corner.
+inline fn nudge_for(per_rise: F64) -> F64 {
+  (if per_rise < 1.0 { per_rise } else { 1.0 }) / F64(4 * subcells)
+}
+
+inline fn steep_edge(x: i32, y: i32, nudge: F64, slope: F64) -> Edge {
+  Edge { start: center(x) + nudge - slope * center(y), slope }
+}
+
+inline fn flat_edge(x: i32, y: i32, nudge: F64, slope: F64) -> Edge {
+  Edge { start: center(x) + nudge + slope * (1.0 - center(y)), slope }
+}
+
+inline fn center(subcell: i32) -> F64 { (F64(subcell) + 0.5) / F64(subcells) }
 
 // Returns the laser's subcell within its cell, in a mirror that sends the wedge up and to the
 // right.
@@ -119,12 +182,13 @@ pub inline fn Wedge.corner_of(self, key: Key) -> (i32, i32) {
 }
 
 // The low bits are enough for any tile that's less than 2^16 from the laser's.
+pub spec fn is_near(from: Point, key: Key) -> Bool {
+  home = tile.key_of(from.cell())
+  (key.x - home.x).abs() < 1 << 16 and (key.y - home.y).abs() < 1 << 16
+}
+
 pub proof fn corner_is_exact(wedge: Wedge, from: Point, key: Key) {
-  spec home = tile.key_of(from.cell())
-
-  require wedge.from_x == i32.wrap(from.x), wedge.from_y == i32.wrap(from.y)
-  require (key.x - home.x).abs() < 1 << 16, (key.y - home.y).abs() < 1 << 16
-
+  require wedge.from_x == i32.wrap(from.x), wedge.from_y == i32.wrap(from.y), is_near(from, key)
   claim wedge.corner_of(key).0 == key.x * side - from.cell().x
   claim wedge.corner_of(key).1 == key.y * side - from.cell().y
 }
@@ -136,12 +200,19 @@ inline fn cells_between(from: i32, tiles: Int) -> i32 {
 // Whether a cell is in the rectangle and between the edges.
 pub spec fn Wedge.covers(self, key: Key, slot: Slot) -> Bool {
   opaque
+  @is_in_rectangle(key, slot) and @is_between(key, slot)
+}
+
+spec fn Wedge.is_in_rectangle(self, key: Key, slot: Slot) -> Bool {
   (corner_x, corner_y) = @corner_of(key)
-  (x, y, (left, right)) = (slot % side, slot / side, @edges())
-  min(@far_x, 0) <= corner_x + x <= max(@far_x, 0)
-    and min(@far_y, 0) <= corner_y + y <= max(@far_y, 0)
-    and left.in_tile(corner_x, corner_y).column(F64(y)) <= x
-    and x < right.in_tile(corner_x, corner_y).column(F64(y))
+  min(@far_x, 0) <= corner_x + slot % side <= max(@far_x, 0)
+    and min(@far_y, 0) <= corner_y + slot / side <= max(@far_y, 0)
+}
+
+spec fn Wedge.is_between(self, key: Key, slot: Slot) -> Bool {
+  ((corner_x, corner_y), (left, right)) = (@corner_of(key), @edges())
+  left.in_tile(corner_x, corner_y).column(F64(slot / side)) <= slot % side
+    and slot % side < right.in_tile(corner_x, corner_y).column(F64(slot / side))
 }
 
 // Returns the slot that a single beam ends in, if that's in this tile.

@@ -1,10 +1,9 @@
 import random
 import ../tests/plain
-import ./beam { Point }
+import ./beam { Point, max_span }
 import ./helpers { cells_in }
 import ./tile { Bitmap, Cell }
 
-const max_span = beam.max_length * beam.subcells + 1
 const everywhere = tile.Bitmap.of(_ => true)
 
 fn crossed(from: (Int, Int), to: (Int, Int), wanted: tile.Bitmap = everywhere) -> List<(Int, Int)> {
@@ -62,4 +61,28 @@ test "only the wanted cells are found" (dx: i16, dy: i16, step: u8) {
   is_wanted = List.filled_by(tile.area, slot => slot % (Int(step) * 7 + 1) == 0)
   expect crossed((0, 0), (dx, dy), tile.Bitmap.of(slot => is_wanted[slot]))
     == crossed((0, 0), (dx, dy)).filter(((x, y)) => is_wanted[tile.slot_of(Cell { x, y })])
+}
+
+// The proofs about wedges rest on this, as `beam.is_span`.
+test "an F32 holds every run and rise exactly" {
+  set_time_limit(120s)
+  var wrong = 0
+  for n in -max_span..=max_span { wrong += Int(F64(F32(n).abs()) != F64(n.abs())) }
+  expect wrong == 0
+}
+
+// A fan's own beams are its edges, so one that passes exactly through corners leaves no room for a
+// slope to be rounded the wrong way.
+test "a fan's wedge has the cells of a beam that passes through corners" (seed: u32) {
+  var rng = random.new(seed)
+  (run, rise) = (2 * rng.below(64) + 1, 2 * rng.below(64) + 1)
+  (right, up) = (1 - 2 * rng.below(2), 1 - 2 * rng.below(2))
+  from = Point { x: -(right * run + 1) / 2, y: -(up * rise + 1) / 2 }
+  to = Point { x: from.x + right * run * 300, y: from.y + up * rise * 300 }
+  slope = slope_of(i32(to.x - from.x), i32(to.y - from.y))
+  (columns, rows) = (to.cell().x - from.cell().x, to.cell().y - from.cell().y)
+  ray = Beam { from, to, has_echo: false }
+  wedge = Wedge.around(ray, (slope, slope), i16(columns.abs()), i16(rows.abs()))
+  expect Set.of(cells_in(wedge, from.cell()).map(cell => (cell.x, cell.y)))
+    .has_all(Set.of(plain.cells_on_line((from.x, from.y), (to.x, to.y))))
 }

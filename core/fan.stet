@@ -1,10 +1,12 @@
 // Groups a block's beams into fans, which are sorted into tiles and looked for in them as one.
 import masks
-import ./beam { Point, subcell_bits, subcells }
+import ./beam { Line, Point, subcell_bits, subcells }
 import ./block { Block, Lane, Source, lanes }
 import ./tile { Key, Slot, side }
 import ./touch { Touch }
 import ./wedge { Wedge }
+
+part proofs/fan
 
 // Beams that are next to each other in a block, go into the same quadrant, and are close together
 // all the way. The wedge of a single beam has exactly its cells, and any other has at least the
@@ -151,6 +153,12 @@ pub type Lines {
 
 type Steps = i32 where 0 <= it < 1 << 17
 
+// The beam in one of a block's lanes, in the fan's mirror.
+pub spec fn Fan.line(self, beams: Block, lane: Lane) -> Line {
+  (x, y) = @wedge.mirrored_start()
+  Line { x, y, run: beams.x[lane].abs(), rise: beams.y[lane].abs() }
+}
+
 // Whether these have the ends and echoes of a block's beams.
 pub spec fn Lines.end_as(self, beams: Block, from_x: Int, from_y: Int) -> Bool {
   @echoes == beams.echoes and every k in 0..lanes {
@@ -161,6 +169,7 @@ pub spec fn Lines.end_as(self, beams: Block, from_x: Int, from_y: Int) -> Bool {
 
 pub inline fn Lines.of(each: Fan, beams: Block) -> Lines {
   claim result.end_as(beams, each.wedge.from_x, each.wedge.from_y)
+  claim result.are_of(each, beams)
 
   (x, y) = each.wedge.mirrored_start()
   members = u32(each.members())
@@ -186,6 +195,8 @@ pub inline fn Lines.of(each: Fan, beams: Block) -> Lines {
 pub inline fn Lines.reaching(self, column: i16, row: i16) -> (u16, u16) {
   claim result.1 & ~result.0 == 0
 
+  claim every k in 0..lanes { has_bit(result.0, k) == @reaches(k, column.abs(), row.abs()) }
+
   // A beam only hits a cell if it echoed there.
   claim every k in 0..lanes {
     has_bit(result.1, k)
@@ -200,6 +211,25 @@ pub inline fn Lines.reaching(self, column: i16, row: i16) -> (u16, u16) {
   (reach, reach & @echoes & masks.bitmask_x16(k => (@end_x[k] == column) & (@end_y[k] == row)))
 }
 
+// That's exactly the fan's beams that cross the cell, unless one is so far off that its sum wraps.
+pub proof fn lines_are_exact(
+  lines: Lines,
+  each: Fan,
+  beams: Block,
+  lane: Lane,
+  column: i16,
+  row: i16,
+) {
+  spec (line, x, y) = (each.line(beams, lane), column.abs(), row.abs())
+  spec is_member = has_bit(each.members(), lane)
+
+  require lines.are_of(each, beams), not is_member or line.under(x, y).abs() <= 1 << 40
+
+  claim has_bit(lines.reaching(column, row).0, lane) == (is_member and line.crosses(x, y))
+
+  lane_is_exact(lines, lane, line, is_member, x, y)
+}
+
 // The same for a cell of a tile, given the tile's first cell.
 pub spec fn Lines.reaching_in(self, corner: (i32, i32), slot: Slot) -> (u16, u16) {
   opaque
@@ -207,29 +237,4 @@ pub spec fn Lines.reaching_in(self, corner: (i32, i32), slot: Slot) -> (u16, u16
   claim result.1 & ~result.0 == 0
 
   @reaching(i16.wrap(corner.0 + slot % side), i16.wrap(corner.1 + slot / side))
-}
-
-pub proof fn hits_are_echoes(
-  lines: Lines,
-  beams: Block,
-  from: Point,
-  corner: (i32, i32),
-  slot: Slot,
-) {
-  spec (column, row) = (corner.0 + slot % side, corner.1 + slot / side)
-
-  require lines.end_as(beams, i32.wrap(from.x), i32.wrap(from.y)),
-    i16.wrap(column) == column,
-    i16.wrap(row) == row
-
-  claim if lines.reaching_in(corner, slot).1 != 0 { beams.echoes_in(from, column, row) }
-
-  unfold lines.reaching_in(corner, slot)
-  hits = lines.reaching_in(corner, slot).1
-  if hits != 0 {
-    lane = masks.first_set_bit(hits)
-    prove lane < lanes
-    prove block.cell_of(beams.x[lane], from.x) == column,
-      block.cell_of(beams.y[lane], from.y) == row
-  }
 }

@@ -1,3 +1,4 @@
+import random
 import ../tests/plain
 import ../tests/samples { dense_scans }
 import ./bins { Bins }
@@ -45,6 +46,47 @@ fn scan_of(heading: F64, angle_step: F64, take ranges: List<F32>) -> Scan {
 
 test "the longest fans reach exactly the cells of their beams" {
   check_fans([scan_of(each(-1e-8, 0.785, 4.712), each(2e-8, 3e-4), List.filled(3, 19_999.9))])
+}
+
+// `lines_are_exact` needs this. The widest fans have the largest step that keeps their longest beam
+// with the next, and beams that shorten as fast as they may, since rounding turns a short one most.
+test "no cell of a fan's wedge is so far from one of its beams that a sum wraps" (seed: u32) {
+  var rng = random.new(seed), length = each(19_999.0, 2_500.0 + 17_000.0 * rng.float())
+  (heading, shrink) = (rng.float() * 6.3, each(1.0, 0.751, 0.1))
+  ranges = List.filled_by(
+    lanes,
+    _ => F32(max(replace(edit length, (length + 32.0) * shrink - 32.0), 0.001)),
+  )
+  for doublings in 0..8 {
+    scans = [scan_of(heading, F64(1 << doublings) * (1.0 + rng.float()) / F64(ranges[0]), ranges)]
+    steps = bins.steps_of(scans)
+    binned = bins_of(scans, steps, 1.0)
+    for position in 0..binned.fans.size { expect furthest_from_beams(binned, position) <= 1 << 40 }
+  }
+}
+
+// The largest `Line.under` of a fan's beams, at both ends of some of its rows and with a cell to
+// spare.
+fn furthest_from_beams(binned: Bins, position: Int) -> Int {
+  shape = binned.fans[position].wedge
+  (left, right) = shape.edges()
+  (low, high) = (min(shape.far_x, 0), max(shape.far_x, 0))
+  var furthest = 0
+  for step in 0..=64 {
+    row = Int(shape.far_y) * step / 64
+    (first, last) = (
+      left.at(F64(row)).to_int_clamped(low, high + 1),
+      right.at(F64(row)).to_int_clamped(low - 1, high),
+    )
+    if first > last { continue }
+    for (_, ray) in members_of(binned, position) {
+      (run, rise) = (ray.to.x - ray.from.x, ray.to.y - ray.from.y)
+      across = max((run * row - rise * first).abs(), (run * row - rise * last).abs())
+      furthest = max(furthest, (across + 2 * (run.abs() + rise.abs())) * 2 * subcells)
+    }
+  }
+
+  furthest
 }
 
 fn sizes_of(scan: Scan) -> List<Int> {

@@ -116,6 +116,12 @@ pub type Reach = i32 where -(1 << 23) <= it < 1 << 23
 // that's valid and each one that echoed.
 pub data Block { x: [Reach; lanes], y: [Reach; lanes], valid: u16, echoes: u16 }
 
+pub spec fn Block.is_in_range(self, from: Point) -> Bool {
+  from.x.abs() <= 1 << 48
+    and from.y.abs() <= 1 << 48
+    and every k in 0..lanes { beam.is_span(@x[k]) and beam.is_span(@y[k]) }
+}
+
 // The cell that a beam ends in.
 pub spec fn Block.end(self, from: Point, lane: Lane) -> Cell {
   Cell {

@@ -35,6 +35,35 @@ pub spec fn Fan.is_from(self, from: Point, beams: Block) -> Bool {
     and if @is_single() and @has_echo { beams.echoes_in(from, @wedge.far_x, @wedge.far_y) }
 }
 
+// Whether its wedge has the cells of each of its beams, and for a single beam no others.
+pub spec fn Fan.has_its_cells(self, from: Point, beams: Block) -> Bool {
+  every k in 0..lanes {
+    if has_bit(@members(), k) and beams.is_in_range(from) {
+      holds(@wedge, beams, from, k, @is_single())
+    }
+  }
+}
+
+spec fn holds(shape: Wedge, beams: Block, from: Point, lane: Lane, is_exact: Bool) -> Bool {
+  opaque
+  if not beams.is_in_range(from) { return false }
+  ray = beams.beam(from, lane)
+  shape.starts_as(ray) and every key: Key {
+    every slot in 0..tile.area {
+      if wedge.is_near(from, key) {
+        if ray.crosses_in(key, slot) {
+          shape.covers(key, slot)
+        } else {
+          not (is_exact and shape.covers(key, slot))
+        }
+      }
+    }
+  }
+}
+
+// The lanes before `end` that have a bit.
+spec fn lanes_in(bits: u16, end: Int) -> [Int] { range_list(0, end).filter(k => has_bit(bits, k)) }
+
 // Returns a bit for each of its lanes.
 pub inline fn Fan.members(self) -> u16 { lanes_between(@ends % lanes, @ends / lanes) }
 
@@ -59,6 +88,11 @@ pub inline fn add_fans(
     each.source == position and each.block == index and each.is_from(source.origin.point, beams)
   }
 
+  // Each valid beam is in one fan, in order, whose wedge has its cells.
+  claim fans[old fans.size..].flat_map(each => lanes_in(each.members(), lanes))
+    == lanes_in(beams.valid, lanes)
+  claim every each in fans[old fans.size..] { each.has_its_cells(source.origin.point, beams) }
+
   from = source.origin.point
   var lengths = [F32(0); lanes], slopes = [u32(0); lanes]
   for k in 0..lanes {
@@ -76,51 +110,125 @@ pub inline fn add_fans(
   // A bit is set for each beam that's in the same fan as the one before it.
   joined = beams.valid & (beams.valid <<% 1) & ~turns & ~apart
   var firsts = beams.valid & ~joined, lasts = beams.valid & ~(joined >> 1)
+  prove every k in 0..lanes {
+    wedge.slope_of(beams.x[k], beams.y[k]).bits() <= flattest_bits
+  } by {
+    slope_is_bounded(beams.x[k], beams.y[k])
+  }
+
+  prove are_joinable(joined, beams.valid, leftward, downward), are_slopes(slopes, beams)
+  spec var done = 0
   while firsts != 0 {
     invariant fans.size >= old fans.size, identical(fans[..old fans.size], old fans)
     invariant every each in fans[old fans.size..] {
-      each.source == position and each.block == index and each.is_from(from, beams)
+      each.source == position
+        and each.block == index
+        and each.is_from(from, beams)
+        and each.has_its_cells(from, beams)
     }
+
+    invariant are_left(firsts, lasts, joined, beams.valid, done)
+    invariant fans[old fans.size..].flat_map(each => lanes_in(each.members(), lanes))
+      == lanes_in(beams.valid, done)
 
     (first, last) = (firsts.trailing_zeros() % lanes, lasts.trailing_zeros() % lanes)
+    proof takes_a_fan(firsts, lasts, joined, beams.valid, leftward, downward, done, first, last)
     (firsts, lasts) = (firsts & (firsts - 1), lasts & (lasts - 1))
-    members = lanes_between(first, last)
-
-    shape = if first == last {
-      Wedge.of_beam(beams.beam(from, first))
-    } else {
-      var columns: u32 = 0, rows: u32 = 0, steepest = u32.max_value(), flattest: u32 = 0
-      for k in 0..lanes {
-        is_member = (u32(members) >> k) & 1 != 0
-        columns = max(columns, if is_member { block.cell_of(beams.x[k], from.x).abs() } else { 0 })
-        rows = max(rows, if is_member { block.cell_of(beams.y[k], from.y).abs() } else { 0 })
-        steepest = min(steepest, if is_member { slopes[k] } else { u32.max_value() })
-        flattest = max(flattest, if is_member { slopes[k] } else { 0 })
-      }
-
-      extremes = (F32.from_bits(steepest), F32.from_bits(flattest))
-      Wedge.around(beams.beam(from, first), extremes, i16(columns), i16(rows))
-    }
-
-    has_echo = beams.echoes & members != 0
-    found = Fan {
-      wedge: shape,
-      block: index,
-      source: position,
-      ends: u8(first + last * lanes),
-      has_echo,
-    }
-
-    prove found.is_single() == (first == last)
-    prove if first == last and has_echo { has_bit(beams.echoes, first) }
-    prove if first == last {
-      shape.far_x == block.cell_of(beams.x[first], from.x)
-        and shape.far_y == block.cell_of(beams.y[first], from.y)
-    }
-
-    prove found.is_from(from, beams)
+    found = Fan.of(beams, slopes, from, first, last, position, index)
+    spec before = fans[old fans.size..]
     fans.push(found)
+    prove identical(fans[old fans.size..], before + [found])
+    spec done = last + 1
   }
+
+  proof none_are_left(lasts, joined, beams.valid, leftward, downward, done)
+}
+
+// Makes a fan of the beams in some lanes, given the bits of each beam's slope.
+inline fn Fan.of(
+  beams: Block,
+  slopes: [u32; lanes],
+  from: Point,
+  first: Lane,
+  last: Lane,
+  source: u32,
+  index: u8,
+) -> Fan {
+  proved require first <= last,
+    are_slopes(slopes, beams),
+    every k in first..last + 1 { go_alike(beams, first, k) }
+  claim result.source == source,
+    result.block == index,
+    result.members() == lanes_between(first, last)
+  claim result.is_from(from, beams), result.has_its_cells(from, beams)
+
+  members = lanes_between(first, last)
+  prove every k in 0..lanes { has_bit(members, k) == (first <= k <= last) }
+  shape = if first == last {
+    Wedge.of_beam(beams.beam(from, first))
+  } else {
+    around(beams, slopes, from, first, members)
+  }
+
+  has_echo = beams.echoes & members != 0
+  found = Fan { wedge: shape, block: index, source, ends: u8(first + last * lanes), has_echo }
+  prove found.is_single() == (first == last), found.members() == members
+  prove if first == last { has_echo == has_bit(beams.echoes, first) }
+  prove if first == last {
+    shape.far_x == block.cell_of(beams.x[first], from.x)
+      and shape.far_y == block.cell_of(beams.y[first], from.y)
+  }
+
+  proof if first == last and beams.is_in_range(from) { single_holds(beams, from, first, shape) }
+  found
+}
+
+inline fn around(
+  beams: Block,
+  slopes: [u32; lanes],
+  from: Point,
+  first: Lane,
+  members: u16,
+) -> Wedge {
+  proved require are_slopes(slopes, beams),
+    every k in 0..lanes {
+      if has_bit(members, k) { go_alike(beams, first, k) }
+    }
+
+  claim result.from_x == i32.wrap(from.x), result.from_y == i32.wrap(from.y)
+  claim every k in 0..lanes {
+    if has_bit(members, k) and beams.is_in_range(from) { holds(result, beams, from, k, false) }
+  }
+
+  var columns: u32 = 0, rows: u32 = 0, steepest = u32.max_value(), flattest: u32 = 0
+  for k in 0..lanes {
+    invariant flattest == 0 or any j in 0..k { flattest == slopes[j] }
+    invariant every j in 0..k {
+      if has_bit(members, j) {
+        steepest <= slopes[j] <= flattest
+          and block.cell_of(beams.x[j], from.x).abs() <= columns
+          and block.cell_of(beams.y[j], from.y).abs() <= rows
+      }
+    }
+
+    is_member = (u32(members) >> k) & 1 != 0
+    columns = max(columns, if is_member { block.cell_of(beams.x[k], from.x).abs() } else { 0 })
+    rows = max(rows, if is_member { block.cell_of(beams.y[k], from.y).abs() } else { 0 })
+    steepest = min(steepest, if is_member { slopes[k] } else { u32.max_value() })
+    flattest = max(flattest, if is_member { slopes[k] } else { 0 })
+  }
+
+  prove flattest <= flattest_bits
+  extremes = (F32.from_bits(steepest), F32.from_bits(flattest))
+  shape = Wedge.around(beams.beam(from, first), extremes, i16(columns), i16(rows))
+  prove every k in 0..lanes {
+    if has_bit(members, k) and beams.is_in_range(from) { holds(shape, beams, from, k, false) }
+  } by {
+    bits_keep_order(steepest, wedge.slope_of(beams.x[k], beams.y[k]), flattest)
+    member_holds(beams, from, first, k, extremes, i16(columns), i16(rows), shape)
+  }
+
+  shape
 }
 
 // Whether two beams that go this many subcells along x and y together belong in separate fans. A

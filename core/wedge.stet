@@ -37,6 +37,7 @@ pub inline fn Wedge.of_beam(ray: Beam) -> Wedge {
 // That's so for every cell of every tile near the laser, whatever the floats lose.
 pub proof fn beam_is_exact(ray: Beam, key: Key, slot: Slot) {
   require ray.is_in_range(), is_near(ray.from, key)
+  claim Wedge.of_beam(ray).starts_as(ray)
   claim Wedge.of_beam(ray).covers(key, slot) == ray.crosses_in(key, slot)
 
   wedge = Wedge.of_beam(ray)
@@ -92,6 +93,7 @@ pub proof fn fan_loses_no_cell(
     <= 4e7
   require (ray.to.cell().x - ray.from.cell().x).abs() <= columns,
     (ray.to.cell().y - ray.from.cell().y).abs() <= rows
+  claim Wedge.around(any, slopes, columns, rows).starts_as(ray)
   claim if ray.crosses_in(key, slot) { Wedge.around(any, slopes, columns, rows).covers(key, slot) }
 
   wedge = Wedge.around(any, slopes, columns, rows)
@@ -169,6 +171,10 @@ pub inline fn Wedge.mirrored_start(self) -> (i32, i32) {
   x = if @flat_run < 0.0 { ~@from_x } else { @from_x }
   y = if @rise < 0.0 { ~@from_y } else { @from_y }
   (x & (subcells - 1), y & (subcells - 1))
+}
+
+pub spec fn Wedge.starts_as(self, ray: Beam) -> Bool {
+  @mirrored_start().0 == ray.line().x and @mirrored_start().1 == ray.line().y
 }
 
 // Returns the column and row of the laser's cell within its tile.

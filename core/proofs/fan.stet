@@ -92,3 +92,155 @@ pub proof fn hits_are_echoes(
       block.cell_of(beams.y[lane], from.y) == row
   }
 }
+
+// The bits of 4e7, which is more than any slope.
+const flattest_bits = 0x4c18_9680
+
+spec fn are_slopes(slopes: [u32; lanes], beams: Block) -> Bool {
+  every k in 0..lanes {
+    slopes[k] == wedge.slope_of(beams.x[k], beams.y[k]).bits() and slopes[k] <= flattest_bits
+  }
+}
+
+proof fn slope_is_bounded(dx: block.Reach, dy: block.Reach) {
+  claim wedge.slope_of(dx, dy).bits() <= flattest_bits
+
+  prove 0.0 <= wedge.slope_of(dx, dy) <= 4e7
+}
+
+proof fn bits_keep_order(low: u32, slope: F32, high: u32) {
+  require low <= slope.bits() <= high <= flattest_bits
+  claim 0.0 <= F32.from_bits(low) <= slope <= F32.from_bits(high) <= 4e7
+}
+
+spec fn go_alike(beams: Block, one: Lane, other: Lane) -> Bool {
+  (beams.x[one] < 0) == (beams.x[other] < 0) and (beams.y[one] < 0) == (beams.y[other] < 0)
+}
+
+proof fn single_holds(beams: Block, from: Point, lane: Lane, shape: Wedge) {
+  require beams.is_in_range(from), identical(shape, Wedge.of_beam(beams.beam(from, lane)))
+  claim holds(shape, beams, from, lane, true)
+
+  ray = beams.beam(from, lane)
+  prove ray.is_in_range()
+  wedge.beam_is_exact(ray, tile.key_of(from.cell()), 0)
+  prove every key: Key {
+    every slot in 0..tile.area {
+      if wedge.is_near(from, key) { shape.covers(key, slot) == ray.crosses_in(key, slot) }
+    }
+  } by {
+    wedge.beam_is_exact(ray, key, slot)
+  }
+}
+
+proof fn member_holds(
+  beams: Block,
+  from: Point,
+  first: Lane,
+  lane: Lane,
+  slopes: (F32, F32),
+  columns: i16,
+  rows: i16,
+  shape: Wedge,
+) {
+  require beams.is_in_range(from), go_alike(beams, first, lane)
+  require identical(shape, Wedge.around(beams.beam(from, first), slopes, columns, rows))
+  require 0.0 <= slopes.0 <= wedge.slope_of(beams.x[lane], beams.y[lane]) <= slopes.1 <= 4e7
+  require block.cell_of(beams.x[lane], from.x).abs() <= columns,
+    block.cell_of(beams.y[lane], from.y).abs() <= rows
+  claim holds(shape, beams, from, lane, false)
+
+  (any, ray) = (beams.beam(from, first), beams.beam(from, lane))
+  prove ray.is_in_range()
+  wedge.fan_loses_no_cell(any, slopes, columns, rows, ray, tile.key_of(from.cell()), 0)
+  prove every key: Key {
+    every slot in 0..tile.area {
+      if wedge.is_near(from, key) and ray.crosses_in(key, slot) { shape.covers(key, slot) }
+    }
+  } by {
+    wedge.fan_loses_no_cell(any, slopes, columns, rows, ray, key, slot)
+  }
+}
+
+// Whether each beam that's joined to the one before is valid like it, and goes the same way.
+spec fn are_joinable(joined: u16, valid: u16, leftward: u16, downward: u16) -> Bool {
+  joined & ~(valid & (valid <<% 1)) == 0
+    and joined & ((leftward ^ (leftward <<% 1)) | (downward ^ (downward <<% 1))) == 0
+}
+
+// Whether these are the first and last lanes of the fans from the lane `done` on.
+spec fn are_left(firsts: u16, lasts: u16, joined: u16, valid: u16, done: Int) -> Bool {
+  0 <= done <= lanes
+    and not has_bit(joined, done)
+    and u32(firsts) == u32(valid & ~joined) & (u32(0xffff) << done)
+    and u32(lasts) == u32(valid & ~(joined >> 1)) & (u32(0xffff) << done)
+}
+
+proof fn takes_a_fan(
+  firsts: u16,
+  lasts: u16,
+  joined: u16,
+  valid: u16,
+  leftward: u16,
+  downward: u16,
+  done: Int,
+  first: Lane,
+  last: Lane,
+) {
+  require are_joinable(joined, valid, leftward, downward),
+    are_left(firsts, lasts, joined, valid, done),
+    firsts != 0
+  require first == firsts.trailing_zeros() % lanes, last == lasts.trailing_zeros() % lanes
+  claim lasts != 0
+    and are_left(firsts & (firsts - 1), lasts & (lasts - 1), joined, valid, last + 1) by bits
+  claim done <= first <= last by bits
+  claim every k in 0..16 {
+    if first <= k <= last {
+      has_bit(leftward, k) == has_bit(leftward, first)
+        and has_bit(downward, k) == has_bit(downward, first)
+    }
+  } by bits
+
+  claim lanes_in(valid, last + 1)
+    == lanes_in(valid, done) + lanes_in(lanes_between(first, last), lanes)
+
+  prove done <= first <= last by bits
+  prove every k in 0..16 {
+    has_bit(lanes_between(first, last), k) == (done <= k <= last and has_bit(valid, k))
+  } by bits
+
+  adds_lanes(valid, lanes_between(first, last), done, last + 1, lanes)
+}
+
+proof fn adds_lanes(valid: u16, members: u16, start: Int, end: Int, count: Int) {
+  require 0 <= start <= end <= lanes,
+    0 <= count <= lanes,
+    every k in 0..lanes {
+      has_bit(members, k) == (start <= k < end and has_bit(valid, k))
+    }
+
+  decreases count
+  claim lanes_in(valid, min(end, count))
+    == lanes_in(valid, min(start, count)) + lanes_in(members, count)
+
+  if count > 0 {
+    adds_lanes(valid, members, start, end, count - 1)
+    prove range_list(0, count) == range_list(0, count - 1) + [count - 1]
+  }
+}
+
+proof fn none_are_left(
+  lasts: u16,
+  joined: u16,
+  valid: u16,
+  leftward: u16,
+  downward: u16,
+  done: Int,
+) {
+  require are_joinable(joined, valid, leftward, downward), are_left(0, lasts, joined, valid, done)
+  claim lanes_in(valid, done) == lanes_in(valid, lanes)
+
+  prove every k in 0..16 { not (done <= k and has_bit(valid, k)) } by bits
+
+  adds_lanes(valid, 0, done, lanes, lanes)
+}

@@ -4,6 +4,7 @@
 // side with the last, so no beam slips through a diagonal wall. At an exact corner, it steps along
 // x first.
 import ./tile { Cell, Key, Slot, side }
+import ./touch { Touch }
 
 pub const subcell_bits = 8
 
@@ -61,6 +62,14 @@ pub spec fn Beam.crosses(self, column: Int, row: Int) -> Bool {
 // The same for a cell of a tile.
 pub spec fn Beam.crosses_in(self, key: Key, slot: Slot) -> Bool {
   @crosses(key.x * side + slot % side - @from.cell().x, key.y * side + slot / side - @from.cell().y)
+}
+
+// What a beam does to a cell of a tile. It only hits the one that it ends in, and only if it
+// echoed.
+pub spec fn Beam.touches(self, key: Key, slot: Slot) -> [Touch] {
+  if not @crosses_in(key, slot) { return [] }
+  is_end = tile.key_of(@to.cell()) == key and tile.slot_of(@to.cell()) == slot
+  [if is_end and @has_echo { Touch.hit } else { Touch.miss }]
 }
 
 // Whether a beam is no longer than a scan's can be.

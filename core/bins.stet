@@ -72,6 +72,40 @@ pub spec fn Visit.touches_of(self, position: Int, key: Key, slot: Slot) -> [Touc
   touch.of_lanes(beams, hits, lanes)
 }
 
+// For any fan that's listed for a tile, that's what its beams do to the cell one after another. It
+// takes them to be in range, and the fan to be narrow, which are only tested.
+pub proof fn fan_is_its_beams(binned: Bins, bin: Int, position: Int, slot: Slot) {
+  claim if binned.visit(bin) returns visit and visit.positions().has(position) {
+    spec (key, each) = (binned.keys[bin], binned.fans[position])
+    spec from = binned.sources[each.source].origin.point
+    if binned.block_of(each) is some(beams)
+        and binned.lines_of(each) is not none
+        and beams.is_in_range(from)
+        and (each.is_narrow_at(beams, key, slot) or not each.wedge.covers(key, slot)) {
+      visit.touches_of(position, key, slot) == each.touches(from, beams, key, slot, lanes)
+    }
+  }
+
+  if binned.visit(bin) returns visit and visit.positions().has(position) {
+    (key, each) = (binned.keys[bin], binned.fans[position])
+    unfold is_sound(binned.sources, each, key, bin, binned.hits)
+    from = binned.sources[each.source].origin.point
+    if binned.block_of(each) is some(beams)
+        and binned.lines_of(each) is some(lines)
+        and beams.is_in_range(from) {
+      prove each.is_ready(from, beams, key)
+      if not each.wedge.covers(key, slot) {
+        fan.outside_is_untouched(each, from, beams, key, slot, lanes)
+      } else if each.is_single() {
+        fan.single_touches(each, from, beams, key, slot, lanes)
+      } else if each.is_narrow_at(beams, key, slot) {
+        unfold binned.reaching(each, key, slot)
+        fan.lanes_touch(lines, each, from, beams, key, slot, lanes)
+      }
+    }
+  }
+}
+
 pub spec fn Bins.reaching(self, each: Fan, key: Key, slot: Slot) -> (u16, u16) {
   opaque
 
@@ -252,7 +286,12 @@ inline fn add_block(
 }
 
 pub fn Bins.visit(self, bin: Int) -> Visit {
-  claim result.bins.span == @span
+  claim identical(result.bins, self), identical(result.fans, @fans), result.bins.span == @span
+  claim every at in result.positions() {
+    @keys.get(bin) is some(key)
+      and @fans.get(at) is some(each)
+      and is_sound(@sources, each, key, bin, @hits)
+  }
 
   // Every cell that its beams hit is marked, and a beam with no echo hits none.
   claim every slot in 0..area {
@@ -306,7 +345,9 @@ pub inline fn Bins.block_of(self, each: Fan) -> Block? {
 
 pub inline fn Bins.lines_of(self, each: Fan) -> Lines? {
   claim if result is some(lines) {
-    @block_of(each) is some(beams) and lines.end_as(beams, each.wedge.from_x, each.wedge.from_y)
+    @block_of(each) is some(beams)
+      and lines.are_of(each, beams)
+      and lines.end_as(beams, each.wedge.from_x, each.wedge.from_y)
   }
 
   Lines.of(each, try @block_of(each))

@@ -35,12 +35,46 @@ pub spec fn Fan.is_from(self, from: Point, beams: Block) -> Bool {
     and if @is_single() and @has_echo { beams.echoes_in(from, @wedge.far_x, @wedge.far_y) }
 }
 
-// Whether its wedge has the cells of each of its beams, and for a single beam no others.
+// Whether its wedge has the cells of each of its beams. A single beam's has no others.
 pub spec fn Fan.has_its_cells(self, from: Point, beams: Block) -> Bool {
-  every k in 0..lanes {
+  opaque
+  (every k in 0..lanes {
     if has_bit(@members(), k) and beams.is_in_range(from) {
       holds(@wedge, beams, from, k, @is_single())
     }
+  })
+    and if @is_single() {
+      spec lane = Int(@ends % lanes)
+      @has_echo == has_bit(beams.echoes, lane)
+        and @wedge.far_x == block.cell_of(beams.x[lane], from.x)
+        and @wedge.far_y == block.cell_of(beams.y[lane], from.y)
+    }
+}
+
+// What a fan's first few lanes do to a cell, one beam after another.
+pub spec fn Fan.touches(
+  self,
+  from: Point,
+  beams: Block,
+  key: Key,
+  slot: Slot,
+  count: Int,
+) -> [Touch] {
+  if not (0 < count <= lanes and beams.is_in_range(from)) { return [] }
+  earlier = @touches(from, beams, key, slot, count - 1)
+  if has_bit(@members(), count - 1) {
+    earlier + beams.beam(from, count - 1).touches(key, slot)
+  } else {
+    earlier
+  }
+}
+
+// Whether a cell is close enough to each of its beams that no sum in `Lines` wraps.
+pub spec fn Fan.is_narrow_at(self, beams: Block, key: Key, slot: Slot) -> Bool {
+  (corner_x, corner_y) = @wedge.corner_of(key)
+  (x, y) = ((corner_x + slot % side).abs(), (corner_y + slot / side).abs())
+  every k in 0..lanes {
+    if has_bit(@members(), k) { @line(beams, k).under(x, y).abs() <= 1 << 40 }
   }
 }
 

@@ -173,8 +173,12 @@ pub inline fn Wedge.mirrored_start(self) -> (i32, i32) {
   (x & (subcells - 1), y & (subcells - 1))
 }
 
+// Whether it starts where a beam does, and goes into the same quadrant.
 pub spec fn Wedge.starts_as(self, ray: Beam) -> Bool {
-  @mirrored_start().0 == ray.line().x and @mirrored_start().1 == ray.line().y
+  @mirrored_start().0 == ray.line().x
+    and @mirrored_start().1 == ray.line().y
+    and (if ray.to.x < ray.from.x { @far_x <= 0 } else { @far_x >= 0 })
+    and (if ray.to.y < ray.from.y { @far_y <= 0 } else { @far_y >= 0 })
 }
 
 // Returns the column and row of the laser's cell within its tile.

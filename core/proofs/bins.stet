@@ -128,6 +128,7 @@ spec fn is_from(sources: [Source], each: Fan) -> Bool {
   sources.get(each.source) is some(source)
     and source.block(each.block) is some(beams)
     and each.is_from(source.origin.point, beams)
+    and each.has_its_cells(source.origin.point, beams)
 }
 
 spec fn is_marked(sources: [Source], each: Fan, marks: Marks, tiles: Directory) -> Bool {
@@ -328,6 +329,11 @@ proof fn visit_is_sound(binned: Bins, bin: Int, visit: Visit) {
   require every slot in 0..area { visit.is_marked(slot) == binned.hits.has(bin, slot) }
   claim bin < binned.keys.size
     and every slot in 0..area { visit.marks_its_hits(binned.keys[bin], slot) }
+  claim bin < binned.keys.size and every at in visit.positions() {
+    visit.fans.get(at) is some(each)
+      and is_sound(binned.sources, each, binned.keys[bin], bin, binned.hits)
+  }
+
   claim if not binned.has_echo() { visit.only_misses() }
 
   unfold are_sound(

@@ -244,3 +244,155 @@ proof fn none_are_left(
 
   adds_lanes(valid, 0, done, lanes, lanes)
 }
+
+// Whether a fan is from a block, and a tile is near its laser.
+pub spec fn Fan.is_ready(self, from: Point, beams: Block, key: Key) -> Bool {
+  @is_from(from, beams)
+    and @has_its_cells(from, beams)
+    and beams.is_in_range(from)
+    and wedge.is_near(from, key)
+}
+
+// What a member's beam does to a cell, in the terms that a summary has.
+proof fn member_touches(each: Fan, from: Point, beams: Block, key: Key, slot: Slot, lane: Lane) {
+  spec (column, row) =
+    (each.wedge.corner_of(key).0 + slot % side, each.wedge.corner_of(key).1 + slot / side)
+  spec (covers, crosses) =
+    (each.wedge.covers(key, slot), each.line(beams, lane).crosses(column.abs(), row.abs()))
+  spec is_hit = has_bit(beams.echoes, lane)
+    and block.cell_of(beams.x[lane], from.x) == column
+    and block.cell_of(beams.y[lane], from.y) == row
+
+  require each.is_ready(from, beams, key), has_bit(each.members(), lane)
+
+  claim beams.beam(from, lane).touches(key, slot)
+    == if covers and crosses {
+      [if is_hit { Touch.hit } else { Touch.miss }]
+    } else {
+      []
+    }
+
+  claim if covers and each.is_single() { crosses }
+
+  ray = beams.beam(from, lane)
+  unfold each.has_its_cells(from, beams)
+  unfold holds(each.wedge, beams, from, lane, each.is_single())
+  unfold each.wedge.covers(key, slot)
+  wedge.corner_is_exact(each.wedge, from, key)
+  prove each.wedge.starts_as(ray), each.line(beams, lane) == ray.line()
+  prove if ray.crosses_in(key, slot) { covers } else { not (covers and each.is_single()) }
+  prove if covers { crosses == ray.crosses_in(key, slot) }
+  prove ray.has_echo == has_bit(beams.echoes, lane)
+  prove is_hit
+    == (ray.has_echo and tile.key_of(ray.to.cell()) == key and tile.slot_of(ray.to.cell()) == slot)
+}
+
+pub proof fn outside_is_untouched(
+  each: Fan,
+  from: Point,
+  beams: Block,
+  key: Key,
+  slot: Slot,
+  count: Int,
+) {
+  require each.is_ready(from, beams, key), not each.wedge.covers(key, slot), 0 <= count <= lanes
+  decreases count
+  claim each.touches(from, beams, key, slot, count).is_empty()
+
+  if count > 0 {
+    outside_is_untouched(each, from, beams, key, slot, count - 1)
+    if has_bit(each.members(), count - 1) {
+      member_touches(each, from, beams, key, slot, count - 1)
+    }
+  }
+}
+
+pub proof fn single_touches(
+  each: Fan,
+  from: Point,
+  beams: Block,
+  key: Key,
+  slot: Slot,
+  count: Int,
+) {
+  require each.is_ready(from, beams, key),
+    each.wedge.covers(key, slot),
+    each.is_single(),
+    0 <= count <= lanes
+  decreases count
+  claim each.touches(from, beams, key, slot, count)
+    == if count > each.ends % lanes { [each.single_touch(key, slot)] } else { [] }
+
+  if count > 0 {
+    single_touches(each, from, beams, key, slot, count - 1)
+    prove has_bit(each.members(), count - 1) == (count - 1 == each.ends % lanes)
+    unfold each.has_its_cells(from, beams)
+    if has_bit(each.members(), count - 1) {
+      member_touches(each, from, beams, key, slot, count - 1)
+    }
+  }
+}
+
+pub proof fn lanes_touch(
+  lines: Lines,
+  each: Fan,
+  from: Point,
+  beams: Block,
+  key: Key,
+  slot: Slot,
+  count: Int,
+) {
+  spec found = lines.reaching_in(each.wedge.corner_of(key), slot)
+
+  require each.is_ready(from, beams, key),
+    each.wedge.covers(key, slot),
+    each.is_narrow_at(beams, key, slot),
+    0 <= count <= lanes
+  require lines.are_of(each, beams), lines.end_as(beams, each.wedge.from_x, each.wedge.from_y)
+  decreases count
+
+  claim each.touches(from, beams, key, slot, count) == touch.of_lanes(found.0, found.1, count)
+
+  if count > 0 {
+    lanes_touch(lines, each, from, beams, key, slot, count - 1)
+    lane_touches(lines, each, from, beams, key, slot, count - 1)
+  }
+}
+
+proof fn lane_touches(
+  lines: Lines,
+  each: Fan,
+  from: Point,
+  beams: Block,
+  key: Key,
+  slot: Slot,
+  lane: Lane,
+) {
+  spec found = lines.reaching_in(each.wedge.corner_of(key), slot)
+
+  require each.is_ready(from, beams, key),
+    each.wedge.covers(key, slot),
+    each.is_narrow_at(beams, key, slot)
+  require lines.are_of(each, beams), lines.end_as(beams, each.wedge.from_x, each.wedge.from_y)
+
+  claim if has_bit(found.0, lane) { has_bit(each.members(), lane) }
+  claim if has_bit(each.members(), lane) {
+    beams.beam(from, lane).touches(key, slot)
+      == if has_bit(found.0, lane) {
+        [if has_bit(found.1, lane) { Touch.hit } else { Touch.miss }]
+      } else {
+        []
+      }
+  }
+
+  (column, row) =
+    (each.wedge.corner_of(key).0 + slot % side, each.wedge.corner_of(key).1 + slot / side)
+  unfold each.wedge.covers(key, slot)
+  prove i16.wrap(column) == column, i16.wrap(row) == row
+  unfold lines.reaching_in(each.wedge.corner_of(key), slot)
+  prove found == lines.reaching(i16(column), i16(row))
+  lines_are_exact(lines, each, beams, lane, i16(column), i16(row))
+  prove lines.end_x[lane] == block.cell_of(beams.x[lane], from.x),
+    lines.end_y[lane] == block.cell_of(beams.y[lane], from.y)
+  if has_bit(each.members(), lane) { member_touches(each, from, beams, key, slot, lane) }
+}

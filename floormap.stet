@@ -308,10 +308,23 @@ fn merge_tiles(edit tiles: [History], visits: [List<(Int, Visit)>], run_size: In
 
     invariant every later in position..tiles.size { identical(tiles[later], (old tiles)[later]) }
 
-    own = order[starts[position]..starts[position + 1]].map(((i, j)) => visits[i][j].1)
-    proof own_are_visits(visits, position, order[starts[position]..starts[position + 1]], own)
-    each.merge(own, run_size)
+    merge_own(edit each, position, visits, order[starts[position]..starts[position + 1]], run_size)
   })
+}
+
+inline fn merge_own(
+  edit each: History,
+  _position: Int,
+  visits: [List<(Int, Visit)>],
+  places: [(u32, u32)],
+  run_size: Int,
+) {
+  proved require are_own(visits, _position, places), each.can_merge(visits_to(visits, _position))
+  claim each.is_merged(old each, visits_to(visits, _position))
+
+  own = places.map(((i, j)) => visits[i][j].1)
+  proof own_are_visits(visits, _position, places, own)
+  each.merge(own, run_size)
 }
 
 // Returns where each tile's visits start in a list, and the list, which has each one's positions in
@@ -324,8 +337,7 @@ fn order_by_tile(visits: [List<(Int, Visit)>], tiles: Size) -> (List<Int>, List<
   claim result.0.size == tiles + 1
   claim every position in 0..tiles {
     0 <= result.0[position] <= result.0[position + 1] <= result.1.size
-      and widened(result.1[result.0[position]..result.0[position + 1]])
-        == picks(visits, position, 0, 0)
+      and are_own(visits, position, result.1[result.0[position]..result.0[position + 1]])
   }
 
   var starts = List.filled(tiles + 1, 0)

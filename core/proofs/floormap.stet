@@ -19,6 +19,11 @@ spec fn picks(visits: [List<(Int, Visit)>], position: Int, i: Int, j: Int) -> [(
 
 spec fn widened(order: [(u32, u32)]) -> [(Int, Int)] { order.map(((i, j)) => (Int(i), Int(j))) }
 
+spec fn are_own(visits: [List<(Int, Visit)>], position: Int, places: [(u32, u32)]) -> Bool {
+  opaque
+  widened(places) == picks(visits, position, 0, 0)
+}
+
 spec fn are_counted(visits: [List<(Int, Visit)>], counts: [Int], i: Int, j: Int) -> Bool {
   every p in 0..counts.size {
     counts[p] + picks(visits, p, i, j).size == picks(visits, p, 0, 0).size
@@ -147,7 +152,7 @@ proof fn own_are_visits(
   places: [(u32, u32)],
   own: [Visit],
 ) {
-  require widened(places) == picks(visits, position, 0, 0), own.size == places.size
+  require are_own(visits, position, places), own.size == places.size
   require every k in 0..own.size {
     visits.get(places[k].0) is some(all)
       and all.get(places[k].1) is some(each)

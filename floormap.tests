@@ -199,6 +199,28 @@ test "counts of changes match the plain version" (seed: u32, any_scoring: Scorin
   expect reported.sorted() == plain.changing_cells(findings, 2)
 }
 
+test "dense scans give the plain version's maps and changes, in any batches and runs" (
+  seed: u32,
+  size: u8,
+) {
+  set_time_limit(120s)
+  scoring = Scoring { hit: 9, miss: 2, lowest: -5, highest: 5, free_at: -2, occupied_at: 3 }
+  scans = dense_scans(seed, 24, 30.0).sorted_by(each => each.time)
+  settings = Settings { cell_size: 1.0, scoring, check_every: 1s }
+  var mapper = Mapper.new(settings, [at(0), at(2)])
+  run_size = each(1, 20)
+  for batch in scans.chunks(Int(size) + 1) { mapper.merge(batch, 50, run_size) }
+  for moment in [at(0), at(2)] {
+    so_far = scans.filter(each => each.time <= moment)
+    expect scores_of(mapper.map_at(moment)) == plain.merged(so_far, 1.0, scoring).scores
+    expect mapper.map_at(moment) == mapper_of(so_far, settings).latest_map()
+  }
+
+  for (x, y), found in plain.checked(scans, 1.0, scoring, 1s) {
+    expect mapper.changes_at(Cell { x, y }) == plain.changes(found)
+  }
+}
+
 // Enough beams to leave the first ten cells of a row free.
 fn swept(y: Int) -> List<Scan> {
   List.filled(20, Scan { ..ping(0, 10.0), pose: Pose { x: 0.5, y: F64(y) + 0.5, heading: 0.0 } })

@@ -1,4 +1,5 @@
 import math { pi }
+import random
 import ../tests/plain
 import ../tests/samples { dense_scans }
 import ./bins
@@ -41,4 +42,41 @@ test "a scan of several parts has the ends that turning one by one gives, at the
   }
 
   expect ends == plain.ends_of(scans[0], 1.0)
+}
+
+// The two ways of turning have drifted furthest apart by the end of a part, and the laser is moved
+// so that the beam there ends within a millionth of a subcell of halfway.
+test "the longest beam at the end of a part is rounded as it is one by one" (seed: u32) {
+  var rng = random.new(seed), ranges = List.filled(most_blocks * lanes, F32(0.0))
+  laser = Laser { first_angle: rng.float(), angle_step: rng.float(), max_range: 20_000.0 }
+  last = ranges.size - 1 - rng.below(lanes)
+  ranges[last] = 20_000.0
+  direction =
+    turned(scan.direction_of(laser.first_angle), scan.direction_of(laser.angle_step), last)
+  reach = 20_000.0 * 256.0 * direction.x
+  x = (reach.floor() + 0.5 - reach + each(-1e-6, -1e-8, 1e-8, 1e-6)) / 256.0
+  expect matches_plain(
+    [Scan { time: Moment.epoch(), pose: Pose { x, y: 0.0, heading: 0.0 }, laser, ranges }],
+    1.0,
+  )
+}
+
+// The proofs about wedges and fans rest on this, as `Block.is_in_range`.
+test "no beam of a scan that's accepted is longer than the proofs allow" (heading: u16) {
+  cell_size = each(1e-30, 0.05, 1.0, 1e30)
+  range = F32(19_999.99 * cell_size)
+  laser = Laser { first_angle: 0.0, angle_step: pi / 8.0, max_range: range }
+  pose = Pose { x: each(0.0, 4.29e9) * cell_size, y: -0.3 * cell_size, heading: F64(heading) }
+  scans = [Scan { time: Moment.epoch(), pose, laser, ranges: List.filled(lanes, F32.infinity()) }]
+  expect scans[0].problem(cell_size) is none
+
+  steps = bins.steps_of(scans)
+  turns = steps.get(laser.angle_step.bits()) else panic("it has this step")
+  var sources = List<Source>()
+  add_sources(edit sources, scans[0], turns, cell_size)
+  beams = sources[0].block(0) else panic("it has this block")
+  expect beams.valid == u16.max_value()
+  for k in 0..lanes {
+    expect max(beams.x[k].abs(), beams.y[k].abs()) <= beam.max_span
+  }
 }

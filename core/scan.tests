@@ -59,6 +59,12 @@ test "a scan that can't be placed has a problem" {
   expect problem_with(Laser { ..laser, max_range: 1000.1 }) == :reaches_too_far
 }
 
+test "a scan may be exactly 2^32 cells from the origin, and no further" {
+  limit = each(-1.0, 1.0) * F64(1 << 32)
+  expect scan_from(Pose { ..origin, x: limit, y: limit }).problem(1.0) is none
+  expect scan_from(Pose { ..origin, x: limit * 1.000_000_001 }).problem(1.0) == :bad_position
+}
+
 fn problem_with(other: Laser) -> Problem? {
   Scan { ..scan_from(origin), laser: other }.problem(0.05)
 }

@@ -9,6 +9,8 @@ import ./score { Scoring }
 import ./tile { Slot, area, side }
 import ./touch
 
+part proofs/packed
+
 const digits = 8
 
 // `kept` has a bit for each of a row's digits that's in `words`, where they begin at its `starts`.
@@ -43,10 +45,6 @@ spec fn kept_below(kept: u8, digit: Int) -> Int {
   claim 0 <= result <= max(digit, 0)
 
   if digit <= 0 { 0 } else { kept_below(kept, digit - 1) + Int(has_bit(kept, digit - 1)) }
-}
-
-spec fn has_digit(cell: i8, lowest: i8, digit: Int) -> Bool {
-  has_bit(u8.wrap(cell -% lowest), digit)
 }
 
 pub simd fn Packed.of(cells: [i8; area], lowest: i8) -> Packed {
@@ -110,28 +108,6 @@ pub simd fn Packed.of(cells: [i8; area], lowest: i8) -> Packed {
   }
 
   packed
-}
-
-proof fn digits_add_up(packed: Packed, slot: Slot, cell: i8) {
-  spec y = slot / side
-
-  require every digit in 0..digits {
-    has_bit(word_of(packed.kept[y], packed.starts[y], packed.words, digit), slot % side)
-      == has_digit(cell, packed.lowest, digit)
-  }
-
-  claim packed.cell(slot) == cell
-
-  prove every n in 0..digits + 1 {
-    packed.height(y, slot % side, n) == u8.wrap(cell -% packed.lowest) % (1 << n)
-  }
-}
-
-proof fn skips_left_out(packed: Packed, y: masks.Lane64, digit: Int, next: Int) {
-  require 0 <= digit <= next <= digits, every k in digit..next { not has_bit(packed.kept[y], k) }
-  decreases next - digit
-  claim kept_below(packed.kept[y], next) == kept_below(packed.kept[y], digit)
-  claim every x in 0..side { packed.height(y, x, next) == packed.height(y, x, digit) }
 }
 
 pub simd fn Packed.unpack(self, edit cells: [i8; area]) {

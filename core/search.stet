@@ -4,6 +4,8 @@ import masks
 import ./tile { Bitmap, Key, Slot, area, side }
 import ./wedge { Edge, Wedge, Wedges }
 
+part proofs/search
+
 pub const wedges_at_once = 32
 
 pub type Place = masks.Lane32
@@ -155,33 +157,12 @@ inline fn Outlines.of(wedges: Wedges<wedges_at_once>, at: Int, key: Key) -> Outl
   found
 }
 
-spec fn Outlines.is_of(self, k: Lane, wedge: Wedge, key: Key) -> Bool {
-  (x, y) = wedge.corner_of(key)
-  (left, right) = wedge.edges()
-  identical(Edge { start: @left[k], slope: @left_slope[k] }, left.in_tile(x, y))
-    and identical(Edge { start: @right[k], slope: @right_slope[k] }, right.in_tile(x, y))
-    and every i in 0..side {
-      has_bit(@columns[k], i) == (min(wedge.far_x, 0) <= x + i <= max(wedge.far_x, 0))
-        and has_bit(@rows[k], i) == (min(wedge.far_y, 0) <= y + i <= max(wedge.far_y, 0))
-    }
-}
-
 // Returns a wedge's cells in a row of its rectangle.
 inline fn Outlines.row(self, k: Lane, row: F64) -> u64 {
   left = Edge { start: @left[k], slope: @left_slope[k] }
   right = Edge { start: @right[k], slope: @right_slope[k] }
   between(left, right, row) & @columns[k]
 }
-
-spec fn Outlines.wanted_in(self, k: Lane, y: masks.Lane64, wanted: Bitmap) -> u64 {
-  opaque
-
-  claim if wanted.rows[y] == 0 { result == 0 }
-
-  @row(k, F64(y)) & wanted.rows[y]
-}
-
-proof fn rows_are_numbered(y: masks.Lane64) { claim identical(row_numbers[y], F64(y)) }
 
 const row_numbers = count_rows()
 

@@ -4,6 +4,8 @@ import cpu/simd512
 import ./score { Scoring, State }
 import ./tile { Bits, Slot, area, has, side }
 
+part proofs/tally
+
 // What the checks so far have found of one cell. `last` is the last that was free or occupied.
 pub spec data Findings { last: State = :unknown, changes: Int = 0, was_free: Bool = false }
 
@@ -42,32 +44,6 @@ spec fn count_in(digits: [Box<Bits>], slot: Slot, first: Int) -> Int {
 
   digit = digits.get(first) else return 0
   Int(has(digit.value, slot)) + 2 * count_in(digits, slot, first + 1)
-}
-
-spec fn digit_of(digits: [Box<Bits>], slot: Slot, at: Int) -> Bool {
-  digits.get(at) is some(digit) and has(digit.value, slot)
-}
-
-// Whether adding a bitmap of ones carries into a cell's digit.
-spec fn carries(digits: [Box<Bits>], ones: Bits, slot: Slot, at: Int) -> Bool {
-  if at <= 0 {
-    has(ones, slot)
-  } else {
-    carries(digits, ones, slot, at - 1) and digit_of(digits, slot, at - 1)
-  }
-}
-
-proof fn adds_up(was: [Box<Bits>], now: [Box<Bits>], ones: Bits, slot: Slot, first: Int) {
-  require 0 <= first <= now.size, was.size <= now.size, not carries(was, ones, slot, now.size)
-  require every at in 0..now.size {
-    digit_of(now, slot, at) == (digit_of(was, slot, at) != carries(was, ones, slot, at))
-  }
-
-  decreases now.size - first
-  claim count_in(now, slot, first)
-    == count_in(was, slot, first) + Int(carries(was, ones, slot, first))
-
-  if first < now.size { adds_up(was, now, ones, slot, first + 1) }
 }
 
 pub fn Tally.new() -> Tally {

@@ -115,6 +115,8 @@ pub fn Mapper.new(settings: Settings = Settings {}, moments: [Moment] = []) -> M
 pub fn Mapper.add(edit self, batch: [Scan]) fails BadScan {
   claim fails == batch.any(each => (old self).refuses(each))
   claim if fails { identical(self, old self) }
+
+  // A known cell stays known, and a batch with no echo raises no score.
   claim @goes_on_from(old self, batch.any(each => each.has_echo()))
 
   // No scan from before one of these can be merged afterward.
@@ -224,12 +226,7 @@ fn Mapper.merge(edit self, batch: [Scan], stretch_size: Int, run_size: Int = his
 
   stretches = stretch.cut(batch, @times, @settings.cell_size, stretch_size)
   steps = bins.steps_of(batch)
-  for round in stretch.rounds(stretches) {
-    invariant @goes_on_from(old self, batch.any(each => each.has_echo())),
-      @latest_time == old @latest_time
-
-    @merge_round(batch, steps, round, run_size)
-  }
+  for round in stretch.rounds(stretches) { @merge_round(batch, steps, round, run_size) }
 
   @latest_time = batch.max_by(each => each.time)?.time else @latest_time
 }
@@ -251,13 +248,7 @@ fn Mapper.merge_round(edit self, batch: [Scan], steps: Steps, stretches: [Stretc
   }
 
   for (binned, new_keys) in sorted {
-    invariant @goes_on_from(old self, false), @latest_time == old @latest_time
-
-    for key in new_keys {
-      invariant @goes_on_from(old self, false), @latest_time == old @latest_time
-
-      @add_tile(key, binned.span)
-    }
+    for key in new_keys { @add_tile(key, binned.span) }
   }
 
   visits = parallel.map(sorted, ((binned, _)) => binned.visits(@positions))
@@ -302,16 +293,11 @@ fn merge_tiles(edit tiles: [History], visits: [List<(Int, Visit)>], run_size: In
   }
 
   tiles.parallel_each((position, edit each) => {
-    invariant every done in 0..position {
-      tiles[done].is_merged((old tiles)[done], visits_to(visits, done))
-    }
-
-    invariant every later in position..tiles.size { identical(tiles[later], (old tiles)[later]) }
-
     merge_own(edit each, position, visits, order[starts[position]..starts[position + 1]], run_size)
   })
 }
 
+// Merges one tile's visits, given their places in `visits`. Only its claims need its position.
 inline fn merge_own(
   edit each: History,
   _position: Int,
@@ -351,7 +337,6 @@ fn order_by_tile(visits: [List<(Int, Visit)>], tiles: Size) -> (List<Int>, List<
     }
   }
 
-  prove picks(visits, tiles, 0, 0).is_empty()
   for position in 0..tiles {
     invariant starts.size == tiles + 1,
       every p in 0..tiles + 1 {
@@ -362,7 +347,6 @@ fn order_by_tile(visits: [List<(Int, Visit)>], tiles: Size) -> (List<Int>, List<
   }
 
   var order = List.filled(starts[tiles], (u32(0), u32(0)))
-  proof ends_rise(visits, tiles + 1)
   for i, in_stretch in reverse visits {
     invariant starts.size == tiles + 1,
       starts[tiles] == end_of(visits, tiles),
@@ -370,9 +354,6 @@ fn order_by_tile(visits: [List<(Int, Visit)>], tiles: Size) -> (List<Int>, List<
     invariant every p in 0..tiles { is_placed(visits, p, i, 0, starts[p], order) }
 
     for j, (position, _) in reverse in_stretch {
-      invariant starts.size == tiles + 1,
-        starts[tiles] == end_of(visits, tiles),
-        order.size == starts[tiles]
       invariant every p in 0..tiles { is_placed(visits, p, i, j, starts[p], order) }
 
       spec (was, before) = (starts, order)
@@ -384,6 +365,5 @@ fn order_by_tile(visits: [List<(Int, Visit)>], tiles: Size) -> (List<Int>, List<
     }
   }
 
-  prove every p in 0..tiles + 1 { starts[p] == end_of(visits, p) }
   (starts, order)
 }

@@ -88,12 +88,10 @@ pub proof fn fan_is_its_beams(binned: Bins, bin: Int, position: Int, slot: Slot)
 
   if binned.visit(bin) returns visit and visit.positions().has(position) {
     (key, each) = (binned.keys[bin], binned.fans[position])
-    unfold is_sound(binned.sources, each, key, bin, binned.hits)
     from = binned.sources[each.source].origin.point
     if binned.block_of(each) is some(beams)
         and binned.lines_of(each) is some(lines)
         and beams.is_in_range(from) {
-      prove each.is_ready(from, beams, key)
       if not each.wedge.covers(key, slot) {
         fan.outside_is_untouched(each, from, beams, key, slot, lanes)
       } else if each.is_single() {
@@ -150,7 +148,6 @@ pub simd fn last_first(visits: [Visit]) -> List<Entry> {
     invariant count <= entries.size, pairs(entries[..count]) == listed(visits, i)
 
     for j, group in reverse visit.groups {
-      invariant count <= entries.size
       invariant pairs(entries[..count])
         == listed(visits, i + 1) + backward(i, visit.groups[j..].flat_map(each => each.positions()))
 
@@ -160,11 +157,6 @@ pub simd fn last_first(visits: [Visit]) -> List<Entry> {
       proof backward_joins(i, positions_in(group, 0, 8), positions_in(group, 8, 16))
       prove visit.groups[j..].flat_map(each => each.positions())
         == group.positions() + visit.groups[j + 1..].flat_map(each => each.positions())
-      proof backward_joins(
-        i,
-        group.positions(),
-        visit.groups[j + 1..].flat_map(each => each.positions()),
-      )
     }
   }
 
@@ -184,7 +176,6 @@ inline fn add_eight(edit entries: [Entry], edit count: Size, visit: u16, group: 
   edit next = entries[count..count + 8]
   for k in 0..8 { next[k] = Entry { bits: first + set_bits[byte][k] } }
   spec written = entries[count..count + 8]
-  prove every k in 0..8 { written[k].bits == first + set_bits[byte][k] }
   proof lists_bits(written, visit, group, lane, 0)
   prove entries[..count + byte.count_ones()]
     == (old entries)[..count] + written[..byte.count_ones()]
@@ -234,6 +225,7 @@ pub simd fn Bins.of(stretch: Stretch, batch: [Scan], steps: Steps, cell_size: F6
   var fans = List<Fan>(), marks = Marks.new(), tiles = Directory.new(blocks * 3)
   fans.reserve(blocks * 3 / 2)
   for position, source in sources {
+    // The fans so far are only listed near their lasers, and their echoes are marked.
     invariant tiles.is_near(homes_of(sources, fans)), are_marked(sources, fans, marks, tiles)
 
     (first_fan, upcoming) = (fans.size, sources[min(position + 1, sources.size - 1)].ranges)
@@ -242,8 +234,6 @@ pub simd fn Bins.of(stretch: Stretch, batch: [Scan], steps: Steps, cell_size: F6
       invariant first_fan <= fans.size,
         identical(fans[..first_fan], earlier),
         tiles.only_adds_bins(listed)
-      invariant every at in first_fan..fans.size { fans[at].source == position }
-      invariant are_marked(sources, fans, marks, tiles)
 
       upcoming.prefetch(index * lanes)
       add_block(sources, u32(position), u8(index), edit fans, edit marks, edit tiles)
@@ -251,7 +241,6 @@ pub simd fn Bins.of(stretch: Stretch, batch: [Scan], steps: Steps, cell_size: F6
 
     spec (homes, before) = (homes_of(sources, fans), tiles)
     prove homes_of(sources, earlier).is_prefix_of(homes)
-    proof directory.stays_near(listed, tiles, homes_of(sources, earlier), homes)
     tiles.add(fans, first_fan, tile.key_of(source.origin.point.cell()), proof_only(homes))
     proof stay_marked(sources, fans, marks, before, marks, tiles)
   }
@@ -282,7 +271,6 @@ inline fn add_block(
   fan.add_fans(edit fans, beams, index, source, position)
   marks.add(source.origin.point, beams, edit tiles)
   proof stay_marked(sources, old fans, old marks, old tiles, marks, tiles)
-  prove every at in old fans.size..fans.size { is_marked(sources, fans[at], marks, tiles) }
 }
 
 pub fn Bins.visit(self, bin: Int) -> Visit {
@@ -320,10 +308,6 @@ pub fn Bins.visits(self, positions: Map<Key, Int>) -> List<(Int, Visit)> {
   var found = List<(Int, Visit)>()
   found.reserve(@keys.size)
   for bin, key in @keys {
-    invariant found.map(((position, _)) => position)
-      == @keys[..bin].filter_map(each => positions.get(each))
-    invariant every (position, visit) in found { @gives(positions, position, visit) }
-
     if positions.get(key) is some(position) { found.push((position, @visit(bin))) }
   }
 

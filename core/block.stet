@@ -81,10 +81,6 @@ pub fn add_sources(edit sources: List<Source>, each: Scan, turns: Turns, cell_si
   added = magic + 0.5 + F64(doubt) / F64(1 << fraction_bits)
   var first = scan.direction_of(each.pose.heading + each.laser.first_angle)
   for start in 0..each.ranges.size by most_blocks * lanes {
-    invariant if not each.has_echo() and not (old sources).any(source => source.has_echo()) {
-      not sources.any(source => source.has_echo())
-    }
-
     if start > 0 { first = turned(first, turns.step, most_blocks * lanes) }
     sources.push(Source {
       ranges: each.ranges[start..].first_items(most_blocks * lanes),

@@ -118,7 +118,6 @@ pub simd fn Directory.add(edit self, fans: [Fan], start: Size, home: Key, homes:
   simd512.enable()
   var wedges = Wedges<lanes>.new(), count: Size = 0
   for first in start..fans.size by lanes {
-    invariant @bins == old @bins, @entries == old @entries, count <= @found.size
     invariant every i in 0..count { is_near(@found[i].key, @found[i].group, homes) }
 
     group = fans[first..min(first + lanes, fans.size)]
@@ -186,7 +185,6 @@ pub fn Directory.finish(take self) -> Listing {
 
   starts.push(total)
   var groups = List.filled(total, no_group)
-  proof ends_rise(@entries, @bins.size)
   for at, entry in reverse @entries {
     invariant starts.size == @bins.size + 1, starts[@bins.size] == total, groups.size == total
     invariant every bin in 0..@bins.size { is_placed(@entries, at, bin, starts[bin], groups) }

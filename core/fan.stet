@@ -153,14 +153,7 @@ pub inline fn add_fans(
   prove are_joinable(joined, beams.valid, leftward, downward), are_slopes(slopes, beams)
   spec var done = 0
   while firsts != 0 {
-    invariant fans.size >= old fans.size, identical(fans[..old fans.size], old fans)
-    invariant every each in fans[old fans.size..] {
-      each.source == position
-        and each.block == index
-        and each.is_from(from, beams)
-        and each.has_its_cells(from, beams)
-    }
-
+    // The lowest bits of these two are the ends of the next fan after the lane `done`.
     invariant are_left(firsts, lasts, joined, beams.valid, done)
     invariant fans[old fans.size..].flat_map(each => lanes_in(each.members(), lanes))
       == lanes_in(beams.valid, done)
@@ -236,7 +229,6 @@ inline fn around(
 
   var columns: u32 = 0, rows: u32 = 0, steepest = u32.max_value(), flattest: u32 = 0
   for k in 0..lanes {
-    invariant flattest == 0 or any j in 0..k { flattest == slopes[j] }
     invariant every j in 0..k {
       if has_bit(members, j) {
         steepest <= slopes[j] <= flattest
@@ -252,7 +244,6 @@ inline fn around(
     flattest = max(flattest, if is_member { slopes[k] } else { 0 })
   }
 
-  prove flattest <= flattest_bits
   extremes = (F32.from_bits(steepest), F32.from_bits(flattest))
   shape = Wedge.around(beams.beam(from, first), extremes, i16(columns), i16(rows))
   prove every k in 0..lanes {

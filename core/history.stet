@@ -45,6 +45,7 @@ pub fn History.new(scoring: Scoring, key: Key, span: Span) -> History {
   History { scoring, key, cells, span }
 }
 
+// A cell's score, or `unknown`.
 pub spec fn History.cell(self, slot: Slot) -> i8 { @cells.value.cell(slot) }
 
 // What a cell is after some more visits, with their beams applied one by one.
@@ -133,6 +134,7 @@ pub fn History.merge(edit self, visits: [Visit], run_size: Int) {
   cuts = cuts_of(visits, run_size)
   var run: Size = 0
   while run + 1 < cuts.size {
+    // The unpacked cells, the versions and the changes are right for the visits before this run.
     invariant run < cuts.size, @follows(old self, cells, visits, cuts[run])
 
     next = cuts[run..].first_items(summaries_at_once + 1)
@@ -178,8 +180,6 @@ inline fn History.merge_runs(
   })
 
   for k, each in summaries {
-    invariant @follows(start, cells, visits, cuts[k])
-
     proof summary_is_right(
       start,
       each,
@@ -209,11 +209,8 @@ simd fn hits_by_end_of(visits: [Visit], cuts: [Size]) -> List<tile.Bits> {
   var hits = [u64(0); tile.side], found = List<tile.Bits>()
   for run in 0..cuts.size - 1 {
     invariant found.size == run, has_marks(hits, visits, cuts[0], cuts[run])
-    invariant every k in 0..run { has_marks(found[k], visits, cuts[0], cuts[k + 1]) }
 
     for i in cuts[run]..cuts[run + 1] {
-      invariant has_marks(hits, visits, cuts[0], i)
-
       if visits[i].hits is some(more) {
         spec before = hits
         for y, row in more[..tile.side] { hits[y] |= row }
@@ -266,8 +263,7 @@ fn History.apply(
     is_right(at.start, summary, cells, at.visits, at.to)
   claim @follows(at.start, cells, at.visits, at.to)
 
-  spec (was, before) = (self, cells)
-
+  spec was = self
   prove every slot in 0..area {
     if span.period > @span.period {
       at.start.findings_before(span.period, at.visits, slot)
@@ -292,10 +288,7 @@ fn History.apply(
         kept_for(@versions, era, slot) == at.start.cell_after(era, at.visits, slot)
       }
     } by {
-      if era >= was.span.era {
-        prove every i in 0..at.visits.size { (at.visits[i].bins.span.era <= era) == (i < at.from) }
-        ends_era(at.visits, at.from, era)
-      }
+      if era >= was.span.era { ends_era(at.visits, at.from, era) }
     }
   }
 }
@@ -349,8 +342,6 @@ pub fn History.changing_cells(self, min_changes: Int) -> List<(Cell, Int)> {
     invariant every (cell, count) in found { @reports(cell, count) and count >= min_changes }
 
     tile.each_bit(row, x => {
-      invariant every (cell, count) in found { @reports(cell, count) and count >= min_changes }
-
       slot = y * tile.side + x
       count = @changes.changes_with(@scoring, slot, cells[slot])
       if count >= min_changes { found.push((@key.cell(slot), count)) }

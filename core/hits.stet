@@ -123,21 +123,14 @@ inline fn Marks.mark(edit self, bin: u32, spots: [Spot; lanes]) {
   claim @keeps(old self), every k in 0..lanes { spots[k] == area or @has(bin, spots[k]) }
 
   if bin >= @places.size or @places[bin] == 0 { @add_tile(bin) }
-  spec before = self
   mark_all(edit @tiles[Int(@places[bin]) - 1].value, spots)
-  prove @keeps(before)
 }
 
 inline fn mark_all(edit cells: [u8; area + 1], spots: [Spot; lanes]) {
   claim every k in 0..lanes { cells[spots[k]] != 0 }
   claim every slot in 0..area { (old cells)[slot] == 0 or cells[slot] != 0 }
 
-  for k in 0..lanes {
-    invariant every j in 0..k { cells[spots[j]] != 0 }
-    invariant every slot in 0..area { (old cells)[slot] == 0 or cells[slot] != 0 }
-
-    cells[spots[k]] = 1
-  }
+  for k in 0..lanes { cells[spots[k]] = 1 }
 }
 
 type Spot = u32 where it <= area
@@ -158,16 +151,7 @@ pub simd fn Marks.finish(take self) -> Hits {
 
   simd512.enable()
   var tiles = List.filled(@tiles.size, [u64(0); side])
-  for i, cells in @tiles {
-    invariant tiles.size == @tiles.size
-    invariant every done in 0..i {
-      every slot in 0..area {
-        tile.has(tiles[done], slot) == (@tiles[done].value[slot] != 0)
-      }
-    }
-
-    tiles[i] = as_bits(cells.value)
-  }
+  for i, cells in @tiles { tiles[i] = as_bits(cells.value) }
 
   Hits { places: @places, tiles }
 }

@@ -57,8 +57,6 @@ pub simd fn Packed.of(cells: [i8; area], lowest: i8) -> Packed {
   var words = [u64(0); side * digits]
   var count: Size = 0
   for y in 0..side {
-    invariant count <= y * digits
-    invariant every row in y..side { kept[row] == 0 }
     invariant every row in 0..y {
       every digit in 0..digits {
         (if has_bit(kept[row], digit) { starts[row] + kept_below(kept[row], digit) < count })
@@ -72,7 +70,6 @@ pub simd fn Packed.of(cells: [i8; area], lowest: i8) -> Packed {
     starts[y] = u16(count)
     var heights = [u8(0); side]
     for x in 0..side { heights[x] = u8.wrap(cells[y * side + x] -% lowest) }
-    prove every x in 0..side { heights[x] == u8.wrap(cells[y * side + x] -% lowest) }
     if masks.bitmask_x64(x => heights[x] != 0) == 0 { continue }
 
     spec before = words
@@ -115,8 +112,6 @@ pub simd fn Packed.unpack(self, edit cells: [i8; area]) {
 
   simd512.enable()
   for y in 0..side {
-    invariant every slot in 0..y * side { cells[slot] == @cell(slot) }
-
     var row = [@lowest; side], at = Int(@starts[y])
     spec var done = 0
     tile.each_bit(@kept[y], digit => {
@@ -135,7 +130,6 @@ pub simd fn Packed.unpack(self, edit cells: [i8; area]) {
     })
 
     proof skips_left_out(self, y, done, digits)
-    prove every x in 0..side { row[x] == @cell(y * side + x) }
     for x in 0..side { cells[y * side + x] = row[x] }
   }
 }

@@ -17,9 +17,6 @@ pub fn group(take changes: Map<Cell, Int>) -> List<Place> {
   var places = List<Place>()
   for first in changes.keys().sorted_by(row_order) {
     invariant every cell, _ in changes { all.has(cell) }
-    invariant every place in places {
-      every cell in place.cells { all.has(cell) }
-    }
 
     if changes.has(first) { places.push(remove_place(edit changes, first)) }
   }

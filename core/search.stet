@@ -66,11 +66,6 @@ inline fn Search.run_vector(edit self, at: Int, key: Key, wanted: Bitmap) {
   outlines = Outlines.of(@wedges, at, key)
   var rows = [u64(0); lanes]
   tile.each_bit(wanted.used_rows, y => {
-    invariant identical(@wedges, old @wedges), @rows == old @rows
-    invariant every k in 0..at {
-      every row in 0..side { @cells[row][k] == (old @cells)[row][k] }
-    }
-
     invariant every k in 0..lanes {
       every row in 0..side {
         if has_bit(rows[k], row) {
@@ -106,7 +101,6 @@ inline fn Search.run_vector(edit self, at: Int, key: Key, wanted: Bitmap) {
   })
 
   for k in 0..lanes { @rows[at + k] = rows[k] & outlines.rows[k] }
-  prove every k in 0..lanes { @rows[at + k] == rows[k] & outlines.rows[k] }
   prove every k in 0..lanes {
     every slot in 0..area {
       @has(at + k, slot)

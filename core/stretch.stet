@@ -92,9 +92,6 @@ pub fn rounds(stretches: [Stretch]) -> List<[Stretch]> {
     invariant 0 <= first <= i,
       first == i or i < stretches.size,
       found.flat_map(round => round) == stretches[..first]
-    invariant if is_in_order(stretches) {
-      every round in found { is_in_order(round) }
-    }
 
     weight += max(each.weight, lightest)
     if weight >= in_a_round * heaviest or i + 1 == stretches.size {

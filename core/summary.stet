@@ -103,7 +103,6 @@ inline fn Summary.add_visits(edit self, scoring: Scoring, key: Key, visits: [Vis
   spec fans = bins.pairs(queue)
   var first: Size = 0
   while first < queue.size and open.used_rows != 0 {
-    invariant first <= queue.size, @ceilings == old @ceilings
     invariant every slot in 0..area {
       if @rooms[slot] != 0 { has(open.rows, slot) }
     }
@@ -137,7 +136,6 @@ inline fn Summary.add_visits(edit self, scoring: Scoring, key: Key, visits: [Vis
 
     spec before = self
     touched = @add_found(scoring, key, visits, entries, found, finders, wide, proof_only(open))
-    prove fans[..first + entries.size] == fans[..first] + bins.pairs(entries)
     proof adds_in_turn(
       old self,
       before,

@@ -71,13 +71,7 @@ pub simd fn Tally.check(edit self, scoring: Scoring, cells: [i8; area]) {
       and has(occupied, slot) == is_occupied(scoring, cells[slot])
   }
 
-  prove every y in 0..side { free[y] & occupied[y] == 0 }
-
   for y in 0..side {
-    invariant every row in y..side {
-      @free[row] == (old @free)[row] and @occupied[row] == (old @occupied)[row]
-    }
-
     invariant every row in 0..y {
       carry[row] == (free[row] & (old @occupied)[row]) | (occupied[row] & (old @free)[row])
         and @free[row] == free[row] | ((old @free)[row] & ~occupied[row])
@@ -120,13 +114,7 @@ inline fn add_ones(edit digits: List<Box<Bits>>, ones: Bits) {
     }
 
     if at == digits.size { digits.push(Box.of([0; side])) }
-    spec (was, added) = (digits, carry)
     add_to_digit(edit digits[at].value, edit carry)
-
-    prove every slot in 0..area {
-      has(carry, slot) == (has(added, slot) and digit_of(was, slot, at))
-        and digit_of(digits, slot, at) == (has(added, slot) != digit_of(was, slot, at))
-    }
 
     at += 1
   }
@@ -208,11 +196,7 @@ fn Tally.changes(self, slot: Slot) -> Int {
   claim result == count_in(@digits, slot, 0)
 
   var count = 0
-  for at, digit in reverse @digits {
-    invariant count == count_in(@digits, slot, at)
-
-    count = 2 * count + Int(has(digit.value, slot))
-  }
+  for digit in reverse @digits { count = 2 * count + Int(has(digit.value, slot)) }
 
   count
 }

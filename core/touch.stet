@@ -62,7 +62,6 @@ pub proof fn backward_in_turn(scoring: Scoring, tail: Tail, first: [Touch], seco
     == with_earlier(scoring, with_earlier(scoring, tail, second), first)
 
   if second.last() is some(last) {
-    prove (first + second)[..first.size + second.size - 1] == first + second[..second.size - 1]
     backward_in_turn(
       scoring,
       with_one_earlier(scoring, tail, last),

@@ -99,7 +99,6 @@ pub proof fn fan_loses_no_cell(
   wedge = Wedge.around(any, slopes, columns, rows)
   has_margins(slopes, ray.to.x - ray.from.x, ray.to.y - ray.from.y)
   prove wedge.is_around(ray.line())
-  prove (wedge.flat_run < 0.0) == (ray.to.x < ray.from.x)
   mirrors_alike(wedge, ray, key, slot)
   if ray.crosses_in(key, slot) { line_is_inside(wedge, ray.line(), key, slot) }
 }

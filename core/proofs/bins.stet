@@ -19,10 +19,7 @@ pub proof fn touches_in_joins(
   claim touches_in(visits, a + b, key, slot)
     == touches_in(visits, b, key, slot) + touches_in(visits, a, key, slot)
 
-  if not b.is_empty() {
-    prove (a + b)[..a.size + b.size - 1] == a + b[..b.size - 1]
-    touches_in_joins(visits, a, b[..b.size - 1], key, slot)
-  }
+  if not b.is_empty() { touches_in_joins(visits, a, b[..b.size - 1], key, slot) }
 }
 
 proof fn one_is_listed(visits: [Visit], index: Int, positions: [Int], key: Key, slot: Slot) {
@@ -31,12 +28,7 @@ proof fn one_is_listed(visits: [Visit], index: Int, positions: [Int], key: Key, 
   claim touches_in(visits, backward(index, positions), key, slot)
     == positions.flat_map(at => visits[index].touches_of(at, key, slot))
 
-  if not positions.is_empty() {
-    prove positions == [positions[0]] + positions[1..]
-    backward_joins(index, [positions[0]], positions[1..])
-    prove backward(index, positions) == backward(index, positions[1..]) + [(index, positions[0])]
-    one_is_listed(visits, index, positions[1..], key, slot)
-  }
+  if not positions.is_empty() { one_is_listed(visits, index, positions[1..], key, slot) }
 }
 
 pub proof fn all_are_listed(visits: [Visit], start: Int, key: Key, slot: Slot) {
@@ -45,7 +37,6 @@ pub proof fn all_are_listed(visits: [Visit], start: Int, key: Key, slot: Slot) {
   claim touches_in(visits, listed(visits, start), key, slot) == touches(visits[start..], key, slot)
 
   if start < visits.size {
-    prove identical(visits[start..], [visits[start]] + visits[start + 1..])
     all_are_listed(visits, start + 1, key, slot)
     one_is_listed(visits, start, visits[start].positions(), key, slot)
     touches_in_joins(
@@ -155,10 +146,6 @@ proof fn stay_marked(
   claim are_marked(sources, fans, marks, tiles)
 
   directory.keeps_bin(before, tiles)
-  prove every each in fans { is_marked(sources, each, marks, tiles) } by {
-    unfold is_marked(sources, each, was, before)
-    unfold is_marked(sources, each, marks, tiles)
-  }
 }
 
 // Whether a beam of a fan's block echoed in a cell.
@@ -222,24 +209,6 @@ proof fn marked_is_sound(
   }
 
   claim is_sound(sources, each, key, bin, hits)
-
-  unfold is_marked(sources, each, marks, tiles)
-  prove every slot in 0..area {
-    if echoes_in(sources, each, key, slot) { hits.has(bin, slot) }
-  } by {
-    unfold echoes_in(sources, each, key, slot)
-    if sources.get(each.source) is some(source) and source.block(each.block) is some(beams) {
-      from = source.origin.point
-      prove every k in 0..lanes {
-        spec end = beams.end(from, k)
-        if end.x == key.x * side + slot % side and end.y == key.y * side + slot / side {
-          tile.key_of(end) == key and tile.slot_of(end) == slot
-        }
-      }
-
-      prove marks.has(bin, slot)
-    }
-  }
 }
 
 proof fn finish_soundly(
@@ -301,21 +270,15 @@ proof fn hit_is_echo(visit: Visit, at: Int, key: Key, slot: Slot) {
   source = sources[each.source]
   from = source.origin.point
   (corner_x, corner_y) = each.wedge.corner_of(key)
-  (column, row) = (corner_x + slot % side, corner_y + slot / side)
-  unfold each.wedge.covers(key, slot)
   if source.block(each.block) is some(beams) {
     if not each.is_single() {
-      unfold visit.bins.reaching(each, key, slot)
       if visit.bins.lines_of(each) is some(lines) {
         fan.hits_are_echoes(lines, beams, from, (corner_x, corner_y), slot)
       }
     }
 
-    prove beams.echoes_in(from, column, row)
-    prove source.has_echo()
     if directory.are_near(key, home_of(sources, each)) {
       wedge.corner_is_exact(each.wedge, from, key)
-      unfold echoes_in(sources, each, key, slot)
     }
   }
 }

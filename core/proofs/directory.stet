@@ -96,9 +96,5 @@ proof fn places_one(
   claim is_placed(entries, at, bin, start - Int(bin == entries[at].bin), groups)
 
   own = Int(entries[at].bin)
-  prove entries[at..] == [entries[at]] + entries[at + 1..], entries == entries[..at] + entries[at..]
-  prove groups_in(entries[at..], bin)
-    == (if bin == own { [entries[at].group] } else { [] }) + groups_in(entries[at + 1..], bin)
-  prove own_start > end_of(entries, own), start >= end_of(entries, bin)
   ends_rise(entries, max(bin, own) + 1)
 }

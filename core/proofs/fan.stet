@@ -28,10 +28,6 @@ proof fn lane_is_exact(lines: Lines, k: Lane, line: Line, is_member: Bool, x: u1
   claim lines.reaches(k, x, y) == (is_member and line.crosses(x, y))
 
   if is_member {
-    sum = lines.offset[k] + line.run * y - line.rise * x
-    prove sum == line.under(x, y + 1) >> (subcell_bits + 1)
-    prove lines.offset[k] +% lines.run[k] *% u32(y) -% lines.rise[k] *% u32(x) == u32.wrap(sum)
-    prove line.under(x + 1, y) == line.under(x, y + 1) - 512 * (line.run + line.rise)
     if line.run + line.rise > 0 and line.under(x + 1, y) < 0 and line.under(x, y + 1) >= 0 {
       steps_tell_the_end(line, x, y)
     }
@@ -54,18 +50,6 @@ proof fn steps_tell_the_end(line: Line, x: Int, y: Int) {
 
   claim if x > last_x { y >= last_y }
   claim if y > last_y { x >= last_x }
-
-  keeps_up(line.run, line.rise, 512 * x - 2 * line.x - 1, 512 * (y + 1) - 2 * line.y - 1)
-  keeps_up(line.rise, line.run, 512 * y - 2 * line.y - 1, 512 * (x + 1) - 2 * line.x - 1)
-}
-
-proof fn keeps_up(run: Int, rise: Int, along: Int, up: Int) {
-  require run >= 0, rise >= 0, run + rise > 0, run * up >= rise * along
-  claim if along > 2 * run { up >= 2 * rise }
-
-  if along > 2 * run and up < 2 * rise {
-    prove rise * along >= rise * (2 * run + 1), run * up <= run * (2 * rise - 1)
-  }
 }
 
 pub proof fn hits_are_echoes(
@@ -122,8 +106,6 @@ proof fn single_holds(beams: Block, from: Point, lane: Lane, shape: Wedge) {
   claim holds(shape, beams, from, lane, true)
 
   ray = beams.beam(from, lane)
-  prove ray.is_in_range()
-  wedge.beam_is_exact(ray, tile.key_of(from.cell()), 0)
   prove every key: Key {
     every slot in 0..tile.area {
       if wedge.is_near(from, key) { shape.covers(key, slot) == ray.crosses_in(key, slot) }
@@ -151,7 +133,6 @@ proof fn member_holds(
   claim holds(shape, beams, from, lane, false)
 
   (any, ray) = (beams.beam(from, first), beams.beam(from, lane))
-  prove ray.is_in_range()
   wedge.fan_loses_no_cell(any, slopes, columns, rows, ray, tile.key_of(from.cell()), 0)
   prove every key: Key {
     every slot in 0..tile.area {
@@ -240,8 +221,6 @@ proof fn none_are_left(
   require are_joinable(joined, valid, leftward, downward), are_left(0, lasts, joined, valid, done)
   claim lanes_in(valid, done) == lanes_in(valid, lanes)
 
-  prove every k in 0..16 { not (done <= k and has_bit(valid, k)) } by bits
-
   adds_lanes(valid, 0, done, lanes, lanes)
 }
 
@@ -275,16 +254,9 @@ proof fn member_touches(each: Fan, from: Point, beams: Block, key: Key, slot: Sl
   claim if covers and each.is_single() { crosses }
 
   ray = beams.beam(from, lane)
-  unfold each.has_its_cells(from, beams)
-  unfold holds(each.wedge, beams, from, lane, each.is_single())
-  unfold each.wedge.covers(key, slot)
   wedge.corner_is_exact(each.wedge, from, key)
   prove each.wedge.starts_as(ray), each.line(beams, lane) == ray.line()
   prove if ray.crosses_in(key, slot) { covers } else { not (covers and each.is_single()) }
-  prove if covers { crosses == ray.crosses_in(key, slot) }
-  prove ray.has_echo == has_bit(beams.echoes, lane)
-  prove is_hit
-    == (ray.has_echo and tile.key_of(ray.to.cell()) == key and tile.slot_of(ray.to.cell()) == slot)
 }
 
 pub proof fn outside_is_untouched(
@@ -387,9 +359,6 @@ proof fn lane_touches(
 
   (column, row) =
     (each.wedge.corner_of(key).0 + slot % side, each.wedge.corner_of(key).1 + slot / side)
-  unfold each.wedge.covers(key, slot)
-  prove i16.wrap(column) == column, i16.wrap(row) == row
-  unfold lines.reaching_in(each.wedge.corner_of(key), slot)
   prove found == lines.reaching(i16(column), i16(row))
   lines_are_exact(lines, each, beams, lane, i16(column), i16(row))
   prove lines.end_x[lane] == block.cell_of(beams.x[lane], from.x),

@@ -41,12 +41,6 @@ spec fn end_of(visits: [List<(Int, Visit)>], tiles: Int) -> Int {
   }
 }
 
-proof fn ends_rise(visits: [List<(Int, Visit)>], tiles: Int) {
-  claim every j in 0..tiles + 1 {
-    every i in 0..j + 1 { end_of(visits, i) <= end_of(visits, j) }
-  }
-}
-
 proof fn picks_shrink(visits: [List<(Int, Visit)>], position: Int, i: Int, j: Int) {
   require 0 <= i < visits.size, 0 <= j <= visits[i].size
   decreases (i, j)
@@ -92,9 +86,6 @@ proof fn places_one(
   claim is_placed(visits, position, i, j, start - Int(position == own), order)
 
   picks_shrink(visits, own, i, j)
-  picks_shrink(visits, position, i, j + 1)
-  prove own_start > end_of(visits, own), start >= end_of(visits, position)
-  ends_rise(visits, max(position, own) + 1)
 }
 
 // Whether some stretches' visits are in time order, and each has marked its hits in its tile.
@@ -129,10 +120,8 @@ proof fn picks_the_rest(visits: [List<(Int, Visit)>], position: Int, i: Int, j: 
   )
 
   if j < visits[i].size {
-    prove identical(visits[i][j..], [visits[i][j]] + visits[i][j + 1..])
     picks_the_rest(visits, position, i, j + 1)
   } else if i + 1 < visits.size {
-    prove identical(visits[i + 1..], [visits[i + 1]] + visits[i + 2..])
     picks_the_rest(visits, position, i + 1, 0)
   }
 }
@@ -140,10 +129,7 @@ proof fn picks_the_rest(visits: [List<(Int, Visit)>], position: Int, i: Int, j: 
 proof fn picks_are_visits(visits: [List<(Int, Visit)>], position: Int) {
   claim identical(picked(visits, position, 0, 0), visits_to(visits, position))
 
-  if not visits.is_empty() {
-    prove identical(visits, [visits[0]] + visits[1..])
-    picks_the_rest(visits, position, 0, 0)
-  }
+  if not visits.is_empty() { picks_the_rest(visits, position, 0, 0) }
 }
 
 proof fn own_are_visits(
@@ -162,7 +148,6 @@ proof fn own_are_visits(
   claim identical(own, visits_to(visits, position))
 
   picks_are_visits(visits, position)
-  prove every k in 0..own.size { identical(own[k], picked(visits, position, 0, 0)[k]) }
 }
 
 proof fn can_merge_own(tiles: [History], visits: [List<(Int, Visit)>], position: Int) {
@@ -170,7 +155,6 @@ proof fn can_merge_own(tiles: [History], visits: [List<(Int, Visit)>], position:
   claim tiles[position].can_merge(visits_to(visits, position))
 
   picks_are_visits(visits, position)
-  prove tiles[position].can_merge(picked(visits, position, 0, 0))
 }
 
 proof fn merged_goes_on(

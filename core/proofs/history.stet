@@ -124,8 +124,6 @@ proof fn touches_join(visits: [Visit], from: Int, middle: Int, to: Int, key: Key
   require 0 <= from <= middle <= to <= visits.size
   claim touches(visits[from..to], key, slot)
     == touches(visits[from..middle], key, slot) + touches(visits[middle..to], key, slot)
-
-  prove identical(visits[from..to], visits[from..middle] + visits[middle..to])
 }
 
 proof fn unmarked_is_not_hit(visits: [Visit], from: Int, to: Int, key: Key, slot: Slot) {
@@ -138,8 +136,6 @@ proof fn unmarked_is_not_hit(visits: [Visit], from: Int, to: Int, key: Key, slot
   if from < to {
     unmarked_is_not_hit(visits, from, to - 1, key, slot)
     touches_join(visits, from, to - 1, to, key, slot)
-    prove identical(visits[to - 1..to], [visits[to - 1]])
-    prove not visits[to - 1].hits_cell(key, slot)
   }
 }
 
@@ -151,7 +147,6 @@ proof fn cell_goes_on(start: History, visits: [Visit], from: Int, to: Int, slot:
     touches(visits[from..to], start.key, slot),
   )
 
-  touches_join(visits, 0, from, to, start.key, slot)
   touch.in_turn(
     start.scoring,
     start.cell(slot),
@@ -225,7 +220,6 @@ proof fn stays_lowest(start: History, visits: [Visit], slot: Slot) {
   claim start.is_unmoved(visits, slot)
 
   unmarked_is_not_hit(visits, 0, visits.size, start.key, slot)
-  prove identical(visits[0..visits.size], visits)
   prove every era: Int {
     not touches(visits.filter(visit => visit.bins.span.era <= era), start.key, slot).has(:hit)
   }
@@ -241,7 +235,6 @@ proof fn finds_the_same(start: History, visits: [Visit], period: Int, slot: Slot
   if period > start.span.period {
     finds_the_same(start, visits, period - 1, slot)
     unmarked_is_not_hit(visits, 0, visits.size, start.key, slot)
-    prove identical(visits[0..visits.size], visits)
     prove not touches(visits.filter(visit => visit.bins.span.period < period), start.key, slot)
       .has(:hit)
   }
@@ -280,7 +273,6 @@ proof fn ends_merged(
   require end.scoring == unpacked.scoring, end.key == unpacked.key, end.span == unpacked.span
   claim end.is_merged(start, visits)
 
-  prove identical(visits[..visits.size], visits)
   prove every slot in 0..area {
     every period: Int {
       if end.span.period <= period {
@@ -291,12 +283,6 @@ proof fn ends_merged(
     checks_again(end, [], 0, end.span.period, period, slot)
     checks_again(start, visits, visits.size, end.span.period, period, slot)
   }
-
-  prove every era: Int {
-    if era >= end.span.era {
-      identical(visits.filter(visit => visit.bins.span.era <= era), visits)
-    }
-  }
 }
 
 pub proof fn misses_hit_nothing(visits: [Visit], key: Key, slot: Slot) {
@@ -306,8 +292,6 @@ pub proof fn misses_hit_nothing(visits: [Visit], key: Key, slot: Slot) {
 
   if visits.last() is some(last) {
     misses_hit_nothing(visits[..visits.size - 1], key, slot)
-    prove identical(visits, visits[..visits.size - 1] + [last])
     unfold last.hits_cell(key, slot)
-    prove not last.hits_cell(key, slot)
   }
 }

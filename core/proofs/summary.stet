@@ -78,18 +78,6 @@ proof fn skips(
   if entries.last() is some(last) {
     rest = entries[..entries.size - 1]
     skips(summary, scoring, key, visits, rest, open)
-    prove bins.pairs(entries) == bins.pairs(rest) + bins.pairs([last])
-    prove summary.adds(summary, scoring, key, visits, bins.pairs([last]))
-    adds_in_turn(
-      summary,
-      summary,
-      summary,
-      scoring,
-      key,
-      visits,
-      bins.pairs(rest),
-      bins.pairs([last]),
-    )
   }
 }
 

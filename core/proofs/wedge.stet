@@ -178,22 +178,9 @@ proof fn has_sign(past: F64, clear: F64, rise: Span, under: Int) {
 
   if under < 0 {
     prove (past + clear) * F64(rise) <= -0.00001
-    cancels(past + clear, F64(rise))
   } else {
     prove (past - clear) * F64(rise) >= 0.00001
-    cancels(past - clear, F64(rise))
   }
-}
-
-proof fn cancels(value: F64, factor: F64) {
-  require value.abs() <= 1e16, 1.0 <= factor <= 1e7
-  claim if value * factor <= -0.00001 { value < 0.0 }
-  claim if value * factor >= 0.00001 { value > 0.0 }
-}
-
-proof fn multiplies(a: Int, b: Int) {
-  require 0 <= a <= 10_300_000, 0 <= b <= 10_300_000
-  claim (F64(a) * F64(b) - F64(a * b)).abs() <= 0.05
 }
 
 // No edge cuts off a cell of the laser's row on the steep side.
@@ -224,10 +211,6 @@ proof fn steeper_is_clear(
   claim steep_edge(x, y, nudge, slope).is_left_of(column, row)
 
   (up, along) = (512 * row - 2 * y - 1, 512 * column - 2 * x - 1)
-  prove along > 0
-  multiplies(run, up)
-  multiplies(rise, along)
-  prove F64(run * up) <= F64(rise * along) - 0.98
   is_under(slope, F64(run), F64(rise), F64(up), F64(along))
 }
 
@@ -237,10 +220,7 @@ proof fn is_under(slope: F64, run: F64, rise: F64, up: F64, along: F64) {
   require slope * rise <= run * 0.9999999 + 1e-20, run * up <= rise * along - 0.8
   claim slope * up * 1.00000009 <= along - 1.2e-7
 
-  prove slope * up * 1.000000091 * rise <= run * up + 0.001
   prove (slope * up * 1.00000009 - (along - 1.2e-7)) * rise <= -0.001
-
-  cancels(slope * up * 1.00000009 - (along - 1.2e-7), rise)
 }
 
 // The same for one that's flatter.
@@ -261,29 +241,8 @@ proof fn flatter_is_clear(
 
   (up, along) = (512 * row + 511 - 2 * y, 512 * column - 2 * x - 1)
   prove slope * F64(up) * 0.99999995 >= F64(along) by {
-    if along > 0 {
-      keeps_order(run, up, rise, along)
-      is_over(slope, F64(run), F64(rise), F64(up), F64(along))
-    }
+    if along > 0 { is_over(slope, F64(run), F64(rise), F64(up), F64(along)) }
   }
-}
-
-proof fn keeps_order(a: Int, b: Int, c: Int, d: Int) {
-  require 0 <= a <= 10_300_000,
-    1 <= b <= 10_300_000,
-    1 <= c <= 10_300_000,
-    1 <= d <= 10_300_000,
-    a * b >= c * d
-  claim F64(a) * F64(b) >= F64(c) * F64(d) * 0.999999999
-
-  converts_in_order(a * b, c * d)
-  prove F64(a) * F64(b) >= F64(a * b) * 0.999999999999
-  prove F64(c * d) >= F64(c) * F64(d) * 0.999999999999
-}
-
-proof fn converts_in_order(more: Int, less: Int) {
-  require 0 <= less <= more <= 1 << 48
-  claim F64(more) >= F64(less)
 }
 
 proof fn is_over(slope: F64, run: F64, rise: F64, up: F64, along: F64) {
@@ -292,7 +251,6 @@ proof fn is_over(slope: F64, run: F64, rise: F64, up: F64, along: F64) {
   require slope * rise >= run * 1.0000001, run * up >= rise * along * 0.999999999
   claim slope * up * 0.99999995 >= along
 
-  prove slope * up * 0.99999995 * rise >= along * rise * 1.00000004
   prove (slope * up * 0.99999995 - along) * rise >= 1e-8
 }
 
@@ -311,8 +269,6 @@ proof fn mirrors_alike(wedge: Wedge, ray: Beam, key: Key, slot: Slot) {
     == line.crosses(wedge.mirrored(key, slot).0, wedge.mirrored(key, slot).1)
   claim (line.x + line.run) >> subcell_bits == (ray.to.cell().x - ray.from.cell().x).abs()
   claim (line.y + line.rise) >> subcell_bits == (ray.to.cell().y - ray.from.cell().y).abs()
-
-  corner_is_exact(wedge, ray.from, key)
 }
 
 // Whether a wedge starts where a line does, and a cell is in the line's rectangle.
@@ -354,8 +310,6 @@ proof fn line_is_exact(wedge: Wedge, line: Line, key: Key, slot: Slot) {
 proof fn keeps_sign(n: Int) {
   require beam.is_span(n)
   claim (F32(n) < 0.0) == (n < 0)
-
-  cases n < 0
 }
 
 proof fn divides(along: F32, up: F32, run: Span, rise: Span) {

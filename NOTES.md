@@ -36,3 +36,4 @@
   very moment. The latest map counts as one last check.
 - A check that finds a cell uncertain is passed over, and a cell's first finding isn't a change.
 - The map for a chosen moment that the scans haven't reached yet is the latest map.
+- Maps of the same scans and settings are equal by `==`, however the scans were split into batches.

@@ -92,6 +92,8 @@ three steps, up to about four million readings at a time.
 | bins, block, fan, wedge, cover, directory, hits | Sorting beams into tiles. |
 | summary, search | Summarizing a stretch in one tile. |
 | history, tally, packed | What's kept about a tile. |
+| touch, beam | The one-by-one rule and a beam's exact cells, in which the claims are stated. |
+| proofs/ | Each module's lemmas. |
 
 ## Speed
 
@@ -121,23 +123,51 @@ to 4 KB more for each chosen moment after which it's reached again. Open floor t
 
 ## What's proved, and what's tested
 
-Proved, for every scoring:
-- For one cell, composing any sequence of hits and misses into a function gives the score that
-  applying them one by one does. That score is within its bounds, and the cell is unknown only if
-  nothing reached it. Misses alone never raise a score, or give a new cell a positive one.
-- Working that function out backward, and stopping once earlier beams can't matter, gives the same
-  score, provided that it's known beforehand whether the cell may be hit. Marking those cells is
-  only tested.
-- Composing two functions has the effect of applying them in turn.
-- Only a reading within the laser's limits is classed as an echo.
-- A scan's time is counted toward a chosen moment exactly when it's at or before that moment.
-  Building the moment's map from those scans is only tested.
-- A batch that's refused changes nothing. Which batches are refused is only tested.
+The proofs are about the code that the mapper runs. They hold for every scoring, and for calls that
+return. They cover the stages from a reading to a map, but they don't join up into one claim that
+`add` equals the plain version. The gaps are listed below.
 
-The code that applies those rules to a whole map is only tested: the cells that a beam crosses, the
-fans, the vector code, the tiles and their packing, the order of scans and stretches, and the
-changing places. Tests compare it with the one-by-one version in tests/plain.stet, on generated
-scans, scorings, batches and stretches. test/threads.sh does so in optimized builds, with and without
+Proved of the public calls:
+- Every score in a map is within its bounds, and a cell that's known never becomes unknown.
+- A batch in which no reading is an echo raises no score, and gives no new cell one of 0 or more.
+  Only a reading within the laser's limits is an echo.
+- A batch is refused exactly when a scan has a problem, or is from before one that's merged, and
+  it then changes nothing. Which scans have a problem is only tested.
+- `latest_map`, `map_at`, `score` and `changes_at` give what the tiles hold. A cell is only in a
+  changing place if it changed often enough.
+
+Proved of each tile, given the fans that are listed for it:
+- Each cell gets the score that those fans' beams give it one by one, however they're cut into
+  stretches and runs. That covers working backward, skipping beams and whole tiles, the order of
+  the summaries, and the packing. Every cell that's hit is proved to be marked beforehand.
+- The same is true at the end of each chosen moment's era, and a scan's time is in that era or an
+  earlier one exactly when it's at or before the moment.
+- Each cell's count of changes is the one that a check after every period would give.
+
+Proved of the stages before that:
+- A batch is cut into stretches in time order, with ties in the order given and no scan lost. The
+  two counting sorts lose nothing that's listed for a tile, and keep its order.
+- Each valid beam of a block is in exactly one fan, in order. A beam only hits a cell if its reading
+  was an echo.
+- A single beam's wedge has exactly the cells that its line crosses, whatever the floats lose, and
+  a wider fan's has at least its beams' cells. What a listed fan does to a cell is what its beams
+  do, one after another.
+
+That last proof takes three things for granted, and each has a test: no beam goes over 20,001 cells
+along an axis, an F32 holds such a length in subcells exactly, and a fan is too narrow for its 32-bit
+sums to wrap.
+
+Only tested:
+- Where a reading's beam ends, and which readings are valid in a block.
+- That each fan is listed once, in order, for every tile that it reaches, and that each of those
+  tiles is added to the map when a beam first does.
+- The loops that pass every round, stretch, scan and block on to the next stage, in order.
+- `each_known`, `bounds`, `cell_at`, the thresholds between states, and for changing places, that
+  none is missed, how cells are grouped, and leaving out the faces of walls.
+- Real threads and vector instructions. The proofs take a parallel loop as running in order.
+
+Tests compare the package with the one-by-one version in tests/plain.stet, on generated scans,
+scorings, batches and stretches. test/threads.sh does so in optimized builds, with and without
 AVX-512: on generated scans, and for a million readings on real threads, from one up to as many as
 the machine has cores, or 16.
 

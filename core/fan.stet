@@ -341,7 +341,13 @@ pub inline fn Lines.reaching(self, column: i16, row: i16) -> (u16, u16) {
     (@offset[k] +% @run[k] *% u32(y) -% @rise[k] *% u32(x) < @width[k]) & (x <= @steps[k] - y)
   })
 
-  (reach, reach & @echoes & masks.bitmask_x16(k => (@end_x[k] == column) & (@end_y[k] == row)))
+  // This is written so that all but one comparison can be done once for the whole row.
+  hits = masks.bitmask_x16(k => {
+    is_in_row = ((u32(@echoes) >> k) & 1 != 0) & (@end_y[k] == row)
+    column == if is_in_row { @end_x[k] } else { i32.max_value() }
+  })
+
+  (reach, reach & hits)
 }
 
 // That's exactly the fan's beams that cross the cell, unless one is so far off that its sum wraps.

@@ -1,4 +1,6 @@
 import math { pi }
+import sim
+import tasks
 import ./beam { Beam }
 import ./helpers { beams_of }
 
@@ -63,6 +65,13 @@ test "a scan may be exactly 2^32 cells from the origin, and no further" {
   limit = each(-1.0, 1.0) * F64(1 << 32)
   expect scan_from(Pose { ..origin, x: limit, y: limit }).problem(1.0) is none
   expect scan_from(Pose { ..origin, x: limit * 1.000_000_001 }).problem(1.0) == :bad_position
+}
+
+test "a cell size that no map can have is the caller's mistake, and not the scan's" {
+  sim.allow_panics(1)
+  cell_size = each(-0.05, 0.0, F64.nan(), F64.infinity())
+  scan = scan_from(Pose { ..origin, x: 1e12 })
+  expect tasks.isolated(() => scan.problem(cell_size)) fails tasks.StopReport { .. }
 }
 
 fn problem_with(other: Laser) -> Problem? {

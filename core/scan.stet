@@ -60,12 +60,16 @@ pub table Problem | explanation: Str {
 
 // Returns the cell that a position is in, or none if it isn't a number or is too far away.
 pub fn cell_at(x: F64, y: F64, cell_size: F64) -> Cell? {
+  claim never panics
+
   if not [x, y].all(at => at.abs() / cell_size <= F64(max_distance)) { return none }
   nearest_point(in_subcells(x, cell_size), in_subcells(y, cell_size)).cell()
 }
 
 // Says why the scan's beams can't be placed on a grid, if they can't. NaN fails each of the tests.
 pub fn Scan.problem(self, cell_size: F64) -> Problem? {
+  claim never panics
+
   if cell_at(@pose.x, @pose.y, cell_size) is none { return :bad_position }
   if not ((@pose.heading + @laser.first_angle).is_finite() and @laser.angle_step.is_finite()) {
     return :bad_angle

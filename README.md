@@ -49,6 +49,7 @@ fn main() {
 |-|-|
 | `Mapper.new(settings, moments)` | Starts an empty map. Scans aren't kept, so choose the moments for `map_at` here. |
 | `mapper.add(scans)` | Merges a batch, which may be in any order and from several robots. Batches have to come in time order. If it fails with `BadScan`, nothing was merged. |
+| `scan.problem(cell_size)` | Returns what's wrong with a scan, or none, so that you can leave it out of a batch. It doesn't look at the scan's time. |
 | `mapper.latest_map()`, `mapper.map_at(moment)` | Return a `FloorMap`. The second fails with `NotChosen` for any other moment. |
 | `mapper.changing_places(min_changes)` | Returns groups of touching cells that each went between free and occupied that often, largest first. It leaves out the faces of walls. |
 | `mapper.changes_at(cell)` | Returns one cell's count of changes. |
@@ -171,5 +172,5 @@ scorings, batches and stretches. test/threads.sh does so in optimized builds, wi
 AVX-512: on generated scans, and for a million readings on real threads, from one up to as many as
 the machine has cores, or 16.
 
-Settings are checked at run time, and one that's out of range panics, as does a `min_changes` below
-1. So are the indexes and sums that the compiler couldn't prove safe.
+A setting or a cell size that's out of range panics, as does a `min_changes` below 1. The indexes
+and sums that the compiler couldn't prove safe are checked at run time too.

@@ -30,6 +30,7 @@ pub type Scan = scan.Scan
 pub type Pose = scan.Pose
 pub type Laser = scan.Laser
 pub type Problem = scan.Problem
+pub type CellSize = scan.CellSize
 pub type Scoring = score.Scoring
 pub type State = score.State
 pub type FloorMap = grid.FloorMap
@@ -39,7 +40,7 @@ pub type Place = place.Place
 
 pub data Settings {
   // The side of a cell, in meters.
-  cell_size: F64 where it > 0.0 and it.is_finite() = 0.05,
+  cell_size: CellSize = 0.05,
   scoring: Scoring = Scoring {},
   // How often cells are checked for changes. Checks fall on the multiples of this since 1970.
   check_every: Duration where it > 0s = 1m,

@@ -1,11 +1,15 @@
 // The map that callers read.
 import ./packed { Packed }
-import ./scan
+import ./scan { CellSize }
 import ./score { Scoring, State }
 import ./tile { Bounds, Cell, Key, side }
 
 // The floor at one moment. It doesn't change when more scans are merged.
-pub type FloorMap { pub readonly cell_size: F64, scoring: Scoring, tiles: Map<Key, Frozen<Packed>> }
+pub type FloorMap {
+  pub readonly cell_size: CellSize,
+  scoring: Scoring,
+  tiles: Map<Key, Frozen<Packed>>,
+}
 
 FloorMap is Equal
 
@@ -17,7 +21,11 @@ pub spec fn cell_in(tiles: Map<Key, Frozen<Packed>>, cell: Cell) -> i8 {
   cells.value.cell(tile.slot_of(cell))
 }
 
-pub fn new(cell_size: F64, scoring: Scoring, take tiles: Map<Key, Frozen<Packed>>) -> FloorMap {
+pub fn new(
+  cell_size: CellSize,
+  scoring: Scoring,
+  take tiles: Map<Key, Frozen<Packed>>,
+) -> FloorMap {
   claim every cell: Cell { result.cell(cell) == cell_in(tiles, cell) }
 
   FloorMap { cell_size, scoring, tiles }

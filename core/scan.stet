@@ -7,6 +7,9 @@ import ./tile { Cell }
 // small part of a subcell there.
 const max_distance = 1 << 32
 
+// The side of a cell, in meters.
+pub type CellSize = F64 where it > 0.0 and it.is_finite()
+
 // Where the laser was, and which way it faced.
 pub data Pose { x: F64, y: F64, heading: F64 }
 
@@ -59,15 +62,15 @@ pub table Problem | explanation: Str {
 }
 
 // Returns the cell that a position is in, or none if it isn't a number or is too far away.
-pub fn cell_at(x: F64, y: F64, cell_size: F64) -> Cell? {
+pub fn cell_at(x: F64, y: F64, cell_size: CellSize) -> Cell? {
   claim never panics
 
-  if not [x, y].all(at => at.abs() / cell_size <= F64(max_distance)) { return none }
+  if not [x, y].all(at => (at / cell_size).abs() <= F64(max_distance)) { return none }
   nearest_point(in_subcells(x, cell_size), in_subcells(y, cell_size)).cell()
 }
 
 // Says why the scan's beams can't be placed on a grid, if they can't. NaN fails each of the tests.
-pub fn Scan.problem(self, cell_size: F64) -> Problem? {
+pub fn Scan.problem(self, cell_size: CellSize) -> Problem? {
   claim never panics
 
   if cell_at(@pose.x, @pose.y, cell_size) is none { return :bad_position }

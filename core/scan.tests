@@ -78,8 +78,8 @@ fn problem_with(other: Laser) -> Problem? {
   Scan { ..scan_from(origin), laser: other }.problem(0.05)
 }
 
-test "any scan without a problem can be traced" (scan: Scan, cell_size: F64) {
-  if cell_size > 0.0 and scan.problem(cell_size) is none {
+test "any scan without a problem can be traced" (scan: Scan, cell_size: CellSize) {
+  if scan.problem(cell_size) is none {
     expect beams_of(scan, cell_size).size
       == scan.ranges.count(range => scan.laser.classify(range) != :invalid)
   }

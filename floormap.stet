@@ -107,6 +107,8 @@ spec fn Mapper.goes_on_from(self, before: Mapper, has_echo: Bool) -> Bool {
 // in any order. Each costs a copy of the tiles that beams reached since the one before it.
 pub fn Mapper.new(settings: Settings = Settings {}, moments: [Moment] = []) -> Mapper {
   claim every cell: Cell { result.cell(cell) == score.unknown }
+  claim identical(result.settings, settings), result.latest_time is none
+  claim result.times.follows(moments, settings.check_every)
 
   Mapper { settings, times: Schedule.new(moments, settings.check_every) }
 }
@@ -126,6 +128,9 @@ pub fn Mapper.add(edit self, batch: [Scan]) fails BadScan {
   }
 
   claim if old @latest_time is some(before) { @latest_time is some(latest) and before <= latest }
+
+  // Nothing but a merged scan makes another too early.
+  claim @latest_time == old @latest_time or batch.any(each => @latest_time == each.time)
 
   @check(batch)
   weight = batch.sum(each => stretch.weight_of(each, @settings.cell_size))

@@ -12,9 +12,14 @@ pub type Schedule { moments: List<Moment>, check_every: Duration where it > 0s }
 
 pub spec fn Schedule.is_chosen(self, moment: Moment) -> Bool { @moments.has(moment) }
 
+// Whether it looks at just these moments, and checks at this interval.
+pub spec fn Schedule.follows(self, moments: [Moment], check_every: Duration) -> Bool {
+  @check_every == check_every and every moment: Moment { @is_chosen(moment) == moments.has(moment) }
+}
+
 pub fn Schedule.new(moments: [Moment], check_every: Duration) -> Schedule {
   require check_every > 0s
-  claim every moment: Moment { result.is_chosen(moment) == moments.has(moment) }
+  claim result.follows(moments, check_every)
 
   Schedule { moments: moments.sorted(), check_every }
 }

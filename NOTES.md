@@ -1,13 +1,26 @@
 # Notes
 
 ## Open questions about the spec
+- **Should a wall that flickers count as a place that kept changing?** Today it does once lost
+  echoes have cleared the cells behind it. In the hour of bench/trial.stet, 3,601 of the 3,613
+  places never moved. These are the choices, with the places that each gives there. All of them
+  find the 12 real ones.
+  - Callers pass lost echoes as NaN, as README.md advises: 30, or 975 after eight hours. The real
+    ones are by far the largest.
+  - A check only finds a cell free if all within two cells of it are free too: 16, or 25 after eight
+    hours. This is the better answer, but it changes the counts, hides changes within two cells of a
+    wall, and makes a tile's check depend on its neighbors.
 - **What is a place that "kept changing"?** The map is checked at a regular interval, a minute by
   default. A cell changes when a check finds it occupied and it was last found free, or the other
   way round. Someone who walks past between two checks therefore isn't counted. The faces of
   walls flicker under grazing beams, so a cell is only reported if all eight of its neighbors have
-  been found free. That also leaves out a real change within one cell of a wall.
+  been found free. That also leaves out a real change within one cell of a wall, such as a shutter
+  that comes down flat against it.
 - **Does a beam with no echo clear the cells in its way?** Yes, as far as the laser's maximum range.
-  A dark or shiny surface that returns nothing can therefore be mapped as free.
+  A dark or shiny surface that returns nothing can therefore be mapped as free, so a free cell
+  isn't always safe to drive through.
+- **What if a robot's clock is wrong?** One scan that's dated years ahead is merged, and every later
+  batch is then refused as too early, for good. The alternative is a setting for the longest gap.
 - **Can a moment be chosen after its scans were merged?** No. Days of scans needn't fit in memory,
   so none are kept, and the moments are given first.
 - **Does the map for a moment include a scan taken at exactly that moment?** Yes.
@@ -36,4 +49,5 @@
   very moment. The latest map counts as one last check.
 - A check that finds a cell uncertain is passed over, and a cell's first finding isn't a change.
 - The map for a chosen moment that the scans haven't reached yet is the latest map.
+- `each_known` goes a tile at a time, in the order that beams first reached the tiles.
 - Maps of the same scans and settings are equal by `==`, however the scans were split into batches.

@@ -51,7 +51,7 @@ fn main() {
 | `mapper.add(scans)` | Merges a batch, which may be in any order and from several robots. Batches have to come in time order. If it fails with `BadScan`, nothing was merged. |
 | `scan.problem(cell_size)` | Returns what's wrong with a scan, or none, so that you can leave it out of a batch. It doesn't look at the scan's time. |
 | `mapper.latest_map()`, `mapper.map_at(moment)` | Return a `FloorMap`. The second fails with `NotChosen` for any other moment. |
-| `mapper.changing_places(min_changes)` | Returns groups of touching cells that each went between free and occupied that often, largest first. It leaves out the faces of walls. |
+| `mapper.changing_places(min_changes)` | Returns groups of touching cells that each went between free and occupied that often, largest first. Not all of them are things that moved: see below. |
 | `mapper.changes_at(cell)` | Returns one cell's count of changes. |
 | `map.state(cell)`, `map.score(cell)` | Return `:unknown`, `:free`, `:uncertain` or `:occupied`, and the score, which is none if no beam reached the cell. |
 | `map.cell_at(x, y)`, `map.bounds()`, `map.each_known(visit)` | Find the cell at a position, the rectangle around the known cells, and each of those. |
@@ -59,6 +59,13 @@ fn main() {
 Lengths are in meters. Angles are in radians, from the x axis toward the y axis, and a pose is that
 of the laser itself. A reading at or beyond `max_range` is a beam with no echo, which lowers cells
 up to that range. A reading that's NaN, not positive or under `min_range` is ignored.
+
+**`changing_places` also reports walls and racks if the laser loses echoes.** Their faces flicker,
+and they're only left out where the cells behind them were never found free. A lost echo goes right
+through and clears those. In bench/trial.stet, which loses one echo in a hundred, 12 things move and
+3,613 places are reported, of which the seven largest are racks. So pass a lost echo as NaN. In that
+trial, doing so for each reading with no echo that's within two readings of an echo leaves 30
+places, and the 12 real ones are first. Thin posts and noise of over a cell make small ones too.
 
 | Setting | Default | Meaning |
 |-|-|-|
@@ -129,20 +136,20 @@ return. They cover the stages from a reading to a map, but they don't join up in
 `add` equals the plain version. The gaps are listed below.
 
 Proved of the public calls:
+- A new mapper has no known cell, and keeps the settings and moments that it was given.
 - Every score in a map is within its bounds, and a cell that's known never becomes unknown.
 - A batch in which no reading is an echo raises no score, and gives no new cell one of 0 or more.
   Only a reading within the laser's limits is an echo.
 - A batch is refused exactly when a scan has a problem, or is from before one that's merged, and
-  it then changes nothing. Which scans have a problem is only tested.
+  it then changes nothing. Looking for a problem never panics. Which scans have one is only tested.
 - `latest_map`, `map_at`, `score` and `changes_at` give what the tiles hold. A cell is only in a
-  changing place if it changed often enough.
+  changing place if it changed often enough, which doesn't mean that anything there moved.
 
 Proved of each tile, given the fans that are listed for it:
 - Each cell gets the score that those fans' beams give it one by one, however they're cut into
   stretches and runs. That covers working backward, skipping beams and whole tiles, the order of
   the summaries, and the packing. Every cell that's hit is proved to be marked beforehand.
-- The same is true at the end of each chosen moment's era, and a scan's time is in that era or an
-  earlier one exactly when it's at or before the moment.
+- The same is true of the tile at each chosen moment, for the scans at or before that moment.
 - Each cell's count of changes is the one that a check after every period would give.
 
 Proved of the stages before that:
@@ -164,7 +171,7 @@ Only tested:
   tiles is added to the map when a beam first does.
 - The loops that pass every round, stretch, scan and block on to the next stage, in order.
 - `each_known`, `bounds`, `cell_at`, the thresholds between states, and for changing places, that
-  none is missed, how cells are grouped, and leaving out the faces of walls.
+  none is missed, how cells are grouped, and leaving out those beside a cell that was never free.
 - Real threads and vector instructions. The proofs take a parallel loop as running in order.
 
 Tests compare the package with the one-by-one version in tests/plain.stet, on generated scans,

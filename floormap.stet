@@ -184,8 +184,9 @@ pub fn Mapper.changes_at(self, cell: Cell) -> Int {
 
 // Returns the groups of touching cells that each changed at least this often, largest first.
 //
-// The face of a wall changes too, as beams that graze it clear what others hit. But nothing ever
-// sees behind it, so a cell is left out unless each of its neighbors has been found free.
+// The face of a wall changes too, as beams that graze it clear what others hit. So a cell is left
+// out unless each of its neighbors has been found free. A wall is still reported where beams that
+// lost their echoes have cleared the cells behind it.
 pub fn Mapper.changing_places(self, min_changes: Int) -> List<Place> {
   require min_changes >= 1
   claim every each in result {

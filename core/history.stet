@@ -7,6 +7,7 @@ import ./bins { Visit, hits_are_marked, touches }
 import ./packed { Packed }
 import ./schedule { Span }
 import ./score { Scoring }
+import ./states { States }
 import ./summary { Summary }
 import ./tally { Findings, Tally }
 import ./tile { Cell, Key, Slot, area }
@@ -18,6 +19,8 @@ pub type History {
   pub readonly scoring: Scoring,
   pub readonly key: Key,
   pub readonly cells: Frozen<Packed>,
+  // Which of those are free or occupied, so that a check needn't unpack them.
+  pub readonly states: Frozen<States>,
   // When a stretch last reached the tile.
   pub readonly span: Span,
   // The cells at the end of each earlier era in which one did, in order.
@@ -26,6 +29,9 @@ pub type History {
   changes: Tally = Tally.new(),
 }
   claim @cells.value.is_valid(@scoring)
+  claim every slot in 0..area {
+    @states.value.state(slot) == states.state_of(@scoring, @cells.value.cell(slot))
+  }
   claim every version in @versions {
     version.cells.value.is_valid(@scoring) and version.era < @span.era
   }
@@ -41,8 +47,9 @@ pub fn History.new(scoring: Scoring, key: Key, span: Span) -> History {
   claim every slot in 0..area { result.cell(slot) == score.unknown }
   claim every slot in 0..area { result.findings(slot) == Findings {} }
 
-  cells = Frozen.of(Packed.of([score.unknown; area], scoring.lowest))
-  History { scoring, key, cells, span }
+  unknown = [score.unknown; area]
+  cells = Frozen.of(Packed.of(unknown, scoring.lowest))
+  History { scoring, key, cells, states: Frozen.of(States.of(scoring, unknown)), span }
 }
 
 // A cell's score, or `unknown`.
@@ -144,6 +151,7 @@ pub fn History.merge(edit self, visits: [Visit], run_size: Int) {
 
   spec unpacked = self
   @cells = Frozen.of(Packed.of(cells, @scoring.lowest))
+  @states = Frozen.of(States.of(@scoring, cells))
   proof ends_merged(old self, unpacked, self, cells, visits)
 }
 
@@ -275,7 +283,7 @@ fn History.apply(
   }
 
   // A wedge may overlap the tile before any beam reaches it, which mustn't turn its time back.
-  if span.period > @span.period { @changes.check(@scoring, cells) }
+  if span.period > @span.period { @changes.check(States.of(@scoring, cells)) }
   if span.era > @span.era {
     @versions.push(Version { era: @span.era, cells: Frozen.of(Packed.of(cells, @scoring.lowest)) })
   }
@@ -316,14 +324,14 @@ pub fn History.cells_after(self, era: Int) -> Frozen<Packed>? {
 pub inline fn History.changes_at(self, slot: Slot) -> Int {
   claim result == @findings(slot).changes
 
-  @changes.changes_with(@scoring, slot, @cells.value.at(slot))
+  @changes.changes_with(@states.value, slot)
 }
 
 // Whether any check found the cell free, or the next one would.
 pub fn History.was_free(self, slot: Slot) -> Bool {
   claim result == @findings(slot).was_free
 
-  @changes.was_free_with(@scoring, slot, @cells.value.at(slot))
+  @changes.was_free_with(@states.value, slot)
 }
 
 // Whether a cell is in this tile, and has this many changes.
@@ -336,14 +344,13 @@ pub fn History.changing_cells(self, min_changes: Int) -> List<(Cell, Int)> {
   require min_changes >= 1
   claim every (cell, count) in result { @reports(cell, count) and count >= min_changes }
 
-  var cells = [i8(0); area], found = List<(Cell, Int)>()
-  @cells.value.unpack(edit cells)
-  for y, row in @changes.changed_with(@scoring, cells) {
+  var found = List<(Cell, Int)>()
+  for y, row in @changes.changed_with(@states.value) {
     invariant every (cell, count) in found { @reports(cell, count) and count >= min_changes }
 
     tile.each_bit(row, x => {
       slot = y * tile.side + x
-      count = @changes.changes_with(@scoring, slot, cells[slot])
+      count = @changes_at(slot)
       if count >= min_changes { found.push((@key.cell(slot), count)) }
     })
   }

@@ -1,7 +1,7 @@
 // Counts how often each cell of a tile has gone between free and occupied.
-import masks
 import cpu/simd512
-import ./score { Scoring, State }
+import ./score { State }
+import ./states { States }
 import ./tile { Bits, Slot, area, has, side }
 
 part proofs/tally
@@ -54,23 +54,14 @@ pub fn Tally.new() -> Tally {
 
 // Checks every cell. One that's neither free nor occupied keeps its side, so a score that wavers
 // around one threshold never counts as changing.
-pub simd fn Tally.check(edit self, scoring: Scoring, cells: [i8; area]) {
+pub simd fn Tally.check(edit self, found: States) {
   claim every slot in 0..area {
-    @findings(slot) == (old self).findings(slot).after(scoring.state_of(cells[slot]))
+    @findings(slot) == (old self).findings(slot).after(found.state(slot))
   }
 
   simd512.enable()
-  var free = [u64(0); side], occupied = [u64(0); side], carry = [u64(0); side]
-  for y in 0..side {
-    free[y] = masks.bitmask_x64(x => is_free(scoring, cells[y * side + x]))
-    occupied[y] = masks.bitmask_x64(x => is_occupied(scoring, cells[y * side + x]))
-  }
-
-  prove every slot in 0..area {
-    has(free, slot) == is_free(scoring, cells[slot])
-      and has(occupied, slot) == is_occupied(scoring, cells[slot])
-  }
-
+  (free, occupied) = (found.free, found.occupied)
+  var carry = [u64(0); side]
   for y in 0..side {
     invariant every row in 0..y {
       carry[row] == (free[row] & (old @occupied)[row]) | (occupied[row] & (old @free)[row])
@@ -143,38 +134,37 @@ inline fn add_to_digit(edit digit: Bits, edit carry: Bits) {
 }
 
 // Returns the count that one cell would have after another check.
-pub inline fn Tally.changes_with(self, scoring: Scoring, slot: Slot, cell: i8) -> Int {
-  claim result == @findings(slot).after(scoring.state_of(cell)).changes
+pub inline fn Tally.changes_with(self, found: States, slot: Slot) -> Int {
+  claim result == @findings(slot).after(found.state(slot)).changes
 
-  is_change = (has(@free, slot) and is_occupied(scoring, cell))
-    or (has(@occupied, slot) and is_free(scoring, cell))
+  is_change = (has(@free, slot) and has(found.occupied, slot))
+    or (has(@occupied, slot) and has(found.free, slot))
   @changes(slot) + Int(is_change)
 }
 
 // Whether any check found the cell free, or another one would.
-pub fn Tally.was_free_with(self, scoring: Scoring, slot: Slot, cell: i8) -> Bool {
-  claim result == @findings(slot).after(scoring.state_of(cell)).was_free
+pub fn Tally.was_free_with(self, found: States, slot: Slot) -> Bool {
+  claim result == @findings(slot).after(found.state(slot)).was_free
 
-  has(@free, slot) or is_free(scoring, cell) or @changes(slot) > 0
+  has(@free, slot) or has(found.free, slot) or @changes(slot) > 0
 }
 
 // Returns the cells that would have changed at all after another check.
-pub simd fn Tally.changed_with(self, scoring: Scoring, cells: [i8; area]) -> Bits {
+pub simd fn Tally.changed_with(self, found: States) -> Bits {
   claim every slot in 0..area {
-    has(result, slot) == (@findings(slot).after(scoring.state_of(cells[slot])).changes > 0)
+    has(result, slot) == (@findings(slot).after(found.state(slot)).changes > 0)
   }
 
   var changed = [u64(0); side]
   for y in 0..side {
-    changed[y] = (@occupied[y] & masks.bitmask_x64(x => is_free(scoring, cells[y * side + x])))
-      | (@free[y] & masks.bitmask_x64(x => is_occupied(scoring, cells[y * side + x])))
+    changed[y] = (@occupied[y] & found.free[y]) | (@free[y] & found.occupied[y])
   }
 
   spec next = changed
   prove every slot in 0..area {
     has(next, slot)
-      == ((has(@occupied, slot) and is_free(scoring, cells[slot]))
-        or (has(@free, slot) and is_occupied(scoring, cells[slot])))
+      == ((has(@occupied, slot) and has(found.free, slot))
+        or (has(@free, slot) and has(found.occupied, slot)))
   }
 
   for at, digit in reverse @digits {
@@ -199,18 +189,6 @@ fn Tally.changes(self, slot: Slot) -> Int {
   for digit in reverse @digits { count = 2 * count + Int(has(digit.value, slot)) }
 
   count
-}
-
-inline fn is_free(scoring: Scoring, cell: i8) -> Bool {
-  claim result == (scoring.state_of(cell) is :free)
-
-  (cell <= scoring.free_at) & (cell != score.unknown)
-}
-
-inline fn is_occupied(scoring: Scoring, cell: i8) -> Bool {
-  claim result == (scoring.state_of(cell) is :occupied)
-
-  cell >= scoring.occupied_at
 }
 
 inline fn is_empty(bits: Bits) -> Bool {

@@ -99,7 +99,8 @@ three steps, up to about four million readings at a time.
 | stretch, schedule | Cutting time. |
 | bins, block, fan, wedge, cover, directory, hits | Sorting beams into tiles. |
 | summary, search | Summarizing a stretch in one tile. |
-| history, states, tally, packed | What's kept about a tile. |
+| history, states, packed | What's kept about a tile. |
+| changes, timeline, tally | Checking for changes. |
 | touch, beam | The one-by-one rule and a beam's exact cells, in which the claims are stated. |
 | proofs/ | Each module's lemmas. |
 

@@ -11,7 +11,8 @@
 pub module
 
 import parallel
-import ./core/bins { Bins, Steps, Visit }
+import ./core/bins { Bins, Steps, Visit, visits_to }
+import ./core/changes { Changes, Course }
 import ./core/grid
 import ./core/history { History }
 import ./core/packed { Packed }
@@ -66,9 +67,12 @@ pub type Mapper {
   settings: Settings,
   times: Schedule,
   tiles: List<History> = [],
+  // Each of those tiles' changes.
+  changes: List<Changes> = [],
   positions: Map<tile.Key, Int> = Map(),
   latest_time: Moment? = none,
 }
+  claim @changes.size == @tiles.size, @tiles.all(each => each.past.is_empty())
   claim every key, at in @positions { @tiles.get(at) is some(each) and each.key == key }
   claim every at, each in @tiles {
     @positions.get(each.key) == at and each.scoring == @settings.scoring
@@ -86,9 +90,39 @@ spec fn Mapper.cell_after(self, era: Int, cell: Cell) -> i8 {
   @tiles[position].cell_after(era, [], tile.slot_of(cell))
 }
 
+// What's been found of a cell before a period, after some more visits.
+spec fn Mapper.findings_before(
+  self,
+  period: Int,
+  visits: [List<(Int, Visit)>],
+  cell: Cell,
+) -> Findings {
+  position = @positions.get(tile.key_of(cell)) else return Findings {}
+  @changes[position].findings_before(@course(visits), period, cell)
+}
+
+spec fn Mapper.course(self, visits: [List<(Int, Visit)>]) -> Course {
+  Course { positions: @positions, tiles: @tiles, visits }
+}
+
+// What's been found of a cell, if the latest map counts as one last check.
 spec fn Mapper.findings(self, cell: Cell) -> Findings {
   position = @positions.get(tile.key_of(cell)) else return Findings {}
-  @tiles[position].findings(tile.slot_of(cell))
+  @findings_before(@changes[position].period + 1, [], cell)
+}
+
+// Whether the checks have found what they would if some visits' beams had been applied to `before`
+// one by one, by any period from the last visit's on.
+spec fn Mapper.has_counted(self, before: Mapper, visits: [List<(Int, Visit)>]) -> Bool {
+  every cell: Cell {
+    every period: Int {
+      if before.positions.get(tile.key_of(cell)) is some(position)
+          and before.changes[position].period <= period
+          and visits.all(in_stretch => in_stretch.all(each => each.1.bins.span.period <= period)) {
+        @findings_before(period, [], cell) == before.findings_before(period, visits, cell)
+      }
+    }
+  }
 }
 
 spec fn Mapper.is_in_bounds(self, map: FloorMap) -> Bool {
@@ -179,7 +213,7 @@ pub fn Mapper.changes_at(self, cell: Cell) -> Int {
   claim result == @findings(cell).changes
 
   position = @positions.get(tile.key_of(cell)) else return 0
-  @tiles[position].changes_at(tile.slot_of(cell))
+  @changes[position].tally.changes_with(@tiles[position].states.value, tile.slot_of(cell))
 }
 
 // Returns the groups of touching cells that each changed at least this often, largest first.
@@ -193,7 +227,7 @@ pub fn Mapper.changing_places(self, min_changes: Int) -> List<Place> {
     every cell in each.cells { @findings(cell).changes >= min_changes }
   }
 
-  found = parallel.map(@tiles, each => each.changing_cells(min_changes))
+  found = parallel.filled_by(@tiles.size, position => @changing_cells(position, min_changes))
   prove every (cell, _) in found.flatten() { @findings(cell).changes >= min_changes }
   in_the_open = parallel.filter(found.flatten(), ((cell, _)) => {
     tile.neighbors(cell).all(neighbor => @was_free(neighbor))
@@ -202,11 +236,29 @@ pub fn Mapper.changing_places(self, min_changes: Int) -> List<Place> {
   place.group(Map.of_pairs(in_the_open))
 }
 
+// Lists a tile's cells that changed at least this often, with their counts.
+fn Mapper.changing_cells(self, position: Int, min_changes: Int) -> List<(Cell, Int)> {
+  require min_changes >= 1
+  claim every (cell, count) in result { count == @findings(cell).changes and count >= min_changes }
+
+  (counts, found) = (@changes[position].tally, @tiles[position].states.value)
+  var cells = List<(Cell, Int)>()
+  for y, row in counts.changed_with(found) {
+    tile.each_bit(row, x => {
+      slot = y * tile.side + x
+      count = counts.changes_with(found, slot)
+      if count >= min_changes { cells.push((@tiles[position].key.cell(slot), count)) }
+    })
+  }
+
+  cells
+}
+
 fn Mapper.was_free(self, cell: Cell) -> Bool {
   claim result == @findings(cell).was_free
 
   position = @positions.get(tile.key_of(cell)) else return false
-  @tiles[position].was_free(tile.slot_of(cell))
+  @changes[position].tally.was_free_with(@tiles[position].states.value, tile.slot_of(cell))
 }
 
 spec fn Mapper.refuses(self, each: Scan) -> Bool {
@@ -264,8 +316,23 @@ fn Mapper.merge_round(edit self, batch: [Scan], steps: Steps, stretches: [Stretc
   }
 
   spec before = self
-  merge_tiles(edit @tiles, visits, run_size)
+  @merge_visits(visits, run_size)
   proof merged_goes_on(before, self, visits, batch.any(each => each.has_echo()))
+}
+
+fn Mapper.merge_visits(edit self, visits: [List<(Int, Visit)>], run_size: Int) {
+  proved require are_ready(@tiles, visits)
+  claim identical(self, Mapper { ..old self, tiles: @tiles, changes: @changes })
+  claim @tiles.size == (old @tiles).size
+  claim every position in 0..@tiles.size {
+    @tiles[position].is_merged((old @tiles)[position], visits_to(visits, position))
+  }
+
+  claim @has_counted(old self, visits)
+
+  reached = merge_tiles(edit @tiles, visits, run_size)
+  changes.count(edit @changes, @tiles, reached)
+  for position in reached { @tiles[position].forget_past() }
 }
 
 inline fn Mapper.add_tile(edit self, key: tile.Key, span: Span) {
@@ -273,22 +340,20 @@ inline fn Mapper.add_tile(edit self, key: tile.Key, span: Span) {
   claim identical(@settings, old @settings), @times == old @times, @latest_time == old @latest_time
 
   if @positions.get_or_insert(key, @tiles.size) == @tiles.size {
-    @tiles.push(History.new(@settings.scoring, key, span))
+    @tiles.push(History.new(@settings.scoring, key, span.era))
+    @changes.push(Changes.new(span.period))
   }
 }
 
-// The visits to one tile, from each stretch in turn.
-spec fn visits_to(visits: [List<(Int, Visit)>], position: Int) -> [Visit] {
-  opaque
-  visits.flat_map(in_stretch => in_stretch.filter(each => each.0 == position).map(each => each.1))
-}
-
-// Merges each stretch's visits, which are listed with the positions of their tiles.
-fn merge_tiles(edit tiles: [History], visits: [List<(Int, Visit)>], run_size: Int) {
-  proved require are_ready(tiles, visits)
+// Merges each stretch's visits, which are listed with the positions of their tiles. Returns the
+// positions that have any.
+fn merge_tiles(edit tiles: [History], visits: [List<(Int, Visit)>], run_size: Int) -> List<Int> {
+  proved require are_ready(tiles, visits), tiles.all(each => each.past.is_empty())
   claim tiles.size == (old tiles).size
+  claim every position in 0..tiles.size { result.has(position) or tiles[position].past.is_empty() }
   claim every position in 0..tiles.size {
-    tiles[position].is_merged((old tiles)[position], visits_to(visits, position))
+    spec (before, own) = ((old tiles)[position], visits_to(visits, position))
+    tiles[position].is_merged(before, own) and tiles[position].went_through(before, own)
   }
 
   // The other cores wait for whatever isn't in a parallel loop, so that's kept to a counting sort.
@@ -302,6 +367,13 @@ fn merge_tiles(edit tiles: [History], visits: [List<(Int, Visit)>], run_size: In
   tiles.parallel_each((position, edit each) => {
     merge_own(edit each, position, visits, order[starts[position]..starts[position + 1]], run_size)
   })
+
+  var reached = List<Int>()
+  for position in 0..tiles.size {
+    if starts[position] < starts[position + 1] { reached.push(position) }
+  }
+
+  reached
 }
 
 // Merges one tile's visits, given their places in `visits`. Only its claims need its position.
@@ -313,7 +385,9 @@ inline fn merge_own(
   run_size: Int,
 ) {
   proved require are_own(visits, _position, places), each.can_merge(visits_to(visits, _position))
+  proved require each.past.is_empty()
   claim each.is_merged(old each, visits_to(visits, _position))
+  claim each.went_through(old each, visits_to(visits, _position))
 
   own = places.map(((i, j)) => visits[i][j].1)
   proof own_are_visits(visits, _position, places, own)

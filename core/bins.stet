@@ -34,6 +34,12 @@ pub data Visit { bins: read Bins, fans: [Fan], groups: [Group], hits: [u64]? }
 
 pub spec fn Visit.positions(self) -> [Int] { @groups.flat_map(group => group.positions()) }
 
+// The visits to one tile, from each stretch in turn.
+pub spec fn visits_to(visits: [List<(Int, Visit)>], position: Int) -> [Visit] {
+  opaque
+  visits.flat_map(in_stretch => in_stretch.filter(each => each.0 == position).map(each => each.1))
+}
+
 // What the beams of some visits do to one cell of their tile, in time order. Which beams reach the
 // cell is as `Wedge.covers` and `Lines.reaching` have it.
 pub spec fn touches(visits: [Visit], key: Key, slot: Slot) -> [Touch] {

@@ -1,16 +1,13 @@
 // What's kept about one tile as stretches are applied to it.
-//
-// A tile is only looked at when the next stretch reaches it. It hasn't changed since the last one,
-// so that's as good as looking on time, and a tile that no robot is near costs nothing.
 import parallel
 import ./bins { Visit, hits_are_marked, touches }
 import ./packed { Packed }
 import ./schedule { Span }
-import ./score { Scoring }
+import ./score { Scoring, State }
 import ./states { States }
 import ./summary { Summary }
-import ./tally { Findings, Tally }
-import ./tile { Cell, Key, Slot, area }
+import ./tile { Key, Slot, area }
+import ./timeline { Past, Timeline }
 import ./touch { is_valid_cell, one_by_one }
 
 part proofs/history
@@ -22,18 +19,18 @@ pub type History {
   // Which of those are free or occupied, so that a check needn't unpack them.
   pub readonly states: Frozen<States>,
   // When a stretch last reached the tile.
-  pub readonly span: Span,
+  pub readonly era: Int,
   // The cells at the end of each earlier era in which one did, in order.
   versions: List<Version> = [],
-  // The changes up to the end of the last period before `span`.
-  changes: Tally = Tally.new(),
+  // The states that it had during a merge, which are kept until they've been checked.
+  pub readonly past: List<Past> = [],
 }
   claim @cells.value.is_valid(@scoring)
   claim every slot in 0..area {
     @states.value.state(slot) == states.state_of(@scoring, @cells.value.cell(slot))
   }
   claim every version in @versions {
-    version.cells.value.is_valid(@scoring) and version.era < @span.era
+    version.cells.value.is_valid(@scoring) and version.era < @era
   }
   claim every j in 0..@versions.size {
     every i in 0..j { @versions[i].era < @versions[j].era }
@@ -41,15 +38,14 @@ pub type History {
 
 data Version { era: Int, cells: Frozen<Packed> }
 
-// Starts a tile that's first reached in the given span.
-pub fn History.new(scoring: Scoring, key: Key, span: Span) -> History {
-  claim result.scoring == scoring, result.key == key
+// Starts a tile that's first reached in the given era.
+pub fn History.new(scoring: Scoring, key: Key, era: Int) -> History {
+  claim result.scoring == scoring, result.key == key, result.past.is_empty()
   claim every slot in 0..area { result.cell(slot) == score.unknown }
-  claim every slot in 0..area { result.findings(slot) == Findings {} }
 
   unknown = [score.unknown; area]
   cells = Frozen.of(Packed.of(unknown, scoring.lowest))
-  History { scoring, key, cells, states: Frozen.of(States.of(scoring, unknown)), span }
+  History { scoring, key, cells, states: Frozen.of(States.of(scoring, unknown)), era }
 }
 
 // A cell's score, or `unknown`.
@@ -62,7 +58,7 @@ pub spec fn History.cell_with(self, visits: [Visit], slot: Slot) -> i8 {
 
 // The same at the end of an era.
 pub spec fn History.cell_after(self, era: Int, visits: [Visit], slot: Slot) -> i8 {
-  if era < @span.era { return kept_for(@versions, era, slot) }
+  if era < @era { return kept_for(@versions, era, slot) }
   @cell_with(visits.filter(visit => visit.bins.span.era <= era), slot)
 }
 
@@ -75,20 +71,10 @@ spec fn kept_for(versions: [Version], era: Int, slot: Slot) -> i8 {
   }
 }
 
-// What's been found of a cell before a period, with a check at the end of every earlier one.
-pub spec fn History.findings_before(self, period: Int, visits: [Visit], slot: Slot) -> Findings {
-  decreases period - @span.period
-
-  if period <= @span.period { return @changes.findings(slot) }
+// Its state at the start of a period.
+pub spec fn History.state_before(self, period: Int, visits: [Visit], slot: Slot) -> State {
   cell = @cell_with(visits.filter(visit => visit.bins.span.period < period), slot)
-  @findings_before(period - 1, visits, slot).after(@scoring.state_of(cell))
-}
-
-// What's been found of a cell, if the latest map counts as one last check.
-pub spec fn History.findings(self, slot: Slot) -> Findings {
-  claim result == @findings_before(@span.period + 1, [], slot)
-
-  @changes.findings(slot).after(@scoring.state_of(@cell(slot)))
+  states.state_of(@scoring, cell)
 }
 
 // Whether some visits are in time order, and have marked every cell that they hit.
@@ -99,21 +85,27 @@ pub spec fn History.can_merge(self, visits: [Visit]) -> Bool {
   }) and every slot in 0..area { hits_are_marked(visits, @key, slot) }
 }
 
-// Whether each cell is as if some visits' beams had been applied to `before` one by one: now, at
-// the end of every era, and in what checks have found by any period from the last visit's on.
+// Whether each cell is as if some visits' beams had been applied to `before` one by one, both now
+// and at the end of every era.
 pub spec fn History.is_merged(self, before: History, visits: [Visit]) -> Bool {
   opaque
   @scoring == before.scoring and @key == before.key and every slot in 0..area {
-    @cell(slot) == before.cell_with(visits, slot)
-      and (every era: Int {
-        @cell_after(era, [], slot) == before.cell_after(era, visits, slot)
-      })
-      and every period: Int {
-        if before.span.period <= period and visits.all(visit => visit.bins.span.period <= period) {
-          @findings_before(period, [], slot) == before.findings_before(period, visits, slot)
-        }
-      }
+    @cell(slot) == before.cell_with(visits, slot) and every era: Int {
+      @cell_after(era, [], slot) == before.cell_after(era, visits, slot)
+    }
   }
+}
+
+// Whether its timeline has the states at the start of every period in the same way.
+pub spec fn History.went_through(self, before: History, visits: [Visit]) -> Bool {
+  opaque
+  @past.all(each => visits.any(visit => visit.bins.span.period == each.period))
+    and every slot in 0..area {
+      every period: Int {
+        timeline.state_before(@past, @states.value.state(slot), period, slot)
+          == before.state_before(period, visits, slot)
+      }
+    }
 }
 
 // Stretches that follow each other are summarized as one until they have this many groups in the
@@ -125,8 +117,8 @@ const summaries_at_once = 16
 
 // Summarizes the next stretches that reached this tile, in parallel, and applies them in order.
 pub fn History.merge(edit self, visits: [Visit], run_size: Int) {
-  proved require @can_merge(visits)
-  claim @is_merged(old self, visits)
+  proved require @can_merge(visits), @past.is_empty()
+  claim @is_merged(old self, visits), @went_through(old self, visits)
 
   // Misses change nothing in a tile that's all at the lowest score.
   if visits.is_empty()
@@ -141,7 +133,7 @@ pub fn History.merge(edit self, visits: [Visit], run_size: Int) {
   cuts = cuts_of(visits, run_size)
   var run: Size = 0
   while run + 1 < cuts.size {
-    // The unpacked cells, the versions and the changes are right for the visits before this run.
+    // The unpacked cells, the versions and the past are right for the visits before this run.
     invariant run < cuts.size, @follows(old self, cells, visits, cuts[run])
 
     next = cuts[run..].first_items(summaries_at_once + 1)
@@ -272,31 +264,25 @@ fn History.apply(
   claim @follows(at.start, cells, at.visits, at.to)
 
   spec was = self
-  prove every slot in 0..area {
-    if span.period > @span.period {
-      at.start.findings_before(span.period, at.visits, slot)
-        == at.start.findings_before(@span.period, at.visits, slot)
-          .after(@scoring.state_of(at.start.cell_with(at.visits[..at.from], slot)))
-    }
-  } by {
-    checks_again(at.start, at.visits, at.from, @span.period, span.period, slot)
+  if @past.last()?.period != span.period {
+    reached = if @past.is_empty() { @states } else { Frozen.of(States.of(@scoring, cells)) }
+    @past.push(Past { period: span.period, states: reached })
   }
 
   // A wedge may overlap the tile before any beam reaches it, which mustn't turn its time back.
-  if span.period > @span.period { @changes.check(States.of(@scoring, cells)) }
-  if span.era > @span.era {
-    @versions.push(Version { era: @span.era, cells: Frozen.of(Packed.of(cells, @scoring.lowest)) })
+  if span.era > @era {
+    @versions.push(Version { era: @era, cells: Frozen.of(Packed.of(cells, @scoring.lowest)) })
   }
 
-  @span = Span { era: max(@span.era, span.era), period: max(@span.period, span.period) }
+  @era = max(@era, span.era)
   summary.apply(@scoring, edit cells)
   prove every slot in 0..area { @has_eras(at.start, at.visits, slot) } by {
     prove every era: Int {
-      if era < @span.era {
+      if era < @era {
         kept_for(@versions, era, slot) == at.start.cell_after(era, at.visits, slot)
       }
     } by {
-      if era >= was.span.era { ends_era(at.visits, at.from, era) }
+      if era >= was.era { ends_era(at.visits, at.from, era) }
     }
   }
 }
@@ -309,7 +295,7 @@ pub fn History.cells_after(self, era: Int) -> Frozen<Packed>? {
       == if result is some(cells) { cells.value.cell(slot) } else { score.unknown }
   }
 
-  if @span.era <= era { return @cells }
+  if @era <= era { return @cells }
   count = @versions.partition_point(version => version.era <= era)
   prove every slot in 0..area {
     kept_for(@versions, era, slot) == kept_for(@versions[..count], era, slot)
@@ -320,40 +306,19 @@ pub fn History.cells_after(self, era: Int) -> Frozen<Packed>? {
   if count == 0 { none } else { @versions[count - 1].cells }
 }
 
-// Counts a cell's changes, including one that the next check would find.
-pub inline fn History.changes_at(self, slot: Slot) -> Int {
-  claim result == @findings(slot).changes
+pub inline fn History.timeline(self) -> Timeline { Timeline { past: @past, now: @states.value } }
 
-  @changes.changes_with(@states.value, slot)
+pub fn History.forget_past(edit self) {
+  claim @past.is_empty(), @is_same_but_for_past(old self)
+
+  @past = []
 }
 
-// Whether any check found the cell free, or the next one would.
-pub fn History.was_free(self, slot: Slot) -> Bool {
-  claim result == @findings(slot).was_free
-
-  @changes.was_free_with(@states.value, slot)
-}
-
-// Whether a cell is in this tile, and has this many changes.
-pub spec fn History.reports(self, cell: Cell, changes: Int) -> Bool {
-  tile.key_of(cell) == @key and changes == @findings(tile.slot_of(cell)).changes
-}
-
-// Lists the cells that changed at least this often, with their counts.
-pub fn History.changing_cells(self, min_changes: Int) -> List<(Cell, Int)> {
-  require min_changes >= 1
-  claim every (cell, count) in result { @reports(cell, count) and count >= min_changes }
-
-  var found = List<(Cell, Int)>()
-  for y, row in @changes.changed_with(@states.value) {
-    invariant every (cell, count) in found { @reports(cell, count) and count >= min_changes }
-
-    tile.each_bit(row, x => {
-      slot = y * tile.side + x
-      count = @changes_at(slot)
-      if count >= min_changes { found.push((@key.cell(slot), count)) }
-    })
-  }
-
-  found
+pub spec fn History.is_same_but_for_past(self, other: History) -> Bool {
+  @scoring == other.scoring
+    and @key == other.key
+    and @era == other.era
+    and identical(@cells, other.cells)
+    and identical(@states, other.states)
+    and identical(@versions, other.versions)
 }

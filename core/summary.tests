@@ -34,7 +34,7 @@ fn by_stretches(scoring: Scoring, beams: [Beam], size: Int) -> Map<(Int, Int), I
 
   var tiles = Map<Key, [i8; area]>()
   for key, its_visits in visits {
-    var past = History.new(scoring, key, binned[0].span)
+    var past = History.new(scoring, key, binned[0].span.era)
     past.merge(its_visits, 1)
     past.cells.value.unpack(edit tiles.get_or_insert(key, [0; area]))
   }

@@ -22,7 +22,8 @@ spec fn has_marks(hits: tile.Bits, visits: [Visit], from: Int, to: Int) -> Bool 
   }
 }
 
-// Whether this and its unpacked cells are what `start` should be after the first few visits.
+// Whether this and its unpacked cells are what `start` should be after the first few
+// visits.
 spec fn History.follows(
   self,
   start: History,
@@ -34,17 +35,30 @@ spec fn History.follows(
     and start.can_merge(visits)
     and @scoring == start.scoring
     and @key == start.key
-    and @span.era >= start.span.era
-    and @span.period >= start.span.period
-    and (every i in 0..done {
-      visits[i].bins.span.era <= @span.era and visits[i].bins.span.period <= @span.period
-    })
-    and (@span.period == start.span.period
-      or any i in 0..done { visits[i].bins.span.period == @span.period })
+    and identical(@states, start.states)
+    and @era >= start.era
+    and (every i in 0..done { visits[i].bins.span.era <= @era })
     and (every slot in 0..area { is_reached(start, cells[slot], visits, done, slot) })
+    and (every slot in 0..area { @has_eras(start, visits, slot) })
+    and has_periods(start, cells, @past, visits, done)
+}
+
+spec fn has_periods(
+  start: History,
+  cells: [i8; area],
+  past: [Past],
+  visits: [Visit],
+  done: Int,
+) -> Bool {
+  0 <= done <= visits.size
+    and past.is_empty() == (done == 0)
+    and (if past.last() is some(last) { last.period == visits[done - 1].bins.span.period })
+    and past.all(each => visits.any(visit => visit.bins.span.period == each.period))
     and every slot in 0..area {
-      @has_eras(start, visits, slot)
-        and @changes.findings(slot) == start.findings_before(@span.period, visits, slot)
+      every period: Int {
+        timeline.state_before(past, states.state_of(start.scoring, cells[slot]), period, slot)
+          == start.state_before(period, visits[..done], slot)
+      }
     }
 }
 
@@ -54,7 +68,7 @@ spec fn is_reached(start: History, cell: i8, visits: [Visit], done: Int, slot: S
 
 spec fn History.has_eras(self, start: History, visits: [Visit], slot: Slot) -> Bool {
   every era: Int {
-    if era < @span.era {
+    if era < @era {
       kept_for(@versions, era, slot) == start.cell_after(era, visits, slot)
     }
   }
@@ -76,38 +90,6 @@ proof fn ends_era(visits: [Visit], done: Int, era: Int) {
   require 0 <= done <= visits.size,
     every i in 0..visits.size { (visits[i].bins.span.era <= era) == (i < done) }
   claim identical(visits.filter(visit => visit.bins.span.era <= era), visits[..done])
-}
-
-proof fn ends_period(visits: [Visit], done: Int, period: Int) {
-  require 0 <= done <= visits.size,
-    every i in 0..visits.size { (visits[i].bins.span.period < period) == (i < done) }
-  claim identical(visits.filter(visit => visit.bins.span.period < period), visits[..done])
-}
-
-// One check stands for those of all the periods in which nothing reached the tile.
-proof fn checks_again(
-  start: History,
-  visits: [Visit],
-  done: Int,
-  last: Int,
-  next: Int,
-  slot: Slot,
-) {
-  require 0 <= done <= visits.size, start.span.period <= last <= next
-  require every i in 0..done { visits[i].bins.span.period <= last }
-  require every i in done..visits.size { visits[i].bins.span.period >= next }
-  decreases next - last
-
-  spec found = start.scoring.state_of(start.cell_with(visits[..done], slot))
-  claim if last < next {
-    start.findings_before(next, visits, slot)
-      == start.findings_before(last, visits, slot).after(found)
-  }
-
-  if last < next {
-    ends_period(visits, done, next)
-    checks_again(start, visits, done, last, next - 1, slot)
-  }
 }
 
 proof fn later_are_passed(versions: [Version], count: Int, era: Int, slot: Slot) {
@@ -225,27 +207,23 @@ proof fn stays_lowest(start: History, visits: [Visit], slot: Slot) {
   }
 }
 
-proof fn finds_the_same(start: History, visits: [Visit], period: Int, slot: Slot) {
+proof fn stays_in_its_state(start: History, visits: [Visit], period: Int, slot: Slot) {
   require hits_are_marked(visits, start.key, slot)
   require visits.is_empty()
     or (start.cell(slot) == start.scoring.lowest and every visit in visits { visit.hits is none })
-  decreases period - start.span.period
-  claim start.findings_before(period, visits, slot) == start.findings_before(period, [], slot)
+  claim start.state_before(period, visits, slot) == start.states.value.state(slot)
 
-  if period > start.span.period {
-    finds_the_same(start, visits, period - 1, slot)
-    unmarked_is_not_hit(visits, 0, visits.size, start.key, slot)
-    prove not touches(visits.filter(visit => visit.bins.span.period < period), start.key, slot)
-      .has(:hit)
-  }
+  unmarked_is_not_hit(visits, 0, visits.size, start.key, slot)
+  prove not touches(visits.filter(visit => visit.bins.span.period < period), start.key, slot)
+    .has(:hit)
 }
 
 proof fn can_pass_over(start: History, visits: [Visit]) {
-  require start.can_merge(visits)
+  require start.can_merge(visits), start.past.is_empty()
   require visits.is_empty()
     or ((every slot in 0..area { start.cell(slot) == start.scoring.lowest })
       and visits.all(visit => visit.hits is none))
-  claim start.is_merged(start, visits)
+  claim start.is_merged(start, visits), start.went_through(start, visits)
 
   prove every slot in 0..area { start.is_unmoved(visits, slot) } by {
     stays_lowest(start, visits, slot)
@@ -253,10 +231,10 @@ proof fn can_pass_over(start: History, visits: [Visit]) {
 
   prove every slot in 0..area {
     every period: Int {
-      start.findings_before(period, [], slot) == start.findings_before(period, visits, slot)
+      start.state_before(period, visits, slot) == start.states.value.state(slot)
     }
   } by {
-    finds_the_same(start, visits, period, slot)
+    stays_in_its_state(start, visits, period, slot)
   }
 }
 
@@ -269,20 +247,9 @@ proof fn ends_merged(
 ) {
   require unpacked.follows(start, cells, visits, visits.size),
     every slot in 0..area { end.cell(slot) == cells[slot] }
-  require identical(end.versions, unpacked.versions), identical(end.changes, unpacked.changes)
-  require end.scoring == unpacked.scoring, end.key == unpacked.key, end.span == unpacked.span
-  claim end.is_merged(start, visits)
-
-  prove every slot in 0..area {
-    every period: Int {
-      if end.span.period <= period {
-        end.findings_before(period, [], slot) == start.findings_before(period, visits, slot)
-      }
-    }
-  } by {
-    checks_again(end, [], 0, end.span.period, period, slot)
-    checks_again(start, visits, visits.size, end.span.period, period, slot)
-  }
+  require identical(end.versions, unpacked.versions), identical(end.past, unpacked.past)
+  require end.scoring == unpacked.scoring, end.key == unpacked.key, end.era == unpacked.era
+  claim end.is_merged(start, visits), end.went_through(start, visits)
 }
 
 pub proof fn misses_hit_nothing(visits: [Visit], key: Key, slot: Slot) {

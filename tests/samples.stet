@@ -1,5 +1,5 @@
 // Makes scans for tests, and reads maps into the form that the plain version has.
-import floormap { FloorMap, Laser, Pose, Scan }
+import floormap { FloorMap, Laser, Pose, Scan, Scoring, Settings }
 import math
 import random
 
@@ -81,4 +81,28 @@ pub fn scores_of(map: FloorMap) -> Map<(Int, Int), Int> {
   var scores = Map<(Int, Int), Int>()
   map.each_known((cell, score) => { scores[(cell.x, cell.y)] = score })
   scores
+}
+
+// With these, the last beam to reach a cell decides its state.
+pub const decisive = Settings {
+  cell_size: 1.0,
+  scoring: Scoring { hit: 2, miss: 2, lowest: -1, highest: 1, free_at: -1, occupied_at: 1 },
+}
+
+// A scan that only reaches one square meter, and misses it.
+pub fn clear(seconds: Int, x: Int, y: Int) -> Scan {
+  Scan {
+    time: at(seconds),
+    pose: Pose { x: F64(x) + 0.5, y: F64(y) + 0.5, heading: 0.0 },
+    laser: Laser { first_angle: 0.0, angle_step: 0.0, max_range: 0.25 },
+    ranges: [F32.infinity()],
+  }
+}
+
+pub fn hit(seconds: Int, x: Int, y: Int) -> Scan { Scan { ..clear(seconds, x, y), ranges: [0.125] } }
+
+// Clears every cell within `reach` of one along both axes.
+pub fn clear_square(seconds: Int, x: Int, y: Int, reach: Size = 2) -> List<Scan> {
+  side = 2 * reach + 1
+  List.filled_by(side * side, i => clear(seconds, x - reach + i % side, y - reach + i / side))
 }

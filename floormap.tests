@@ -202,7 +202,7 @@ test "counts of changes match the plain version" (seed: u32, any_scoring: Scorin
   scans = random_scans(seed, 100, 5.0, 30)
   var mapper = Mapper.new(Settings { cell_size: 1.0, scoring, check_every: 4s }, [at(-7), at(8)])
   for batch in scans.sorted_by(each => each.time).chunks(Int(size) + 1) { mapper.add(batch) }
-  findings = plain.checked(scans, 1.0, scoring, 4s)
+  findings = plain.checked(scans, 1.0, scoring, 4s, 2)
   for (x, y), found in findings {
     expect mapper.changes_at(Cell { x, y }) == plain.changes(found)
   }
@@ -228,7 +228,7 @@ test "dense scans give the plain version's maps and changes, in any batches and 
     expect mapper.map_at(moment) == mapper_of(so_far, settings).latest_map()
   }
 
-  for (x, y), found in plain.checked(scans, 1.0, scoring, 1s) {
+  for (x, y), found in plain.checked(scans, 1.0, scoring, 1s, 2) {
     expect mapper.changes_at(Cell { x, y }) == plain.changes(found)
   }
 }

@@ -84,7 +84,13 @@ pub fn merged(scans: [Scan], cell_size: F64, scoring: Scoring) -> Grid {
 pub type Findings = Map<(Int, Int), List<Bool>>
 
 // Looks at the whole map at every check.
-pub fn checked(scans: [Scan], cell_size: F64, scoring: Scoring, interval: Duration) -> Findings {
+pub fn checked(
+  scans: [Scan],
+  cell_size: F64,
+  scoring: Scoring,
+  interval: Duration,
+  clearance: Int,
+) -> Findings {
   in_order = scans.sorted_by(scan => scan.time)
   first = in_order.first() else return Map()
   var grid = Grid { scoring }, findings = Map<(Int, Int), List<Bool>>()
@@ -98,13 +104,25 @@ pub fn checked(scans: [Scan], cell_size: F64, scoring: Scoring, interval: Durati
     for cell, score in grid.scores {
       edit was_occupied = findings.get_or_insert(cell, [])
       if score >= scoring.occupied_at { was_occupied.push(true) }
-      if score <= scoring.free_at { was_occupied.push(false) }
+      if grid.is_clear(cell, clearance) { was_occupied.push(false) }
     }
 
     check = check + interval
   }
 
   findings
+}
+
+// Whether every cell within `clearance` of this one along both axes is free.
+fn Grid.is_clear(self, cell: (Int, Int), clearance: Int) -> Bool {
+  for y in cell.1 - clearance..=cell.1 + clearance {
+    for x in cell.0 - clearance..=cell.0 + clearance {
+      score = @scores.get((x, y)) else return false
+      if score > @scoring.free_at { return false }
+    }
+  }
+
+  true
 }
 
 pub fn changes(found: [Bool]) -> Int {
@@ -115,14 +133,7 @@ pub fn changes(found: [Bool]) -> Int {
 
 // Lists the cells that belong in a changing place, in order.
 pub fn changing_cells(findings: Findings, min_changes: Int) -> List<(Int, Int)> {
-  var cells = List<(Int, Int)>()
-  for (x, y), found in findings {
-    is_in_the_open = [x - 1, x, x + 1].all(column => [y - 1, y, y + 1].all(row => {
-      findings.get((column, row)) is some(nearby) and nearby.has(false)
-    }))
-
-    if changes(found) >= min_changes and is_in_the_open { cells.push((x, y)) }
-  }
-
-  cells.sorted()
+  findings
+    .filter_map((cell, found) => if changes(found) >= min_changes { cell } else { none })
+    .sorted()
 }

@@ -1,4 +1,5 @@
 // Makes scans for tests, and reads maps into the form that the plain version has.
+import arrays
 import floormap { FloorMap, Laser, Pose, Scan, Scoring, Settings }
 import math
 import random
@@ -99,10 +100,36 @@ pub fn clear(seconds: Int, x: Int, y: Int) -> Scan {
   }
 }
 
-pub fn hit(seconds: Int, x: Int, y: Int) -> Scan { Scan { ..clear(seconds, x, y), ranges: [0.125] } }
+pub fn hit(seconds: Int, x: Int, y: Int) -> Scan {
+  Scan { ..clear(seconds, x, y), ranges: [0.125] }
+}
 
 // Clears every cell within `reach` of one along both axes.
 pub fn clear_square(seconds: Int, x: Int, y: Int, reach: Size = 2) -> List<Scan> {
   side = 2 * reach + 1
   List.filled_by(side * side, i => clear(seconds, x - reach + i % side, y - reach + i / side))
+}
+
+// Scans for the `decisive` settings, in time order. They clear a patch of floor around a cell, and
+// then hit and clear a few spots within `reach` of it, with gaps of up to two minutes. The patch
+// may end too near a spot, and there may be ten quiet minutes.
+pub fn comings_and_goings(seed: Int, x: Int, y: Int, reach: Size, count: Size) -> List<Scan> {
+  var rng = random.new(seed), scans = List<Scan>(), seconds = -90
+  [left, right, bottom, top] =
+    arrays.map([-1, 1, -1, 1], way => way * rng.between(reach, 2 * reach))
+  for row in bottom..=top {
+    start = clear(seconds, x + left, y + row)
+    scans.push(Scan { ..start, laser: Laser { ..start.laser, max_range: F32(right - left) } })
+  }
+
+  spots = List.filled_by(4, _ => (x + rng.between(-reach, reach), y + rng.between(-reach, reach)))
+  for _ in 0..count {
+    seconds += if rng.chance(0.02) { 600 } else { [0, 0, 10, 30, 60, 120][rng.below(6)] }
+    (column, row) = spots[rng.below(spots.size)]
+    scans.push(
+      if rng.chance(0.4) { hit(seconds, column, row) } else { clear(seconds, column, row) }
+    )
+  }
+
+  scans
 }

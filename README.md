@@ -47,11 +47,11 @@ fn main() {
 
 | Call | What it does |
 |-|-|
-| `Mapper.new(settings, moments)` | Starts an empty map. Scans aren't kept, so choose the moments for `map_at` here. |
+| `Mapper.new(settings, moments)` | Starts an empty map. Scans aren't kept, so choose the moments for `map_at` here. Each includes the scans taken at that very moment. |
 | `mapper.add(scans)` | Merges a batch, which may be in any order and from several robots. Batches have to come in time order. If it fails with `BadScan`, nothing was merged. |
 | `scan.problem(cell_size)` | Returns what's wrong with a scan, or none, so that you can leave it out of a batch. It doesn't look at the scan's time. |
 | `mapper.latest_map()`, `mapper.map_at(moment)` | Return a `FloorMap`. The second fails with `NotChosen` for any other moment. |
-| `mapper.changing_places(min_changes)` | Returns groups of touching cells that each went between free and occupied that often, largest first. Not all of them are things that moved: see below. |
+| `mapper.changing_places(min_changes)` | Returns groups of touching cells that each changed at least that often, largest first. |
 | `mapper.changes_at(cell)` | Returns one cell's count of changes. |
 | `map.state(cell)`, `map.score(cell)` | Return `:unknown`, `:free`, `:uncertain` or `:occupied`, and the score, which is none if no beam reached the cell. |
 | `map.cell_at(x, y)`, `map.bounds()`, `map.each_known(visit)` | Find the cell at a position, the rectangle around the known cells, and each of those. |
@@ -60,17 +60,17 @@ Lengths are in meters. Angles are in radians, from the x axis toward the y axis,
 of the laser itself. A reading at or beyond `max_range` is a beam with no echo, which lowers cells
 up to that range. A reading that's NaN, not positive or under `min_range` is ignored.
 
-**`changing_places` also reports walls and racks if the laser loses echoes.** Their faces flicker,
-and they're only left out where the cells behind them were never found free. A lost echo goes right
-through and clears those. In bench/trial.stet, which loses one echo in a hundred, 12 things move and
-3,613 places are reported, of which the seven largest are racks. So pass a lost echo as NaN. In that
-trial, doing so for each reading with no echo that's within two readings of an echo leaves 30
-places, and the 12 real ones are first. Thin posts and noise of over a cell make small ones too.
+The map is checked at a regular interval, and a cell changes when a check finds it free after
+occupied, or the other way round. The faces of walls flicker, so a check only finds a cell free if
+all the cells within `clearance` of it are free too. In bench/trial.stet, where 12 things move and
+the lasers lose one echo in a hundred, 16 places are reported. The real ones come first, with 95 to
+150 cells each, and the others have 8 or fewer.
 
 | Setting | Default | Meaning |
 |-|-|-|
 | `cell_size` | 0.05 | The side of a cell. |
-| `check_every` | 1m | How often cells are checked for changes. What comes and goes between checks isn't counted. |
+| `check_every` | 1m | How often cells are checked for changes. |
+| `clearance` | 2 | From 0 to 8. How many cells on each side of a cell have to be free for a check to find it free, so 2 is a square of 5 by 5. Noisier poses need more. It changes no score or map. |
 | `scoring.hit`, `.miss` | 20, 4 | What a beam adds to the cell that it hits, and subtracts from those that it crosses. |
 | `scoring.lowest`, `.highest` | -40, 100 | The bounds of a score, which starts at 0. They can be up to 127 from it. |
 | `scoring.free_at`, `.occupied_at` | -20, 40 | A score between these is uncertain. |
@@ -79,11 +79,23 @@ The demo maps an hour in a made-up warehouse, draws it, and finds its door and a
 
     stet build demo/main.stet -o tmp/demo && tmp/demo
 
+## Limits
+
+- Changes are counted at regular checks, so what comes and goes between two isn't counted.
+- A change is hidden if it's within `clearance` of something that stays, such as a shutter flat
+  against a wall, or of a cell that's still unknown. If you need it, lower the clearance.
+- A beam with no echo clears cells as far as `max_range`. So a dark thing that returns no echo can
+  be mapped as free, and a free cell isn't always safe to drive through.
+- **One scan that's dated far ahead makes all the later batches too early,** and they're refused.
+  The package can't tell a wrong clock from a long pause, so drop any scan from outside your
+  trial's dates before you add it.
+- A laser's `max_range` can be up to 20,000 cells, which is 1 km by default.
+
 ## How it works
 
 Time is cut into stretches. Each becomes one function for each cell that it reached, of the form
 `score => (score + add).clamp(low, high)`, in sparse tiles of 64 by 64 cells. A batch goes through
-three steps, up to about four million readings at a time.
+four steps, up to about four million readings at a time.
 
 1. **Sort.** A thread takes a stretch, groups neighboring beams into fans of up to 16, lists the
    fans under each tile that they reach, and marks the cells that are hit.
@@ -91,7 +103,9 @@ three steps, up to about four million readings at a time.
    beams be skipped. A cell at the lowest score stays there unless it's hit, and after enough hits
    or misses any other cell's score no longer depends on what came before. Tiles are summarized in
    parallel, and so are the stretches of a busy one.
-3. **Apply.** Each tile applies its functions in time order, counts its changes, and is packed.
+3. **Apply.** Each tile applies its functions in time order, and is packed. It notes which cells
+   were free and which occupied at each check on the way.
+4. **Check.** Each tile counts its changes, from those notes and its eight neighbors'.
 
 | In core/ | What's there |
 |-|-|
@@ -100,7 +114,7 @@ three steps, up to about four million readings at a time.
 | bins, block, fan, wedge, cover, directory, hits | Sorting beams into tiles. |
 | summary, search | Summarizing a stretch in one tile. |
 | history, states, packed | What's kept about a tile. |
-| changes, timeline, tally | Checking for changes. |
+| changes, clearance, timeline, tally | Checking for changes. |
 | touch, beam | The one-by-one rule and a beam's exact cells, in which the claims are stated. |
 | proofs/ | Each module's lemmas. |
 
@@ -172,7 +186,7 @@ Only tested:
   tiles is added to the map when a beam first does.
 - The loops that pass every round, stretch, scan and block on to the next stage, in order.
 - `each_known`, `bounds`, `cell_at`, the thresholds between states, and for changing places, that
-  none is missed, how cells are grouped, and leaving out those beside a cell that was never free.
+  none is missed and how cells are grouped.
 - Real threads and vector instructions. The proofs take a parallel loop as running in order.
 
 Tests compare the package with the one-by-one version in tests/plain.stet, on generated scans,

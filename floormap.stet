@@ -12,7 +12,8 @@ pub module
 
 import parallel
 import ./core/bins { Bins, Steps, Visit, visits_to }
-import ./core/changes { Changes, Course }
+import ./core/changes { Changes, Course, Floor }
+import ./core/clearance
 import ./core/grid
 import ./core/history { History }
 import ./core/packed { Packed }
@@ -32,6 +33,7 @@ pub type Pose = scan.Pose
 pub type Laser = scan.Laser
 pub type Problem = scan.Problem
 pub type CellSize = scan.CellSize
+pub type Clearance = clearance.Clearance
 pub type Scoring = score.Scoring
 pub type State = score.State
 pub type FloorMap = grid.FloorMap
@@ -45,6 +47,9 @@ pub data Settings {
   scoring: Scoring = Scoring {},
   // How often cells are checked for changes. Checks fall on the multiples of this since 1970.
   check_every: Duration where it > 0s = 1m,
+  // A check only finds a cell free if all within this many cells of it along both axes are free.
+  // That keeps the flickering faces of walls from counting. Noisier poses need more of it.
+  clearance: Clearance = 2,
 }
 
 // The scan at this position in its batch couldn't be merged.
@@ -98,11 +103,7 @@ spec fn Mapper.findings_before(
   cell: Cell,
 ) -> Findings {
   position = @positions.get(tile.key_of(cell)) else return Findings {}
-  @changes[position].findings_before(@course(visits), period, cell)
-}
-
-spec fn Mapper.course(self, visits: [List<(Int, Visit)>]) -> Course {
-  Course { positions: @positions, tiles: @tiles, visits }
+  @changes[position].findings_before(Course { floor: @floor(), visits }, period, cell)
 }
 
 // What's been found of a cell, if the latest map counts as one last check.
@@ -208,57 +209,32 @@ pub fn Mapper.map_at(self, moment: Moment) -> FloorMap fails NotChosen {
 }
 
 // Counts the checks that found the cell free when it was last found occupied, or the other way
-// round. The latest map counts as one last check.
+// round. It's only found free if all within `clearance` of it are free. The latest map counts as
+// one last check.
 pub fn Mapper.changes_at(self, cell: Cell) -> Int {
   claim result == @findings(cell).changes
 
   position = @positions.get(tile.key_of(cell)) else return 0
-  @changes[position].tally.changes_with(@tiles[position].states.value, tile.slot_of(cell))
+  @changes[position].at(@floor(), @tiles[position], tile.slot_of(cell))
 }
 
 // Returns the groups of touching cells that each changed at least this often, largest first.
-//
-// The face of a wall changes too, as beams that graze it clear what others hit. So a cell is left
-// out unless each of its neighbors has been found free. A wall is still reported where beams that
-// lost their echoes have cleared the cells behind it.
 pub fn Mapper.changing_places(self, min_changes: Int) -> List<Place> {
   require min_changes >= 1
   claim every each in result {
     every cell in each.cells { @findings(cell).changes >= min_changes }
   }
 
-  found = parallel.filled_by(@tiles.size, position => @changing_cells(position, min_changes))
-  prove every (cell, _) in found.flatten() { @findings(cell).changes >= min_changes }
-  in_the_open = parallel.filter(found.flatten(), ((cell, _)) => {
-    tile.neighbors(cell).all(neighbor => @was_free(neighbor))
+  found = parallel.filled_by(@tiles.size, position => {
+    @changes[position].at_least(@floor(), @tiles[position].key, min_changes)
   })
 
-  place.group(Map.of_pairs(in_the_open))
+  prove every (cell, _) in found.flatten() { @findings(cell).changes >= min_changes }
+  place.group(Map.of_pairs(found.flatten()))
 }
 
-// Lists a tile's cells that changed at least this often, with their counts.
-fn Mapper.changing_cells(self, position: Int, min_changes: Int) -> List<(Cell, Int)> {
-  require min_changes >= 1
-  claim every (cell, count) in result { count == @findings(cell).changes and count >= min_changes }
-
-  (counts, found) = (@changes[position].tally, @tiles[position].states.value)
-  var cells = List<(Cell, Int)>()
-  for y, row in counts.changed_with(found) {
-    tile.each_bit(row, x => {
-      slot = y * tile.side + x
-      count = counts.changes_with(found, slot)
-      if count >= min_changes { cells.push((@tiles[position].key.cell(slot), count)) }
-    })
-  }
-
-  cells
-}
-
-fn Mapper.was_free(self, cell: Cell) -> Bool {
-  claim result == @findings(cell).was_free
-
-  position = @positions.get(tile.key_of(cell)) else return false
-  @changes[position].tally.was_free_with(@tiles[position].states.value, tile.slot_of(cell))
+inline fn Mapper.floor(self) -> Floor {
+  Floor { positions: @positions, tiles: @tiles, clearance: @settings.clearance }
 }
 
 spec fn Mapper.refuses(self, each: Scan) -> Bool {
@@ -331,7 +307,8 @@ fn Mapper.merge_visits(edit self, visits: [List<(Int, Visit)>], run_size: Int) {
   claim @has_counted(old self, visits)
 
   reached = merge_tiles(edit @tiles, visits, run_size)
-  changes.count(edit @changes, @tiles, reached)
+  floor = Floor { positions: @positions, tiles: @tiles, clearance: @settings.clearance }
+  changes.count(edit @changes, floor, reached)
   for position in reached { @tiles[position].forget_past() }
 }
 

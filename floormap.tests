@@ -4,6 +4,7 @@ import ./tests/samples { at, dense_scans, ping, random_scans, scores_of }
 const meter_cells = Settings {
   cell_size: 1.0,
   scoring: Scoring { hit: 17, miss: 8, lowest: -40, highest: 70, free_at: -20, occupied_at: 35 },
+  clearance: 0,
 }
 
 fn mapper_of(scans: [Scan], settings: Settings = meter_cells) -> Mapper {
@@ -200,9 +201,10 @@ test "counts of changes match the plain version" (seed: u32, any_scoring: Scorin
   })
 
   scans = random_scans(seed, 100, 5.0, 30)
-  var mapper = Mapper.new(Settings { cell_size: 1.0, scoring, check_every: 4s }, [at(-7), at(8)])
+  settings = Settings { cell_size: 1.0, scoring, check_every: 4s, clearance: each(0, 1) }
+  var mapper = Mapper.new(settings, [at(-7), at(8)])
   for batch in scans.sorted_by(each => each.time).chunks(Int(size) + 1) { mapper.add(batch) }
-  findings = plain.checked(scans, 1.0, scoring, 4s, 2)
+  findings = plain.checked(scans, 1.0, scoring, 4s, settings.clearance)
   for (x, y), found in findings {
     expect mapper.changes_at(Cell { x, y }) == plain.changes(found)
   }
@@ -218,7 +220,7 @@ test "dense scans give the plain version's maps and changes, in any batches and 
   set_time_limit(120s)
   scoring = Scoring { hit: 9, miss: 2, lowest: -5, highest: 5, free_at: -2, occupied_at: 3 }
   scans = dense_scans(seed, 24, 30.0).sorted_by(each => each.time)
-  settings = Settings { cell_size: 1.0, scoring, check_every: 1s }
+  settings = Settings { cell_size: 1.0, scoring, check_every: 1s, clearance: seed % 3 }
   var mapper = Mapper.new(settings, [at(0), at(2)])
   run_size = each(1, 20)
   for batch in scans.chunks(Int(size) + 1) { mapper.merge(batch, 50, run_size) }
@@ -228,7 +230,7 @@ test "dense scans give the plain version's maps and changes, in any batches and 
     expect mapper.map_at(moment) == mapper_of(so_far, settings).latest_map()
   }
 
-  for (x, y), found in plain.checked(scans, 1.0, scoring, 1s, 2) {
+  for (x, y), found in plain.checked(scans, 1.0, scoring, 1s, settings.clearance) {
     expect mapper.changes_at(Cell { x, y }) == plain.changes(found)
   }
 }
@@ -249,8 +251,10 @@ test "a place is reported once it has changed often enough" {
 }
 
 test "the face of a wall isn't a changing place" {
-  mapper = mapper_of(swept(each(-1, 1)) + swept(0) + flickering())
-  expect mapper.changes_at(Cell { x: 2, y: 0 }) == 4
+  scans = swept(each(-1, 1)) + swept(0) + flickering()
+  expect changes_after(scans) == 4
+  mapper = mapper_of(scans, Settings { ..meter_cells, clearance: 1 })
+  expect mapper.changes_at(Cell { x: 2, y: 0 }) == 0
   expect mapper.changing_places(1).is_empty()
 }
 

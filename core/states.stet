@@ -16,6 +16,9 @@ pub spec fn state_of(scoring: Scoring, cell: i8) -> State {
   if scoring.state_of(cell) is :unknown { :uncertain } else { scoring.state_of(cell) }
 }
 
+// The states of a tile that no beam has reached.
+pub const unreached = States { free: [0; side], occupied: [0; side] }
+
 pub simd fn States.of(scoring: Scoring, cells: [i8; area]) -> States {
   claim every slot in 0..area { result.state(slot) == state_of(scoring, cells[slot]) }
 
@@ -32,6 +35,18 @@ pub simd fn States.of(scoring: Scoring, cells: [i8; area]) -> States {
   }
 
   States { free, occupied }
+}
+
+// Returns these states, with each free cell that isn't one of the given ones as uncertain.
+pub inline fn States.only_free_in(self, cells: Bits) -> States {
+  claim every slot in 0..area {
+    result.state(slot)
+      == if @state(slot) is :free and not has(cells, slot) { :uncertain } else { @state(slot) }
+  }
+
+  var free = @free
+  for y in 0..side { free[y] &= cells[y] }
+  States { free, occupied: @occupied }
 }
 
 inline fn is_free(scoring: Scoring, cell: i8) -> Bool {

@@ -7,13 +7,13 @@ import ./tile { Bits, Slot, area, has, side }
 part proofs/tally
 
 // What the checks so far have found of one cell. `last` is the last that was free or occupied.
-pub spec data Findings { last: State = :unknown, changes: Int = 0, was_free: Bool = false }
+pub spec data Findings { last: State = :unknown, changes: Int = 0 }
 
 // The rule as NOTES.md gives it.
 pub spec fn Findings.after(self, found: State) -> Findings {
   match found {
     :unknown | :uncertain => self
-    :free => Findings { last: :free, changes: @changes + Int(@last is :occupied), was_free: true }
+    :free => Findings { last: :free, changes: @changes + Int(@last is :occupied) }
     :occupied => Findings { ..self, last: :occupied, changes: @changes + Int(@last is :free) }
   }
 }
@@ -24,7 +24,6 @@ pub type Tally { free: Bits = [0; side], occupied: Bits = [0; side], digits: Lis
   claim every y in 0..side { @free[y] & @occupied[y] == 0 }
 
 pub spec fn Tally.findings(self, slot: Slot) -> Findings {
-  changes = count_in(@digits, slot, 0)
   Findings {
     last: if has(@free, slot) {
       :free
@@ -33,8 +32,7 @@ pub spec fn Tally.findings(self, slot: Slot) -> Findings {
     } else {
       :unknown
     },
-    changes,
-    was_free: has(@free, slot) or changes > 0,
+    changes: count_in(@digits, slot, 0),
   }
 }
 
@@ -142,11 +140,10 @@ pub inline fn Tally.changes_with(self, found: States, slot: Slot) -> Int {
   @changes(slot) + Int(is_change)
 }
 
-// Whether any check found the cell free, or another one would.
-pub fn Tally.was_free_with(self, found: States, slot: Slot) -> Bool {
-  claim result == @findings(slot).after(found.state(slot)).was_free
+pub inline fn Tally.was_occupied(self, slot: Slot) -> Bool {
+  claim result == (@findings(slot).last is :occupied)
 
-  has(@free, slot) or has(found.free, slot) or @changes(slot) > 0
+  has(@occupied, slot)
 }
 
 // Returns the cells that would have changed at all after another check.

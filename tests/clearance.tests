@@ -1,5 +1,7 @@
 // A check only finds a cell free if the cells around it are free too.
-import floormap { Cell, Mapper, Scan, Settings }
+import floormap { Bounds, Cell, Mapper, Place, Scan, Settings }
+import sim
+import tasks
 import ./plain
 import ./samples { at, clear, clear_square, comings_and_goings, decisive, hit }
 
@@ -12,12 +14,79 @@ fn mapper_of(scans: [Scan], settings: Settings = decisive) -> Mapper {
 
 const origin = Cell { x: 0, y: 0 }
 
+fn with_clearance(clearance: Int) -> Settings { Settings { ..decisive, clearance } }
+
+const changed_twice = Place {
+  cells: [origin],
+  bounds: Bounds { low: origin, high: origin },
+  changes: 2,
+}
+
+fn comes_and_goes() -> List<Scan> { [hit(120, 0, 0), clear(180, 0, 0)] }
+
+test "something that comes and goes in the open is a changing place" {
+  mapper = mapper_of(clear_square(60, 0, 0) + comes_and_goes())
+  expect mapper.changes_at(origin) == 2
+  expect mapper.changing_places(2) == [changed_twice]
+}
+
 test "the face of a wall isn't a changing place, even if the cells behind it were once cleared" {
   wall = [hit(120, 0, 0), hit(120, 1, 0)]
   flickers = [clear(180, 0, 0), hit(240, 0, 0), clear(300, 0, 0), hit(360, 0, 0)]
   mapper = mapper_of(clear_square(60, 0, 0) + wall + flickers)
   expect mapper.changing_places(2).is_empty()
   expect mapper.changes_at(origin) == 1
+}
+
+test "one unknown cell in the square keeps a cell from being found free" {
+  scans = clear_square(60, 0, 0).filter(scan => scan != clear(60, -2, 2)) + comes_and_goes()
+  (clearance, count) = each((2, 0), (1, 2))
+  expect mapper_of(scans, with_clearance(clearance)).changes_at(origin) == count
+}
+
+test "an obstacle just outside the square makes no difference" {
+  expect mapper_of(clear_square(60, 0, 0) + [hit(60, 3, 0)] + comes_and_goes()).changes_at(origin)
+    == 2
+}
+
+test "a cell is found free when the last obstacle near it goes, even from another tile" {
+  (cell, other) = (Cell { x: 63, y: 63 }, Cell { x: 65, y: 65 })
+  start = clear_square(60, 63, 63) + [hit(60, 63, 63), hit(60, 65, 65), clear(120, 63, 63)]
+  later = [clear(180, 65, 65), hit(240, 65, 65)]
+  (steps, count) = each((0, 0), (1, 1), (2, 1))
+  mapper = mapper_of(start + later[..steps])
+  expect mapper.changes_at(cell) == count
+  expect mapper.changes_at(other) == 0
+}
+
+test "the whole square has to be free at one check" {
+  start = clear_square(60, 0, 0) + [hit(60, 0, 0), hit(60, 2, 0)]
+  mapper = mapper_of(start + [clear(120, 0, 0), hit(180, -2, 0), clear(180, 2, 0)])
+  mapper.latest_map().each_known((cell, _) => { expect mapper.changes_at(cell) == 0 })
+}
+
+test "the latest map counts as a check, but leaves no trace" {
+  var mapper = mapper_of(clear_square(60, 0, 0) + [hit(60, 0, 0), clear(80, 0, 0)])
+  expect mapper.changes_at(origin) == 1
+  expect cells_of(mapper, 1) == [origin]
+  mapper.add([hit(100, 1, 0)])
+  expect mapper.changes_at(origin) == 0
+  expect mapper.changing_places(1).is_empty()
+}
+
+test "only a clearance of 0 counts a cell with nothing known around it" {
+  scans = [hit(60, 0, 0), clear(120, 0, 0), hit(180, 0, 0)]
+  (clearance, count) = each((0, 2), (1, 0), (2, 0))
+  mapper = mapper_of(scans, with_clearance(clearance))
+  expect mapper.changes_at(origin) == count
+  expect mapper.changing_places(2) == List.filled(count / 2, changed_twice)
+}
+
+test "a clearance is from 0 to 8, and is 2 by default" {
+  sim.allow_panics(1)
+  expect Settings {}.clearance == 2 and with_clearance(8).clearance == 8
+  clearance = each(-1, 9)
+  expect tasks.isolated(() => with_clearance(clearance)) fails tasks.StopReport { .. }
 }
 
 // The corners where four tiles meet, on each side of the origin and far from it.

@@ -19,7 +19,7 @@ fn main() {
   expected = Expected {
     early: plain.merged(scans.filter(scan => scan.time <= moment), 0.1, settings.scoring).scores,
     last: plain.merged(scans, 0.1, settings.scoring).scores,
-    findings: plain.checked(scans, 0.1, settings.scoring, settings.check_every, 2),
+    findings: plain.checked(scans, 0.1, settings.scoring, settings.check_every, settings.clearance),
   }
 
   for seed in 0..300 { compare_generated(seed) }

@@ -1,9 +1,9 @@
 // A check only finds a cell free if the cells around it are free too.
-import floormap { Bounds, Cell, Mapper, Place, Scan, Settings }
+import floormap { Bounds, Cell, Clearance, Mapper, Place, Scan, Settings }
 import sim
 import tasks
 import ./plain
-import ./samples { at, clear, clear_square, comings_and_goings, decisive, hit }
+import ./samples { at, clear, clear_square, comings_and_goings, decisive, hit, random_scans }
 
 // Merges the scans as one batch, and in another run a scan at a time.
 fn mapper_of(scans: [Scan], settings: Settings = decisive) -> Mapper {
@@ -102,12 +102,13 @@ test "counts and places match the plain version where tiles meet, in any batches
   seed: u32,
   corner: Corner,
   size: u8,
+  clearance: Clearance,
 ) {
   set_time_limit(120s)
-  scans = comings_and_goings(seed, corners[corner].0, corners[corner].1, 3, 40)
-  var mapper = Mapper.new(decisive)
+  scans = comings_and_goings(seed, corners[corner].0, corners[corner].1, clearance + 1, 40)
+  var mapper = Mapper.new(with_clearance(clearance))
   for batch in scans.chunks(Int(size) + 1) { mapper.add(batch) }
-  findings = plain.checked(scans, 1.0, decisive.scoring, 1m, 2)
+  findings = plain.checked(scans, 1.0, decisive.scoring, 1m, clearance)
   for (x, y), found in findings {
     expect mapper.changes_at(Cell { x, y }) == plain.changes(found)
   }
@@ -144,4 +145,29 @@ test "a reported cell went between free and occupied that often in the maps them
     sides.dedup()
     expect 1 <= mapper.changes_at(cell) < sides.size
   }
+}
+
+test "an obstacle in any neighboring tile hides a change until it goes" {
+  clearance = each(1, 8)
+  (dx, dy) = (each(-1, 0, 1), each(-1, 0, 1))
+  cell = Cell { x: if dx > 0 { 63 } else { 0 }, y: if dy > 0 { 63 } else { 0 } }
+  (x, y) = (cell.x + dx * clearance, cell.y + dy * clearance)
+
+  // Only the obstacle's tile is reached after the first check, and the last map has it back.
+  start = clear_square(60, cell.x, cell.y, clearance) + [hit(0, cell.x, cell.y), hit(60, x, y)]
+  var mapper = Mapper.new(with_clearance(clearance))
+  mapper.add(start)
+  expect mapper.changes_at(cell) == 0
+  mapper.add([clear(120, x, y), hit(180, x, y)])
+  expect mapper.changes_at(cell) == if dx == 0 and dy == 0 { 2 } else { 1 }
+}
+
+test "the clearance changes no map" (seed: u32, clearance: Clearance) {
+  scans = comings_and_goings(seed, 0, 0, 3, 40) + random_scans(seed, 20, 70.0, 300)
+  var mapper = Mapper.new(with_clearance(clearance), [at(100)])
+  var without = Mapper.new(with_clearance(0), [at(100)])
+  mapper.add(scans)
+  without.add(scans)
+  expect mapper.latest_map() == without.latest_map()
+  expect mapper.map_at(at(100)) == without.map_at(at(100))
 }

@@ -5,7 +5,7 @@ import cores
 import floormap { Cell, Mapper, Scan, Scoring, Settings }
 import ../demo/warehouse
 import ./plain
-import ./samples { dense_scans, random_scans, scores_of }
+import ./samples { comings_and_goings, decisive, dense_scans, random_scans, scores_of }
 
 data Mismatch { what: Text }
 
@@ -23,6 +23,7 @@ fn main() {
   }
 
   for seed in 0..300 { compare_generated(seed) }
+  for seed in 0..54 { compare_counts(seed) }
 
   whole_trial = merged(all, Settings {}, moment)
   check_places(whole_trial)
@@ -46,17 +47,10 @@ fn merged(scans: [Scan], chosen: Settings, moment: Moment) -> Mapper {
 }
 
 fn compare(mapper: Mapper, moment: Moment, expected: Expected, threads: Int) {
-  changing = mapper.changing_places(2).flat_map(place => place.cells).map(cell => (cell.x, cell.y))
   results = [
     ("the early map", scores_of(mapper.map_at(moment)) == expected.early),
     ("the last map", scores_of(mapper.latest_map()) == expected.last),
-    ("the changing cells", changing.sorted() == plain.changing_cells(expected.findings, 2)),
-    (
-      "the counts of changes",
-      expected.findings.all(((x, y), found) => {
-        mapper.changes_at(Cell { x, y }) == plain.changes(found)
-      }),
-    ),
+    ("the counts and places", has_counts(mapper, expected.findings)),
   ]
 
   for (what, is_right) in results {
@@ -75,6 +69,27 @@ fn compare_generated(seed: Int) {
   if scores_of(mapper.latest_map()) != plain.merged(scans, 1.0, scoring).scores {
     fail Mismatch { what: "the generated scans of seed {seed}" }
   }
+}
+
+// Things come and go around a dozen corners of tiles at once, and beams cross between them.
+fn compare_counts(seed: Int) {
+  clearance = seed % 9
+  patches = List.filled_by(12, i => {
+    comings_and_goings(seed * 12 + i, (i % 4 - 2) * 64, (i / 4 - 1) * 64, clearance + 1, 30)
+  })
+
+  scans = (patches.flatten() + random_scans(seed, 10, 100.0, 900)).sorted_by(scan => scan.time)
+  var mapper = Mapper.new(Settings { ..decisive, clearance })
+  for batch in scans.chunks([1, 40, scans.size][seed / 9 % 3]) { mapper.add(batch) }
+  if not has_counts(mapper, plain.checked(scans, 1.0, decisive.scoring, 1m, clearance)) {
+    fail Mismatch { what: "the counts of seed {seed}" }
+  }
+}
+
+fn has_counts(mapper: Mapper, findings: plain.Findings) -> Bool {
+  changing = mapper.changing_places(2).flat_map(place => place.cells).map(cell => (cell.x, cell.y))
+  changing.sorted() == plain.changing_cells(findings, 2)
+    and findings.all(((x, y), found) => mapper.changes_at(Cell { x, y }) == plain.changes(found))
 }
 
 // The door and the pallet are found, and none of the walls and racks.

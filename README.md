@@ -95,7 +95,7 @@ The demo maps an hour in a made-up warehouse, draws it, and finds its door and a
 
 Time is cut into stretches. Each becomes one function for each cell that it reached, of the form
 `score => (score + add).clamp(low, high)`, in sparse tiles of 64 by 64 cells. A batch goes through
-four steps, up to about four million readings at a time.
+four steps, up to about four million readings or 16 checks at a time.
 
 1. **Sort.** A thread takes a stretch, groups neighboring beams into fans of up to 16, lists the
    fans under each tile that they reach, and marks the cells that are hit.

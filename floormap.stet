@@ -77,7 +77,7 @@ pub type Mapper {
   positions: Map<tile.Key, Int> = Map(),
   latest_time: Moment? = none,
 }
-  claim @changes.size == @tiles.size, @tiles.all(each => each.past.is_empty())
+  claim @changes.size == @tiles.size, @tiles.all(each => each.timeline.past.is_empty())
   claim every key, at in @positions { @tiles.get(at) is some(each) and each.key == key }
   claim every at, each in @tiles {
     @positions.get(each.key) == at and each.scoring == @settings.scoring
@@ -306,7 +306,8 @@ fn Mapper.merge_visits(edit self, visits: [List<(Int, Visit)>], run_size: Int) {
 
   claim @has_counted(old self, visits)
 
-  reached = merge_tiles(edit @tiles, visits, run_size)
+  merge_tiles(edit @tiles, visits, run_size)
+  reached = positions_in(visits, @tiles.size)
   floor = Floor { positions: @positions, tiles: @tiles, clearance: @settings.clearance }
   changes.count(edit @changes, floor, reached)
   for position in reached { @tiles[position].forget_past() }
@@ -322,12 +323,10 @@ inline fn Mapper.add_tile(edit self, key: tile.Key, span: Span) {
   }
 }
 
-// Merges each stretch's visits, which are listed with the positions of their tiles. Returns the
-// positions that have any.
-fn merge_tiles(edit tiles: [History], visits: [List<(Int, Visit)>], run_size: Int) -> List<Int> {
-  proved require are_ready(tiles, visits), tiles.all(each => each.past.is_empty())
+// Merges each stretch's visits, which are listed with the positions of their tiles.
+fn merge_tiles(edit tiles: [History], visits: [List<(Int, Visit)>], run_size: Int) {
+  proved require are_ready(tiles, visits), tiles.all(each => each.timeline.past.is_empty())
   claim tiles.size == (old tiles).size
-  claim every position in 0..tiles.size { result.has(position) or tiles[position].past.is_empty() }
   claim every position in 0..tiles.size {
     spec (before, own) = ((old tiles)[position], visits_to(visits, position))
     tiles[position].is_merged(before, own) and tiles[position].went_through(before, own)
@@ -344,13 +343,22 @@ fn merge_tiles(edit tiles: [History], visits: [List<(Int, Visit)>], run_size: In
   tiles.parallel_each((position, edit each) => {
     merge_own(edit each, position, visits, order[starts[position]..starts[position + 1]], run_size)
   })
+}
 
-  var reached = List<Int>()
-  for position in 0..tiles.size {
-    if starts[position] < starts[position + 1] { reached.push(position) }
+// Lists each tile that has a visit, once.
+fn positions_in(visits: [List<(Int, Visit)>], tiles: Size) -> List<Int> {
+  claim every in_stretch in visits {
+    every (position, _) in in_stretch { result.has(position) }
   }
 
-  reached
+  var is_listed = List.filled(tiles, false), found = List<Int>()
+  for in_stretch in visits {
+    for (position, _) in in_stretch {
+      if not replace(edit is_listed[position], true) { found.push(position) }
+    }
+  }
+
+  found
 }
 
 // Merges one tile's visits, given their places in `visits`. Only its claims need its position.
@@ -362,7 +370,7 @@ inline fn merge_own(
   run_size: Int,
 ) {
   proved require are_own(visits, _position, places), each.can_merge(visits_to(visits, _position))
-  proved require each.past.is_empty()
+  proved require each.timeline.past.is_empty()
   claim each.is_merged(old each, visits_to(visits, _position))
   claim each.went_through(old each, visits_to(visits, _position))
 

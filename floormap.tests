@@ -266,3 +266,9 @@ test "a batch of many scans, or of several rounds, matches the plain version" {
   mapper.merge(scans, stretch.heaviest)
   expect scores_of(mapper.latest_map()) == plain.merged(scans, 1.0, meter_cells.scoring).scores
 }
+
+test "a round ends after a few periods, however light they are" {
+  scans = List.filled_by(70, i => ping(60 * (i / 2), 2.0))
+  stretches = stretch.cut(scans, Schedule.new([], 1m), 1.0, 1)
+  expect stretch.rounds(stretches).map(round => round.size) == [32, 32, 6]
+}

@@ -64,11 +64,11 @@ pub spec fn Changes.findings_before(self, course: Course, period: Int, cell: Cel
 // Counts a cell's changes, including one that a check of the latest map would find.
 pub inline fn Changes.at(self, floor: Floor, own: History, slot: Slot) -> Int {
   // The cells around it only matter if it's just been cleared.
-  if @tally.was_occupied(slot) and tile.has(own.states.value.free, slot) {
+  if @tally.was_occupied(slot) and tile.has(own.timeline.now().free, slot) {
     return @tally.changes_with(@found_next(floor, own.key), slot)
   }
 
-  @tally.changes_with(own.states.value, slot)
+  @tally.changes_with(own.timeline.now(), slot)
 }
 
 // Lists the cells that changed at least this often, with their counts.
@@ -94,13 +94,19 @@ fn Changes.found_next(self, floor: Floor, key: Key) -> States {
 
 // Brings the changes up to date, given the positions of the tiles that have a past.
 pub fn count(edit changes: [Changes], floor: Floor, reached: [Int]) {
-  var is_due = List.filled(changes.size, false)
+  var is_due = List.filled(changes.size, false), is_any_due = false
   for position in reached {
-    for key in keys_around(floor.tiles[position].key) {
-      if floor.positions.get(key) is some(near) { is_due[near] = true }
+    each = floor.tiles[position]
+    if each.timeline.past.is_empty() { continue }
+    for key in keys_around(each.key) {
+      if floor.positions.get(key) is some(near)
+          and each.timeline.past.any(past => past.period > changes[near].period) {
+        (is_due[near], is_any_due) = (true, true)
+      }
     }
   }
 
+  if not is_any_due { return }
   changes.parallel_each((position, edit each) => {
     if is_due[position] { each.catch_up(floor, floor.tiles[position].key) }
   })
@@ -117,20 +123,20 @@ fn Changes.catch_up(edit self, floor: Floor, key: Key) {
 }
 
 // What the check before a period finds in the middle one of these tiles.
-fn found_before(timelines: [Timeline; 9], reach: Clearance, period: Int) -> States {
+fn found_before(timelines: [read Timeline; 9], reach: Clearance, period: Int) -> States {
   around = arrays.map(timelines, each => each.before(period))
   around[clearance.middle].only_free_in(clearance.clear_cells(around, reach))
 }
 
-fn Floor.timelines_around(self, key: Key) -> [Timeline; 9] {
+fn Floor.timelines_around(self, key: Key) -> [read Timeline; 9] {
   arrays.map(keys_around(key), near => @timeline(near))
 }
 
-inline fn Floor.timeline(self, key: Key) -> Timeline {
+inline fn Floor.timeline(self, key: Key) -> read Timeline {
   from self
 
-  position = @positions.get(key) else return Timeline { past: [], now: states.unreached }
-  @tiles[position].timeline()
+  position = @positions.get(key) else return timeline.unreached
+  @tiles[position].timeline
 }
 
 // A tile and its neighbors, row by row.

@@ -7,7 +7,7 @@ import ./score { Scoring, State }
 import ./states { States }
 import ./summary { Summary }
 import ./tile { Key, Slot, area }
-import ./timeline { Past, Timeline }
+import ./timeline { Timeline }
 import ./touch { is_valid_cell, one_by_one }
 
 part proofs/history
@@ -17,17 +17,15 @@ pub type History {
   pub readonly key: Key,
   pub readonly cells: Frozen<Packed>,
   // Which of those are free or occupied, so that a check needn't unpack them.
-  pub readonly states: Frozen<States>,
+  pub readonly timeline: Timeline = timeline.unreached,
   // When a stretch last reached the tile.
   pub readonly era: Int,
   // The cells at the end of each earlier era in which one did, in order.
   versions: List<Version> = [],
-  // The states that it had during a merge, which are kept until they've been checked.
-  pub readonly past: List<Past> = [],
 }
   claim @cells.value.is_valid(@scoring)
   claim every slot in 0..area {
-    @states.value.state(slot) == states.state_of(@scoring, @cells.value.cell(slot))
+    @timeline.now().state(slot) == states.state_of(@scoring, @cells.value.cell(slot))
   }
   claim every version in @versions {
     version.cells.value.is_valid(@scoring) and version.era < @era
@@ -40,12 +38,11 @@ data Version { era: Int, cells: Frozen<Packed> }
 
 // Starts a tile that's first reached in the given era.
 pub fn History.new(scoring: Scoring, key: Key, era: Int) -> History {
-  claim result.scoring == scoring, result.key == key, result.past.is_empty()
+  claim result.scoring == scoring, result.key == key, result.timeline.past.is_empty()
   claim every slot in 0..area { result.cell(slot) == score.unknown }
 
-  unknown = [score.unknown; area]
-  cells = Frozen.of(Packed.of(unknown, scoring.lowest))
-  History { scoring, key, cells, states: Frozen.of(States.of(scoring, unknown)), era }
+  cells = Frozen.of(Packed.of([score.unknown; area], scoring.lowest))
+  History { scoring, key, cells, era }
 }
 
 // A cell's score, or `unknown`.
@@ -99,11 +96,10 @@ pub spec fn History.is_merged(self, before: History, visits: [Visit]) -> Bool {
 // Whether its timeline has the states at the start of every period in the same way.
 pub spec fn History.went_through(self, before: History, visits: [Visit]) -> Bool {
   opaque
-  @past.all(each => visits.any(visit => visit.bins.span.period == each.period))
+  @timeline.past.all(each => visits.any(visit => visit.bins.span.period == each.period))
     and every slot in 0..area {
       every period: Int {
-        timeline.state_before(@past, @states.value.state(slot), period, slot)
-          == before.state_before(period, visits, slot)
+        @timeline.state_before(period, slot) == before.state_before(period, visits, slot)
       }
     }
 }
@@ -117,7 +113,7 @@ const summaries_at_once = 16
 
 // Summarizes the next stretches that reached this tile, in parallel, and applies them in order.
 pub fn History.merge(edit self, visits: [Visit], run_size: Int) {
-  proved require @can_merge(visits), @past.is_empty()
+  proved require @can_merge(visits), @timeline.past.is_empty()
   claim @is_merged(old self, visits), @went_through(old self, visits)
 
   // Misses change nothing in a tile that's all at the lowest score.
@@ -128,23 +124,23 @@ pub fn History.merge(edit self, visits: [Visit], run_size: Int) {
   }
 
   for visit in visits { visit.groups.prefetch(0) }
-  var cells = [i8(0); area]
+  var cells = [i8(0); area], line = @timeline
   @cells.value.unpack(edit cells)
   cuts = cuts_of(visits, run_size)
   var run: Size = 0
   while run + 1 < cuts.size {
-    // The unpacked cells, the versions and the past are right for the visits before this run.
-    invariant run < cuts.size, @follows(old self, cells, visits, cuts[run])
+    // The unpacked cells, the versions and the timeline are right for the visits before this run.
+    invariant run < cuts.size, @follows(old self, cells, line, visits, cuts[run])
 
     next = cuts[run..].first_items(summaries_at_once + 1)
-    @merge_runs(visits, next, edit cells, proof_only(old self))
+    @merge_runs(visits, next, edit cells, edit line, proof_only(old self))
     run += next.size - 1
   }
 
-  spec unpacked = self
+  spec (unpacked, recorded) = (self, line)
   @cells = Frozen.of(Packed.of(cells, @scoring.lowest))
-  @states = Frozen.of(States.of(@scoring, cells))
-  proof ends_merged(old self, unpacked, self, cells, visits)
+  @timeline = line
+  proof ends_merged(old self, unpacked, self, cells, recorded, visits)
 }
 
 // Summarizes the runs between some cuts, and applies them to the tile's cells, which are unpacked
@@ -154,10 +150,13 @@ inline fn History.merge_runs(
   visits: [Visit],
   cuts: [Size],
   edit cells: [i8; area],
+  edit line: Timeline,
   start: ProofOnly<History>,
 ) {
-  proved require cuts.size >= 2, are_cuts(visits, cuts), @follows(start, cells, visits, cuts[0])
-  claim @follows(start, cells, visits, cuts[cuts.size - 1])
+  proved require cuts.size >= 2,
+    are_cuts(visits, cuts),
+    @follows(start, cells, line, visits, cuts[0])
+  claim @follows(start, cells, line, visits, cuts[cuts.size - 1])
 
   // A stretch can't know its cells' scores, but it can know which of them may have risen.
   hits = hits_by_end_of(visits, cuts)
@@ -170,6 +169,7 @@ inline fn History.merge_runs(
       visits[from].bins.span,
       only,
       edit cells,
+      edit line,
       proof_only(Progress { start, visits, from, to }),
     )
     return
@@ -195,6 +195,7 @@ inline fn History.merge_runs(
       visits[cuts[k]].bins.span,
       each,
       edit cells,
+      edit line,
       proof_only(Progress { start, visits, from: cuts[k], to: cuts[k + 1] }),
     )
   }
@@ -256,18 +257,15 @@ fn History.apply(
   span: Span,
   summary: Summary,
   edit cells: [i8; area],
+  edit line: Timeline,
   at: ProofOnly<Progress>,
 ) {
   proved require is_run(at.visits, at.from, at.to), span == at.visits[at.from].bins.span
-  proved require @follows(at.start, cells, at.visits, at.from),
+  proved require @follows(at.start, cells, line, at.visits, at.from),
     is_right(at.start, summary, cells, at.visits, at.to)
-  claim @follows(at.start, cells, at.visits, at.to)
+  claim @follows(at.start, cells, line, at.visits, at.to)
 
   spec was = self
-  if @past.last()?.period != span.period {
-    reached = if @past.is_empty() { @states } else { Frozen.of(States.of(@scoring, cells)) }
-    @past.push(Past { period: span.period, states: reached })
-  }
 
   // A wedge may overlap the tile before any beam reaches it, which mustn't turn its time back.
   if span.era > @era {
@@ -276,6 +274,7 @@ fn History.apply(
 
   @era = max(@era, span.era)
   summary.apply(@scoring, edit cells)
+  line.record(span.period, States.of(@scoring, cells))
   prove every slot in 0..area { @has_eras(at.start, at.visits, slot) } by {
     prove every era: Int {
       if era < @era {
@@ -306,12 +305,10 @@ pub fn History.cells_after(self, era: Int) -> Frozen<Packed>? {
   if count == 0 { none } else { @versions[count - 1].cells }
 }
 
-pub inline fn History.timeline(self) -> Timeline { Timeline { past: @past, now: @states.value } }
-
 pub fn History.forget_past(edit self) {
-  claim @past.is_empty(), @is_same_but_for_past(old self)
+  claim @timeline.past.is_empty(), @is_same_but_for_past(old self)
 
-  @past = []
+  @timeline.forget_past()
 }
 
 pub spec fn History.is_same_but_for_past(self, other: History) -> Bool {
@@ -319,6 +316,6 @@ pub spec fn History.is_same_but_for_past(self, other: History) -> Bool {
     and @key == other.key
     and @era == other.era
     and identical(@cells, other.cells)
-    and identical(@states, other.states)
+    and @timeline.now() == other.timeline.now()
     and identical(@versions, other.versions)
 }

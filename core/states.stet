@@ -16,8 +16,8 @@ pub spec fn state_of(scoring: Scoring, cell: i8) -> State {
   if scoring.state_of(cell) is :unknown { :uncertain } else { scoring.state_of(cell) }
 }
 
-// The states of a tile that no beam has reached.
-pub const unreached = States { free: [0; side], occupied: [0; side] }
+pub const none_known = States { free: [0; side], occupied: [0; side] }
+pub const all_free = States { free: [u64.max_value(); side], occupied: [0; side] }
 
 pub simd fn States.of(scoring: Scoring, cells: [i8; area]) -> States {
   claim every slot in 0..area { result.state(slot) == state_of(scoring, cells[slot]) }

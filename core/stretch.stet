@@ -79,6 +79,9 @@ pub fn cut(batch: [Scan], times: Schedule, cell_size: F64, size: Int) -> List<St
   stretches
 }
 
+// A tile keeps its states from each period of a round until the round ends, which takes up to 1 KB.
+pub const periods_in_a_round = 16
+
 // Groups stretches into rounds. All of a round is sorted into tiles before any of it is summarized,
 // so its weight limits the memory that takes. A tile skips more beams in a heavier round.
 pub fn rounds(stretches: [Stretch]) -> List<[Stretch]> {
@@ -87,16 +90,17 @@ pub fn rounds(stretches: [Stretch]) -> List<[Stretch]> {
     every round in result { is_in_order(round) }
   }
 
-  var found = List<[Stretch]>(), first = 0, weight = 0
+  var found = List<[Stretch]>(), first = 0, weight = 0, periods = 0
   for i, each in stretches {
     invariant 0 <= first <= i,
       first == i or i < stretches.size,
       found.flat_map(round => round) == stretches[..first]
 
     weight += max(each.weight, lightest)
-    if weight >= in_a_round * heaviest or i + 1 == stretches.size {
+    periods += Int(stretches.get(i + 1)?.span.period != each.span.period)
+    if weight >= in_a_round * heaviest or periods == periods_in_a_round or i + 1 == stretches.size {
       found.push(stretches[first..i + 1])
-      (first, weight) = (i + 1, 0)
+      (first, weight, periods) = (i + 1, 0, 0)
     }
   }
 

@@ -1,20 +1,23 @@
 import ./score { Scoring }
 
-fn all_at(cell: i8) -> Frozen<States> { Frozen.of(States.of(Scoring {}, [cell; area])) }
+fn all_at(cell: i8) -> States { States.of(Scoring {}, [cell; area]) }
 
-test "a period starts with the states from before the next change, or else the latest ones" {
-  (free, uncertain, occupied) = (all_at(-40), all_at(0), all_at(100))
-  past = [Past { period: -2, states: uncertain }, Past { period: 5, states: free }]
-  timeline = Timeline { past, now: occupied.value }
-  expect timeline.before(each(-9, -2)) == uncertain.value
-  expect timeline.before(each(-1, 5)) == free.value
-  expect timeline.before(6) == occupied.value
+// Records each period in turn, with the score that all the cells then have.
+fn timeline_of(steps: [(Int, i8)]) -> Timeline {
+  var line = unreached
+  for (period, cell) in steps { line.record(period, all_at(cell)) }
+  line
 }
 
-test "the next period is the earliest later one of any timeline" {
-  now = all_at(0)
-  one = [3, 9].map(period => Past { period, states: now })
-  other = [1, 3, 7].map(period => Past { period, states: now })
-  timelines = [Timeline { past: one, now: now.value }, Timeline { past: other, now: now.value }]
-  expect [0, 1, 3, 7, 9].map(after => next_period(timelines, after)) == [1, 3, 7, 9, none]
+test "a period starts with the last states from an earlier one" {
+  line = timeline_of([(-2, 100), (-2, -40), (5, 100)])
+  expect line.before(each(-9, -2)) == all_at(score.unknown)
+  expect line.before(each(-1, 5)) == all_at(-40)
+  expect line.before(6) == all_at(100)
+}
+
+test "the next period is the earliest later one in which any timeline changed" {
+  one = timeline_of([(3, -40), (5, -39), (9, 100)])
+  other = timeline_of([(1, 100), (3, 0), (7, -40)])
+  expect [0, 1, 3, 7, 9].map(after => next_period([one, other], after)) == [1, 3, 7, 9, none]
 }

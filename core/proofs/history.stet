@@ -22,12 +22,13 @@ spec fn has_marks(hits: tile.Bits, visits: [Visit], from: Int, to: Int) -> Bool 
   }
 }
 
-// Whether this and its unpacked cells are what `start` should be after the first few
-// visits.
+// Whether this, its unpacked cells and its next timeline are what `start` should be after the first
+// few visits.
 spec fn History.follows(
   self,
   start: History,
   cells: [i8; area],
+  line: Timeline,
   visits: [Visit],
   done: Int,
 ) -> Bool {
@@ -35,30 +36,22 @@ spec fn History.follows(
     and start.can_merge(visits)
     and @scoring == start.scoring
     and @key == start.key
-    and identical(@states, start.states)
     and @era >= start.era
     and (every i in 0..done { visits[i].bins.span.era <= @era })
     and (every slot in 0..area { is_reached(start, cells[slot], visits, done, slot) })
     and (every slot in 0..area { @has_eras(start, visits, slot) })
-    and has_periods(start, cells, @past, visits, done)
+    and has_periods(start, line, visits, done)
 }
 
-spec fn has_periods(
-  start: History,
-  cells: [i8; area],
-  past: [Past],
-  visits: [Visit],
-  done: Int,
-) -> Bool {
+spec fn has_periods(start: History, line: Timeline, visits: [Visit], done: Int) -> Bool {
   0 <= done <= visits.size
-    and past.is_empty() == (done == 0)
-    and (if past.last() is some(last) { last.period == visits[done - 1].bins.span.period })
-    and past.all(each => visits.any(visit => visit.bins.span.period == each.period))
+    and line.past.all(past => any i in 0..done { visits[i].bins.span.period == past.period })
     and every slot in 0..area {
-      every period: Int {
-        timeline.state_before(past, states.state_of(start.scoring, cells[slot]), period, slot)
-          == start.state_before(period, visits[..done], slot)
-      }
+      line.now().state(slot)
+          == states.state_of(start.scoring, start.cell_with(visits[..done], slot))
+        and every period: Int {
+          line.state_before(period, slot) == start.state_before(period, visits[..done], slot)
+        }
     }
 }
 
@@ -211,7 +204,7 @@ proof fn stays_in_its_state(start: History, visits: [Visit], period: Int, slot: 
   require hits_are_marked(visits, start.key, slot)
   require visits.is_empty()
     or (start.cell(slot) == start.scoring.lowest and every visit in visits { visit.hits is none })
-  claim start.state_before(period, visits, slot) == start.states.value.state(slot)
+  claim start.state_before(period, visits, slot) == start.timeline.now().state(slot)
 
   unmarked_is_not_hit(visits, 0, visits.size, start.key, slot)
   prove not touches(visits.filter(visit => visit.bins.span.period < period), start.key, slot)
@@ -219,7 +212,7 @@ proof fn stays_in_its_state(start: History, visits: [Visit], period: Int, slot: 
 }
 
 proof fn can_pass_over(start: History, visits: [Visit]) {
-  require start.can_merge(visits), start.past.is_empty()
+  require start.can_merge(visits), start.timeline.past.is_empty()
   require visits.is_empty()
     or ((every slot in 0..area { start.cell(slot) == start.scoring.lowest })
       and visits.all(visit => visit.hits is none))
@@ -231,7 +224,7 @@ proof fn can_pass_over(start: History, visits: [Visit]) {
 
   prove every slot in 0..area {
     every period: Int {
-      start.state_before(period, visits, slot) == start.states.value.state(slot)
+      start.state_before(period, visits, slot) == start.timeline.now().state(slot)
     }
   } by {
     stays_in_its_state(start, visits, period, slot)
@@ -243,11 +236,12 @@ proof fn ends_merged(
   unpacked: History,
   end: History,
   cells: [i8; area],
+  line: Timeline,
   visits: [Visit],
 ) {
-  require unpacked.follows(start, cells, visits, visits.size),
+  require unpacked.follows(start, cells, line, visits, visits.size),
     every slot in 0..area { end.cell(slot) == cells[slot] }
-  require identical(end.versions, unpacked.versions), identical(end.past, unpacked.past)
+  require identical(end.versions, unpacked.versions), identical(end.timeline, line)
   require end.scoring == unpacked.scoring, end.key == unpacked.key, end.era == unpacked.era
   claim end.is_merged(start, visits), end.went_through(start, visits)
 }

@@ -109,7 +109,7 @@ spec fn Mapper.findings_before(
 // What's been found of a cell, if the latest map counts as one last check.
 spec fn Mapper.findings(self, cell: Cell) -> Findings {
   position = @positions.get(tile.key_of(cell)) else return Findings {}
-  @findings_before(@changes[position].period + 1, [], cell)
+  @changes[position].findings(@floor(), cell)
 }
 
 // Whether the checks have found what they would if some visits' beams had been applied to `before`
@@ -117,12 +117,18 @@ spec fn Mapper.findings(self, cell: Cell) -> Findings {
 spec fn Mapper.has_counted(self, before: Mapper, visits: [List<(Int, Visit)>]) -> Bool {
   every cell: Cell {
     every period: Int {
-      if before.positions.get(tile.key_of(cell)) is some(position)
-          and before.changes[position].period <= period
-          and visits.all(in_stretch => in_stretch.all(each => each.1.bins.span.period <= period)) {
+      if before.has_reached(period, visits, cell) {
         @findings_before(period, [], cell) == before.findings_before(period, visits, cell)
       }
     }
+  }
+}
+
+// Whether a cell's tile is in the map, and neither it nor any visit is from after a period.
+spec fn Mapper.has_reached(self, period: Int, visits: [List<(Int, Visit)>], cell: Cell) -> Bool {
+  position = @positions.get(tile.key_of(cell)) else return false
+  @changes[position].period <= period and every in_stretch in visits {
+    every (_, visit) in in_stretch { visit.bins.span.period <= period }
   }
 }
 
@@ -215,7 +221,7 @@ pub fn Mapper.changes_at(self, cell: Cell) -> Int {
   claim result == @findings(cell).changes
 
   position = @positions.get(tile.key_of(cell)) else return 0
-  @changes[position].at(@floor(), @tiles[position], tile.slot_of(cell))
+  @changes[position].at(@floor(), @tiles[position].timeline.now(), cell)
 }
 
 // Returns the groups of touching cells that each changed at least this often, largest first.
@@ -306,11 +312,32 @@ fn Mapper.merge_visits(edit self, visits: [List<(Int, Visit)>], run_size: Int) {
 
   claim @has_counted(old self, visits)
 
+  spec before = self
+  spec course = Course { floor: before.floor(), visits }
   merge_tiles(edit @tiles, visits, run_size)
   reached = positions_in(visits, @tiles.size)
   floor = Floor { positions: @positions, tiles: @tiles, clearance: @settings.clearance }
-  changes.count(edit @changes, floor, reached)
-  for position in reached { @tiles[position].forget_past() }
+  proof shows_its_course(before, floor, visits, reached)
+  changes.count(edit @changes, floor, reached, proof_only(course))
+
+  spec (merged, checked) = (@tiles, floor)
+  for at, position in reached {
+    invariant @tiles.size == merged.size
+    invariant every k in 0..merged.size {
+      @tiles[k].is_same_but_for_past(merged[k])
+        and (reached[at..].has(k) or @tiles[k].timeline.past.is_empty())
+    }
+
+    @tiles[position].forget_past()
+  }
+
+  prove every k in 0..merged.size {
+    @tiles[k].is_merged(before.tiles[k], visits_to(visits, k))
+  } by {
+    history.stays_merged(before.tiles[k], merged[k], @tiles[k], visits_to(visits, k))
+  }
+
+  proof counts_its_course(before, checked, self, visits)
 }
 
 inline fn Mapper.add_tile(edit self, key: tile.Key, span: Span) {

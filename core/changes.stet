@@ -5,13 +5,15 @@
 // near costs nothing.
 import arrays
 import ./bins { Visit }
-import ./clearance { Clearance }
+import ./clearance { Around, Clearance }
 import ./history { History }
 import ./score { State }
 import ./states { States }
 import ./tally { Findings, Tally }
-import ./tile { Cell, Key, Slot }
+import ./tile { Cell, Key, side }
 import ./timeline { Timeline }
+
+part proofs/changes
 
 // One tile's changes, as counted by the checks before `period`.
 pub type Changes { pub readonly period: Int, pub readonly tally: Tally = Tally.new() }
@@ -26,6 +28,14 @@ pub fn Changes.new(period: Int) -> Changes {
 
 // What the checks look at.
 pub data Floor { positions: read Map<Key, Int>, tiles: [History], clearance: Clearance }
+
+pub spec fn Floor.timeline_of(self, key: Key) -> Timeline {
+  position = @positions.get(key) else return timeline.unreached
+  each = @tiles.get(position) else return timeline.unreached
+  each.timeline
+}
+
+pub spec fn Floor.is_checked(self) -> Bool { @tiles.all(each => each.timeline.past.is_empty()) }
 
 // A floor, and some visits that are to be applied to it. The claims about counts are stated in
 // this.
@@ -61,25 +71,89 @@ pub spec fn Changes.findings_before(self, course: Course, period: Int, cell: Cel
   @findings_before(course, period - 1, cell).after(course.found_before(period, cell))
 }
 
+// The same, if the latest map counts as one last check.
+pub spec fn Changes.findings(self, floor: Floor, cell: Cell) -> Findings {
+  @findings_before(Course { floor, visits: [] }, @period + 1, cell)
+}
+
+// Whether the timelines have the states that a course goes through.
+pub spec fn Floor.shows(self, course: Course) -> Bool {
+  @clearance == course.floor.clearance and every cell: Cell {
+    every period: Int {
+      @timeline_of(tile.key_of(cell)).state_before(period, tile.slot_of(cell))
+        == course.state_before(period, cell)
+    }
+  }
+}
+
+// Whether a tile has had a course's checks, up to the last period in which anything changed around
+// it.
+pub spec fn Changes.has_caught_up(
+  self,
+  start: Changes,
+  floor: Floor,
+  course: Course,
+  key: Key,
+) -> Bool {
+  @has_followed(start, floor, course, key) and every near: Key {
+    if is_beside(key, near) { floor.timeline_of(near).is_by(@period) }
+  }
+}
+
+pub spec fn Changes.has_followed(
+  self,
+  start: Changes,
+  floor: Floor,
+  course: Course,
+  key: Key,
+) -> Bool {
+  start.period <= @period
+    and (@period == start.period
+      or any near: Key { not floor.timeline_of(near).is_by(@period - 1) })
+    and every cell: Cell {
+      if tile.key_of(cell) == key {
+        @tally.findings(tile.slot_of(cell)) == start.findings_before(course, @period, cell)
+      }
+    }
+}
+
 // Counts a cell's changes, including one that a check of the latest map would find.
-pub inline fn Changes.at(self, floor: Floor, own: History, slot: Slot) -> Int {
+pub inline fn Changes.at(self, floor: Floor, own: States, cell: Cell) -> Int {
+  proved require floor.is_checked(), own == floor.timeline_of(tile.key_of(cell)).now()
+  claim result == @findings(floor, cell).changes
+
   // The cells around it only matter if it's just been cleared.
-  if @tally.was_occupied(slot) and tile.has(own.timeline.now().free, slot) {
-    return @tally.changes_with(@found_next(floor, own.key), slot)
+  slot = tile.slot_of(cell)
+  if @tally.was_occupied(slot) and tile.has(own.free, slot) {
+    return @tally.changes_with(@found_next(floor, tile.key_of(cell)), slot)
   }
 
-  @tally.changes_with(own.timeline.now(), slot)
+  proof has_latest(floor, @period + 1, cell)
+  @tally.changes_with(own, slot)
 }
 
 // Lists the cells that changed at least this often, with their counts.
 pub fn Changes.at_least(self, floor: Floor, key: Key, min_changes: Int) -> List<(Cell, Int)> {
   require min_changes >= 1
+  proved require floor.is_checked()
+  claim every (cell, changes) in result {
+    tile.key_of(cell) == key
+      and changes == @findings(floor, cell).changes
+      and changes >= min_changes
+  }
 
   found = @found_next(floor, key)
   var cells = List<(Cell, Int)>()
   for y, row in @tally.changed_with(found) {
+    invariant every (cell, changes) in cells {
+      tile.key_of(cell) == key
+        and changes
+          == @tally.findings(tile.slot_of(cell)).after(found.state(tile.slot_of(cell))).changes
+        and changes >= min_changes
+    }
+
     tile.each_bit(row, x => {
-      slot = y * tile.side + x
+      slot = y * side + x
       changes = @tally.changes_with(found, slot)
       if changes >= min_changes { cells.push((key.cell(slot), changes)) }
     })
@@ -88,52 +162,167 @@ pub fn Changes.at_least(self, floor: Floor, key: Key, min_changes: Int) -> List<
   cells
 }
 
+// What a check of the latest map finds in a tile.
 fn Changes.found_next(self, floor: Floor, key: Key) -> States {
-  found_before(floor.timelines_around(key), floor.clearance, @period + 1)
+  proved require floor.is_checked()
+  claim every cell: Cell {
+    if tile.key_of(cell) == key {
+      @findings(floor, cell)
+        == @tally.findings(tile.slot_of(cell)).after(result.state(tile.slot_of(cell)))
+    }
+  }
+
+  proof shows_itself(floor)
+  floor.found_before(
+    floor.timelines_around(key),
+    @period + 1,
+    proof_only(Course { floor, visits: [] }),
+    proof_only(key),
+  )
 }
 
-// Brings the changes up to date, given the positions of the tiles that have a past.
-pub fn count(edit changes: [Changes], floor: Floor, reached: [Int]) {
+// Brings the changes up to date, given the positions of all the tiles that may have a past.
+pub fn count(edit changes: [Changes], floor: Floor, reached: [Int], course: ProofOnly<Course>) {
+  proved require floor.shows(course), changes.size == floor.tiles.size
+  proved require every key, at in floor.positions {
+    floor.tiles.get(at) is some(each) and each.key == key
+  }
+
+  proved require every at, each in floor.tiles {
+    floor.positions.get(each.key) == at and (reached.has(at) or each.timeline.past.is_empty())
+  }
+
+  claim changes.size == floor.tiles.size
+  claim every at, each in floor.tiles {
+    changes[at].has_caught_up((old changes)[at], floor, course, each.key)
+  }
+
+  is_due = floor.find_due(changes, reached) else return
+
+  changes.parallel_each((position, edit each) => {
+    if is_due[position] { each.catch_up(floor, floor.tiles[position].key, course) }
+  })
+}
+
+// Marks each tile that's behind one around it, or returns none if there aren't any.
+fn Floor.find_due(self, changes: [Changes], reached: [Int]) -> List<Bool>? {
+  proved require changes.size == @tiles.size
+  claim if result is some(is_due) { is_due.size == changes.size }
+  claim every position in reached {
+    every key: Key {
+      if @tiles.get(position) is some(each)
+          and is_beside(each.key, key)
+          and @positions.get(key) is some(near)
+          and changes.get(near) is some(other) {
+        each.timeline.is_by(other.period) or (result is some(is_due) and is_due[near])
+      }
+    }
+  }
+
   var is_due = List.filled(changes.size, false), is_any_due = false
-  for position in reached {
-    each = floor.tiles[position]
+  for at, position in reached {
+    invariant is_due.size == changes.size, is_any_due or is_due.all(due => not due)
+    invariant every done in reached[..at] {
+      every key: Key {
+        if @tiles.get(done) is some(each) and is_beside(each.key, key) {
+          @is_marked(changes, is_due, each.timeline, key)
+        }
+      }
+    }
+
+    each = @tiles[position]
     if each.timeline.past.is_empty() { continue }
-    for key in keys_around(each.key) {
-      if floor.positions.get(key) is some(near)
-          and each.timeline.past.any(past => past.period > changes[near].period) {
+    keys = keys_around(each.key)
+    spec marked = is_due
+    for i, key in keys {
+      invariant is_due.size == changes.size, is_any_due or is_due.all(due => not due)
+      invariant every k in 0..is_due.size { is_due[k] or not marked[k] }
+      invariant every k in 0..i { @is_marked(changes, is_due, each.timeline, keys[k]) }
+
+      near = @positions.get(key) else continue
+      if each.timeline.past.any(past => past.period > changes[near].period) {
         (is_due[near], is_any_due) = (true, true)
       }
     }
   }
 
-  if not is_any_due { return }
-  changes.parallel_each((position, edit each) => {
-    if is_due[position] { each.catch_up(floor, floor.tiles[position].key) }
-  })
+  if is_any_due { is_due } else { none }
 }
 
 // Makes a check before each period in which the tile or one beside it changed, which stands for all
 // since the last.
-fn Changes.catch_up(edit self, floor: Floor, key: Key) {
+fn Changes.catch_up(edit self, floor: Floor, key: Key, course: ProofOnly<Course>) {
+  proved require floor.shows(course)
+  claim @has_caught_up(old self, floor, course, key)
+
   timelines = floor.timelines_around(key)
   while timeline.next_period(timelines, @period) is some(period) {
-    @tally.check(found_before(timelines, floor.clearance, period))
+    invariant @has_followed(old self, floor, course, key)
+
+    prove floor.is_quiet(key, @period + 1, period)
+    prove every cell: Cell {
+      if tile.key_of(cell) == key {
+        (old self).findings_before(course, period, cell)
+          == (old self).findings_before(course, @period, cell)
+            .after(course.found_before(period, cell))
+      }
+    } by {
+      checks_again(old self, floor, course, cell, @period, period)
+    }
+
+    prove every i in 0..9 {
+      identical(timelines[i], floor.timeline_of(Key { x: key.x + i % 3 - 1, y: key.y + i / 3 - 1 }))
+    }
+
+    prove any near: Key { not floor.timeline_of(near).is_by(period - 1) }
+    @tally.check(floor.found_before(timelines, period, course, proof_only(key)))
     @period = period
   }
 }
 
 // What the check before a period finds in the middle one of these tiles.
-fn found_before(timelines: [read Timeline; 9], reach: Clearance, period: Int) -> States {
+fn Floor.found_before(
+  self,
+  timelines: [read Timeline; 9],
+  period: Int,
+  course: ProofOnly<Course>,
+  key: ProofOnly<Key>,
+) -> States {
+  proved require @shows(course), @are_around(key, timelines)
+  claim every cell: Cell {
+    if tile.key_of(cell) == key {
+      result.state(tile.slot_of(cell)) == course.found_before(period, cell)
+    }
+  }
+
   around = arrays.map(timelines, each => each.before(period))
-  around[clearance.middle].only_free_in(clearance.clear_cells(around, reach))
+  prove course.has_around(period, key, around)
+  clear = clearance.clear_cells(around, @clearance)
+  prove every cell: Cell {
+    if tile.key_of(cell) == key {
+      tile.has(clear, tile.slot_of(cell)) == course.is_clear_before(period, cell)
+        and around[clearance.middle].state(tile.slot_of(cell)) == course.state_before(period, cell)
+    }
+  } by {
+    clear_is_the_rule(course, period, around, cell)
+  }
+
+  around[clearance.middle].only_free_in(clear)
 }
 
+// Lasers stay far short of this, so each cell around a tile has a column and a row that fit.
+const farthest = 1 << 56
+
 fn Floor.timelines_around(self, key: Key) -> [read Timeline; 9] {
+  require key.x.abs() <= farthest, key.y.abs() <= farthest
+  claim @are_around(key, result)
+
   arrays.map(keys_around(key), near => @timeline(near))
 }
 
 inline fn Floor.timeline(self, key: Key) -> read Timeline {
   from self
+  claim identical(result, @timeline_of(key))
 
   position = @positions.get(key) else return timeline.unreached
   @tiles[position].timeline
@@ -141,5 +330,9 @@ inline fn Floor.timeline(self, key: Key) -> read Timeline {
 
 // A tile and its neighbors, row by row.
 inline fn keys_around(key: Key) -> [Key; 9] {
+  claim every near: Key {
+    if is_beside(key, near) { result[place_of(key, near)] == near }
+  }
+
   arrays.map([0, 1, 2, 3, 4, 5, 6, 7, 8], i => Key { x: key.x + i % 3 - 1, y: key.y + i / 3 - 1 })
 }

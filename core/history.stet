@@ -274,7 +274,12 @@ fn History.apply(
 
   @era = max(@era, span.era)
   summary.apply(@scoring, edit cells)
+  spec earlier = line
   line.record(span.period, States.of(@scoring, cells))
+  prove every slot in 0..area { is_noted(at.start, line, at.visits, at.to, slot) } by {
+    notes_the_run(at.start, earlier, line, at.visits, at.from, at.to, slot)
+  }
+
   prove every slot in 0..area { @has_eras(at.start, at.visits, slot) } by {
     prove every era: Int {
       if era < @era {

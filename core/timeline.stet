@@ -43,9 +43,36 @@ pub spec fn Timeline.state_before(self, period: Int, slot: Slot) -> State {
   state_before(@past, @now().state(slot), period, slot)
 }
 
+// Whether it hasn't changed after a period.
+pub spec fn Timeline.is_by(self, period: Int) -> Bool {
+  every past in @past { past.period <= period }
+}
+
+// Whether it didn't change from the start of one period to the start of another.
+pub spec fn Timeline.is_quiet(self, from: Int, to: Int) -> Bool {
+  every past in @past { past.period < from or to <= past.period }
+}
+
+pub proof fn stays_while_quiet(line: Timeline, from: Int, to: Int, slot: Slot) {
+  require from <= to, line.is_quiet(from, to)
+  claim line.state_before(from, slot) == line.state_before(to, slot)
+
+  past_stays(line.past, line.now().state(slot), from, to, slot)
+}
+
+proof fn past_stays(past: [Past], now: State, from: Int, to: Int, slot: Slot) {
+  require from <= to, every each in past { each.period < from or to <= each.period }
+  decreases past.size
+  claim state_before(past, now, from, slot) == state_before(past, now, to, slot)
+
+  if past.last() is some(last) {
+    past_stays(past[..past.size - 1], last.kept.states().state(slot), from, to, slot)
+  }
+}
+
 // Notes the tile's states after some beams from the given period.
 pub fn Timeline.record(edit self, period: Int, next: States) {
-  proved require @past.all(past => past.period <= period)
+  proved require @is_by(period)
   claim @past.all(
     past => past.period == period or (old @past).any(each => each.period == past.period)
   )
@@ -72,7 +99,19 @@ pub fn Timeline.before(self, period: Int) -> read States {
   claim every slot in 0..area { result.state(slot) == @state_before(period, slot) }
 
   var at = @past.size
-  while at > 0 and @past[at - 1].period >= period { at -= 1 }
+  while at > 0 and @past[at - 1].period >= period {
+    invariant every slot in 0..area {
+      @state_before(period, slot) == state_before(
+        @past[..at],
+        if at == @past.size { @now().state(slot) } else { @past[at].kept.states().state(slot) },
+        period,
+        slot,
+      )
+    }
+
+    at -= 1
+  }
+
   if at == @past.size { @now() } else { @past[at].kept.states() }
 }
 

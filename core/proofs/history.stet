@@ -46,12 +46,15 @@ spec fn History.follows(
 spec fn has_periods(start: History, line: Timeline, visits: [Visit], done: Int) -> Bool {
   0 <= done <= visits.size
     and line.past.all(past => any i in 0..done { visits[i].bins.span.period == past.period })
-    and every slot in 0..area {
-      line.now().state(slot)
-          == states.state_of(start.scoring, start.cell_with(visits[..done], slot))
-        and every period: Int {
-          line.state_before(period, slot) == start.state_before(period, visits[..done], slot)
-        }
+    and every slot in 0..area { is_noted(start, line, visits, done, slot) }
+}
+
+spec fn is_noted(start: History, line: Timeline, visits: [Visit], done: Int, slot: Slot) -> Bool {
+  0 <= done <= visits.size
+    and line.now().state(slot)
+      == states.state_of(start.scoring, start.cell_with(visits[..done], slot))
+    and every period: Int {
+      line.state_before(period, slot) == start.state_before(period, visits[..done], slot)
     }
 }
 
@@ -83,6 +86,58 @@ proof fn ends_era(visits: [Visit], done: Int, era: Int) {
   require 0 <= done <= visits.size,
     every i in 0..visits.size { (visits[i].bins.span.era <= era) == (i < done) }
   claim identical(visits.filter(visit => visit.bins.span.era <= era), visits[..done])
+}
+
+// A run comes before the start of every later period, and of no other.
+proof fn run_is_before(visits: [Visit], from: Int, to: Int, period: Int) {
+  require is_run(visits, from, to),
+    every i in 0..from { visits[i].bins.span.period <= visits[from].bins.span.period }
+  claim identical(
+    visits[..to].filter(visit => visit.bins.span.period < period),
+    if period > visits[from].bins.span.period {
+      visits[..to]
+    } else {
+      visits[..from].filter(visit => visit.bins.span.period < period)
+    },
+  )
+
+  prove identical(visits[..to], visits[..from] + visits[from..to])
+
+  if period <= visits[from].bins.span.period {
+    prove visits[from..to].filter(visit => visit.bins.span.period < period).is_empty()
+  }
+}
+
+proof fn notes_the_run(
+  start: History,
+  earlier: Timeline,
+  line: Timeline,
+  visits: [Visit],
+  from: Int,
+  to: Int,
+  slot: Slot,
+) {
+  require start.can_merge(visits),
+    is_run(visits, from, to),
+    is_noted(start, earlier, visits, from, slot)
+  require line.now().state(slot)
+    == states.state_of(start.scoring, start.cell_with(visits[..to], slot))
+  require every period: Int {
+    line.state_before(period, slot)
+      == if period > visits[from].bins.span.period {
+        line.now().state(slot)
+      } else {
+        earlier.state_before(period, slot)
+      }
+  }
+
+  claim is_noted(start, line, visits, to, slot)
+
+  prove every period: Int {
+    line.state_before(period, slot) == start.state_before(period, visits[..to], slot)
+  } by {
+    run_is_before(visits, from, to, period)
+  }
 }
 
 proof fn later_are_passed(versions: [Version], count: Int, era: Int, slot: Slot) {
@@ -244,6 +299,11 @@ proof fn ends_merged(
   require identical(end.versions, unpacked.versions), identical(end.timeline, line)
   require end.scoring == unpacked.scoring, end.key == unpacked.key, end.era == unpacked.era
   claim end.is_merged(start, visits), end.went_through(start, visits)
+}
+
+pub proof fn stays_merged(start: History, merged: History, end: History, visits: [Visit]) {
+  require merged.is_merged(start, visits), end.is_same_but_for_past(merged)
+  claim end.is_merged(start, visits)
 }
 
 pub proof fn misses_hit_nothing(visits: [Visit], key: Key, slot: Slot) {

@@ -157,15 +157,18 @@ Proved of the public calls:
   Only a reading within the laser's limits is an echo.
 - A batch is refused exactly when a scan has a problem, or is from before one that's merged, and
   it then changes nothing. Looking for a problem never panics. Which scans have one is only tested.
-- `latest_map`, `map_at`, `score` and `changes_at` give what the tiles hold. A cell is only in a
-  changing place if it changed often enough, which doesn't mean that anything there moved.
+- `latest_map`, `map_at`, `score` and `changes_at` give what the tiles hold. The last adds a check
+  of the latest map, with the clearance. A cell is only in a changing place if that count is high
+  enough, which doesn't mean that anything there moved.
 
-Proved of each tile, given the fans that are listed for it:
+Proved of each tile, given the fans that are listed for it and its neighbors in a round:
 - Each cell gets the score that those fans' beams give it one by one, however they're cut into
   stretches and runs. That covers working backward, skipping beams and whole tiles, the order of
   the summaries, and the packing. Every cell that's hit is proved to be marked beforehand.
 - The same is true of the tile at each chosen moment, for the scans at or before that moment.
-- Each cell's count of changes is the one that a check after every period would give.
+- Each cell's count of changes is the one that a check after every period would give, looking at
+  every cell within the clearance, in this tile or another.
+- The clearance never adds to a count, and with a clearance of 0 it's the cell's own.
 
 Proved of the stages before that:
 - A batch is cut into stretches in time order, with ties in the order given and no scan lost. The
@@ -191,7 +194,7 @@ Only tested:
 
 Tests compare the package with the one-by-one version in tests/plain.stet, on generated scans,
 scorings, batches and stretches. test/threads.sh does so in optimized builds, with and without
-AVX-512: on generated scans, and for a million readings on real threads, from one up to as many as
+AVX-512: on generated scans with every clearance, and for a million readings on real threads, from one up to as many as
 the machine has cores, or 16.
 
 A setting or a cell size that's out of range panics, as does a `min_changes` below 1. The indexes

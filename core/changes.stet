@@ -76,6 +76,34 @@ pub spec fn Changes.findings(self, floor: Floor, cell: Cell) -> Findings {
   @findings_before(Course { floor, visits: [] }, @period + 1, cell)
 }
 
+// What the checks would have found if they only looked at the cell itself.
+pub spec fn Changes.own_findings_before(self, course: Course, period: Int, cell: Cell) -> Findings {
+  decreases period - @period
+
+  if period <= @period { return @tally.findings(tile.slot_of(cell)) }
+  @own_findings_before(course, period - 1, cell).after(course.state_before(period, cell))
+}
+
+// The clearance can only leave changes out, so a cell really went between free and occupied as
+// often as it's counted. A clearance of 0 leaves none out.
+pub proof fn no_change_is_made_up(start: Changes, course: Course, period: Int, cell: Cell) {
+  decreases period - start.period
+
+  spec found = start.findings_before(course, period, cell)
+  spec own = start.own_findings_before(course, period, cell)
+  claim found.changes <= own.changes
+  claim if found.last is :free | :occupied {
+    (own.last is :free | :occupied) and (found.last == own.last or found.changes < own.changes)
+  }
+
+  claim if course.floor.clearance == 0 { found == own }
+
+  if period > start.period {
+    no_change_is_made_up(start, course, period - 1, cell)
+    prove if course.is_clear_before(period, cell) { course.state_before(period, cell) is :free }
+  }
+}
+
 // Whether the timelines have the states that a course goes through.
 pub spec fn Floor.shows(self, course: Course) -> Bool {
   @clearance == course.floor.clearance and every cell: Cell {

@@ -235,7 +235,6 @@ pub fn Mapper.changing_places(self, min_changes: Int) -> List<Place> {
     @changes[position].at_least(@floor(), @tiles[position].key, min_changes)
   })
 
-  prove every (cell, _) in found.flatten() { @findings(cell).changes >= min_changes }
   place.group(Map.of_pairs(found.flatten()))
 }
 
@@ -331,11 +330,7 @@ fn Mapper.merge_visits(edit self, visits: [List<(Int, Visit)>], run_size: Int) {
     @tiles[position].forget_past()
   }
 
-  prove every k in 0..merged.size {
-    @tiles[k].is_merged(before.tiles[k], visits_to(visits, k))
-  } by {
-    history.stays_merged(before.tiles[k], merged[k], @tiles[k], visits_to(visits, k))
-  }
+  prove every k in 0..merged.size { @tiles[k].is_merged(before.tiles[k], visits_to(visits, k)) }
 
   proof counts_its_course(before, checked, self, visits)
 }

@@ -98,10 +98,7 @@ pub proof fn no_change_is_made_up(start: Changes, course: Course, period: Int, c
 
   claim if course.floor.clearance == 0 { found == own }
 
-  if period > start.period {
-    no_change_is_made_up(start, course, period - 1, cell)
-    prove if course.is_clear_before(period, cell) { course.state_before(period, cell) is :free }
-  }
+  if period > start.period { no_change_is_made_up(start, course, period - 1, cell) }
 }
 
 // Whether the timelines have the states that a course goes through.
@@ -126,23 +123,6 @@ pub spec fn Changes.has_caught_up(
   @has_followed(start, floor, course, key) and every near: Key {
     if is_beside(key, near) { floor.timeline_of(near).is_by(@period) }
   }
-}
-
-pub spec fn Changes.has_followed(
-  self,
-  start: Changes,
-  floor: Floor,
-  course: Course,
-  key: Key,
-) -> Bool {
-  start.period <= @period
-    and (@period == start.period
-      or any near: Key { not floor.timeline_of(near).is_by(@period - 1) })
-    and every cell: Cell {
-      if tile.key_of(cell) == key {
-        @tally.findings(tile.slot_of(cell)) == start.findings_before(course, @period, cell)
-      }
-    }
 }
 
 // Counts a cell's changes, including one that a check of the latest map would find.
@@ -263,7 +243,6 @@ fn Floor.find_due(self, changes: [Changes], reached: [Int]) -> List<Bool>? {
     keys = keys_around(each.key)
     spec marked = is_due
     for i, key in keys {
-      invariant is_due.size == changes.size, is_any_due or is_due.all(due => not due)
       invariant every k in 0..is_due.size { is_due[k] or not marked[k] }
       invariant every k in 0..i { @is_marked(changes, is_due, each.timeline, keys[k]) }
 
@@ -287,7 +266,6 @@ fn Changes.catch_up(edit self, floor: Floor, key: Key, course: ProofOnly<Course>
   while timeline.next_period(timelines, @period) is some(period) {
     invariant @has_followed(old self, floor, course, key)
 
-    prove floor.is_quiet(key, @period + 1, period)
     prove every cell: Cell {
       if tile.key_of(cell) == key {
         (old self).findings_before(course, period, cell)
@@ -302,7 +280,6 @@ fn Changes.catch_up(edit self, floor: Floor, key: Key, course: ProofOnly<Course>
       identical(timelines[i], floor.timeline_of(Key { x: key.x + i % 3 - 1, y: key.y + i / 3 - 1 }))
     }
 
-    prove any near: Key { not floor.timeline_of(near).is_by(period - 1) }
     @tally.check(floor.found_before(timelines, period, course, proof_only(key)))
     @period = period
   }
@@ -324,7 +301,6 @@ fn Floor.found_before(
   }
 
   around = arrays.map(timelines, each => each.before(period))
-  prove course.has_around(period, key, around)
   clear = clearance.clear_cells(around, @clearance)
   prove every cell: Cell {
     if tile.key_of(cell) == key {

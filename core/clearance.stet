@@ -58,7 +58,6 @@ inline fn clear_along_y(below: Bits, own: Bits, above: Bits, clearance: Clearanc
   for y in 0..widest { rows[y] = below[side - widest + y] }
   for y in 0..side { rows[widest + y] = own[y] }
   for y in 0..widest { rows[widest + side + y] = above[y] }
-  prove every y in -widest..side + widest { rows[widest + y] == row_of(below, own, above, y) }
 
   var clear = own
   for step in 1..clearance + 1 {
@@ -78,8 +77,6 @@ inline fn clear_along_x(left: Bits, own: Bits, right: Bits, clearance: Clearance
 
   var clear = own
   for step in 1..clearance + 1 {
-    invariant every y in 0..side { clear[y] == along_x(left[y], own[y], right[y], step - 1) }
-
     for y in 0..side { clear[y] &= on_both_sides(left[y], own[y], right[y], step) }
   }
 

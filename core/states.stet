@@ -29,11 +29,6 @@ pub simd fn States.of(scoring: Scoring, cells: [i8; area]) -> States {
     occupied[y] = masks.bitmask_x64(x => is_occupied(scoring, cells[y * side + x]))
   }
 
-  prove every slot in 0..area {
-    has(free, slot) == is_free(scoring, cells[slot])
-      and has(occupied, slot) == is_occupied(scoring, cells[slot])
-  }
-
   States { free, occupied }
 }
 

@@ -169,11 +169,7 @@ pub simd fn Tally.changed_with(self, found: States) -> Bits {
       has(changed, slot) == (has(next, slot) or count_in(@digits, slot, at) > 0)
     }
 
-    spec before = changed
     for y in 0..side { changed[y] |= digit.value[y] }
-    prove every slot in 0..area {
-      has(changed, slot) == (has(before, slot) or has(digit.value, slot))
-    }
   }
 
   changed

@@ -3,6 +3,8 @@ import ./score { State }
 import ./states { States }
 import ./tile { Slot, area }
 
+part proofs/timeline
+
 // On a large site most tiles are open floor, or have hardly been reached. Those take no memory
 // here.
 type Kept = none_known | all_free | mixed(Frozen<States>)
@@ -51,23 +53,6 @@ pub spec fn Timeline.is_by(self, period: Int) -> Bool {
 // Whether it didn't change from the start of one period to the start of another.
 pub spec fn Timeline.is_quiet(self, from: Int, to: Int) -> Bool {
   every past in @past { past.period < from or to <= past.period }
-}
-
-pub proof fn stays_while_quiet(line: Timeline, from: Int, to: Int, slot: Slot) {
-  require from <= to, line.is_quiet(from, to)
-  claim line.state_before(from, slot) == line.state_before(to, slot)
-
-  past_stays(line.past, line.now().state(slot), from, to, slot)
-}
-
-proof fn past_stays(past: [Past], now: State, from: Int, to: Int, slot: Slot) {
-  require from <= to, every each in past { each.period < from or to <= each.period }
-  decreases past.size
-  claim state_before(past, now, from, slot) == state_before(past, now, to, slot)
-
-  if past.last() is some(last) {
-    past_stays(past[..past.size - 1], last.kept.states().state(slot), from, to, slot)
-  }
 }
 
 // Notes the tile's states after some beams from the given period.

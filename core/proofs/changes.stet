@@ -39,6 +39,19 @@ spec fn Course.has_around(self, period: Int, key: Key, around: Around) -> Bool {
   }
 }
 
+// Whether a tile has had a course's checks up to its period, which is one in which something
+// changed.
+spec fn Changes.has_followed(self, start: Changes, floor: Floor, course: Course, key: Key) -> Bool {
+  start.period <= @period
+    and (@period == start.period
+      or any near: Key { not floor.timeline_of(near).is_by(@period - 1) })
+    and every cell: Cell {
+      if tile.key_of(cell) == key {
+        @tally.findings(tile.slot_of(cell)) == start.findings_before(course, @period, cell)
+      }
+    }
+}
+
 // Whether a tile is due, unless it's been checked since the last change in a timeline.
 spec fn Floor.is_marked(
   self,
@@ -59,14 +72,6 @@ proof fn is_free_near(course: Course, period: Int, around: Around, cell: Cell, o
   spec (x, y) =
     (tile.slot_of(cell) % side + other.x - cell.x, tile.slot_of(cell) / side + other.y - cell.y)
   claim clearance.is_free_at(around, x, y) == (course.state_before(period, other) is :free)
-
-  (key, near) = (tile.key_of(cell), tile.key_of(other))
-  prove x == other.x - key.x * side, y == other.y - key.y * side
-  prove x.floor_div(side) == near.x - key.x, y.floor_div(side) == near.y - key.y
-  prove x.floor_mod(side) == tile.slot_of(other) % side,
-    y.floor_mod(side) == tile.slot_of(other) / side
-  prove is_beside(key, near)
-  prove around[place_of(key, near)].state(tile.slot_of(other)) == course.state_before(period, other)
 }
 
 proof fn clear_is_the_rule(course: Course, period: Int, around: Around, cell: Cell) {
@@ -79,9 +84,6 @@ proof fn clear_is_the_rule(course: Course, period: Int, around: Around, cell: Ce
   if clearance.is_clear(around, reach, slot) {
     prove every other: Cell {
       if is_within(reach, cell, other) { course.state_before(period, other) is :free }
-    } by {
-      is_free_near(course, period, around, cell, other)
-      prove clearance.is_free_along_y(around, reach, x + other.x - cell.x, y)
     }
   } else if course.is_clear_before(period, cell) {
     prove every column in x - reach..x + reach + 1 {
@@ -90,15 +92,9 @@ proof fn clear_is_the_rule(course: Course, period: Int, around: Around, cell: Ce
       prove every row in y - reach..y + reach + 1 { clearance.is_free_at(around, column, row) } by {
         other = Cell { x: cell.x + column - x, y: cell.y + row - y }
         is_free_near(course, period, around, cell, other)
-        prove course.state_before(period, other) is :free
       }
     }
   }
-}
-
-proof fn is_in_a_tile_beside(reach: Clearance, cell: Cell, other: Cell) {
-  require is_within(reach, cell, other)
-  claim is_beside(tile.key_of(cell), tile.key_of(other))
 }
 
 // A check only looks at the cells within the clearance.
@@ -111,8 +107,6 @@ proof fn finds_the_same(one: Course, period: Int, two: Course, later: Int, cell:
   }
 
   claim one.found_before(period, cell) == two.found_before(later, cell)
-
-  prove one.state_before(period, cell) == two.state_before(later, cell)
 }
 
 // One check stands for those of all the periods in which nothing changed around the tile.
@@ -137,7 +131,6 @@ proof fn checks_again(
         course.state_before(next - 1, other) == course.state_before(next, other)
       }
     } by {
-      is_in_a_tile_beside(floor.clearance, cell, other)
       timeline.stays_while_quiet(
         floor.timeline_of(tile.key_of(other)),
         next - 1,
@@ -199,10 +192,8 @@ pub proof fn stays_caught_up(
         course.state_before(period, other) == latest.state_before(period, other)
       }
     } by {
-      is_in_a_tile_beside(floor.clearance, cell, other)
       has_latest(later, period, other)
       line = floor.timeline_of(tile.key_of(other))
-      prove line.is_by(now.period)
       prove line.state_before(period, tile.slot_of(other)) == line.now().state(tile.slot_of(other))
     }
 

@@ -43,22 +43,13 @@ proof fn is_along_y(below: Bits, own: Bits, above: Bits, x: Int, y: Int, steps: 
   if steps > 0 { is_along_y(below, own, above, x, y, steps - 1) }
 }
 
-proof fn is_on_both_sides(left: u64, own: u64, right: u64, x: Int, step: Int) {
-  require 0 <= x < side, 0 < step <= widest
-  claim has_bit(on_both_sides(left, own, right, step), x)
-    == (cell_of(left, own, right, x - step) and cell_of(left, own, right, x + step))
-}
-
 proof fn is_along_x(left: u64, own: u64, right: u64, x: Int, steps: Int) {
   require 0 <= x < side, 0 <= steps <= widest
   decreases steps
   claim has_bit(along_x(left, own, right, steps), x)
     == every column in x - steps..x + steps + 1 { cell_of(left, own, right, column) }
 
-  if steps > 0 {
-    is_along_x(left, own, right, x, steps - 1)
-    is_on_both_sides(left, own, right, x, steps)
-  }
+  if steps > 0 { is_along_x(left, own, right, x, steps - 1) }
 }
 
 // What `clear_along_y` gives for a row in one of the three columns of tiles.

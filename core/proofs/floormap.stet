@@ -181,8 +181,14 @@ proof fn merged_goes_on(
     (before.cell(cell) == score.unknown or after.cell(cell) != score.unknown)
       and (has_echo or touch.is_no_higher(after.cell(cell), before.cell(cell)))
   } by {
-    if before.positions.get(tile.key_of(cell)) is some(position) and not has_echo {
-      history.misses_hit_nothing(visits_to(visits, position), tile.key_of(cell), tile.slot_of(cell))
+    if before.positions.get(tile.key_of(cell)) is some(position) {
+      (own, slot) = (visits_to(visits, position), tile.slot_of(cell))
+
+      // Without these, the proof needs a long search.
+      prove before.tiles[position].key == tile.key_of(cell)
+      prove touch.is_valid_cell(before.tiles[position].scoring, before.tiles[position].cell(slot))
+      prove after.tiles[position].cell(slot) == before.tiles[position].cell_with(own, slot)
+      if not has_echo { history.misses_hit_nothing(own, tile.key_of(cell), slot) }
     }
   }
 }
@@ -209,7 +215,6 @@ proof fn past_is_visited(floor: Floor, before: Mapper, visits: [List<(Int, Visit
     }
   }
 
-  unfold floor.tiles[at].went_through(before.tiles[at], visits_to(visits, at))
   picks_are_visits(visits, at)
 }
 
@@ -265,10 +270,6 @@ proof fn counts_its_course(
   }
 
   claim after.has_counted(before, visits)
-
-  prove every key: tile.Key {
-    after.floor().timeline_of(key).now() == floor.timeline_of(key).now()
-  }
 
   prove every cell: Cell {
     every period: Int {

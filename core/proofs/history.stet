@@ -100,12 +100,6 @@ proof fn run_is_before(visits: [Visit], from: Int, to: Int, period: Int) {
       visits[..from].filter(visit => visit.bins.span.period < period)
     },
   )
-
-  prove identical(visits[..to], visits[..from] + visits[from..to])
-
-  if period <= visits[from].bins.span.period {
-    prove visits[from..to].filter(visit => visit.bins.span.period < period).is_empty()
-  }
 }
 
 proof fn notes_the_run(
@@ -299,11 +293,6 @@ proof fn ends_merged(
   require identical(end.versions, unpacked.versions), identical(end.timeline, line)
   require end.scoring == unpacked.scoring, end.key == unpacked.key, end.era == unpacked.era
   claim end.is_merged(start, visits), end.went_through(start, visits)
-}
-
-pub proof fn stays_merged(start: History, merged: History, end: History, visits: [Visit]) {
-  require merged.is_merged(start, visits), end.is_same_but_for_past(merged)
-  claim end.is_merged(start, visits)
 }
 
 pub proof fn misses_hit_nothing(visits: [Visit], key: Key, slot: Slot) {

@@ -125,13 +125,13 @@ These are from a shared Xeon with AVX-512, where times vary by a fifth from run 
 
 `stet build bench/trial.stet -o tmp/trial && tmp/trial [MINUTES [DEGREES]]` runs an hour's trial in
 a warehouse of 120 by 60 m, with five robots and 195 million readings. It adds a minute at a time,
-reads every known cell of six maps (50 ms), and finds the changing places (20 ms).
+reads every known cell of six maps (50 ms), and finds the changing places (3 ms).
 
 | Trial | Cores | In all | Memory |
 |-|-|-|-|
-| Walls along the grid | 4 | 1.7 s | 67 MB |
-| Walls at 30 degrees to it | 4 | 2.3 s | 74 MB |
-| Walls along the grid | 1 | 6 s | 52 MB |
+| Walls along the grid | 4 | 1.7 s | 70 MB |
+| Walls at 30 degrees to it | 4 | 2.3 s | 76 MB |
+| Walls along the grid | 1 | 6 s | 56 MB |
 
 `stet build bench/main.stet -o tmp/bench && tmp/bench HOURS ROBOTS` runs longer trials, in which each
 robot takes 3,600 readings a second.
@@ -139,7 +139,7 @@ robot takes 3,600 readings a second.
 | Trial | Cores | Readings | Merging | Memory | One map | Changing places |
 |-|-|-|-|-|-|-|
 | 72 hours, 1 robot | 4 | 933 million | 19 s | 130 MB | 0.2 ms | 3 ms |
-| 2 hours, 20 robots in 20 halls | 4 | 518 million | 12 s | 340 MB | 0.4 ms | 3 ms |
+| 2 hours, 20 robots in 20 halls | 4 | 518 million | 12 s | 350 MB | 0.4 ms | 3 ms |
 
 Batches of a few million readings are fastest. Each tile that a beam reaches takes a few KB, and up
 to 4 KB more for each chosen moment after which it's reached again. Open floor takes the least.
@@ -168,7 +168,8 @@ Proved of each tile, given the fans that are listed for it and its neighbors in 
 - The same is true of the tile at each chosen moment, for the scans at or before that moment.
 - Each cell's count of changes is the one that a check after every period would give, looking at
   every cell within the clearance, in this tile or another.
-- The clearance never adds to a count, and with a clearance of 0 it's the cell's own.
+- No count is more than the times that the cell itself went between free and occupied from check to
+  check, and with a clearance of 0 it's exactly that.
 
 Proved of the stages before that:
 - A batch is cut into stretches in time order, with ties in the order given and no scan lost. The
@@ -197,5 +198,6 @@ scorings, batches and stretches. test/threads.sh does so in optimized builds, wi
 AVX-512: on generated scans with every clearance, and for a million readings on real threads, from one up to as many as
 the machine has cores, or 16.
 
-A setting or a cell size that's out of range panics, as does a `min_changes` below 1. The indexes
-and sums that the compiler couldn't prove safe are checked at run time too.
+A setting or a cell size that's out of range panics, such as a `clearance` of 9, as does a
+`min_changes` below 1. The indexes and sums that the compiler couldn't prove safe are checked at run
+time too.

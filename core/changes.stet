@@ -3,7 +3,6 @@
 // A tile is only checked when the next beams reach it or a tile beside it. None of those has
 // changed since the last ones, so that's as good as checking on time, and a tile that no robot is
 // near costs nothing.
-import arrays
 import ./bins { Visit }
 import ./clearance { Around, Clearance }
 import ./history { History }
@@ -300,7 +299,8 @@ fn Floor.found_before(
     }
   }
 
-  around = arrays.map(timelines, each => each.before(period))
+  var around: Around = [states.none_known; 9]
+  for i in 0..9 { around[i] = timelines[i].before(period) }
   clear = clearance.clear_cells(around, @clearance)
   prove every cell: Cell {
     if tile.key_of(cell) == key {
@@ -321,7 +321,10 @@ fn Floor.timelines_around(self, key: Key) -> [read Timeline; 9] {
   require key.x.abs() <= farthest, key.y.abs() <= farthest
   claim @are_around(key, result)
 
-  arrays.map(keys_around(key), near => @timeline(near))
+  keys = keys_around(key)
+  var timelines: [read Timeline; 9] = [timeline.unreached; 9]
+  for i in 0..9 { timelines[i] = @timeline(keys[i]) }
+  timelines
 }
 
 inline fn Floor.timeline(self, key: Key) -> read Timeline {
@@ -338,5 +341,7 @@ inline fn keys_around(key: Key) -> [Key; 9] {
     if is_beside(key, near) { result[place_of(key, near)] == near }
   }
 
-  arrays.map([0, 1, 2, 3, 4, 5, 6, 7, 8], i => Key { x: key.x + i % 3 - 1, y: key.y + i / 3 - 1 })
+  var keys = [key; 9]
+  for i in 0..9 { keys[i] = Key { x: key.x + i % 3 - 1, y: key.y + i / 3 - 1 } }
+  keys
 }

@@ -1,4 +1,3 @@
-import arrays
 import ./score { Scoring }
 
 // A column or a row from the corner of the middle tile, out to just beyond the widest clearance.
@@ -14,8 +13,10 @@ test "a cell is clear exactly when no obstacle is within the clearance, in any o
       0
   }
 
-  tiles = arrays.map(cells, each => States.of(Scoring {}, each))
-  clear = clear_cells(arrays.map([0, 1, 2, 3, 4, 5, 6, 7, 8], i => tiles[i]), clearance)
+  tiles = cells.map(each => States.of(Scoring {}, each))
+  var around: Around = [states.none_known; 9]
+  for i in 0..9 { around[i] = tiles[i] }
+  clear = clear_cells(around, clearance)
   for slot in 0..area {
     expect has(clear, slot) == obstacles.all(
       ((x, y)) => max((x - slot % side).abs(), (y - slot / side).abs()) > clearance

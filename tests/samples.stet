@@ -1,5 +1,4 @@
 // Makes scans for tests, and reads maps into the form that the plain version has.
-import arrays
 import floormap { FloorMap, Laser, Pose, Scan, Scoring, Settings }
 import math
 import random
@@ -115,8 +114,8 @@ pub fn clear_square(seconds: Int, x: Int, y: Int, reach: Size = 2) -> List<Scan>
 // may end too near a spot, and there may be ten quiet minutes.
 pub fn comings_and_goings(seed: Int, x: Int, y: Int, reach: Size, count: Size) -> List<Scan> {
   var rng = random.new(seed), scans = List<Scan>(), seconds = -90
-  [left, right, bottom, top] =
-    arrays.map([-1, 1, -1, 1], way => way * rng.between(reach, 2 * reach))
+  (left, right) = (-rng.between(reach, 2 * reach), rng.between(reach, 2 * reach))
+  (bottom, top) = (-rng.between(reach, 2 * reach), rng.between(reach, 2 * reach))
   for row in bottom..=top {
     start = clear(seconds, x + left, y + row)
     scans.push(Scan { ..start, laser: Laser { ..start.laser, max_range: F32(right - left) } })

@@ -16,6 +16,13 @@ None.
 8. Every cell's count of changes is the one that the checks below give with the beams applied one
    by one in time order, at any thread count, in any batches, and wherever on the floor it is.
 9. The clearance never changes a score or a map.
+10. A cell's list has exactly as many changes as its count, going between free and occupied at
+    rising dates.
+11. Dated changes, places in a window, stays and times blocked are those that the beams give one by
+    one in time order, at any thread count and in any batches.
+12. The past is fixed. Once a scan from after a regular check has been merged, no later batch adds,
+    removes or moves a change, or a stay's start or end, dated at or before that check.
+13. Neither memory nor time grows with checks that find nothing new.
 
 ## Other rules
 - Scans from the same moment are applied in the order given, and a scan's readings in their order.
@@ -35,6 +42,18 @@ None.
   `clearance` of it along both axes is free at that check, itself included.
 - Any other cell is passed over, and keeps its last finding and its count. A cell changes when it's
   found free after occupied, or the other way round, so its first finding isn't a change.
+- A finding is dated at the regular check that made it. The last check is dated at the latest merged
+  scan, even one with no readings.
+- A window holds the dates after its start, up to and including its end. Only the changes dated in
+  it count toward its places' minimum, and in their numbers of changes.
+- Some cells are blocked while enough of them have occupied as their last finding, counted after
+  each whole check. First findings count here, and a cell with no finding isn't occupied.
+- A cell that's given twice counts once, also toward the default of half of the cells, rounded up. A
+  cell that no beam reached counts toward that too. With no cells there are no stays.
+- A stay starts at the check that blocks the cells, and ends at the next that doesn't. One with no
+  end counts as time blocked up to the latest merged scan.
+- A number of cells below 1 panics, even with no cells. So does making a window that ends before it
+  starts.
 - The map for a chosen moment that the scans haven't reached yet is the latest map.
 - `each_known` goes a tile at a time, in the order that beams first reached the tiles.
 - Maps of the same scans and settings are equal by `==`, however the scans were split into batches.

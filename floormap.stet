@@ -16,6 +16,7 @@ import ./core/changes { Changes, Course, Floor }
 import ./core/clearance
 import ./core/grid
 import ./core/history { History }
+import ./core/journal
 import ./core/packed { Packed }
 import ./core/place
 import ./core/scan
@@ -40,6 +41,8 @@ pub type FloorMap = grid.FloorMap
 pub type Cell = tile.Cell
 pub type Bounds = tile.Bounds
 pub type Place = place.Place
+pub type Change = journal.Change
+pub type Finding = journal.Finding
 
 pub data Settings {
   // The side of a cell, in meters.
@@ -224,6 +227,18 @@ pub fn Mapper.changes_at(self, cell: Cell) -> Int {
   @changes[position].at(@floor(), @tiles[position].timeline.now(), cell)
 }
 
+// Lists the changes that `changes_at` counts, oldest first. Each has the date of the check that saw
+// it. The last check is dated at the latest scan, so later scans can move or remove what it found.
+pub fn Mapper.dated_changes(self, cell: Cell) -> List<Change> {
+  (key, slot) = (tile.key_of(cell), tile.slot_of(cell))
+  position = @positions.get(key) else return []
+  entries = @changes[position].entries_where(@floor(), key, entry => entry.slot == slot)
+  entries.filter(entry => entry.kind.is_change).map(entry => Change {
+    date: @date_of(entry.period),
+    became: if entry.kind is :became_free { :free } else { :occupied },
+  })
+}
+
 // Returns the groups of touching cells that each changed at least this often, largest first.
 pub fn Mapper.changing_places(self, min_changes: Int) -> List<Place> {
   require min_changes >= 1
@@ -236,6 +251,10 @@ pub fn Mapper.changing_places(self, min_changes: Int) -> List<Place> {
   })
 
   place.group(Map.of_pairs(found.flatten()))
+}
+
+fn Mapper.date_of(self, period: Int) -> Moment {
+  @times.date_of(period, @latest_time else panic("nothing is found until a scan is merged"))
 }
 
 inline fn Mapper.floor(self) -> Floor {

@@ -6,6 +6,7 @@
 import ./bins { Visit }
 import ./clearance { Around, Clearance }
 import ./history { History }
+import ./journal { Entry }
 import ./score { State }
 import ./states { States }
 import ./tally { Findings, Tally }
@@ -169,6 +170,19 @@ pub fn Changes.at_least(self, floor: Floor, key: Key, min_changes: Int) -> List<
   cells
 }
 
+// Lists some of the journal's entries, and those of them that a check of the latest map would add.
+pub inline fn Changes.entries_where(
+  self,
+  floor: Floor,
+  key: Key,
+  is_wanted: pure fn(Entry) -> Bool,
+) -> List<Entry> {
+  proved require floor.is_checked()
+
+  latest = @tally.entries_for(@found_next(floor, key), @period)
+  @tally.journal.filter(is_wanted) + latest.filter(is_wanted)
+}
+
 // What a check of the latest map finds in a tile.
 fn Changes.found_next(self, floor: Floor, key: Key) -> States {
   proved require floor.is_checked()
@@ -256,7 +270,7 @@ fn Floor.find_due(self, changes: [Changes], reached: [Int]) -> List<Bool>? {
 }
 
 // Makes a check before each period in which the tile or one beside it changed, which stands for all
-// since the last.
+// since the last. Only the first of those can find anything new, so it has that one's date.
 fn Changes.catch_up(edit self, floor: Floor, key: Key, course: ProofOnly<Course>) {
   proved require floor.shows(course)
   claim @has_caught_up(old self, floor, course, key)
@@ -279,7 +293,7 @@ fn Changes.catch_up(edit self, floor: Floor, key: Key, course: ProofOnly<Course>
       identical(timelines[i], floor.timeline_of(Key { x: key.x + i % 3 - 1, y: key.y + i / 3 - 1 }))
     }
 
-    @tally.check(floor.found_before(timelines, period, course, proof_only(key)))
+    @tally.check(floor.found_before(timelines, period, course, proof_only(key)), @period)
     @period = period
   }
 }

@@ -38,6 +38,11 @@ pub proof fn spans_keep_order(times: Schedule, earlier: Moment, later: Moment) {
   claim times.span_of(earlier).is_by(times.span_of(later))
 }
 
+// The date of the check that ends a period. Until the scans get that far, it's the latest one's.
+pub fn Schedule.date_of(self, period: Int, latest: Moment) -> Moment {
+  min(Moment.epoch() + @check_every * period, latest)
+}
+
 // Returns none if the moment isn't a chosen one.
 pub fn Schedule.era_ending_at(self, moment: Moment) -> Int? {
   claim (result is not none) == @moments.has(moment)

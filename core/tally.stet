@@ -1,5 +1,6 @@
-// Counts how often each cell of a tile has gone between free and occupied.
+// Counts how often each cell of a tile has gone between free and occupied, and notes when.
 import cpu/simd512
+import ./journal { Entry }
 import ./score { State }
 import ./states { States }
 import ./tile { Bits, Slot, area, has, side }
@@ -20,7 +21,13 @@ pub spec fn Findings.after(self, found: State) -> Findings {
 
 // The cells that a check last found free or occupied, and the changes so far. Those are in binary,
 // with a bitmap for each digit, lowest first. So a tile where nothing changes has none.
-pub type Tally { free: Bits = [0; side], occupied: Bits = [0; side], digits: List<Box<Bits>> = [] }
+pub type Tally {
+  free: Bits = [0; side],
+  occupied: Bits = [0; side],
+  digits: List<Box<Bits>> = [],
+  // Oldest first.
+  pub readonly journal: List<Entry> = [],
+}
   claim every y in 0..side { @free[y] & @occupied[y] == 0 }
 
 pub spec fn Tally.findings(self, slot: Slot) -> Findings {
@@ -50,14 +57,15 @@ pub fn Tally.new() -> Tally {
   Tally {}
 }
 
-// Checks every cell. One that's neither free nor occupied keeps its side, so a score that wavers
-// around one threshold never counts as changing.
-pub simd fn Tally.check(edit self, found: States) {
+// Checks every cell at the end of a period. One that's neither free nor occupied keeps its side, so
+// a score that wavers around one threshold never counts as changing.
+pub simd fn Tally.check(edit self, found: States, period: Int) {
   claim every slot in 0..area {
     @findings(slot) == (old self).findings(slot).after(found.state(slot))
   }
 
   simd512.enable()
+  @journal.append(@entries_for(found, period))
   (free, occupied) = (found.free, found.occupied)
   var carry = [u64(0); side]
   for y in 0..side {
@@ -84,6 +92,25 @@ pub simd fn Tally.check(edit self, found: States) {
   }
 
   add_ones(edit @digits, carry)
+}
+
+// Returns what another check would add to the journal.
+pub fn Tally.entries_for(self, found: States, period: Int) -> List<Entry> {
+  var entries = List<Entry>()
+  for y in 0..side {
+    tile.each_bit((found.free[y] & @occupied[y]) | (found.occupied[y] & ~@occupied[y]), x => {
+      slot = y * side + x
+      entries.push(Entry { period, slot: u16(slot), kind: @next_kind(slot) })
+    })
+  }
+
+  entries
+}
+
+// The kind of a cell's next entry.
+inline fn Tally.next_kind(self, slot: Slot) -> journal.Kind {
+  if has(@occupied, slot) { return :became_free }
+  if has(@free, slot) { :became_occupied } else { :first_found_occupied }
 }
 
 // Adds 1 to the count of each of the given cells.

@@ -1,5 +1,6 @@
 // The slow and obvious version of the package, written from SPEC.md and README.md. Tests compare
 // the real one with it, so it must never call any of that one's code.
+import ../core/journal { Change }
 import ../core/scan { Scan }
 import ../core/score { Scoring }
 
@@ -80,8 +81,11 @@ pub fn merged(scans: [Scan], cell_size: F64, scoring: Scoring) -> Grid {
   grid
 }
 
-// For each known cell, what each check found: true for occupied, or false for free.
-pub type Findings = Map<(Int, Int), List<Bool>>
+// A check found a cell occupied, or else free.
+pub data Found { date: Moment, is_occupied: Bool }
+
+// For each known cell, what each check found.
+pub type Findings = Map<(Int, Int), List<Found>>
 
 // Looks at the whole map at every check.
 pub fn checked(
@@ -93,7 +97,7 @@ pub fn checked(
 ) -> Findings {
   in_order = scans.sorted_by(scan => scan.time)
   first = in_order.first() else return Map()
-  var grid = Grid { scoring }, findings = Map<(Int, Int), List<Bool>>()
+  var grid = Grid { scoring }, findings = Map<(Int, Int), List<Found>>()
   var check = first.time.round_down(interval), next = 0
   while next < in_order.size {
     while next < in_order.size and in_order[next].time <= check {
@@ -101,10 +105,11 @@ pub fn checked(
       next += 1
     }
 
+    date = if next == in_order.size { in_order[next - 1].time } else { check }
     for cell, score in grid.scores {
-      edit was_occupied = findings.get_or_insert(cell, [])
-      if score >= scoring.occupied_at { was_occupied.push(true) }
-      if grid.is_clear(cell, clearance) { was_occupied.push(false) }
+      edit found = findings.get_or_insert(cell, [])
+      if score >= scoring.occupied_at { found.push(Found { date, is_occupied: true }) }
+      if grid.is_clear(cell, clearance) { found.push(Found { date, is_occupied: false }) }
     }
 
     check = check + interval
@@ -125,11 +130,20 @@ fn Grid.is_clear(self, cell: (Int, Int), clearance: Int) -> Bool {
   true
 }
 
-pub fn changes(found: [Bool]) -> Int {
-  var count = 0
-  for i in 1..found.size { count += Int(found[i] != found[i - 1]) }
-  count
+pub fn dated_changes(found: [Found]) -> List<Change> {
+  var all = List<Change>()
+  for i in 1..found.size {
+    if found[i].is_occupied == found[i - 1].is_occupied { continue }
+    all.push(Change {
+      date: found[i].date,
+      became: if found[i].is_occupied { :occupied } else { :free },
+    })
+  }
+
+  all
 }
+
+pub fn changes(found: [Found]) -> Int { dated_changes(found).size }
 
 // Lists the cells that belong in a changing place, in order.
 pub fn changing_cells(findings: Findings, min_changes: Int) -> List<(Int, Int)> {

@@ -1,0 +1,131 @@
+// When cells changed, and how long they were blocked.
+import floormap { BadScan, Cell, Change, Mapper, Pose, Scan, Settings }
+import ./plain
+import ./samples { at, clear, clear_square, comings_and_goings, decisive, hit, random_scans }
+
+const no_clearance = Settings { ..decisive, clearance: 0 }
+const origin = Cell { x: 0, y: 0 }
+
+// Merges the scans as one batch, and in another run a scan at a time.
+fn mapper_of(scans: [Scan], settings: Settings = no_clearance) -> Mapper {
+  var mapper = Mapper.new(settings)
+  for batch in scans.chunks(each(scans.size, 1)) { mapper.add(batch) }
+  mapper
+}
+
+fn empty(seconds: Int) -> Scan { Scan { ..clear(seconds, 0, 0), ranges: [] } }
+
+fn occupied_at(seconds: Int) -> Change { Change { date: at(seconds), became: :occupied } }
+fn free_at(seconds: Int) -> Change { Change { date: at(seconds), became: :free } }
+
+fn blocked_twice() -> List<Scan> {
+  [clear(30, 0, 0), hit(70, 0, 0), clear(240, 0, 0), hit(380, 0, 0)]
+}
+
+test "a change is dated at the check that saw it, and the last check at the latest scan" {
+  mapper = mapper_of(blocked_twice())
+  expect mapper.dated_changes(origin) == [occupied_at(120), free_at(240), occupied_at(380)]
+}
+
+test "an empty scan moves the last check as far as the next regular one, unless it's refused" {
+  var mapper = mapper_of(blocked_twice())
+  lost = Scan { ..empty(570), pose: Pose { x: F64.nan(), y: 0.0, heading: 0.0 } }
+  expect mapper.add([empty(570), lost]) fails BadScan { index: 1, problem: :bad_position }
+  expect mapper.dated_changes(origin)[2] == occupied_at(380)
+  mapper.add([empty(410)])
+  expect mapper.dated_changes(origin)[2] == occupied_at(410)
+  mapper.add([empty(570)])
+  expect mapper.dated_changes(origin)[2] == occupied_at(420)
+}
+
+test "the last check leaves no trace, even if it falls on a regular one" {
+  var mapper = mapper_of([clear(60, 0, 0), hit(80, 0, 0)])
+  expect_only_blocked_from(mapper, [80])
+  mapper.add([clear(100, 0, 0)])
+  expect_only_blocked_from(mapper, [])
+  mapper.add([hit(120, 0, 0)])
+  expect_only_blocked_from(mapper, [120])
+  mapper.add([clear(120, 0, 0)])
+  expect_only_blocked_from(mapper, [])
+}
+
+fn expect_only_blocked_from(mapper: Mapper, seconds: [Int]) {
+  expect mapper.dated_changes(origin) == seconds.map(occupied_at)
+}
+
+// These two are in different tiles.
+const left = Cell { x: 63, y: 0 }
+const right = Cell { x: 64, y: 0 }
+
+fn across_a_border() -> List<Scan> {
+  handover = [hit(60, 63, 0), clear(120, 63, 0), hit(120, 64, 0)]
+  handover + [hit(180, 63, 0), clear(240, 63, 0), clear(240, 64, 0)]
+}
+
+test "a first finding isn't a change" {
+  expect mapper_of(across_a_border()).dated_changes(right) == [free_at(240)]
+}
+
+test "a cell is dated free when the last obstacle near it goes, even from another tile" {
+  (cell, other) = (Cell { x: 63, y: 63 }, Cell { x: 65, y: 65 })
+  start = clear_square(60, 63, 63) + [hit(60, 63, 63), hit(60, 65, 65)]
+  mapper = mapper_of(start + [clear(120, 63, 63), clear(330, 65, 65), empty(1200)], decisive)
+  expect mapper.dated_changes(cell) == [free_at(360)]
+  expect mapper.dated_changes(other).is_empty()
+}
+
+test "checks that find nothing new cost nothing, before 1970 or long after" {
+  (check_every, first) = each((1m, -60), (1us, -90))
+  last = 20_000 * 86_400
+  scans = [clear(-150, 0, 0), hit(-90, 0, 0), clear(last, 0, 0)]
+  mapper = mapper_of(scans, Settings { ..no_clearance, check_every })
+  expect mapper.dated_changes(origin) == [occupied_at(first), free_at(last)]
+}
+
+// The last whole second that a Moment can hold.
+const end_of_time = 576_460_752_303
+
+test "dates are exact at both ends of time, even if the next check would be past its end" {
+  (check_every, first) = each((1us, 1 - end_of_time), (Duration.from_seconds(Int.max_value()), 0))
+  scans = [clear(-end_of_time, 0, 0), hit(1 - end_of_time, 0, 0), clear(end_of_time, 0, 0)]
+  mapper = mapper_of(scans, Settings { ..no_clearance, check_every })
+  seen = List.filled(Int(check_every == 1us), occupied_at(first))
+  expect mapper.dated_changes(origin) == seen + [free_at(end_of_time)]
+}
+
+test "nothing is dated where no beam has been" {
+  var mapper = Mapper.new(no_clearance)
+  mapper.add(([empty(0)] + blocked_twice())[..each(0, 1, 5)])
+  cell = each(left, Cell { x: Int.max_value(), y: Int.min_value() })
+  expect mapper.dated_changes(cell).is_empty()
+}
+
+// Things come and go where four tiles meet, some beams cross them, and some scans are empty.
+fn busy_corner(seed: Int) -> List<Scan> {
+  scans = comings_and_goings(seed, 0, 0, seed % 3 + 1, 30) + random_scans(seed, 4, 3.0, 600)
+  (scans + [empty(seed % 1000), empty(seed % 2000)]).sorted_by(scan => scan.time)
+}
+
+fn settings_for(seed: Int) -> Settings { Settings { ..decisive, clearance: seed % 3 } }
+
+// Merges some of those scans in batches, and has the plain version check the same ones.
+fn both_versions(seed: Int, size: u8, left_out: u8) -> (Mapper, plain.Findings) {
+  (all, settings) = (busy_corner(seed), settings_for(seed))
+  scans = all[..all.size - left_out % 16]
+  var mapper = Mapper.new(settings, [at(100)])
+  for batch in scans.chunks(Int(size) + 1) { mapper.add(batch) }
+  (mapper, plain.checked(scans, 1.0, settings.scoring, 1m, settings.clearance))
+}
+
+test "dated changes match the plain version, in any batches" (seed: u32, size: u8, left_out: u8) {
+  set_time_limit(120s)
+  (mapper, findings) = both_versions(seed, size, left_out)
+  for (x, y), found in findings {
+    listed = mapper.dated_changes(Cell { x, y })
+    expect listed == plain.dated_changes(found)
+    expect listed.size == mapper.changes_at(Cell { x, y })
+    for i in 1..listed.size {
+      expect listed[i - 1].date < listed[i].date and listed[i - 1].became != listed[i].became
+    }
+  }
+}

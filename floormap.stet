@@ -43,6 +43,7 @@ pub type Bounds = tile.Bounds
 pub type Place = place.Place
 pub type Change = journal.Change
 pub type Finding = journal.Finding
+pub type Window = schedule.Window
 
 pub data Settings {
   // The side of a cell, in meters.
@@ -248,6 +249,22 @@ pub fn Mapper.changing_places(self, min_changes: Int) -> List<Place> {
 
   found = parallel.filled_by(@tiles.size, position => {
     @changes[position].at_least(@floor(), @tiles[position].key, min_changes)
+  })
+
+  place.group(Map.of_pairs(found.flatten()))
+}
+
+// The same, but only the changes that are dated in the window count.
+pub fn Mapper.changing_places_in(self, window: Window, min_changes: Int) -> List<Place> {
+  require min_changes >= 1
+
+  found = parallel.filled_by(@tiles.size, position => {
+    key = @tiles[position].key
+    entries = @changes[position].entries_where(@floor(), key, entry => {
+      entry.kind.is_change and window.has(@date_of(entry.period))
+    })
+
+    journal.cells_with_at_least(entries, key, min_changes)
   })
 
   place.group(Map.of_pairs(found.flatten()))

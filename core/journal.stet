@@ -2,7 +2,7 @@
 // dated answers come from it.
 //
 // Most cells are only ever found free. No answer depends on when, so they have no entries.
-import ./tile
+import ./tile { Cell, Key }
 
 // `step` is what it adds to a count of occupied cells.
 pub table Kind         | is_change: Bool | step: Int {
@@ -18,3 +18,10 @@ pub type Finding = free | occupied
 
 // A check found a cell free after occupied, or the other way round.
 pub data Change { date: Moment, became: Finding }
+
+// Lists the cells that have at least this many of a tile's entries, with their counts.
+pub fn cells_with_at_least(entries: [Entry], key: Key, least: Int) -> List<(Cell, Int)> {
+  var counts = Map<Cell, Int>()
+  for entry in entries { counts.increment(key.cell(entry.slot)) }
+  counts.filter_map((cell, count) => if count >= least { (cell, count) } else { none })
+}

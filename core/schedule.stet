@@ -7,6 +7,11 @@ pub data Span { era: Int, period: Int }
 
 pub spec fn Span.is_by(self, later: Span) -> Bool { @era <= later.era and @period <= later.period }
 
+// The dates after `start`, up to and including `end`.
+pub data Window { start: Moment, end: Moment } where start <= end
+
+pub fn Window.has(self, date: Moment) -> Bool { @start < date <= @end }
+
 pub type Schedule { moments: List<Moment>, check_every: Duration where it > 0s }
   claim @moments.is_sorted()
 

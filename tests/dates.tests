@@ -1,5 +1,7 @@
 // When cells changed, and how long they were blocked.
-import floormap { BadScan, Cell, Change, Mapper, Pose, Scan, Settings }
+import floormap { BadScan, Cell, Change, Mapper, Pose, Scan, Settings, Window }
+import sim
+import tasks
 import ./plain
 import ./samples { at, clear, clear_square, comings_and_goings, decisive, hit, random_scans }
 
@@ -17,6 +19,8 @@ fn empty(seconds: Int) -> Scan { Scan { ..clear(seconds, 0, 0), ranges: [] } }
 
 fn occupied_at(seconds: Int) -> Change { Change { date: at(seconds), became: :occupied } }
 fn free_at(seconds: Int) -> Change { Change { date: at(seconds), became: :free } }
+
+fn window_of(start: Int, end: Int) -> Window { Window { start: at(start), end: at(end) } }
 
 fn blocked_twice() -> List<Scan> {
   [clear(30, 0, 0), hit(70, 0, 0), clear(240, 0, 0), hit(380, 0, 0)]
@@ -51,6 +55,30 @@ test "the last check leaves no trace, even if it falls on a regular one" {
 
 fn expect_only_blocked_from(mapper: Mapper, seconds: [Int]) {
   expect mapper.dated_changes(origin) == seconds.map(occupied_at)
+}
+
+// Each place's columns, and its number of changes.
+fn places_in(mapper: Mapper, start: Int, end: Int) -> List<(List<Int>, Int)> {
+  places = mapper.changing_places_in(window_of(start, end), min_changes: 2)
+  places.map(place => (place.cells.map(cell => cell.x), place.changes))
+}
+
+test "only the changes in a window count toward its places" {
+  together = [0, 1, 2].flat_map(x => [clear(60, x, 0), hit(120, x, 0), clear(180, x, 0)])
+  apart = [hit(240, 0, 0), hit(240, 2, 0), clear(300, 2, 0)]
+  mapper = mapper_of(together.sorted_by(scan => scan.time) + apart)
+  expect places_in(mapper, 60, 300) == [([0, 1, 2], 4)]
+  expect places_in(mapper, 120, 300) == [([0], 2), ([2], 3)]
+  expect places_in(mapper, 120, 299) == [([0], 2), ([2], 2)]
+  expect places_in(mapper, 180, 180).is_empty()
+}
+
+test "a window that ends before it starts is refused, as is a minimum of 0 changes" {
+  sim.allow_panics(1)
+  (start, min_changes) = each((180, 2), (60, 0))
+  expect tasks.isolated(
+    () => Mapper.new().changing_places_in(window_of(start, 120), min_changes)
+  ) fails tasks.StopReport { .. }
 }
 
 // These two are in different tiles.
@@ -98,6 +126,7 @@ test "nothing is dated where no beam has been" {
   mapper.add(([empty(0)] + blocked_twice())[..each(0, 1, 5)])
   cell = each(left, Cell { x: Int.max_value(), y: Int.min_value() })
   expect mapper.dated_changes(cell).is_empty()
+  expect mapper.changing_places_in(window_of(0, 60), 1).is_empty()
 }
 
 // Things come and go where four tiles meet, some beams cross them, and some scans are empty.
@@ -127,5 +156,34 @@ test "dated changes match the plain version, in any batches" (seed: u32, size: u
     for i in 1..listed.size {
       expect listed[i - 1].date < listed[i].date and listed[i - 1].became != listed[i].became
     }
+  }
+}
+
+// Half of these start at a regular check, and half end at one.
+fn some_window(ends: [u8; 2]) -> Window {
+  seconds = ends.map(end => (Int(end) % 60 - 6) * 30).sorted()
+  window_of(seconds[0], seconds[1])
+}
+
+test "places in a window match the plain version, in any batches" (
+  seed: u32,
+  size: u8,
+  left_out: u8,
+  ends: [u8; 2],
+) {
+  set_time_limit(120s)
+  (mapper, findings) = both_versions(seed, size, left_out)
+  window = some_window(ends)
+  for min_changes in 1..=3 {
+    expected = plain.changing_cells_in(findings, window.start, window.end, min_changes)
+    places = mapper.changing_places_in(window, min_changes)
+    cells = places.flat_map(place => place.cells).map(cell => (cell.x, cell.y))
+    expect cells.sorted() == expected.keys().sorted()
+    for place in places {
+      expect place.cells.map(cell => expected[(cell.x, cell.y)]).max() == place.changes
+    }
+
+    expect mapper.changing_places_in(window_of(-end_of_time, end_of_time), min_changes)
+      == mapper.changing_places(min_changes)
   }
 }

@@ -151,3 +151,19 @@ pub fn changing_cells(findings: Findings, min_changes: Int) -> List<(Int, Int)> 
     .filter_map((cell, found) => if changes(found) >= min_changes { cell } else { none })
     .sorted()
 }
+
+// The cells that belong in a changing place of a window, with their changes in it.
+pub fn changing_cells_in(
+  findings: Findings,
+  start: Moment,
+  end: Moment,
+  min_changes: Int,
+) -> Map<(Int, Int), Int> {
+  var cells = Map<(Int, Int), Int>()
+  for cell, found in findings {
+    count = dated_changes(found).count(change => change.date > start and change.date <= end)
+    if count >= min_changes { cells[cell] = count }
+  }
+
+  cells
+}

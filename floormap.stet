@@ -22,6 +22,7 @@ import ./core/place
 import ./core/scan
 import ./core/schedule { Schedule, Span }
 import ./core/score
+import ./core/stay { Step }
 import ./core/stretch { Stretch }
 import ./core/tally { Findings }
 import ./core/tile
@@ -44,6 +45,7 @@ pub type Place = place.Place
 pub type Change = journal.Change
 pub type Finding = journal.Finding
 pub type Window = schedule.Window
+pub type Stay = stay.Stay
 
 pub data Settings {
   // The side of a cell, in meters.
@@ -268,6 +270,27 @@ pub fn Mapper.changing_places_in(self, window: Window, min_changes: Int) -> List
   })
 
   place.group(Map.of_pairs(found.flatten()))
+}
+
+// Lists the times that some cells were blocked, oldest first. They're blocked while at least
+// `min_occupied` of them were last found occupied, which is half of them by default, rounded up. A
+// cell that's given twice counts once.
+pub fn Mapper.stays(self, cells: [Cell], min_occupied: Int? = none) -> List<Stay> {
+  require if min_occupied is some(given) { given >= 1 }
+
+  chosen = Set.of(cells)
+  if chosen.is_empty() { return [] }
+  keys = Set.of(cells.map(tile.key_of)).keys()
+  steps = keys.flat_map(key => @steps_in(key, chosen))
+  stay.stays_of(steps, min_occupied else chosen.size.ceil_div(2))
+}
+
+// Lists the findings that changed how many of the chosen cells in one tile were occupied.
+fn Mapper.steps_in(self, key: tile.Key, chosen: Set<Cell>) -> List<Step> {
+  position = @positions.get(key) else return []
+  @changes[position]
+    .entries_where(@floor(), key, entry => chosen.has(key.cell(entry.slot)))
+    .map(entry => Step { date: @date_of(entry.period), amount: entry.kind.step })
 }
 
 fn Mapper.date_of(self, period: Int) -> Moment {

@@ -1,5 +1,6 @@
 // When cells changed, and how long they were blocked.
-import floormap { BadScan, Cell, Change, Mapper, Pose, Scan, Settings, Window }
+import floormap { BadScan, Cell, Change, Mapper, Pose, Scan, Settings, Stay, Window }
+import random
 import sim
 import tasks
 import ./plain
@@ -20,6 +21,7 @@ fn empty(seconds: Int) -> Scan { Scan { ..clear(seconds, 0, 0), ranges: [] } }
 fn occupied_at(seconds: Int) -> Change { Change { date: at(seconds), became: :occupied } }
 fn free_at(seconds: Int) -> Change { Change { date: at(seconds), became: :free } }
 
+fn stay(start: Int, end: Int? = none) -> Stay { Stay { start: at(start), end: end.map(at) } }
 fn window_of(start: Int, end: Int) -> Window { Window { start: at(start), end: at(end) } }
 
 fn blocked_twice() -> List<Scan> {
@@ -29,6 +31,7 @@ fn blocked_twice() -> List<Scan> {
 test "a change is dated at the check that saw it, and the last check at the latest scan" {
   mapper = mapper_of(blocked_twice())
   expect mapper.dated_changes(origin) == [occupied_at(120), free_at(240), occupied_at(380)]
+  expect mapper.stays([origin]) == [stay(120, 240), stay(380)]
 }
 
 test "an empty scan moves the last check as far as the next regular one, unless it's refused" {
@@ -55,6 +58,7 @@ test "the last check leaves no trace, even if it falls on a regular one" {
 
 fn expect_only_blocked_from(mapper: Mapper, seconds: [Int]) {
   expect mapper.dated_changes(origin) == seconds.map(occupied_at)
+  expect mapper.stays([origin]) == seconds.map(start => stay(start))
 }
 
 // Each place's columns, and its number of changes.
@@ -94,12 +98,36 @@ test "a first finding isn't a change" {
   expect mapper_of(across_a_border()).dated_changes(right) == [free_at(240)]
 }
 
+test "a stay lasts while enough cells are occupied after each whole check" {
+  mapper = mapper_of(across_a_border())
+  expect mapper.stays([left, right], 1) == [stay(60, 240)]
+  expect mapper.stays([left, right], 2) == [stay(180, 240)]
+  expect mapper.stays([left, right], Int.max_value()).is_empty()
+}
+
+test "half of the cells are needed by default, rounded up, and one given twice counts once" {
+  mapper = mapper_of(across_a_border())
+  expect mapper.stays([left, right, Cell { x: 500, y: 500 }]) == [stay(180, 240)]
+  expect mapper.stays([left, right, left]) == [stay(60, 240)]
+  expect mapper.stays([left, left], 2).is_empty()
+  expect mapper.stays([]).is_empty() and mapper.stays([], 1).is_empty()
+}
+
+test "a number of cells below 1 is refused, even with no cells" {
+  sim.allow_panics(1)
+  mapper = mapper_of(across_a_border())
+  (cells, needed) = (List.filled(each(0, 1), left), each(0, -1))
+  expect tasks.isolated(() => mapper.stays(cells, needed)) fails tasks.StopReport { .. }
+}
+
 test "a cell is dated free when the last obstacle near it goes, even from another tile" {
   (cell, other) = (Cell { x: 63, y: 63 }, Cell { x: 65, y: 65 })
   start = clear_square(60, 63, 63) + [hit(60, 63, 63), hit(60, 65, 65)]
   mapper = mapper_of(start + [clear(120, 63, 63), clear(330, 65, 65), empty(1200)], decisive)
   expect mapper.dated_changes(cell) == [free_at(360)]
   expect mapper.dated_changes(other).is_empty()
+  expect mapper.stays([cell]) == [stay(60, 360)]
+  expect mapper.stays([other]) == [stay(60)]
 }
 
 test "checks that find nothing new cost nothing, before 1970 or long after" {
@@ -108,6 +136,7 @@ test "checks that find nothing new cost nothing, before 1970 or long after" {
   scans = [clear(-150, 0, 0), hit(-90, 0, 0), clear(last, 0, 0)]
   mapper = mapper_of(scans, Settings { ..no_clearance, check_every })
   expect mapper.dated_changes(origin) == [occupied_at(first), free_at(last)]
+  expect mapper.stays([origin]) == [stay(first, last)]
 }
 
 // The last whole second that a Moment can hold.
@@ -127,6 +156,7 @@ test "nothing is dated where no beam has been" {
   cell = each(left, Cell { x: Int.max_value(), y: Int.min_value() })
   expect mapper.dated_changes(cell).is_empty()
   expect mapper.changing_places_in(window_of(0, 60), 1).is_empty()
+  expect mapper.stays([cell]).is_empty()
 }
 
 // Things come and go where four tiles meet, some beams cross them, and some scans are empty.
@@ -185,5 +215,48 @@ test "places in a window match the plain version, in any batches" (
 
     expect mapper.changing_places_in(window_of(-end_of_time, end_of_time), min_changes)
       == mapper.changing_places(min_changes)
+  }
+}
+
+// A few cells that a scan is taken from, so most of them change. Some may be given twice.
+fn some_cells(seed: Int) -> List<Cell> {
+  var rng = random.new(seed)
+  (scans, map) = (busy_corner(seed), Mapper.new(decisive).latest_map())
+  List
+    .filled_by(rng.between(1, 6), _ => scans[rng.below(scans.size)].pose)
+    .filter_map(pose => map.cell_at(pose.x, pose.y))
+}
+
+const numbers_needed: List<Int?> = [none, 1, 2, 3]
+
+test "stays match the plain version, in any batches" (seed: u32, size: u8, left_out: u8) {
+  set_time_limit(120s)
+  (mapper, findings) = both_versions(seed, size, left_out)
+  cells = some_cells(seed)
+  pairs = cells.map(cell => (cell.x, cell.y))
+  for needed in numbers_needed {
+    expect mapper.stays(cells, needed) == plain.stays(findings, pairs, needed)
+  }
+}
+
+// The cells' changes and stays, without whatever is dated after a check.
+fn past_of(mapper: Mapper, cells: [Cell], check: Moment) -> (List<List<Change>>, List<Stay>) {
+  changes = cells.map(cell => mapper.dated_changes(cell).filter(change => change.date <= check))
+  stays = mapper.stays(cells, 1).filter(each => each.start <= check).map(each => {
+    if each.end is some(end) and end > check { Stay { ..each, end: none } } else { each }
+  })
+
+  (changes, stays)
+}
+
+test "no batch alters what's dated by a check that the scans have passed" (seed: u32, size: u8) {
+  set_time_limit(120s)
+  cells = some_cells(seed)
+  var mapper = Mapper.new(settings_for(seed)), passed = at(-end_of_time)
+  for batch in busy_corner(seed).chunks(size % 8 + 1) {
+    before = past_of(mapper, cells, passed)
+    mapper.add(batch)
+    expect past_of(mapper, cells, passed) == before
+    passed = (batch[batch.size - 1].time - 1us).round_down(1m)
   }
 }

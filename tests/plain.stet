@@ -3,6 +3,7 @@
 import ../core/journal { Change }
 import ../core/scan { Scan }
 import ../core/score { Scoring }
+import ../core/stay { Stay }
 
 // Lists the cells that a line passes through, given its ends in 256ths of a cell. It always
 // crosses whichever border comes next, and a vertical one if both come at once.
@@ -166,4 +167,29 @@ pub fn changing_cells_in(
   }
 
   cells
+}
+
+// Whether enough of the cells were last found occupied, by the checks up to a moment.
+pub fn is_blocked(findings: Findings, cells: [(Int, Int)], needed: Int?, moment: Moment) -> Bool {
+  var distinct = cells.sorted()
+  distinct.dedup()
+  occupied = distinct.count(cell => {
+    found = findings.get(cell) else return false
+    found.last_where(each => each.date <= moment)?.is_occupied else false
+  })
+
+  if needed is some(least) { occupied >= least } else { 2 * occupied >= distinct.size > 0 }
+}
+
+pub fn stays(findings: Findings, cells: [(Int, Int)], needed: Int?) -> List<Stay> {
+  var dates = Set<Moment>(), all = List<Stay>(), was_blocked = false
+  for _, found in findings { dates.extend(found.map(each => each.date)) }
+  for date in dates.keys().sorted() {
+    is_now = is_blocked(findings, cells, needed, date)
+    if is_now and not was_blocked { all.push(Stay { start: date, end: none }) }
+    if was_blocked and not is_now { all[all.size - 1].end = date }
+    was_blocked = is_now
+  }
+
+  all
 }

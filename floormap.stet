@@ -285,6 +285,19 @@ pub fn Mapper.stays(self, cells: [Cell], min_occupied: Int? = none) -> List<Stay
   stay.stays_of(steps, min_occupied else chosen.size.ceil_div(2))
 }
 
+// Returns how much of a window those stays cover. One with no end counts up to the latest scan.
+pub fn Mapper.time_blocked(
+  self,
+  cells: [Cell],
+  window: Window,
+  min_occupied: Int? = none,
+) -> Duration {
+  require if min_occupied is some(given) { given >= 1 }
+
+  latest = @latest_time else return 0s
+  stay.time_covered(@stays(cells, min_occupied), window, latest)
+}
+
 // Lists the findings that changed how many of the chosen cells in one tile were occupied.
 fn Mapper.steps_in(self, key: tile.Key, chosen: Set<Cell>) -> List<Step> {
   position = @positions.get(key) else return []

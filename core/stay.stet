@@ -1,4 +1,5 @@
 // Works out when some cells, such as a door's or a fire lane's, were blocked.
+import ./schedule { Window }
 
 // From the check that found the cells blocked to the next that didn't, if there's been one.
 pub data Stay { start: Moment, end: Moment? }
@@ -27,4 +28,15 @@ pub fn stays_of(take steps: List<Step>, needed: Int) -> List<Stay> {
 
   if since is some(start) { stays.push(Stay { start, end: none }) }
   stays
+}
+
+// Returns how much of a window the stays cover. One with no end counts up to `latest`.
+pub fn time_covered(stays: [Stay], window: Window, latest: Moment) -> Duration {
+  var total = 0s
+  for stay in stays {
+    (from, to) = (max(stay.start, window.start), min(stay.end else latest, window.end))
+    if from < to { total = total + (to - from) }
+  }
+
+  total
 }

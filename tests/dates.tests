@@ -9,6 +9,10 @@ import ./samples { at, clear, clear_square, comings_and_goings, decisive, hit, r
 const no_clearance = Settings { ..decisive, clearance: 0 }
 const origin = Cell { x: 0, y: 0 }
 
+// The last whole second that a Moment can hold.
+const end_of_time = 576_460_752_303
+const all_time = window_of(-end_of_time, end_of_time)
+
 // Merges the scans as one batch, and in another run a scan at a time.
 fn mapper_of(scans: [Scan], settings: Settings = no_clearance) -> Mapper {
   var mapper = Mapper.new(settings)
@@ -32,6 +36,7 @@ test "a change is dated at the check that saw it, and the last check at the late
   mapper = mapper_of(blocked_twice())
   expect mapper.dated_changes(origin) == [occupied_at(120), free_at(240), occupied_at(380)]
   expect mapper.stays([origin]) == [stay(120, 240), stay(380)]
+  expect mapper.time_blocked([origin], window_of(0, 3600)) == 2m
 }
 
 test "an empty scan moves the last check as far as the next regular one, unless it's refused" {
@@ -43,6 +48,9 @@ test "an empty scan moves the last check as far as the next regular one, unless 
   expect mapper.dated_changes(origin)[2] == occupied_at(410)
   mapper.add([empty(570)])
   expect mapper.dated_changes(origin)[2] == occupied_at(420)
+  expect mapper.time_blocked([origin], window_of(0, 3600)) == 270s
+  expect mapper.time_blocked([origin], window_of(195, 480)) == 105s
+  expect mapper.time_blocked([origin], window_of(240, 420)) == 0s
 }
 
 test "the last check leaves no trace, even if it falls on a regular one" {
@@ -114,10 +122,13 @@ test "half of the cells are needed by default, rounded up, and one given twice c
 }
 
 test "a number of cells below 1 is refused, even with no cells" {
-  sim.allow_panics(1)
+  sim.allow_panics(2)
   mapper = mapper_of(across_a_border())
   (cells, needed) = (List.filled(each(0, 1), left), each(0, -1))
   expect tasks.isolated(() => mapper.stays(cells, needed)) fails tasks.StopReport { .. }
+  expect tasks.isolated(
+    () => Mapper.new().time_blocked(cells, window_of(0, 60), needed)
+  ) fails tasks.StopReport { .. }
 }
 
 test "a cell is dated free when the last obstacle near it goes, even from another tile" {
@@ -137,10 +148,8 @@ test "checks that find nothing new cost nothing, before 1970 or long after" {
   mapper = mapper_of(scans, Settings { ..no_clearance, check_every })
   expect mapper.dated_changes(origin) == [occupied_at(first), free_at(last)]
   expect mapper.stays([origin]) == [stay(first, last)]
+  expect mapper.time_blocked([origin], all_time) == 24h * 20_000 - 1s * first
 }
-
-// The last whole second that a Moment can hold.
-const end_of_time = 576_460_752_303
 
 test "dates are exact at both ends of time, even if the next check would be past its end" {
   (check_every, first) = each((1us, 1 - end_of_time), (Duration.from_seconds(Int.max_value()), 0))
@@ -148,6 +157,7 @@ test "dates are exact at both ends of time, even if the next check would be past
   mapper = mapper_of(scans, Settings { ..no_clearance, check_every })
   seen = List.filled(Int(check_every == 1us), occupied_at(first))
   expect mapper.dated_changes(origin) == seen + [free_at(end_of_time)]
+  expect mapper.time_blocked([origin], all_time).seconds() == end_of_time - first
 }
 
 test "nothing is dated where no beam has been" {
@@ -157,6 +167,7 @@ test "nothing is dated where no beam has been" {
   expect mapper.dated_changes(cell).is_empty()
   expect mapper.changing_places_in(window_of(0, 60), 1).is_empty()
   expect mapper.stays([cell]).is_empty()
+  expect mapper.time_blocked([cell], all_time) == 0s
 }
 
 // Things come and go where four tiles meet, some beams cross them, and some scans are empty.
@@ -213,8 +224,7 @@ test "places in a window match the plain version, in any batches" (
       expect place.cells.map(cell => expected[(cell.x, cell.y)]).max() == place.changes
     }
 
-    expect mapper.changing_places_in(window_of(-end_of_time, end_of_time), min_changes)
-      == mapper.changing_places(min_changes)
+    expect mapper.changing_places_in(all_time, min_changes) == mapper.changing_places(min_changes)
   }
 }
 
@@ -259,4 +269,21 @@ test "no batch alters what's dated by a check that the scans have passed" (seed:
     expect past_of(mapper, cells, passed) == before
     passed = (batch[batch.size - 1].time - 1us).round_down(1m)
   }
+}
+
+test "the time blocked is the seconds in which the plain version has the cells blocked" (
+  seed: u32,
+  size: u8,
+  ends: [u8; 2],
+) {
+  set_time_limit(120s)
+  (mapper, findings) = both_versions(seed, size, 0)
+  (cells, needed, window) = (some_cells(seed), numbers_needed[seed % 4], some_window(ends))
+  (pairs, scans) = (cells.map(cell => (cell.x, cell.y)), busy_corner(seed))
+  var expected = 0s
+  for second in window.start.seconds()..min(window.end, scans[scans.size - 1].time).seconds() {
+    if plain.is_blocked(findings, pairs, needed, at(second)) { expected = expected + 1s }
+  }
+
+  expect mapper.time_blocked(cells, window, needed) == expected
 }

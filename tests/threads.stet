@@ -2,7 +2,7 @@
 // vector instructions, and compares several thread counts with the plain version. test/threads.sh
 // builds and runs it.
 import cores
-import floormap { Cell, Mapper, Scan, Scoring, Settings }
+import floormap { Cell, Mapper, Scan, Scoring, Settings, Window }
 import ../demo/warehouse
 import ./plain
 import ./samples { comings_and_goings, decisive, dense_scans, random_scans, scores_of }
@@ -51,6 +51,7 @@ fn compare(mapper: Mapper, moment: Moment, expected: Expected, threads: Int) {
     ("the early map", scores_of(mapper.map_at(moment)) == expected.early),
     ("the last map", scores_of(mapper.latest_map()) == expected.last),
     ("the counts and places", has_counts(mapper, expected.findings)),
+    ("the dated answers", has_dates(mapper, expected.findings, moment)),
   ]
 
   for (what, is_right) in results {
@@ -81,8 +82,10 @@ fn compare_counts(seed: Int) {
   scans = (patches.flatten() + random_scans(seed, 10, 100.0, 900)).sorted_by(scan => scan.time)
   var mapper = Mapper.new(Settings { ..decisive, clearance })
   for batch in scans.chunks([1, 40, scans.size][seed / 9 % 3]) { mapper.add(batch) }
-  if not has_counts(mapper, plain.checked(scans, 1.0, decisive.scoring, 1m, clearance)) {
-    fail Mismatch { what: "the counts of seed {seed}" }
+  findings = plain.checked(scans, 1.0, decisive.scoring, 1m, clearance)
+  if not has_counts(mapper, findings) { fail Mismatch { what: "the counts of seed {seed}" } }
+  if not has_dates(mapper, findings, Moment.epoch()) {
+    fail Mismatch { what: "the dated answers of seed {seed}" }
   }
 }
 
@@ -91,6 +94,20 @@ fn has_counts(mapper: Mapper, findings: plain.Findings) -> Bool {
   changing.sorted() == plain.changing_cells(findings, 2)
     and findings.all(((x, y), found) => mapper.changes_at(Cell { x, y }) == plain.changes(found))
 }
+
+// Compares every cell's changes, the places of the 20 minutes after `start`, and their stays.
+fn has_dates(mapper: Mapper, findings: plain.Findings, start: Moment) -> Bool {
+  window = Window { start, end: start + 20m }
+  places = mapper.changing_places_in(window, 1)
+  expected = plain.changing_cells_in(findings, window.start, window.end, 1)
+  findings.all(((x, y), found) => mapper.dated_changes(Cell { x, y }) == plain.dated_changes(found))
+    and places.flat_map(place => pairs_of(place.cells)).sorted() == expected.keys().sorted()
+    and places.all(place => {
+      mapper.stays(place.cells) == plain.stays(findings, pairs_of(place.cells), none)
+    })
+}
+
+fn pairs_of(cells: [Cell]) -> List<(Int, Int)> { cells.map(cell => (cell.x, cell.y)) }
 
 // The door and the pallet are found, and none of the walls and racks.
 fn check_places(mapper: Mapper) {

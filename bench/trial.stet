@@ -1,10 +1,11 @@
-// Times a field trial as a caller would run it: a minute of scans at a time, and then six maps and
-// the changing places. The answers go to standard output, and the times to standard error.
+// Times a field trial as a caller would run it: a minute of scans at a time, and then six maps, the
+// changing places and when they changed. The answers go to standard output, and the times to
+// standard error.
 //
 //     trial [MINUTES [DEGREES]]
 //
 // It lasts an hour by default. DEGREES turns the warehouse, so that its walls cut across the grid.
-import floormap { Mapper }
+import floormap { Mapper, Place, Window }
 import ./site
 
 fn main() -> u8 {
@@ -48,4 +49,41 @@ fn time_trial(minutes: Int, degrees: Int) {
   finding = Clock.monotonic() - began
   Console.print("{places.size} changing places, of {places.sum(place => place.cells.size)} cells")
   Log.line("{merging + reading + finding}: merging {merging}, maps {reading}, places {finding}")
+
+  time_windows(mapper)
+  if places.first() is some(largest) { time_dates(mapper, largest, window_of(0, minutes)) }
+}
+
+fn window_of(first_minute: Int, last_minute: Int) -> Window {
+  Window { start: site.start + 1m * first_minute, end: site.start + 1m * last_minute }
+}
+
+fn time_windows(mapper: Mapper) {
+  for window in [window_of(10, 20), window_of(30, 60)] {
+    places = timed("a window's places", () => mapper.changing_places_in(window, min_changes: 2))
+    cells = places.sum(place => place.cells.size)
+    Console.print("{window.start} to {window.end}: {places.size} places, of {cells} cells")
+  }
+}
+
+fn time_dates(mapper: Mapper, place: Place, window: Window) {
+  changes =
+    timed("its cells' changes", () => place.cells.flat_map(cell => mapper.dated_changes(cell)))
+  stays = timed("its stays", () => mapper.stays(place.cells))
+  blocked = timed("its time blocked", () => mapper.time_blocked(place.cells, window))
+  Console.print(
+    "The largest place: {place.cells.size} cells, {changes.size} changes, blocked {blocked}"
+  )
+  for stay in stays {
+    Console.print(
+      if stay.end is some(end) { "  {stay.start} to {end}" } else { "  from {stay.start}" }
+    )
+  }
+}
+
+fn timed<T>(what: Str, work: fn() -> T) -> T {
+  began = Clock.monotonic()
+  answer = work()
+  Log.line("{what}: {Clock.monotonic() - began}")
+  answer
 }

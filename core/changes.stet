@@ -68,7 +68,7 @@ pub spec fn Changes.findings_before(self, course: Course, period: Int, cell: Cel
   decreases period - @period
 
   if period <= @period { return @tally.findings(tile.slot_of(cell)) }
-  @findings_before(course, period - 1, cell).after(course.found_before(period, cell))
+  @findings_before(course, period - 1, cell).after(course.found_before(period, cell), period - 1)
 }
 
 // The same, if the latest map counts as one last check.
@@ -81,7 +81,8 @@ pub spec fn Changes.own_findings_before(self, course: Course, period: Int, cell:
   decreases period - @period
 
   if period <= @period { return @tally.findings(tile.slot_of(cell)) }
-  @own_findings_before(course, period - 1, cell).after(course.state_before(period, cell))
+  @own_findings_before(course, period - 1, cell)
+    .after(course.state_before(period, cell), period - 1)
 }
 
 // The clearance can only leave changes out, so a cell really went between free and occupied as
@@ -156,7 +157,7 @@ pub fn Changes.at_least(self, floor: Floor, key: Key, min_changes: Int) -> List<
     invariant every (cell, changes) in cells {
       tile.key_of(cell) == key
         and changes
-          == @tally.findings(tile.slot_of(cell)).after(found.state(tile.slot_of(cell))).changes
+          == @tally.findings(tile.slot_of(cell)).changes_after(found.state(tile.slot_of(cell)))
         and changes >= min_changes
     }
 
@@ -189,7 +190,7 @@ fn Changes.found_next(self, floor: Floor, key: Key) -> States {
   claim every cell: Cell {
     if tile.key_of(cell) == key {
       @findings(floor, cell)
-        == @tally.findings(tile.slot_of(cell)).after(result.state(tile.slot_of(cell)))
+        == @tally.findings(tile.slot_of(cell)).after(result.state(tile.slot_of(cell)), @period)
     }
   }
 
@@ -283,7 +284,7 @@ fn Changes.catch_up(edit self, floor: Floor, key: Key, course: ProofOnly<Course>
       if tile.key_of(cell) == key {
         (old self).findings_before(course, period, cell)
           == (old self).findings_before(course, @period, cell)
-            .after(course.found_before(period, cell))
+            .after(course.found_before(period, cell), @period)
       }
     } by {
       checks_again(old self, floor, course, cell, @period, period)

@@ -14,6 +14,16 @@ pub table Kind         | is_change: Bool | step: Int {
 // What the check at the end of a period found of one cell.
 pub data Entry { period: Int, slot: u16 where it < tile.area, kind: Kind }
 
+// An entry without its cell.
+pub spec data Turn { period: Int, kind: Kind }
+
+// One cell's entries.
+pub spec fn turns_in(entries: [Entry], slot: Int) -> [Turn] {
+  entries
+    .filter(each => each.slot == slot)
+    .map(each => Turn { period: each.period, kind: each.kind })
+}
+
 pub type Finding = free | occupied
 
 // A check found a cell free after occupied, or the other way round.

@@ -1,6 +1,6 @@
 // Counts how often each cell of a tile has gone between free and occupied, and notes when.
 import cpu/simd512
-import ./journal { Entry }
+import ./journal { Entry, Kind, Turn, turns_in }
 import ./score { State }
 import ./states { States }
 import ./tile { Bits, Slot, area, has, side }
@@ -8,14 +8,27 @@ import ./tile { Bits, Slot, area, has, side }
 part proofs/tally
 
 // What the checks so far have found of one cell. `last` is the last that was free or occupied.
-pub spec data Findings { last: State = :unknown, changes: Int = 0 }
+pub spec data Findings { last: State = :unknown, changes: Int = 0, turns: List<Turn> = [] }
 
-// The rule as NOTES.md gives it.
-pub spec fn Findings.after(self, found: State) -> Findings {
-  match found {
-    :unknown | :uncertain => self
-    :free => Findings { last: :free, changes: @changes + Int(@last is :occupied) }
-    :occupied => Findings { ..self, last: :occupied, changes: @changes + Int(@last is :free) }
+// The rule as NOTES.md gives it, for the check at the end of a period.
+pub spec fn Findings.after(self, found: State, period: Int) -> Findings {
+  Findings {
+    last: if found is :free | :occupied { found } else { @last },
+    changes: @changes_after(found),
+    turns: @turns + @new_turns(found, period),
+  }
+}
+
+pub spec fn Findings.changes_after(self, found: State) -> Int {
+  @changes + Int((@last, found) is (:occupied, :free) | (:free, :occupied))
+}
+
+pub spec fn Findings.new_turns(self, found: State, period: Int) -> [Turn] {
+  match (@last, found) {
+    (:occupied, :free) => [Turn { period, kind: :became_free }]
+    (:free, :occupied) => [Turn { period, kind: :became_occupied }]
+    (:unknown, :occupied) => [Turn { period, kind: :first_found_occupied }]
+    else => []
   }
 }
 
@@ -40,6 +53,7 @@ pub spec fn Tally.findings(self, slot: Slot) -> Findings {
       :unknown
     },
     changes: count_in(@digits, slot, 0),
+    turns: turns_in(@journal, slot),
   }
 }
 
@@ -61,7 +75,7 @@ pub fn Tally.new() -> Tally {
 // a score that wavers around one threshold never counts as changing.
 pub simd fn Tally.check(edit self, found: States, period: Int) {
   claim every slot in 0..area {
-    @findings(slot) == (old self).findings(slot).after(found.state(slot))
+    @findings(slot) == (old self).findings(slot).after(found.state(slot), period)
   }
 
   simd512.enable()
@@ -96,9 +110,17 @@ pub simd fn Tally.check(edit self, found: States, period: Int) {
 
 // Returns what another check would add to the journal.
 pub fn Tally.entries_for(self, found: States, period: Int) -> List<Entry> {
+  claim every slot in 0..area {
+    turns_in(result, slot) == @findings(slot).new_turns(found.state(slot), period)
+  }
+
   var entries = List<Entry>()
   for y in 0..side {
+    invariant @has_entries_up_to(y * side, entries, found, period)
+
     tile.each_bit((found.free[y] & @occupied[y]) | (found.occupied[y] & ~@occupied[y]), x => {
+      invariant @has_entries_up_to(y * side + x, entries, found, period)
+
       slot = y * side + x
       entries.push(Entry { period, slot: u16(slot), kind: @next_kind(slot) })
     })
@@ -108,7 +130,7 @@ pub fn Tally.entries_for(self, found: States, period: Int) -> List<Entry> {
 }
 
 // The kind of a cell's next entry.
-inline fn Tally.next_kind(self, slot: Slot) -> journal.Kind {
+inline fn Tally.next_kind(self, slot: Slot) -> Kind {
   if has(@occupied, slot) { return :became_free }
   if has(@free, slot) { :became_occupied } else { :first_found_occupied }
 }
@@ -160,7 +182,7 @@ inline fn add_to_digit(edit digit: Bits, edit carry: Bits) {
 
 // Returns the count that one cell would have after another check.
 pub inline fn Tally.changes_with(self, found: States, slot: Slot) -> Int {
-  claim result == @findings(slot).after(found.state(slot)).changes
+  claim result == @findings(slot).changes_after(found.state(slot))
 
   is_change = (has(@free, slot) and has(found.occupied, slot))
     or (has(@occupied, slot) and has(found.free, slot))
@@ -176,7 +198,7 @@ pub inline fn Tally.was_occupied(self, slot: Slot) -> Bool {
 // Returns the cells that would have changed at all after another check.
 pub simd fn Tally.changed_with(self, found: States) -> Bits {
   claim every slot in 0..area {
-    has(result, slot) == (@findings(slot).after(found.state(slot)).changes > 0)
+    has(result, slot) == (@findings(slot).changes_after(found.state(slot)) > 0)
   }
 
   var changed = [u64(0); side]

@@ -122,7 +122,7 @@ proof fn checks_again(
   require floor.is_quiet(tile.key_of(cell), last + 1, next)
   decreases next - last
   claim start.findings_before(course, next, cell)
-    == start.findings_before(course, last, cell).after(course.found_before(next, cell))
+    == start.findings_before(course, last, cell).after(course.found_before(next, cell), last)
 
   if last + 1 < next {
     checks_again(start, floor, course, cell, last, next - 1)

@@ -26,3 +26,17 @@ proof fn adds_up(was: [Box<Bits>], now: [Box<Bits>], ones: Bits, slot: Slot, fir
 
   if first < now.size { adds_up(was, now, ones, slot, first + 1) }
 }
+
+// Whether these are another check's entries for the slots before `end`.
+spec fn Tally.has_entries_up_to(
+  self,
+  end: Int,
+  entries: [Entry],
+  found: States,
+  period: Int,
+) -> Bool {
+  every slot in 0..area {
+    turns_in(entries, slot)
+      == if slot < end { @findings(slot).new_turns(found.state(slot), period) } else { [] }
+  }
+}

@@ -20,7 +20,7 @@ import ./core/journal
 import ./core/packed { Packed }
 import ./core/place
 import ./core/scan
-import ./core/schedule { Schedule, Span }
+import ./core/schedule { Dates, Schedule, Span }
 import ./core/score
 import ./core/stay { Step }
 import ./core/stretch { Stretch }
@@ -117,6 +117,9 @@ spec fn Mapper.findings(self, cell: Cell) -> Findings {
   position = @positions.get(tile.key_of(cell)) else return Findings {}
   @changes[position].findings(@floor(), cell)
 }
+
+// Nothing is dated until a scan is merged, so until then any moment will do.
+spec fn Mapper.dates_so_far(self) -> Dates { @times.dates(@latest_time else Moment.epoch()) }
 
 // Whether the checks have found what they would if some visits' beams had been applied to `before`
 // one by one, by any period from the last visit's on.
@@ -233,13 +236,12 @@ pub fn Mapper.changes_at(self, cell: Cell) -> Int {
 // Lists the changes that `changes_at` counts, oldest first. Each has the date of the check that saw
 // it. The last check is dated at the latest scan, so later scans can move or remove what it found.
 pub fn Mapper.dated_changes(self, cell: Cell) -> List<Change> {
-  (key, slot) = (tile.key_of(cell), tile.slot_of(cell))
-  position = @positions.get(key) else return []
-  entries = @changes[position].entries_where(@floor(), key, entry => entry.slot == slot)
-  entries.filter(entry => entry.kind.is_change).map(entry => Change {
-    date: @date_of(entry.period),
-    became: if entry.kind is :became_free { :free } else { :occupied },
-  })
+  claim journal.are_changes_of(result, @findings(cell).turns, @dates_so_far())
+  claim result.size == @findings(cell).changes, journal.alternate(result)
+
+  position = @positions.get(tile.key_of(cell)) else return []
+  proof changes.findings_are_in_order(@changes[position], @floor(), cell)
+  journal.changes_in(@changes[position].entries_of(@floor(), cell), @dates())
 }
 
 // Returns the groups of touching cells that each changed at least this often, largest first.
@@ -259,14 +261,16 @@ pub fn Mapper.changing_places(self, min_changes: Int) -> List<Place> {
 // The same, but only the changes that are dated in the window count.
 pub fn Mapper.changing_places_in(self, window: Window, min_changes: Int) -> List<Place> {
   require min_changes >= 1
+  claim every each in result {
+    every cell in each.cells {
+      @findings(cell).changes_in(window, @dates_so_far()) >= min_changes
+    }
+  }
 
+  if @tiles.is_empty() { return [] }
+  dates = @dates()
   found = parallel.filled_by(@tiles.size, position => {
-    key = @tiles[position].key
-    entries = @changes[position].entries_where(@floor(), key, entry => {
-      entry.kind.is_change and window.has(@date_of(entry.period))
-    })
-
-    journal.cells_with_at_least(entries, key, min_changes)
+    @changes[position].at_least_in(@floor(), @tiles[position].key, window, dates, min_changes)
   })
 
   place.group(Map.of_pairs(found.flatten()))
@@ -303,11 +307,11 @@ fn Mapper.steps_in(self, key: tile.Key, chosen: Set<Cell>) -> List<Step> {
   position = @positions.get(key) else return []
   @changes[position]
     .entries_where(@floor(), key, entry => chosen.has(key.cell(entry.slot)))
-    .map(entry => Step { date: @date_of(entry.period), amount: entry.kind.step })
+    .map(entry => Step { date: @dates().of(entry.period), amount: entry.kind.step })
 }
 
-fn Mapper.date_of(self, period: Int) -> Moment {
-  @times.date_of(period, @latest_time else panic("nothing is found until a scan is merged"))
+fn Mapper.dates(self) -> Dates {
+  @times.dates(@latest_time else panic("nothing is found until a scan is merged"))
 }
 
 inline fn Mapper.floor(self) -> Floor {

@@ -7,6 +7,7 @@ import ./bins { Visit }
 import ./clearance { Around, Clearance }
 import ./history { History }
 import ./journal { Entry }
+import ./schedule { Dates, Window }
 import ./score { State }
 import ./states { States }
 import ./tally { Findings, Tally }
@@ -17,6 +18,7 @@ part proofs/changes
 
 // One tile's changes, as counted by the checks before `period`.
 pub type Changes { pub readonly period: Int, pub readonly tally: Tally = Tally.new() }
+  claim every slot in 0..tile.area { @tally.findings(slot).are_in_order(@period) }
 
 // Starts the counts of a tile that's first reached in the given period.
 pub fn Changes.new(period: Int) -> Changes {
@@ -180,8 +182,59 @@ pub inline fn Changes.entries_where(
 ) -> List<Entry> {
   proved require floor.is_checked()
 
-  latest = @tally.entries_for(@found_next(floor, key), @period)
-  @tally.journal.filter(is_wanted) + latest.filter(is_wanted)
+  @tally.journal.filter(is_wanted) + @next_entries(floor, key).filter(is_wanted)
+}
+
+// Lists one cell's entries in the same way.
+pub fn Changes.entries_of(self, floor: Floor, cell: Cell) -> List<Entry> {
+  proved require floor.is_checked()
+  claim result.map(entry => entry.turn()) == @findings(floor, cell).turns
+
+  slot = tile.slot_of(cell)
+  @entries_where(floor, tile.key_of(cell), entry => entry.slot == slot)
+}
+
+// Lists the cells that changed at least this often in a window, with their counts there.
+pub fn Changes.at_least_in(
+  self,
+  floor: Floor,
+  key: Key,
+  window: Window,
+  dates: Dates,
+  min_changes: Int,
+) -> List<(Cell, Int)> {
+  proved require floor.is_checked()
+  claim every (cell, changes) in result {
+    tile.key_of(cell) == key
+      and changes == @findings(floor, cell).changes_in(window, dates)
+      and changes >= min_changes
+  }
+
+  entries =
+    @entries_where(floor, key, entry => entry.kind.is_change and window.has(dates.of(entry.period)))
+  spec all = @tally.journal + @next_entries(floor, key)
+  prove entries == all.filter(entry => entry.turn().is_change_in(window, dates))
+  prove every cell: Cell {
+    if tile.key_of(cell) == key {
+      journal.turns_in(entries, tile.slot_of(cell)).size
+        == @findings(floor, cell).changes_in(window, dates)
+    }
+  } by {
+    journal.window_keeps_turns(all, window, dates, tile.slot_of(cell))
+  }
+
+  journal.cells_with_at_least(entries, key, min_changes)
+}
+
+fn Changes.next_entries(self, floor: Floor, key: Key) -> List<Entry> {
+  proved require floor.is_checked()
+  claim every cell: Cell {
+    if tile.key_of(cell) == key {
+      journal.turns_in(@tally.journal + result, tile.slot_of(cell)) == @findings(floor, cell).turns
+    }
+  }
+
+  @tally.entries_for(@found_next(floor, key), @period)
 }
 
 // What a check of the latest map finds in a tile.
@@ -294,7 +347,14 @@ fn Changes.catch_up(edit self, floor: Floor, key: Key, course: ProofOnly<Course>
       identical(timelines[i], floor.timeline_of(Key { x: key.x + i % 3 - 1, y: key.y + i / 3 - 1 }))
     }
 
-    @tally.check(floor.found_before(timelines, period, course, proof_only(key)), @period)
+    found = floor.found_before(timelines, period, course, proof_only(key))
+    prove every slot in 0..tile.area {
+      @tally.findings(slot).after(found.state(slot), @period).are_in_order(period)
+    } by {
+      tally.check_keeps_order(@tally.findings(slot), found.state(slot), @period, period)
+    }
+
+    @tally.check(found, @period)
     @period = period
   }
 }

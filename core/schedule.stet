@@ -43,11 +43,6 @@ pub proof fn spans_keep_order(times: Schedule, earlier: Moment, later: Moment) {
   claim times.span_of(earlier).is_by(times.span_of(later))
 }
 
-// The date of the check that ends a period. Until the scans get that far, it's the latest one's.
-pub fn Schedule.date_of(self, period: Int, latest: Moment) -> Moment {
-  min(Moment.epoch() + @check_every * period, latest)
-}
-
 // Returns none if the moment isn't a chosen one.
 pub fn Schedule.era_ending_at(self, moment: Moment) -> Int? {
   claim (result is not none) == @moments.has(moment)
@@ -62,3 +57,25 @@ pub fn Schedule.era_ending_at(self, moment: Moment) -> Int? {
 }
 
 fn Schedule.era_of(self, time: Moment) -> Int { @moments.partition_point(moment => moment < time) }
+
+// The dates of the checks, when the latest scan is from this moment.
+pub data Dates { check_every: Duration where it > 0s, latest: Moment }
+
+pub fn Schedule.dates(self, latest: Moment) -> Dates { Dates { check_every: @check_every, latest } }
+
+// The date of the check that ends a period. Until the scans get that far, it's the latest one's.
+pub fn Dates.of(self, period: Int) -> Moment {
+  require (period - 1) * @check_every.micros() < @latest.micros()
+  claim result.micros() == @micros_of(period)
+  claim every earlier: Int {
+    if earlier < period { @micros_of(earlier) < result.micros() }
+  }
+
+  Moment.checked_from_micros(min(period * @check_every.micros(), @latest.micros()))
+    else panic("a period that's checked has a scan")
+}
+
+pub spec fn Dates.micros_of(self, period: Int) -> Int {
+  opaque
+  min(period * @check_every.micros(), @latest.micros())
+}

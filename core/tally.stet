@@ -1,6 +1,7 @@
 // Counts how often each cell of a tile has gone between free and occupied, and notes when.
 import cpu/simd512
 import ./journal { Entry, Kind, Turn, turns_in }
+import ./schedule { Dates, Window }
 import ./score { State }
 import ./states { States }
 import ./tile { Bits, Slot, area, has, side }
@@ -30,6 +31,24 @@ pub spec fn Findings.new_turns(self, found: State, period: Int) -> [Turn] {
     (:unknown, :occupied) => [Turn { period, kind: :first_found_occupied }]
     else => []
   }
+}
+
+pub spec fn Findings.changes_in(self, window: Window, dates: Dates) -> Int {
+  @turns.count(turn => turn.is_change_in(window, dates))
+}
+
+// Whether the turns agree with the count and the last finding, and go between free and occupied in
+// rising periods before this one.
+pub spec fn Findings.are_in_order(self, period: Int) -> Bool {
+  opaque
+  @changes == @turns.count(turn => turn.kind.is_change)
+    and journal.take_turns(@turns)
+    and @last is not :uncertain
+    and if @turns.last() is some(turn) {
+      turn.period < period and @last == if turn.kind is :became_free { :free } else { :occupied }
+    } else {
+      @last is not :occupied
+    }
 }
 
 // The cells that a check last found free or occupied, and the changes so far. Those are in binary,

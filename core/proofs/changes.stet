@@ -200,3 +200,17 @@ pub proof fn stays_caught_up(
     finds_the_same(course, period, latest, period, cell)
   }
 }
+
+pub proof fn findings_are_in_order(each: Changes, floor: Floor, cell: Cell) {
+  spec all = each.findings(floor, cell)
+  claim all.changes == all.turns.filter(turn => turn.kind.is_change).size,
+    journal.take_turns(all.turns)
+
+  found = Course { floor, visits: [] }.found_before(each.period + 1, cell)
+  tally.check_keeps_order(
+    each.tally.findings(tile.slot_of(cell)),
+    found,
+    each.period,
+    each.period + 1,
+  )
+}

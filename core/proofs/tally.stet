@@ -40,3 +40,8 @@ spec fn Tally.has_entries_up_to(
       == if slot < end { @findings(slot).new_turns(found.state(slot), period) } else { [] }
   }
 }
+
+pub proof fn check_keeps_order(before: Findings, found: State, period: Int, next: Int) {
+  require before.are_in_order(period), period < next
+  claim before.after(found, period).are_in_order(next)
+}

@@ -104,6 +104,27 @@ pub proof fn no_change_is_made_up(start: Changes, course: Course, period: Int, c
   if period > start.period { no_change_is_made_up(start, course, period - 1, cell) }
 }
 
+// The past is fixed. Beams from a period on can't alter what the checks before it find, and all
+// that later checks add is from that period on.
+pub proof fn past_is_fixed(start: Changes, course: Course, period: Int, later: Int, cell: Cell) {
+  require start.period <= period <= later
+  require every in_stretch in course.visits {
+    every (_, visit) in in_stretch { period <= visit.bins.span.period }
+  }
+
+  decreases later - period
+
+  spec past = start.findings_before(Course { ..course, visits: [] }, period, cell).turns
+  spec all = start.findings_before(course, later, cell).turns
+  claim past.is_prefix_of(all) and all[past.size..].all(turn => turn.period >= period)
+
+  if later > period {
+    past_is_fixed(start, course, period, later - 1, cell)
+  } else {
+    later_beams_are_unseen(start, course, period, cell)
+  }
+}
+
 // Whether the timelines have the states that a course goes through.
 pub spec fn Floor.shows(self, course: Course) -> Bool {
   @clearance == course.floor.clearance and every cell: Cell {

@@ -214,3 +214,31 @@ pub proof fn findings_are_in_order(each: Changes, floor: Floor, cell: Cell) {
     each.period + 1,
   )
 }
+
+proof fn later_beams_are_unseen(start: Changes, course: Course, period: Int, cell: Cell) {
+  require every in_stretch in course.visits {
+    every (_, visit) in in_stretch { period <= visit.bins.span.period }
+  }
+
+  decreases period - start.period
+
+  spec without = Course { ..course, visits: [] }
+  claim start.findings_before(course, period, cell) == start.findings_before(without, period, cell)
+
+  if period > start.period {
+    later_beams_are_unseen(start, course, period - 1, cell)
+    prove every other: Cell {
+      course.state_before(period, other) == without.state_before(period, other)
+    } by {
+      if course.floor.positions.get(tile.key_of(other)) is some(position) {
+        prove bins.visits_to([], position).is_empty()
+        filter_none(
+          bins.visits_to(course.visits, position),
+          visit => visit.bins.span.period < period,
+        )
+      }
+    }
+
+    finds_the_same(course, period, without, period, cell)
+  }
+}

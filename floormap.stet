@@ -121,6 +121,11 @@ spec fn Mapper.findings(self, cell: Cell) -> Findings {
 // Nothing is dated until a scan is merged, so until then any moment will do.
 spec fn Mapper.dates_so_far(self) -> Dates { @times.dates(@latest_time else Moment.epoch()) }
 
+// Whether a cell's last finding by a moment is occupied.
+spec fn Mapper.is_occupied_at(self, cell: Cell, moment: Moment) -> Bool {
+  journal.is_occupied_at(@findings(cell).turns, @dates_so_far(), moment)
+}
+
 // Whether the checks have found what they would if some visits' beams had been applied to `before`
 // one by one, by any period from the last visit's on.
 spec fn Mapper.has_counted(self, before: Mapper, visits: [List<(Int, Visit)>]) -> Bool {
@@ -282,11 +287,17 @@ pub fn Mapper.changing_places_in(self, window: Window, min_changes: Int) -> List
 pub fn Mapper.stays(self, cells: [Cell], min_occupied: Int? = none) -> List<Stay> {
   require if min_occupied is some(given) { given >= 1 }
 
+  spec distinct = Set.of(cells).keys()
+  claim stay.are_apart(result)
+  claim every moment: Moment {
+    spec count = distinct.count(cell => @is_occupied_at(cell, moment))
+    result.any(each => each.covers(moment))
+      == if min_occupied is some(given) { count >= given } else { 2 * count >= distinct.size > 0 }
+  }
+
   chosen = Set.of(cells)
   if chosen.is_empty() { return [] }
-  keys = Set.of(cells.map(tile.key_of)).keys()
-  steps = keys.flat_map(key => @steps_in(key, chosen))
-  stay.stays_of(steps, min_occupied else chosen.size.ceil_div(2))
+  stay.stays_of(@steps_of(chosen), min_occupied else chosen.size.ceil_div(2))
 }
 
 // Returns how much of a window those stays cover. One with no end counts up to the latest scan.
@@ -297,17 +308,52 @@ pub fn Mapper.time_blocked(
   min_occupied: Int? = none,
 ) -> Duration {
   require if min_occupied is some(given) { given >= 1 }
+  claim 0s <= result <= window.end - window.start
+  claim if @latest_time is some(last) {
+    result.micros() == @stays(cells, min_occupied).sum(each => each.micros_in(window, last))
+  } else {
+    result == 0s
+  }
 
   latest = @latest_time else return 0s
   stay.time_covered(@stays(cells, min_occupied), window, latest)
 }
 
-// Lists the findings that changed how many of the chosen cells in one tile were occupied.
+// Lists the findings that changed how many of the chosen cells were occupied.
+fn Mapper.steps_of(self, chosen: Set<Cell>) -> List<Step> {
+  claim every moment: Moment {
+    stay.count_at(result, moment) == chosen.keys().count(cell => @is_occupied_at(cell, moment))
+  }
+
+  keys = Set.of(chosen.keys().map(tile.key_of)).keys()
+  var steps = List<Step>()
+  for at, key in keys {
+    invariant every moment: Moment {
+      stay.count_at(steps, moment) == @occupied_in(keys[..at], chosen.keys(), moment)
+    }
+
+    more = @steps_in(key, chosen)
+    prove every moment: Moment {
+      stay.count_at(steps + more, moment) == @occupied_in(keys[..at + 1], chosen.keys(), moment)
+    } by {
+      one_more_tile(self, keys, at, chosen.keys(), moment)
+    }
+
+    steps.append(more)
+  }
+
+  prove every cell in chosen.keys() { keys.has(tile.key_of(cell)) }
+  steps
+}
+
 fn Mapper.steps_in(self, key: tile.Key, chosen: Set<Cell>) -> List<Step> {
+  claim every moment: Moment {
+    stay.count_at(result, moment)
+      == chosen.keys().count(cell => tile.key_of(cell) == key and @is_occupied_at(cell, moment))
+  }
+
   position = @positions.get(key) else return []
-  @changes[position]
-    .entries_where(@floor(), key, entry => chosen.has(key.cell(entry.slot)))
-    .map(entry => Step { date: @dates().of(entry.period), amount: entry.kind.step })
+  @changes[position].steps(@floor(), key, chosen, @dates())
 }
 
 fn Mapper.dates(self) -> Dates {

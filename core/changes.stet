@@ -10,6 +10,7 @@ import ./journal { Entry }
 import ./schedule { Dates, Window }
 import ./score { State }
 import ./states { States }
+import ./stay { Step }
 import ./tally { Findings, Tally }
 import ./tile { Cell, Key, side }
 import ./timeline { Timeline }
@@ -247,6 +248,52 @@ pub fn Changes.at_least_in(
   journal.cells_with_at_least(entries, key, min_changes)
 }
 
+// Lists the findings that changed how many of the chosen cells in a tile were occupied.
+pub fn Changes.steps(self, floor: Floor, key: Key, chosen: Set<Cell>, dates: Dates) -> List<Step> {
+  require key.x.abs() <= farthest, key.y.abs() <= farthest
+  proved require floor.is_checked()
+  claim every moment: Moment {
+    stay.count_at(result, moment) == @count_occupied(floor, key, chosen.keys(), dates, moment)
+  }
+
+  entries = @entries_where(floor, key, entry => chosen.has(key.cell(entry.slot)))
+  steps = stay.steps_of(entries, dates)
+  spec (all, cells) = (@tally.journal + @next_entries(floor, key), chosen.keys())
+  prove entries == all.filter(entry => chosen.has(key.cell(entry.slot)))
+  prove every entry in all { chosen.has(key.cell(entry.slot)) == entry.is_of(key, cells) }
+  proof filter_same(
+    all,
+    entry => chosen.has(key.cell(entry.slot)),
+    entry => entry.is_of(key, cells),
+  )
+  prove entries == all.filter(entry => entry.is_of(key, cells))
+  prove every moment: Moment {
+    stay.count_at(steps, moment) == @count_occupied(floor, key, cells, dates, moment)
+  } by {
+    prove stay.count_at(steps, moment) == entries.sum(entry => entry.turn().step_by(dates, moment))
+    prove stay.count_at(steps, moment) == journal.total_of(all, key, cells, dates, moment)
+    total_is_the_count(self, floor, key, all, cells, dates, moment)
+  }
+
+  steps
+}
+
+// How many of the given cells in a tile were last found occupied, by a moment.
+pub spec fn Changes.count_occupied(
+  self,
+  floor: Floor,
+  key: Key,
+  cells: [Cell],
+  dates: Dates,
+  moment: Moment,
+) -> Int {
+  cells.count(
+    cell => tile.key_of(cell) == key
+      and journal.is_occupied_at(@findings(floor, cell).turns, dates, moment)
+  )
+}
+
+// What a check of the latest map would add to the journal.
 fn Changes.next_entries(self, floor: Floor, key: Key) -> List<Entry> {
   proved require floor.is_checked()
   claim every cell: Cell {

@@ -31,6 +31,13 @@ pub spec fn turns_in(entries: [Entry], slot: Int) -> [Turn] {
   entries.filter(entry => entry.slot == slot).map(entry => entry.turn())
 }
 
+// Whether a cell's last finding by a moment is occupied.
+pub spec fn is_occupied_at(turns: [Turn], dates: Dates, moment: Moment) -> Bool {
+  last = turns.last() else return false
+  if dates.micros_of(last.period) <= moment.micros() { return last.kind is not :became_free }
+  is_occupied_at(turns[..turns.size - 1], dates, moment)
+}
+
 // Whether they start with occupied, and go between that and free in rising periods.
 pub spec fn take_turns(turns: [Turn]) -> Bool {
   turns.first()?.kind != :became_free

@@ -1,5 +1,6 @@
 // Works out when some cells, such as a door's or a fire lane's, were blocked.
-import ./schedule { Window }
+import ./journal { Entry }
+import ./schedule { Dates, Window }
 
 part proofs/stay
 
@@ -13,6 +14,10 @@ pub spec fn Stay.covers(self, moment: Moment) -> Bool {
   @start <= moment and if @end is some(end) { moment < end } else { true }
 }
 
+pub spec fn Stay.micros_in(self, window: Window, latest: Moment) -> Int {
+  max(min(@end else latest, window.end).micros() - max(@start, window.start).micros(), 0)
+}
+
 // Whether each ends after it starts, and before any later one does.
 pub spec fn are_apart(stays: [Stay]) -> Bool {
   every j, stay in stays {
@@ -22,6 +27,14 @@ pub spec fn are_apart(stays: [Stay]) -> Bool {
 
 pub spec fn count_at(steps: [Step], moment: Moment) -> Int {
   steps.sum(step => if step.date <= moment { step.amount } else { 0 })
+}
+
+pub fn steps_of(entries: [Entry], dates: Dates) -> List<Step> {
+  claim every moment: Moment {
+    count_at(result, moment) == entries.sum(entry => entry.turn().step_by(dates, moment))
+  }
+
+  entries.map(entry => Step { date: dates.of(entry.period), amount: entry.kind.step })
 }
 
 // Lists the stays in which the count was at least `needed`, oldest first. The steps may be in any
@@ -75,8 +88,16 @@ pub fn stays_of(take steps: List<Step>, needed: Int) -> List<Stay> {
 
 // Returns how much of a window the stays cover. One with no end counts up to `latest`.
 pub fn time_covered(stays: [Stay], window: Window, latest: Moment) -> Duration {
+  proved require are_apart(stays)
+  claim result.micros() == stays.sum(stay => stay.micros_in(window, latest))
+  claim 0s <= result <= window.end - window.start
+
   var total = 0s
-  for stay in stays {
+  for at, stay in stays {
+    invariant total.micros() == stays[..at].sum(each => each.micros_in(window, latest))
+    invariant 0s <= total <= window.end - window.start
+    invariant if stays.get(at) is some(next) { total <= max(next.start - window.start, 0s) }
+
     (from, to) = (max(stay.start, window.start), min(stay.end else latest, window.end))
     if from < to { total = total + (to - from) }
   }

@@ -242,3 +242,33 @@ proof fn later_beams_are_unseen(start: Changes, course: Course, period: Int, cel
     finds_the_same(course, period, without, period, cell)
   }
 }
+
+proof fn total_is_the_count(
+  each: Changes,
+  floor: Floor,
+  key: Key,
+  entries: [Entry],
+  cells: [Cell],
+  dates: Dates,
+  moment: Moment,
+) {
+  require cells.all_distinct(cell => cell)
+  require every cell: Cell {
+    if tile.key_of(cell) == key {
+      journal.turns_in(entries, tile.slot_of(cell)) == each.findings(floor, cell).turns
+    }
+  }
+
+  decreases cells.size
+  claim journal.total_of(entries, key, cells, dates, moment)
+    == each.count_occupied(floor, key, cells, dates, moment)
+
+  if cells.last() is some(cell) {
+    others = cells[..cells.size - 1]
+    prove cells == others + [cell]
+    total_is_the_count(each, floor, key, entries, others, dates, moment)
+    journal.one_more_cell(entries, key, others, cell, dates, moment)
+    findings_are_in_order(each, floor, cell)
+    journal.steps_add_up(each.findings(floor, cell).turns, dates, moment)
+  }
+}

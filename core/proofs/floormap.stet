@@ -298,3 +298,19 @@ proof fn counts_its_course(
     }
   }
 }
+
+// How many of the given cells in some tiles were last found occupied, by a moment.
+spec fn Mapper.occupied_in(self, keys: [tile.Key], cells: [Cell], moment: Moment) -> Int {
+  cells.count(cell => keys.has(tile.key_of(cell)) and @is_occupied_at(cell, moment))
+}
+
+proof fn one_more_tile(mapper: Mapper, keys: [tile.Key], at: Int, cells: [Cell], moment: Moment) {
+  require 0 <= at < keys.size, not keys[..at].has(keys[at])
+  claim mapper.occupied_in(keys[..at + 1], cells, moment)
+    == mapper.occupied_in(keys[..at], cells, moment)
+      + cells.count(cell => tile.key_of(cell) == keys[at] and mapper.is_occupied_at(cell, moment))
+
+  if not cells.is_empty() {
+    one_more_tile(mapper, keys, at, cells[..cells.size - 1], moment)
+  }
+}

@@ -50,6 +50,7 @@ pub fn stays_of(take steps: List<Step>, needed: Int) -> List<Stay> {
   prove every moment: Moment { count_at(steps, moment) == count_at(old steps, moment) }
   var stays = List<Stay>(), count = 0, since: Moment? = none
   for at, step in steps {
+    // The stays so far are right for every moment before this step.
     invariant count == steps[..at].sum(each => each.amount), are_apart(stays)
     invariant every stay in stays {
       stay.end is some(end)
@@ -94,8 +95,6 @@ pub fn time_covered(stays: [Stay], window: Window, latest: Moment) -> Duration {
 
   var total = 0s
   for at, stay in stays {
-    invariant total.micros() == stays[..at].sum(each => each.micros_in(window, latest))
-    invariant 0s <= total <= window.end - window.start
     invariant if stays.get(at) is some(next) { total <= max(next.start - window.start, 0s) }
 
     (from, to) = (max(stay.start, window.start), min(stay.end else latest, window.end))

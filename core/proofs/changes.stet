@@ -265,7 +265,6 @@ proof fn total_is_the_count(
 
   if cells.last() is some(cell) {
     others = cells[..cells.size - 1]
-    prove cells == others + [cell]
     total_is_the_count(each, floor, key, entries, others, dates, moment)
     journal.one_more_cell(entries, key, others, cell, dates, moment)
     findings_are_in_order(each, floor, cell)

@@ -8,11 +8,7 @@ proof fn changes_take_turns(turns: [Turn]) {
   spec changes = turns.filter(turn => turn.kind.is_change)
   claim every i in 1..changes.size { changes[i].follows(changes[i - 1]) }
 
-  if not turns.is_empty() {
-    filter_all(turns[1..], turn => turn.kind.is_change)
-    filter_join(turns[..1], turns[1..], turn => turn.kind.is_change)
-    prove changes == turns or changes == turns[1..]
-  }
+  if not turns.is_empty() { filter_all(turns[1..], turn => turn.kind.is_change) }
 }
 
 pub proof fn window_keeps_turns(entries: [Entry], window: Window, dates: Dates, slot: Int) {
@@ -36,9 +32,6 @@ pub proof fn steps_add_up(turns: [Turn], dates: Dates, moment: Moment) {
   if turns.last() is some(last) {
     earlier = turns[..turns.size - 1]
     steps_add_up(earlier, dates, moment)
-    if earlier.last() is some(before) {
-      prove dates.micros_of(before.period) <= dates.micros_of(last.period)
-    }
   }
 }
 

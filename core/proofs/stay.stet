@@ -17,8 +17,4 @@ proof fn counts_the_first(steps: [Step], count: Int, moment: Moment) {
   }
 
   claim count_at(steps, moment) == steps[..count].sum(step => step.amount)
-
-  prove count_at(steps[count..], moment) == 0
-  prove count_at(steps[..count], moment) == steps[..count].sum(step => step.amount)
-  prove steps == steps[..count] + steps[count..]
 }

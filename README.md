@@ -1,7 +1,8 @@
 # floormap
 
 A Stet package that merges laser scans from robots with known positions into an occupancy map of a
-floor. It returns the maps for moments that you choose, and the places that kept changing.
+floor. It returns the maps for moments that you choose, the places that kept changing, when they
+changed, and how long they were blocked.
 
 Each beam lowers the score of the cells that it crosses and raises the one that it hits, within
 fixed bounds, so order matters. The package uses every core, and still gives each cell exactly the
@@ -12,7 +13,7 @@ score that it would get from applying the beams one by one in time order.
 Add it with `stet add FOLDER robots/floormap`, where FOLDER is this one. It needs no grants.
 
 ```stet
-import robots/floormap { Laser, Mapper, Pose, Scan }
+import robots/floormap { Laser, Mapper, Pose, Scan, Window }
 
 fn main() {
   start = Moment.from_seconds(1_799_395_200)
@@ -36,6 +37,20 @@ fn main() {
   for place in mapper.changing_places(min_changes: 4) {
     Console.print("{place.cells.size} cells changed up to {place.changes} times")
   }
+
+  // What changed in the last three minutes, and how long was it in the way?
+  window = Window { start: start + 2m, end: start + 5m }
+  for place in mapper.changing_places_in(window, min_changes: 2) {
+    for change in mapper.dated_changes(place.cells[0]) {
+      if window.has(change.date) { Console.print("{change.date}: {change.became.name}") }
+    }
+
+    Console.print("blocked for {mapper.time_blocked(place.cells, window)} of the window")
+    for stay in mapper.stays(place.cells) {
+      length = if stay.end is some(end) { "for {end - stay.start}" } else { "with no end" }
+      Console.print("a stay from {stay.start}, {length}")
+    }
+  }
 }
 ```
 ```text
@@ -43,6 +58,13 @@ fn main() {
 2.02 m: occupied
 9 m: unknown
 10 cells changed up to 5 times
+2027-01-08T08:03:00.000Z: occupied
+2027-01-08T08:04:00.000Z: free
+2027-01-08T08:05:00.000Z: occupied
+blocked for 60s of the window
+a stay from 2027-01-08T08:01:00.000Z, for 60s
+a stay from 2027-01-08T08:03:00.000Z, for 60s
+a stay from 2027-01-08T08:05:00.000Z, with no end
 ```
 
 | Call | What it does |
@@ -53,6 +75,10 @@ fn main() {
 | `mapper.latest_map()`, `mapper.map_at(moment)` | Return a `FloorMap`. The second fails with `NotChosen` for any other moment. |
 | `mapper.changing_places(min_changes)` | Returns groups of touching cells that each changed at least that often, largest first. |
 | `mapper.changes_at(cell)` | Returns one cell's count of changes. |
+| `mapper.dated_changes(cell)` | Lists those changes, oldest first. Each has its `date`, and whether the cell `became` `:free` or `:occupied`. |
+| `mapper.changing_places_in(window, min_changes)` | Returns the changing places, counting only the changes that are dated in the window. |
+| `mapper.stays(cells, min_occupied)` | Lists the times that at least that many of the cells were last found occupied, oldest first. By default that's half of them, rounded up. Each has a `start`, and an `end` unless they're still blocked. |
+| `mapper.time_blocked(cells, window, min_occupied)` | Returns how much of the window those stays cover. One with no end counts up to the latest scan. |
 | `map.state(cell)`, `map.score(cell)` | Return `:unknown`, `:free`, `:uncertain` or `:occupied`, and the score, which is none if no beam reached the cell. |
 | `map.cell_at(x, y)`, `map.bounds()`, `map.each_known(visit)` | Find the cell at a position, the rectangle around the known cells, and each of those. |
 
@@ -65,6 +91,12 @@ occupied, or the other way round. The faces of walls flicker, so a check only fi
 all the cells within `clearance` of it are free too. In bench/trial.stet, where 12 things move and
 the lasers lose one echo in a hundred, 16 places are reported. The real ones come first, with 95 to
 150 cells each, and the others have 8 or fewer.
+
+A finding is dated at the check that made it, and nothing has to be chosen up front. The latest map
+counts as one last check, dated at the latest scan, so more scans can move or remove what that one
+found. What's dated at or before a regular check is fixed once a later scan is merged. A `Window`
+holds the dates after its `start`, up to and including its `end`. A cell's first finding isn't a
+change, but it does count toward a stay.
 
 | Setting | Default | Meaning |
 |-|-|-|
@@ -82,6 +114,10 @@ The demo maps an hour in a made-up warehouse, draws it, and finds its door and a
 ## Limits
 
 - Changes are counted at regular checks, so what comes and goes between two isn't counted.
+- A date is when a check saw the change, which waits for a robot to pass. The thing itself may have
+  moved long before.
+- A cell within `clearance` of a wall or an unknown cell is never found free, so once it's been found
+  occupied it can keep a stay from ending. Leave such cells out, or ask for more to be occupied.
 - A change is hidden if it's within `clearance` of something that stays, such as a shutter flat
   against a wall, or of a cell that's still unknown. If you need it, lower the clearance.
 - A beam with no echo clears cells as far as `max_range`. So a dark thing that returns no echo can
@@ -105,7 +141,8 @@ four steps, up to about four million readings or 16 checks at a time.
    parallel, and so are the stretches of a busy one.
 3. **Apply.** Each tile applies its functions in time order, and is packed. It notes which cells
    were free and which occupied at each check on the way.
-4. **Check.** Each tile counts its changes, from those notes and its eight neighbors'.
+4. **Check.** Each tile counts its changes, from those notes and its eight neighbors'. Its journal
+   gets an entry for each cell that starts or stops being found occupied, which gives the dates.
 
 | In core/ | What's there |
 |-|-|
@@ -115,6 +152,7 @@ four steps, up to about four million readings or 16 checks at a time.
 | summary, search | Summarizing a stretch in one tile. |
 | history, states, packed | What's kept about a tile. |
 | changes, clearance, timeline, tally | Checking for changes. |
+| journal, stay | When cells changed, and when they were blocked. |
 | touch, beam | The one-by-one rule and a beam's exact cells, in which the claims are stated. |
 | proofs/ | Each module's lemmas. |
 
@@ -144,6 +182,11 @@ robot takes 3,600 readings a second.
 Batches of a few million readings are fastest. Each tile that a beam reaches takes a few KB, and up
 to 4 KB more for each chosen moment after which it's reached again. Open floor takes the least.
 
+Each change takes 16 bytes, as does a first finding of occupied, which is 2 MB in the hour's trial.
+Checks that find nothing new take none. There a window's places take about 1 ms, and the door's
+stays, its time blocked or all of its cells' changes take less. Each call reads the whole journals of
+the tiles that it asks about.
+
 ## What's proved, and what's tested
 
 The proofs are about the code that the mapper runs. They hold for every scoring, and for calls that
@@ -160,6 +203,13 @@ Proved of the public calls:
 - `latest_map`, `map_at`, `score` and `changes_at` give what the tiles hold. The last adds a check
   of the latest map, with the clearance. A cell is only in a changing place if that count is high
   enough, which doesn't mean that anything there moved.
+- `dated_changes` gives the changes that the cell's tile holds, and the last check's, each at the
+  date of its check. There are as many as its count, and they go between free and occupied at rising
+  dates. That no finding is from a period after the latest scan's is checked on every call.
+- A cell is only in a window's place if enough of those changes are dated in the window.
+- Stays are in order and apart, and cover exactly the moments at which enough of the given cells
+  were last found occupied. The time blocked is the sum of their overlaps with the window, and is
+  never negative or longer than the window.
 
 Proved of each tile, given the fans that are listed for it and its neighbors in a round:
 - Each cell gets the score that those fans' beams give it one by one, however they're cut into
@@ -167,7 +217,10 @@ Proved of each tile, given the fans that are listed for it and its neighbors in 
   the summaries, and the packing. Every cell that's hit is proved to be marked beforehand.
 - The same is true of the tile at each chosen moment, for the scans at or before that moment.
 - Each cell's count of changes is the one that a check after every period would give, looking at
-  every cell within the clearance, in this tile or another.
+  every cell within the clearance, in this tile or another. So are its changes themselves, a first
+  finding of occupied, and the check that each is from.
+- Beams from after a check don't alter what it or an earlier one found, and later checks only add
+  later findings.
 - No count is more than the times that the cell itself went between free and occupied from check to
   check, and with a clearance of 0 it's exactly that.
 
@@ -189,8 +242,9 @@ Only tested:
 - That each fan is listed once, in order, for every tile that it reaches, and that each of those
   tiles is added to the map when a beam first does.
 - The loops that pass every round, stretch, scan and block on to the next stage, in order.
-- `each_known`, `bounds`, `cell_at`, the thresholds between states, and for changing places, that
-  none is missed and how cells are grouped.
+- `each_known`, `bounds`, `cell_at`, the thresholds between states, and for changing places, with
+  or without a window, that none is missed, how cells are grouped, and a place's number of changes.
+- That the past stays fixed from one call of `add` to the next, which rests on the gaps above.
 - Real threads and vector instructions. The proofs take a parallel loop as running in order.
 
 Tests compare the package with the one-by-one version in tests/plain.stet, on generated scans,
@@ -199,5 +253,5 @@ AVX-512: on generated scans with every clearance, and for a million readings on 
 the machine has cores, or 16.
 
 A setting or a cell size that's out of range panics, such as a `clearance` of 9, as does a
-`min_changes` below 1. The indexes and sums that the compiler couldn't prove safe are checked at run
-time too.
+`min_changes` or `min_occupied` below 1, or a `Window` that ends before it starts. The indexes and
+sums that the compiler couldn't prove safe are checked at run time too.

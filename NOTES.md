@@ -1,13 +1,15 @@
 # Notes
 
 ## Open questions about the spec
-None.
+- Should a lost echo that's filled in raise the cell where it ends? "Fill in lost echoes" gives the
+  reading a range, which could be read as making it an echo. SPEC.md says that a beam with no echo
+  never marks an obstacle, so it stays a beam with no echo, only shorter, and lowers that cell.
 
 ## Rules that must always hold
 1. Every cell has the score that it would get from applying the beams one by one in time order,
    at any thread count and however the scans are split into batches.
 2. A cell that no beam reached stays unknown, and a cell that a beam reached is never unknown again.
-3. A beam that returned no echo never marks an obstacle, or raises any score.
+3. A beam that returned no echo never marks an obstacle, or raises any score, even if it's filled in.
 4. A score never leaves its bounds.
 5. The map for a moment has every scan up to that moment, and nothing from after it.
 6. A place is reported as changing only if each of its cells really went between free and occupied
@@ -23,6 +25,8 @@ None.
 12. The past is fixed. Once a scan from after a regular check has been merged, no later batch adds,
     removes or moves a change, or a stay's start or end, dated at or before that check.
 13. Neither memory nor time grows with checks that find nothing new.
+14. A beam that's filled in goes no farther than the nearer echo beside its gap, wherever in a scan
+    the gap falls, at any thread count and in any batches.
 
 ## Other rules
 - Scans from the same moment are applied in the order given, and a scan's readings in their order.
@@ -30,7 +34,13 @@ None.
 - A beam's ends are rounded to 1/256 of a cell. A position on a border is in the cell that starts there.
 - A beam crosses every cell that its line passes through, starting with the laser's own. At an exact
   corner it steps along x first.
-- The cell that echoed is only raised. The last cell of a beam with no echo is lowered.
+- The cell that echoed is only raised. The last cell of a beam with no echo is lowered, whether or
+  not it's filled in.
+- A gap is a whole run of readings with no echo. It ends at an echo, an ignored reading or an end of
+  its scan, and never wraps around or goes on into another scan.
+- A gap of up to `longest_gap` readings is filled in with the shorter range of the echoes right
+  beside it, or with the only one. Each beam keeps its angle and its place in the order. A longer gap,
+  or one with no echo beside it, is left whole.
 - A scan is refused if its pose or angles aren't finite, or its laser's limits leave nothing to measure.
 - A scan is refused if it's over 2^32 cells from the origin along an axis, or its `max_range` is over
   20,000 cells (1 km by default), since the arithmetic would no longer be exact.

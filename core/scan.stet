@@ -30,11 +30,17 @@ internal inline fn Laser.classify(self, range: F32) -> Reading {
   if range >= @max_range { :no_echo } else { :invalid }
 }
 
-// These two say the same as `classify`, in a form that suits vectors.
+// These three say the same as `classify`, in a form that suits vectors.
 internal inline fn Laser.is_echo(self, range: F32) -> Bool {
   claim result == (@classify(range) is :echo)
 
   (range > 0.0) & (@min_range <= range) & (range < @max_range)
+}
+
+internal inline fn Laser.has_no_echo(self, range: F32) -> Bool {
+  claim result == (@classify(range) is :no_echo)
+
+  range >= @max_range
 }
 
 // Returns the length of a reading's beam in meters, or 0 if it has none.

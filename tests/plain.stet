@@ -1,7 +1,7 @@
 // The slow and obvious version of the package, written from SPEC.md and README.md. Tests compare
 // the real one with it, so it must never call any of that one's code.
 import ../core/journal { Change }
-import ../core/scan { Scan }
+import ../core/scan { Laser, Scan }
 import ../core/score { Scoring }
 import ../core/stay { Stay }
 
@@ -35,6 +35,27 @@ pub fn Grid.add_beam(edit self, from: (Int, Int), to: (Int, Int), has_echo: Bool
     edit score = @scores.get_or_insert(cell, 0)
     score = (score + step).clamp(@scoring.lowest, @scoring.highest)
   }
+}
+
+// Lists how far each reading's beam goes once gaps are filled in, or none if it's ignored.
+pub fn lengths_of(ranges: [F32], laser: Laser, longest_gap: Int) -> List<F32?> {
+  var lengths = List<F32?>()
+  while lengths.size < ranges.size {
+    at = lengths.size
+    if ranges[at].is_nan() or ranges[at] <= 0.0 or ranges[at] < laser.min_range {
+      lengths.push(none)
+    } else if ranges[at] < laser.max_range {
+      lengths.push(ranges[at])
+    } else {
+      count = ranges[at..].find_where(range => not (range >= laser.max_range)) else ranges.size - at
+      beside = [at - 1, at + count].filter_map(i => ranges.get(i))
+      echoes = beside.filter(range => range > 0.0 and range >= laser.min_range)
+      nearer = if count <= longest_gap { echoes.min_by(range => range) } else { none }
+      lengths.grow_by(count, nearer else laser.max_range)
+    }
+  }
+
+  lengths
 }
 
 pub fn Grid.add_scan(edit self, scan: Scan, cell_size: F64) {

@@ -77,6 +77,22 @@ pub fn dense_scans(seed: Int, count: Size, reach: F64, center: F64 = 0.0) -> Lis
   })
 }
 
+// Readings with gaps of up to 18, which are between echoes, ignored readings or the ends.
+pub fn gappy_ranges(seed: Int, count: Size, max_range: F32) -> List<F32> {
+  var rng = random.new(seed), ranges = List<F32>()
+  while ranges.size < count {
+    match rng.below(8) {
+      0 => ranges.push([F32.nan(), 0.0, max_range * 0.01][rng.below(3)])
+      1 => ranges.grow_by(rng.between(1, 18), F32.infinity())
+      2 | 3 => ranges.push([max_range, max_range * 2.0, F32.infinity()][rng.below(3)])
+      else => ranges.push(F32(rng.float()) * max_range)
+    }
+  }
+
+  ranges.truncate(count)
+  ranges
+}
+
 pub fn scores_of(map: FloorMap) -> Map<(Int, Int), Int> {
   var scores = Map<(Int, Int), Int>()
   map.each_known((cell, score) => { scores[(cell.x, cell.y)] = score })

@@ -14,6 +14,7 @@ import parallel
 import ./core/bins { Bins, Steps, Visit, visits_to }
 import ./core/changes { Changes, Course, Floor }
 import ./core/clearance
+import ./core/gap
 import ./core/grid
 import ./core/history { History }
 import ./core/journal
@@ -36,6 +37,7 @@ pub type Laser = scan.Laser
 pub type Problem = scan.Problem
 pub type CellSize = scan.CellSize
 pub type Clearance = clearance.Clearance
+pub type LongestGap = gap.LongestGap
 pub type Scoring = score.Scoring
 pub type State = score.State
 pub type FloorMap = grid.FloorMap
@@ -56,6 +58,9 @@ pub data Settings {
   // A check only finds a cell free if all within this many cells of it along both axes are free.
   // That keeps the flickering faces of walls from counting. Noisier poses need more of it.
   clearance: Clearance = 2,
+  // A run of up to this many readings with no echo is taken for lost echoes. Its beams stop at the
+  // range of the nearer echo right beside it, and still mark no obstacle.
+  longest_gap: LongestGap = 0,
 }
 
 // The scan at this position in its batch couldn't be merged.
@@ -399,7 +404,7 @@ fn Mapper.merge_round(edit self, batch: [Scan], steps: Steps, stretches: [Stretc
     @latest_time == old @latest_time
 
   sorted = parallel.map(stretches, each => {
-    binned = Bins.of(each, batch, steps, @settings.cell_size)
+    binned = Bins.of(each, batch, steps, @settings.cell_size, @settings.longest_gap)
     new_keys = binned.first_reached(key => not @positions.has(key))
     (binned, new_keys)
   })

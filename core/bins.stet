@@ -3,6 +3,7 @@ import cpu/simd512
 import ./block { Block, Source, Turns, lanes }
 import ./directory { Directory, Group, Listing }
 import ./fan { Fan, Lines }
+import ./gap { LongestGap }
 import ./hits { Hits, Marks }
 import ./scan { Scan }
 import ./schedule { Span }
@@ -213,7 +214,13 @@ pub fn steps_of(batch: [Scan]) -> Steps {
   steps
 }
 
-pub simd fn Bins.of(stretch: Stretch, batch: [Scan], steps: Steps, cell_size: F64) -> Bins {
+pub simd fn Bins.of(
+  stretch: Stretch,
+  batch: [Scan],
+  steps: Steps,
+  cell_size: F64,
+  longest_gap: LongestGap,
+) -> Bins {
   from batch, steps
   claim result.span == stretch.span
   claim if result.has_echo() { batch.any(each => each.has_echo()) }
@@ -224,7 +231,7 @@ pub simd fn Bins.of(stretch: Stretch, batch: [Scan], steps: Steps, cell_size: F6
     invariant if sources.any(source => source.has_echo()) { batch.any(each => each.has_echo()) }
 
     turns = steps.get(batch[i].laser.angle_step.bits()) else panic("the steps are from this batch")
-    block.add_sources(edit sources, batch[i], turns, cell_size)
+    block.add_sources(edit sources, batch[i], turns, cell_size, longest_gap)
   }
 
   blocks = sources.sum(source => source.blocks())

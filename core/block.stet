@@ -1,6 +1,7 @@
 // Works on 16 readings of a scan at once, one in each lane of a vector.
 import masks
 import ./beam { Beam, Point, subcells }
+import ./gap { LongestGap }
 import ./scan { Direction, Laser, Origin, Scan }
 import ./tile { Cell }
 
@@ -50,6 +51,10 @@ const magic = 1.5 * F64(1 << (52 - fraction_bits))
 // A scan or a part of one, with what its blocks have in common.
 pub type Source {
   pub readonly ranges: [F32],
+  // All of its scan's readings, and where its own start in them. A gap can go on into another part.
+  whole: [F32],
+  offset: Size,
+  longest_gap: LongestGap,
   pub readonly origin: Origin,
   pub readonly turns: read Turns,
   // The direction of its first reading.
@@ -67,7 +72,13 @@ pub type Source {
 pub spec fn Source.has_echo(self) -> Bool { @ranges.any(range => @laser.is_echo(range)) }
 
 // Appends a scan's sources, in order.
-pub fn add_sources(edit sources: List<Source>, each: Scan, turns: Turns, cell_size: F64) {
+pub fn add_sources(
+  edit sources: List<Source>,
+  each: Scan,
+  turns: Turns,
+  cell_size: F64,
+  longest_gap: LongestGap,
+) {
   from each, turns
   claim if not each.has_echo() and not (old sources).any(source => source.has_echo()) {
     not sources.any(source => source.has_echo())
@@ -84,6 +95,9 @@ pub fn add_sources(edit sources: List<Source>, each: Scan, turns: Turns, cell_si
     if start > 0 { first = turned(first, turns.step, most_blocks * lanes) }
     sources.push(Source {
       ranges: each.ranges[start..].first_items(most_blocks * lanes),
+      whole: each.ranges,
+      offset: start,
+      longest_gap,
       origin,
       turns,
       first,
@@ -148,9 +162,8 @@ pub inline fn Source.block(self, index: u8) -> Block? {
 
   if Int(index) * lanes >= @ranges.size { return none }
   readings = @readings(index)
-  var lengths = [F32(0); lanes], fixed_x = [u64(0); lanes], fixed_y = [u64(0); lanes]
-  for k in 0..lanes { lengths[k] = @laser.length_of(readings[k]) }
-
+  lengths = @lengths(index, readings)
+  var fixed_x = [u64(0); lanes], fixed_y = [u64(0); lanes]
   first = @first.turned_by(@turns.to_blocks[index])
   (first_x, first_y) = (first.x * @subcells_a_meter, first.y * @subcells_a_meter)
   for k in 0..lanes {
@@ -180,13 +193,33 @@ inline fn fraction(fixed: u64) -> u32 { u32.wrap(fixed) & ((1 << fraction_bits) 
 fn Source.ends_one_by_one(self, index: u8) -> ([Reach; lanes], [Reach; lanes]) {
   var x: [Reach; lanes] = [0; lanes], y: [Reach; lanes] = [0; lanes]
   var direction = turned(@first, @turns.step, Int(index) * lanes)
-  for k, range in @readings(index) {
-    to = @origin.end(direction, @laser.length_of(range), @cell_size)
+  for k, length in @lengths(index, @readings(index)) {
+    to = @origin.end(direction, length, @cell_size)
     (x[k], y[k]) = (i32(to.x - @origin.point.x), i32(to.y - @origin.point.y))
     direction = direction.turned_by(@turns.step)
   }
 
   (x, y)
+}
+
+// Returns the length in meters of each of a block's beams, given its readings.
+inline fn Source.lengths(self, index: u8, readings: [F32; lanes]) -> [F32; lanes] {
+  var lengths = [F32(0); lanes]
+  for k in 0..lanes { lengths[k] = @laser.length_of(readings[k]) }
+  if @longest_gap == 0 { return lengths }
+
+  // A gap's length is found at its first lane, and given to every lane with no echo from there on.
+  // The next gap then replaces its own.
+  lost = masks.bitmask_x16(k => @laser.has_no_echo(readings[k]))
+  tile.each_bit(lost & ~(lost <<% 1), first => {
+    length = gap.length_at(@whole, @laser, @longest_gap, @offset + Int(index) * lanes + first)
+    later = u32(lost) >> first << first
+    for k in 0..lanes {
+      lengths[k] = if (later >> k) & 1 != 0 { length } else { lengths[k] }
+    }
+  })
+
+  lengths
 }
 
 // The last block is filled up with invalid readings.

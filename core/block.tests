@@ -32,7 +32,7 @@ test "a scan of several parts has the ends that turning one by one gives, at the
   turns = steps.get(laser.angle_step.bits()) else panic("it has this step")
 
   var sources = List<Source>(), ends = List<(Int, Int, Bool)>()
-  add_sources(edit sources, scans[0], turns, 1.0)
+  add_sources(edit sources, scans[0], turns, 1.0, 0)
   for source in sources {
     for i in 0..source.ranges.size {
       beams = source.block(u8(i / lanes)) else panic("it has this block")
@@ -73,7 +73,7 @@ test "no beam of a scan that's accepted is longer than the proofs allow" (headin
   steps = bins.steps_of(scans)
   turns = steps.get(laser.angle_step.bits()) else panic("it has this step")
   var sources = List<Source>()
-  add_sources(edit sources, scans[0], turns, cell_size)
+  add_sources(edit sources, scans[0], turns, cell_size, 0)
   beams = sources[0].block(0) else panic("it has this block")
   expect beams.valid == u16.max_value()
   for k in 0..lanes {

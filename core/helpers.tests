@@ -11,9 +11,9 @@ import ./tile { Bitmap, Cell, Key, side }
 import ./wedge { Wedge, Wedges }
 
 // Sorts the scans into tiles as one stretch, in the order given.
-pub fn bins_of(scans: [Scan], steps: Steps, cell_size: F64) -> Bins {
+pub fn bins_of(scans: [Scan], steps: Steps, cell_size: F64, longest_gap: Int = 0) -> Bins {
   stretch = Stretch { span: Span { era: 0, period: 0 }, scans: List.filled_by(scans.size, i => i) }
-  Bins.of(stretch, scans, steps, cell_size)
+  Bins.of(stretch, scans, steps, cell_size, longest_gap)
 }
 
 // Lists a fan's beams, with their lanes.

@@ -1,15 +1,16 @@
 import math { pi }
 import random
 import ../tests/plain
-import ../tests/samples { dense_scans }
+import ../tests/samples { dense_scans, gappy_ranges }
 import ./bins
 import ./helpers { beams_in, bins_of }
 import ./scan { Pose }
 
-fn matches_plain(scans: [Scan], cell_size: F64) -> Bool {
+fn matches_plain(scans: [Scan], cell_size: F64, longest_gap: LongestGap = 0) -> Bool {
   steps = bins.steps_of(scans)
-  beams_in(bins_of(scans, steps, cell_size)).map(ray => (ray.to.x, ray.to.y, ray.has_echo))
-    == scans.flat_map(each => plain.ends_of(each, cell_size))
+  beams_in(bins_of(scans, steps, cell_size, longest_gap))
+      .map(ray => (ray.to.x, ray.to.y, ray.has_echo))
+    == scans.flat_map(each => plain.ends_of(each, cell_size, longest_gap))
 }
 
 test "a block's ends are those that turning one by one gives, near and far" (seed: u32) {
@@ -42,6 +43,14 @@ test "a scan of several parts has the ends that turning one by one gives, at the
   }
 
   expect ends == plain.ends_of(scans[0], 1.0)
+}
+
+// From halfway between two subcells, a beam along an axis has its block's ends found one by one.
+test "beams that are filled in end as they do one by one" (seed: u32, longest_gap: LongestGap) {
+  laser = Laser { first_angle: 0.0, angle_step: each(0.0, 0.01), min_range: 1.0, max_range: 50.0 }
+  pose = Pose { x: 0.0, y: 1.0 / 512.0, heading: 0.0 }
+  ranges = gappy_ranges(seed, most_blocks * lanes + 21, laser.max_range)
+  expect matches_plain([Scan { time: Moment.epoch(), pose, laser, ranges }], 1.0, longest_gap)
 }
 
 // The two ways of turning have drifted furthest apart by the end of a part, and the laser is moved

@@ -1,9 +1,10 @@
 // Filling in lost echoes.
-import floormap { Cell, Change, FloorMap, Laser, Mapper, Pose, Scan, Settings, Stay }
+import floormap { Cell, Change, FloorMap, Laser, LongestGap, Mapper, Pose, Scan, Settings, Stay }
 import math { pi }
 import sim
 import tasks
-import ./samples { at }
+import ./plain
+import ./samples { at, decisive, gappy_scans, scores_of }
 
 const lost = F32.infinity()
 const laser = Laser { first_angle: 0.0, angle_step: pi / 2.0, min_range: 0.5, max_range: 10.0 }
@@ -87,6 +88,22 @@ test "lost echoes no longer clear what's behind a wall" {
   expect filled.stays([behind]) == [Stay { start: at(60), end: none }]
   expect whole.latest_map().score(behind) == -40
   expect whole.dated_changes(behind) == [Change { date: at(120), became: :free }]
+}
+
+test "maps and changes match the plain version, in any batches" (
+  seed: u32,
+  longest_gap: LongestGap,
+  size: u8,
+) {
+  scans = gappy_scans(seed, 16, each(6.0, 70.0))
+  settings = Settings { ..decisive, check_every: 2s, clearance: 0, longest_gap }
+  var mapper = Mapper.new(settings)
+  for batch in scans.chunks(Int(size) + 1) { mapper.add(batch) }
+  expected = plain.merged(scans, 1.0, settings.scoring, longest_gap)
+  expect scores_of(mapper.latest_map()) == expected.scores
+  for (x, y), found in plain.checked(scans, 1.0, settings.scoring, 2s, 0, longest_gap) {
+    expect mapper.dated_changes(Cell { x, y }) == plain.dated_changes(found)
+  }
 }
 
 test "the longest gap is from 0 to 16, and is 0 by default" {

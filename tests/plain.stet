@@ -58,15 +58,14 @@ pub fn lengths_of(ranges: [F32], laser: Laser, longest_gap: Int) -> List<F32?> {
   lengths
 }
 
-pub fn Grid.add_scan(edit self, scan: Scan, cell_size: F64) {
+pub fn Grid.add_scan(edit self, scan: Scan, cell_size: F64, longest_gap: Int = 0) {
   (pose, laser) = (scan.pose, scan.laser)
   from = in_256ths(pose.x, pose.y, cell_size)
-  for i, range in scan.ranges {
-    if range.is_nan() or range <= 0.0 or range < laser.min_range { continue }
+  for i, found in lengths_of(scan.ranges, laser, longest_gap) {
+    length = F64(found else continue)
     angle = pose.heading + laser.first_angle + F64(i) * laser.angle_step
-    length = F64(min(range, laser.max_range))
     to = in_256ths(pose.x + length * angle.cos(), pose.y + length * angle.sin(), cell_size)
-    @add_beam(from, to, range < laser.max_range)
+    @add_beam(from, to, scan.ranges[i] < laser.max_range)
   }
 }
 
@@ -78,17 +77,17 @@ fn nearest(at: F64) -> Int { at.round().to_int() else panic("too far") }
 
 // Lists the end of each valid reading's beam, and whether it echoed. Unlike `add_scan` it turns one
 // direction into the next, so it says which way an end is rounded even if it's all but a tie.
-pub fn ends_of(scan: Scan, cell_size: F64) -> List<(Int, Int, Bool)> {
+pub fn ends_of(scan: Scan, cell_size: F64, longest_gap: Int = 0) -> List<(Int, Int, Bool)> {
   (pose, laser) = (scan.pose, scan.laser)
   (cos, sin) = (laser.angle_step.cos_full_range(), laser.angle_step.sin_full_range())
   angle = pose.heading + laser.first_angle
   var dx = angle.cos_full_range(), dy = angle.sin_full_range(), ends = List<(Int, Int, Bool)>()
-  for range in scan.ranges {
-    if range > 0.0 and range >= laser.min_range {
-      length = F64(min(range, laser.max_range)) / cell_size * 256.0
+  for i, found in lengths_of(scan.ranges, laser, longest_gap) {
+    if found is some(meters) {
+      length = F64(meters) / cell_size * 256.0
       x = nearest((pose.x / cell_size * 256.0 + length * dx + 0.5).floor())
       y = nearest((pose.y / cell_size * 256.0 + length * dy + 0.5).floor())
-      ends.push((x, y, range < laser.max_range))
+      ends.push((x, y, scan.ranges[i] < laser.max_range))
     }
 
     (dx, dy) = (dx * cos - dy * sin, dx * sin + dy * cos)
@@ -97,9 +96,9 @@ pub fn ends_of(scan: Scan, cell_size: F64) -> List<(Int, Int, Bool)> {
   ends
 }
 
-pub fn merged(scans: [Scan], cell_size: F64, scoring: Scoring) -> Grid {
+pub fn merged(scans: [Scan], cell_size: F64, scoring: Scoring, longest_gap: Int = 0) -> Grid {
   var grid = Grid { scoring }
-  for scan in scans.sorted_by(scan => scan.time) { grid.add_scan(scan, cell_size) }
+  for scan in scans.sorted_by(scan => scan.time) { grid.add_scan(scan, cell_size, longest_gap) }
   grid
 }
 
@@ -116,6 +115,7 @@ pub fn checked(
   scoring: Scoring,
   interval: Duration,
   clearance: Int,
+  longest_gap: Int = 0,
 ) -> Findings {
   in_order = scans.sorted_by(scan => scan.time)
   first = in_order.first() else return Map()
@@ -123,7 +123,7 @@ pub fn checked(
   var check = first.time.round_down(interval), next = 0
   while next < in_order.size {
     while next < in_order.size and in_order[next].time <= check {
-      grid.add_scan(in_order[next], cell_size)
+      grid.add_scan(in_order[next], cell_size, longest_gap)
       next += 1
     }
 

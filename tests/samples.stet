@@ -93,6 +93,16 @@ pub fn gappy_ranges(seed: Int, count: Size, max_range: F32) -> List<F32> {
   ranges
 }
 
+// Random and dense scans that have such readings, in time order.
+pub fn gappy_scans(seed: Int, count: Size, reach: F64) -> List<Scan> {
+  var scans = random_scans(seed, count / 2, reach, 5) + dense_scans(seed, count / 2, reach)
+  for i, edit scan in scans {
+    scan.ranges = gappy_ranges(seed + i, scan.ranges.size, scan.laser.max_range)
+  }
+
+  scans.sorted_by(scan => scan.time)
+}
+
 pub fn scores_of(map: FloorMap) -> Map<(Int, Int), Int> {
   var scores = Map<(Int, Int), Int>()
   map.each_known((cell, score) => { scores[(cell.x, cell.y)] = score })

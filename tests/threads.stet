@@ -3,9 +3,12 @@
 // builds and runs it.
 import cores
 import floormap { Cell, Mapper, Scan, Scoring, Settings, Window }
+import random
 import ../demo/warehouse
 import ./plain
-import ./samples { comings_and_goings, decisive, dense_scans, random_scans, scores_of }
+import ./samples {
+  comings_and_goings, decisive, dense_scans, gappy_scans, ping, random_scans, scores_of,
+}
 
 data Mismatch { what: Text }
 
@@ -22,6 +25,11 @@ fn main() {
     findings: plain.checked(scans, 0.1, settings.scoring, settings.check_every, settings.clearance),
   }
 
+  lossy = with_lost_echoes(scans)
+  filled = plain.merged(lossy, 0.1, settings.scoring, longest_gap: 4).scores
+
+  for start in 0..=4996 { check_gap_from(start) }
+  for seed in 0..340 { compare_gaps(seed) }
   for seed in 0..300 { compare_generated(seed) }
   for seed in 0..54 { compare_counts(seed) }
 
@@ -32,6 +40,11 @@ fn main() {
   for threads in [16, 7, 4, 3, 2, 1] {
     cores.at_most(threads)
     compare(merged(scans, settings, moment), moment, expected, threads)
+    filling = merged(lossy, Settings { ..settings, longest_gap: 4 }, moment)
+    if scores_of(filling.latest_map()) != filled {
+      fail Mismatch { what: "the map with gaps filled in, on {threads} threads" }
+    }
+
     if merged(all, Settings {}, moment).latest_map() != whole_trial.latest_map() {
       fail Mismatch { what: "the whole trial, on {threads} threads" }
     }
@@ -39,6 +52,15 @@ fn main() {
 }
 
 data Expected { early: Map<(Int, Int), Int>, last: Map<(Int, Int), Int>, findings: plain.Findings }
+
+// Loses one echo in five, which makes some gaps of more than four.
+fn with_lost_echoes(scans: [Scan]) -> List<Scan> {
+  var rng = random.new(1)
+  scans.map(scan => Scan {
+    ..scan,
+    ranges: scan.ranges.map(range => if rng.chance(0.2) { F32.infinity() } else { range }),
+  })
+}
 
 fn merged(scans: [Scan], chosen: Settings, moment: Moment) -> Mapper {
   var mapper = Mapper.new(chosen, [moment])
@@ -69,6 +91,28 @@ fn compare_generated(seed: Int) {
   for batch in scans.chunks(30) { mapper.add(batch) }
   if scores_of(mapper.latest_map()) != plain.merged(scans, 1.0, scoring).scores {
     fail Mismatch { what: "the generated scans of seed {seed}" }
+  }
+}
+
+fn compare_gaps(seed: Int) {
+  (scans, longest_gap) = (gappy_scans(seed, 60, [6.0, 50.0, 300.0][seed % 3]), seed % 17)
+  var mapper = Mapper.new(Settings { cell_size: 1.0, longest_gap })
+  for batch in scans.chunks(25) { mapper.add(batch) }
+  if scores_of(mapper.latest_map()) != plain.merged(scans, 1.0, Scoring {}, longest_gap).scores {
+    fail Mismatch { what: "the gaps of seed {seed}" }
+  }
+}
+
+// Four lost echoes among 5,000 only clear what's behind the others if the gap is too long.
+fn check_gap_from(start: Int) {
+  var scan = Scan { ..ping(0, 3.0), ranges: List.filled(5000, 3.0) }
+  scan.ranges[start..start + 4].fill(F32.infinity())
+  for longest_gap in [3, 4] {
+    map = merged([scan], Settings { cell_size: 1.0, longest_gap }, scan.time).latest_map()
+    expected: Int? = if longest_gap == 3 { -16 } else { none }
+    for x in 4..=10 {
+      if map.score(Cell { x, y: 0 }) != expected { fail Mismatch { what: "the gap at {start}" } }
+    }
   }
 }
 

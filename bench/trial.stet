@@ -2,10 +2,11 @@
 // changing places and when they changed. The answers go to standard output, and the times to
 // standard error.
 //
-//     trial [MINUTES [DEGREES]]
+//     trial [MINUTES [DEGREES [LONGEST_GAP]]]
 //
 // It lasts an hour by default. DEGREES turns the warehouse, so that its walls cut across the grid.
-import floormap { Mapper, Place, Window }
+// LONGEST_GAP is the setting that fills in lost echoes.
+import floormap { Cell, FloorMap, LongestGap, Mapper, Place, Settings, Window }
 import ./site
 
 fn main() -> u8 {
@@ -13,8 +14,10 @@ fn main() -> u8 {
     [] => time_trial(60, 0)
     [some(minutes)] if minutes > 0 => time_trial(minutes, 0)
     [some(minutes), some(degrees)] if minutes > 0 => time_trial(minutes, degrees)
+    [some(minutes), some(degrees), some(gap)] if minutes > 0 and LongestGap.of(gap) is not none =>
+      time_trial(minutes, degrees, gap)
     else => {
-      Log.line("usage: trial [MINUTES [DEGREES]]")
+      Log.line("usage: trial [MINUTES [DEGREES [LONGEST_GAP]]]")
       return 2
     }
   }
@@ -22,9 +25,9 @@ fn main() -> u8 {
   0
 }
 
-fn time_trial(minutes: Int, degrees: Int) {
+fn time_trial(minutes: Int, degrees: Int, longest_gap: LongestGap = 0) {
   moments = List.filled_by(6, i => site.start + 10s * (minutes * (i + 1)))
-  var mapper = Mapper.new(moments: moments), merging = 0s
+  var mapper = Mapper.new(Settings { longest_gap }, moments), merging = 0s
   for minute in 0..minutes {
     batch = site.scans_in(minute, F64(degrees).to_radians())
     began = Clock.monotonic()
@@ -50,8 +53,18 @@ fn time_trial(minutes: Int, degrees: Int) {
   Console.print("{places.size} changing places, of {places.sum(place => place.cells.size)} cells")
   Log.line("{merging + reading + finding}: merging {merging}, maps {reading}, places {finding}")
 
+  if degrees == 0 { print_rack(mapper.latest_map()) }
   time_windows(mapper)
   if places.first() is some(largest) { time_dates(mapper, largest, window_of(0, minutes)) }
+}
+
+// Along y = 30 m is the middle of a solid rack, which only a lost echo's beam can reach.
+fn print_rack(map: FloorMap) {
+  first = map.cell_at(45.0, 30.0) else panic("it's near the origin")
+  last = map.cell_at(74.0, 30.0) else panic("it's near the origin")
+  cells = List.filled_by(last.x - first.x + 1, i => Cell { x: first.x + i, y: first.y })
+  free = cells.count(cell => map.state(cell) is :free)
+  Console.print("{free} of {cells.size} cells along the middle of a rack are free")
 }
 
 fn window_of(first_minute: Int, last_minute: Int) -> Window {

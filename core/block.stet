@@ -68,6 +68,8 @@ pub type Source {
   start_x: F64,
   start_y: F64,
 }
+  claim @offset + @ranges.size <= @whole.size
+  claim every i, range in @ranges { identical(range, @whole[@offset + i]) }
 
 pub spec fn Source.has_echo(self) -> Bool { @ranges.any(range => @laser.is_echo(range)) }
 
@@ -82,6 +84,13 @@ pub fn add_sources(
   from each, turns
   claim if not each.has_echo() and not (old sources).any(source => source.has_echo()) {
     not sources.any(source => source.has_echo())
+  }
+
+  claim sources.size >= old sources.size
+  claim every source in sources[old sources.size..] {
+    identical(source.whole, each.ranges)
+      and identical(source.laser, each.laser)
+      and source.longest_gap == longest_gap
   }
 
   origin = each.origin(cell_size)
@@ -204,6 +213,28 @@ fn Source.ends_one_by_one(self, index: u8) -> ([Reach; lanes], [Reach; lanes]) {
 
 // Returns the length in meters of each of a block's beams, given its readings.
 inline fn Source.lengths(self, index: u8, readings: [F32; lanes]) -> [F32; lanes] {
+  proved require every k in 0..lanes {
+    identical(readings[k], @ranges.get(index * lanes + k) else 0.0)
+  }
+
+  // Only the readings in gaps are filled in, and with a setting of 0 none is.
+  claim every k in 0..lanes {
+    if @longest_gap == 0 or @laser.classify(readings[k]) is not :no_echo {
+      identical(result[k], @laser.length_of(readings[k]))
+    }
+  }
+
+  // A gap is one of the whole scan, wherever its blocks and parts end.
+  spec at = @offset + index * lanes
+  claim every k in 0..lanes {
+    if @laser.max_range > 0.0
+        and @laser.min_range < @laser.max_range
+        and @laser.has_no_echo(readings[k]) {
+      gap.is_length_at(@whole, @laser, @longest_gap, at + k, result[k])
+        and gap.stops_by_echoes(@whole, @laser, @longest_gap, at + k, result[k])
+    }
+  }
+
   var lengths = [F32(0); lanes]
   for k in 0..lanes { lengths[k] = @laser.length_of(readings[k]) }
   if @longest_gap == 0 { return lengths }
@@ -211,8 +242,32 @@ inline fn Source.lengths(self, index: u8, readings: [F32; lanes]) -> [F32; lanes
   // A gap's length is found at its first lane, and given to every lane with no echo from there on.
   // The next gap then replaces its own.
   lost = masks.bitmask_x16(k => @laser.has_no_echo(readings[k]))
-  tile.each_bit(lost & ~(lost <<% 1), first => {
+  firsts = lost & ~(lost <<% 1)
+  tile.each_bit(firsts, first => {
+    invariant every k in 0..lanes {
+      if not has_bit(lost, k) { identical(lengths[k], @laser.length_of(readings[k])) }
+    }
+
+    invariant every k in 0..lanes {
+      if @laser.max_range > 0.0
+          and has_bit(lost, k)
+          and (every j in first..k + 1 { not has_bit(firsts, j) }) {
+        gap.is_length_at(@whole, @laser, @longest_gap, at + k, lengths[k])
+      }
+    }
+
     length = gap.length_at(@whole, @laser, @longest_gap, @offset + Int(index) * lanes + first)
+    prove every k in first..lanes {
+      if @laser.max_range > 0.0
+          and has_bit(lost, k)
+          and (every j in first + 1..k + 1 { not has_bit(firsts, j) }) {
+        gap.is_length_at(@whole, @laser, @longest_gap, at + k, length)
+      }
+    } by {
+      prove every j in first..k + 1 { has_bit(lost, j) }
+      gap.one_gap_has_one_length(@whole, @laser, @longest_gap, at + first, at + k, length)
+    }
+
     later = u32(lost) >> first << first
     for k in 0..lanes {
       lengths[k] = if (later >> k) & 1 != 0 { length } else { lengths[k] }

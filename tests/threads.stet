@@ -105,10 +105,10 @@ fn compare_gaps(seed: Int) {
 
 // Four lost echoes among 5,000 only clear what's behind the others if the gap is too long.
 fn check_gap_from(start: Int) {
-  var scan = Scan { ..ping(0, 3.0), ranges: List.filled(5000, 3.0) }
-  scan.ranges[start..start + 4].fill(F32.infinity())
+  var scans = [Scan { ..ping(0, 3.0), ranges: List.filled(5000, 3.0) }]
+  scans[0].ranges[start..start + 4].fill(F32.infinity())
   for longest_gap in [3, 4] {
-    map = merged([scan], Settings { cell_size: 1.0, longest_gap }, scan.time).latest_map()
+    map = merged(scans, Settings { cell_size: 1.0, longest_gap }, Moment.epoch()).latest_map()
     expected: Int? = if longest_gap == 3 { -16 } else { none }
     for x in 4..=10 {
       if map.score(Cell { x, y: 0 }) != expected { fail Mismatch { what: "the gap at {start}" } }

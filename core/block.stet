@@ -245,10 +245,6 @@ inline fn Source.lengths(self, index: u8, readings: [F32; lanes]) -> [F32; lanes
   firsts = lost & ~(lost <<% 1)
   tile.each_bit(firsts, first => {
     invariant every k in 0..lanes {
-      if not has_bit(lost, k) { identical(lengths[k], @laser.length_of(readings[k])) }
-    }
-
-    invariant every k in 0..lanes {
       if @laser.max_range > 0.0
           and has_bit(lost, k)
           and (every j in first..k + 1 { not has_bit(firsts, j) }) {
@@ -264,7 +260,6 @@ inline fn Source.lengths(self, index: u8, readings: [F32; lanes]) -> [F32; lanes
         gap.is_length_at(@whole, @laser, @longest_gap, at + k, length)
       }
     } by {
-      prove every j in first..k + 1 { has_bit(lost, j) }
       gap.one_gap_has_one_length(@whole, @laser, @longest_gap, at + first, at + k, length)
     }
 

@@ -86,11 +86,17 @@ Lengths are in meters. Angles are in radians, from the x axis toward the y axis,
 of the laser itself. A reading at or beyond `max_range` is a beam with no echo, which lowers cells
 up to that range. A reading that's NaN, not positive or under `min_range` is ignored.
 
+A laser that loses an echo now and then clears its way through racks and walls. To stop that, set
+`longest_gap`, as in `Mapper.new(Settings { longest_gap: 4 })`. A gap is a whole run of readings with
+no echo in one scan. If it's no longer than the setting, its beams end at the shorter range of the
+echoes right beside it, or at that of the only one. They still have no echo, so they lower every cell
+that they reach and mark no obstacle. A longer gap, or one with no echo beside it, is left whole.
+
 The map is checked at a regular interval, and a cell changes when a check finds it free after
 occupied, or the other way round. The faces of walls flicker, so a check only finds a cell free if
 all the cells within `clearance` of it are free too. In bench/trial.stet, where 12 things move and
 the lasers lose one echo in a hundred, 16 places are reported. The real ones come first, with 95 to
-150 cells each, and the others have 8 or fewer.
+150 cells each, and the others have 8 or fewer. With a `longest_gap` of 4, just 12 are reported.
 
 A finding is dated at the check that made it, and nothing has to be chosen up front. The latest map
 counts as one last check, dated at the latest scan, so more scans can move or remove what that one
@@ -103,6 +109,7 @@ change, but it does count toward a stay.
 | `cell_size` | 0.05 | The side of a cell. |
 | `check_every` | 1m | How often cells are checked for changes. |
 | `clearance` | 2 | From 0 to 8. How many cells on each side of a cell have to be free for a check to find it free, so 2 is a square of 5 by 5. Noisier poses need more. It changes no score or map. |
+| `longest_gap` | 0 | From 0 to 16. The most readings in a row with no echo that are filled in from the echoes beside them. 0 fills in nothing. |
 | `scoring.hit`, `.miss` | 20, 4 | What a beam adds to the cell that it hits, and subtracts from those that it crosses. |
 | `scoring.lowest`, `.highest` | -40, 100 | The bounds of a score, which starts at 0. They can be up to 127 from it. |
 | `scoring.free_at`, `.occupied_at` | -20, 40 | A score between these is uncertain. |
@@ -120,8 +127,10 @@ The demo maps an hour in a made-up warehouse, draws it, and finds its door and a
   occupied it can keep a stay from ending. Leave such cells out, or ask for more to be occupied.
 - A change is hidden if it's within `clearance` of something that stays, such as a shutter flat
   against a wall, or of a cell that's still unknown. If you need it, lower the clearance.
-- A beam with no echo clears cells as far as `max_range`. So a dark thing that returns no echo can
-  be mapped as free, and a free cell isn't always safe to drive through.
+- A beam with no echo clears cells as far as `max_range`, unless it's filled in. So a dark thing that
+  returns no echo can be mapped as free, and a free cell isn't always safe to drive through.
+- A real opening that's no wider than `longest_gap` readings looks just like lost echoes, so the floor
+  beyond it isn't cleared from there.
 - **One scan that's dated far ahead makes all the later batches too early,** and they're refused.
   The package can't tell a wrong clock from a long pause, so drop any scan from outside your
   trial's dates before you add it.
@@ -148,6 +157,7 @@ four steps, up to about four million readings or 16 checks at a time.
 |-|-|
 | score | The add-and-clamp functions. |
 | stretch, schedule | Cutting time. |
+| gap | How far the beams of lost echoes go. |
 | bins, block, fan, wedge, cover, directory, hits | Sorting beams into tiles. |
 | summary, search | Summarizing a stretch in one tile. |
 | history, states, packed | What's kept about a tile. |
@@ -161,9 +171,10 @@ four steps, up to about four million readings or 16 checks at a time.
 These are from a shared Xeon with AVX-512, where times vary by a fifth from run to run. Cells are
 5 cm. Time leaves out making the scans, and memory includes them.
 
-`stet build bench/trial.stet -o tmp/trial && tmp/trial [MINUTES [DEGREES]]` runs an hour's trial in
-a warehouse of 120 by 60 m, with five robots and 195 million readings. It adds a minute at a time,
-reads every known cell of six maps (50 ms), and finds the changing places (3 ms).
+`stet build bench/trial.stet -o tmp/trial && tmp/trial [MINUTES [DEGREES [LONGEST_GAP]]]` runs an
+hour's trial in a warehouse of 120 by 60 m, with five robots and 195 million readings. It adds a minute
+at a time, reads every known cell of six maps (50 ms), and finds the changing places (3 ms). With a
+`longest_gap` of 4 it takes about a tenth less time and memory, since fewer beams go far.
 
 | Trial | Cores | In all | Memory |
 |-|-|-|-|
@@ -227,6 +238,9 @@ Proved of each tile, given the fans that are listed for it and its neighbors in 
 Proved of the stages before that:
 - A batch is cut into stretches in time order, with ties in the order given and no scan lost. The
   two counting sorts lose nothing that's listed for a tile, and keep its order.
+- The length of each beam in a gap is the one that `longest_gap` calls for, wherever in its scan the
+  gap falls. If it's filled in, that's no more than either echo beside the gap. No other reading's
+  length is altered, and with a setting of 0 none is.
 - Each valid beam of a block is in exactly one fan, in order. A beam only hits a cell if its reading
   was an echo.
 - A single beam's wedge has exactly the cells that its line crosses, whatever the floats lose, and
@@ -238,7 +252,8 @@ along an axis, an F32 holds such a length in subcells exactly, and a fan is too 
 sums to wrap.
 
 Only tested:
-- Where a reading's beam ends, and which readings are valid in a block.
+- Where a beam of a given length ends, and which readings are valid in a block.
+- That the mapper passes its `longest_gap` on with each scan.
 - That each fan is listed once, in order, for every tile that it reaches, and that each of those
   tiles is added to the map when a beam first does.
 - The loops that pass every round, stretch, scan and block on to the next stage, in order.
@@ -249,9 +264,9 @@ Only tested:
 
 Tests compare the package with the one-by-one version in tests/plain.stet, on generated scans,
 scorings, batches and stretches. test/threads.sh does so in optimized builds, with and without
-AVX-512: on generated scans with every clearance, and for a million readings on real threads, from one up to as many as
-the machine has cores, or 16.
+AVX-512: on generated scans with every clearance and every longest gap, and for a million readings on
+real threads, from one up to as many as the machine has cores, or 16.
 
-A setting or a cell size that's out of range panics, such as a `clearance` of 9, as does a
-`min_changes` or `min_occupied` below 1, or a `Window` that ends before it starts. The indexes and
-sums that the compiler couldn't prove safe are checked at run time too.
+A setting or a cell size that's out of range panics, such as a `clearance` of 9 or a `longest_gap`
+of 17, as does a `min_changes` or `min_occupied` below 1, or a `Window` that ends before it starts. The
+indexes and sums that the compiler couldn't prove safe are checked at run time too.

@@ -201,65 +201,63 @@ the tiles that it asks about.
 ## What's proved, and what's tested
 
 The proofs are about the code that the mapper runs. They hold for every scoring, and for calls that
-return. They cover the stages from a reading to a map, but they don't join up into one claim that
-`add` equals the plain version. The gaps are listed below.
+return. Most stages from a reading to a map are proved, but the links between them are only tested.
+So it's tested, and not proved, that a whole call of `add` gives the one-by-one result.
 
-Proved of the public calls:
+Proved of adding scans:
 - A new mapper has no known cell, and keeps the settings and moments that it was given.
 - Every score in a map is within its bounds, and a cell that's known never becomes unknown.
 - A batch in which no reading is an echo raises no score, and gives no new cell one of 0 or more.
   Only a reading within the laser's limits is an echo.
 - A batch is refused exactly when a scan has a problem, or is from before one that's merged, and
-  it then changes nothing. Looking for a problem never panics. Which scans have one is only tested.
-- `latest_map`, `map_at`, `score` and `changes_at` give what the tiles hold. The last adds a check
-  of the latest map, with the clearance. A cell is only in a changing place if that count is high
-  enough, which doesn't mean that anything there moved.
-- `dated_changes` gives the changes that the cell's tile holds, and the last check's, each at the
-  date of its check. There are as many as its count, and they go between free and occupied at rising
-  dates. That no finding is from a period after the latest scan's is checked on every call.
-- A cell is only in a window's place if enough of those changes are dated in the window.
+  it then changes nothing. Looking for a problem never panics.
+
+Proved of the answers, given the scores and findings that `add` stored:
+- `latest_map`, `map_at` and `score` give those scores. `changes_at` counts the changes in those
+  findings, and in one last check of the latest map.
+- `dated_changes` lists the same changes, each at the date of its check. They go between free and
+  occupied at rising dates. That none is from a check that the scans haven't come to is checked on
+  every call.
+- A cell is only in a changing place if it has enough changes, counting just a window's if one is
+  given. That doesn't mean that anything there moved.
 - Stays are in order and apart, and cover exactly the moments at which enough of the given cells
   were last found occupied. The time blocked is the sum of their overlaps with the window, and is
   never negative or longer than the window.
 
-Proved of each tile, given the fans that are listed for it and its neighbors in a round:
-- Each cell gets the score that those fans' beams give it one by one, however they're cut into
-  stretches and runs. That covers working backward, skipping beams and whole tiles, the order of
-  the summaries, and the packing. Every cell that's hit is proved to be marked beforehand.
-- The same is true of the tile at each chosen moment, for the scans at or before that moment.
-- Each cell's count of changes is the one that a check after every period would give, looking at
-  every cell within the clearance, in this tile or another. So are its changes themselves, a first
-  finding of occupied, and the check that each is from.
+Proved of each tile, given the beams that are passed to it and its neighbors:
+- Each cell gets the score that those beams give it one by one, however time is cut up and whichever
+  beams are skipped. So does each cell at a chosen moment, from the scans at or before it.
+- Each cell's changes, their dates and a first finding of occupied are those that making every
+  regular check would give. That looks at every cell within the clearance, in this tile or another.
 - Beams from after a check don't alter what it or an earlier one found, and later checks only add
   later findings.
 - No count is more than the times that the cell itself went between free and occupied from check to
   check, and with a clearance of 0 it's exactly that.
 
-Proved of the stages before that:
-- A batch is cut into stretches in time order, with ties in the order given and no scan lost. The
-  two counting sorts lose nothing that's listed for a tile, and keep its order.
-- The length of each beam in a gap is the one that `longest_gap` calls for, wherever in its scan the
-  gap falls. If it's filled in, that's no more than either echo beside the gap. No other reading's
-  length is altered, and with a setting of 0 none is.
-- Each valid beam of a block is in exactly one fan, in order. A beam only hits a cell if its reading
-  was an echo.
-- A single beam's wedge has exactly the cells that its line crosses, whatever the floats lose, and
-  a wider fan's has at least its beams' cells. What a listed fan does to a cell is what its beams
-  do, one after another.
-
-That last proof takes three things for granted, and each has a test: no beam goes over 20,001 cells
-along an axis, an F32 holds such a length in subcells exactly, and a fan is too narrow for its 32-bit
-sums to wrap.
+Proved of getting beams to their tiles:
+- A batch is put in time order, with ties in the order given and no scan lost. Sorting by tile loses
+  nothing that's listed for a tile, and keeps its order.
+- The length that's worked out for each beam in a gap is the one that `longest_gap` calls for,
+  wherever in its scan the gap falls. If it's filled in, that's no more than either echo beside the
+  gap. No other reading's length is altered, and with a setting of 0 none is.
+- A beam only hits a cell if its reading was an echo, so one that's filled in never does.
+- Given where they start and end, beams that are handled together as a fan reach exactly the cells
+  that their lines cross, each once and in order. This takes three things for granted, and each has a
+  test: no beam goes over 20,001 cells along an axis, an F32 holds such a length exactly in 256ths of
+  a cell, and a fan is too narrow for its 32-bit sums to wrap.
 
 Only tested:
-- Where a beam of a given length ends, and which readings are valid in a block.
-- That the mapper passes its `longest_gap` on with each scan.
-- That each fan is listed once, in order, for every tile that it reaches, and that each of those
+- Which scans have a problem, which one a refusal names, and which readings are ignored.
+- That a filled-in beam really stops short: that the mapper passes its `longest_gap` on with each
+  scan, and traces each beam at the length that was worked out for it.
+- Where a beam starts and ends, given its pose, angle and length.
+- That each beam is listed once, in order, for every tile that it reaches, and that each of those
   tiles is added to the map when a beam first does.
-- The loops that pass every round, stretch, scan and block on to the next stage, in order.
-- `each_known`, `bounds`, `cell_at`, the thresholds between states, and for changing places, with
-  or without a window, that none is missed, how cells are grouped, and a place's number of changes.
-- That the past stays fixed from one call of `add` to the next, which rests on the gaps above.
+- That every scan and reading is passed on from each stage to the next, in order.
+- That the past stays fixed from one call of `add` to the next, which rests on the items above.
+- For changing places, with or without a window: that none is missed, how cells are grouped, the
+  order of the places, and each one's bounds and number of changes.
+- `each_known`, `bounds`, `cell_at`, and the thresholds between states.
 - Real threads and vector instructions. The proofs take a parallel loop as running in order.
 
 Tests compare the package with the one-by-one version in tests/plain.stet, on generated scans,

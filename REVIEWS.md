@@ -48,3 +48,49 @@ Each follows a ticket or a stated limit, but could hurt a user. The worst is fir
 Two slips were made in a copy, and every claim was still proved, though tests caught both. One traced
 beams at their unfilled lengths, and the other gave places in the wrong order and with wrong bounds.
 README.md didn't list either job as only tested.
+
+## 2027-01-09, a second review of the same code
+
+No bug was found. This one tried long trials, other kinds of caller, and answers whose truth is known.
+It didn't check what's called proved.
+
+### What was tried
+- The warehouse of bench/trial.stet for 72 hours, which is 14 billion readings, with the defaults, a
+  longest gap of 4 and a clearance of 0. Each merged in under two minutes. With the defaults, a place's
+  dated changes took at most 10 ms. A window around everything gave the same places as no window.
+- 8,000 generated trials against tests/plain.stet, half with AVX-512 and half without. They had cells
+  from 1e-40 to 1e30 m, steps of 0, a whole turn and 1e300, ranges that grow by a third from each
+  reading to the next, lasers 2^12, 2^23 and 2^24 cells apart, and repeated moments. No map differed.
+- From a new project, both built and released: mappers in `tasks.map`, `cores.map`, `parallel.map` and
+  `tasks.isolated`, and past a deadline. Eight copies of one mapper went on at once, and others were
+  stopped partway through `add`. The answers agreed, and the original and a map of it were unharmed.
+- Checks from every 7 microseconds to the longest Duration, dates 15,000 years from 1970, and cells at
+  the ends of Int. Nothing panicked.
+- A floor of a square kilometer, then a scan at a time. Poses rounded to F32, a different angle step
+  in each scan, and `stays` and `dated_changes` for all 7.7 million known cells. None took over 8 s.
+  An hour with a chosen moment every second took 2.4 GB, which is in line with README.md.
+- The demo, and both of README.md's longer benchmarks, whose times and memory are as it says.
+
+### For the owner to decide
+Each follows a ticket, but could hurt a user. The worst is first. All use the default settings, and the
+cells of the places from `changing_places(4)`, as README.md's example passes a place's cells.
+
+1. **A pallet that isn't put back in the very same spot is reported as never there.** In
+   bench/site.stet, move each pallet by 0, 10 and 20 cm on its visits in turn, along x and away from its
+   rack, and run four hours. Each stands for about 120 minutes, and is found as a place with 20 to 40
+   changes. Yet for all 11, `stays(place.cells)` is empty and `time_blocked` is 0 s, also with a longest
+   gap of 4. The place has the outlines of all three spots, so half of it is never occupied at once.
+   With moves of 0, 5 and 10 cm and that gap, they get 0 to 32 minutes. With a `min_occupied` of 20,
+   all of these get 115 to 125. So the last review's first item isn't just about lanes, and the trial
+   hides it by putting pallets back exactly. Should the default change, or README.md warn of it?
+2. **The longer the trial, the less the default counts as blocked.** Noise keeps adding cells to a
+   place's edge, which raises the half that's needed. In 72 hours of the trial as it is, the door grows
+   from 150 cells to 228. It's shut for 2,160 minutes, and the default gives 1,717. The pallet at
+   x = 9 m comes 540 times, and has 468 stays. With 20 needed, they're 2,160 and 540.
+   Figures for the past move too: the pallet at x = 65 m was blocked for 18 minutes of the first hour
+   when asked then, and for 12 when asked three days later with its place's new cells.
+3. **With no gaps filled in, parts of racks have no obstacle on the map.** After the hour's trial, take
+   a point every 5 cm along each rack's lower face, from x = 45 to 75 m. At 1,072 of those 6,600, no cell
+   is occupied from 15 cm in front of the face to 15 cm behind, and at 12 all are free. With a longest
+   gap of 4 there are none of either. False places also add up: 56 are reported after 72 hours, where 12
+   things moved, and still just 12 with 4. README.md warns of lost echoes, but its example leaves them.

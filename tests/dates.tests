@@ -121,6 +121,63 @@ test "half of the cells are needed by default, rounded up, and one given twice c
   expect mapper.stays([]).is_empty() and mapper.stays([], 1).is_empty()
 }
 
+const first_hour = window_of(0, 3600)
+
+fn row(first: Int, count: Size) -> List<Cell> {
+  List.filled_by(count, i => Cell { x: first + i, y: 0 })
+}
+
+fn square(corner: Int, side: Size) -> List<Cell> {
+  List.filled_by(side * side, i => Cell { x: corner + i % side, y: corner + i / side })
+}
+
+// The 12 cells on the edge of a square of 4 by 4.
+fn outline(corner: Int) -> List<Cell> {
+  inside = square(corner + 1, 2)
+  square(corner, 4).filter(cell => not inside.has(cell))
+}
+
+fn hit_all(seconds: Int, cells: [Cell]) -> List<Scan> {
+  cells.map(cell => hit(seconds, cell.x, cell.y))
+}
+
+fn clear_all(seconds: Int, cells: [Cell]) -> List<Scan> {
+  cells.map(cell => clear(seconds, cell.x, cell.y))
+}
+
+test "ten cells block a long lane by default, and a number that's given is used as it is" {
+  lane = row(0, 100)
+  arrives = hit_all(120, row(55, 9)) + [hit(180, 64, 0)]
+  mapper = mapper_of(clear_all(60, lane) + arrives + [clear(300, 55, 0), empty(600)])
+  expect mapper.stays(lane) == [stay(180, 300)]
+  expect mapper.time_blocked(lane, first_hour) == 2m
+  expect mapper.stays(lane, 9) == [stay(120)]
+  expect mapper.time_blocked(lane, first_hour, 9) == 8m
+  expect mapper.stays(lane, 11).is_empty()
+  expect mapper.time_blocked(lane, first_hour, 11) == 0s
+}
+
+test "the default stops growing at ten cells" {
+  mapper = mapper_of(hit_all(60, row(0, 9)) + [hit(120, 9, 0)])
+  expect mapper.stays(row(0, 18)) == [stay(60)]
+  expect mapper.stays(row(0, 18) + row(0, 18)) == [stay(60)]
+  expect mapper.stays(row(0, each(19, 20, 21, 1000))) == [stay(120)]
+}
+
+test "a pallet that's put back a little off blocks its place each time" {
+  var scans = clear_all(60, square(0, 10))
+  for (corner, comes, goes) in [(2, 120, 180), (3, 240, 360), (4, 420, 600)] {
+    scans += hit_all(comes, outline(corner)) + clear_all(goes, outline(corner))
+  }
+
+  mapper = mapper_of(scans)
+  places = mapper.changing_places(2)
+  expect places.map(place => place.cells.size) == [30]
+  cells = each(places[0].cells, square(0, 10))
+  expect mapper.stays(cells) == [stay(120, 180), stay(240, 360), stay(420, 600)]
+  expect mapper.time_blocked(cells, first_hour) == 6m
+}
+
 test "a number of cells below 1 is refused, even with no cells" {
   sim.allow_panics(2)
   mapper = mapper_of(across_a_border())

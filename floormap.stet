@@ -296,8 +296,16 @@ pub fn Mapper.stays(self, cells: [Cell], min_occupied: Int? = none) -> List<Stay
   claim stay.are_apart(result)
   claim every moment: Moment {
     spec count = distinct.count(cell => @is_occupied_at(cell, moment))
+    spec by_default = count >= 10 or 2 * count >= distinct.size > 0
     result.any(each => each.covers(moment))
-      == if min_occupied is some(given) { count >= given } else { 2 * count >= distinct.size > 0 }
+      == if min_occupied is some(given) { count >= given } else { by_default }
+  }
+
+  // By default, no amount of open floor around an obstacle of ten cells makes it pass for clear.
+  claim every moment: Moment {
+    if min_occupied is none and distinct.count(cell => @is_occupied_at(cell, moment)) >= 10 {
+      result.any(each => each.covers(moment))
+    }
   }
 
   chosen = Set.of(cells)

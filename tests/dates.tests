@@ -306,6 +306,32 @@ test "stays match the plain version, in any batches" (seed: u32, size: u8, left_
   }
 }
 
+test "short and long lanes have the plain version's stays and time blocked" (seed: u32, size: u8) {
+  set_time_limit(120s)
+
+  // The lane crosses a tile's border. Each minute, some of it is hit, and the rest is cleared.
+  var rng = random.new(seed), scans = List<Scan>()
+  lane = row(-8, size % 48)
+  for minute in 1..=5 {
+    (seconds, count) = (60 * minute, rng.between(0, min(lane.size, 14)))
+    scans += hit_all(seconds, lane[..count]) + clear_all(seconds, lane[count..])
+  }
+
+  scans.push(empty(360))
+  var mapper = Mapper.new(no_clearance)
+  mapper.add(scans)
+  findings = plain.checked(scans, 1.0, decisive.scoring, 1m, 0)
+
+  // Some cells are given twice, and there may be many that no beam reached.
+  cells = lane + lane.first_items(rng.below(8)) + row(100, [0, 0, 1, 200][rng.below(4)])
+  pairs = cells.map(cell => (cell.x, cell.y))
+  for needed in [none, some(rng.between(1, 15))] {
+    expect mapper.stays(cells, needed) == plain.stays(findings, pairs, needed)
+    minutes = [1, 2, 3, 4, 5].count(m => plain.is_blocked(findings, pairs, needed, at(60 * m)))
+    expect mapper.time_blocked(cells, first_hour, needed) == 1m * minutes
+  }
+}
+
 // The cells' changes and stays, without whatever is dated after a check.
 fn past_of(mapper: Mapper, cells: [Cell], check: Moment) -> (List<List<Change>>, List<Stay>) {
   changes = cells.map(cell => mapper.dated_changes(cell).filter(change => change.date <= check))

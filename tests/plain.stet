@@ -199,7 +199,8 @@ pub fn is_blocked(findings: Findings, cells: [(Int, Int)], needed: Int?, moment:
     found.last_where(each => each.date <= moment)?.is_occupied else false
   })
 
-  if needed is some(least) { occupied >= least } else { 2 * occupied >= distinct.size > 0 }
+  if needed is some(least) { return occupied >= least }
+  occupied >= 10 or 2 * occupied >= distinct.size > 0
 }
 
 pub fn stays(findings: Findings, cells: [(Int, Int)], needed: Int?) -> List<Stay> {

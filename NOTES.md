@@ -27,6 +27,8 @@
 13. Neither memory nor time grows with checks that find nothing new.
 14. A beam that's filled in goes no farther than the nearer echo beside its gap, wherever in a scan
     the gap falls, at any thread count and in any batches.
+15. With no number given, cells are blocked whenever ten of them were last found occupied, however
+    many others are given with them.
 
 ## Other rules
 - Scans from the same moment are applied in the order given, and a scan's readings in their order.
@@ -58,8 +60,9 @@
   it count toward its places' minimum, and in their numbers of changes.
 - Some cells are blocked while enough of them have occupied as their last finding, counted after
   each whole check. First findings count here, and a cell with no finding isn't occupied.
-- A cell that's given twice counts once, also toward the default of half of the cells, rounded up. A
-  cell that no beam reached counts toward that too. With no cells there are no stays.
+- A cell that's given twice counts once, also toward the default of half of the cells, rounded up,
+  but never more than 10. A cell that no beam reached counts toward that half too. With no cells
+  there are no stays.
 - A stay starts at the check that blocks the cells, and ends at the next that doesn't. One with no
   end counts as time blocked up to the latest merged scan.
 - A number of cells below 1 panics, even with no cells. So does making a window that ends before it

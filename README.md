@@ -77,7 +77,7 @@ a stay from 2027-01-08T08:05:00.000Z, with no end
 | `mapper.changes_at(cell)` | Returns one cell's count of changes. |
 | `mapper.dated_changes(cell)` | Lists those changes, oldest first. Each has its `date`, and whether the cell `became` `:free` or `:occupied`. |
 | `mapper.changing_places_in(window, min_changes)` | Returns the changing places, counting only the changes that are dated in the window. |
-| `mapper.stays(cells, min_occupied)` | Lists the times that at least that many of the cells were last found occupied, oldest first. By default that's half of them, rounded up. Each has a `start`, and an `end` unless they're still blocked. |
+| `mapper.stays(cells, min_occupied)` | Lists the times that at least that many of the cells were last found occupied, oldest first. By default that's half of them, rounded up, but never more than 10. Each has a `start`, and an `end` unless they're still blocked. |
 | `mapper.time_blocked(cells, window, min_occupied)` | Returns how much of the window those stays cover. One with no end counts up to the latest scan. |
 | `map.state(cell)`, `map.score(cell)` | Return `:unknown`, `:free`, `:uncertain` or `:occupied`, and the score, which is none if no beam reached the cell. |
 | `map.cell_at(x, y)`, `map.bounds()`, `map.each_known(visit)` | Find the cell at a position, the rectangle around the known cells, and each of those. |
@@ -104,6 +104,10 @@ found. What's dated at or before a regular check is fixed once a later scan is m
 holds the dates after its `start`, up to and including its `end`. A cell's first finding isn't a
 change, but it does count toward a stay.
 
+If you give `stays` or `time_blocked` no `min_occupied`, it's half of the cells, rounded up, but never
+more than 10, at any cell size. So ten occupied cells block a lane, however long it is. A cell that's
+given twice counts once, and a number that you give is used as it is.
+
 | Setting | Default | Meaning |
 |-|-|-|
 | `cell_size` | 0.05 | The side of a cell. |
@@ -123,6 +127,11 @@ The demo maps an hour in a made-up warehouse, draws it, and finds its door and a
 - Changes are counted at regular checks, so what comes and goes between two isn't counted.
 - A date is when a check saw the change, which waits for a robot to pass. The thing itself may have
   moved long before.
+- Beams only hit a thing's faces, so its inside can stay mapped as free, and a large thing occupies
+  few cells.
+- The ten cells that block a lane by default are about half a meter of face at the default cell size.
+  For thinner things, or for other cell sizes, give a `min_occupied`.
+- A lane that takes in the face of a wall or a rack is blocked all the time, so draw it clear of them.
 - A cell within `clearance` of a wall or an unknown cell is never found free, so once it's been found
   occupied it can keep a stay from ending. Leave such cells out, or ask for more to be occupied.
 - A change is hidden if it's within `clearance` of something that stays, such as a shutter flat
@@ -221,8 +230,9 @@ Proved of the answers, given the scores and findings that `add` stored:
 - A cell is only in a changing place if it has enough changes, counting just a window's if one is
   given. That doesn't mean that anything there moved.
 - Stays are in order and apart, and cover exactly the moments at which enough of the given cells
-  were last found occupied. The time blocked is the sum of their overlaps with the window, and is
-  never negative or longer than the window.
+  were last found occupied. With no number given, ten are always enough, however many others are
+  given with them. The time blocked is the sum of the stays' overlaps with the window, and is never
+  negative or longer than the window.
 
 Proved of each tile, given the beams that are passed to it and its neighbors:
 - Each cell gets the score that those beams give it one by one, however time is cut up and whichever

@@ -286,9 +286,12 @@ pub fn Mapper.changing_places_in(self, window: Window, min_changes: Int) -> List
   place.group(Map.of_pairs(found.flatten()))
 }
 
+// Beams only hit a thing's faces, so even a large one occupies few of the cells under it.
+const most_needed_by_default = 10
+
 // Lists the times that some cells were blocked, oldest first. They're blocked while at least
-// `min_occupied` of them were last found occupied, which is half of them by default, rounded up. A
-// cell that's given twice counts once.
+// `min_occupied` of them were last found occupied. By default that's half of them, rounded up, but
+// never more than 10. A cell that's given twice counts once.
 pub fn Mapper.stays(self, cells: [Cell], min_occupied: Int? = none) -> List<Stay> {
   require if min_occupied is some(given) { given >= 1 }
 
@@ -310,7 +313,8 @@ pub fn Mapper.stays(self, cells: [Cell], min_occupied: Int? = none) -> List<Stay
 
   chosen = Set.of(cells)
   if chosen.is_empty() { return [] }
-  stay.stays_of(@steps_of(chosen), min_occupied else chosen.size.ceil_div(2))
+  needed = min_occupied else min(chosen.size.ceil_div(2), most_needed_by_default)
+  stay.stays_of(@steps_of(chosen), needed)
 }
 
 // Returns how much of a window those stays cover. One with no end counts up to the latest scan.

@@ -113,7 +113,7 @@ test "a stay lasts while enough cells are occupied after each whole check" {
   expect mapper.stays([left, right], Int.max_value()).is_empty()
 }
 
-test "half of the cells are needed by default, rounded up, and one given twice counts once" {
+test "half of a few cells are needed by default, rounded up, and one given twice counts once" {
   mapper = mapper_of(across_a_border())
   expect mapper.stays([left, right, Cell { x: 500, y: 500 }]) == [stay(180, 240)]
   expect mapper.stays([left, right, left]) == [stay(60, 240)]

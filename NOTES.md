@@ -1,10 +1,5 @@
 # Notes
 
-## Open questions about the spec
-- Should a lost echo that's filled in raise the cell where it ends? "Fill in lost echoes" gives the
-  reading a range, which could be read as making it an echo. SPEC.md says that a beam with no echo
-  never marks an obstacle, so it stays a beam with no echo, only shorter, and lowers that cell.
-
 ## Rules that must always hold
 1. Every cell has the score that it would get from applying the beams one by one in time order,
    at any thread count and however the scans are split into batches.

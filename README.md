@@ -13,13 +13,15 @@ score that it would get from applying the beams one by one in time order.
 Add it with `stet add FOLDER robots/floormap`, where FOLDER is this one. It needs no grants.
 
 ```stet
-import robots/floormap { Laser, Mapper, Pose, Scan, Window }
+import robots/floormap { Laser, Mapper, Pose, Scan, Settings, Window }
 
 fn main() {
   start = Moment.from_seconds(1_799_395_200)
   laser = Laser { first_angle: -0.5, angle_step: 0.005, max_range: 5.0 }
   pose = Pose { x: 0.0, y: 0.0, heading: 0.0 }
-  var mapper = Mapper.new(moments: [start + 1m])
+
+  // Without a longest gap, lost echoes erase the faces of racks and walls.
+  var mapper = Mapper.new(Settings { longest_gap: 4 }, moments: [start + 1m])
 
   // In every other minute, something is 2 m ahead of the middle of the scan.
   for minute in 0..6 {
@@ -86,11 +88,14 @@ Lengths are in meters. Angles are in radians, from the x axis toward the y axis,
 of the laser itself. A reading at or beyond `max_range` is a beam with no echo, which lowers cells
 up to that range. A reading that's NaN, not positive or under `min_range` is ignored.
 
-A laser that loses an echo now and then clears its way through racks and walls. To stop that, set
-`longest_gap`, as in `Mapper.new(Settings { longest_gap: 4 })`. A gap is a whole run of readings with
-no echo in one scan. If it's no longer than the setting, its beams end at the shorter range of the
-echoes right beside it, or at that of the only one. They still have no echo, so they lower every cell
-that they reach and mark no obstacle. A longer gap, or one with no echo beside it, is left whole.
+**By default, lost echoes erase the faces of racks and walls,** since their beams clear a way through
+them. After the hour's trial under Speed, 1,072 of 6,600 points along racks' faces have no occupied
+cell within 15 cm in front or behind. With a `longest_gap` of 4, as in the example, every point has one.
+
+A gap is a whole run of readings with no echo in one scan. If it's no longer than `longest_gap`, its
+beams end at the shorter range of the echoes right beside it, or at that of the only one. They still
+have no echo, so they lower every cell that they reach, including the last, and mark no obstacle. A
+longer gap, or one with no echo beside it, is left whole.
 
 The map is checked at a regular interval, and a cell changes when a check finds it free after
 occupied, or the other way round. The faces of walls flicker, so a check only finds a cell free if
@@ -136,8 +141,9 @@ The demo maps an hour in a made-up warehouse, draws it, and finds its door and a
   occupied it can keep a stay from ending. Leave such cells out, or ask for more to be occupied.
 - A change is hidden if it's within `clearance` of something that stays, such as a shutter flat
   against a wall, or of a cell that's still unknown. If you need it, lower the clearance.
-- A beam with no echo clears cells as far as `max_range`, unless it's filled in. So a dark thing that
-  returns no echo can be mapped as free, and a free cell isn't always safe to drive through.
+- A dark thing that returns no echo can be mapped as free, so a free cell isn't always safe to drive
+  through. **A patch that keeps losing its echo can become a hole in its wall, at any `longest_gap`.**
+  A beam that's filled in stops short of `max_range`, but still has no echo, and lowers its last cell.
 - A real opening that's no wider than `longest_gap` readings looks just like lost echoes, so the floor
   beyond it isn't cleared from there.
 - **One scan that's dated far ahead makes all the later batches too early,** and they're refused.

@@ -90,6 +90,18 @@ test "lost echoes no longer clear what's behind a wall" {
   expect whole.dated_changes(behind) == [Change { date: at(120), became: :free }]
 }
 
+test "a patch that keeps losing its echo becomes a hole in its wall, even if it's filled in" {
+  dark = Scan {
+    ..turning([3.0, lost, 3.0]),
+    time: at(120),
+    laser: Laser { ..laser, first_angle: -pi / 2.0 },
+  }
+
+  mapper = mapper_of(List.filled(5, along_x([3.0], 60)) + List.filled(40, dark), 4)
+  expect scores_at(mapper.latest_map(), [(3, 0), (4, 0)]) == [-40, none]
+  expect mapper.dated_changes(Cell { x: 3, y: 0 }) == [Change { date: at(120), became: :free }]
+}
+
 test "maps and changes match the plain version, in any batches" (
   seed: u32,
   longest_gap: LongestGap,

@@ -147,8 +147,9 @@ The demo maps an hour in a made-up warehouse, draws it, and finds its door and a
 - A real opening that's no wider than `longest_gap` readings looks just like lost echoes, so the floor
   beyond it isn't cleared from there.
 - **One scan that's dated far ahead makes all the later batches too early,** and they're refused.
-  The package can't tell a wrong clock from a long pause, so drop any scan from outside your
-  trial's dates before you add it.
+  **It also inflates the time blocked,** even if it has no readings, since every stay with no end then
+  counts up to its date. The package can't tell a wrong clock from a long pause, so drop any scan
+  from outside your trial's dates before you add it.
 - A laser's `max_range` can be up to 20,000 cells, which is 1 km by default.
 
 ## How it works

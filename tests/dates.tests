@@ -12,6 +12,7 @@ const origin = Cell { x: 0, y: 0 }
 // The last whole second that a Moment can hold.
 const end_of_time = 576_460_752_303
 const all_time = window_of(-end_of_time, end_of_time)
+const first_hour = window_of(0, 3600)
 
 // Merges the scans as one batch, and in another run a scan at a time.
 fn mapper_of(scans: [Scan], settings: Settings = no_clearance) -> Mapper {
@@ -51,6 +52,13 @@ test "an empty scan moves the last check as far as the next regular one, unless 
   expect mapper.time_blocked([origin], window_of(0, 3600)) == 270s
   expect mapper.time_blocked([origin], window_of(195, 480)) == 105s
   expect mapper.time_blocked([origin], window_of(240, 420)) == 0s
+}
+
+test "a scan that's dated far ahead stretches a stay with no end, even if it's empty" {
+  var mapper = mapper_of([hit(60, 0, 0)])
+  expect mapper.time_blocked([origin], first_hour) == 0s
+  mapper.add([empty(60 + 10_000 * 86_400)])
+  expect mapper.time_blocked([origin], first_hour) == 59m
 }
 
 test "the last check leaves no trace, even if it falls on a regular one" {
@@ -120,8 +128,6 @@ test "half of a few cells are needed by default, rounded up, and one given twice
   expect mapper.stays([left, left], 2).is_empty()
   expect mapper.stays([]).is_empty() and mapper.stays([], 1).is_empty()
 }
-
-const first_hour = window_of(0, 3600)
 
 fn row(first: Int, count: Size) -> List<Cell> {
   List.filled_by(count, i => Cell { x: first + i, y: 0 })

@@ -19,7 +19,8 @@
     one in time order, at any thread count and in any batches.
 12. The past is fixed. Once a scan from after a regular check has been merged, no later batch adds,
     removes or moves a change, or a stay's start or end, dated at or before that check.
-13. Neither memory nor time grows with checks that find nothing new.
+13. Memory doesn't grow with checks that find nothing new, and time doesn't grow with checks that
+    have no scan since the one before.
 14. A beam that's filled in goes no farther than the nearer echo beside its gap, wherever in a scan
     the gap falls, at any thread count and in any batches.
 15. With no number given, cells are blocked whenever ten of them were last found occupied, however

@@ -116,7 +116,7 @@ given twice counts once, and a number that you give is used as it is.
 | Setting | Default | Meaning |
 |-|-|-|
 | `cell_size` | 0.05 | The side of a cell. |
-| `check_every` | 1m | How often cells are checked for changes. |
+| `check_every` | 1m | How often cells are checked for changes. Frequent checks cost time, up to one check for each scan. |
 | `clearance` | 2 | From 0 to 8. How many cells on each side of a cell have to be free for a check to find it free, so 2 is a square of 5 by 5. Noisier poses need more. It changes no score or map. |
 | `longest_gap` | 0 | From 0 to 16. The most readings in a row with no echo that are filled in from the echoes beside them. 0 fills in nothing. |
 | `scoring.hit`, `.miss` | 20, 4 | What a beam adds to the cell that it hits, and subtracts from those that it crosses. |
@@ -209,10 +209,14 @@ robot takes 3,600 readings a second.
 Batches of a few million readings are fastest. Each tile that a beam reaches takes a few KB, and up
 to 4 KB more for each chosen moment after which it's reached again. Open floor takes the least.
 
+Frequent checks cost time, even if they find nothing new, up to one check for each scan. With 15,000
+identical scans a second apart, a check every second takes several times as long as one every hour.
+A check with no scan since the one before takes no time.
+
 Each change takes 16 bytes, as does a first finding of occupied, which is 2 MB in the hour's trial.
-Checks that find nothing new take none. There a window's places take about 1 ms, and the door's
-stays, its time blocked or all of its cells' changes take less. Each call reads the whole journals of
-the tiles that it asks about.
+Checks that find nothing new take no memory. In that trial a window's places take about 1 ms, and the
+door's stays, its time blocked or all of its cells' changes take less. Each call reads the whole
+journals of the tiles that it asks about.
 
 ## What's proved, and what's tested
 

@@ -204,7 +204,7 @@ test "a cell is dated free when the last obstacle near it goes, even from anothe
   expect mapper.stays([other]) == [stay(60)]
 }
 
-test "checks that find nothing new cost nothing, before 1970 or long after" {
+test "checks with no scan since the one before cost nothing, before 1970 or long after" {
   (check_every, first) = each((1m, -60), (1us, -90))
   last = 20_000 * 86_400
   scans = [clear(-150, 0, 0), hit(-90, 0, 0), clear(last, 0, 0)]

@@ -35,7 +35,7 @@ pub fn beams_of(scan: Scan, cell_size: F64) -> List<Beam> {
   beams_in(bins_of(scans, steps, cell_size))
 }
 
-const everywhere = Bitmap.of(_ => true)
+pub const everywhere = Bitmap.of(_ => true)
 
 // Lists a wedge's cells, a tile at a time, as a summary would find them.
 pub fn cells_in(shape: Wedge, origin: Cell, wanted: Bitmap = everywhere) -> List<Cell> {

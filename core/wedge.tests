@@ -1,12 +1,10 @@
 import random
 import ../tests/plain
 import ./beam { Point, max_span }
-import ./helpers { cells_in }
+import ./helpers { cells_in, everywhere }
 import ./tile { Bitmap, Cell }
 
-const everywhere = tile.Bitmap.of(_ => true)
-
-fn crossed(from: (Int, Int), to: (Int, Int), wanted: tile.Bitmap = everywhere) -> List<(Int, Int)> {
+fn crossed(from: (Int, Int), to: (Int, Int), wanted: Bitmap = everywhere) -> List<(Int, Int)> {
   (start, end) = (Point { x: from.0, y: from.1 }, Point { x: to.0, y: to.1 })
   wedge = Wedge.of_beam(Beam { from: start, to: end, has_echo: false })
   cells_in(wedge, start.cell(), wanted).map(cell => (cell.x, cell.y)).sorted()
@@ -59,7 +57,7 @@ test "a long beam that only just misses a corner matches the plain version" {
 
 test "only the wanted cells are found" (dx: i16, dy: i16, step: u8) {
   is_wanted = List.filled_by(tile.area, slot => slot % (Int(step) * 7 + 1) == 0)
-  expect crossed((0, 0), (dx, dy), tile.Bitmap.of(slot => is_wanted[slot]))
+  expect crossed((0, 0), (dx, dy), Bitmap.of(slot => is_wanted[slot]))
     == crossed((0, 0), (dx, dy)).filter(((x, y)) => is_wanted[tile.slot_of(Cell { x, y })])
 }
 

@@ -3,7 +3,9 @@ import floormap { Bounds, Cell, Clearance, Mapper, Place, Scan, Settings }
 import sim
 import tasks
 import ./plain
-import ./samples { at, clear, clear_square, comings_and_goings, decisive, hit, random_scans }
+import ./samples {
+  at, clear, clear_square, comings_and_goings, decisive, hit, origin, random_scans,
+}
 
 // Merges the scans as one batch, and in another run a scan at a time.
 fn mapper_of(scans: [Scan], settings: Settings = decisive) -> Mapper {
@@ -11,8 +13,6 @@ fn mapper_of(scans: [Scan], settings: Settings = decisive) -> Mapper {
   for batch in scans.chunks(each(scans.size, 1)) { mapper.add(batch) }
   mapper
 }
-
-const origin = Cell { x: 0, y: 0 }
 
 fn with_clearance(clearance: Int) -> Settings { Settings { ..decisive, clearance } }
 

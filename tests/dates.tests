@@ -4,10 +4,10 @@ import random
 import sim
 import tasks
 import ./plain
-import ./samples { at, clear, clear_square, comings_and_goings, decisive, hit, random_scans }
-
-const no_clearance = Settings { ..decisive, clearance: 0 }
-const origin = Cell { x: 0, y: 0 }
+import ./samples {
+  at, clear, clear_all, clear_square, comings_and_goings, decisive, empty, hit, hit_all,
+  no_clearance, origin, random_scans, row, square,
+}
 
 // The last whole second that a Moment can hold.
 const end_of_time = 576_460_752_303
@@ -20,8 +20,6 @@ fn mapper_of(scans: [Scan], settings: Settings = no_clearance) -> Mapper {
   for batch in scans.chunks(each(scans.size, 1)) { mapper.add(batch) }
   mapper
 }
-
-fn empty(seconds: Int) -> Scan { Scan { ..clear(seconds, 0, 0), ranges: [] } }
 
 fn occupied_at(seconds: Int) -> Change { Change { date: at(seconds), became: :occupied } }
 fn free_at(seconds: Int) -> Change { Change { date: at(seconds), became: :free } }
@@ -129,26 +127,10 @@ test "half of a few cells are needed by default, rounded up, and one given twice
   expect mapper.stays([]).is_empty() and mapper.stays([], 1).is_empty()
 }
 
-fn row(first: Int, count: Size) -> List<Cell> {
-  List.filled_by(count, i => Cell { x: first + i, y: 0 })
-}
-
-fn square(corner: Int, side: Size) -> List<Cell> {
-  List.filled_by(side * side, i => Cell { x: corner + i % side, y: corner + i / side })
-}
-
 // The 12 cells on the edge of a square of 4 by 4.
 fn outline(corner: Int) -> List<Cell> {
   inside = square(corner + 1, 2)
   square(corner, 4).filter(cell => not inside.has(cell))
-}
-
-fn hit_all(seconds: Int, cells: [Cell]) -> List<Scan> {
-  cells.map(cell => hit(seconds, cell.x, cell.y))
-}
-
-fn clear_all(seconds: Int, cells: [Cell]) -> List<Scan> {
-  cells.map(cell => clear(seconds, cell.x, cell.y))
 }
 
 test "ten cells block a long lane by default, and a number that's given is used as it is" {

@@ -1,5 +1,5 @@
 // Makes scans for tests, and reads maps into the form that the plain version has.
-import floormap { FloorMap, Laser, Pose, Scan, Scoring, Settings }
+import floormap { Cell, FloorMap, Laser, Pose, Scan, Scoring, Settings }
 import math
 import random
 
@@ -115,6 +115,18 @@ pub const decisive = Settings {
   scoring: Scoring { hit: 2, miss: 2, lowest: -1, highest: 1, free_at: -1, occupied_at: 1 },
 }
 
+pub const no_clearance = Settings { ..decisive, clearance: 0 }
+
+pub const origin = Cell { x: 0, y: 0 }
+
+pub fn row(first: Int, count: Size) -> List<Cell> {
+  List.filled_by(count, i => Cell { x: first + i, y: 0 })
+}
+
+pub fn square(corner: Int, side: Size) -> List<Cell> {
+  List.filled_by(side * side, i => Cell { x: corner + i % side, y: corner + i / side })
+}
+
 // A scan that only reaches one square meter, and misses it.
 pub fn clear(seconds: Int, x: Int, y: Int) -> Scan {
   Scan {
@@ -127,6 +139,17 @@ pub fn clear(seconds: Int, x: Int, y: Int) -> Scan {
 
 pub fn hit(seconds: Int, x: Int, y: Int) -> Scan {
   Scan { ..clear(seconds, x, y), ranges: [0.125] }
+}
+
+// A scan with no readings, which only moves time on.
+pub fn empty(seconds: Int) -> Scan { Scan { ..clear(seconds, 0, 0), ranges: [] } }
+
+pub fn hit_all(seconds: Int, cells: [Cell]) -> List<Scan> {
+  cells.map(cell => hit(seconds, cell.x, cell.y))
+}
+
+pub fn clear_all(seconds: Int, cells: [Cell]) -> List<Scan> {
+  cells.map(cell => clear(seconds, cell.x, cell.y))
 }
 
 // Clears every cell within `reach` of one along both axes.

@@ -1,5 +1,6 @@
+import ./tests/mappers { cells_of, merged, merged_in_batches, pairs_of, scores_of }
 import ./tests/plain
-import ./tests/samples { at, dense_scans, ping, random_scans, scores_of }
+import ./tests/samples { at, dense_scans, ping, random_scans }
 
 const meter_cells = Settings {
   cell_size: 1.0,
@@ -7,39 +8,37 @@ const meter_cells = Settings {
   clearance: 0,
 }
 
-fn mapper_of(scans: [Scan], settings: Settings = meter_cells) -> Mapper {
-  var mapper = Mapper.new(settings)
-  mapper.add(scans)
-  mapper
-}
-
 // The scores of the first cells along x.
 fn first_cells(map: FloorMap) -> List<Int?> { List.filled_by(4, x => map.score(Cell { x, y: 0 })) }
 
 test "a beam lowers the cells that it crosses, raises the one that it hits, and leaves the rest" {
-  expect scores_of(mapper_of([ping(0, 2.0)]).latest_map())
+  expect scores_of(merged([ping(0, 2.0)], meter_cells).latest_map())
     == Map.of_pairs([((0, 0), -8), ((1, 0), -8), ((2, 0), 17)])
 }
 
 test "a beam with no echo clears cells up to the laser's range" {
-  map = mapper_of([ping(0, each(10.0, 11.0, F32.infinity()))]).latest_map()
+  map = merged([ping(0, each(10.0, 11.0, F32.infinity()))], meter_cells).latest_map()
   expect scores_of(map) == Map.of_pairs(List.filled_by(11, x => ((x, 0), -8)))
 }
 
 test "an invalid reading reaches no cell" {
-  expect mapper_of([ping(0, each(0.0, -1.0, F32.nan()))]).latest_map().bounds() is none
+  expect merged([ping(0, each(0.0, -1.0, F32.nan()))], meter_cells).latest_map().bounds() is none
+}
+
+fn first_cells_after(scans: [Scan]) -> List<Int?> {
+  first_cells(merged(scans, meter_cells).latest_map())
 }
 
 test "scans are applied in time order, and those from one moment in the order given" {
   misses = List.filled(20, ping(5, 3.0))
-  expect first_cells(mapper_of(misses + [ping(4, 2.0)]).latest_map()) == [-40, -40, -40, 70]
-  expect first_cells(mapper_of([ping(6, 2.0)] + misses).latest_map()) == [-40, -40, -23, 70]
-  expect first_cells(mapper_of([ping(5, 2.0)] + misses).latest_map()) == [-40, -40, -40, 70]
-  expect first_cells(mapper_of(misses + [ping(5, 2.0)]).latest_map()) == [-40, -40, -23, 70]
+  expect first_cells_after(misses + [ping(4, 2.0)]) == [-40, -40, -40, 70]
+  expect first_cells_after([ping(6, 2.0)] + misses) == [-40, -40, -23, 70]
+  expect first_cells_after([ping(5, 2.0)] + misses) == [-40, -40, -40, 70]
+  expect first_cells_after(misses + [ping(5, 2.0)]) == [-40, -40, -23, 70]
 }
 
 test "a batch with a bad scan changes nothing" {
-  var mapper = mapper_of([ping(5, 2.0), ping(3, 2.0)])
+  var mapper = merged([ping(5, 2.0), ping(3, 2.0)], meter_cells)
   mapper.add([])
   before = mapper.latest_map()
   lost = Scan { ..ping(9, 1.0), pose: Pose { x: F64.nan(), y: 0.0, heading: 0.0 } }
@@ -56,14 +55,14 @@ test "a refusal says what's wrong" {
 
 test "sites that are far apart take only the tiles that they reach" {
   far = Scan { ..ping(0, 2.0), pose: Pose { x: -4e9, y: 4e9, heading: 0.0 } }
-  mapper = mapper_of([ping(0, 2.0), far])
+  mapper = merged([ping(0, 2.0), far], meter_cells)
   expect mapper.tiles.size == 2
   expect mapper.latest_map().score(Cell { x: -3_999_999_998, y: 4_000_000_000 }) == 17
 }
 
 fn check_tile_order(scans: [Scan]) {
   var keys = List<tile.Key>()
-  mapper_of(scans).latest_map().each_known((cell, _) => keys.push(tile.key_of(cell)))
+  merged(scans, meter_cells).latest_map().each_known((cell, _) => keys.push(tile.key_of(cell)))
   keys.dedup()
   reached = plain.merged(scans, 1.0, meter_cells.scoring).scores.keys()
   expect keys == Set.of(reached.map(((x, y)) => tile.key_of(Cell { x, y }))).keys()
@@ -103,13 +102,13 @@ test "scans with many beams to a cell match the plain version" (seed: u32, any_s
 
 test "batches of any size give the same map" (seed: u32, size: u8) {
   scans = random_scans(seed, 100, 0.3, 20)
-  var mapper = Mapper.new()
-  for batch in scans.sorted_by(each => each.time).chunks(Int(size) + 1) { mapper.add(batch) }
-  expect mapper.latest_map() == mapper_of(scans, Settings {}).latest_map()
+  in_order = scans.sorted_by(each => each.time)
+  mapper = merged_in_batches(in_order, Int(size) + 1, Settings {})
+  expect mapper.latest_map() == merged(scans, Settings {}).latest_map()
 }
 
 test "beams with no echo never raise a score or mark an obstacle" (seed: u32, scoring: Scoring) {
-  var mapper = mapper_of(random_scans(seed, 50, 4.0, 0), Settings { cell_size: 1.0, scoring })
+  var mapper = merged(random_scans(seed, 50, 4.0, 0), Settings { cell_size: 1.0, scoring })
   before = mapper.latest_map()
   mapper.add(random_scans(Int(seed) + 1, 50, 6.0, 0)
     .map(each => Scan { ..each, ranges: List.filled(9, each.laser.max_range) }))
@@ -136,8 +135,8 @@ test "there's no map for a moment that wasn't chosen" {
 test "maps for chosen moments match the plain version" (seed: u32, seconds: [i8; 4], size: u8) {
   scans = random_scans(seed, 60, each(3.0, 70.0), 30)
   moments = seconds.map(second => at(second % 35))
-  var mapper = Mapper.new(meter_cells, moments)
-  for batch in scans.sorted_by(each => each.time).chunks(Int(size) + 1) { mapper.add(batch) }
+  in_order = scans.sorted_by(each => each.time)
+  mapper = merged_in_batches(in_order, Int(size) + 1, meter_cells, moments)
   for moment in moments {
     expected = plain.merged(scans.filter(each => each.time <= moment), 1.0, meter_cells.scoring)
     expect scores_of(mapper.map_at(moment)) == expected.scores
@@ -154,16 +153,17 @@ test "a moment's map is the same whether or not later scans were in its batch" {
   }
 
   inside = Scan { ..ping(100, 1.0), pose: Pose { x: 70.5, y: 70.5, heading: 0.0 } }
-  var mapper = Mapper.new(meter_cells, [at(1)])
-  mapper.add([passing, inside])
-  expect mapper.map_at(at(1)) == mapper_of([passing]).latest_map()
+  mapper = merged([passing, inside], meter_cells, [at(1)])
+  expect mapper.map_at(at(1)) == merged([passing], meter_cells).latest_map()
 }
 
 // Enough beams to leave the cell at x = 2 occupied, or to leave it free.
 fn blocked(seconds: Int) -> List<Scan> { List.filled(20, ping(seconds, 2.0)) }
 fn cleared(seconds: Int) -> List<Scan> { List.filled(20, ping(seconds, 3.0)) }
 
-fn changes_after(scans: [Scan]) -> Int { mapper_of(scans).changes_at(Cell { x: 2, y: 0 }) }
+fn changes_after(scans: [Scan]) -> Int {
+  merged(scans, meter_cells).changes_at(Cell { x: 2, y: 0 })
+}
 
 test "a cell changes each time that a check finds it on the other side" {
   expect changes_after([]) == 0
@@ -184,7 +184,7 @@ test "a score that wavers around one threshold isn't changing" {
 }
 
 test "asking for changes between batches doesn't add a check" {
-  var mapper = mapper_of(cleared(0) + blocked(10))
+  var mapper = merged(cleared(0) + blocked(10), meter_cells)
   expect mapper.changes_at(Cell { x: 2, y: 0 }) == 1
   mapper.add(cleared(20))
   expect mapper.changes_at(Cell { x: 2, y: 0 }) == 0
@@ -202,14 +202,14 @@ test "counts of changes match the plain version" (seed: u32, any_scoring: Scorin
 
   scans = random_scans(seed, 100, 5.0, 30)
   settings = Settings { cell_size: 1.0, scoring, check_every: 4s, clearance: each(0, 1) }
-  var mapper = Mapper.new(settings, [at(-7), at(8)])
-  for batch in scans.sorted_by(each => each.time).chunks(Int(size) + 1) { mapper.add(batch) }
+  in_order = scans.sorted_by(each => each.time)
+  mapper = merged_in_batches(in_order, Int(size) + 1, settings, [at(-7), at(8)])
   findings = plain.checked(scans, 1.0, scoring, 4s, settings.clearance)
   for (x, y), found in findings {
     expect mapper.changes_at(Cell { x, y }) == plain.changes(found)
   }
 
-  reported = mapper.changing_places(2).flat_map(each => each.cells).map(cell => (cell.x, cell.y))
+  reported = pairs_of(cells_of(mapper.changing_places(2)))
   expect reported.sorted() == plain.changing_cells(findings, 2)
 }
 
@@ -227,7 +227,7 @@ test "dense scans give the plain version's maps and changes, in any batches and 
   for moment in [at(0), at(2)] {
     so_far = scans.filter(each => each.time <= moment)
     expect scores_of(mapper.map_at(moment)) == plain.merged(so_far, 1.0, scoring).scores
-    expect mapper.map_at(moment) == mapper_of(so_far, settings).latest_map()
+    expect mapper.map_at(moment) == merged(so_far, settings).latest_map()
   }
 
   for (x, y), found in plain.checked(scans, 1.0, scoring, 1s, settings.clearance) {
@@ -243,7 +243,7 @@ fn swept(y: Int) -> List<Scan> {
 fn flickering() -> List<Scan> { blocked(10) + cleared(70) + blocked(130) + cleared(190) }
 
 test "a place is reported once it has changed often enough" {
-  mapper = mapper_of(swept(-1) + swept(0) + swept(1) + flickering())
+  mapper = merged(swept(-1) + swept(0) + swept(1) + flickering(), meter_cells)
   door = Cell { x: 2, y: 0 }
   expect mapper.changing_places(4)
     == [Place { cells: [door], bounds: Bounds { low: door, high: door }, changes: 4 }]
@@ -253,7 +253,7 @@ test "a place is reported once it has changed often enough" {
 test "the face of a wall isn't a changing place" {
   scans = swept(each(-1, 1)) + swept(0) + flickering()
   expect changes_after(scans) == 4
-  mapper = mapper_of(scans, Settings { ..meter_cells, clearance: 1 })
+  mapper = merged(scans, Settings { ..meter_cells, clearance: 1 })
   expect mapper.changes_at(Cell { x: 2, y: 0 }) == 0
   expect mapper.changing_places(1).is_empty()
 }

@@ -1,4 +1,5 @@
 import random
+import ../tests/mappers { pairs_of }
 import ../tests/plain
 import ./beam { Point, max_span }
 import ./helpers { cells_in, everywhere }
@@ -7,7 +8,7 @@ import ./tile { Bitmap, Cell }
 fn crossed(from: (Int, Int), to: (Int, Int), wanted: Bitmap = everywhere) -> List<(Int, Int)> {
   (start, end) = (Point { x: from.0, y: from.1 }, Point { x: to.0, y: to.1 })
   wedge = Wedge.of_beam(Beam { from: start, to: end, has_echo: false })
-  cells_in(wedge, start.cell(), wanted).map(cell => (cell.x, cell.y)).sorted()
+  pairs_of(cells_in(wedge, start.cell(), wanted)).sorted()
 }
 
 fn matches_plain(from: (Int, Int), to: (Int, Int)) -> Bool {
@@ -81,6 +82,6 @@ test "a fan's wedge has the cells of a beam that passes through corners" (seed: 
   (columns, rows) = (to.cell().x - from.cell().x, to.cell().y - from.cell().y)
   ray = Beam { from, to, has_echo: false }
   wedge = Wedge.around(ray, (slope, slope), i16(columns.abs()), i16(rows.abs()))
-  expect Set.of(cells_in(wedge, from.cell()).map(cell => (cell.x, cell.y)))
+  expect Set.of(pairs_of(cells_in(wedge, from.cell())))
     .has_all(Set.of(plain.cells_on_line((from.x, from.y), (to.x, to.y))))
 }

@@ -2,16 +2,11 @@
 import floormap { Bounds, Cell, Clearance, Mapper, Place, Scan, Settings }
 import sim
 import tasks
+import ./helpers { merged_whole_and_singly }
+import ./mappers { cells_of, merged, merged_in_batches, pairs_of }
 import ./plain
 import ./samples {
   at, clear, clear_square, comings_and_goings, decisive, hit, origin, random_scans,
-}
-
-// Merges the scans as one batch, and in another run a scan at a time.
-fn mapper_of(scans: [Scan], settings: Settings = decisive) -> Mapper {
-  var mapper = Mapper.new(settings)
-  for batch in scans.chunks(each(scans.size, 1)) { mapper.add(batch) }
-  mapper
 }
 
 fn with_clearance(clearance: Int) -> Settings { Settings { ..decisive, clearance } }
@@ -25,7 +20,7 @@ const changed_twice = Place {
 fn comes_and_goes() -> List<Scan> { [hit(120, 0, 0), clear(180, 0, 0)] }
 
 test "something that comes and goes in the open is a changing place" {
-  mapper = mapper_of(clear_square(60, 0, 0) + comes_and_goes())
+  mapper = merged_whole_and_singly(clear_square(60, 0, 0) + comes_and_goes(), decisive)
   expect mapper.changes_at(origin) == 2
   expect mapper.changing_places(2) == [changed_twice]
 }
@@ -33,7 +28,7 @@ test "something that comes and goes in the open is a changing place" {
 test "the face of a wall isn't a changing place, even if the cells behind it were once cleared" {
   wall = [hit(120, 0, 0), hit(120, 1, 0)]
   flickers = [clear(180, 0, 0), hit(240, 0, 0), clear(300, 0, 0), hit(360, 0, 0)]
-  mapper = mapper_of(clear_square(60, 0, 0) + wall + flickers)
+  mapper = merged_whole_and_singly(clear_square(60, 0, 0) + wall + flickers, decisive)
   expect mapper.changing_places(2).is_empty()
   expect mapper.changes_at(origin) == 1
 }
@@ -41,12 +36,12 @@ test "the face of a wall isn't a changing place, even if the cells behind it wer
 test "one unknown cell in the square keeps a cell from being found free" {
   scans = clear_square(60, 0, 0).filter(scan => scan != clear(60, -2, 2)) + comes_and_goes()
   (clearance, count) = each((2, 0), (1, 2))
-  expect mapper_of(scans, with_clearance(clearance)).changes_at(origin) == count
+  expect merged_whole_and_singly(scans, with_clearance(clearance)).changes_at(origin) == count
 }
 
 test "an obstacle just outside the square makes no difference" {
-  expect mapper_of(clear_square(60, 0, 0) + [hit(60, 3, 0)] + comes_and_goes()).changes_at(origin)
-    == 2
+  scans = clear_square(60, 0, 0) + [hit(60, 3, 0)] + comes_and_goes()
+  expect merged_whole_and_singly(scans, decisive).changes_at(origin) == 2
 }
 
 test "a cell is found free when the last obstacle near it goes, even from another tile" {
@@ -54,21 +49,23 @@ test "a cell is found free when the last obstacle near it goes, even from anothe
   start = clear_square(60, 63, 63) + [hit(60, 63, 63), hit(60, 65, 65), clear(120, 63, 63)]
   later = [clear(180, 65, 65), hit(240, 65, 65)]
   (steps, count) = each((0, 0), (1, 1), (2, 1))
-  mapper = mapper_of(start + later[..steps])
+  mapper = merged_whole_and_singly(start + later[..steps], decisive)
   expect mapper.changes_at(cell) == count
   expect mapper.changes_at(other) == 0
 }
 
 test "the whole square has to be free at one check" {
   start = clear_square(60, 0, 0) + [hit(60, 0, 0), hit(60, 2, 0)]
-  mapper = mapper_of(start + [clear(120, 0, 0), hit(180, -2, 0), clear(180, 2, 0)])
+  scans = start + [clear(120, 0, 0), hit(180, -2, 0), clear(180, 2, 0)]
+  mapper = merged_whole_and_singly(scans, decisive)
   mapper.latest_map().each_known((cell, _) => { expect mapper.changes_at(cell) == 0 })
 }
 
 test "the latest map counts as a check, but leaves no trace" {
-  var mapper = mapper_of(clear_square(60, 0, 0) + [hit(60, 0, 0), clear(80, 0, 0)])
+  scans = clear_square(60, 0, 0) + [hit(60, 0, 0), clear(80, 0, 0)]
+  var mapper = merged_whole_and_singly(scans, decisive)
   expect mapper.changes_at(origin) == 1
-  expect cells_of(mapper, 1) == [origin]
+  expect cells_of(mapper.changing_places(1)) == [origin]
   mapper.add([hit(100, 1, 0)])
   expect mapper.changes_at(origin) == 0
   expect mapper.changing_places(1).is_empty()
@@ -77,7 +74,7 @@ test "the latest map counts as a check, but leaves no trace" {
 test "only a clearance of 0 counts a cell with nothing known around it" {
   scans = [hit(60, 0, 0), clear(120, 0, 0), hit(180, 0, 0)]
   (clearance, count) = each((0, 2), (1, 0), (2, 0))
-  mapper = mapper_of(scans, with_clearance(clearance))
+  mapper = merged_whole_and_singly(scans, with_clearance(clearance))
   expect mapper.changes_at(origin) == count
   expect mapper.changing_places(2) == List.filled(count / 2, changed_twice)
 }
@@ -94,10 +91,6 @@ const corners = [(0, 0), (64, -64), (-128, 192), (4_000_000_000, -4_000_000_000)
 
 type Corner = Int where 0 <= it < 4
 
-fn cells_of(mapper: Mapper, min_changes: Int) -> List<Cell> {
-  mapper.changing_places(min_changes).flat_map(place => place.cells)
-}
-
 test "counts and places match the plain version where tiles meet, in any batches" (
   seed: u32,
   corner: Corner,
@@ -106,15 +99,13 @@ test "counts and places match the plain version where tiles meet, in any batches
 ) {
   set_time_limit(120s)
   scans = comings_and_goings(seed, corners[corner].0, corners[corner].1, clearance + 1, 40)
-  var mapper = Mapper.new(with_clearance(clearance))
-  for batch in scans.chunks(Int(size) + 1) { mapper.add(batch) }
+  mapper = merged_in_batches(scans, Int(size) + 1, with_clearance(clearance))
   findings = plain.checked(scans, 1.0, decisive.scoring, 1m, clearance)
   for (x, y), found in findings {
     expect mapper.changes_at(Cell { x, y }) == plain.changes(found)
   }
 
-  expect cells_of(mapper, 2).map(cell => (cell.x, cell.y)).sorted()
-    == plain.changing_cells(findings, 2)
+  expect pairs_of(cells_of(mapper.changing_places(2))).sorted() == plain.changing_cells(findings, 2)
 }
 
 type Near = Int where -2 <= it <= 2
@@ -127,9 +118,10 @@ test "nothing is reported beside something that never moved, however it flickers
   // A post is hit after every scan, so every check finds it there.
   scans = comings_and_goings(seed, 0, 0, 3, 40)
     .flat_map(scan => [scan, Scan { ..hit(0, x, y), time: scan.time }])
-  var mapper = Mapper.new(decisive)
-  mapper.add(scans)
-  for cell in cells_of(mapper, 1) { expect max((cell.x - x).abs(), (cell.y - y).abs()) > 2 }
+  mapper = merged(scans, decisive)
+  for cell in cells_of(mapper.changing_places(1)) {
+    expect max((cell.x - x).abs(), (cell.y - y).abs()) > 2
+  }
 }
 
 test "a reported cell went between free and occupied that often in the maps themselves" (
@@ -137,10 +129,9 @@ test "a reported cell went between free and occupied that often in the maps them
 ) {
   scans = comings_and_goings(seed, 0, 0, 3, 40)
   checks = List.filled_by(scans[scans.size - 1].time.seconds() / 60 + 3, i => at(60 * (i - 1)))
-  var mapper = Mapper.new(decisive, checks)
-  mapper.add(scans)
+  mapper = merged(scans, decisive, checks)
   maps = checks.map(moment => mapper.map_at(moment))
-  for cell in cells_of(mapper, 1) {
+  for cell in cells_of(mapper.changing_places(1)) {
     var sides = maps.map(map => map.state(cell)).filter(state => state is :free | :occupied)
     sides.dedup()
     expect 1 <= mapper.changes_at(cell) < sides.size
@@ -155,8 +146,7 @@ test "an obstacle in any neighboring tile hides a change until it goes" {
 
   // Only the obstacle's tile is reached after the first check, and the last map has it back.
   start = clear_square(60, cell.x, cell.y, clearance) + [hit(0, cell.x, cell.y), hit(60, x, y)]
-  var mapper = Mapper.new(with_clearance(clearance))
-  mapper.add(start)
+  var mapper = merged(start, with_clearance(clearance))
   expect mapper.changes_at(cell) == 0
   mapper.add([clear(120, x, y), hit(180, x, y)])
   expect mapper.changes_at(cell) == if dx == 0 and dy == 0 { 2 } else { 1 }
@@ -164,10 +154,8 @@ test "an obstacle in any neighboring tile hides a change until it goes" {
 
 test "the clearance changes no map" (seed: u32, clearance: Clearance) {
   scans = comings_and_goings(seed, 0, 0, 3, 40) + random_scans(seed, 20, 70.0, 300)
-  var mapper = Mapper.new(with_clearance(clearance), [at(100)])
-  var without = Mapper.new(with_clearance(0), [at(100)])
-  mapper.add(scans)
-  without.add(scans)
+  mapper = merged(scans, with_clearance(clearance), [at(100)])
+  without = merged(scans, with_clearance(0), [at(100)])
   expect mapper.latest_map() == without.latest_map()
   expect mapper.map_at(at(100)) == without.map_at(at(100))
 }

@@ -3,6 +3,8 @@ import floormap { BadScan, Cell, Change, Mapper, Pose, Scan, Settings, Stay, Win
 import random
 import sim
 import tasks
+import ./helpers { merged_whole_and_singly }
+import ./mappers { cells_of, merged, merged_in_batches, pairs_of }
 import ./plain
 import ./samples {
   at, clear, clear_all, clear_square, comings_and_goings, decisive, empty, hit, hit_all,
@@ -13,13 +15,6 @@ import ./samples {
 const end_of_time = 576_460_752_303
 const all_time = window_of(-end_of_time, end_of_time)
 const first_hour = window_of(0, 3600)
-
-// Merges the scans as one batch, and in another run a scan at a time.
-fn mapper_of(scans: [Scan], settings: Settings = no_clearance) -> Mapper {
-  var mapper = Mapper.new(settings)
-  for batch in scans.chunks(each(scans.size, 1)) { mapper.add(batch) }
-  mapper
-}
 
 fn occupied_at(seconds: Int) -> Change { Change { date: at(seconds), became: :occupied } }
 fn free_at(seconds: Int) -> Change { Change { date: at(seconds), became: :free } }
@@ -32,14 +27,14 @@ fn blocked_twice() -> List<Scan> {
 }
 
 test "a change is dated at the check that saw it, and the last check at the latest scan" {
-  mapper = mapper_of(blocked_twice())
+  mapper = merged_whole_and_singly(blocked_twice(), no_clearance)
   expect mapper.dated_changes(origin) == [occupied_at(120), free_at(240), occupied_at(380)]
   expect mapper.stays([origin]) == [stay(120, 240), stay(380)]
   expect mapper.time_blocked([origin], window_of(0, 3600)) == 2m
 }
 
 test "an empty scan moves the last check as far as the next regular one, unless it's refused" {
-  var mapper = mapper_of(blocked_twice())
+  var mapper = merged_whole_and_singly(blocked_twice(), no_clearance)
   lost = Scan { ..empty(570), pose: Pose { x: F64.nan(), y: 0.0, heading: 0.0 } }
   expect mapper.add([empty(570), lost]) fails BadScan { index: 1, problem: :bad_position }
   expect mapper.dated_changes(origin)[2] == occupied_at(380)
@@ -53,14 +48,14 @@ test "an empty scan moves the last check as far as the next regular one, unless 
 }
 
 test "a scan that's dated far ahead stretches a stay with no end, even if it's empty" {
-  var mapper = mapper_of([hit(60, 0, 0)])
+  var mapper = merged_whole_and_singly([hit(60, 0, 0)], no_clearance)
   expect mapper.time_blocked([origin], first_hour) == 0s
   mapper.add([empty(60 + 10_000 * 86_400)])
   expect mapper.time_blocked([origin], first_hour) == 59m
 }
 
 test "the last check leaves no trace, even if it falls on a regular one" {
-  var mapper = mapper_of([clear(60, 0, 0), hit(80, 0, 0)])
+  var mapper = merged_whole_and_singly([clear(60, 0, 0), hit(80, 0, 0)], no_clearance)
   expect_only_blocked_from(mapper, [80])
   mapper.add([clear(100, 0, 0)])
   expect_only_blocked_from(mapper, [])
@@ -84,7 +79,7 @@ fn places_in(mapper: Mapper, start: Int, end: Int) -> List<(List<Int>, Int)> {
 test "only the changes in a window count toward its places" {
   together = [0, 1, 2].flat_map(x => [clear(60, x, 0), hit(120, x, 0), clear(180, x, 0)])
   apart = [hit(240, 0, 0), hit(240, 2, 0), clear(300, 2, 0)]
-  mapper = mapper_of(together.sorted_by(scan => scan.time) + apart)
+  mapper = merged_whole_and_singly(together.sorted_by(scan => scan.time) + apart, no_clearance)
   expect places_in(mapper, 60, 300) == [([0, 1, 2], 4)]
   expect places_in(mapper, 120, 300) == [([0], 2), ([2], 3)]
   expect places_in(mapper, 120, 299) == [([0], 2), ([2], 2)]
@@ -109,18 +104,19 @@ fn across_a_border() -> List<Scan> {
 }
 
 test "a first finding isn't a change" {
-  expect mapper_of(across_a_border()).dated_changes(right) == [free_at(240)]
+  mapper = merged_whole_and_singly(across_a_border(), no_clearance)
+  expect mapper.dated_changes(right) == [free_at(240)]
 }
 
 test "a stay lasts while enough cells are occupied after each whole check" {
-  mapper = mapper_of(across_a_border())
+  mapper = merged_whole_and_singly(across_a_border(), no_clearance)
   expect mapper.stays([left, right], 1) == [stay(60, 240)]
   expect mapper.stays([left, right], 2) == [stay(180, 240)]
   expect mapper.stays([left, right], Int.max_value()).is_empty()
 }
 
 test "half of a few cells are needed by default, rounded up, and one given twice counts once" {
-  mapper = mapper_of(across_a_border())
+  mapper = merged_whole_and_singly(across_a_border(), no_clearance)
   expect mapper.stays([left, right, Cell { x: 500, y: 500 }]) == [stay(180, 240)]
   expect mapper.stays([left, right, left]) == [stay(60, 240)]
   expect mapper.stays([left, left], 2).is_empty()
@@ -136,7 +132,8 @@ fn outline(corner: Int) -> List<Cell> {
 test "ten cells block a long lane by default, and a number that's given is used as it is" {
   lane = row(0, 100)
   arrives = hit_all(120, row(55, 9)) + [hit(180, 64, 0)]
-  mapper = mapper_of(clear_all(60, lane) + arrives + [clear(300, 55, 0), empty(600)])
+  scans = clear_all(60, lane) + arrives + [clear(300, 55, 0), empty(600)]
+  mapper = merged_whole_and_singly(scans, no_clearance)
   expect mapper.stays(lane) == [stay(180, 300)]
   expect mapper.time_blocked(lane, first_hour) == 2m
   expect mapper.stays(lane, 9) == [stay(120)]
@@ -146,7 +143,7 @@ test "ten cells block a long lane by default, and a number that's given is used 
 }
 
 test "the default stops growing at ten cells" {
-  mapper = mapper_of(hit_all(60, row(0, 9)) + [hit(120, 9, 0)])
+  mapper = merged_whole_and_singly(hit_all(60, row(0, 9)) + [hit(120, 9, 0)], no_clearance)
   expect mapper.stays(row(0, 18)) == [stay(60)]
   expect mapper.stays(row(0, 18) + row(0, 18)) == [stay(60)]
   expect mapper.stays(row(0, each(19, 20, 21, 1000))) == [stay(120)]
@@ -158,7 +155,7 @@ test "a pallet that's put back a little off blocks its place each time" {
     scans += hit_all(comes, outline(corner)) + clear_all(goes, outline(corner))
   }
 
-  mapper = mapper_of(scans)
+  mapper = merged_whole_and_singly(scans, no_clearance)
   places = mapper.changing_places(2)
   expect places.map(place => place.cells.size) == [30]
   cells = each(places[0].cells, square(0, 10))
@@ -168,7 +165,7 @@ test "a pallet that's put back a little off blocks its place each time" {
 
 test "a number of cells below 1 is refused, even with no cells" {
   sim.allow_panics(2)
-  mapper = mapper_of(across_a_border())
+  mapper = merged_whole_and_singly(across_a_border(), no_clearance)
   (cells, needed) = (List.filled(each(0, 1), left), each(0, -1))
   expect tasks.isolated(() => mapper.stays(cells, needed)) fails tasks.StopReport { .. }
   expect tasks.isolated(
@@ -179,7 +176,8 @@ test "a number of cells below 1 is refused, even with no cells" {
 test "a cell is dated free when the last obstacle near it goes, even from another tile" {
   (cell, other) = (Cell { x: 63, y: 63 }, Cell { x: 65, y: 65 })
   start = clear_square(60, 63, 63) + [hit(60, 63, 63), hit(60, 65, 65)]
-  mapper = mapper_of(start + [clear(120, 63, 63), clear(330, 65, 65), empty(1200)], decisive)
+  scans = start + [clear(120, 63, 63), clear(330, 65, 65), empty(1200)]
+  mapper = merged_whole_and_singly(scans, decisive)
   expect mapper.dated_changes(cell) == [free_at(360)]
   expect mapper.dated_changes(other).is_empty()
   expect mapper.stays([cell]) == [stay(60, 360)]
@@ -190,7 +188,7 @@ test "checks with no scan since the one before cost nothing, before 1970 or long
   (check_every, first) = each((1m, -60), (1us, -90))
   last = 20_000 * 86_400
   scans = [clear(-150, 0, 0), hit(-90, 0, 0), clear(last, 0, 0)]
-  mapper = mapper_of(scans, Settings { ..no_clearance, check_every })
+  mapper = merged_whole_and_singly(scans, Settings { ..no_clearance, check_every })
   expect mapper.dated_changes(origin) == [occupied_at(first), free_at(last)]
   expect mapper.stays([origin]) == [stay(first, last)]
   expect mapper.time_blocked([origin], all_time) == 24h * 20_000 - 1s * first
@@ -199,7 +197,7 @@ test "checks with no scan since the one before cost nothing, before 1970 or long
 test "dates are exact at both ends of time, even if the next check would be past its end" {
   (check_every, first) = each((1us, 1 - end_of_time), (Duration.from_seconds(Int.max_value()), 0))
   scans = [clear(-end_of_time, 0, 0), hit(1 - end_of_time, 0, 0), clear(end_of_time, 0, 0)]
-  mapper = mapper_of(scans, Settings { ..no_clearance, check_every })
+  mapper = merged_whole_and_singly(scans, Settings { ..no_clearance, check_every })
   seen = List.filled(Int(check_every == 1us), occupied_at(first))
   expect mapper.dated_changes(origin) == seen + [free_at(end_of_time)]
   expect mapper.time_blocked([origin], all_time).seconds() == end_of_time - first
@@ -227,8 +225,7 @@ fn settings_for(seed: Int) -> Settings { Settings { ..decisive, clearance: seed 
 fn both_versions(seed: Int, size: u8, left_out: u8) -> (Mapper, plain.Findings) {
   (all, settings) = (busy_corner(seed), settings_for(seed))
   scans = all[..all.size - left_out % 16]
-  var mapper = Mapper.new(settings, [at(100)])
-  for batch in scans.chunks(Int(size) + 1) { mapper.add(batch) }
+  mapper = merged_in_batches(scans, Int(size) + 1, settings, [at(100)])
   (mapper, plain.checked(scans, 1.0, settings.scoring, 1m, settings.clearance))
 }
 
@@ -263,8 +260,7 @@ test "places in a window match the plain version, in any batches" (
   for min_changes in 1..=3 {
     expected = plain.changing_cells_in(findings, window.start, window.end, min_changes)
     places = mapper.changing_places_in(window, min_changes)
-    cells = places.flat_map(place => place.cells).map(cell => (cell.x, cell.y))
-    expect cells.sorted() == expected.keys().sorted()
+    expect pairs_of(cells_of(places)).sorted() == expected.keys().sorted()
     for place in places {
       expect place.cells.map(cell => expected[(cell.x, cell.y)]).max() == place.changes
     }
@@ -288,7 +284,7 @@ test "stays match the plain version, in any batches" (seed: u32, size: u8, left_
   set_time_limit(120s)
   (mapper, findings) = both_versions(seed, size, left_out)
   cells = some_cells(seed)
-  pairs = cells.map(cell => (cell.x, cell.y))
+  pairs = pairs_of(cells)
   for needed in numbers_needed {
     expect mapper.stays(cells, needed) == plain.stays(findings, pairs, needed)
   }
@@ -306,13 +302,12 @@ test "short and long lanes have the plain version's stays and time blocked" (see
   }
 
   scans.push(empty(360))
-  var mapper = Mapper.new(no_clearance)
-  mapper.add(scans)
+  mapper = merged(scans, no_clearance)
   findings = plain.checked(scans, 1.0, decisive.scoring, 1m, 0)
 
   // Some cells are given twice, and there may be many that no beam reached.
   cells = lane + lane.first_items(rng.below(8)) + row(100, [0, 0, 1, 200][rng.below(4)])
-  pairs = cells.map(cell => (cell.x, cell.y))
+  pairs = pairs_of(cells)
   for needed in [none, some(rng.between(1, 15))] {
     expect mapper.stays(cells, needed) == plain.stays(findings, pairs, needed)
     minutes = [1, 2, 3, 4, 5].count(m => plain.is_blocked(findings, pairs, needed, at(60 * m)))
@@ -350,7 +345,7 @@ test "the time blocked is the seconds in which the plain version has the cells b
   set_time_limit(120s)
   (mapper, findings) = both_versions(seed, size, 0)
   (cells, needed, window) = (some_cells(seed), numbers_needed[seed % 4], some_window(ends))
-  (pairs, scans) = (cells.map(cell => (cell.x, cell.y)), busy_corner(seed))
+  (pairs, scans) = (pairs_of(cells), busy_corner(seed))
   var expected = 0s
   for second in window.start.seconds()..min(window.end, scans[scans.size - 1].time).seconds() {
     if plain.is_blocked(findings, pairs, needed, at(second)) { expected = expected + 1s }

@@ -3,8 +3,9 @@ import floormap { Cell, Change, FloorMap, Laser, LongestGap, Mapper, Pose, Scan,
 import math { pi }
 import sim
 import tasks
+import ./mappers { finds_gap_at, merged, merged_in_batches, scores_of }
 import ./plain
-import ./samples { at, decisive, gappy_scans, scores_of }
+import ./samples { at, decisive, gappy_scans }
 
 const lost = F32.infinity()
 const laser = Laser { first_angle: 0.0, angle_step: pi / 2.0, min_range: 0.5, max_range: 10.0 }
@@ -20,14 +21,8 @@ fn along_x(ranges: [F32], seconds: Int = 0) -> Scan {
   Scan { ..turning(ranges), time: at(seconds), laser: Laser { ..laser, angle_step: 0.0 } }
 }
 
-fn mapper_of(scans: [Scan], longest_gap: Int) -> Mapper {
-  var mapper = Mapper.new(filling(longest_gap))
-  mapper.add(scans)
-  mapper
-}
-
 fn map_of(ranges: [F32], longest_gap: Int) -> FloorMap {
-  mapper_of([turning(ranges)], longest_gap).latest_map()
+  merged([turning(ranges)], filling(longest_gap)).latest_map()
 }
 
 fn scores_at(map: FloorMap, cells: [(Int, Int)]) -> List<Int?> {
@@ -42,7 +37,7 @@ test "a lost echo's beam stops at the nearer echo beside it" {
 }
 
 test "a beam that's filled in lowers its last cell, and marks no obstacle" {
-  map = mapper_of(List.filled(20, turning([6.0, lost, 3.0])), 1).latest_map()
+  map = merged(List.filled(20, turning([6.0, lost, 3.0])), filling(1)).latest_map()
   expect scores_at(map, [(0, 3), (-3, 0)]) == [-40, 100]
 }
 
@@ -55,7 +50,7 @@ test "a gap that's too long is left whole" {
 test "a gap doesn't wrap around, or go on into another scan" {
   map = map_of([lost, 3.0, 6.0, lost], 1)
   expect scores_at(map, [(2, 0), (0, -5), (4, 0), (0, -7)]) == [-4, -4, none, none]
-  apart = mapper_of([turning([3.0]), turning([lost]), turning([3.0])], 1)
+  apart = merged([turning([3.0]), turning([lost]), turning([3.0])], filling(1))
   expect apart.latest_map().score(Cell { x: 10, y: 0 }) == -4
 }
 
@@ -66,23 +61,15 @@ test "an ignored reading ends a gap, and stays ignored" {
   expect scores_at(other, [(10, 0), (-2, 0), (-4, 0), (0, 1)]) == [-4, -4, none, none]
 }
 
-// Checks a gap of four in a scan of 5,000 readings.
-fn check_gap_from(start: Int) {
-  var ranges = List.filled(5000, F32(3.0))
-  ranges[start..start + 4].fill(lost)
-  beyond = List.filled_by(7, i => (4 + i, 0))
-  expect scores_at(mapper_of([along_x(ranges)], 4).latest_map(), beyond) == List.filled(7, none)
-  expect scores_at(mapper_of([along_x(ranges)], 3).latest_map(), beyond) == List.filled(7, -16)
-}
-
 // A long scan is cut into parts of 2,048 readings, and those into blocks of 16.
 test "a gap is found across the ends of a scan's blocks and parts" {
-  check_gap_from(each(0, 2038, 4086, 4977) + each(0..20))
+  expect finds_gap_at(each(0, 2038, 4086, 4977) + each(0..20))
 }
 
 test "lost echoes no longer clear what's behind a wall" {
   scans = List.filled(5, along_x([5.0], 60)) + List.filled(40, along_x([3.0, lost, 3.0], 120))
-  (filled, whole, behind) = (mapper_of(scans, 1), mapper_of(scans, 0), Cell { x: 5, y: 0 })
+  (filled, whole) = (merged(scans, filling(1)), merged(scans, filling(0)))
+  behind = Cell { x: 5, y: 0 }
   expect filled.latest_map().score(behind) == 100
   expect filled.changes_at(behind) == 0
   expect filled.stays([behind]) == [Stay { start: at(60), end: none }]
@@ -97,7 +84,7 @@ test "a patch that keeps losing its echo becomes a hole in its wall, even if it'
     laser: Laser { ..laser, first_angle: -pi / 2.0 },
   }
 
-  mapper = mapper_of(List.filled(5, along_x([3.0], 60)) + List.filled(40, dark), 4)
+  mapper = merged(List.filled(5, along_x([3.0], 60)) + List.filled(40, dark), filling(4))
   expect scores_at(mapper.latest_map(), [(3, 0), (4, 0)]) == [-40, none]
   expect mapper.dated_changes(Cell { x: 3, y: 0 }) == [Change { date: at(120), became: :free }]
 }
@@ -109,8 +96,7 @@ test "maps and changes match the plain version, in any batches" (
 ) {
   scans = gappy_scans(seed, 16, each(6.0, 70.0))
   settings = Settings { ..decisive, check_every: 2s, clearance: 0, longest_gap }
-  var mapper = Mapper.new(settings)
-  for batch in scans.chunks(Int(size) + 1) { mapper.add(batch) }
+  mapper = merged_in_batches(scans, Int(size) + 1, settings)
   expected = plain.merged(scans, 1.0, settings.scoring, longest_gap)
   expect scores_of(mapper.latest_map()) == expected.scores
   for (x, y), found in plain.checked(scans, 1.0, settings.scoring, 2s, 0, longest_gap) {

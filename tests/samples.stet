@@ -1,5 +1,5 @@
-// Makes scans for tests, and reads maps into the form that the plain version has.
-import floormap { Cell, FloorMap, Laser, Pose, Scan, Scoring, Settings }
+// Scans, cells and settings for tests.
+import floormap { Cell, Laser, Pose, Scan, Scoring, Settings }
 import math
 import random
 
@@ -101,12 +101,6 @@ pub fn gappy_scans(seed: Int, count: Size, reach: F64) -> List<Scan> {
   }
 
   scans.sorted_by(scan => scan.time)
-}
-
-pub fn scores_of(map: FloorMap) -> Map<(Int, Int), Int> {
-  var scores = Map<(Int, Int), Int>()
-  map.each_known((cell, score) => { scores[(cell.x, cell.y)] = score })
-  scores
 }
 
 // With these, the last beam to reach a cell decides its state.

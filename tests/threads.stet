@@ -5,10 +5,9 @@ import cores
 import floormap { Cell, Mapper, Scan, Scoring, Settings, Window }
 import random
 import ../demo/warehouse
+import ./mappers { cells_of, finds_gap_at, merged, merged_in_batches, pairs_of, scores_of }
 import ./plain
-import ./samples {
-  comings_and_goings, decisive, dense_scans, gappy_scans, ping, random_scans, scores_of,
-}
+import ./samples { comings_and_goings, decisive, dense_scans, gappy_scans, random_scans }
 
 data Mismatch { what: Text }
 
@@ -28,24 +27,27 @@ fn main() {
   lossy = with_lost_echoes(scans)
   filled = plain.merged(lossy, 0.1, settings.scoring, longest_gap: 4).scores
 
-  for start in 0..=4996 { check_gap_from(start) }
+  for start in 0..=4996 {
+    if not finds_gap_at(start) { fail Mismatch { what: "the gap at {start}" } }
+  }
+
   for seed in 0..340 { compare_gaps(seed) }
   for seed in 0..300 { compare_generated(seed) }
   for seed in 0..54 { compare_counts(seed) }
 
-  whole_trial = merged(all, Settings {}, moment)
+  whole_trial = merged(all, Settings {}, [moment])
   check_places(whole_trial)
 
   // The limit can only be lowered.
   for threads in [16, 7, 4, 3, 2, 1] {
     cores.at_most(threads)
-    compare(merged(scans, settings, moment), moment, expected, threads)
-    filling = merged(lossy, Settings { ..settings, longest_gap: 4 }, moment)
+    compare(merged(scans, settings, [moment]), moment, expected, threads)
+    filling = merged(lossy, Settings { ..settings, longest_gap: 4 }, [moment])
     if scores_of(filling.latest_map()) != filled {
       fail Mismatch { what: "the map with gaps filled in, on {threads} threads" }
     }
 
-    if merged(all, Settings {}, moment).latest_map() != whole_trial.latest_map() {
+    if merged(all, Settings {}, [moment]).latest_map() != whole_trial.latest_map() {
       fail Mismatch { what: "the whole trial, on {threads} threads" }
     }
   }
@@ -60,12 +62,6 @@ fn with_lost_echoes(scans: [Scan]) -> List<Scan> {
     ..scan,
     ranges: scan.ranges.map(range => if rng.chance(0.2) { F32.infinity() } else { range }),
   })
-}
-
-fn merged(scans: [Scan], chosen: Settings, moment: Moment) -> Mapper {
-  var mapper = Mapper.new(chosen, [moment])
-  mapper.add(scans)
-  mapper
 }
 
 fn compare(mapper: Mapper, moment: Moment, expected: Expected, threads: Int) {
@@ -87,8 +83,7 @@ fn compare_generated(seed: Int) {
   scoring = [Scoring {}, Scoring { hit: 3, miss: 1, lowest: -127, highest: 127 }][seed % 2]
   scans =
     (dense_scans(seed, 60, reach) + random_scans(seed, 20, reach, 5)).sorted_by(scan => scan.time)
-  var mapper = Mapper.new(Settings { cell_size: 1.0, scoring, check_every: 2s })
-  for batch in scans.chunks(30) { mapper.add(batch) }
+  mapper = merged_in_batches(scans, 30, Settings { cell_size: 1.0, scoring, check_every: 2s })
   if scores_of(mapper.latest_map()) != plain.merged(scans, 1.0, scoring).scores {
     fail Mismatch { what: "the generated scans of seed {seed}" }
   }
@@ -96,23 +91,9 @@ fn compare_generated(seed: Int) {
 
 fn compare_gaps(seed: Int) {
   (scans, longest_gap) = (gappy_scans(seed, 60, [6.0, 50.0, 300.0][seed % 3]), seed % 17)
-  var mapper = Mapper.new(Settings { cell_size: 1.0, longest_gap })
-  for batch in scans.chunks(25) { mapper.add(batch) }
+  mapper = merged_in_batches(scans, 25, Settings { cell_size: 1.0, longest_gap })
   if scores_of(mapper.latest_map()) != plain.merged(scans, 1.0, Scoring {}, longest_gap).scores {
     fail Mismatch { what: "the gaps of seed {seed}" }
-  }
-}
-
-// Four lost echoes among 5,000 only clear what's behind the others if the gap is too long.
-fn check_gap_from(start: Int) {
-  var scans = [Scan { ..ping(0, 3.0), ranges: List.filled(5000, 3.0) }]
-  scans[0].ranges[start..start + 4].fill(F32.infinity())
-  for longest_gap in [3, 4] {
-    map = merged(scans, Settings { cell_size: 1.0, longest_gap }, Moment.epoch()).latest_map()
-    expected: Int? = if longest_gap == 3 { -16 } else { none }
-    for x in 4..=10 {
-      if map.score(Cell { x, y: 0 }) != expected { fail Mismatch { what: "the gap at {start}" } }
-    }
   }
 }
 
@@ -124,8 +105,8 @@ fn compare_counts(seed: Int) {
   })
 
   scans = (patches.flatten() + random_scans(seed, 10, 100.0, 900)).sorted_by(scan => scan.time)
-  var mapper = Mapper.new(Settings { ..decisive, clearance })
-  for batch in scans.chunks([1, 40, scans.size][seed / 9 % 3]) { mapper.add(batch) }
+  mapper =
+    merged_in_batches(scans, [1, 40, scans.size][seed / 9 % 3], Settings { ..decisive, clearance })
   findings = plain.checked(scans, 1.0, decisive.scoring, 1m, clearance)
   if not has_counts(mapper, findings) { fail Mismatch { what: "the counts of seed {seed}" } }
   if not has_dates(mapper, findings, Moment.epoch()) {
@@ -134,7 +115,7 @@ fn compare_counts(seed: Int) {
 }
 
 fn has_counts(mapper: Mapper, findings: plain.Findings) -> Bool {
-  changing = mapper.changing_places(2).flat_map(place => place.cells).map(cell => (cell.x, cell.y))
+  changing = pairs_of(cells_of(mapper.changing_places(2)))
   changing.sorted() == plain.changing_cells(findings, 2)
     and findings.all(((x, y), found) => mapper.changes_at(Cell { x, y }) == plain.changes(found))
 }
@@ -145,13 +126,11 @@ fn has_dates(mapper: Mapper, findings: plain.Findings, start: Moment) -> Bool {
   places = mapper.changing_places_in(window, 1)
   expected = plain.changing_cells_in(findings, window.start, window.end, 1)
   findings.all(((x, y), found) => mapper.dated_changes(Cell { x, y }) == plain.dated_changes(found))
-    and places.flat_map(place => pairs_of(place.cells)).sorted() == expected.keys().sorted()
+    and pairs_of(cells_of(places)).sorted() == expected.keys().sorted()
     and places.all(place => {
       mapper.stays(place.cells) == plain.stays(findings, pairs_of(place.cells), none)
     })
 }
-
-fn pairs_of(cells: [Cell]) -> List<(Int, Int)> { cells.map(cell => (cell.x, cell.y)) }
 
 // The door and the pallet are found, and none of the walls and racks.
 fn check_places(mapper: Mapper) {

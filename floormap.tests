@@ -1,12 +1,6 @@
-import ./tests/mappers { cells_of, merged, merged_in_batches, pairs_of, scores_of }
+import ./tests/mappers { merged, merged_in_batches, scores_of }
 import ./tests/plain
-import ./tests/samples { at, dense_scans, ping, random_scans }
-
-const meter_cells = Settings {
-  cell_size: 1.0,
-  scoring: Scoring { hit: 17, miss: 8, lowest: -40, highest: 70, free_at: -20, occupied_at: 35 },
-  clearance: 0,
-}
+import ./tests/samples { at, dense_scans, meter_cells, ping, random_scans }
 
 // The scores of the first cells along x.
 fn first_cells(map: FloorMap) -> List<Int?> { List.filled_by(4, x => map.score(Cell { x, y: 0 })) }
@@ -157,62 +151,6 @@ test "a moment's map is the same whether or not later scans were in its batch" {
   expect mapper.map_at(at(1)) == merged([passing], meter_cells).latest_map()
 }
 
-// Enough beams to leave the cell at x = 2 occupied, or to leave it free.
-fn blocked(seconds: Int) -> List<Scan> { List.filled(20, ping(seconds, 2.0)) }
-fn cleared(seconds: Int) -> List<Scan> { List.filled(20, ping(seconds, 3.0)) }
-
-fn changes_after(scans: [Scan]) -> Int {
-  merged(scans, meter_cells).changes_at(Cell { x: 2, y: 0 })
-}
-
-test "a cell changes each time that a check finds it on the other side" {
-  expect changes_after([]) == 0
-  expect changes_after(blocked(10) + blocked(70)) == 0
-  expect changes_after(blocked(10) + cleared(70)) == 1
-  expect changes_after(cleared(-70) + blocked(-10) + cleared(400_000_000_000)) == 2
-}
-
-test "a check includes a scan from its own moment, and misses what came and went before it" {
-  expect changes_after(cleared(0) + blocked(60) + cleared(61)) == 2
-  expect changes_after(cleared(0) + blocked(59) + cleared(60)) == 0
-}
-
-test "a score that wavers around one threshold isn't changing" {
-  wavering = List.filled_by(30, i => List.filled(5, ping(60 * (i + 1), F32(3 - i % 2)))).flatten()
-  expect changes_after(blocked(0) + wavering) == 0
-  expect changes_after(blocked(0) + wavering + cleared(9000)) == 1
-}
-
-test "asking for changes between batches doesn't add a check" {
-  var mapper = merged(cleared(0) + blocked(10), meter_cells)
-  expect mapper.changes_at(Cell { x: 2, y: 0 }) == 1
-  mapper.add(cleared(20))
-  expect mapper.changes_at(Cell { x: 2, y: 0 }) == 0
-}
-
-test "counts of changes match the plain version" (seed: u32, any_scoring: Scoring, size: u8) {
-  scoring = each(any_scoring, Scoring {
-    hit: 9,
-    miss: 2,
-    lowest: -5,
-    highest: 5,
-    free_at: -2,
-    occupied_at: 3,
-  })
-
-  scans = random_scans(seed, 100, 5.0, 30)
-  settings = Settings { cell_size: 1.0, scoring, check_every: 4s, clearance: each(0, 1) }
-  in_order = scans.sorted_by(each => each.time)
-  mapper = merged_in_batches(in_order, Int(size) + 1, settings, [at(-7), at(8)])
-  findings = plain.checked(scans, 1.0, scoring, 4s, settings.clearance)
-  for (x, y), found in findings {
-    expect mapper.changes_at(Cell { x, y }) == plain.changes(found)
-  }
-
-  reported = pairs_of(cells_of(mapper.changing_places(2)))
-  expect reported.sorted() == plain.changing_cells(findings, 2)
-}
-
 test "dense scans give the plain version's maps and changes, in any batches and runs" (
   seed: u32,
   size: u8,
@@ -233,29 +171,6 @@ test "dense scans give the plain version's maps and changes, in any batches and 
   for (x, y), found in plain.checked(scans, 1.0, scoring, 1s, settings.clearance) {
     expect mapper.changes_at(Cell { x, y }) == plain.changes(found)
   }
-}
-
-// Enough beams to leave the first ten cells of a row free.
-fn swept(y: Int) -> List<Scan> {
-  List.filled(20, Scan { ..ping(0, 10.0), pose: Pose { x: 0.5, y: F64(y) + 0.5, heading: 0.0 } })
-}
-
-fn flickering() -> List<Scan> { blocked(10) + cleared(70) + blocked(130) + cleared(190) }
-
-test "a place is reported once it has changed often enough" {
-  mapper = merged(swept(-1) + swept(0) + swept(1) + flickering(), meter_cells)
-  door = Cell { x: 2, y: 0 }
-  expect mapper.changing_places(4)
-    == [Place { cells: [door], bounds: Bounds { low: door, high: door }, changes: 4 }]
-  expect mapper.changing_places(5).is_empty()
-}
-
-test "the face of a wall isn't a changing place" {
-  scans = swept(each(-1, 1)) + swept(0) + flickering()
-  expect changes_after(scans) == 4
-  mapper = merged(scans, Settings { ..meter_cells, clearance: 1 })
-  expect mapper.changes_at(Cell { x: 2, y: 0 }) == 0
-  expect mapper.changing_places(1).is_empty()
 }
 
 test "a batch of many scans, or of several rounds, matches the plain version" {

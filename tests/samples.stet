@@ -5,6 +5,12 @@ import random
 
 pub fn at(seconds: Int) -> Moment { Moment.from_seconds(seconds) }
 
+pub const meter_cells = Settings {
+  cell_size: 1.0,
+  scoring: Scoring { hit: 17, miss: 8, lowest: -40, highest: 70, free_at: -20, occupied_at: 35 },
+  clearance: 0,
+}
+
 // A scan of one beam along x, from the middle of the square meter at the origin.
 pub fn ping(seconds: Int, range: F32) -> Scan {
   Scan {

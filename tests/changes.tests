@@ -1,12 +1,94 @@
-// A check only finds a cell free if the cells around it are free too.
-import floormap { Bounds, Cell, Clearance, Mapper, Place, Scan, Settings }
+// Counting changes, and finding the places that kept changing.
+import floormap { Bounds, Cell, Clearance, Place, Pose, Scan, Scoring, Settings }
 import sim
 import tasks
 import ./helpers { merged_whole_and_singly }
 import ./mappers { cells_of, merged, merged_in_batches, pairs_of }
 import ./plain
 import ./samples {
-  at, clear, clear_square, comings_and_goings, decisive, hit, origin, random_scans,
+  at, clear, clear_square, comings_and_goings, decisive, hit, meter_cells, origin, ping,
+  random_scans,
+}
+
+// Enough beams to leave the cell at x = 2 occupied, or to leave it free.
+fn blocked(seconds: Int) -> List<Scan> { List.filled(20, ping(seconds, 2.0)) }
+fn cleared(seconds: Int) -> List<Scan> { List.filled(20, ping(seconds, 3.0)) }
+
+fn changes_after(scans: [Scan]) -> Int {
+  merged(scans, meter_cells).changes_at(Cell { x: 2, y: 0 })
+}
+
+test "a cell changes each time that a check finds it on the other side" {
+  expect changes_after([]) == 0
+  expect changes_after(blocked(10) + blocked(70)) == 0
+  expect changes_after(blocked(10) + cleared(70)) == 1
+  expect changes_after(cleared(-70) + blocked(-10) + cleared(400_000_000_000)) == 2
+}
+
+test "a check includes a scan from its own moment, and misses what came and went before it" {
+  expect changes_after(cleared(0) + blocked(60) + cleared(61)) == 2
+  expect changes_after(cleared(0) + blocked(59) + cleared(60)) == 0
+}
+
+test "a score that wavers around one threshold isn't changing" {
+  wavering = List.filled_by(30, i => List.filled(5, ping(60 * (i + 1), F32(3 - i % 2)))).flatten()
+  expect changes_after(blocked(0) + wavering) == 0
+  expect changes_after(blocked(0) + wavering + cleared(9000)) == 1
+}
+
+test "asking for changes between batches doesn't add a check" {
+  var mapper = merged(cleared(0) + blocked(10), meter_cells)
+  expect mapper.changes_at(Cell { x: 2, y: 0 }) == 1
+  mapper.add(cleared(20))
+  expect mapper.changes_at(Cell { x: 2, y: 0 }) == 0
+}
+
+test "counts of changes match the plain version" (seed: u32, any_scoring: Scoring, size: u8) {
+  scoring = each(any_scoring, Scoring {
+    hit: 9,
+    miss: 2,
+    lowest: -5,
+    highest: 5,
+    free_at: -2,
+    occupied_at: 3,
+  })
+
+  scans = random_scans(seed, 100, 5.0, 30)
+  settings = Settings { cell_size: 1.0, scoring, check_every: 4s, clearance: each(0, 1) }
+  in_order = scans.sorted_by(each => each.time)
+  mapper = merged_in_batches(in_order, Int(size) + 1, settings, [at(-7), at(8)])
+  findings = plain.checked(scans, 1.0, scoring, 4s, settings.clearance)
+  for (x, y), found in findings {
+    expect mapper.changes_at(Cell { x, y }) == plain.changes(found)
+  }
+
+  reported = pairs_of(cells_of(mapper.changing_places(2)))
+  expect reported.sorted() == plain.changing_cells(findings, 2)
+}
+
+// Enough beams to leave the first ten cells of a row free.
+fn swept(y: Int) -> List<Scan> {
+  List.filled(20, Scan { ..ping(0, 10.0), pose: Pose { x: 0.5, y: F64(y) + 0.5, heading: 0.0 } })
+}
+
+fn flickering() -> List<Scan> { blocked(10) + cleared(70) + blocked(130) + cleared(190) }
+
+test "a place is reported once it has changed often enough" {
+  mapper = merged(swept(-1) + swept(0) + swept(1) + flickering(), meter_cells)
+  door = Cell { x: 2, y: 0 }
+  expect mapper.changing_places(4)
+    == [Place { cells: [door], bounds: Bounds { low: door, high: door }, changes: 4 }]
+  expect mapper.changing_places(5).is_empty()
+}
+
+// The rest is about the clearance: a check only finds a cell free if those around it are free too.
+
+test "the face of a wall isn't a changing place" {
+  scans = swept(each(-1, 1)) + swept(0) + flickering()
+  expect changes_after(scans) == 4
+  mapper = merged(scans, Settings { ..meter_cells, clearance: 1 })
+  expect mapper.changes_at(Cell { x: 2, y: 0 }) == 0
+  expect mapper.changing_places(1).is_empty()
 }
 
 fn with_clearance(clearance: Int) -> Settings { Settings { ..decisive, clearance } }

@@ -1,6 +1,10 @@
-import ./tests/mappers { merged, merged_in_batches, scores_of }
+import sim
+import tasks
+import ./tests/mappers { merged, merged_in_batches, pairs_of, scores_of }
 import ./tests/plain
-import ./tests/samples { at, dense_scans, meter_cells, ping, random_scans }
+import ./tests/samples {
+  at, clear, dense_scans, empty, hit, meter_cells, no_clearance, origin, ping, random_scans,
+}
 
 // The scores of the first cells along x.
 fn first_cells(map: FloorMap) -> List<Int?> { List.filled_by(4, x => map.score(Cell { x, y: 0 })) }
@@ -47,6 +51,72 @@ test "a refusal says what's wrong" {
     == "can't merge scan 3: it's from before a scan that's already merged"
 }
 
+// Adds a batch, and returns the words of its refusal if there is one.
+fn refusal_of(edit mapper: Mapper, batch: [Scan]) -> Text? {
+  mapper.add(batch) catch refusal { return "{refusal}" }
+  none
+}
+
+test "a refusal names the first bad scan in the order given, and not in time" {
+  var mapper = merged([clear(300, 0, 0)], no_clearance)
+  var batch = [clear(360, 0, 0), clear(240, 0, 0), clear(180, 0, 0)]
+  batch[1].pose.heading = F64.infinity()
+  batch[2].pose.x = F64.nan()
+  expect refusal_of(edit mapper, batch) == "can't merge scan 1: one of its angles isn't finite"
+  batch[1].pose.heading = 0.0
+  expect refusal_of(edit mapper, batch)
+    == "can't merge scan 1: it's from before a scan that's already merged"
+  expect refusal_of(edit mapper, [batch[0], batch[2]])
+    == "can't merge scan 1: its position isn't a number, or is over 2^32 cells from the origin"
+}
+
+test "a scan is refused for its position, then its angles, then its limits, then its reach" {
+  var mapper = Mapper.new(no_clearance), bad = empty(0)
+  bad.pose = Pose { ..bad.pose, x: F64.nan(), heading: F64.infinity() }
+  bad.laser = Laser { ..bad.laser, min_range: 40_000.0, max_range: 30_000.0 }
+  expect refusal_of(edit mapper, [bad])
+    == "can't merge scan 0: its position isn't a number, or is over 2^32 cells from the origin"
+  bad.pose.x = 0.0
+  expect refusal_of(edit mapper, [bad]) == "can't merge scan 0: one of its angles isn't finite"
+  bad.pose.heading = 0.0
+  expect refusal_of(edit mapper, [bad])
+    == "can't merge scan 0: its laser's min_range and max_range leave no range to measure"
+  bad.laser.min_range = 0.0
+  expect refusal_of(edit mapper, [bad])
+    == "can't merge scan 0: its laser's max_range is over 20,000 cells"
+  bad.laser.max_range = 20_000.0
+  expect mapper.add([bad]) succeeds
+}
+
+test "a map and a copy of the mapper are left alone by the original's later scans" {
+  var original = merged([hit(60, 0, 0)], no_clearance)
+  taken = original.latest_map()
+  var copied = copy original
+  original.add([clear(120, 0, 0)])
+  expect taken.score(origin) == 1 and original.latest_map().score(origin) == -1
+  expect original.changes_at(origin) == 1 and copied.changes_at(origin) == 0
+
+  expect original.add([clear(90, 0, 0)]) fails BadScan { index: 0, problem: :too_early }
+  copied.add([clear(90, 0, 0)])
+  expect original.dated_changes(origin) == [Change { date: at(120), became: :free }]
+  expect copied.dated_changes(origin) == [Change { date: at(90), became: :free }]
+}
+
+test "a cell size or an interval of 0 panics" {
+  sim.allow_panics(1)
+  (cell_size, check_every) = each((0.0, 1m), (1.0, 0s))
+  expect tasks.isolated(() => Settings { cell_size, check_every }) fails tasks.StopReport { .. }
+}
+
+fn bounded_by(lowest: i8, highest: i8) -> Scoring { Scoring { lowest, highest } }
+
+test "a score's bounds may be at its thresholds, but one that's short of them panics" {
+  sim.allow_panics(1)
+  expect tasks.isolated(() => bounded_by(-20, 40)) succeeds
+  (lowest, highest) = each((i8(-19), Scoring {}.highest), (Scoring {}.lowest, i8(39)))
+  expect tasks.isolated(() => bounded_by(lowest, highest)) fails tasks.StopReport { .. }
+}
+
 test "sites that are far apart take only the tiles that they reach" {
   far = Scan { ..ping(0, 2.0), pose: Pose { x: -4e9, y: 4e9, heading: 0.0 } }
   mapper = merged([ping(0, 2.0), far], meter_cells)
@@ -75,6 +145,24 @@ test "a tile isn't visited sooner because a wedge overlapped it" {
   (ranges[0], ranges[1], ranges[9], ranges[11]) = (202.0, 202.0, 150.0, 240.0)
   laser = Laser { first_angle: 0.31, angle_step: 0.02, max_range: 300.0 }
   check_tile_order([Scan { ..ping(0, 1.0), laser, ranges }])
+}
+
+data StoppedAt { cell: Cell }
+
+test "a tile's cells are visited row by row, until a visit fails" {
+  scans = [clear(60, 64, 0), clear(60, 0, 1), clear(60, 1, 0), clear(60, 0, 0)]
+  map = merged(scans, no_clearance).latest_map()
+  var visited = List<Cell>()
+  map.each_known((cell, _) => visited.push(cell))
+  expect pairs_of(visited) == [(64, 0), (0, 0), (1, 0), (0, 1)]
+
+  visited.clear()
+  expect map.each_known((cell, _) => {
+    visited.push(cell)
+    if cell == origin { fail StoppedAt { cell } }
+  }) fails StoppedAt { cell: Cell { x: 0, y: 0 } }
+
+  expect pairs_of(visited) == [(64, 0), (0, 0)]
 }
 
 test "stretches of any size match the plain version" (seed: u32, scoring: Scoring, size: u8) {

@@ -1,13 +1,13 @@
 // Counting changes, and finding the places that kept changing.
-import floormap { Bounds, Cell, Clearance, Place, Pose, Scan, Scoring, Settings }
+import floormap { Bounds, Cell, Clearance, Mapper, Place, Pose, Scan, Scoring, Settings }
 import sim
 import tasks
-import ./helpers { merged_whole_and_singly }
+import ./helpers { merged_whole_and_singly, window_of }
 import ./mappers { cells_of, merged, merged_in_batches, pairs_of }
 import ./plain
 import ./samples {
-  at, clear, clear_square, comings_and_goings, decisive, hit, meter_cells, origin, ping,
-  random_scans,
+  at, clear, clear_all, clear_square, comings_and_goings, decisive, hit, hit_all, meter_cells,
+  no_clearance, origin, ping, random_scans,
 }
 
 // Enough beams to leave the cell at x = 2 occupied, or to leave it free.
@@ -79,6 +79,28 @@ test "a place is reported once it has changed often enough" {
   expect mapper.changing_places(4)
     == [Place { cells: [door], bounds: Bounds { low: door, high: door }, changes: 4 }]
   expect mapper.changing_places(5).is_empty()
+}
+
+test "a place can be in several tiles, with or without a window" {
+  pairs = [(63, 63), (64, 64), (65, 63), (-1, 5), (0, 5), (10, -1), (10, 0)]
+  cells = pairs.map(((x, y)) => Cell { x, y })
+  scans = clear_all(60, cells) + hit_all(120, cells) + clear_all(180, cells) + [hit(240, 64, 64)]
+  mapper = merged_whole_and_singly(scans, no_clearance)
+  places = mapper.changing_places(2)
+  expect places.map(place => (pairs_of(place.cells), place.changes))
+    == [([(63, 63), (65, 63), (64, 64)], 3), ([(10, -1), (10, 0)], 2), ([(-1, 5), (0, 5)], 2)]
+  expect places[0].bounds == Bounds { low: Cell { x: 63, y: 63 }, high: Cell { x: 65, y: 64 } }
+
+  in_window = mapper.changing_places_in(window_of(120, 240), 2)
+  expect in_window.map(place => (pairs_of(place.cells), place.changes)) == [([(64, 64)], 2)]
+}
+
+test "a minimum below 1 change panics" {
+  sim.allow_panics(1)
+  min_changes = each(0, -1)
+  expect tasks.isolated(() => Mapper.new().changing_places(min_changes)) fails tasks.StopReport {
+    ..,
+  }
 }
 
 // The rest is about the clearance: a check only finds a cell free if those around it are free too.

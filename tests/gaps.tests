@@ -41,6 +41,15 @@ test "a beam that's filled in lowers its last cell, and marks no obstacle" {
   expect scores_at(map, [(0, 3), (-3, 0)]) == [-40, 100]
 }
 
+test "a chosen moment's map has a beam that's filled in, and not a later one that's left whole" {
+  filled = Scan { ..turning([6.0, lost, 3.0]), time: at(60) }
+  alone = Scan { ..turning([lost]), time: at(120), laser: Laser { ..laser, first_angle: pi / 2.0 } }
+  mapper = merged([filled, alone], filling(1), [at(60)])
+  along_y = [(0, 3), (0, 4), (0, 10)]
+  expect scores_at(mapper.map_at(at(60)), along_y) == [-4, none, none]
+  expect scores_at(mapper.latest_map(), along_y) == [-8, -4, -4]
+}
+
 test "a gap that's too long is left whole" {
   ranges: List<F32> = [3.0, lost, 10.0, 6.0]
   expect scores_at(map_of(ranges, 2), [(0, 2), (-2, 0), (0, 4), (-4, 0)]) == [-4, -4, none, none]

@@ -11,7 +11,7 @@
 pub module
 
 import parallel
-import ./core/bins { Bins, Steps, Visit, visits_to }
+import ./core/bins { Bins, RotationTable, Visit, visits_to }
 import ./core/changes { Changes, Course, Floor }
 import ./core/clearance
 import ./core/gap
@@ -314,7 +314,7 @@ pub fn Mapper.stays(self, cells: [Cell], min_occupied: Int? = none) -> List<Stay
   chosen = Set.of(cells)
   if chosen.is_empty() { return [] }
   needed = min_occupied else min(chosen.size.ceil_div(2), most_needed_by_default)
-  stay.stays_of(@steps_of(chosen), needed)
+  stay.stays_of(@occupancy_steps(chosen), needed)
 }
 
 // Returns how much of a window those stays cover. One with no end counts up to the latest scan.
@@ -337,7 +337,7 @@ pub fn Mapper.time_blocked(
 }
 
 // Lists the findings that changed how many of the chosen cells were occupied.
-fn Mapper.steps_of(self, chosen: Set<Cell>) -> List<Step> {
+fn Mapper.occupancy_steps(self, chosen: Set<Cell>) -> List<Step> {
   claim every moment: Moment {
     stay.count_at(result, moment) == chosen.keys().count(cell => @is_occupied_at(cell, moment))
   }
@@ -349,7 +349,7 @@ fn Mapper.steps_of(self, chosen: Set<Cell>) -> List<Step> {
       stay.count_at(steps, moment) == @occupied_in(keys[..at], chosen.keys(), moment)
     }
 
-    more = @steps_in(key, chosen)
+    more = @occupancy_steps_in(key, chosen)
     prove every moment: Moment {
       stay.count_at(steps + more, moment) == @occupied_in(keys[..at + 1], chosen.keys(), moment)
     } by {
@@ -363,7 +363,7 @@ fn Mapper.steps_of(self, chosen: Set<Cell>) -> List<Step> {
   steps
 }
 
-fn Mapper.steps_in(self, key: tile.Key, chosen: Set<Cell>) -> List<Step> {
+fn Mapper.occupancy_steps_in(self, key: tile.Key, chosen: Set<Cell>) -> List<Step> {
   claim every moment: Moment {
     stay.count_at(result, moment)
       == chosen.keys().count(cell => tile.key_of(cell) == key and @is_occupied_at(cell, moment))
@@ -404,19 +404,25 @@ fn Mapper.merge(edit self, batch: [Scan], stretch_size: Int, run_size: Int = his
     or batch.any(each => @latest_time == each.time)
 
   stretches = stretch.cut(batch, @times, @settings.cell_size, stretch_size)
-  steps = bins.steps_of(batch)
-  for round in stretch.rounds(stretches) { @merge_round(batch, steps, round, run_size) }
+  rotation_table = bins.rotation_table_of(batch)
+  for round in stretch.rounds(stretches) { @merge_round(batch, rotation_table, round, run_size) }
 
   @latest_time = batch.max_by(each => each.time)?.time else @latest_time
 }
 
-fn Mapper.merge_round(edit self, batch: [Scan], steps: Steps, stretches: [Stretch], run_size: Int) {
+fn Mapper.merge_round(
+  edit self,
+  batch: [Scan],
+  rotation_table: RotationTable,
+  stretches: [Stretch],
+  run_size: Int,
+) {
   proved require stretch.is_in_order(stretches)
   claim @goes_on_from(old self, batch.any(each => each.has_echo())),
     @latest_time == old @latest_time
 
   sorted = parallel.map(stretches, each => {
-    binned = Bins.of(each, batch, steps, @settings.cell_size, @settings.longest_gap)
+    binned = Bins.of(each, batch, rotation_table, @settings.cell_size, @settings.longest_gap)
     new_keys = binned.first_reached(key => not @positions.has(key))
     (binned, new_keys)
   })

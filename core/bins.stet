@@ -1,6 +1,6 @@
 // Sorts a stretch's beams by the tiles that they reach, so that each tile can be summarized alone.
 import cpu/simd512
-import ./block { Block, Source, Turns, lanes }
+import ./block { Block, Source, Rotations, lanes }
 import ./directory { Directory, Group, Listing }
 import ./fan { Fan, Lines }
 import ./gap { LongestGap }
@@ -201,27 +201,27 @@ fn list_set_bits() -> [[u8; 8]; 256] {
   lists
 }
 
-// The turns for each angle step in a batch, by the step's bits.
-pub type Steps = Map<u64, Turns>
+// The rotations for each `angle_step` in a batch, by that angle's bits.
+pub type RotationTable = Map<u64, Rotations>
 
-pub fn steps_of(batch: [Scan]) -> Steps {
-  var steps = Map<u64, Turns>()
+pub fn rotation_table_of(batch: [Scan]) -> RotationTable {
+  var rotation_table = Map<u64, Rotations>()
   for each in batch {
     step = each.laser.angle_step
-    steps.get_or_insert_by(step.bits(), () => Turns.of(step)).allow(each.ranges.size)
+    rotation_table.get_or_insert_by(step.bits(), () => Rotations.of(step)).allow(each.ranges.size)
   }
 
-  steps
+  rotation_table
 }
 
 pub simd fn Bins.of(
   stretch: Stretch,
   batch: [Scan],
-  steps: Steps,
+  rotation_table: RotationTable,
   cell_size: F64,
   longest_gap: LongestGap,
 ) -> Bins {
-  from batch, steps
+  from batch, rotation_table
   claim result.span == stretch.span
   claim if result.has_echo() { batch.any(each => each.has_echo()) }
 
@@ -230,8 +230,9 @@ pub simd fn Bins.of(
   for i in stretch.scans {
     invariant if sources.any(source => source.has_echo()) { batch.any(each => each.has_echo()) }
 
-    turns = steps.get(batch[i].laser.angle_step.bits()) else panic("the steps are from this batch")
-    block.add_sources(edit sources, batch[i], turns, cell_size, longest_gap)
+    rotations = rotation_table.get(batch[i].laser.angle_step.bits())
+      else panic("the table is from this batch")
+    block.add_sources(edit sources, batch[i], rotations, cell_size, longest_gap)
   }
 
   blocks = sources.sum(source => source.blocks())

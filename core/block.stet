@@ -15,7 +15,7 @@ const most_blocks = 128
 
 // What a laser's step turns a direction by: from a block's first reading to each of its others, and
 // from the first block to each later one.
-pub type Turns {
+pub type Rotations {
   step: Direction,
   // At least the distance between two directions that are one step apart.
   pub readonly chord: F32,
@@ -24,21 +24,21 @@ pub type Turns {
   to_blocks: List<Direction> = [],
 }
 
-pub fn Turns.of(angle_step: F64) -> Turns {
+pub fn Rotations.of(angle_step: F64) -> Rotations {
   step = scan.direction_of(angle_step)
-  var turns = Turns { step, chord: F32((step.x - 1.0).abs() + step.y.abs()) }
-  var turn = Direction { x: 1.0, y: 0.0 }
+  var rotations = Rotations { step, chord: F32((step.x - 1.0).abs() + step.y.abs()) }
+  var rotation = Direction { x: 1.0, y: 0.0 }
   for k in 0..lanes {
-    (turns.x[k], turns.y[k]) = (turn.x, turn.y)
-    turn = turn.turned_by(step)
+    (rotations.x[k], rotations.y[k]) = (rotation.x, rotation.y)
+    rotation = rotation.turned_by(step)
   }
 
-  turns.to_blocks = [Direction { x: 1.0, y: 0.0 }, turn]
-  turns
+  rotations.to_blocks = [Direction { x: 1.0, y: 0.0 }, rotation]
+  rotations
 }
 
 // Prepares for a scan of this many readings.
-pub fn Turns.allow(edit self, readings: Size) {
+pub fn Rotations.allow(edit self, readings: Size) {
   for index in @to_blocks.size..min(readings.ceil_div(lanes), most_blocks) {
     @to_blocks.push(@to_blocks[index - 1].turned_by(@to_blocks[1]))
   }
@@ -56,7 +56,7 @@ pub type Source {
   offset: Size,
   longest_gap: LongestGap,
   pub readonly origin: Origin,
-  pub readonly turns: read Turns,
+  pub readonly rotations: read Rotations,
   // The direction of its first reading.
   first: Direction,
   subcells_a_meter: F64,
@@ -77,11 +77,11 @@ pub spec fn Source.has_echo(self) -> Bool { @ranges.any(range => @laser.is_echo(
 pub fn add_sources(
   edit sources: List<Source>,
   each: Scan,
-  turns: Turns,
+  rotations: Rotations,
   cell_size: F64,
   longest_gap: LongestGap,
 ) {
-  from each, turns
+  from each, rotations
   claim if not each.has_echo() and not (old sources).any(source => source.has_echo()) {
     not sources.any(source => source.has_echo())
   }
@@ -101,14 +101,14 @@ pub fn add_sources(
   added = magic + 0.5 + F64(doubt) / F64(1 << fraction_bits)
   var first = scan.direction_of(each.pose.heading + each.laser.first_angle)
   for start in 0..each.ranges.size by most_blocks * lanes {
-    if start > 0 { first = turned(first, turns.step, most_blocks * lanes) }
+    if start > 0 { first = turned(first, rotations.step, most_blocks * lanes) }
     sources.push(Source {
       ranges: each.ranges[start..].first_items(most_blocks * lanes),
       whole: each.ranges,
       offset: start,
       longest_gap,
       origin,
-      turns,
+      rotations,
       first,
       subcells_a_meter: F64(subcells) / cell_size,
       laser: each.laser,
@@ -173,11 +173,11 @@ pub inline fn Source.block(self, index: u8) -> Block? {
   readings = @readings(index)
   lengths = @lengths(index, readings)
   var fixed_x = [u64(0); lanes], fixed_y = [u64(0); lanes]
-  first = @first.turned_by(@turns.to_blocks[index])
+  first = @first.turned_by(@rotations.to_blocks[index])
   (first_x, first_y) = (first.x * @subcells_a_meter, first.y * @subcells_a_meter)
   for k in 0..lanes {
-    along_x = first_x.mul_add(@turns.x[k], -first_y * @turns.y[k])
-    along_y = first_x.mul_add(@turns.y[k], first_y * @turns.x[k])
+    along_x = first_x.mul_add(@rotations.x[k], -first_y * @rotations.y[k])
+    along_y = first_x.mul_add(@rotations.y[k], first_y * @rotations.x[k])
     fixed_x[k] = F64(lengths[k]).mul_add(along_x, @start_x).bits()
     fixed_y[k] = F64(lengths[k]).mul_add(along_y, @start_y).bits()
   }
@@ -201,11 +201,11 @@ inline fn fraction(fixed: u64) -> u32 { u32.wrap(fixed) & ((1 << fraction_bits) 
 
 fn Source.ends_one_by_one(self, index: u8) -> ([Reach; lanes], [Reach; lanes]) {
   var x: [Reach; lanes] = [0; lanes], y: [Reach; lanes] = [0; lanes]
-  var direction = turned(@first, @turns.step, Int(index) * lanes)
+  var direction = turned(@first, @rotations.step, Int(index) * lanes)
   for k, length in @lengths(index, @readings(index)) {
     to = @origin.end(direction, length, @cell_size)
     (x[k], y[k]) = (i32(to.x - @origin.point.x), i32(to.y - @origin.point.y))
-    direction = direction.turned_by(@turns.step)
+    direction = direction.turned_by(@rotations.step)
   }
 
   (x, y)

@@ -7,8 +7,8 @@ import ./helpers { beams_in, bins_of }
 import ./scan { Pose }
 
 fn matches_plain(scans: [Scan], cell_size: F64, longest_gap: LongestGap = 0) -> Bool {
-  steps = bins.steps_of(scans)
-  beams_in(bins_of(scans, steps, cell_size, longest_gap))
+  rotation_table = bins.rotation_table_of(scans)
+  beams_in(bins_of(scans, rotation_table, cell_size, longest_gap))
       .map(ray => (ray.to.x, ray.to.y, ray.has_echo))
     == scans.flat_map(each => plain.ends_of(each, cell_size, longest_gap))
 }
@@ -29,11 +29,11 @@ test "a scan of several parts has the ends that turning one by one gives, at the
   ranges = List.filled_by(2 * most_blocks * lanes + each(0, 21), i => 19_990.0 + F32(i % 17))
   pose = Pose { x: 0.37, y: -0.11, heading: 0.0 }
   scans = [Scan { time: Moment.epoch(), pose, laser, ranges }]
-  steps = bins.steps_of(scans)
-  turns = steps.get(laser.angle_step.bits()) else panic("it has this step")
+  rotation_table = bins.rotation_table_of(scans)
+  rotations = rotation_table.get(laser.angle_step.bits()) else panic("it has this step")
 
   var sources = List<Source>(), ends = List<(Int, Int, Bool)>()
-  add_sources(edit sources, scans[0], turns, 1.0, 0)
+  add_sources(edit sources, scans[0], rotations, 1.0, 0)
   for source in sources {
     for i in 0..source.ranges.size {
       beams = source.block(u8(i / lanes)) else panic("it has this block")
@@ -79,10 +79,10 @@ test "no beam of a scan that's accepted is longer than the proofs allow" (headin
   scans = [Scan { time: Moment.epoch(), pose, laser, ranges: List.filled(lanes, F32.infinity()) }]
   expect scans[0].problem(cell_size) is none
 
-  steps = bins.steps_of(scans)
-  turns = steps.get(laser.angle_step.bits()) else panic("it has this step")
+  rotation_table = bins.rotation_table_of(scans)
+  rotations = rotation_table.get(laser.angle_step.bits()) else panic("it has this step")
   var sources = List<Source>()
-  add_sources(edit sources, scans[0], turns, cell_size, 0)
+  add_sources(edit sources, scans[0], rotations, cell_size, 0)
   beams = sources[0].block(0) else panic("it has this block")
   expect beams.valid == u16.max_value()
   for k in 0..lanes {

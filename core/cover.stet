@@ -25,13 +25,13 @@ pub inline fn each_tile(wedges: Wedges<lanes>, count: Int, visit: fn(Key, u16)) 
       end = max(end, lasts[k])
     }
 
-    // Skipping a gap costs more than going through a short one.
+    // Skipping empty columns costs more than going through a few.
     var x = -beyond_reach
     while x <= end {
       invariant x >= -beyond_reach
 
       start = next_column(firsts, lasts, x)
-      x = min(start + longest_gap, end + 1)
+      x = min(start + columns_at_once, end + 1)
       for at in start..x {
         visit(
           Key { x: at, y },
@@ -42,7 +42,8 @@ pub inline fn each_tile(wedges: Wedges<lanes>, count: Int, visit: fn(Key, u16)) 
   }
 }
 
-const longest_gap = 24
+// This many columns of tiles are visited before looking for the next one that a wedge has.
+const columns_at_once = 24
 
 // No beam goes this many cells.
 pub const beyond_reach: i32 = 1 << 15

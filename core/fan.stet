@@ -107,7 +107,7 @@ inline fn lanes_between(first: Lane, last: Lane) -> u16 {
 
 // Beams whose ends are more cells apart than this, sideways, are in separate fans. Most of the
 // cells between them would be looked at for nothing, and `Lines` needs fans to be narrow.
-const widest_gap = 8
+const widest_spacing = 8
 
 // Appends the fans of a block in order, given its position and its source's.
 pub inline fn add_fans(
@@ -136,13 +136,13 @@ pub inline fn add_fans(
 
   leftward = masks.bitmask_x16(k => beams.x[k] < 0)
   downward = masks.bitmask_x16(k => beams.y[k] < 0)
-  turns = (leftward ^ (leftward <<% 1)) | (downward ^ (downward <<% 1))
+  new_quadrant = (leftward ^ (leftward <<% 1)) | (downward ^ (downward <<% 1))
   apart = masks.bitmask_x16(k => {
-    are_apart(lengths[k], lengths[(k + lanes - 1) % lanes], source.turns.chord)
+    are_apart(lengths[k], lengths[(k + lanes - 1) % lanes], source.rotations.chord)
   })
 
   // A bit is set for each beam that's in the same fan as the one before it.
-  joined = beams.valid & (beams.valid <<% 1) & ~turns & ~apart
+  joined = beams.valid & (beams.valid <<% 1) & ~new_quadrant & ~apart
   var firsts = beams.valid & ~joined, lasts = beams.valid & ~(joined >> 1)
   prove every k in 0..lanes {
     wedge.slope_of(beams.x[k], beams.y[k]).bits() <= flattest_bits
@@ -261,7 +261,7 @@ inline fn around(
 // mostly shadow.
 inline fn are_apart(one: F32, other: F32, chord: F32) -> Bool {
   longer = (if one > other { one } else { other }) + F32(32 * subcells)
-  (longer * chord > F32(widest_gap * subcells)) | ((one - other).abs() > longer * 0.25)
+  (longer * chord > F32(widest_spacing * subcells)) | ((one - other).abs() > longer * 0.25)
 }
 
 // The exact test for which of a fan's beams reach a cell, in a mirror that sends them all up and to
@@ -271,20 +271,21 @@ inline fn are_apart(one: F32, other: F32, chord: F32) -> Bool {
 // tells: `0 <= offset + run * y - rise * x < width`. The sums wrap, but a fan that's over 2,800
 // cells long is under 250 wide, so for a cell in its wedge the true result fits 32 bits.
 //
-// Each step of a beam adds 1 to `x + y`, so that tells how far along the line a cell is.
+// Each border that a beam crosses adds 1 to `x + y`, which tells how far along the line a cell is.
 pub type Lines {
   offset: [u32; lanes],
   run: [u32; lanes],
   rise: [u32; lanes],
   width: [u32; lanes],
-  // The steps that each beam takes, the cell that it ends in, and a bit for each one that echoed.
-  steps: [Steps; lanes],
+  // How many borders each beam crosses, the cell that it ends in, and a bit for each that echoed.
+  crossings: [Crossings; lanes],
   end_x: [i32; lanes],
   end_y: [i32; lanes],
   echoes: u16,
 }
 
-type Steps = i32 where 0 <= it < 1 << 17
+// A count of the borders between cells that a beam crosses.
+type Crossings = i32 where 0 <= it < 1 << 17
 
 // The beam in one of a block's lanes, in the fan's mirror.
 pub spec fn Fan.line(self, beams: Block, lane: Lane) -> Line {
@@ -307,7 +308,7 @@ pub inline fn Lines.of(each: Fan, beams: Block) -> Lines {
   (x, y) = each.wedge.mirrored_start()
   members = u32(each.members())
   var offset = [u32(0); lanes], runs = offset, rises = offset, width = offset
-  var steps: [Steps; lanes] = [0; lanes], end_x = [i32(0); lanes], end_y = end_x
+  var crossings: [Crossings; lanes] = [0; lanes], end_x = [i32(0); lanes], end_y = end_x
   for k in 0..lanes {
     (run, rise) = (beams.x[k].abs(), beams.y[k].abs())
     (runs[k], rises[k]) = (run, rise)
@@ -316,12 +317,12 @@ pub inline fn Lines.of(each: Fan, beams: Block) -> Lines {
     corner = run * (2 * subcells - 1 - 2 * u32(y)) + rise * (2 * u32(x) + 1)
     offset[k] = corner >> (subcell_bits + 1)
     width[k] = if (members >> k) & 1 != 0 { max(run + rise, 1) } else { 0 }
-    steps[k] = i32(((u32(x) + run) >> subcell_bits) + ((u32(y) + rise) >> subcell_bits))
+    crossings[k] = i32(((u32(x) + run) >> subcell_bits) + ((u32(y) + rise) >> subcell_bits))
     end_x[k] = block.cell_of(beams.x[k], each.wedge.from_x)
     end_y[k] = block.cell_of(beams.y[k], each.wedge.from_y)
   }
 
-  Lines { offset, run: runs, rise: rises, width, steps, end_x, end_y, echoes: beams.echoes }
+  Lines { offset, run: runs, rise: rises, width, crossings, end_x, end_y, echoes: beams.echoes }
 }
 
 // Returns a bit for each beam that reaches a cell of its wedge, and one for each that hits it.
@@ -338,7 +339,7 @@ pub inline fn Lines.reaching(self, column: i16, row: i16) -> (u16, u16) {
 
   (x, y) = (i32(column.abs()), i32(row.abs()))
   reach = masks.bitmask_x16(k => {
-    (@offset[k] +% @run[k] *% u32(y) -% @rise[k] *% u32(x) < @width[k]) & (x <= @steps[k] - y)
+    (@offset[k] +% @run[k] *% u32(y) -% @rise[k] *% u32(x) < @width[k]) & (x <= @crossings[k] - y)
   })
 
   // This is written so that all but one comparison can be done once for the whole row.

@@ -21,8 +21,8 @@ fn reached(binned: Bins, position: Int) -> Set<(Int, Int, Int)> {
 }
 
 fn check_fans(scans: [Scan]) {
-  steps = bins.steps_of(scans)
-  binned = bins_of(scans, steps, 1.0)
+  rotation_table = bins.rotation_table_of(scans)
+  binned = bins_of(scans, rotation_table, 1.0)
   for position in 0..binned.fans.size {
     var expected = Set<(Int, Int, Int)>()
     for (lane, ray) in members_of(binned, position) {
@@ -59,8 +59,8 @@ test "no cell of a fan's wedge is so far from one of its beams that a sum wraps"
   )
   for doublings in 0..8 {
     scans = [scan_of(heading, F64(1 << doublings) * (1.0 + rng.float()) / F64(ranges[0]), ranges)]
-    steps = bins.steps_of(scans)
-    binned = bins_of(scans, steps, 1.0)
+    rotation_table = bins.rotation_table_of(scans)
+    binned = bins_of(scans, rotation_table, 1.0)
     for position in 0..binned.fans.size { expect furthest_from_beams(binned, position) <= 1 << 40 }
   }
 }
@@ -91,8 +91,8 @@ fn furthest_from_beams(binned: Bins, position: Int) -> Int {
 
 fn sizes_of(scan: Scan) -> List<Int> {
   scans = [scan]
-  steps = bins.steps_of(scans)
-  bins_of(scans, steps, 1.0).fans.map(each => each.members().count_ones())
+  rotation_table = bins.rotation_table_of(scans)
+  bins_of(scans, rotation_table, 1.0).fans.map(each => each.members().count_ones())
 }
 
 test "a fan ends at a lost echo, a bad reading, an axis, a wide gap or the end of a block" {

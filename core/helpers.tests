@@ -1,6 +1,6 @@
 // Shared by the tests of this folder.
 import ./beam { Beam }
-import ./bins { Bins, Steps }
+import ./bins { Bins, RotationTable }
 import ./block { lanes }
 import ./cover
 import ./scan { Scan }
@@ -11,9 +11,14 @@ import ./tile { Bitmap, Cell, Key, side }
 import ./wedge { Wedge, Wedges }
 
 // Sorts the scans into tiles as one stretch, in the order given.
-pub fn bins_of(scans: [Scan], steps: Steps, cell_size: F64, longest_gap: Int = 0) -> Bins {
+pub fn bins_of(
+  scans: [Scan],
+  rotation_table: RotationTable,
+  cell_size: F64,
+  longest_gap: Int = 0,
+) -> Bins {
   stretch = Stretch { span: Span { era: 0, period: 0 }, scans: List.filled_by(scans.size, i => i) }
-  Bins.of(stretch, scans, steps, cell_size, longest_gap)
+  Bins.of(stretch, scans, rotation_table, cell_size, longest_gap)
 }
 
 // Lists a fan's beams, with their lanes.
@@ -31,8 +36,8 @@ pub fn beams_in(binned: Bins) -> List<Beam> {
 
 pub fn beams_of(scan: Scan, cell_size: F64) -> List<Beam> {
   scans = [scan]
-  steps = bins.steps_of(scans)
-  beams_in(bins_of(scans, steps, cell_size))
+  rotation_table = bins.rotation_table_of(scans)
+  beams_in(bins_of(scans, rotation_table, cell_size))
 }
 
 pub const everywhere = Bitmap.of(_ => true)

@@ -127,6 +127,6 @@ internal fn direction_of(angle: F64) -> Direction {
   Direction { x: angle.cos_full_range(), y: angle.sin_full_range() }
 }
 
-internal inline fn Direction.turned_by(self, turn: Direction) -> Direction {
-  Direction { x: @x * turn.x - @y * turn.y, y: @x * turn.y + @y * turn.x }
+internal inline fn Direction.turned_by(self, rotation: Direction) -> Direction {
+  Direction { x: @x * rotation.x - @y * rotation.y, y: @x * rotation.y + @y * rotation.x }
 }

@@ -25,8 +25,8 @@ fn scan_of(ray: Beam) -> Scan {
 // Summarizes the beams in stretches of the given size, and applies those in order.
 fn by_stretches(scoring: Scoring, beams: [Beam], size: Int) -> Map<(Int, Int), Int> {
   scans = beams.map(scan_of)
-  steps = bins.steps_of(scans)
-  binned = scans.chunks(size).map(stretch => bins_of(stretch, steps, 1.0))
+  rotation_table = bins.rotation_table_of(scans)
+  binned = scans.chunks(size).map(stretch => bins_of(stretch, rotation_table, 1.0))
   var visits = Map<Key, List<Visit>>()
   for each in binned {
     for i, key in each.keys { visits.get_or_insert(key, []).push(each.visit(i)) }
@@ -97,8 +97,8 @@ test "tiles that share a place among the recent ones are kept apart" {
 
 test "only the tiles that were reached are summarized, and only cells that were hit may rise" {
   scans = List.filled_by(1000, i => scan_of(along_x(70 + i % 2, true)))
-  steps = bins.steps_of(scans)
-  binned = bins_of(scans, steps, 1.0)
+  rotation_table = bins.rotation_table_of(scans)
+  binned = bins_of(scans, rotation_table, 1.0)
   expect binned.keys.map(key => key.x).sorted() == [0, 1]
   for bin, key in binned.keys {
     rows = binned.visit(bin).hits else []

@@ -7,7 +7,8 @@ spec fn Lines.has(self, k: Lane, line: Line, is_member: Bool) -> Bool {
     and @rise[k] == line.rise
     and @offset[k] == line.under(0, 1) >> (subcell_bits + 1)
     and @width[k] == (if is_member { max(line.run + line.rise, 1) } else { 0 })
-    and @steps[k] == ((line.x + line.run) >> subcell_bits) + ((line.y + line.rise) >> subcell_bits)
+    and @crossings[k]
+      == ((line.x + line.run) >> subcell_bits) + ((line.y + line.rise) >> subcell_bits)
 }
 
 pub spec fn Lines.are_of(self, each: Fan, beams: Block) -> Bool {
@@ -15,7 +16,7 @@ pub spec fn Lines.are_of(self, each: Fan, beams: Block) -> Bool {
 }
 
 spec fn Lines.reaches(self, k: Lane, x: u16, y: u16) -> Bool {
-  @offset[k] +% @run[k] *% u32(y) -% @rise[k] *% u32(x) < @width[k] and x + y <= @steps[k]
+  @offset[k] +% @run[k] *% u32(y) -% @rise[k] *% u32(x) < @width[k] and x + y <= @crossings[k]
 }
 
 proof fn lane_is_exact(lines: Lines, k: Lane, line: Line, is_member: Bool, x: u16, y: u16) {

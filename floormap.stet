@@ -192,7 +192,7 @@ pub fn Mapper.add(edit self, batch: [Scan]) fails BadScan {
   // Nothing but a merged scan makes another too early.
   claim @latest_time == old @latest_time or batch.any(each => @latest_time == each.time)
 
-  @check(batch)
+  @refuse_bad_scans(batch)
   weight = batch.sum(each => stretch.weight_of(each, @settings.cell_size))
   @merge(batch, (weight / stretch.in_a_round).clamp(stretch.lightest, stretch.heaviest))
 }
@@ -386,7 +386,7 @@ spec fn Mapper.refuses(self, each: Scan) -> Bool {
     or (@latest_time is some(latest) and each.time < latest)
 }
 
-fn Mapper.check(self, batch: [Scan]) fails BadScan {
+fn Mapper.refuse_bad_scans(self, batch: [Scan]) fails BadScan {
   claim fails == batch.any(each => @refuses(each))
 
   for index, each in batch {

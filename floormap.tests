@@ -124,7 +124,7 @@ test "sites that are far apart take only the tiles that they reach" {
   expect mapper.latest_map().score(Cell { x: -3_999_999_998, y: 4_000_000_000 }) == 17
 }
 
-fn check_tile_order(scans: [Scan]) {
+fn expect_tile_order(scans: [Scan]) {
   var keys = List<tile.Key>()
   merged(scans, meter_cells).latest_map().each_known((cell, _) => keys.push(tile.key_of(cell)))
   keys.dedup()
@@ -135,7 +135,7 @@ fn check_tile_order(scans: [Scan]) {
 test "cells are visited a tile at a time, in the order that beams first reached the tiles" (
   seed: u32,
 ) {
-  check_tile_order(each(random_scans(seed, 30, 150.0, 40), dense_scans(seed, 5, 200.0)))
+  expect_tile_order(each(random_scans(seed, 30, 150.0, 40), dense_scans(seed, 5, 200.0)))
 }
 
 test "a tile isn't visited sooner because a wedge overlapped it" {
@@ -144,7 +144,7 @@ test "a tile isn't visited sooner because a wedge overlapped it" {
   var ranges = List.filled(12, F32.nan())
   (ranges[0], ranges[1], ranges[9], ranges[11]) = (202.0, 202.0, 150.0, 240.0)
   laser = Laser { first_angle: 0.31, angle_step: 0.02, max_range: 300.0 }
-  check_tile_order([Scan { ..ping(0, 1.0), laser, ranges }])
+  expect_tile_order([Scan { ..ping(0, 1.0), laser, ranges }])
 }
 
 data StoppedAt { cell: Cell }

@@ -121,10 +121,10 @@ pub spec fn Bins.reaching(self, each: Fan, key: Key, slot: Slot) -> (u16, u16) {
 }
 
 // A fan among some visits. It's the position of its visit, and then its own in that stretch.
-pub type Entry { bits: u64 }
+pub type FanId { bits: u64 }
 
-pub inline fn Entry.visit(self) -> u32 { u32(@bits >> 32) }
-pub inline fn Entry.position(self) -> u32 { u32.wrap(@bits) }
+pub inline fn FanId.visit(self) -> u32 { u32(@bits >> 32) }
+pub inline fn FanId.position(self) -> u32 { u32.wrap(@bits) }
 
 // The fans of the visits from `start` on, last first, each as its visit and its position.
 pub spec fn listed(visits: [Visit], start: Int) -> [(Int, Int)] {
@@ -140,26 +140,26 @@ spec fn backward(visit: Int, positions: [Int]) -> [(Int, Int)] {
   positions.reversed().map(position => (visit, position))
 }
 
-pub spec fn pairs(entries: [Entry]) -> [(Int, Int)] {
-  entries.map(entry => (Int(entry.visit()), Int(entry.position())))
+pub spec fn pairs(ids: [FanId]) -> [(Int, Int)] {
+  ids.map(id => (Int(id.visit()), Int(id.position())))
 }
 
 // Lists the fans of some visits, last first.
-pub simd fn last_first(visits: [Visit]) -> List<Entry> {
+pub simd fn last_first(visits: [Visit]) -> List<FanId> {
   claim pairs(result) == listed(visits, 0)
 
   simd512.enable()
   total = visits.sum(visit => visit.groups.sum(group => group.members.count_ones()))
-  var entries = List.filled(total + 8, Entry { bits: 0 }), count: Size = 0
+  var ids = List.filled(total + 8, FanId { bits: 0 }), count: Size = 0
   for i, visit in reverse visits {
-    invariant count <= entries.size, pairs(entries[..count]) == listed(visits, i)
+    invariant count <= ids.size, pairs(ids[..count]) == listed(visits, i)
 
     for j, group in reverse visit.groups {
-      invariant pairs(entries[..count])
+      invariant pairs(ids[..count])
         == listed(visits, i + 1) + backward(i, visit.groups[j..].flat_map(each => each.positions()))
 
-      add_eight(edit entries, edit count, u16(i), group, 8)
-      add_eight(edit entries, edit count, u16(i), group, 0)
+      add_eight(edit ids, edit count, u16(i), group, 8)
+      add_eight(edit ids, edit count, u16(i), group, 0)
       proof positions_join(group, 0, 8, 16)
       proof backward_joins(i, positions_in(group, 0, 8), positions_in(group, 8, 16))
       prove visit.groups[j..].flat_map(each => each.positions())
@@ -167,25 +167,24 @@ pub simd fn last_first(visits: [Visit]) -> List<Entry> {
     }
   }
 
-  entries.truncate(count)
-  entries
+  ids.truncate(count)
+  ids
 }
 
 // Adds the fans in half of a group. Eight are written however many there are, to save a branch.
-inline fn add_eight(edit entries: [Entry], edit count: Size, visit: u16, group: Group, lane: Int) {
+inline fn add_eight(edit ids: [FanId], edit count: Size, visit: u16, group: Group, lane: Int) {
   require lane == 0 or lane == 8
-  claim old count <= count <= entries.size
-  claim pairs(entries[..count])
-    == pairs((old entries)[..old count]) + backward(visit, positions_in(group, lane, lane + 8))
+  claim old count <= count <= ids.size
+  claim pairs(ids[..count])
+    == pairs((old ids)[..old count]) + backward(visit, positions_in(group, lane, lane + 8))
 
   first = (u64(visit) << 32) + group.first + u64(lane)
   byte = u8.wrap(group.members >> lane)
-  edit next = entries[count..count + 8]
-  for k in 0..8 { next[k] = Entry { bits: first + set_bits[byte][k] } }
-  spec written = entries[count..count + 8]
+  edit next = ids[count..count + 8]
+  for k in 0..8 { next[k] = FanId { bits: first + set_bits[byte][k] } }
+  spec written = ids[count..count + 8]
   proof lists_bits(written, visit, group, lane, 0)
-  prove entries[..count + byte.count_ones()]
-    == (old entries)[..count] + written[..byte.count_ones()]
+  prove ids[..count + byte.count_ones()] == (old ids)[..count] + written[..byte.count_ones()]
   count += byte.count_ones()
 }
 
@@ -373,8 +372,8 @@ const whole_tile = Bitmap.of(_ => true)
 simd fn Bins.arrival(self, bin: Int) -> (Int, Int, Int)? {
   key = @keys[bin]
   var search = Search.new()
-  for entry in reverse last_first([@visit(bin)]) {
-    position = entry.position()
+  for id in reverse last_first([@visit(bin)]) {
+    position = id.position()
     each = @fans[position]
     from = @sources[each.source].origin.point
     beams = @block_of(each) else panic("the fan is from this stretch")

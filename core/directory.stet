@@ -37,24 +37,24 @@ pub spec fn Group.positions(self) -> [Int] {
 
 const no_group = Group { first: 0, members: 0 }
 
-// A group that reaches a tile, before and after the tile is looked up.
+// A group that reaches a tile, before and after it's filed under that tile's bin.
 data Found { key: Code, group: Group }
-data Entry { bin: u32, group: Group }
+data Filing { bin: u32, group: Group }
 
 pub type Directory {
   bins: List<Bin> = [],
   numbers: Map<Code, u32> = Map(),
   // A guess at each tile's bin, which saves nearly every lookup.
   recent: List<u32> = List.filled(recent_side * recent_side, 0),
-  entries: List<Entry> = [],
+  filings: List<Filing> = [],
   // Scratch space for `add`.
   found: List<Found> = [],
 }
   claim every bin in 0..@bins.size { @numbers.get(@bins[bin].key) is some(same) and same == bin }
   claim every key, bin in @numbers { bin < @bins.size and @bins[bin].key == key }
-  claim every entry in @entries { entry.bin < @bins.size }
+  claim every filing in @filings { filing.bin < @bins.size }
   claim every bin in 0..@bins.size {
-    @bins[bin].count == @entries.count(entry => entry.bin == bin)
+    @bins[bin].count == @filings.count(filing => filing.bin == bin)
   }
 
 pub spec fn Directory.bin(self, key: Key) -> u32? { @numbers.get(exact_code(key)) }
@@ -66,19 +66,19 @@ pub spec fn Directory.keeps_bins(self, before: Directory) -> Bool {
 }
 
 pub spec fn Directory.only_adds_bins(self, before: Directory) -> Bool {
-  @keeps_bins(before) and @entries == before.entries
+  @keeps_bins(before) and @filings == before.filings
 }
 
 // Whether it lists no fan for a tile that's far from its laser's. `homes` has each laser's tile.
 pub spec fn Directory.is_near(self, homes: [Key]) -> Bool {
-  every entry in @entries { is_near(@bins[entry.bin].key, entry.group, homes) }
+  every filing in @filings { is_near(@bins[filing.bin].key, filing.group, homes) }
 }
 
-pub fn Directory.new(expected_entries: Int) -> Directory {
+pub fn Directory.new(expected_filings: Int) -> Directory {
   claim result.is_near([])
 
   var directory = Directory {}
-  directory.entries.reserve(expected_entries)
+  directory.filings.reserve(expected_filings)
   directory
 }
 
@@ -90,7 +90,7 @@ pub inline fn Directory.bin_of(edit self, key: Key) -> u32 {
 
 inline fn Directory.find(edit self, key: Code) -> u32 {
   claim result < @bins.size and @bins[result].key == key, @keeps_bins(old self)
-  claim @entries == old @entries, @found == old @found
+  claim @filings == old @filings, @found == old @found
 
   at = ((key >> 32) & (recent_side - 1)) * recent_side + (key & (recent_side - 1))
   guess = @recent[at]
@@ -99,7 +99,7 @@ inline fn Directory.find(edit self, key: Code) -> u32 {
 
 fn Directory.find_or_add(edit self, key: Code, at: Int) -> u32 {
   claim result < @bins.size and @bins[result].key == key, @keeps_bins(old self)
-  claim @entries == old @entries, @found == old @found
+  claim @filings == old @filings, @found == old @found
 
   bin = @numbers.get_or_insert(key, u32(@bins.size))
   if bin == @bins.size { @bins.push(Bin { key, count: 0 }) }
@@ -123,7 +123,7 @@ pub simd fn Directory.add(edit self, fans: [Fan], start: Size, home: Key, homes:
     group = fans[first..min(first + lanes, fans.size)]
     for k, each in group { wedges.put(k, each.wedge) }
     cover.each_tile(wedges, group.size, (offset, members) => {
-      invariant @bins == old @bins, @entries == old @entries, count <= @found.size
+      invariant @bins == old @bins, @filings == old @filings, count <= @found.size
       invariant every i in 0..count { is_near(@found[i].key, @found[i].group, homes) }
 
       if count == @found.size { @make_room() }
@@ -144,12 +144,12 @@ pub simd fn Directory.add(edit self, fans: [Fan], start: Size, home: Key, homes:
     found = @found[i]
     bin = @find(found.key)
     @bins[bin].count += 1
-    @entries.push(Entry { bin, group: found.group })
+    @filings.push(Filing { bin, group: found.group })
   }
 }
 
 fn Directory.make_room(edit self) {
-  claim @bins == old @bins, @entries == old @entries, (old @found).is_prefix_of(@found)
+  claim @bins == old @bins, @filings == old @filings, (old @found).is_prefix_of(@found)
 
   @found.grow_by(@found.size + 256, Found { key: 0, group: no_group })
 }
@@ -157,9 +157,9 @@ fn Directory.make_room(edit self) {
 // The fans that may reach the tile `keys[i]` are in `groups[starts[i]..starts[i + 1]]`, in order.
 pub data Listing { keys: List<Key>, starts: List<Int>, groups: List<Group> }
 
-pub spec fn Directory.groups_of(self, bin: Int) -> [Group] { groups_in(@entries, bin) }
+pub spec fn Directory.groups_of(self, bin: Int) -> [Group] { groups_in(@filings, bin) }
 
-// Sorts the entries by counting.
+// Sorts the filings by counting.
 pub fn Directory.finish(take self) -> Listing {
   claim result.starts.size == result.keys.size + 1
   claim every bin in 0..result.keys.size {
@@ -176,8 +176,8 @@ pub fn Directory.finish(take self) -> Listing {
 
   var starts = List<Int>(), total = 0
   for at, bin in @bins {
-    invariant starts.size == at, total == end_of(@entries, at)
-    invariant every i in 0..at { starts[i] == end_of(@entries, i + 1) }
+    invariant starts.size == at, total == end_of(@filings, at)
+    invariant every i in 0..at { starts[i] == end_of(@filings, i + 1) }
 
     total += bin.count
     starts.push(total)
@@ -185,18 +185,18 @@ pub fn Directory.finish(take self) -> Listing {
 
   starts.push(total)
   var groups = List.filled(total, no_group)
-  for at, entry in reverse @entries {
+  for at, filing in reverse @filings {
     invariant starts.size == @bins.size + 1, starts[@bins.size] == total, groups.size == total
-    invariant every bin in 0..@bins.size { is_placed(@entries, at, bin, starts[bin], groups) }
+    invariant every bin in 0..@bins.size { is_placed(@filings, at, bin, starts[bin], groups) }
 
     spec (was, before) = (starts, groups)
-    starts[entry.bin] -= 1
-    groups[starts[entry.bin]] = entry.group
-    prove every bin in 0..@bins.size { is_placed(@entries, at, bin, starts[bin], groups) } by {
-      places_one(@entries, at, bin, was[bin], was[entry.bin], before, groups)
+    starts[filing.bin] -= 1
+    groups[starts[filing.bin]] = filing.group
+    prove every bin in 0..@bins.size { is_placed(@filings, at, bin, starts[bin], groups) } by {
+      places_one(@filings, at, bin, was[bin], was[filing.bin], before, groups)
     }
   }
 
-  prove every bin in 0..@bins.size + 1 { starts[bin] == end_of(@entries, bin) }
+  prove every bin in 0..@bins.size + 1 { starts[bin] == end_of(@filings, bin) }
   Listing { keys: @bins.map(bin => key_from(bin.key)), starts, groups }
 }

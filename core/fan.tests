@@ -20,7 +20,7 @@ fn reached(binned: Bins, position: Int) -> Set<(Int, Int, Int)> {
   cells
 }
 
-fn check_fans(scans: [Scan]) {
+fn expect_exact_fans(scans: [Scan]) {
   rotation_table = bins.rotation_table_of(scans)
   binned = bins_of(scans, rotation_table, 1.0)
   for position in 0..binned.fans.size {
@@ -36,7 +36,7 @@ fn check_fans(scans: [Scan]) {
 }
 
 test "a fan reaches exactly the cells of its beams" (seed: u32) {
-  check_fans(dense_scans(seed, 2, each(3.0, 100.0), each(0.0, 4e9)))
+  expect_exact_fans(dense_scans(seed, 2, each(3.0, 100.0), each(0.0, 4e9)))
 }
 
 fn scan_of(heading: F64, angle_step: F64, take ranges: List<F32>) -> Scan {
@@ -45,7 +45,9 @@ fn scan_of(heading: F64, angle_step: F64, take ranges: List<F32>) -> Scan {
 }
 
 test "the longest fans reach exactly the cells of their beams" {
-  check_fans([scan_of(each(-1e-8, 0.785, 4.712), each(2e-8, 3e-4), List.filled(3, 19_999.9))])
+  expect_exact_fans([
+    scan_of(each(-1e-8, 0.785, 4.712), each(2e-8, 3e-4), List.filled(3, 19_999.9)),
+  ])
 }
 
 // `lines_are_exact` needs this. The widest fans have the largest step that keeps their longest beam

@@ -116,7 +116,7 @@ inline fn in_subcells(meters: F64, cell_size: F64) -> F64 {
 inline fn nearest_point(x: F64, y: F64) -> Point { Point { x: nearest(x), y: nearest(y) } }
 
 inline fn nearest(at: F64) -> Int {
-  (at + 0.5).floor().to_int() else panic("the scan was checked")
+  (at + 0.5).floor().to_int() else panic("the scan has no problem")
 }
 
 // Each reading's direction is the last one's, turned by the laser's step. That costs far less than

@@ -8,7 +8,8 @@ part proofs/search
 
 pub const wedges_at_once = 32
 
-pub type Place = masks.Lane32
+// The position of one of a search's wedges.
+pub type WedgeIndex = masks.Lane32
 
 // This many wedges are one vector.
 const lanes = 8
@@ -22,10 +23,10 @@ pub type Search {
 
 pub inline fn Search.new() -> Search { Search {} }
 
-pub inline fn Search.put(edit self, at: Place, wedge: Wedge) { @wedges.put(at, wedge) }
+pub inline fn Search.put(edit self, at: WedgeIndex, wedge: Wedge) { @wedges.put(at, wedge) }
 
 // Whether a cell was found in a wedge.
-pub inline fn Search.has(self, at: Place, slot: Slot) -> Bool {
+pub inline fn Search.has(self, at: WedgeIndex, slot: Slot) -> Bool {
   claim result
     == (has_bit(@rows[at], slot / side) and has_bit(@cells[slot / side][at], slot % side))
 
@@ -33,7 +34,7 @@ pub inline fn Search.has(self, at: Place, slot: Slot) -> Bool {
 }
 
 // Whether what was found in a wedge is exactly its wanted cells.
-pub spec fn Search.is_done(self, at: Place, key: Key, wanted: Bitmap) -> Bool {
+pub spec fn Search.is_done(self, at: WedgeIndex, key: Key, wanted: Bitmap) -> Bool {
   every slot in 0..area {
     @has(at, slot) == (tile.has(wanted.rows, slot) and @wedges.get(at).covers(key, slot))
   }

@@ -16,7 +16,7 @@ pub const in_a_round = 16
 
 // Roughly the memory that a scan takes once it's sorted into tiles, in readings of a short laser.
 pub fn weight_of(each: Scan, cell_size: F64) -> Int {
-  reach = (F64(each.laser.max_range) / cell_size).to_int() else panic("the scan was checked")
+  reach = (F64(each.laser.max_range) / cell_size).to_int() else panic("the scan has no problem")
   (each.ranges.size + block.lanes) * (1 + reach / 1024)
 }
 

@@ -7,11 +7,11 @@
 // Only the cells that are still open are looked for along a beam.
 import masks
 import cpu/simd512
-import ./bins { Entry, Visit }
+import ./bins { FanId, Visit }
 import ./block { lanes }
 import ./fan { Fan, Lines }
 import ./score { Scoring, Tail }
-import ./search { Place, Search, wedges_at_once }
+import ./search { WedgeIndex, Search, wedges_at_once }
 import ./tile { Bitmap, Key, Slot, area, has, side }
 import ./touch { Touch, with_earlier }
 
@@ -96,9 +96,7 @@ inline fn Summary.add_visits(edit self, scoring: Scoring, key: Key, visits: [Vis
   // for many fans before the next, which lets their loads overlap and keeps branches predictable.
   queue = bins.last_first(visits)
   var found = Search.new()
-  for entry in queue.first_items(wedges_at_once) {
-    visits[entry.visit()].fans.prefetch(entry.position())
-  }
+  for id in queue.first_items(wedges_at_once) { visits[id.visit()].fans.prefetch(id.position()) }
 
   spec fans = bins.pairs(queue)
   var first: Size = 0
@@ -109,18 +107,18 @@ inline fn Summary.add_visits(edit self, scoring: Scoring, key: Key, visits: [Vis
 
     invariant @adds(old self, scoring, key, visits, fans[..first])
 
-    entries = queue[first..min(first + wedges_at_once, queue.size)]
+    ids = queue[first..min(first + wedges_at_once, queue.size)]
     var wide: u32 = 0
-    for i, entry in entries {
+    for i, id in ids {
       invariant every k in 0..i {
-        fan_of(visits, entries[k]) is some(each)
+        fan_of(visits, ids[k]) is some(each)
           and identical(found.wedges.get(k), each.wedge)
           and has_bit(wide, k) == not each.is_single()
       }
 
       invariant every k in i..wedges_at_once { not has_bit(wide, k) }
 
-      each = visits[entry.visit()].fans[entry.position()]
+      each = visits[id.visit()].fans[id.position()]
       found.put(i, each.wedge)
       wide |= u32(not each.is_single()) << i
 
@@ -128,26 +126,17 @@ inline fn Summary.add_visits(edit self, scoring: Scoring, key: Key, visits: [Vis
       visits[later.visit()].fans.prefetch(later.position())
     }
 
-    finders = found.run(entries.size, key, open)
+    finders = found.run(ids.size, key, open)
     tile.each_bit(finders & wide, i => {
-      visit = visits[entries[i].visit()]
-      visit.bins.prefetch_block(visit.fans[entries[i].position()])
+      visit = visits[ids[i].visit()]
+      visit.bins.prefetch_block(visit.fans[ids[i].position()])
     })
 
     spec before = self
-    touched = @add_found(scoring, key, visits, entries, found, finders, wide, proof_only(open))
-    proof adds_in_turn(
-      old self,
-      before,
-      self,
-      scoring,
-      key,
-      visits,
-      fans[..first],
-      bins.pairs(entries),
-    )
+    touched = @add_found(scoring, key, visits, ids, found, finders, wide, proof_only(open))
+    proof adds_in_turn(old self, before, self, scoring, key, visits, fans[..first], bins.pairs(ids))
     open.update(touched, slot => @rooms[slot] != 0)
-    first += entries.size
+    first += ids.size
   }
 
   prove fans == fans[..first] + fans[first..]
@@ -166,39 +155,39 @@ inline fn Summary.add_found(
   scoring: Scoring,
   key: Key,
   visits: [Visit],
-  entries: [Entry],
+  ids: [FanId],
   found: Search,
   finders: u32,
   wide: u32,
   open: ProofOnly<Bitmap>,
 ) -> u64 {
-  proved require entries.size <= wedges_at_once
+  proved require ids.size <= wedges_at_once
   proved require every slot in 0..area {
     if @rooms[slot] != 0 { has(open.rows, slot) }
   }
 
   proved require every at in 0..wedges_at_once {
-    has_bit(finders, at) == (at < entries.size and found.rows[at] != 0)
+    has_bit(finders, at) == (at < ids.size and found.rows[at] != 0)
   }
 
-  proved require every at in 0..entries.size {
-    fan_of(visits, entries[at]) is some(each)
+  proved require every at in 0..ids.size {
+    fan_of(visits, ids[at]) is some(each)
       and is_searched(found, at, key, each, open)
       and has_bit(wide, at) == not each.is_single()
   }
 
-  claim @ceilings == old @ceilings, @adds(old self, scoring, key, visits, bins.pairs(entries))
+  claim @ceilings == old @ceilings, @adds(old self, scoring, key, visits, bins.pairs(ids))
 
   var touched: u64 = 0
   spec var done = 0
   tile.each_bit(finders, i => {
-    invariant 0 <= done <= min(i, entries.size), every k in done..i { not has_bit(finders, k) }
+    invariant 0 <= done <= min(i, ids.size), every k in done..i { not has_bit(finders, k) }
     invariant @ceilings == old @ceilings,
-      @adds(old self, scoring, key, visits, bins.pairs(entries[..done]))
+      @adds(old self, scoring, key, visits, bins.pairs(ids[..done]))
 
     spec before = self
-    proof skips(self, scoring, key, visits, entries[done..i], open)
-    prove bins.pairs(entries[..i]) == bins.pairs(entries[..done]) + bins.pairs(entries[done..i])
+    proof skips(self, scoring, key, visits, ids[done..i], open)
+    prove bins.pairs(ids[..i]) == bins.pairs(ids[..done]) + bins.pairs(ids[done..i])
     proof adds_in_turn(
       old self,
       self,
@@ -206,11 +195,11 @@ inline fn Summary.add_found(
       scoring,
       key,
       visits,
-      bins.pairs(entries[..done]),
-      bins.pairs(entries[done..i]),
+      bins.pairs(ids[..done]),
+      bins.pairs(ids[done..i]),
     )
-    visit = visits[entries[i].visit()]
-    each = visit.fans[entries[i].position()]
+    visit = visits[ids[i].visit()]
+    each = visit.fans[ids[i].position()]
     if (wide >> i) & 1 == 0 {
       @add_beam(scoring, key, each, found, i)
     } else {
@@ -223,15 +212,12 @@ inline fn Summary.add_found(
     }
 
     prove every slot in 0..area {
-      @tail(slot) == with_earlier(
-        scoring,
-        before.tail(slot),
-        visit.touches_of(entries[i].position(), key, slot),
-      )
+      @tail(slot)
+        == with_earlier(scoring, before.tail(slot), visit.touches_of(ids[i].position(), key, slot))
     }
 
-    prove @adds(before, scoring, key, visits, bins.pairs([entries[i]]))
-    prove bins.pairs(entries[..i + 1]) == bins.pairs(entries[..i]) + bins.pairs([entries[i]])
+    prove @adds(before, scoring, key, visits, bins.pairs([ids[i]]))
+    prove bins.pairs(ids[..i + 1]) == bins.pairs(ids[..i]) + bins.pairs([ids[i]])
     proof adds_in_turn(
       old self,
       before,
@@ -239,15 +225,15 @@ inline fn Summary.add_found(
       scoring,
       key,
       visits,
-      bins.pairs(entries[..i]),
-      bins.pairs([entries[i]]),
+      bins.pairs(ids[..i]),
+      bins.pairs([ids[i]]),
     )
     touched |= found.rows[i]
     spec done = i + 1
   })
 
-  proof skips(self, scoring, key, visits, entries[done..], open)
-  prove bins.pairs(entries) == bins.pairs(entries[..done]) + bins.pairs(entries[done..])
+  proof skips(self, scoring, key, visits, ids[done..], open)
+  prove bins.pairs(ids) == bins.pairs(ids[..done]) + bins.pairs(ids[done..])
   proof adds_in_turn(
     old self,
     self,
@@ -255,8 +241,8 @@ inline fn Summary.add_found(
     scoring,
     key,
     visits,
-    bins.pairs(entries[..done]),
-    bins.pairs(entries[done..]),
+    bins.pairs(ids[..done]),
+    bins.pairs(ids[done..]),
   )
   touched
 }
@@ -268,7 +254,7 @@ inline fn Summary.add_beam(
   key: Key,
   single: Fan,
   found: Search,
-  at: Place,
+  at: WedgeIndex,
 ) {
   claim @ceilings == old @ceilings
   claim every slot in 0..area {
@@ -324,7 +310,7 @@ inline fn Summary.add_fan(
   lines: Lines,
   corner: (i32, i32),
   found: Search,
-  at: Place,
+  at: WedgeIndex,
 ) {
   claim @ceilings == old @ceilings
   claim every slot in 0..area {

@@ -36,7 +36,7 @@ fn main() {
   for seed in 0..54 { compare_counts(seed) }
 
   whole_trial = merged(all, Settings {}, [moment])
-  check_places(whole_trial)
+  compare_places(whole_trial)
 
   // The limit can only be lowered.
   for threads in [16, 7, 4, 3, 2, 1] {
@@ -133,7 +133,7 @@ fn has_dates(mapper: Mapper, findings: plain.Findings, start: Moment) -> Bool {
 }
 
 // The door and the pallet are found, and none of the walls and racks.
-fn check_places(mapper: Mapper) {
+fn compare_places(mapper: Mapper) {
   places = mapper.changing_places(3)
   (door, pallet) = (Cell { x: 800, y: 190 }, Cell { x: 250, y: 372 })
   if places.size != 2

@@ -66,7 +66,7 @@ proof fn backward_joins(visit: Int, first: [Int], second: [Int]) {
   claim backward(visit, first + second) == backward(visit, second) + backward(visit, first)
 }
 
-proof fn lists_bits(written: [Entry], visit: u16, group: Group, lane: Int, bit: Int) {
+proof fn lists_bits(written: [FanId], visit: u16, group: Group, lane: Int, bit: Int) {
   spec byte = u8.wrap(group.members >> lane)
 
   require lane == 0 or lane == 8, 0 <= bit <= 8, written.size == 8

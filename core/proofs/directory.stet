@@ -50,38 +50,38 @@ proof fn offset_is_near(home: Key, offset: Key, code: Code, group: Group, homes:
   claim is_near(code, group, homes)
 }
 
-spec fn groups_in(entries: [Entry], bin: Int) -> [Group] {
-  claim result.size == entries.count(entry => entry.bin == bin)
+spec fn groups_in(filings: [Filing], bin: Int) -> [Group] {
+  claim result.size == filings.count(filing => filing.bin == bin)
 
-  entries.filter(entry => entry.bin == bin).map(entry => entry.group)
+  filings.filter(filing => filing.bin == bin).map(filing => filing.group)
 }
 
 // Where the groups of the first few bins end.
-spec fn end_of(entries: [Entry], bins: Int) -> Int {
+spec fn end_of(filings: [Filing], bins: Int) -> Int {
   claim result >= 0
 
   if bins <= 0 {
     0
   } else {
-    end_of(entries, bins - 1) + groups_in(entries, bins - 1).size
+    end_of(filings, bins - 1) + groups_in(filings, bins - 1).size
   }
 }
 
-proof fn ends_rise(entries: [Entry], bins: Int) {
+proof fn ends_rise(filings: [Filing], bins: Int) {
   claim every j in 0..bins + 1 {
-    every i in 0..j + 1 { end_of(entries, i) <= end_of(entries, j) }
+    every i in 0..j + 1 { end_of(filings, i) <= end_of(filings, j) }
   }
 }
 
-// Whether a bin's entries from `done` on are in their places, which begin at `start`.
-spec fn is_placed(entries: [Entry], done: Int, bin: Int, start: Int, groups: [Group]) -> Bool {
-  0 <= done <= entries.size
-    and 0 <= start <= end_of(entries, bin + 1) <= groups.size
-    and groups[start..end_of(entries, bin + 1)] == groups_in(entries[done..], bin)
+// Whether a bin's filings from `done` on are in their places, which begin at `start`.
+spec fn is_placed(filings: [Filing], done: Int, bin: Int, start: Int, groups: [Group]) -> Bool {
+  0 <= done <= filings.size
+    and 0 <= start <= end_of(filings, bin + 1) <= groups.size
+    and groups[start..end_of(filings, bin + 1)] == groups_in(filings[done..], bin)
 }
 
 proof fn places_one(
-  entries: [Entry],
+  filings: [Filing],
   at: Int,
   bin: Int,
   start: Int,
@@ -89,12 +89,12 @@ proof fn places_one(
   before: [Group],
   groups: [Group],
 ) {
-  require 0 <= at < entries.size, 0 <= bin
-  require is_placed(entries, at + 1, bin, start, before),
-    is_placed(entries, at + 1, entries[at].bin, own_start, before)
-  require own_start > 0, groups == before.with_item_at(own_start - 1, entries[at].group)
-  claim is_placed(entries, at, bin, start - Int(bin == entries[at].bin), groups)
+  require 0 <= at < filings.size, 0 <= bin
+  require is_placed(filings, at + 1, bin, start, before),
+    is_placed(filings, at + 1, filings[at].bin, own_start, before)
+  require own_start > 0, groups == before.with_item_at(own_start - 1, filings[at].group)
+  claim is_placed(filings, at, bin, start - Int(bin == filings[at].bin), groups)
 
-  own = Int(entries[at].bin)
-  ends_rise(entries, max(bin, own) + 1)
+  own = Int(filings[at].bin)
+  ends_rise(filings, max(bin, own) + 1)
 }

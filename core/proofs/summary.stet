@@ -1,9 +1,9 @@
 // Lemmas for summary.stet, and the terms that only its proofs use.
 part of summary
 
-spec fn fan_of(visits: [Visit], entry: Entry) -> Fan? {
-  visit = try visits.get(entry.visit())
-  try visit.fans.get(entry.position())
+spec fn fan_of(visits: [Visit], id: FanId) -> Fan? {
+  visit = try visits.get(id.visit())
+  try visit.fans.get(id.position())
 }
 
 // Whether this is another summary with some earlier fans added, which are listed last first.
@@ -48,7 +48,7 @@ proof fn adds_in_turn(
 }
 
 // Whether a search found the open cells of a fan's wedge.
-spec fn is_searched(found: Search, at: Place, key: Key, each: Fan, open: Bitmap) -> Bool {
+spec fn is_searched(found: Search, at: WedgeIndex, key: Key, each: Fan, open: Bitmap) -> Bool {
   every slot in 0..area {
     found.has(at, slot) == (has(open.rows, slot) and each.wedge.covers(key, slot))
   }
@@ -60,23 +60,23 @@ proof fn skips(
   scoring: Scoring,
   key: Key,
   visits: [Visit],
-  entries: [Entry],
+  ids: [FanId],
   open: Bitmap,
 ) {
   require every slot in 0..area {
     if summary.rooms[slot] != 0 { has(open.rows, slot) }
   }
 
-  require every entry in entries {
-    fan_of(visits, entry) is some(each)
+  require every id in ids {
+    fan_of(visits, id) is some(each)
       and every slot in 0..area { not (has(open.rows, slot) and each.wedge.covers(key, slot)) }
   }
 
-  decreases entries.size
-  claim summary.adds(summary, scoring, key, visits, bins.pairs(entries))
+  decreases ids.size
+  claim summary.adds(summary, scoring, key, visits, bins.pairs(ids))
 
-  if entries.last() is some(last) {
-    rest = entries[..entries.size - 1]
+  if ids.last() is some(last) {
+    rest = ids[..ids.size - 1]
     skips(summary, scoring, key, visits, rest, open)
   }
 }

@@ -240,7 +240,7 @@ pub fn Mapper.changes_at(self, cell: Cell) -> Int {
   claim result == @findings(cell).changes
 
   position = @positions.get(tile.key_of(cell)) else return 0
-  @changes[position].at(@floor(), @tiles[position].timeline.now(), cell)
+  @changes[position].count_of(@floor(), @tiles[position].timeline.now(), cell)
 }
 
 // Lists the changes that `changes_at` counts, oldest first. Each has the date of the check that saw
@@ -261,11 +261,7 @@ pub fn Mapper.changing_places(self, min_changes: Int) -> List<Place> {
     every cell in each.cells { @findings(cell).changes >= min_changes }
   }
 
-  found = parallel.filled_by(@tiles.size, position => {
-    @changes[position].at_least(@floor(), @tiles[position].key, min_changes)
-  })
-
-  place.group(Map.of_pairs(found.flatten()))
+  @places_of((each, key) => each.changing_cells(@floor(), key, min_changes))
 }
 
 // The same, but only the changes that are dated in the window count.
@@ -279,11 +275,7 @@ pub fn Mapper.changing_places_in(self, window: Window, min_changes: Int) -> List
 
   if @tiles.is_empty() { return [] }
   dates = @dates()
-  found = parallel.filled_by(@tiles.size, position => {
-    @changes[position].at_least_in(@floor(), @tiles[position].key, window, dates, min_changes)
-  })
-
-  place.group(Map.of_pairs(found.flatten()))
+  @places_of((each, key) => each.changing_cells_in(@floor(), key, window, dates, min_changes))
 }
 
 // Beams only hit a thing's faces, so even a large one occupies few of the cells under it.
@@ -334,6 +326,15 @@ pub fn Mapper.time_blocked(
 
   latest = @latest_time else return 0s
   stay.time_covered(@stays(cells, min_occupied), window, latest)
+}
+
+// Groups cells into places, given a function that lists one tile's with their numbers of changes.
+inline fn Mapper.places_of(
+  self,
+  cells_in: pure fn(Changes, tile.Key) -> List<(Cell, Int)>,
+) -> List<Place> {
+  found = parallel.filled_by(@tiles.size, at => cells_in(@changes[at], @tiles[at].key))
+  place.group(Map.of_pairs(found.flatten()))
 }
 
 // Lists the findings that changed how many of the chosen cells were occupied.

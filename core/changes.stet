@@ -151,22 +151,22 @@ pub spec fn Changes.has_caught_up(
 }
 
 // Counts a cell's changes, including one that a check of the latest map would find.
-pub inline fn Changes.at(self, floor: Floor, own: States, cell: Cell) -> Int {
+pub inline fn Changes.count_of(self, floor: Floor, own: States, cell: Cell) -> Int {
   proved require floor.is_checked(), own == floor.timeline_of(tile.key_of(cell)).now()
   claim result == @findings(floor, cell).changes
 
   // The cells around it only matter if it's just been cleared.
   slot = tile.slot_of(cell)
   if @tally.was_occupied(slot) and tile.has(own.free, slot) {
-    return @tally.changes_with(@found_next(floor, tile.key_of(cell)), slot)
+    return @tally.count_after(@found_next(floor, tile.key_of(cell)), slot)
   }
 
   proof has_latest(floor, @period + 1, cell)
-  @tally.changes_with(own, slot)
+  @tally.count_after(own, slot)
 }
 
 // Lists the cells that changed at least this often, with their counts.
-pub fn Changes.at_least(self, floor: Floor, key: Key, min_changes: Int) -> List<(Cell, Int)> {
+pub fn Changes.changing_cells(self, floor: Floor, key: Key, min_changes: Int) -> List<(Cell, Int)> {
   require min_changes >= 1
   proved require floor.is_checked()
   claim every (cell, changes) in result {
@@ -177,7 +177,7 @@ pub fn Changes.at_least(self, floor: Floor, key: Key, min_changes: Int) -> List<
 
   found = @found_next(floor, key)
   var cells = List<(Cell, Int)>()
-  for y, row in @tally.changed_with(found) {
+  for y, row in @tally.ever_changed_after(found) {
     invariant every (cell, changes) in cells {
       tile.key_of(cell) == key
         and changes
@@ -187,7 +187,7 @@ pub fn Changes.at_least(self, floor: Floor, key: Key, min_changes: Int) -> List<
 
     tile.each_bit(row, x => {
       slot = y * side + x
-      changes = @tally.changes_with(found, slot)
+      changes = @tally.count_after(found, slot)
       if changes >= min_changes { cells.push((key.cell(slot), changes)) }
     })
   }
@@ -217,7 +217,7 @@ pub fn Changes.entries_of(self, floor: Floor, cell: Cell) -> List<Entry> {
 }
 
 // Lists the cells that changed at least this often in a window, with their counts there.
-pub fn Changes.at_least_in(
+pub fn Changes.changing_cells_in(
   self,
   floor: Floor,
   key: Key,

@@ -21,7 +21,11 @@ pub spec fn Findings.after(self, found: State, period: Int) -> Findings {
 }
 
 pub spec fn Findings.changes_after(self, found: State) -> Int {
-  @changes + Int((@last, found) is (:occupied, :free) | (:free, :occupied))
+  @changes + Int(@is_changed_by(found))
+}
+
+spec fn Findings.is_changed_by(self, found: State) -> Bool {
+  (@last, found) is (:occupied, :free) | (:free, :occupied)
 }
 
 pub spec fn Findings.new_turns(self, found: State, period: Int) -> [Turn] {
@@ -51,13 +55,19 @@ pub spec fn Findings.are_in_order(self, period: Int) -> Bool {
     }
 }
 
-// The cells that a check last found free or occupied, and the changes so far. Those are in binary,
-// with a bitmap for each digit, lowest first. So a tile where nothing changes has none.
+// The cells that a check last found free or occupied, and their changes so far.
+//
+// Those are kept in two shapes, for speed. Only the journal has their dates, but it grows with the
+// trial, and counting one cell's changes means reading all of it. After an hour, that's already
+// over 20 times slower than reading the digits. So an answer only uses the journal if it needs
+// dates. Only `check` adds to either, and the claim on `Changes` says that they agree.
 pub type Tally {
   free: Bits = [0; side],
   occupied: Bits = [0; side],
+  // Each cell's count in binary, with a bitmap for each digit, lowest first. A tile where nothing
+  // changes has none.
   digits: List<Box<Bits>> = [],
-  // Oldest first.
+  // Each change, and each first finding of occupied, oldest first.
   pub readonly journal: List<Entry> = [],
 }
   claim every y in 0..side { @free[y] & @occupied[y] == 0 }
@@ -103,20 +113,18 @@ pub simd fn Tally.check(edit self, found: States, period: Int) {
   var carry = [u64(0); side]
   for y in 0..side {
     invariant every row in 0..y {
-      carry[row] == (free[row] & (old @occupied)[row]) | (occupied[row] & (old @free)[row])
+      carry[row] == (old self).changing_in_row(found, row)
         and @free[row] == free[row] | ((old @free)[row] & ~occupied[row])
         and @occupied[row] == occupied[row] | ((old @occupied)[row] & ~free[row])
     }
 
-    carry[y] = (free[y] & @occupied[y]) | (occupied[y] & @free[y])
+    carry[y] = @changing_in_row(found, y)
     @free[y] = free[y] | (@free[y] & ~occupied[y])
     @occupied[y] = occupied[y] | (@occupied[y] & ~free[y])
   }
 
   prove every slot in 0..area {
-    has(carry, slot)
-        == ((has(free, slot) and has(old @occupied, slot))
-          or (has(occupied, slot) and has(old @free, slot)))
+    has(carry, slot) == (old self).findings(slot).is_changed_by(found.state(slot))
       and has(@free, slot)
         == (has(free, slot) or (has(old @free, slot) and not has(occupied, slot)))
       and has(@occupied, slot)
@@ -125,6 +133,14 @@ pub simd fn Tally.check(edit self, found: States, period: Int) {
   }
 
   add_ones(edit @digits, carry)
+}
+
+// Returns the cells of a row that another check would change: those that it finds free after
+// occupied, or the other way round.
+inline fn Tally.changing_in_row(self, found: States, y: Int) -> u64 {
+  require 0 <= y < side
+
+  (found.free[y] & @occupied[y]) | (found.occupied[y] & @free[y])
 }
 
 // Returns what another check would add to the journal.
@@ -200,11 +216,10 @@ inline fn add_to_digit(edit digit: Bits, edit carry: Bits) {
 }
 
 // Returns the count that one cell would have after another check.
-pub inline fn Tally.changes_with(self, found: States, slot: Slot) -> Int {
+pub inline fn Tally.count_after(self, found: States, slot: Slot) -> Int {
   claim result == @findings(slot).changes_after(found.state(slot))
 
-  is_change = (has(@free, slot) and has(found.occupied, slot))
-    or (has(@occupied, slot) and has(found.free, slot))
+  is_change = (@changing_in_row(found, slot / side) >> (slot % side)) & 1 != 0
   @changes(slot) + Int(is_change)
 }
 
@@ -215,21 +230,17 @@ pub inline fn Tally.was_occupied(self, slot: Slot) -> Bool {
 }
 
 // Returns the cells that would have changed at all after another check.
-pub simd fn Tally.changed_with(self, found: States) -> Bits {
+pub simd fn Tally.ever_changed_after(self, found: States) -> Bits {
   claim every slot in 0..area {
     has(result, slot) == (@findings(slot).changes_after(found.state(slot)) > 0)
   }
 
   var changed = [u64(0); side]
-  for y in 0..side {
-    changed[y] = (@occupied[y] & found.free[y]) | (@free[y] & found.occupied[y])
-  }
+  for y in 0..side { changed[y] = @changing_in_row(found, y) }
 
   spec next = changed
   prove every slot in 0..area {
-    has(next, slot)
-      == ((has(@occupied, slot) and has(found.free, slot))
-        or (has(@free, slot) and has(found.occupied, slot)))
+    has(next, slot) == @findings(slot).is_changed_by(found.state(slot))
   }
 
   for at, digit in reverse @digits {

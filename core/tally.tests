@@ -6,7 +6,7 @@ test "each cell's count carries into as many digits as it needs" {
     cells[5] = if check % 2 == 0 { -40 } else { 100 }
     cells[area - 1] = if check / 100 % 2 == 0 { 100 } else { -40 }
     found = States.of(Scoring {}, cells)
-    expect tally.changes_with(found, 5) == check
+    expect tally.count_after(found, 5) == check
     tally.check(found, check)
   }
 

@@ -14,6 +14,7 @@ import parallel
 import ./core/bins { Bins, RotationTable, Visit, visits_to }
 import ./core/changes { Changes, Course, Floor }
 import ./core/clearance
+import ./core/dispatch
 import ./core/gap
 import ./core/grid
 import ./core/history { History }
@@ -448,7 +449,7 @@ fn Mapper.merge_round(
 }
 
 fn Mapper.merge_visits(edit self, visits: [List<(Int, Visit)>], run_size: Int) {
-  proved require are_ready(@tiles, visits)
+  proved require dispatch.are_ready(@tiles, visits)
   claim identical(self, Mapper { ..old self, tiles: @tiles, changes: @changes })
   claim @tiles.size == (old @tiles).size
   claim every position in 0..@tiles.size {
@@ -459,8 +460,8 @@ fn Mapper.merge_visits(edit self, visits: [List<(Int, Visit)>], run_size: Int) {
 
   spec before = self
   spec course = Course { floor: before.floor(), visits }
-  merge_tiles(edit @tiles, visits, run_size)
-  reached = positions_in(visits, @tiles.size)
+  dispatch.merge_tiles(edit @tiles, visits, run_size)
+  reached = dispatch.tiles_visited(visits, @tiles.size)
   floor = Floor { positions: @positions, tiles: @tiles, clearance: @settings.clearance }
   proof shows_its_course(before, floor, visits, reached)
   changes.count(edit @changes, floor, reached, proof_only(course))
@@ -489,115 +490,4 @@ inline fn Mapper.add_tile(edit self, key: tile.Key, span: Span) {
     @tiles.push(History.new(@settings.scoring, key, span.era))
     @changes.push(Changes.new(span.period))
   }
-}
-
-// Merges each stretch's visits, which are listed with the positions of their tiles.
-fn merge_tiles(edit tiles: [History], visits: [List<(Int, Visit)>], run_size: Int) {
-  proved require are_ready(tiles, visits), tiles.all(each => each.timeline.past.is_empty())
-  claim tiles.size == (old tiles).size
-  claim every position in 0..tiles.size {
-    spec (before, own) = ((old tiles)[position], visits_to(visits, position))
-    tiles[position].is_merged(before, own) and tiles[position].went_through(before, own)
-  }
-
-  // The other cores wait for whatever isn't in a parallel loop, so that's kept to a counting sort.
-  (starts, order) = order_by_tile(visits, tiles.size)
-  prove every position in 0..tiles.size {
-    tiles[position].can_merge(visits_to(visits, position))
-  } by {
-    can_merge_own(tiles, visits, position)
-  }
-
-  tiles.parallel_each((position, edit each) => {
-    merge_own(edit each, position, visits, order[starts[position]..starts[position + 1]], run_size)
-  })
-}
-
-// Lists each tile that has a visit, once.
-fn positions_in(visits: [List<(Int, Visit)>], tiles: Size) -> List<Int> {
-  claim every in_stretch in visits {
-    every (position, _) in in_stretch { result.has(position) }
-  }
-
-  var is_listed = List.filled(tiles, false), found = List<Int>()
-  for in_stretch in visits {
-    for (position, _) in in_stretch {
-      if not replace(edit is_listed[position], true) { found.push(position) }
-    }
-  }
-
-  found
-}
-
-// Merges one tile's visits, given their places in `visits`. Only its claims need its position.
-inline fn merge_own(
-  edit each: History,
-  _position: Int,
-  visits: [List<(Int, Visit)>],
-  places: [(u32, u32)],
-  run_size: Int,
-) {
-  proved require are_own(visits, _position, places), each.can_merge(visits_to(visits, _position))
-  proved require each.timeline.past.is_empty()
-  claim each.is_merged(old each, visits_to(visits, _position))
-  claim each.went_through(old each, visits_to(visits, _position))
-
-  own = places.map(((i, j)) => visits[i][j].1)
-  proof own_are_visits(visits, _position, places, own)
-  each.merge(own, run_size)
-}
-
-// Returns where each tile's visits start in a list, and the list, which has each one's positions in
-// `visits`. A tile's stay in time order.
-fn order_by_tile(visits: [List<(Int, Visit)>], tiles: Size) -> (List<Int>, List<(u32, u32)>) {
-  proved require every in_stretch in visits {
-    every (position, _) in in_stretch { 0 <= position < tiles }
-  }
-
-  claim result.0.size == tiles + 1
-  claim every position in 0..tiles {
-    0 <= result.0[position] <= result.0[position + 1] <= result.1.size
-      and are_own(visits, position, result.1[result.0[position]..result.0[position + 1]])
-  }
-
-  var starts = List.filled(tiles + 1, 0)
-  for i, in_stretch in visits {
-    invariant starts.size == tiles + 1, are_counted(visits, starts, i, 0), starts[tiles] == 0
-
-    for j, (position, _) in in_stretch {
-      invariant starts.size == tiles + 1, are_counted(visits, starts, i, j), starts[tiles] == 0
-
-      starts[position] += 1
-    }
-  }
-
-  for position in 0..tiles {
-    invariant starts.size == tiles + 1,
-      every p in 0..tiles + 1 {
-        starts[p] == if p <= position { end_of(visits, p + 1) } else { picks(visits, p, 0, 0).size }
-      }
-
-    starts[position + 1] += starts[position]
-  }
-
-  var order = List.filled(starts[tiles], (u32(0), u32(0)))
-  for i, in_stretch in reverse visits {
-    invariant starts.size == tiles + 1,
-      starts[tiles] == end_of(visits, tiles),
-      order.size == starts[tiles]
-    invariant every p in 0..tiles { is_placed(visits, p, i, 0, starts[p], order) }
-
-    for j, (position, _) in reverse in_stretch {
-      invariant every p in 0..tiles { is_placed(visits, p, i, j, starts[p], order) }
-
-      spec (was, before) = (starts, order)
-      starts[position] -= 1
-      order[starts[position]] = (u32(i), u32(j))
-      prove every p in 0..tiles { is_placed(visits, p, i, j, starts[p], order) } by {
-        places_one(visits, p, u32(i), u32(j), was[p], was[position], before, order)
-      }
-    }
-  }
-
-  (starts, order)
 }

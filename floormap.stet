@@ -1,12 +1,18 @@
-// Merges laser scans from robot runs into a floor map, on all cores.
+// Merges laser scans from robot runs into a floor map, on all cores. It also finds the places that
+// kept changing, the dates of their changes, and the stays during which some cells were blocked.
 //
-//     var mapper = floormap.Mapper.new(moments: [noon])
+//     var mapper = Mapper.new(Settings { longest_gap: 4 }, moments: [noon])
 //     mapper.add(scans)
 //     (at_noon, at_end) = (mapper.map_at(noon), mapper.latest_map())
 //     places = mapper.changing_places(min_changes: 4)
+//     changes = mapper.dated_changes(cell)
+//     stays = mapper.stays(lane)
+//     blocked = mapper.time_blocked(lane, Window { start: noon, end: noon + 1h })
 //
-// Every cell ends up exactly as if the beams had been applied one by one in time order. Threads
-// summarize stretches of time separately, and each tile then applies those summaries in order.
+// Every answer is exactly as if the beams had been applied one by one in time order.
+//
+// This file has all that a caller imports, and README.md explains its terms. The mapper's insides
+// are in core/mapper/, where terms.stet defines the spec functions that the claims here use.
 
 pub module
 
@@ -30,7 +36,7 @@ import ./core/tally { Findings }
 import ./core/tile
 import ./core/touch
 
-part core/proofs/floormap
+part core/mapper/merging, core/mapper/answers, core/mapper/terms, core/proofs/floormap
 
 pub type Scan = scan.Scan
 pub type Pose = scan.Pose
@@ -80,12 +86,14 @@ NotChosen is Shown {
   }
 }
 
+// Merges batches of scans, and answers questions about all those so far.
 pub type Mapper {
   settings: Settings,
   times: Schedule,
   tiles: List<History> = [],
   // Each of those tiles' changes.
   changes: List<Changes> = [],
+  // Where each tile is in those two lists.
   positions: Map<tile.Key, Int> = Map(),
   latest_time: Moment? = none,
 }
@@ -94,75 +102,6 @@ pub type Mapper {
   claim every at, each in @tiles {
     @positions.get(each.key) == at and each.scoring == @settings.scoring
   }
-
-// A cell's score, or `unknown`.
-spec fn Mapper.cell(self, cell: Cell) -> i8 {
-  position = @positions.get(tile.key_of(cell)) else return score.unknown
-  @tiles[position].cell(tile.slot_of(cell))
-}
-
-// The same at the end of an era.
-spec fn Mapper.cell_after(self, era: Int, cell: Cell) -> i8 {
-  position = @positions.get(tile.key_of(cell)) else return score.unknown
-  @tiles[position].cell_after(era, [], tile.slot_of(cell))
-}
-
-// What's been found of a cell before a period, after some more visits.
-spec fn Mapper.findings_before(
-  self,
-  period: Int,
-  visits: [List<(Int, Visit)>],
-  cell: Cell,
-) -> Findings {
-  position = @positions.get(tile.key_of(cell)) else return Findings {}
-  @changes[position].findings_before(Course { floor: @floor(), visits }, period, cell)
-}
-
-// What's been found of a cell, if the latest map counts as one last check.
-spec fn Mapper.findings(self, cell: Cell) -> Findings {
-  position = @positions.get(tile.key_of(cell)) else return Findings {}
-  @changes[position].findings(@floor(), cell)
-}
-
-// Nothing is dated until a scan is merged, so until then any moment will do.
-spec fn Mapper.dates_so_far(self) -> Dates { @times.dates(@latest_time else Moment.epoch()) }
-
-// Whether a cell's last finding by a moment is occupied.
-spec fn Mapper.is_occupied_at(self, cell: Cell, moment: Moment) -> Bool {
-  journal.is_occupied_at(@findings(cell).turns, @dates_so_far(), moment)
-}
-
-// Whether the checks have found what they would if some visits' beams had been applied to `before`
-// one by one, by any period from the last visit's on.
-spec fn Mapper.has_counted(self, before: Mapper, visits: [List<(Int, Visit)>]) -> Bool {
-  every cell: Cell {
-    every period: Int {
-      if before.has_reached(period, visits, cell) {
-        @findings_before(period, [], cell) == before.findings_before(period, visits, cell)
-      }
-    }
-  }
-}
-
-// Whether a cell's tile is in the map, and neither it nor any visit is from after a period.
-spec fn Mapper.has_reached(self, period: Int, visits: [List<(Int, Visit)>], cell: Cell) -> Bool {
-  position = @positions.get(tile.key_of(cell)) else return false
-  @changes[position].period <= period and every in_stretch in visits {
-    every (_, visit) in in_stretch { visit.bins.span.period <= period }
-  }
-}
-
-spec fn Mapper.is_in_bounds(self, map: FloorMap) -> Bool {
-  every cell: Cell { touch.is_valid_cell(@settings.scoring, map.cell(cell)) }
-}
-
-// Whether every cell that was known still is, and no score has risen unless there was an echo.
-spec fn Mapper.goes_on_from(self, before: Mapper, has_echo: Bool) -> Bool {
-  identical(@settings, before.settings) and @times == before.times and every cell: Cell {
-    (before.cell(cell) == score.unknown or @cell(cell) != score.unknown)
-      and (has_echo or touch.is_no_higher(@cell(cell), before.cell(cell)))
-  }
-}
 
 // The scans themselves aren't kept, so the moments for `map_at` have to be chosen here. They may be
 // in any order. Each costs a copy of the tiles that beams reached since the one before it.
@@ -327,167 +266,4 @@ pub fn Mapper.time_blocked(
 
   latest = @latest_time else return 0s
   stay.time_covered(@stays(cells, min_occupied), window, latest)
-}
-
-// Groups cells into places, given a function that lists one tile's with their numbers of changes.
-inline fn Mapper.places_of(
-  self,
-  cells_in: pure fn(Changes, tile.Key) -> List<(Cell, Int)>,
-) -> List<Place> {
-  found = parallel.filled_by(@tiles.size, at => cells_in(@changes[at], @tiles[at].key))
-  place.group(Map.of_pairs(found.flatten()))
-}
-
-// Lists the findings that changed how many of the chosen cells were occupied.
-fn Mapper.occupancy_steps(self, chosen: Set<Cell>) -> List<Step> {
-  claim every moment: Moment {
-    stay.count_at(result, moment) == chosen.keys().count(cell => @is_occupied_at(cell, moment))
-  }
-
-  keys = Set.of(chosen.keys().map(tile.key_of)).keys()
-  var steps = List<Step>()
-  for at, key in keys {
-    invariant every moment: Moment {
-      stay.count_at(steps, moment) == @occupied_in(keys[..at], chosen.keys(), moment)
-    }
-
-    more = @occupancy_steps_in(key, chosen)
-    prove every moment: Moment {
-      stay.count_at(steps + more, moment) == @occupied_in(keys[..at + 1], chosen.keys(), moment)
-    } by {
-      one_more_tile(self, keys, at, chosen.keys(), moment)
-    }
-
-    steps.append(more)
-  }
-
-  prove every cell in chosen.keys() { keys.has(tile.key_of(cell)) }
-  steps
-}
-
-fn Mapper.occupancy_steps_in(self, key: tile.Key, chosen: Set<Cell>) -> List<Step> {
-  claim every moment: Moment {
-    stay.count_at(result, moment)
-      == chosen.keys().count(cell => tile.key_of(cell) == key and @is_occupied_at(cell, moment))
-  }
-
-  position = @positions.get(key) else return []
-  @changes[position].steps(@floor(), key, chosen, @dates())
-}
-
-fn Mapper.dates(self) -> Dates {
-  @times.dates(@latest_time else panic("nothing is found until a scan is merged"))
-}
-
-inline fn Mapper.floor(self) -> Floor {
-  Floor { positions: @positions, tiles: @tiles, clearance: @settings.clearance }
-}
-
-spec fn Mapper.refuses(self, each: Scan) -> Bool {
-  each.problem(@settings.cell_size) is not none
-    or (@latest_time is some(latest) and each.time < latest)
-}
-
-fn Mapper.refuse_bad_scans(self, batch: [Scan]) fails BadScan {
-  claim fails == batch.any(each => @refuses(each))
-
-  for index, each in batch {
-    if each.problem(@settings.cell_size) is some(problem) { fail BadScan { index, problem } }
-    if @latest_time is some(latest) and each.time < latest {
-      fail BadScan { index, problem: :too_early }
-    }
-  }
-}
-
-fn Mapper.merge(edit self, batch: [Scan], stretch_size: Int, run_size: Int = history.longest_run) {
-  claim @goes_on_from(old self, batch.any(each => each.has_echo()))
-  claim every each in batch { @latest_time is some(latest) and each.time <= latest }
-  claim (batch.is_empty() and @latest_time == old @latest_time)
-    or batch.any(each => @latest_time == each.time)
-
-  stretches = stretch.cut(batch, @times, @settings.cell_size, stretch_size)
-  rotation_table = bins.rotation_table_of(batch)
-  for round in stretch.rounds(stretches) { @merge_round(batch, rotation_table, round, run_size) }
-
-  @latest_time = batch.max_by(each => each.time)?.time else @latest_time
-}
-
-fn Mapper.merge_round(
-  edit self,
-  batch: [Scan],
-  rotation_table: RotationTable,
-  stretches: [Stretch],
-  run_size: Int,
-) {
-  proved require stretch.is_in_order(stretches)
-  claim @goes_on_from(old self, batch.any(each => each.has_echo())),
-    @latest_time == old @latest_time
-
-  sorted = parallel.map(stretches, each => {
-    binned = Bins.of(each, batch, rotation_table, @settings.cell_size, @settings.longest_gap)
-    new_keys = binned.first_reached(key => not @positions.has(key))
-    (binned, new_keys)
-  })
-
-  prove every i in 0..sorted.size {
-    sorted[i].0.span == stretches[i].span
-      and (batch.any(each => each.has_echo()) or not sorted[i].0.has_echo())
-  }
-
-  for (binned, new_keys) in sorted {
-    for key in new_keys { @add_tile(key, binned.span) }
-  }
-
-  visits = parallel.map(sorted, ((binned, _)) => binned.visits(@positions))
-  prove every i in 0..visits.size {
-    every (position, visit) in visits[i] { sorted[i].0.gives(@positions, position, visit) }
-  }
-
-  spec before = self
-  @merge_visits(visits, run_size)
-  proof merged_goes_on(before, self, visits, batch.any(each => each.has_echo()))
-}
-
-fn Mapper.merge_visits(edit self, visits: [List<(Int, Visit)>], run_size: Int) {
-  proved require dispatch.are_ready(@tiles, visits)
-  claim identical(self, Mapper { ..old self, tiles: @tiles, changes: @changes })
-  claim @tiles.size == (old @tiles).size
-  claim every position in 0..@tiles.size {
-    @tiles[position].is_merged((old @tiles)[position], visits_to(visits, position))
-  }
-
-  claim @has_counted(old self, visits)
-
-  spec before = self
-  spec course = Course { floor: before.floor(), visits }
-  dispatch.merge_tiles(edit @tiles, visits, run_size)
-  reached = dispatch.tiles_visited(visits, @tiles.size)
-  floor = Floor { positions: @positions, tiles: @tiles, clearance: @settings.clearance }
-  proof shows_its_course(before, floor, visits, reached)
-  changes.count(edit @changes, floor, reached, proof_only(course))
-
-  spec (merged, checked) = (@tiles, floor)
-  for at, position in reached {
-    invariant @tiles.size == merged.size
-    invariant every k in 0..merged.size {
-      @tiles[k].is_same_but_for_past(merged[k])
-        and (reached[at..].has(k) or @tiles[k].timeline.past.is_empty())
-    }
-
-    @tiles[position].forget_past()
-  }
-
-  prove every k in 0..merged.size { @tiles[k].is_merged(before.tiles[k], visits_to(visits, k)) }
-
-  proof counts_its_course(before, checked, self, visits)
-}
-
-inline fn Mapper.add_tile(edit self, key: tile.Key, span: Span) {
-  claim every cell: Cell { @cell(cell) == (old self).cell(cell) }
-  claim identical(@settings, old @settings), @times == old @times, @latest_time == old @latest_time
-
-  if @positions.get_or_insert(key, @tiles.size) == @tiles.size {
-    @tiles.push(History.new(@settings.scoring, key, span.era))
-    @changes.push(Changes.new(span.period))
-  }
 }

@@ -4,6 +4,8 @@
 // add-and-clamp functions in a row are again one add-and-clamp function. Any stretch of a cell's
 // history therefore fits in four bytes, and can be worked out without knowing what came before it.
 
+part score/plain
+
 // What a map stores for a cell: a score, or `unknown` if no beam has reached it.
 pub const unknown: i8 = -128
 
@@ -38,29 +40,6 @@ pub data Update { add: i16 where -full_swing <= it <= 2 * full_swing, low: i8, h
 
 // The update of a cell that no beam reached. Only such an update has `unknown` as its `low`.
 pub const unchanged = Update { add: 0, low: unknown, high: 127 }
-
-pub inline fn Update.of_hit(scoring: Scoring) -> Update {
-  Update { add: scoring.hit, low: scoring.lowest, high: scoring.highest }
-}
-
-// The update for several misses in a row.
-pub inline fn Update.of_misses(scoring: Scoring, count: u8) -> Update {
-  Update {
-    add: -min(i16(count) * i16(scoring.miss), full_swing),
-    low: if count == 0 { unchanged.low } else { scoring.lowest },
-    high: if count == 0 { unchanged.high } else { scoring.highest },
-  }
-}
-
-// Returns the update that has the effect of this one followed by `later`. This is the plain way to
-// compose, which `Tail` is compared with.
-pub inline fn Update.then(self, later: Update) -> Update {
-  Update {
-    add: (@add + later.add).clamp(-full_swing, full_swing),
-    low: later.add_and_clamp(@low),
-    high: later.add_and_clamp(@high),
-  }
-}
 
 // Returns a cell's new value. An unknown cell starts from 0, unless no beam reached it.
 pub inline fn Update.apply(self, cell: i8) -> i8 {

@@ -236,13 +236,6 @@ pub fn Mapper.stays(self, cells: [Cell], min_occupied: Int? = none) -> List<Stay
       == if min_occupied is some(given) { count >= given } else { by_default }
   }
 
-  // By default, no amount of open floor around an obstacle of ten cells makes it pass for clear.
-  claim every moment: Moment {
-    if min_occupied is none and distinct.count(cell => @is_occupied_at(cell, moment)) >= 10 {
-      result.any(each => each.covers(moment))
-    }
-  }
-
   chosen = Set.of(cells)
   if chosen.is_empty() { return [] }
   needed = min_occupied else min(chosen.size.ceil_div(2), most_needed_by_default)

@@ -1,7 +1,7 @@
 // Lemmas for bins.stet, and the terms that only its proofs use.
 part of bins
 
-// The same for some fans that are listed last first.
+// What some fans do to one cell of their tile, in time order, given a list of them last first.
 pub spec fn touches_in(visits: [Visit], fans: [(Int, Int)], key: Key, slot: Slot) -> [Touch] {
   (index, position) = fans.last() else return []
   first = if visits.get(index) is some(visit) { visit.touches_of(position, key, slot) } else { [] }

@@ -29,11 +29,6 @@ pub proof fn groups_are_near(tiles: Directory, homes: [Key], key: Key, bin: Int)
   }
 }
 
-pub proof fn stays_near(before: Directory, tiles: Directory, earlier: [Key], homes: [Key]) {
-  require before.is_near(earlier), tiles.only_adds_bins(before), earlier.is_prefix_of(homes)
-  claim tiles.is_near(homes)
-}
-
 pub proof fn keeps_bin(before: Directory, tiles: Directory) {
   require tiles.keeps_bins(before)
   claim every key: Key { before.bin(key) is none or tiles.bin(key) == before.bin(key) }

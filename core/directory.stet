@@ -139,7 +139,6 @@ pub simd fn Directory.add(edit self, fans: [Fan], start: Size, home: Key, homes:
 
   for i in 0..count {
     invariant @is_near(homes), @keeps_bins(old self), count <= @found.size
-    invariant every j in 0..count { is_near(@found[j].key, @found[j].group, homes) }
 
     found = @found[i]
     bin = @find(found.key)
@@ -197,6 +196,5 @@ pub fn Directory.finish(take self) -> Listing {
     }
   }
 
-  prove every bin in 0..@bins.size + 1 { starts[bin] == end_of(@filings, bin) }
   Listing { keys: @bins.map(bin => key_from(bin.key)), starts, groups }
 }

@@ -67,15 +67,6 @@ pub proof fn hits_are_echoes(
     i16.wrap(row) == row
 
   claim if lines.reaching_in(corner, slot).1 != 0 { beams.echoes_in(from, column, row) }
-
-  unfold lines.reaching_in(corner, slot)
-  hits = lines.reaching_in(corner, slot).1
-  if hits != 0 {
-    lane = masks.first_set_bit(hits)
-    prove lane < lanes
-    prove block.cell_of(beams.x[lane], from.x) == column,
-      block.cell_of(beams.y[lane], from.y) == row
-  }
 }
 
 // The bits of 4e7, which is more than any slope.

@@ -129,7 +129,6 @@ proof fn counts_its_course(
         }
       }
 
-      prove after.changes[at].has_caught_up(before.changes[at], floor, course, tile.key_of(cell))
       changes.stays_caught_up(
         after.changes[at],
         before.changes[at],

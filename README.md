@@ -1,19 +1,31 @@
 # floormap
 
-A Stet package that merges laser scans from robots with known positions into an occupancy map of a
-floor. It returns the maps for moments that you choose, the places that kept changing, when they
-changed, and how long they were blocked.
+This Stet package turns the laser scans of robots whose positions are known into a map of a floor.
+It's for engineers who have days of readings from a trial in a warehouse. It tells them where the
+floor was free at the moments they choose, which places kept changing and when, and how long a door
+or a lane was blocked.
 
-Each beam lowers the score of the cells that it crosses and raises the one that it hits, within
-fixed bounds, so order matters. The package uses every core, and still gives each cell exactly the
-score that it would get from applying the beams one by one in time order.
+The package uses every core, and still gives exactly the answers that you'd get from applying the
+readings one by one in time order. Read [Limits](#limits) before you rely on a map.
 
-## Using it
+## From scans to a map
 
-Add it with `stet add FOLDER robots/floormap`, where FOLDER is this one. It needs no grants.
+A *scan* is one sweep of a laser. It has a time, a *pose*, which is where the laser itself was and
+which way it faced, and a list of *readings*. Each reading says how far one *beam* went before an
+*echo* came back. A reading at or beyond the laser's `max_range` is a beam with no echo. A reading
+that's NaN, not positive or under the laser's `min_range` is ignored. Lengths are in meters, and
+angles are in radians from the x axis toward the y axis.
+
+A map is a grid of square *cells*. Each beam lowers the *score* of the cells that it crosses and
+raises that of the cell that echoed. A beam with no echo only lowers cells, up to `max_range`. Scores
+stop at fixed bounds, which is why the order of the beams matters. A cell is *free* if its score is
+low, *occupied* if it's high, *uncertain* in between, and *unknown* if no beam has reached it.
+
+Add the package with `stet add FOLDER robots/floormap`, where FOLDER is this one. It needs no grants.
+Then make a `Mapper`, give it your scans, and ask it for a map.
 
 ```stet
-import robots/floormap { Laser, Mapper, Pose, Scan, Settings, Window }
+import robots/floormap { Laser, Mapper, Pose, Scan, Settings }
 
 fn main() {
   start = Moment.from_seconds(1_799_395_200)
@@ -21,37 +33,15 @@ fn main() {
   pose = Pose { x: 0.0, y: 0.0, heading: 0.0 }
 
   // Without a longest gap, lost echoes erase the faces of racks and walls.
-  var mapper = Mapper.new(Settings { longest_gap: 4 }, moments: [start + 1m])
+  var mapper = Mapper.new(Settings { longest_gap: 4 })
 
-  // In every other minute, something is 2 m ahead of the middle of the scan.
-  for minute in 0..6 {
-    var ranges = List.filled(201, F32.infinity())
-    if minute % 2 == 1 { ranges[80..121].fill(2.02) }
-    time = start + 1m * minute
-    mapper.add(List.filled(20, Scan { time, pose, laser, ranges }))
-  }
+  // For 20 seconds, the robot faces a wall that's about 2 m away.
+  ranges = List.filled(201, F32(2.02))
+  mapper.add(List.filled_by(20, second => Scan { time: start + 1s * second, pose, laser, ranges }))
 
-  map = mapper.map_at(start + 1m)
+  map = mapper.latest_map()
   for x in [1.0, 2.02, 9.0] {
     if map.cell_at(x, 0.0) is some(cell) { Console.print("{x} m: {map.state(cell).name}") }
-  }
-
-  for place in mapper.changing_places(min_changes: 4) {
-    Console.print("{place.cells.size} cells changed up to {place.changes} times")
-  }
-
-  // What changed in the last three minutes, and how long was it in the way?
-  window = Window { start: start + 2m, end: start + 5m }
-  for place in mapper.changing_places_in(window, min_changes: 2) {
-    for change in mapper.dated_changes(place.cells[0]) {
-      if window.has(change.date) { Console.print("{change.date}: {change.became.name}") }
-    }
-
-    Console.print("blocked for {mapper.time_blocked(place.cells, window)} of the window")
-    for stay in mapper.stays(place.cells) {
-      length = if stay.end is some(end) { "for {end - stay.start}" } else { "with no end" }
-      Console.print("a stay from {stay.start}, {length}")
-    }
   }
 }
 ```
@@ -59,19 +49,107 @@ fn main() {
 1 m: free
 2.02 m: occupied
 9 m: unknown
-10 cells changed up to 5 times
+```
+
+Each call of `add` takes a *batch* of scans, which may be in any order and from several robots. The
+batches themselves have to come in time order. Scans aren't kept, so if you want the map of an
+earlier moment, give that moment to `Mapper.new`, as in `moments: [noon]`, and later call
+`mapper.map_at(noon)`.
+
+Real lasers lose some echoes. **By default, lost echoes erase the faces of racks and walls,** since
+their beams clear a way through them. After the hour's trial under [Speed](#speed), 1,072 of 6,600
+points along racks' faces have no occupied cell within 15 cm in front or behind. With the example's
+settings, every point has one.
+
+A *gap* is a whole run of readings with no echo in one scan. If it's no longer than the setting
+`longest_gap`, it's *filled in*: its beams end at the shorter range of the echoes right beside it, or
+at that of the only one. They still have no echo, so they lower every cell that they reach, including
+the last, and mark no obstacle. A longer gap, or one with no echo beside it, is left whole.
+
+## What changed, and how long a lane was blocked
+
+The mapper makes a *check* of the map at a regular interval, which is a minute by default. A check
+finds an occupied cell occupied, whatever is around it. The faces of walls flicker, so it only finds
+a cell free if all the cells within the *clearance*, which is two cells on each side by default, are
+free too. Either result is a *finding*, and is dated at the check that made it. Any other cell keeps
+its last finding.
+
+- A *change* is a finding of free after one of occupied, or the other way round. So a cell's first
+  finding isn't a change.
+- A *changing place* is a group of touching cells that each changed at least as often as you ask.
+- A *lane* is any list of cells that you choose, such as a fire lane's or a changing place's. It's
+  *blocked* while enough of them were last found occupied, and first findings count toward that.
+- A *stay* lasts from the check that finds a lane blocked to the next one that doesn't.
+- A *window* holds the dates after its `start`, up to and including its `end`.
+
+```stet
+import robots/floormap { Cell, Laser, Mapper, Pose, Scan, Settings, Window }
+
+fn main() {
+  start = Moment.from_seconds(1_799_395_200)
+  laser = Laser { first_angle: -0.5, angle_step: 0.005, max_range: 5.0 }
+  pose = Pose { x: 0.0, y: 0.0, heading: 0.0 }
+  var mapper = Mapper.new(Settings { longest_gap: 4 })
+
+  // In every other minute, a pallet stands 2 m ahead.
+  for minute in 0..6 {
+    var ranges = List.filled(201, F32.infinity())
+    if minute % 2 == 1 { ranges[60..141].fill(2.02) }
+    mapper.add(List.filled(20, Scan { time: start + 1m * minute, pose, laser, ranges }))
+  }
+
+  for place in mapper.changing_places(min_changes: 4) {
+    Console.print("{place.cells.size} cells changed up to {place.changes} times")
+    for change in mapper.dated_changes(place.cells[0]) {
+      Console.print("{change.date}: {change.became.name}")
+    }
+  }
+
+  // Cells are 5 cm wide, so this lane goes 3 m ahead and is 1 m across.
+  lane = List.filled_by(60 * 20, i => Cell { x: i % 60, y: i / 60 - 10 })
+  for stay in mapper.stays(lane) {
+    length = if stay.end is some(end) { "for {end - stay.start}" } else { "with no end" }
+    Console.print("a stay from {stay.start}, {length}")
+  }
+
+  window = Window { start: start + 2m, end: start + 5m }
+  Console.print("blocked for {mapper.time_blocked(lane, window)} of the last three minutes")
+}
+```
+```text
+16 cells changed up to 5 times
+2027-01-08T08:01:00.000Z: occupied
+2027-01-08T08:02:00.000Z: free
 2027-01-08T08:03:00.000Z: occupied
 2027-01-08T08:04:00.000Z: free
 2027-01-08T08:05:00.000Z: occupied
-blocked for 60s of the window
 a stay from 2027-01-08T08:01:00.000Z, for 60s
 a stay from 2027-01-08T08:03:00.000Z, for 60s
 a stay from 2027-01-08T08:05:00.000Z, with no end
+blocked for 60s of the last three minutes
 ```
+
+The latest map counts as one last check, dated at the latest scan, so more scans can move or remove
+what that one found. What's dated at or before a regular check is fixed once a later scan is merged.
+
+Noise can make small changing places too. In the hour's trial, where 12 things move and the lasers
+lose one echo in a hundred, 16 places are reported. The real ones come first, with 95 to 150 cells
+each, and the others have 8 or fewer. With a `longest_gap` of 4, just 12 are reported.
+
+You can say how many occupied cells block a lane by giving a `min_occupied`, which is used as it is.
+By default it's half of the cells, rounded up, but never more than 10, at any cell size. So ten
+occupied cells block a lane, however long it is. A cell that's given twice counts once.
+
+For a larger example, the demo maps an hour in a made-up warehouse, draws it, and finds its door and
+a pallet:
+
+    stet build demo/main.stet -o tmp/demo && tmp/demo
+
+## Calls and settings
 
 | Call | What it does |
 |-|-|
-| `Mapper.new(settings, moments)` | Starts an empty map. Scans aren't kept, so choose the moments for `map_at` here. Each includes the scans taken at that very moment. |
+| `Mapper.new(settings, moments)` | Starts an empty map. The moments are those for `map_at`, and each includes the scans taken at that very moment. |
 | `mapper.add(scans)` | Merges a batch, which may be in any order and from several robots. Batches have to come in time order. If it fails with `BadScan`, nothing was merged. |
 | `scan.problem(cell_size)` | Returns what's wrong with a scan, or none, so that you can leave it out of a batch. It doesn't look at the scan's time. |
 | `mapper.latest_map()`, `mapper.map_at(moment)` | Return a `FloorMap`. The second fails with `NotChosen` for any other moment. |
@@ -79,39 +157,10 @@ a stay from 2027-01-08T08:05:00.000Z, with no end
 | `mapper.changes_at(cell)` | Returns one cell's count of changes. |
 | `mapper.dated_changes(cell)` | Lists those changes, oldest first. Each has its `date`, and whether the cell `became` `:free` or `:occupied`. |
 | `mapper.changing_places_in(window, min_changes)` | Returns the changing places, counting only the changes that are dated in the window. |
-| `mapper.stays(cells, min_occupied)` | Lists the times that at least that many of the cells were last found occupied, oldest first. By default that's half of them, rounded up, but never more than 10. Each has a `start`, and an `end` unless they're still blocked. |
+| `mapper.stays(cells, min_occupied)` | Lists the times that at least that many of the cells were last found occupied, oldest first. Each has a `start`, and an `end` unless they're still blocked. |
 | `mapper.time_blocked(cells, window, min_occupied)` | Returns how much of the window those stays cover. One with no end counts up to the latest scan. |
 | `map.state(cell)`, `map.score(cell)` | Return `:unknown`, `:free`, `:uncertain` or `:occupied`, and the score, which is none if no beam reached the cell. |
 | `map.cell_at(x, y)`, `map.bounds()`, `map.each_known(visit)` | Find the cell at a position, the rectangle around the known cells, and each of those. |
-
-Lengths are in meters. Angles are in radians, from the x axis toward the y axis, and a pose is that
-of the laser itself. A reading at or beyond `max_range` is a beam with no echo, which lowers cells
-up to that range. A reading that's NaN, not positive or under `min_range` is ignored.
-
-**By default, lost echoes erase the faces of racks and walls,** since their beams clear a way through
-them. After the hour's trial under Speed, 1,072 of 6,600 points along racks' faces have no occupied
-cell within 15 cm in front or behind. With a `longest_gap` of 4, as in the example, every point has one.
-
-A gap is a whole run of readings with no echo in one scan. If it's no longer than `longest_gap`, its
-beams end at the shorter range of the echoes right beside it, or at that of the only one. They still
-have no echo, so they lower every cell that they reach, including the last, and mark no obstacle. A
-longer gap, or one with no echo beside it, is left whole.
-
-The map is checked at a regular interval, and a cell changes when a check finds it free after
-occupied, or the other way round. The faces of walls flicker, so a check only finds a cell free if
-all the cells within `clearance` of it are free too. In bench/trial.stet, where 12 things move and
-the lasers lose one echo in a hundred, 16 places are reported. The real ones come first, with 95 to
-150 cells each, and the others have 8 or fewer. With a `longest_gap` of 4, just 12 are reported.
-
-A finding is dated at the check that made it, and nothing has to be chosen up front. The latest map
-counts as one last check, dated at the latest scan, so more scans can move or remove what that one
-found. What's dated at or before a regular check is fixed once a later scan is merged. A `Window`
-holds the dates after its `start`, up to and including its `end`. A cell's first finding isn't a
-change, but it does count toward a stay.
-
-If you give `stays` or `time_blocked` no `min_occupied`, it's half of the cells, rounded up, but never
-more than 10, at any cell size. So ten occupied cells block a lane, however long it is. A cell that's
-given twice counts once, and a number that you give is used as it is.
 
 | Setting | Default | Meaning |
 |-|-|-|
@@ -121,11 +170,10 @@ given twice counts once, and a number that you give is used as it is.
 | `longest_gap` | 0 | From 0 to 16. The most readings in a row with no echo that are filled in from the echoes beside them. 0 fills in nothing. |
 | `scoring.hit`, `.miss` | 20, 4 | What a beam adds to the cell that it hits, and subtracts from those that it crosses. |
 | `scoring.lowest`, `.highest` | -40, 100 | The bounds of a score, which starts at 0. They can be up to 127 from it. |
-| `scoring.free_at`, `.occupied_at` | -20, 40 | A score between these is uncertain. |
+| `scoring.free_at`, `.occupied_at` | -20, 40 | A cell is free at or below the first, and occupied at or above the second. Both have to be within the bounds. |
 
-The demo maps an hour in a made-up warehouse, draws it, and finds its door and a pallet:
-
-    stet build demo/main.stet -o tmp/demo && tmp/demo
+A setting or a cell size that's out of range panics, such as a `clearance` of 9 or a `longest_gap`
+of 17. So does a `min_changes` or `min_occupied` below 1, or a `Window` that ends before it starts.
 
 ## Limits
 
@@ -154,33 +202,44 @@ The demo maps an hour in a made-up warehouse, draws it, and finds its door and a
 
 ## How it works
 
-Time is cut into stretches. Each becomes one function for each cell that it reached, of the form
-`score => (score + add).clamp(low, high)`, in sparse tiles of 64 by 64 cells. A batch goes through
-four steps, up to about four million readings or 16 checks at a time.
+The floor is stored in *tiles* of 64 by 64 cells, and only the tiles that beams reach take memory.
+Time is cut into *stretches*, which threads work on separately. Each stretch becomes one function for
+each cell that it reached, of the form `score => (score + add).clamp(low, high)`. A batch goes
+through four steps in *rounds*, each of up to about four million readings or 16 checks.
 
-1. **Sort.** A thread takes a stretch, groups neighboring beams into fans of up to 16, lists the
-   fans under each tile that they reach, and marks the cells that are hit.
+1. **Sort.** A thread takes a stretch, groups neighboring beams into *fans* of up to 16, lists the
+   fans under each tile that they reach, and marks the cells that are hit. What a stretch has for one
+   tile is a *visit*.
 2. **Summarize.** A tile's functions are worked out from the last beam backward, which lets most
    beams be skipped. A cell at the lowest score stays there unless it's hit, and after enough hits
    or misses any other cell's score no longer depends on what came before. Tiles are summarized in
    parallel, and so are the stretches of a busy one.
 3. **Apply.** Each tile applies its functions in time order, and is packed. It notes which cells
    were free and which occupied at each check on the way.
-4. **Check.** Each tile counts its changes, from those notes and its eight neighbors'. Its journal
-   gets an entry for each cell that starts or stops being found occupied, which gives the dates.
+4. **Check.** Each tile counts its changes, from those notes and its eight neighbors'. For the dates
+   it keeps a *journal*, which gets an entry whenever a cell starts or stops being found occupied.
 
-| In core/ | What's there |
+floormap.stet has the calls, and the rest of the code is in core/.
+
+| In core/ | What it does |
 |-|-|
-| score | The add-and-clamp functions. |
-| stretch, schedule | Cutting time. |
-| gap | How far the beams of lost echoes go. |
-| bins, block, fan, wedge, cover, directory, hits | Sorting beams into tiles. |
-| summary, search | Summarizing a stretch in one tile. |
-| history, states, packed | What's kept about a tile. |
-| changes, clearance, timeline, tally | Checking for changes. |
-| journal, stay | When cells changed, and when they were blocked. |
-| touch, beam | The one-by-one rule and a beam's exact cells, in which the claims are stated. |
-| proofs/ | Each module's lemmas. |
+| mapper/ | Takes a batch through the four steps, gathers answers from the tiles, and defines the terms of the mapper's claims. |
+| scan, gap | Define scans and their problems, and how far the beams of lost echoes go. |
+| tile, grid | Define cells, tiles and the map that callers read. |
+| score, score/ | Define the add-and-clamp functions, and a plain way to compose them that the mapper never runs. |
+| stretch, schedule | Cut time, and date the checks. |
+| bins, block, fan, wedge, cover, directory, hits | Sort beams into tiles. |
+| dispatch | Hands each tile its visits, in time order. |
+| summary, search | Summarize a stretch in one tile. |
+| history, packed, states, timeline | Keep a tile's scores, and which of its cells were free or occupied. |
+| changes, changes/, clearance | State the rule for checks, make them, and answer questions about one tile. |
+| tally, journal | Keep each cell's count of changes, and their dates. |
+| place, stay | Group cells into changing places, and work out stays. |
+| touch, beam | Define the one-by-one rule and a beam's exact cells, in which the claims are stated. |
+| proofs/ | Holds each module's lemmas. |
+
+A module's tests are beside it. floormap.tests covers adding scans and reading maps, and tests/ has a
+file each for changes, dates, stays and gaps, along with the helpers that they share.
 
 ## Speed
 
@@ -218,63 +277,44 @@ Checks that find nothing new take no memory. In that trial a window's places tak
 door's stays, its time blocked or all of its cells' changes take less. Each call reads the whole
 journals of the tiles that it asks about.
 
-## What's proved, and what's tested
+## What's proved, and what's only tested
 
-The proofs are about the code that the mapper runs. They hold for every scoring, and for calls that
-return. Most stages from a reading to a map are proved, but the links between them are only tested.
-So it's tested, and not proved, that a whole call of `add` gives the one-by-one result.
+Most stages from a reading to a map are proved, but the links between them are only tested. **So it's
+tested, and not proved, that a whole call of `add` gives the one-by-one result.** The proofs are about
+the code that the mapper runs. They hold for every scoring, and for calls that return. The indexes
+and sums that the compiler couldn't prove safe are checked at run time.
 
-Proved of adding scans:
-- A new mapper has no known cell, and keeps the settings and moments that it was given.
-- Every score in a map is within its bounds, and a cell that's known never becomes unknown.
-- A batch in which no reading is an echo raises no score, and gives no new cell one of 0 or more.
-  Only a reading within the laser's limits is an echo.
-- A batch is refused exactly when a scan has a problem, or is from before one that's merged, and
-  it then changes nothing. Looking for a problem never panics.
+These are the main things that are proved, and `stet prove --list-claims` has the exact claims.
 
-Proved of the answers, given the scores and findings that `add` stored:
-- `latest_map`, `map_at` and `score` give those scores. `changes_at` counts the changes in those
-  findings, and in one last check of the latest map.
-- `dated_changes` lists the same changes, each at the date of its check. They go between free and
-  occupied at rising dates. That none is from a check that the scans haven't come to is checked on
-  every call.
-- A cell is only in a changing place if it has enough changes, counting just a window's if one is
-  given. That doesn't mean that anything there moved.
-- Stays are in order and apart, and cover exactly the moments at which enough of the given cells
-  were last found occupied. With no number given, ten are always enough, however many others are
-  given with them. The time blocked is the sum of the stays' overlaps with the window, and is never
-  negative or longer than the window.
+- **Adding scans.** Scores stay within their bounds, and a known cell stays known. A batch with no
+  echo raises no score, and gives no new cell one of 0 or more. A batch is refused exactly when a scan
+  has a problem or is from before one that's merged, and it then changes nothing.
+- **Getting beams to their tiles.** A batch is put in time order with no scan lost. The length that's
+  worked out for each beam in a gap is the one that `longest_gap` calls for, and a beam only hits a
+  cell if its reading was an echo. Given their ends, a fan's beams reach exactly the cells that their
+  lines cross, if three facts that are listed below hold.
+- **Each tile, given the beams that are passed to it and its neighbors.** Each cell gets the score
+  that those beams give it one by one, both now and at each chosen moment. Its changes and their dates
+  are those that making every regular check would give, and are never more than the times that it
+  really went between free and occupied. Beams from after a check don't alter what it found.
+- **The answers, given the scores and findings that `add` stored.** Maps have those scores, and
+  `changes_at` and `dated_changes` have those changes, with one last check of the latest map. A cell
+  is only in a changing place if it has enough changes, though that doesn't mean that anything moved.
+  Stays cover exactly the moments at which enough cells were last found occupied, and by default ten
+  are always enough. The time blocked is the sum of their overlaps with the window.
 
-Proved of each tile, given the beams that are passed to it and its neighbors:
-- Each cell gets the score that those beams give it one by one, however time is cut up and whichever
-  beams are skipped. So does each cell at a chosen moment, from the scans at or before it.
-- Each cell's changes, their dates and a first finding of occupied are those that making every
-  regular check would give. That looks at every cell within the clearance, in this tile or another.
-- Beams from after a check don't alter what it or an earlier one found, and later checks only add
-  later findings.
-- No count is more than the times that the cell itself went between free and occupied from check to
-  check, and with a clearance of 0 it's exactly that.
+That no change is from a check that the scans haven't come to is checked on every call.
 
-Proved of getting beams to their tiles:
-- A batch is put in time order, with ties in the order given and no scan lost. Sorting by tile loses
-  nothing that's listed for a tile, and keeps its order.
-- The length that's worked out for each beam in a gap is the one that `longest_gap` calls for,
-  wherever in its scan the gap falls. If it's filled in, that's no more than either echo beside the
-  gap. No other reading's length is altered, and with a setting of 0 none is.
-- A beam only hits a cell if its reading was an echo, so one that's filled in never does.
-- Given where they start and end, beams that are handled together as a fan reach exactly the cells
-  that their lines cross, each once and in order. This takes three things for granted, and each has a
-  test: no beam goes over 20,001 cells along an axis, an F32 holds such a length exactly in 256ths of
-  a cell, and a fan is too narrow for its 32-bit sums to wrap.
+These are only tested:
 
-Only tested:
 - Which scans have a problem, which one a refusal names, and which readings are ignored.
-- That a filled-in beam really stops short: that the mapper passes its `longest_gap` on with each
-  scan, and traces each beam at the length that was worked out for it.
 - Where a beam starts and ends, given its pose, angle and length.
-- That each beam is listed once, in order, for every tile that it reaches, and that each of those
-  tiles is added to the map when a beam first does.
-- That every scan and reading is passed on from each stage to the next, in order.
+- That a filled-in beam really stops short: that the mapper passes its `longest_gap` on, and traces
+  each beam at the length that was worked out for it.
+- The three facts about fans: that no beam goes over 20,001 cells along an axis, that an F32 holds
+  such a length exactly in 256ths of a cell, and that a fan is too narrow for its 32-bit sums to wrap.
+- That every scan and reading is passed from each stage to the next in order, that each beam is listed
+  once and in order for every tile that it reaches, and that each such tile is added to the map.
 - That the past stays fixed from one call of `add` to the next, which rests on the items above.
 - For changing places, with or without a window: that none is missed, how cells are grouped, the
   order of the places, and each one's bounds and number of changes.
@@ -285,7 +325,3 @@ Tests compare the package with the one-by-one version in tests/plain.stet, on ge
 scorings, batches and stretches. test/threads.sh does so in optimized builds, with and without
 AVX-512: on generated scans with every clearance and every longest gap, and for a million readings on
 real threads, from one up to as many as the machine has cores, or 16.
-
-A setting or a cell size that's out of range panics, such as a `clearance` of 9 or a `longest_gap`
-of 17, as does a `min_changes` or `min_occupied` below 1, or a `Window` that ends before it starts. The
-indexes and sums that the compiler couldn't prove safe are checked at run time too.

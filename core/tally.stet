@@ -11,7 +11,7 @@ part proofs/tally
 // What the checks so far have found of one cell. `last` is the last that was free or occupied.
 pub spec data Findings { last: State = :unknown, changes: Int = 0, turns: List<Turn> = [] }
 
-// The rule as NOTES.md gives it, for the check at the end of a period.
+// The rule as README.md gives it, for the check at the end of a period.
 pub spec fn Findings.after(self, found: State, period: Int) -> Findings {
   Findings {
     last: if found is :free | :occupied { found } else { @last },

@@ -14,7 +14,7 @@ pub spec fn Course.state_before(self, period: Int, cell: Cell) -> State {
   each.state_before(period, bins.visits_to(@visits, position), tile.slot_of(cell))
 }
 
-// What a check finds of the cell then. This is the rule as NOTES.md gives it.
+// What a check finds of the cell then. This is the rule as README.md gives it.
 pub spec fn Course.found_before(self, period: Int, cell: Cell) -> State {
   if @state_before(period, cell) is :occupied { return :occupied }
   if @is_clear_before(period, cell) { :free } else { :uncertain }

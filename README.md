@@ -295,8 +295,9 @@ These are the main things that are proved, and `stet prove --list-claims` has th
   lines cross, if three facts that are listed below hold.
 - **Each tile, given the beams that are passed to it and its neighbors.** Each cell gets the score
   that those beams give it one by one, both now and at each chosen moment. Its changes and their dates
-  are those that making every regular check would give, and are never more than the times that it
-  really went between free and occupied. Beams from after a check don't alter what it found.
+  are those that making every regular check would give. It never has more changes than the times
+  that it went between free and occupied from check to check. Beams from after a check don't alter
+  what that check found.
 - **The answers, given the scores and findings that `add` stored.** Maps have those scores, and
   `changes_at` and `dated_changes` have those changes, with one last check of the latest map. A cell
   is only in a changing place if it has enough changes, though that doesn't mean that anything moved.
